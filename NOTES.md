@@ -1,0 +1,12 @@
+# Notes
+
+## Open questions
+- SPEC.md doesn't say how wide the range has to be. Day counts are 32 bits here, so that they can be converted in vector registers, and that reaches at most 5.8 million years of 365 days each way. Is that enough history? Geological time would need 64 bits, and would be several times slower.
+
+## Rules that must always hold
+1. Every day in the reported range gets the date that I'd reach by counting a day at a time.
+2. Converting that date back gives me the day that I started with.
+3. A day outside the reported range is refused, and never gets a wrong date. A day inside it is never refused.
+4. A date that the calendar doesn't have is refused, and never taken for a nearby day.
+5. Rules that the functions can't express are refused at setup, and never approximated.
+6. Converting uses no division, searching or month tables, and a billion days take a few seconds at most.
