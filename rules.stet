@@ -1,0 +1,87 @@
+// How a calendar is described, and why a description may be refused.
+
+// A Date has 16 bits for its month, and 16 for its day.
+pub const max_months = 65_535
+pub const max_month_days = 65_535
+
+// The calendar repeats within this many days, so that whole cycles fit in 32 bits on both sides of
+// day 0.
+pub const max_cycle_days = 1 << 30
+
+pub data Rules {
+  // The days in each month of a common year.
+  months: List<Int>,
+
+  // Numbers of years, each a larger multiple of the one before, that take turns to add a leap day
+  // and take it away. [4, 100, 400] means every 4th year, but not every 100th, yet every 400th.
+  leap_cycles: List<Int> = [],
+
+  // The month that ends with the leap day, counting from 1. If it's none, the last month does.
+  leap_month: Int? = none,
+}
+
+pub type RulesError =
+  | no_months
+  | too_many_months
+  | bad_month_length(Int)  // The month's number.
+  | no_such_leap_month(Int)
+  | cycle_not_nested(Int)  // The cycle's years.
+  | cycle_too_long
+
+pub RulesError is Shown {
+  fn text(self) -> Text {
+    match self {
+      :no_months => "a calendar needs at least one month"
+      :too_many_months => "a calendar can have at most {max_months} months"
+      :bad_month_length(month) => "month {month} has to have from 1 to {max_month_days} days"
+      :no_such_leap_month(month) => "there's no month {month} to put the leap day in"
+      :cycle_not_nested(years) =>
+        "a leap cycle of {years} years isn't positive and a larger multiple of the one before"
+      :cycle_too_long => "the calendar has to repeat within {max_cycle_days} days"
+    }
+  }
+}
+
+// A run of years, and the days in it if no longer cycle changes its last year.
+pub data Cycle { years: Int, days: Int }
+
+// The number of the month that gets the leap day.
+pub fn Rules.month_of_leap_day(self) -> Int { @leap_month else @months.size }
+
+// The days in each month of the calendar's longest year.
+pub fn Rules.longest_months(self) -> List<Int> fails RulesError {
+  if @months.is_empty() { fail :no_months }
+  if @months.size > max_months { fail :too_many_months }
+  leap_month = @month_of_leap_day()
+  if not 1 <= leap_month <= @months.size { fail :no_such_leap_month(leap_month) }
+
+  var lengths = List<Int>()
+  for index, days in @months {
+    leap_days = Int(index + 1 == leap_month and not @leap_cycles.is_empty())
+    if not 1 <= days <= max_month_days - leap_days { fail :bad_month_length(index + 1) }
+    lengths.push(days + leap_days)
+  }
+
+  lengths
+}
+
+// The common year, and then each leap cycle. Those at odd positions end by adding a day, and those
+// at even positions by taking it away.
+pub fn Rules.cycles(self) -> List<Cycle> fails RulesError {
+  var inner = Cycle { years: 1, days: @longest_months().sum() - Int(not @leap_cycles.is_empty()) }
+  if inner.days > max_cycle_days { fail :cycle_too_long }
+
+  var cycles: List<Cycle> = [inner]
+  for index, years in @leap_cycles {
+    if years < 1 or years % inner.years != 0 or index > 0 and years == inner.years {
+      fail :cycle_not_nested(years)
+    }
+
+    days = i128(years / inner.years) * inner.days + if index % 2 == 0 { 1 } else { -1 }
+    if days > max_cycle_days { fail :cycle_too_long }
+    inner = Cycle { years, days: Int(days) }
+    cycles.push(inner)
+  }
+
+  cycles
+}
