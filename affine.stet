@@ -1,0 +1,75 @@
+// Euclidean affine functions, which split a run of days into parts of nearly equal length.
+
+// The function (multiplier * n + addend) / divisor, rounded down.
+pub data Affine { multiplier: Int, addend: Int, divisor: Int }
+  where multiplier > 0 and addend >= 0 and divisor > 0
+
+pub fn Affine.at(self, n: Int) -> Int {
+  require n >= 0
+
+  Int((i128(@multiplier) * n + @addend) / @divisor)
+}
+
+// The function that gives the first n at which this one reaches a value. If this one gives the part
+// that a day is in, its inverse gives the day on which a part starts.
+pub fn Affine.inverse(self) -> Affine {
+  require @addend < @multiplier
+
+  Affine { multiplier: @divisor, addend: @multiplier - 1 - @addend, divisor: @multiplier }
+}
+
+// Splits each run of `days` days into `parts` parts, as evenly as it can. If one day is left over,
+// it goes to the last part, as a leap day does.
+pub fn split_evenly(days: Int, parts: Int) -> Affine {
+  require days > 0, parts > 0
+
+  Affine { multiplier: parts, addend: parts - 1, divisor: days }
+}
+
+// A number of days for each part. It's infinite if `parts` is 0.
+data Slope { days: Int, parts: Int }
+
+// Finds a function that gives the part that each day is in, and whose inverse gives each part's
+// first day, or returns none if there's no such function. The last part may stop early.
+//
+// The parts' starts have to lie along a straight line, to within a day. A slope that doesn't fit
+// shows two starts that it can't join, and they rule out every slope on that side of it too.
+pub fn fit(lengths: [Int]) -> Affine? {
+  require not lengths.is_empty()
+
+  var too_low = Slope { days: 0, parts: 1 }, too_high = Slope { days: 1, parts: 0 }
+  while too_low.days * too_high.parts < too_high.days * too_low.parts {
+    slope = Slope { days: too_low.days + too_high.days, parts: too_low.parts + too_high.parts }
+    (behind, ahead) = furthest_from(slope, lengths)
+    if ahead.lead - behind.lead < slope.parts {
+      addend = slope.parts - 1 - ahead.lead
+      return Affine { multiplier: slope.parts, addend, divisor: slope.days }
+    }
+
+    if behind.part < ahead.part {
+      too_low = Slope { days: ahead.day - behind.day - 1, parts: ahead.part - behind.part }
+    } else {
+      too_high = Slope { days: behind.day - ahead.day + 1, parts: behind.part - ahead.part }
+    }
+  }
+
+  none
+}
+
+// The day on which a part starts, and how far that's ahead of a slope, in days times `slope.parts`.
+data Start { part: Int, day: Int, lead: Int }
+
+// The starts that are furthest behind a slope and furthest ahead of it. The end of the last part
+// counts as a start too, but it's free to fall behind.
+fn furthest_from(slope: Slope, lengths: [Int]) -> (Start, Start) {
+  var start = Start { part: 0, day: 0, lead: 0 }
+  var behind = start, ahead = start
+  for length in lengths {
+    if start.lead < behind.lead { behind = start }
+    lead = start.lead + length * slope.parts - slope.days
+    start = Start { part: start.part + 1, day: start.day + length, lead }
+    if start.lead > ahead.lead { ahead = start }
+  }
+
+  (behind, ahead)
+}
