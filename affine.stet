@@ -73,3 +73,30 @@ fn furthest_from(slope: Slope, lengths: [Int]) -> (Start, Start) {
 
   (behind, ahead)
 }
+
+// The largest value of n_weight * n + f_weight * f(n), for n from 0 to `last`.
+//
+// It's at one end of a run on which f is constant. Those ends are an affine function too, with the
+// multiplier and divisor swapped, so this takes as few steps as Euclid's algorithm.
+pub fn Affine.peak(self, n_weight: i128, f_weight: i128, last: Int) -> i128 {
+  require last >= 0
+
+  // Whole numbers are taken out, which leaves a function that starts at 0 and rises by 0 or 1.
+  multiplier = @multiplier % @divisor
+  addend = @addend % @divisor
+  weight = n_weight + f_weight * (@multiplier / @divisor)
+  at_zero = f_weight * (@addend / @divisor)
+  rises = Int((i128(multiplier) * last + addend) / @divisor)
+
+  at_last = at_zero + weight * last + f_weight * rises
+  if rises == 0 { return max(at_zero, at_last) }
+
+  // This gives the last n before each rise.
+  ends = Affine { multiplier: @divisor, addend: @divisor - addend - 1, divisor: multiplier }
+  before_rise = at_zero + ends.peak(f_weight, weight, rises - 1)
+  if weight >= 0 {
+    max(before_rise, at_last)
+  } else {
+    max(at_zero, before_rise + weight + f_weight)
+  }
+}

@@ -60,3 +60,9 @@ test "parts along any line fit" (parts: Small, extra_days: u16, offset: u8, coun
   lengths[count - 1] -= Int(cut) % lengths[count - 1]
   expect fit(lengths) is some(f) and splits_into(f, lengths)
 }
+
+test "the peak is the largest value" (a: Small, b: u8, d: Small, weights: (i16, i16), last: u8) {
+  f = Affine { multiplier: a, addend: b, divisor: d }
+  values = List.filled_by(Int(last) + 1, n => n * weights.0 + f.at(n) * weights.1)
+  expect values.max() == Int(f.peak(weights.0, weights.1, last))
+}

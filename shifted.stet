@@ -1,0 +1,60 @@
+// Replaces an affine function's division with a shift, and works out how far that's exact.
+import ./affine { Affine }
+
+type Shift = Int where 0 <= it < 64
+
+// How many inputs, counting up from 0, something is exact for.
+pub type Reach = Int where 0 <= it <= 1 << 32
+
+// The function (multiplier * n + addend) >> shift. It multiplies 32 bits by 32, since that's the
+// widest product that vector instructions give whole.
+pub type Shifted { multiplier: u32, addend: u64, shift: Shift, pub readonly reach: Reach }
+
+// Nothing wraps if n is below `reach`, and the answer means nothing if it isn't.
+pub inline fn Shifted.at(self, n: u32) -> u32 {
+  u32.wrap((u64(@multiplier) * u64(n) +% @addend) >> @shift)
+}
+
+// The multiply and shift that agrees with f for longest, of those with the largest shift.
+pub fn Shifted.new(f: Affine) -> Shifted {
+  require f.multiplier / f.divisor < u32.max_value()
+
+  var shift: Shift = 63
+  while scaled_slope(f, shift) >= u32.max_value() { shift -= 1 }
+
+  rounded_down = u32(scaled_slope(f, shift))
+  below = furthest_reaching(f, rounded_down, shift)
+  above = furthest_reaching(f, rounded_down + 1, shift)
+  if below.reach >= above.reach { below } else { above }
+}
+
+fn scaled_slope(f: Affine, shift: Shift) -> i128 { (i128(f.multiplier) << shift) / f.divisor }
+
+// Finds the longest reach that any addend gives, by a binary search.
+fn furthest_reaching(f: Affine, multiplier: u32, shift: Shift) -> Shifted {
+  var best = Shifted { multiplier, addend: 0, shift, reach: 0 }, too_far = (1 << 32) + 1
+  while best.reach + 1 < too_far {
+    reach = (best.reach + too_far) / 2
+    match exact_addend(f, multiplier, shift, reach - 1) {
+      some(addend) => best = Shifted { multiplier, addend, shift, reach }
+      none => too_far = reach
+    }
+  }
+
+  best
+}
+
+// The least addend that makes the shift agree with f from 0 to `last` without overflow, if any
+// does.
+fn exact_addend(f: Affine, multiplier: u32, shift: Shift, last: Int) -> u64? {
+  require last >= 0
+
+  // They agree at n if multiplier * n + addend is at least f(n) * scale, but by less than scale.
+  scale = i128(1) << shift
+  addend = f.peak(-i128(multiplier), scale, last)
+  if addend + f.peak(multiplier, -scale, last) >= scale { return none }
+
+  largest_sum = i128(multiplier) * last + addend
+  if largest_sum > u64.max_value() or largest_sum >= scale << 32 { return none }
+  u64(addend)
+}
