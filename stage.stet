@@ -1,0 +1,62 @@
+// The steps of a conversion. Each peels off one kind of part, such as a century, a year or a month.
+import ./affine { Affine, split_evenly }
+import ./rules { Cycle }
+import ./shifted { Shifted }
+
+// The outermost stage is exact for at least this many days.
+const least_reach = 1 << 31
+
+// Splits a run of days into parts. It's exact for the first `reach` days.
+pub type Split { part: Shifted, start: Shifted, pub readonly reach: Int }
+
+pub fn Split.new(f: Affine) -> Split {
+  part = Shifted(f)
+  start = Shifted(f.inverse())
+  Split { part, start, reach: min(part.reach, f.inverse().at(start.reach)) }
+}
+
+// The part that a day is in, and the day within that part. All three count from 0.
+pub inline fn Split.peel(self, day: u32) -> (u32, u32) {
+  part = @part.at(day)
+  (part, day -% @start.at(part))
+}
+
+// Splits a run of days into parts that each have the same number of years.
+pub data Stage { split: Split, years: u32, longest_part: Int }
+
+fn Stage.new(run: Cycle, part: Cycle) -> Stage {
+  parts = run.years / part.years
+  split = Split(split_evenly(run.days, parts))
+  Stage { split, years: u32(part.years), longest_part: run.days.ceil_div(parts) }
+}
+
+// The stages that take a day down to its year, outermost first. `cycles` starts with a common year.
+//
+// They count years from just after a leap day, so a cycle can only change its own last day. One
+// that adds a day makes its last part longer, which an affine function can say. One that takes a
+// day away only stops early, so it needs no stage unless it's the outermost.
+pub fn year_stages(cycles: [Cycle]) -> List<Stage> {
+  var stages = List<Stage>()
+  for index in reverse 0..cycles.size {
+    if index % 2 == 1 { continue }
+    run = cycles[min(index + 1, cycles.size - 1)]
+    stage = Stage(run, cycles[index])
+
+    // A shift drifts a little with each run. If it would drift too far, whole runs go first.
+    if stage.split.reach < days_left(stages) { push_exact(edit stages, Stage(run, run)) }
+    push_exact(edit stages, stage)
+  }
+
+  stages
+}
+
+// How many days the next stage has to be exact for.
+fn days_left(stages: [Stage]) -> Int { stages.last()?.longest_part else least_reach }
+
+fn push_exact(edit stages: List<Stage>, stage: Stage) {
+  if stage.split.reach < days_left(stages) {
+    panic("32 bits are enough to peel off whole cycles, or to split one of up to 2^30 days")
+  }
+
+  stages.push(stage)
+}
