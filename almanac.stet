@@ -1,3 +1,78 @@
 // Converts between day counts and the dates of an invented calendar, without dividing.
+//
+// Day 0 is the first day of year 1. The year before that is 0, and the one before that is -1.
 
 pub module
+
+import ./date
+import ./months { Months }
+import ./rules
+import ./stage { Stage }
+
+pub type Date = date.Date
+pub type Rules = rules.Rules
+pub type RulesError = rules.RulesError
+
+// If years had one day each, the day after this would be in a year that doesn't fit in a Date.
+const latest_day = 0x7fff_fffe
+
+pub type Calendar {
+  // The range of days that it converts. It's at least 500 million days on each side of day 0.
+  pub readonly first_day: i32,
+  pub readonly last_day: i32,
+
+  // The stages count from an origin, which is the start of a cycle long before day 0.
+  days_since_origin: u32,
+  origin_year: Int,
+  stages: List<Stage>,
+  months: Months,
+}
+
+pub data DayOutOfRange { day: Int, first_day: Int, last_day: Int }
+
+pub DayOutOfRange is Shown {
+  fn text(self) -> Text {
+    "day {@day} is outside the calendar's range, which is from {@first_day} to {@last_day}"
+  }
+}
+
+pub fn Calendar.new(rules: Rules) -> Calendar fails RulesError {
+  cycles = rules.cycles()
+  months = Months(rules)
+  stages = stage.year_stages(cycles)
+
+  // Day 0 goes as near to the middle of the exact range as whole cycles allow.
+  reach = stages[0].split.reach
+  whole = cycles[cycles.size - 1]
+  cycles_back = (reach / 2 - months.days_before_new_year + whole.days / 2) / whole.days
+  days_since_origin = cycles_back * whole.days + months.days_before_new_year
+
+  Calendar {
+    first_day: i32(max(-days_since_origin, i32.min_value())),
+    last_day: i32(min(reach - 1 - days_since_origin, latest_day)),
+    days_since_origin: u32(days_since_origin),
+    origin_year: -cycles_back * whole.years,
+    stages,
+    months,
+  }
+}
+
+pub inline fn Calendar.has_day(self, day: Int) -> Bool { @first_day <= day <= @last_day }
+
+pub fn Calendar.to_date(self, day: Int) -> Date fails DayOutOfRange {
+  claim fails == (day < @first_day or day > @last_day)
+
+  if not @has_day(day) { fail @out_of_range(day) }
+  @date_in_range(i32(day))
+}
+
+fn Calendar.out_of_range(self, day: Int) -> DayOutOfRange {
+  DayOutOfRange { day, first_day: @first_day, last_day: @last_day }
+}
+
+// Negative days and years are kept as their low 32 bits, which is why the sums wrap.
+inline fn Calendar.date_in_range(self, day: i32) -> Date {
+  var rest = u32.wrap(day) +% @days_since_origin, year = u32.wrap(@origin_year)
+  for stage in @stages { (year, rest) = stage.peel(year, rest) }
+  @months.date(year, rest)
+}

@@ -27,6 +27,8 @@ pub type RulesError =
   | no_such_leap_month(Int)
   | cycle_not_nested(Int)  // The cycle's years.
   | cycle_too_long
+  | uneven_months
+  | months_too_fine
 
 pub RulesError is Shown {
   fn text(self) -> Text {
@@ -38,18 +40,20 @@ pub RulesError is Shown {
       :cycle_not_nested(years) =>
         "a leap cycle of {years} years isn't positive and a larger multiple of the one before"
       :cycle_too_long => "the calendar has to repeat within {max_cycle_days} days"
+      :uneven_months => "no affine function gives these months, with the leap day last"
+      :months_too_fine => "no 32-bit multiplier tells so many long months apart"
     }
   }
 }
 
 // A run of years, and the days in it if no longer cycle changes its last year.
-pub data Cycle { years: Int, days: Int }
+internal data Cycle { years: Int, days: Int }
 
 // The number of the month that gets the leap day.
-pub fn Rules.month_of_leap_day(self) -> Int { @leap_month else @months.size }
+internal fn Rules.month_of_leap_day(self) -> Int { @leap_month else @months.size }
 
 // The days in each month of the calendar's longest year.
-pub fn Rules.longest_months(self) -> List<Int> fails RulesError {
+internal fn Rules.longest_months(self) -> List<Int> fails RulesError {
   if @months.is_empty() { fail :no_months }
   if @months.size > max_months { fail :too_many_months }
   leap_month = @month_of_leap_day()
@@ -67,7 +71,7 @@ pub fn Rules.longest_months(self) -> List<Int> fails RulesError {
 
 // The common year, and then each leap cycle. Those at odd positions end by adding a day, and those
 // at even positions by taking it away.
-pub fn Rules.cycles(self) -> List<Cycle> fails RulesError {
+internal fn Rules.cycles(self) -> List<Cycle> fails RulesError {
   var inner = Cycle { years: 1, days: @longest_months().sum() - Int(not @leap_cycles.is_empty()) }
   if inner.days > max_cycle_days { fail :cycle_too_long }
 

@@ -30,6 +30,12 @@ fn Stage.new(run: Cycle, part: Cycle) -> Stage {
   Stage { split, years: u32(part.years), longest_part: run.days.ceil_div(parts) }
 }
 
+// Moves the whole parts in `days` over to `year`, and returns the new year and the days left over.
+pub inline fn Stage.peel(self, year: u32, days: u32) -> (u32, u32) {
+  (parts, rest) = @split.peel(days)
+  (year +% parts *% @years, rest)
+}
+
 // The stages that take a day down to its year, outermost first. `cycles` starts with a common year.
 //
 // They count years from just after a leap day, so a cycle can only change its own last day. One

@@ -1,0 +1,141 @@
+import sim
+import ./test/plain/counting
+
+const earth_months: List<Int> = [31, 28, 31, 30, 31, 30, 31, 31, 30, 31, 30, 31]
+
+fn earth(leap_cycles: List<Int>) -> Rules {
+  Rules { months: earth_months, leap_cycles, leap_month: 2 }
+}
+
+// Rules that can be expressed: months along a line with the last cut short, and then rotated.
+fn any_rules() -> Rules {
+  count = 1 + Sim.below(sim.one_of([2, 15, 60]))
+  parts = 1 + Sim.below(12)
+  days = parts + Sim.below(parts * sim.one_of([1, 40, 1000]))
+  offset = Sim.below(parts)
+  var months =
+    List.filled_by(count, i => ((i + 1) * days + offset) / parts - (i * days + offset) / parts)
+  months[count - 1] -= Sim.below(months[count - 1])
+
+  var leap_cycles = List<Int>(), years = 1
+  for depth in 0..Sim.below(7) {
+    years *= min(depth + 1, 2) + Sim.below(sim.one_of([1, 5, 40, 5000]))
+    if months[count - 1] > 1 and years * months.sum() <= 1 << 30 {
+      leap_cycles.push(years)
+    } else {
+      break
+    }
+  }
+
+  if not leap_cycles.is_empty() { months[count - 1] -= 1 }
+  after_leap = Sim.below(count)
+  Rules {
+    months: months[after_leap..] + months[..after_leap],
+    leap_cycles,
+    leap_month: count - after_leap,
+  }
+}
+
+// Counts forward a day at a time, over those of the days that are in range.
+fn expect_counting(rules: Rules, calendar: Calendar, from: Int, to: Int) {
+  first = max(from, calendar.first_day)
+  last = min(to, calendar.last_day)
+  if first > last { return }
+
+  var date = counting.date_of(rules, first)
+  for day in first..=last {
+    expect calendar.to_date(day) == date
+    if day < last { date = counting.day_after(rules, date) }
+  }
+
+  expect counting.date_of(rules, last) == date
+}
+
+// The dates are from Python's datetime.
+test "it agrees with the real Gregorian calendar" {
+  calendar = Calendar(earth([4, 100, 400]))
+  expect calendar.to_date(0) == Date(1, 1, 1)
+  expect calendar.to_date(-1) == Date(0, 12, 31)
+  expect calendar.to_date(693_653) == Date(1900, 2, 28)
+  expect calendar.to_date(693_654) == Date(1900, 3, 1)
+  expect calendar.to_date(719_162) == Date(1970, 1, 1)
+  expect calendar.to_date(730_178) == Date(2000, 2, 29)
+  expect calendar.to_date(3_652_058) == Date(9999, 12, 31)
+}
+
+test "it matches counting through a whole cycle on each side of day 0" {
+  rules = Rules { months: [4, 2, 4, 3], leap_cycles: [3, 6, 18, 36, 108], leap_month: 2 }
+  expect_counting(rules, Calendar(rules), -1500, 1500)
+}
+
+test "any calendar matches counting, wherever it's most likely to slip" (_seed: u8) {
+  rules = any_rules()
+  trace(rules)
+  calendar = Calendar(rules)
+  expect calendar.first_day <= -500_000_000 and calendar.last_day >= 500_000_000
+  expect calendar.to_date(0) == Date(1, 1, 1)
+
+  somewhere = calendar.first_day + Sim.below(Int(calendar.last_day) - calendar.first_day)
+  for day in [calendar.first_day, 0, somewhere, calendar.last_day] {
+    expect_counting(rules, calendar, day - 50, day + 50)
+
+    // Each cycle's leap day, or the place where it's missing, before and after that day.
+    for years in [1] + rules.leap_cycles {
+      year = Int(counting.date_of(rules, day).year()).floor_div(years) * years
+      for near in [year, year + years] {
+        leap_day = counting.new_year(rules, near) + rules.months[..rules.month_of_leap_day()].sum()
+        expect_counting(rules, calendar, leap_day - 2, leap_day + 2)
+      }
+    }
+  }
+}
+
+test "any rules at all are refused or counted correctly" (
+  months: List<u8>,
+  cycles: List<u8>,
+  leap: u8,
+) {
+  rules = Rules {
+    months: months.first_items(5).map(days => Int(days) % 6),
+    leap_cycles: cycles.first_items(2).map(years => Int(years) % 7),
+    leap_month: Int(leap) % 4,
+  }
+
+  calendar = Calendar(rules) catch _ { return }
+  expect_counting(rules, calendar, -200, 200)
+}
+
+test "days outside the range are refused" {
+  calendar = Calendar(earth(each([], [4], [7], [4, 100, 400])))
+  (first_day, last_day) = (Int(calendar.first_day), Int(calendar.last_day))
+  day = each(first_day - 1, last_day + 1, 1 << 32, Int.min_value(), Int.max_value())
+  expect calendar.to_date(day) fails DayOutOfRange { day, first_day, last_day }
+}
+
+test "years of one day still fit in a Date" {
+  calendar = Calendar(Rules { months: [1] })
+  expect calendar.to_date(calendar.first_day) == Date(-0x7fff_ffff, 1, 1)
+  expect calendar.to_date(calendar.last_day) == Date(0x7fff_ffff, 1, 1)
+}
+
+test "without a leap day, the months can fit from any starting point" {
+  // The last of these fits as 30, 31, 31, 31, 30 and a month of 31 that stops early.
+  months: List<Int> = each(earth_months, [5, 30, 30, 30], [31, 31, 31, 30, 30, 30])
+  rules = Rules { months }
+  expect_counting(rules, Calendar(rules), -400, 400)
+}
+
+test "months that no affine function gives are refused" {
+  // Two short months, a long last month, and long months that are bunched together.
+  months: List<Int> = each([30, 5, 30, 5], [30, 30, 30, 32], [31, 31, 31, 31, 30, 30, 30, 30])
+  expect Calendar(Rules { months }) fails :uneven_months
+
+  // The short month has to be the one that gets the leap day, and that mustn't make it too long.
+  expect Calendar(Rules { ..earth([4]), leap_month: 12 }) fails :uneven_months
+  expect Calendar(Rules { months: [30, 30, 31], leap_cycles: [4] }) fails :uneven_months
+}
+
+test "months that 32 bits can't tell apart are refused" {
+  months = List.filled_by(10_000, i => 60_000 + (i + 1) * 3001 / 9973 - i * 3001 / 9973)
+  expect Calendar(Rules { months }) fails :months_too_fine
+}

@@ -1,0 +1,53 @@
+// The last step of a conversion, which peels off the month.
+//
+// It works in shifted years, which start just after the leap month. That puts the leap day last,
+// where it moves no other day, so one function serves both common and leap years.
+import ./affine
+import ./date { Date }
+import ./rules { Rules, RulesError }
+import ./stage { Split }
+
+pub type Months {
+  split: Split,
+  count: u32,
+
+  // The number of the month that a shifted year ends with.
+  last: u32,
+
+  // The days in a shifted year that come before month 1.
+  pub readonly days_before_new_year: Int,
+}
+
+pub fn Months.new(rules: Rules) -> Months fails RulesError {
+  lengths = rules.longest_months()
+
+  // Without a leap day, a shifted year can end with whichever month makes the rest fit.
+  choices = if rules.leap_cycles.is_empty() {
+    List.filled_by(lengths.size, i => lengths.size - i)
+  } else {
+    [rules.month_of_leap_day()]
+  }
+
+  for last in choices {
+    f = affine.fit(lengths[last..] + lengths[..last]) else continue
+    split = Split(f)
+    if split.reach < lengths.sum() { fail :months_too_fine }
+    days_before_new_year = lengths[last..].sum()
+    return Months { split, count: u32(lengths.size), last: u32(last), days_before_new_year }
+  }
+
+  fail :uneven_months
+}
+
+// The date of a day in the shifted year that starts after month `last` of `year`. A negative year
+// is passed as its low 32 bits.
+pub inline fn Months.date(self, year: u32, day_of_year: u32) -> Date {
+  (part, day) = @split.peel(day_of_year)
+  month = @last +% part +% 1
+  is_next_year = month > @count
+  Date(
+    i32.wrap(year +% u32(is_next_year)),
+    u16.wrap(if is_next_year { month -% @count } else { month }),
+    u16.wrap(day +% 1),
+  )
+}

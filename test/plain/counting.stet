@@ -1,0 +1,51 @@
+// The plain version that the tests compare with. It reads the rules as they're written, and shares
+// none of the package's arithmetic.
+import almanac { Date, Rules }
+
+pub fn is_leap(rules: Rules, year: Int) -> Bool {
+  rules.leap_cycles.count(years => year % years == 0) % 2 == 1
+}
+
+pub fn month_days(rules: Rules, year: Int, month: Int) -> Int {
+  has_leap_day = month == (rules.leap_month else rules.months.size) and is_leap(rules, year)
+  rules.months[month - 1] + Int(has_leap_day)
+}
+
+pub fn exists(rules: Rules, date: Date) -> Bool {
+  1 <= date.month() <= rules.months.size
+    and 1 <= date.day() <= month_days(rules, date.year(), date.month())
+}
+
+pub fn day_after(rules: Rules, date: Date) -> Date {
+  (year, month, day) = (date.year(), date.month(), date.day())
+  if day < month_days(rules, year, month) { return Date(year, month, day + 1) }
+  if month < rules.months.size { Date(year, month + 1, 1) } else { Date(year + 1, 1, 1) }
+}
+
+// The day on which a year starts.
+pub fn new_year(rules: Rules, year: Int) -> Int {
+  var days = (year - 1) * rules.months.sum()
+  for index, years in rules.leap_cycles {
+    times = (year - 1).floor_div(years)
+    days += if index % 2 == 0 { times } else { -times }
+  }
+
+  days
+}
+
+// Finds a date that's too far away to count to, by searching for its year and then its month.
+pub fn date_of(rules: Rules, day: Int) -> Date {
+  var year = -(1 << 31), too_late = 1 << 31
+  while year + 1 < too_late {
+    middle = (year + too_late).floor_div(2)
+    if new_year(rules, middle) <= day { year = middle } else { too_late = middle }
+  }
+
+  var month = 1, rest = day - new_year(rules, year)
+  while rest >= month_days(rules, year, month) {
+    rest -= month_days(rules, year, month)
+    month += 1
+  }
+
+  Date(i32(year), u16(month), u16(rest + 1))
+}
