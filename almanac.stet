@@ -20,6 +20,8 @@ pub type Calendar {
   // The range of days that it converts. It's at least 500 million days on each side of day 0.
   pub readonly first_day: i32,
   pub readonly last_day: i32,
+  pub readonly first_date: Date = Date(1, 1, 1),
+  pub readonly last_date: Date = Date(1, 1, 1),
 
   // The stages count from an origin, which is the start of a cycle long before day 0.
   days_since_origin: u32,
@@ -36,18 +38,29 @@ pub DayOutOfRange is Shown {
   }
 }
 
+pub type DateError = no_such_date(Date) | out_of_range(Date)
+
+pub DateError is Shown {
+  fn text(self) -> Text {
+    match self {
+      :no_such_date(date) => "the calendar has no date {date}"
+      :out_of_range(date) => "{date} is outside the calendar's range"
+    }
+  }
+}
+
 pub fn Calendar.new(rules: Rules) -> Calendar fails RulesError {
   cycles = rules.cycles()
   months = Months(rules)
   stages = stage.year_stages(cycles)
 
   // Day 0 goes as near to the middle of the exact range as whole cycles allow.
-  reach = stages[0].split.reach
+  reach = stages[0].reach
   whole = cycles[cycles.size - 1]
   cycles_back = (reach / 2 - months.days_before_new_year + whole.days / 2) / whole.days
   days_since_origin = cycles_back * whole.days + months.days_before_new_year
 
-  Calendar {
+  var calendar = Calendar {
     first_day: i32(max(-days_since_origin, i32.min_value())),
     last_day: i32(min(reach - 1 - days_since_origin, latest_day)),
     days_since_origin: u32(days_since_origin),
@@ -55,6 +68,10 @@ pub fn Calendar.new(rules: Rules) -> Calendar fails RulesError {
     stages,
     months,
   }
+
+  calendar.first_date = calendar.date_in_range(calendar.first_day)
+  calendar.last_date = calendar.date_in_range(calendar.last_day)
+  calendar
 }
 
 pub inline fn Calendar.has_day(self, day: Int) -> Bool { @first_day <= day <= @last_day }
@@ -64,6 +81,21 @@ pub fn Calendar.to_date(self, day: Int) -> Date fails DayOutOfRange {
 
   if not @has_day(day) { fail @out_of_range(day) }
   @date_in_range(i32(day))
+}
+
+pub fn Calendar.to_day(self, date: Date) -> Int fails DateError {
+  claim if succeeds { @has_day(result) and @to_date(result) == date }
+
+  if date < @first_date or date > @last_date { fail :out_of_range(date) }
+  var (year, day) = @months.place(date) else fail :no_such_date(date)
+  var years = u32(year - @origin_year)
+  for stage in @stages { (years, day) = stage.unpeel(years, day) }
+  day -= @days_since_origin
+
+  // A day past the end of its month spills into a later one. Converting it back shows that, with
+  // no need for month lengths or leap rules.
+  if not @has_day(day) or @date_in_range(i32(day)) != date { fail :no_such_date(date) }
+  day
 }
 
 fn Calendar.out_of_range(self, day: Int) -> DayOutOfRange {

@@ -36,7 +36,7 @@ fn any_rules() -> Rules {
   }
 }
 
-// Counts forward a day at a time, over those of the days that are in range.
+// Counts forward a day at a time over those of the days that are in range, and converts both ways.
 fn expect_counting(rules: Rules, calendar: Calendar, from: Int, to: Int) {
   first = max(from, calendar.first_day)
   last = min(to, calendar.last_day)
@@ -45,6 +45,7 @@ fn expect_counting(rules: Rules, calendar: Calendar, from: Int, to: Int) {
   var date = counting.date_of(rules, first)
   for day in first..=last {
     expect calendar.to_date(day) == date
+    expect calendar.to_day(date) == day
     if day < last { date = counting.day_after(rules, date) }
   }
 
@@ -110,6 +111,40 @@ test "days outside the range are refused" {
   (first_day, last_day) = (Int(calendar.first_day), Int(calendar.last_day))
   day = each(first_day - 1, last_day + 1, 1 << 32, Int.min_value(), Int.max_value())
   expect calendar.to_date(day) fails DayOutOfRange { day, first_day, last_day }
+}
+
+test "February 29th only exists in leap years" {
+  calendar = Calendar(earth([4, 100, 400]))
+  expect calendar.to_day(Date(2000, 2, 29)) == 730_178
+  date = Date(each(1900, 2023, -100, -1), 2, 29)
+  expect calendar.to_day(date) fails :no_such_date(date)
+}
+
+test "a date is accepted just when it exists and is in range" (_seed: u8) {
+  rules = any_rules()
+  trace(rules)
+  calendar = Calendar(rules)
+  first = counting.date_of(rules, calendar.first_day)
+  last = counting.date_of(rules, calendar.last_day)
+  expect (calendar.first_date, calendar.last_date) == (first, last)
+
+  years = [i32.min_value(), first.year() - 1, first.year(), -1, 0, 1, last.year(), i32.max_value()]
+  leap_month = rules.month_of_leap_day()
+  for year in years + rules.leap_cycles.map(cycle => i32(cycle)) {
+    for month in [0, 1, leap_month, rules.months.size, rules.months.size + 1, 65_535] {
+      length = if 1 <= month <= rules.months.size { rules.months[month - 1] } else { 1 }
+      for day in [0, 1, length, length + 1, length + 2, 65_535] {
+        date = Date(year, u16(month), u16(day))
+        if date < first or date > last {
+          expect calendar.to_day(date) fails :out_of_range(date)
+        } else if counting.exists(rules, date) {
+          expect counting.date_of(rules, calendar.to_day(date)) == date
+        } else {
+          expect calendar.to_day(date) fails :no_such_date(date)
+        }
+      }
+    }
+  }
 }
 
 test "years of one day still fit in a Date" {

@@ -51,3 +51,13 @@ pub inline fn Months.date(self, year: u32, day_of_year: u32) -> Date {
     u16.wrap(day +% 1),
   )
 }
+
+// The year and the day of the year that `date` takes, or none if there's no such month. It doesn't
+// check that the month has that day.
+pub inline fn Months.place(self, date: Date) -> (Int, Int)? {
+  month = u32(date.month())
+  if not 1 <= month <= @count { return none }
+  is_next_year = month <= @last
+  part = (if is_next_year { month + @count } else { month }) - @last - 1
+  (Int(date.year()) - Int(is_next_year), Int(@split.start_of(part)) + date.day() - 1)
+}

@@ -18,22 +18,46 @@ pub fn Split.new(f: Affine) -> Split {
 // The part that a day is in, and the day within that part. All three count from 0.
 pub inline fn Split.peel(self, day: u32) -> (u32, u32) {
   part = @part.at(day)
-  (part, day -% @start.at(part))
+  (part, day -% @start_of(part))
 }
 
+pub inline fn Split.start_of(self, part: u32) -> u32 { @start.at(part) }
+
 // Splits a run of days into parts that each have the same number of years.
-pub data Stage { split: Split, years: u32, longest_part: Int }
+pub type Stage {
+  split: Split,
+  years: u32,
+  part_of_year: Shifted,
+  longest_part: Int,
+
+  // It's exact in both directions for this many days.
+  pub readonly reach: Int,
+}
 
 fn Stage.new(run: Cycle, part: Cycle) -> Stage {
   parts = run.years / part.years
-  split = Split(split_evenly(run.days, parts))
-  Stage { split, years: u32(part.years), longest_part: run.days.ceil_div(parts) }
+  part_of_day = split_evenly(run.days, parts)
+  split = Split(part_of_day)
+  part_of_year = Shifted(split_evenly(part.years, 1))
+  Stage {
+    split,
+    years: u32(part.years),
+    part_of_year,
+    longest_part: run.days.ceil_div(parts),
+    reach: min(split.reach, part_of_day.inverse().at(part_of_year.reach / part.years)),
+  }
 }
 
 // Moves the whole parts in `days` over to `year`, and returns the new year and the days left over.
 pub inline fn Stage.peel(self, year: u32, days: u32) -> (u32, u32) {
   (parts, rest) = @split.peel(days)
   (year +% parts *% @years, rest)
+}
+
+// Moves the whole parts in `years` over to `day`, and returns the years left over and the new day.
+pub inline fn Stage.unpeel(self, years: u32, day: Int) -> (u32, Int) {
+  parts = @part_of_year.at(years)
+  (years - parts * @years, day + @split.start_of(parts))
 }
 
 // The stages that take a day down to its year, outermost first. `cycles` starts with a common year.
@@ -49,7 +73,7 @@ pub fn year_stages(cycles: [Cycle]) -> List<Stage> {
     stage = Stage(run, cycles[index])
 
     // A shift drifts a little with each run. If it would drift too far, whole runs go first.
-    if stage.split.reach < days_left(stages) { push_exact(edit stages, Stage(run, run)) }
+    if stage.reach < days_left(stages) { push_exact(edit stages, Stage(run, run)) }
     push_exact(edit stages, stage)
   }
 
@@ -60,7 +84,7 @@ pub fn year_stages(cycles: [Cycle]) -> List<Stage> {
 fn days_left(stages: [Stage]) -> Int { stages.last()?.longest_part else least_reach }
 
 fn push_exact(edit stages: List<Stage>, stage: Stage) {
-  if stage.split.reach < days_left(stages) {
+  if stage.reach < days_left(stages) {
     panic("32 bits are enough to peel off whole cycles, or to split one of up to 2^30 days")
   }
 
