@@ -4,6 +4,7 @@
 
 pub module
 
+import cpu/simd512
 import ./date
 import ./months { Months }
 import ./rules
@@ -15,6 +16,9 @@ pub type RulesError = rules.RulesError
 
 // If years had one day each, the day after this would be in a year that doesn't fit in a Date.
 const latest_day = 0x7fff_fffe
+
+// How many days are converted side by side. Fewer are slower, and more are no faster.
+const lanes = 64
 
 pub type Calendar {
   // The range of days that it converts. It's at least 500 million days on each side of day 0.
@@ -81,6 +85,42 @@ pub fn Calendar.to_date(self, day: Int) -> Date fails DayOutOfRange {
 
   if not @has_day(day) { fail @out_of_range(day) }
   @date_in_range(i32(day))
+}
+
+// Converts many days at once, several times faster than `to_date`. `dates` is made the same size as
+// `days`, so one list can be used for every batch. If a day is out of range, it's left as it was.
+pub simd fn Calendar.to_dates(self, days: [i32], edit dates: List<Date>) fails DayOutOfRange {
+  claim fails == days.any(day => day < @first_day or day > @last_day)
+  claim if fails { dates == old dates }
+  tested claim if succeeds {
+    dates.size == days.size and every i, day in days { dates[i] == @to_date(day) }
+  }
+
+  simd512.enable()
+  if days.find_where(day => not @has_day(day)) is some(at) { fail @out_of_range(days[at]) }
+  dates.truncate(days.size)
+  dates.grow_to(days.size, @first_date)
+
+  var at: Size = 0
+  while at + lanes <= days.size {
+    @convert_lanes(days[at..at + lanes], edit dates[at..at + lanes])
+    at += lanes
+  }
+
+  for i in at..days.size { dates[i] = @date_in_range(days[i]) }
+}
+
+// This is `date_in_range`, with each step done for every lane before the next step starts.
+inline fn Calendar.convert_lanes(self, days: [i32], edit dates: [Date]) {
+  require days.size == lanes, dates.size == lanes
+
+  var rest = [u32(0); lanes], year = [u32.wrap(@origin_year); lanes]
+  for k in 0..lanes { rest[k] = u32.wrap(days[k]) +% @days_since_origin }
+  for stage in @stages {
+    for k in 0..lanes { (year[k], rest[k]) = stage.peel(year[k], rest[k]) }
+  }
+
+  for k in 0..lanes { dates[k] = @months.date(year[k], rest[k]) }
 }
 
 pub fn Calendar.to_day(self, date: Date) -> Int fails DateError {

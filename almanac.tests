@@ -113,6 +113,31 @@ test "days outside the range are refused" {
   expect calendar.to_date(day) fails DayOutOfRange { day, first_day, last_day }
 }
 
+test "a batch gets the right dates, whatever its size and order" (size: u8, old_size: u8) {
+  rules = any_rules()
+  trace(rules)
+  calendar = Calendar(rules)
+  width = Int(calendar.last_day) - calendar.first_day + 1
+  days = List.filled_by(size, _ => {
+    i32(calendar.first_day + sim.one_of([0, width - 1, Sim.below(width), Sim.below(width)]))
+  })
+
+  var dates = List.filled(old_size, Date(0, 0, 0))
+  calendar.to_dates(days, edit dates)
+  expect dates == days.map(day => counting.date_of(rules, day))
+}
+
+test "a batch with a day out of range is refused, and changes nothing" {
+  // This calendar's range stops short of an i32's at both ends.
+  calendar = Calendar(earth([3]))
+  (first_day, last_day) = (Int(calendar.first_day), Int(calendar.last_day))
+  day = each(first_day - 1, last_day + 1)
+  var days = List.filled(130, i32(0)), dates: List<Date> = [Date(9, 9, 9)]
+  days[each(0, 63, 64, 129)] = i32(day)
+  expect calendar.to_dates(days, edit dates) fails DayOutOfRange { day, first_day, last_day }
+  expect dates == [Date(9, 9, 9)]
+}
+
 test "February 29th only exists in leap years" {
   calendar = Calendar(earth([4, 100, 400]))
   expect calendar.to_day(Date(2000, 2, 29)) == 730_178

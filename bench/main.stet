@@ -1,0 +1,51 @@
+// Times a billion conversions of each kind, on one core.
+import almanac { Calendar, Date, Rules }
+import random
+
+const total = 1_000_000_000
+
+// Batches of this size don't fit in a core's own cache.
+const batch_size = 1_000_000
+
+fn main() {
+  time_calendar("gregorian", Rules {
+    months: [31, 28, 31, 30, 31, 30, 31, 31, 30, 31, 30, 31],
+    leap_cycles: [4, 100, 400],
+    leap_month: 2,
+  })
+}
+
+fn time_calendar(name: Str, rules: Rules) {
+  start = Clock.monotonic()
+  calendar = Calendar(rules)
+  setup = Clock.monotonic() - start
+  Console.print("{name}: days {calendar.first_day} to {calendar.last_day}, set up in {setup}")
+
+  var rng = random.new(1), dates = List<Date>()
+  width = Int(calendar.last_day) - calendar.first_day + 1
+  var days = List.filled_by(batch_size, _ => i32(calendar.first_day + rng.below(width)))
+
+  time_batches("to_dates", () => {
+    calendar.to_dates(days, edit dates)
+    Int(dates[batch_size / 2].day())
+  })
+
+  time_batches("to_date", () => {
+    for i, day in days { dates[i] = calendar.to_date(day) }
+    Int(dates[batch_size / 2].day())
+  })
+
+  time_batches("to_day", () => {
+    for i, date in dates { days[i] = i32(calendar.to_day(date)) }
+    Int(days[batch_size / 2])
+  })
+}
+
+// The batches' results are added up and printed, so that the compiler can't drop the work.
+fn time_batches<E>(name: Str, batch: fn() -> Int fails E) fails E {
+  start = Clock.monotonic()
+  var checksum = 0
+  for _ in 0..total / batch_size { checksum += batch() }
+  seconds = (Clock.monotonic() - start).float_seconds()
+  Console.print("  {name.pad_end(8)} {seconds.to_fixed(2)} s  (checksum {checksum})")
+}
