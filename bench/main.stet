@@ -1,6 +1,7 @@
 // Times a billion conversions of each kind, on one core.
 import almanac { Calendar, Date, Rules }
 import random
+import almanac/samples
 
 const total = 1_000_000_000
 
@@ -8,11 +9,7 @@ const total = 1_000_000_000
 const batch_size = 1_000_000
 
 fn main() {
-  time_calendar("gregorian", Rules {
-    months: [31, 28, 31, 30, 31, 30, 31, 31, 30, 31, 30, 31],
-    leap_cycles: [4, 100, 400],
-    leap_month: 2,
-  })
+  for (name, rules) in samples.all { time_calendar(name, rules) }
 }
 
 fn time_calendar(name: Str, rules: Rules) {
