@@ -1,11 +1,17 @@
 // Euclidean affine functions, which split a run of days into parts of nearly equal length.
 
+part proofs/peak
+
 // The function (multiplier * n + addend) / divisor, rounded down.
 pub data Affine { multiplier: Int, addend: Int, divisor: Int }
   where multiplier > 0 and addend >= 0 and divisor > 0
 
+// What the claims mean by the function's value. Its arithmetic can't overflow.
+pub spec fn Affine.value(self, n: Int) -> Int { (@multiplier * n + @addend) / @divisor }
+
 pub fn Affine.at(self, n: Int) -> Int {
   require n >= 0
+  claim result == @value(n)
 
   Int((i128(@multiplier) * n + @addend) / @divisor)
 }
@@ -80,23 +86,57 @@ fn furthest_from(slope: Slope, lengths: [Int]) -> (Start, Start) {
 // multiplier and divisor swapped, so this takes as few steps as Euclid's algorithm.
 pub fn Affine.peak(self, n_weight: i128, f_weight: i128, last: Int) -> i128 {
   require last >= 0
+  claim terminates
+  claim every n in 0..=last { @weighed(n_weight, f_weight, n) <= result }
+  decreases @divisor
 
-  // Whole numbers are taken out, which leaves a function that starts at 0 and rises by 0 or 1.
+  // Taking out the whole numbers leaves a function that starts at 0, and rises by 0 or 1.
   multiplier = @multiplier % @divisor
   addend = @addend % @divisor
   weight = n_weight + f_weight * (@multiplier / @divisor)
   at_zero = f_weight * (@addend / @divisor)
   rises = Int((i128(multiplier) * last + addend) / @divisor)
-
   at_last = at_zero + weight * last + f_weight * rises
-  if rises == 0 { return max(at_zero, at_last) }
+
+  spec d = @divisor
+  prove every n in 0..=last {
+    @weighed(n_weight, f_weight, n)
+        == at_zero + weight * n + f_weight * line(multiplier, addend, d, n)
+      and 0 <= line(multiplier, addend, d, n) <= rises
+  } by {
+    whole_numbers_out(self, n_weight, f_weight, n)
+    line_rises(multiplier, addend, d, n, last)
+  }
+
+  if rises == 0 {
+    prove every n in 0..=last { @weighed(n_weight, f_weight, n) <= max(at_zero, at_last) } by {
+      prove line(multiplier, addend, d, n) == 0
+      times_keeps_order(weight, n, last)
+      times_keeps_order(weight, 0, n)
+    }
+
+    return max(at_zero, at_last)
+  }
 
   // This gives the last n before each rise.
   ends = Affine { multiplier: @divisor, addend: @divisor - addend - 1, divisor: multiplier }
-  before_rise = at_zero + ends.peak(f_weight, weight, rises - 1)
-  if weight >= 0 {
-    max(before_rise, at_last)
-  } else {
-    max(at_zero, before_rise + weight + f_weight)
+
+  // allow(deep-input): Euclid's algorithm takes fewer than 100 steps on 64-bit numbers.
+  before_rise = ends.peak(f_weight, weight, rises - 1)
+  peak = at_zero
+    + if weight >= 0 {
+      max(before_rise, at_last - at_zero)
+    } else {
+      max(0, before_rise + weight + f_weight)
+    }
+
+  prove every n in 0..=last { @weighed(n_weight, f_weight, n) <= peak } by {
+    peak_is_at_an_end(ends, addend, weight, f_weight, last, before_rise, n)
   }
+
+  peak
+}
+
+pub spec fn Affine.weighed(self, n_weight: Int, f_weight: Int, n: Int) -> Int {
+  n_weight * n + f_weight * @value(n)
 }

@@ -15,9 +15,14 @@ pub inline fn Shifted.at(self, n: u32) -> u32 {
   u32.wrap((u64(@multiplier) * u64(n) +% @addend) >> @shift)
 }
 
+pub spec fn Shifted.agrees_with(self, f: Affine) -> Bool {
+  every n in 0..@reach { @at(u32(n)) == f.value(n) }
+}
+
 // The multiply and shift that agrees with f for longest, of those with the largest shift.
 pub fn Shifted.new(f: Affine) -> Shifted {
   require f.multiplier / f.divisor < u32.max_value()
+  claim result.agrees_with(f)
 
   var shift: Shift = 63
   while scaled_slope(f, shift) >= u32.max_value() { shift -= 1 }
@@ -32,8 +37,12 @@ fn scaled_slope(f: Affine, shift: Shift) -> i128 { (i128(f.multiplier) << shift)
 
 // Finds the longest reach that any addend gives, by a binary search.
 fn furthest_reaching(f: Affine, multiplier: u32, shift: Shift) -> Shifted {
+  claim result.agrees_with(f)
+
   var best = Shifted { multiplier, addend: 0, shift, reach: 0 }, too_far = (1 << 32) + 1
   while best.reach + 1 < too_far {
+    invariant best.agrees_with(f)
+
     reach = (best.reach + too_far) / 2
     match exact_addend(f, multiplier, shift, reach - 1) {
       some(addend) => best = Shifted { multiplier, addend, shift, reach }
@@ -47,7 +56,10 @@ fn furthest_reaching(f: Affine, multiplier: u32, shift: Shift) -> Shifted {
 // The least addend that makes the shift agree with f from 0 to `last` without overflow, if any
 // does.
 fn exact_addend(f: Affine, multiplier: u32, shift: Shift, last: Int) -> u64? {
-  require last >= 0
+  require 0 <= last < 1 << 32
+  claim if result is some(addend) {
+    Shifted { multiplier, addend, shift, reach: last + 1 }.agrees_with(f)
+  }
 
   // They agree at n if multiplier * n + addend is at least f(n) * scale, but by less than scale.
   scale = i128(1) << shift

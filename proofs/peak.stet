@@ -1,0 +1,70 @@
+// The lemmas behind Affine.peak.
+
+part of affine
+
+// An affine function whose multiplier may be 0.
+spec fn line(multiplier: Int, addend: Int, divisor: Int, n: Int) -> Int {
+  if divisor > 0 { (multiplier * n + addend) / divisor } else { 0 }
+}
+
+proof fn times_keeps_order(weight: Int, low: Int, high: Int) {
+  require low <= high
+  claim if weight >= 0 { weight * low <= weight * high } else { weight * low >= weight * high }
+}
+
+proof fn line_rises(multiplier: Int, addend: Int, divisor: Int, n: Int, last: Int) {
+  require multiplier >= 0, addend >= 0, divisor > 0, 0 <= n <= last
+  claim 0 <= line(multiplier, addend, divisor, n) <= line(multiplier, addend, divisor, last)
+}
+
+proof fn whole_numbers_out(f: Affine, n_weight: Int, f_weight: Int, n: Int) {
+  require n >= 0
+  claim f.weighed(n_weight, f_weight, n)
+    == f_weight * (f.addend / f.divisor)
+      + (n_weight + f_weight * (f.multiplier / f.divisor)) * n
+      + f_weight * line(f.multiplier % f.divisor, f.addend % f.divisor, f.divisor, n)
+
+  prove f.value(n)
+    == f.addend / f.divisor
+      + f.multiplier / f.divisor * n
+      + line(f.multiplier % f.divisor, f.addend % f.divisor, f.divisor, n)
+}
+
+// Each n is between two rises, and does no better than the end of that run which its weight favors.
+proof fn peak_is_at_an_end(
+  ends: Affine,
+  addend: Int,
+  weight: Int,
+  f_weight: Int,
+  last: Int,
+  before_rise: Int,
+  n: Int,
+) {
+  spec rises = line(ends.divisor, addend, ends.multiplier, last)
+  spec value = line(ends.divisor, addend, ends.multiplier, n)
+
+  require 0 <= n <= last, addend >= 0, ends.addend == ends.multiplier - addend - 1
+  require every j in 0..rises { ends.weighed(f_weight, weight, j) <= before_rise }
+
+  claim weight * n + f_weight * value
+    <= if weight >= 0 {
+      max(before_rise, weight * last + f_weight * rises)
+    } else {
+      max(0, before_rise + weight + f_weight)
+    }
+
+  line_rises(ends.divisor, addend, ends.multiplier, n, last)
+  if weight >= 0 {
+    if value == rises {
+      times_keeps_order(weight, n, last)
+    } else {
+      prove n <= ends.value(value)
+      times_keeps_order(weight, n, ends.value(value))
+      prove ends.weighed(f_weight, weight, value) <= before_rise
+    }
+  } else if value > 0 {
+    prove ends.value(value - 1) + 1 <= n
+    times_keeps_order(weight, ends.value(value - 1) + 1, n)
+    prove ends.weighed(f_weight, weight, value - 1) <= before_rise
+  }
+}
