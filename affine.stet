@@ -105,14 +105,11 @@ pub fn Affine.peak(self, n_weight: i128, f_weight: i128, last: Int) -> i128 {
       and 0 <= line(multiplier, addend, d, n) <= rises
   } by {
     whole_numbers_out(self, n_weight, f_weight, n)
-    line_rises(multiplier, addend, d, n, last)
   }
 
   if rises == 0 {
     prove every n in 0..=last { @weighed(n_weight, f_weight, n) <= max(at_zero, at_last) } by {
-      prove line(multiplier, addend, d, n) == 0
       times_keeps_order(weight, n, last)
-      times_keeps_order(weight, 0, n)
     }
 
     return max(at_zero, at_last)

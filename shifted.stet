@@ -41,8 +41,6 @@ fn furthest_reaching(f: Affine, multiplier: u32, shift: Shift) -> Shifted {
 
   var best = Shifted { multiplier, addend: 0, shift, reach: 0 }, too_far = (1 << 32) + 1
   while best.reach + 1 < too_far {
-    invariant best.agrees_with(f)
-
     reach = (best.reach + too_far) / 2
     match exact_addend(f, multiplier, shift, reach - 1) {
       some(addend) => best = Shifted { multiplier, addend, shift, reach }

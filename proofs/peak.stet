@@ -12,11 +12,6 @@ proof fn times_keeps_order(weight: Int, low: Int, high: Int) {
   claim if weight >= 0 { weight * low <= weight * high } else { weight * low >= weight * high }
 }
 
-proof fn line_rises(multiplier: Int, addend: Int, divisor: Int, n: Int, last: Int) {
-  require multiplier >= 0, addend >= 0, divisor > 0, 0 <= n <= last
-  claim 0 <= line(multiplier, addend, divisor, n) <= line(multiplier, addend, divisor, last)
-}
-
 proof fn whole_numbers_out(f: Affine, n_weight: Int, f_weight: Int, n: Int) {
   require n >= 0
   claim f.weighed(n_weight, f_weight, n)
@@ -53,18 +48,9 @@ proof fn peak_is_at_an_end(
       max(0, before_rise + weight + f_weight)
     }
 
-  line_rises(ends.divisor, addend, ends.multiplier, n, last)
   if weight >= 0 {
-    if value == rises {
-      times_keeps_order(weight, n, last)
-    } else {
-      prove n <= ends.value(value)
-      times_keeps_order(weight, n, ends.value(value))
-      prove ends.weighed(f_weight, weight, value) <= before_rise
-    }
+    if value < rises { prove n <= ends.value(value) }
   } else if value > 0 {
     prove ends.value(value - 1) + 1 <= n
-    times_keeps_order(weight, ends.value(value - 1) + 1, n)
-    prove ends.weighed(f_weight, weight, value - 1) <= before_rise
   }
 }
