@@ -1,6 +1,6 @@
 // Euclidean affine functions, which split a run of days into parts of nearly equal length.
 
-part proofs/peak
+part proofs/affine
 
 // The function (multiplier * n + addend) / divisor, rounded down.
 pub data Affine { multiplier: Int, addend: Int, divisor: Int }
@@ -20,8 +20,16 @@ pub fn Affine.at(self, n: Int) -> Int {
 // that a day is in, its inverse gives the day on which a part starts.
 pub fn Affine.inverse(self) -> Affine {
   require @addend < @multiplier
+  claim every value: Int {
+    if value >= 0 { @first_reaches(value, result.value(value)) }
+  }
 
   Affine { multiplier: @divisor, addend: @multiplier - 1 - @addend, divisor: @multiplier }
+}
+
+// Whether n is the first input, from 0 up, at which the function is at least `value`.
+pub spec fn Affine.first_reaches(self, value: Int, n: Int) -> Bool {
+  n >= 0 and @value(n) >= value and (n == 0 or @value(n - 1) < value)
 }
 
 // Splits each run of `days` days into `parts` parts, as evenly as it can. If one day is left over,
@@ -41,15 +49,31 @@ data Slope { days: Int, parts: Int }
 // The parts' starts have to lie along a straight line, to within a day. A slope that doesn't fit
 // shows two starts that it can't join, and they rule out every slope on that side of it too.
 pub fn fit(lengths: [Int]) -> Affine? {
-  require not lengths.is_empty()
+  require not lengths.is_empty(), every length in lengths { length > 0 }
+  claim if result is some(f) {
+    every part in 0..lengths.size {
+      f.has_part(part, lengths[..part].sum(), lengths[..part + 1].sum())
+    }
+  }
 
+  // allow(may-not-terminate): each pass tightens a bound, and there's only one for each two starts.
   var too_low = Slope { days: 0, parts: 1 }, too_high = Slope { days: 1, parts: 0 }
   while too_low.days * too_high.parts < too_high.days * too_low.parts {
     slope = Slope { days: too_low.days + too_high.days, parts: too_low.parts + too_high.parts }
     (behind, ahead) = furthest_from(slope, lengths)
     if ahead.lead - behind.lead < slope.parts {
       addend = slope.parts - 1 - ahead.lead
-      return Affine { multiplier: slope.parts, addend, divisor: slope.days }
+      f = Affine { multiplier: slope.parts, addend, divisor: slope.days }
+      prove every part in 0..lengths.size {
+        f.has_part(part, lengths[..part].sum(), lengths[..part + 1].sum())
+      } by {
+        prove behind.lead <= lead_of(slope, lengths, part) <= ahead.lead
+        prove lead_of(slope, lengths, part + 1) <= ahead.lead
+        prove 0 <= lengths[..part].sum() < lengths[..part + 1].sum()
+        starts_near_line(f, part, lengths[..part].sum(), lengths[..part + 1].sum())
+      }
+
+      return f
     }
 
     if behind.part < ahead.part {
@@ -62,15 +86,34 @@ pub fn fit(lengths: [Int]) -> Affine? {
   none
 }
 
+// Whether the function gives `part` for the days from `start` up to `end`, and for none before
+// them.
+pub spec fn Affine.has_part(self, part: Int, start: Int, end: Int) -> Bool {
+  @first_reaches(part, start) and every day in start..end { @value(day) == part }
+}
+
 // The day on which a part starts, and how far that's ahead of a slope, in days times `slope.parts`.
 data Start { part: Int, day: Int, lead: Int }
+
+spec fn lead_of(slope: Slope, lengths: [Int], part: Int) -> Int {
+  require 0 <= part <= lengths.size
+
+  lengths[..part].sum() * slope.parts - part * slope.days
+}
 
 // The starts that are furthest behind a slope and furthest ahead of it. The end of the last part
 // counts as a start too, but it's free to fall behind.
 fn furthest_from(slope: Slope, lengths: [Int]) -> (Start, Start) {
+  claim every part in 0..lengths.size { result.0.lead <= lead_of(slope, lengths, part) }
+  claim every part in 0..=lengths.size { lead_of(slope, lengths, part) <= result.1.lead }
+
   var start = Start { part: 0, day: 0, lead: 0 }
   var behind = start, ahead = start
-  for length in lengths {
+  for at, length in lengths {
+    invariant start.lead == lead_of(slope, lengths, at)
+    invariant every part in 0..at { behind.lead <= lead_of(slope, lengths, part) }
+    invariant every part in 0..=at { lead_of(slope, lengths, part) <= ahead.lead }
+
     if start.lead < behind.lead { behind = start }
     lead = start.lead + length * slope.parts - slope.days
     start = Start { part: start.part + 1, day: start.day + length, lead }

@@ -10,9 +10,29 @@ const least_reach = 1 << 31
 pub type Split { part: Shifted, start: Shifted, pub readonly reach: Int }
 
 pub fn Split.new(f: Affine) -> Split {
+  claim every day in 0..result.reach {
+    result.peel(u32(day)).0 == f.value(day)
+      and f.first_reaches(f.value(day), day - result.peel(u32(day)).1)
+  }
+
+  inverse = f.inverse()
   part = Shifted(f)
-  start = Shifted(f.inverse())
-  Split { part, start, reach: min(part.reach, f.inverse().at(start.reach)) }
+  start = Shifted(inverse)
+  split = Split { part, start, reach: min(part.reach, inverse.at(start.reach)) }
+  prove every day in 0..split.reach {
+    split.peel(u32(day)).0 == f.value(day)
+      and f.first_reaches(f.value(day), day - split.peel(u32(day)).1)
+  } by {
+    spec value = f.value(day)
+    prove part.at(u32(day)) == value
+    prove f.first_reaches(start.reach, inverse.value(start.reach))
+    prove 0 <= value < start.reach
+    prove start.at(u32(value)) == inverse.value(value)
+    prove f.first_reaches(value, inverse.value(value))
+    prove inverse.value(value) <= day
+  }
+
+  split
 }
 
 // The part that a day is in, and the day within that part. All three count from 0.

@@ -1,6 +1,13 @@
-// The lemmas behind Affine.peak.
+// The lemmas behind `fit` and `Affine.peak`.
 
 part of affine
+
+proof fn starts_near_line(f: Affine, part: Int, start: Int, end: Int) {
+  require part >= 0, 0 <= start < end
+  require 0 <= f.multiplier * start + f.addend - f.divisor * part < f.multiplier
+  require f.multiplier * end + f.addend - f.divisor * (part + 1) < f.multiplier
+  claim f.has_part(part, start, end)
+}
 
 // An affine function whose multiplier may be 0.
 spec fn line(multiplier: Int, addend: Int, divisor: Int, n: Int) -> Int {
