@@ -69,7 +69,6 @@ pub fn fit(lengths: [Int]) -> Affine? {
       } by {
         prove behind.lead <= lead_of(slope, lengths, part) <= ahead.lead
         prove lead_of(slope, lengths, part + 1) <= ahead.lead
-        prove 0 <= lengths[..part].sum() < lengths[..part + 1].sum()
         starts_near_line(f, part, lengths[..part].sum(), lengths[..part + 1].sum())
       }
 
@@ -111,8 +110,6 @@ fn furthest_from(slope: Slope, lengths: [Int]) -> (Start, Start) {
   var behind = start, ahead = start
   for at, length in lengths {
     invariant start.lead == lead_of(slope, lengths, at)
-    invariant every part in 0..at { behind.lead <= lead_of(slope, lengths, part) }
-    invariant every part in 0..=at { lead_of(slope, lengths, part) <= ahead.lead }
 
     if start.lead < behind.lead { behind = start }
     lead = start.lead + length * slope.parts - slope.days

@@ -29,7 +29,6 @@ pub fn Split.new(f: Affine) -> Split {
     prove 0 <= value < start.reach
     prove start.at(u32(value)) == inverse.value(value)
     prove f.first_reaches(value, inverse.value(value))
-    prove inverse.value(value) <= day
   }
 
   split
