@@ -134,6 +134,7 @@ test "a batch with a day out of range is refused, and changes nothing" {
   day = each(first_day - 1, last_day + 1)
   var days = List.filled(130, i32(0)), dates: List<Date> = [Date(9, 9, 9)]
   days[each(0, 63, 64, 129)] = i32(day)
+  days.push(i32.max_value())  // Only the first such day is reported.
   expect calendar.to_dates(days, edit dates) fails DayOutOfRange { day, first_day, last_day }
   expect dates == [Date(9, 9, 9)]
 }
@@ -194,6 +195,12 @@ test "months that no affine function gives are refused" {
   expect Calendar(Rules { ..earth([4]), leap_month: 12 }) fails :uneven_months
   expect Calendar(Rules { months: [30, 30, 31], leap_cycles: [4] }) fails :uneven_months
 }
+
+expect "{RulesError.bad_month_length(2)}" == "month 2 has to have from 1 to 65535 days"
+expect "{DateError.out_of_range(Date(9, 1, 1))}" == "9-01-01 is outside the calendar's range"
+
+expect "{DayOutOfRange { day: 9, first_day: -5, last_day: 5 }}"
+  == "day 9 is outside the calendar's range, which is from -5 to 5"
 
 test "months that 32 bits can't tell apart are refused" {
   months = List.filled_by(10_000, i => 60_000 + (i + 1) * 3001 / 9973 - i * 3001 / 9973)

@@ -40,8 +40,9 @@ pub RulesError is Shown {
       :cycle_not_nested(years) =>
         "a leap cycle of {years} years isn't positive and a larger multiple of the one before"
       :cycle_too_long => "the calendar has to repeat within {max_cycle_days} days"
-      :uneven_months => "no affine function gives these months, with the leap day last"
-      :months_too_fine => "no 32-bit multiplier tells so many long months apart"
+      :uneven_months =>
+        "the months have to be evenly spread, apart from a short one that gets any leap day"
+      :months_too_fine => "there are too many long months for a 32-bit multiplier to tell apart"
     }
   }
 }

@@ -10,6 +10,7 @@ const least_reach = 1 << 31
 pub type Split { part: Shifted, start: Shifted, pub readonly reach: Int }
 
 pub fn Split.new(f: Affine) -> Split {
+  require f.addend < f.multiplier
   claim every day in 0..result.reach {
     result.peel(u32(day)).0 == f.value(day)
       and f.first_reaches(f.value(day), day - result.peel(u32(day)).1)
