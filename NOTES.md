@@ -10,3 +10,10 @@
 4. A date that the calendar doesn't have is refused, and never taken for a nearby day.
 5. Rules that the functions can't express are refused at setup, and never approximated.
 6. Converting uses no division, searching or month tables, and a billion days take a few seconds at most.
+
+## Other rules
+- A date before `first_date` or after `last_date` is refused as out of range, even if the calendar has no such date either.
+- A refused batch reports the first of its days that's out of range.
+- A `leap_month` that doesn't exist is refused even if there are no leap cycles.
+- A first leap cycle of 1 makes every year a leap year, so `[1, 5]` gives a calendar that drops a day every 5th year.
+- A date prints as year-month-day, with at least two digits for the month and the day.

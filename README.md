@@ -1,2 +1,80 @@
 # almanac
-Turns an invented calendar's month and leap rules into a converter between day counts and dates, which uses multiplies and shifts in place of division.
+Turns an invented calendar's month and leap rules into a converter between day counts and dates. Converting takes only multiplies, adds and shifts, with no division, searching or month tables. One core dates a billion days in about a second or less.
+
+## Using it
+Add it to your project with `stet add PATH/TO/almanac worlds/almanac`.
+
+```stet
+import worlds/almanac { Calendar, Date, Rules }
+
+fn main() {
+  // Eight months. The third gets a leap day every 5th year, but not every 60th.
+  rules = Rules { months: [45, 46, 40, 46, 45, 46, 45, 46], leap_cycles: [5, 60], leap_month: 3 }
+  calendar = Calendar(rules)
+
+  date = calendar.to_date(432_109)
+  Console.print("day {date.day()} of month {date.month()}, {date.year()}")  // day 13 of month 1, 1204
+  Console.print("{calendar.to_day(Date(5, 3, 41))}")  // 1567
+
+  var dates = List<Date>()
+  calendar.to_dates([-4_000_000, 0], edit dates)
+  Console.print("{dates[0]} and {dates[1]}")  // -11136-06-04 and 1-01-01
+}
+```
+
+| Call | What it does | It fails with |
+|-|-|-|
+| `Calendar(rules)` | Derives the converter, usually in under 0.1 ms | `RulesError` |
+| `first_day`, `last_day`, `first_date`, `last_date`, `has_day(day)` | Give the range over which it's exact | |
+| `to_date(day)` | Gives a day's date | `DayOutOfRange` |
+| `to_dates(days, edit dates)` | Does the same for a slice of i32s, in vector registers. Use it for bulk work, and reuse the list | `DayOutOfRange` |
+| `to_day(date)` | Gives a date's day | `DateError`, if the date doesn't exist or is out of range |
+
+Day 0 is the first day of year 1, and the year before that is 0. Months and days count from 1, and dates compare in order with `<`. The range depends on the rules. It's at least 500 million days on each side of day 0, and often nearly all that an i32 holds.
+
+`worlds/almanac/samples` has five sets of rules, including the Gregorian ones. demo/main.stet is a longer example: `stet build demo/main.stet -o tmp/demo && tmp/demo`.
+
+## Rules
+- `months` has each month's days in a common year.
+- `leap_cycles` has numbers of years, each a larger multiple of the one before, that take turns to add a leap day and take it away. `[4, 100, 400]` is every 4th year, but not every 100th, yet every 400th. There can be any number of them, or none.
+- `leap_month` is the month that ends with the leap day. By default it's the last.
+
+**The months have to be even enough for an affine function.** Read a leap year's months starting just after the leap month, so that it comes last. They can have two lengths, a day apart and spread as evenly as steps along a straight line. Only that last month may be shorter, by any amount. With no leap cycles, any month may come last.
+
+| Months | Leap day | |
+|-|-|-|
+| Earth's | in February | accepted |
+| Earth's | in December | refused, since February is short too |
+| 36, 36, 36, 5 | in the last | accepted |
+| 30, 30, 30, 32 | none | refused, since one is two days longer |
+| 31, 31, 31, 31, 30, 30, 30, 30 | none | refused, since the long ones are bunched |
+
+The arithmetic has 32 bits, so a calendar has to repeat within 2^30 days. It can have up to 65,535 months of up to 65,535 days, though thousands of months may be refused as too fine for a multiplier. With no leap cycles, setup may try each month as the last, which takes about 20 seconds for 65,535 of them.
+
+## How it works
+It follows Neri and Schneider's "Euclidean affine functions and their application to calendar algorithms".
+1. Years are counted from just after the leap month, so a leap day is the last day of its year and of its cycle.
+2. A function `(a * n + b) / d` then gives the part that day n is in, and its inverse gives that part's first day. The Gregorian centuries are `(4n + 3) / 146097`, and the years in them `(4n + 3) / 1461`. stage.stet derives one for each two leap cycles, and affine.stet fits one to the months.
+3. shifted.stet turns each function into `(m * n + c) >> k`, and finds how far that's exact. The outermost one sets the calendar's range. If one would drift too soon, whole cycles are peeled off ahead of it.
+
+## Speed
+These are seconds for a billion random days, on one core of an AMD EPYC with AVX-512. To time your machine, run `stet build bench/main.stet -o tmp/bench && tmp/bench`.
+
+| Sample | Leap cycles | `to_dates` | `to_date` | `to_day` |
+|-|-:|-:|-:|-:|
+| ember | 0 | 0.6 | 3.5 | 6.7 |
+| gregorian | 3 | 0.7 | 4.4 | 8.6 |
+| long_winter | 5 | 1.0 | 6.4 | 12.8 |
+
+## What's proved, and what's tested
+Proved, for calls that return:
+- Each multiply and shift equals the division that it replaces, for every input in the range that's worked out for it. Over that range, a pair of them gives a day's part and its place in that part.
+- A function that's fitted to a list of month lengths gives each of those days its month, and starts each month on the right day.
+- `to_date` and `to_dates` refuse a day exactly when it's outside `first_day` to `last_day`, and a refused batch changes nothing.
+
+Checked on every call: `to_day` only returns a day that's in range and converts back to the date that it was given.
+
+Only tested, against a plain version that counts a day at a time (test/plain):
+- That the steps are derived and joined correctly, so that every date matches counting and converts back. Generated calendars are tried around their leap days and at the ends of their ranges. test/billion_days.stet checks a billion days of the samples, and slow/every_day.stet checks all 20 billion days in their ranges.
+- That `to_dates` agrees with `to_date`, and that `to_day` accepts every date that exists in the range.
+- That the range is as wide as promised, that rules which can be expressed are accepted, and that setup doesn't panic.
