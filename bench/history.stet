@@ -1,0 +1,137 @@
+// Times a world-history generator's run, which is the load that the package is tuned on.
+//
+// It sets up 10,000 invented calendars, and then works in the five samples and five of those. An
+// argument of 10 does a tenth of the conversions.
+import almanac { Calendar, Date, Rules }
+import random
+import almanac/samples
+
+const invented_count = 10_000
+
+// The conversions in each calendar. Half are of days in time order, and half of scattered ones.
+const days_in_batches = 500_000_000
+const single_days = 100_000_000
+
+// Each size gets an equal share of the days.
+const batch_sizes = [1000, 10_000, 100_000, 1_000_000]
+
+// This many days are drawn for each calendar and order, and then used over and over, so that
+// drawing them isn't what's timed.
+const event_count = 1_000_000
+
+// The time that each kind of work has taken, and a sum of its answers.
+type Totals { times: Map<Text, Duration> = Map(), checksum: Int = 0 }
+
+fn Totals.time<E>(edit self, name: Str, work: fn() -> Int fails E) fails E {
+  start = Clock.monotonic()
+  @checksum +%= work()
+  @times.get_or_insert(name, 0s) += Clock.monotonic() - start
+}
+
+fn main() {
+  fraction = Env.args().first()?.to_int() else 1
+  var rng = random.new(1), totals = Totals {}
+
+  // One calendar is chosen for each number of leap cycles from 1 to 5.
+  var invented = List<Calendar>(), chosen = samples.all.map(sample => Calendar(sample.1))
+  totals.time("setup", () => {
+    for _ in 0..invented_count {
+      rules = invent(edit rng)
+      calendar = Calendar(rules) catch _ { continue }
+      if rules.leap_cycles.size == chosen.size - 4 { chosen.push(calendar) }
+      invented.push(calendar)
+    }
+
+    invented.sum(calendar => 3 * Int(calendar.first_day) + calendar.last_day)
+  })
+
+  var days = List.filled(event_count, i32(0)), dates = List<Date>()
+  for calendar in chosen {
+    first = calendar.to_day(Date(-10_000, 1, 1))
+    span = calendar.to_day(Date(10_000, 1, 1)) - first
+    for i, edit day in days { day = i32(first + i * span / event_count) }
+    convert(calendar, days, edit dates, fraction, edit totals)
+
+    width = Int(calendar.last_day) - calendar.first_day + 1
+    for edit day in days { day = i32(calendar.first_day + rng.below(width)) }
+    convert(calendar, days, edit dates, fraction, edit totals)
+  }
+
+  Console.print("{invented.size} of {invented_count} calendars, checksum {totals.checksum}")
+  for name, time in totals.times { Console.print("  {name.pad_end(20)} {time.ms()} ms") }
+}
+
+// Months along a line, with the last one cut short. A little over half of the time, one is then
+// lengthened, which usually gets the rules refused.
+fn invent(edit rng: random.Rng) -> Rules {
+  count = 4 + rng.below(37)
+  parts = 1 + rng.below(12)
+  days = parts * 10 + rng.below(parts * 40)
+  var months = List.filled_by(count, i => (i + 1) * days / parts - i * days / parts)
+  months[count - 1] -= 1 + rng.below(8)
+  if rng.below(100) < 57 { months[rng.below(count)] += 1 + rng.below(4) }
+
+  var leap_cycles = List<Int>(), years = 1
+  for _ in 0..rng.below(6) {
+    years *= 2 + rng.below(12)
+    leap_cycles.push(years)
+  }
+
+  after_leap = rng.below(count)
+  months.rotate_left(after_leap)
+  Rules { months, leap_cycles, leap_month: count - after_leap }
+}
+
+fn convert(
+  calendar: Calendar,
+  days: [i32],
+  edit dates: List<Date>,
+  fraction: Int,
+  edit totals: Totals,
+) {
+  batch_rounds = days_in_batches / 2 / fraction / event_count
+  for index, size in batch_sizes {
+    totals.time("to_dates, by {size}", () => {
+      var sum = 0
+      for _ in index..batch_rounds by batch_sizes.size {
+        for batch in days.chunks(size) { sum += date_batch(calendar, batch, edit dates) }
+      }
+
+      sum
+    })
+  }
+
+  // The last batch left every day's date in `dates`. Each round starts at a different place, or the
+  // compiler would do just one of them.
+  for at in 0..single_days / 2 / fraction / event_count {
+    totals.time(
+      "to_date",
+      () => date_singly(calendar, days[at..]) + date_singly(calendar, days[..at]),
+    )
+    totals.time(
+      "to_day",
+      () => count_days(calendar, dates[at..]) + count_days(calendar, dates[..at]),
+    )
+  }
+}
+
+fn date_batch(calendar: Calendar, days: [i32], edit dates: List<Date>) -> Int {
+  calendar.to_dates(days, edit dates)
+  var sum = 0
+  for date in dates { sum += sum_of_parts(date) }
+  sum
+}
+
+fn date_singly(calendar: Calendar, days: [i32]) -> Int {
+  var sum = 0
+  for day in days { sum += sum_of_parts(calendar.to_date(day)) }
+  sum
+}
+
+fn count_days(calendar: Calendar, dates: [Date]) -> Int {
+  var sum = 0
+  for date in dates { sum += calendar.to_day(date) }
+  sum
+}
+
+fn sum_of_parts(date: Date) -> Int { Int(date.year()) + date.month() + date.day() }
