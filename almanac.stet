@@ -8,7 +8,8 @@ import cpu/simd512
 import ./date
 import ./months { Months }
 import ./rules
-import ./stage { Stage }
+import ./stage
+import ./staged { Staged }
 
 pub type Date = date.Date
 pub type Rules = rules.Rules
@@ -16,9 +17,6 @@ pub type RulesError = rules.RulesError
 
 // If years had one day each, the day after this would be in a year that doesn't fit in a Date.
 const latest_day = 0x7fff_fffe
-
-// How many days are converted side by side. Fewer are slower, and more are no faster.
-const lanes = 64
 
 pub type Calendar {
   // The range of days that it converts. It's at least 500 million days on each side of day 0.
@@ -29,9 +27,7 @@ pub type Calendar {
 
   // The stages count from an origin, which is the start of a cycle long before day 0.
   days_since_origin: u32,
-  origin_year: Int,
-  stages: List<Stage>,
-  months: Months,
+  staged: Staged,
 }
 
 pub data DayOutOfRange { day: Int, first_day: Int, last_day: Int }
@@ -68,9 +64,7 @@ pub fn Calendar.new(rules: Rules) -> Calendar fails RulesError {
     first_day: i32(max(-days_since_origin, i32.min_value())),
     last_day: i32(min(reach - 1 - days_since_origin, latest_day)),
     days_since_origin: u32(days_since_origin),
-    origin_year: -cycles_back * whole.years,
-    stages,
-    months,
+    staged: Staged { origin_year: -cycles_back * whole.years, stages, months },
   }
 
   calendar.first_date = calendar.date_in_range(calendar.first_day)
@@ -100,37 +94,14 @@ pub simd fn Calendar.to_dates(self, days: [i32], edit dates: List<Date>) fails D
   if days.find_where(day => not @has_day(day)) is some(at) { fail @out_of_range(days[at]) }
   dates.truncate(days.size)
   dates.grow_to(days.size, @first_date)
-
-  var at: Size = 0
-  while at + lanes <= days.size {
-    @convert_lanes(days[at..at + lanes], edit dates[at..at + lanes])
-    at += lanes
-  }
-
-  for i in at..days.size { dates[i] = @date_in_range(days[i]) }
-}
-
-// This is `date_in_range`, with each step done for every lane before the next step starts.
-inline fn Calendar.convert_lanes(self, days: [i32], edit dates: [Date]) {
-  require days.size == lanes, dates.size == lanes
-
-  var rest = [u32(0); lanes], year = [u32.wrap(@origin_year); lanes]
-  for k in 0..lanes { rest[k] = u32.wrap(days[k]) +% @days_since_origin }
-  for stage in @stages {
-    for k in 0..lanes { (year[k], rest[k]) = stage.peel(year[k], rest[k]) }
-  }
-
-  for k in 0..lanes { dates[k] = @months.date(year[k], rest[k]) }
+  @staged.dates(days, @days_since_origin, edit dates)
 }
 
 pub fn Calendar.to_day(self, date: Date) -> Int fails DateError {
   claim if succeeds { @has_day(result) and @to_date(result) == date }
 
   if date < @first_date or date > @last_date { fail :out_of_range(date) }
-  var (year, day) = @months.place(date) else fail :no_such_date(date)
-  var years = u32(year - @origin_year)
-  for stage in @stages { (years, day) = stage.unpeel(years, day) }
-  day -= @days_since_origin
+  day = (@staged.day(date) else fail :no_such_date(date)) - @days_since_origin
 
   // A day past the end of its month spills into a later one. Converting it back shows that, with
   // no need for month lengths or leap rules.
@@ -142,9 +113,7 @@ fn Calendar.out_of_range(self, day: Int) -> DayOutOfRange {
   DayOutOfRange { day, first_day: @first_day, last_day: @last_day }
 }
 
-// Negative days and years are kept as their low 32 bits, which is why the sums wrap.
+// A negative day is kept as its low 32 bits, which is why the sum wraps.
 inline fn Calendar.date_in_range(self, day: i32) -> Date {
-  var rest = u32.wrap(day) +% @days_since_origin, year = u32.wrap(@origin_year)
-  for stage in @stages { (year, rest) = stage.peel(year, rest) }
-  @months.date(year, rest)
+  @staged.date(u32.wrap(day) +% @days_since_origin)
 }
