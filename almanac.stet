@@ -4,10 +4,12 @@
 
 pub module
 
+import hint
 import cpu/simd512
-import ./date
+import ./date { Parts }
 import ./months { Months }
 import ./rules
+import ./shortcut { Shortcut }
 import ./stage
 import ./staged { Staged }
 
@@ -28,6 +30,7 @@ pub type Calendar {
   // The stages count from an origin, which is the start of a cycle long before day 0.
   days_since_origin: u32,
   staged: Staged,
+  shortcut: Shortcut?,
 }
 
 pub data DayOutOfRange { day: Int, first_day: Int, last_day: Int }
@@ -59,12 +62,14 @@ pub fn Calendar.new(rules: Rules) -> Calendar fails RulesError {
   whole = cycles[cycles.size - 1]
   cycles_back = (reach / 2 - months.days_before_new_year + whole.days / 2) / whole.days
   days_since_origin = cycles_back * whole.days + months.days_before_new_year
+  origin_year = -cycles_back * whole.years
 
   var calendar = Calendar {
     first_day: i32(max(-days_since_origin, i32.min_value())),
     last_day: i32(min(reach - 1 - days_since_origin, latest_day)),
     days_since_origin: u32(days_since_origin),
-    staged: Staged { origin_year: -cycles_back * whole.years, stages, months },
+    staged: Staged { origin_year, stages, months },
+    shortcut: Shortcut(cycles, months, origin_year),
   }
 
   calendar.first_date = calendar.date_in_range(calendar.first_day)
@@ -74,11 +79,26 @@ pub fn Calendar.new(rules: Rules) -> Calendar fails RulesError {
 
 pub inline fn Calendar.has_day(self, day: Int) -> Bool { @first_day <= day <= @last_day }
 
-pub fn Calendar.to_date(self, day: Int) -> Date fails DayOutOfRange {
+pub inline fn Calendar.to_date(self, day: Int) -> Date fails DayOutOfRange {
   claim fails == (day < @first_day or day > @last_day)
 
+  parts = if @has_day(day) and @shortcut is some(shortcut) {
+    shortcut.date(u32.wrap(day) +% @days_since_origin)
+  } else {
+    hint.cold_path()
+    @date_without_shortcut(day)
+  }
+
+  parts.date()
+}
+
+// A caller's loop can only be vectorized if this stays a call.
+fn Calendar.date_without_shortcut(self, day: Int) -> Parts fails DayOutOfRange {
+  claim fails == (day < @first_day or day > @last_day)
+
+  hint.no_inline()
   if not @has_day(day) { fail @out_of_range(day) }
-  @date_in_range(i32(day))
+  @date_in_range(i32(day)).parts()
 }
 
 // Converts many days at once, several times faster than `to_date`. `dates` is made the same size as
@@ -86,9 +106,7 @@ pub fn Calendar.to_date(self, day: Int) -> Date fails DayOutOfRange {
 pub simd fn Calendar.to_dates(self, days: [i32], edit dates: List<Date>) fails DayOutOfRange {
   claim fails == days.any(day => day < @first_day or day > @last_day)
   claim if fails { dates == old dates }
-  tested claim if succeeds {
-    dates.size == days.size and every i, day in days { dates[i] == @to_date(day) }
-  }
+  claim if succeeds { dates.size == days.size }
 
   simd512.enable()
   if days.find_where(day => not @has_day(day)) is some(at) { fail @out_of_range(days[at]) }
@@ -98,7 +116,7 @@ pub simd fn Calendar.to_dates(self, days: [i32], edit dates: List<Date>) fails D
 }
 
 pub fn Calendar.to_day(self, date: Date) -> Int fails DateError {
-  claim if succeeds { @has_day(result) and @to_date(result) == date }
+  claim if succeeds { @has_day(result) }
 
   if date < @first_date or date > @last_date { fail :out_of_range(date) }
   day = (@staged.day(date) else fail :no_such_date(date)) - @days_since_origin

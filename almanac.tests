@@ -1,4 +1,5 @@
 import sim
+import ./samples
 import ./test/plain/counting
 
 const earth_months: List<Int> = [31, 28, 31, 30, 31, 30, 31, 31, 30, 31, 30, 31]
@@ -8,7 +9,7 @@ fn earth(leap_cycles: List<Int>) -> Rules {
 }
 
 // Rules that can be expressed: months along a line with the last cut short, and then rotated.
-fn any_rules() -> Rules {
+fn extreme_rules() -> Rules {
   count = 1 + Sim.below(sim.one_of([2, 15, 60]))
   parts = 1 + Sim.below(12)
   days = parts + Sim.below(parts * sim.one_of([1, 40, 1000]))
@@ -34,6 +35,30 @@ fn any_rules() -> Rules {
     leap_cycles,
     leap_month: count - after_leap,
   }
+}
+
+// Rules like those that people invent, most of which have a shortcut.
+fn ordinary_rules() -> Rules {
+  count = 4 + Sim.below(37)
+  parts = 1 + Sim.below(count)
+  days = parts * 4 + Sim.below(parts * sim.one_of([4, 40, 400]))
+  var months = List.filled_by(count, i => (i + 1) * days / parts - i * days / parts)
+  months[count - 1] -= 1 + Sim.below(3)
+
+  var leap_cycles = List<Int>(), years = 1
+  for depth in 0..Sim.below(6) {
+    years *= min(depth + 1, 2) + Sim.below(sim.one_of([3, 12, 100]))
+    if years * (months.sum() + 1) > 1 << 30 { break }
+    leap_cycles.push(years)
+  }
+
+  after_leap = Sim.below(count)
+  months.rotate_left(after_leap)
+  Rules { months, leap_cycles, leap_month: count - after_leap }
+}
+
+fn any_rules() -> Rules {
+  if Sim.below(2) == 0 { ordinary_rules() } else { extreme_rules() }
 }
 
 // Counts forward a day at a time over those of the days that are in range, and converts both ways.
@@ -91,6 +116,28 @@ test "any calendar matches counting, wherever it's most likely to slip" (_seed: 
   }
 }
 
+test "the samples have a shortcut" {
+  (_, rules) = each(samples.all)
+  expect Calendar(rules).shortcut is not none
+}
+
+test "calendars on each side of the shortcut's limits match counting" {
+  (rules, has_shortcut) = each(
+    (Rules { months: [8, 8], leap_cycles: [1, 2, 4, 8, 16] }, true),
+    (Rules { months: [9, 7], leap_cycles: [2, 4, 8, 16, 32] }, true),
+    (Rules { months: [8, 7], leap_cycles: [2, 4, 8, 16, 32] }, false),
+    (Rules { months: [9, 7], leap_cycles: [2, 4, 8, 16, 32, 64] }, false),
+    (Rules { months: [30_000, 29_999], leap_cycles: [2] }, true),
+    (Rules { months: [40_000, 39_999], leap_cycles: [2] }, false),
+  )
+
+  calendar = Calendar(rules)
+  expect (calendar.shortcut is not none) == has_shortcut
+  for day in [calendar.first_day, 0, calendar.last_day] {
+    expect_counting(rules, calendar, Int(day) - 600, Int(day) + 600)
+  }
+}
+
 test "any rules at all are refused or counted correctly" (
   months: List<u8>,
   cycles: List<u8>,
@@ -125,6 +172,7 @@ test "a batch gets the right dates, whatever its size and order" (size: u8, old_
   var dates = List.filled(old_size, Date(0, 0, 0))
   calendar.to_dates(days, edit dates)
   expect dates == days.map(day => counting.date_of(rules, day))
+  expect dates == days.map(day => calendar.to_date(day))
 }
 
 test "a batch with a day out of range is refused, and changes nothing" {
@@ -165,6 +213,7 @@ test "a date is accepted just when it exists and is in range" (_seed: u8) {
           expect calendar.to_day(date) fails :out_of_range(date)
         } else if counting.exists(rules, date) {
           expect counting.date_of(rules, calendar.to_day(date)) == date
+          expect calendar.to_date(calendar.to_day(date)) == date
         } else {
           expect calendar.to_day(date) fails :no_such_date(date)
         }

@@ -19,3 +19,16 @@ pub inline fn Date.new(year: i32, month: u16, day: u16) -> Date {
 pub inline fn Date.year(self) -> i32 { i32(@packed >> 32) }
 pub inline fn Date.month(self) -> u16 { u16.wrap(@packed >> 16) }
 pub inline fn Date.day(self) -> u16 { u16.wrap(@packed) }
+
+// A date that hasn't been packed yet. Only the low bits of each part count. They're all the same
+// width, since narrowing them would cost shuffles in a caller's vectorized loop.
+internal data Parts { year: Int, month: Int, day: Int }
+
+// Written this way, the compiler skips the packing if a caller goes on to read the parts.
+internal inline fn Parts.date(self) -> Date {
+  Date { packed: (@year <<% 32) | ((@month & 0xffff) << 16) | (@day & 0xffff) }
+}
+
+internal inline fn Date.parts(self) -> Parts {
+  Parts { year: @year(), month: @month(), day: @day() }
+}

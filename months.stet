@@ -2,17 +2,18 @@
 //
 // It works in shifted years, which start just after the leap month. That puts the leap day last,
 // where it moves no other day, so one function serves both common and leap years.
-import ./affine
+import ./affine { Affine }
 import ./date { Date }
 import ./rules { Rules, RulesError }
 import ./stage { Split }
 
 pub type Months {
+  pub readonly month_of_day: Affine,
   split: Split,
-  count: u32,
+  pub readonly count: u32,
 
   // The number of the month that a shifted year ends with.
-  last: u32,
+  pub readonly last: u32,
 
   // The days in a shifted year that come before month 1.
   pub readonly days_before_new_year: Int,
@@ -33,7 +34,13 @@ pub fn Months.new(rules: Rules) -> Months fails RulesError {
     split = Split(f)
     if split.reach < lengths.sum() { fail :months_too_fine }
     days_before_new_year = lengths[last..].sum()
-    return Months { split, count: u32(lengths.size), last: u32(last), days_before_new_year }
+    return Months {
+      month_of_day: f,
+      split,
+      count: u32(lengths.size),
+      last: u32(last),
+      days_before_new_year,
+    }
   }
 
   fail :uneven_months

@@ -1,0 +1,86 @@
+// Converts a day to its date in a fixed number of steps, which is enough for most calendars.
+//
+// With no loop and only 32-bit multiplies, a caller's own loop over `to_date` can be vectorized.
+// Days count from an origin, and negative years are kept as their low 32 bits.
+import ./affine { Affine, split_evenly }
+import ./date { Parts }
+import ./fraction { Narrow, Small, Wide, low_times }
+import ./months { Months }
+import ./rules { Cycle }
+
+// Three steps take a day down to its year, and each covers two cycles. The year itself is one.
+const most_cycles = 6
+
+// A year is found by rounding an estimate that can be out by a quarter of a year and 3 days.
+const least_year_days = 16
+
+pub type Shortcut {
+  // The first two leave the day within a run of years whose leap days are evenly spaced, such as a
+  // Gregorian century. With up to three leap cycles, the first is enough.
+  outer: Wide,
+  middle: Narrow,
+  needs_middle: Bool,
+  years: Narrow,
+  months: Small,
+
+  // These give the year that starts on a day, in the top half of a product.
+  year_multiplier: u32,
+  year_addend: u64,
+
+  days_before_new_year: u32,
+  month_count: u32,
+}
+
+// Returns none if the calendar needs more steps, or finer multipliers.
+pub fn Shortcut.new(cycles: [Cycle], months: Months, origin_year: Int) -> Shortcut? {
+  if cycles.size > most_cycles or cycles[0].days < least_year_days { return none }
+  (outer, middle, years) = (split(cycles, 4), split(cycles, 2), split(cycles, 0))
+  needs_middle = cycles.size > 4
+
+  // The multiplier is rounded to the nearest, and its drift is centered on the middle day.
+  whole = cycles[cycles.size - 1]
+  year_multiplier = ((whole.years << 32) + whole.days / 2) / whole.days
+  drift = ((year_multiplier * whole.days - (whole.years << 32)) << 31) / whole.days
+
+  Shortcut {
+    outer: try Wide(if needs_middle { outer } else { middle }),
+    middle: try Narrow(middle, if needs_middle { longest_part(outer) } else { 1 }),
+    needs_middle,
+    years: try Narrow(years, longest_part(middle)),
+    months: try Small(months.month_of_day, longest_part(years), months.last + 1),
+    year_multiplier: u32(year_multiplier),
+    year_addend: u64.wrap((origin_year << 32) + (1 << 31) - drift),
+    days_before_new_year: u32(months.days_before_new_year),
+    month_count: months.count,
+  }
+}
+
+// Splits the cycle after `index` into the cycles at `index`. The last stands in for any beyond it.
+fn split(cycles: [Cycle], index: Size) -> Affine {
+  (part, run) = (cycles[min(index, cycles.size - 1)], cycles[min(index + 1, cycles.size - 1)])
+  split_evenly(run.days, run.years / part.years)
+}
+
+fn longest_part(f: Affine) -> Int { f.divisor.ceil_div(f.multiplier) }
+
+pub inline fn Shortcut.date(self, day: u32) -> Parts {
+  var rest = @outer.rest(u64(day))
+  if @needs_middle { rest = @middle.rest(@middle.position(rest)) }
+  day_of_year = @years.rest(@years.position(rest))
+  year = @year_starting_on(u64(day) -% day_of_year)
+  month = @months.position(day_of_year)
+
+  // This is all ones from month 1 on. A mask is cheaper than an `if` in vector registers.
+  is_next_year = u64.wrap((Int(@days_before_new_year) - 1 - Int(day_of_year)) >> 63)
+  Parts {
+    year: Int.wrap((year >> 32) -% is_next_year),
+    month: Int.wrap((month >> 32) -% (is_next_year & u64(@month_count))),
+    day: Int.wrap(@months.rest(month) +% 1),
+  }
+}
+
+// Every year starts within 3 days of where years of the mean length would, so dividing by that and
+// rounding gives its number. That's cheaper than adding up the years in each step's parts.
+inline fn Shortcut.year_starting_on(self, day: u64) -> u64 {
+  low_times(day, @year_multiplier) +% @year_addend
+}
