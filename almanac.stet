@@ -30,7 +30,10 @@ pub type Calendar {
   // The stages count from an origin, which is the start of a cycle long before day 0.
   days_since_origin: u32,
   staged: Staged,
-  shortcut: Shortcut?,
+
+  // This isn't an optional, since a caller's loop would then read its fields again on every pass.
+  shortcut: Shortcut,
+  has_shortcut: Bool,
 }
 
 pub data DayOutOfRange { day: Int, first_day: Int, last_day: Int }
@@ -63,13 +66,15 @@ pub fn Calendar.new(rules: Rules) -> Calendar fails RulesError {
   cycles_back = (reach / 2 - months.days_before_new_year + whole.days / 2) / whole.days
   days_since_origin = cycles_back * whole.days + months.days_before_new_year
   origin_year = -cycles_back * whole.years
+  found = Shortcut(cycles, months, origin_year)
 
   var calendar = Calendar {
     first_day: i32(max(-days_since_origin, i32.min_value())),
     last_day: i32(min(reach - 1 - days_since_origin, latest_day)),
     days_since_origin: u32(days_since_origin),
     staged: Staged { origin_year, stages, months },
-    shortcut: Shortcut(cycles, months, origin_year),
+    shortcut: found else shortcut.placeholder,
+    has_shortcut: found is not none,
   }
 
   calendar.first_date = calendar.date_in_range(calendar.first_day)
@@ -82,8 +87,8 @@ pub inline fn Calendar.has_day(self, day: Int) -> Bool { @first_day <= day <= @l
 pub inline fn Calendar.to_date(self, day: Int) -> Date fails DayOutOfRange {
   claim fails == (day < @first_day or day > @last_day)
 
-  parts = if @has_day(day) and @shortcut is some(shortcut) {
-    shortcut.date(u32.wrap(day) +% @days_since_origin)
+  parts = if @has_day(day) and @has_shortcut {
+    @shortcut.date(u32.wrap(day) +% @days_since_origin)
   } else {
     hint.cold_path()
     @date_without_shortcut(day)
@@ -115,9 +120,24 @@ pub simd fn Calendar.to_dates(self, days: [i32], edit dates: List<Date>) fails D
   @staged.dates(days, @days_since_origin, edit dates)
 }
 
-pub fn Calendar.to_day(self, date: Date) -> Int fails DateError {
+pub inline fn Calendar.to_day(self, date: Date) -> Int fails DateError {
   claim if succeeds { @has_day(result) }
 
+  if @has_shortcut {
+    (days, is_common_date) = @shortcut.way_back.day(date)
+    day = days -% @days_since_origin
+    if is_common_date and @has_day(day) { return day }
+  }
+
+  hint.cold_path()
+  @checked_day(date)
+}
+
+// This is left with leap days, dates to refuse and calendars without a shortcut.
+fn Calendar.checked_day(self, date: Date) -> Int fails DateError {
+  claim if succeeds { @has_day(result) }
+
+  hint.no_inline()
   if date < @first_date or date > @last_date { fail :out_of_range(date) }
   day = (@staged.day(date) else fail :no_such_date(date)) - @days_since_origin
 

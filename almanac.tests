@@ -118,7 +118,7 @@ test "any calendar matches counting, wherever it's most likely to slip" (_seed: 
 
 test "the samples have a shortcut" {
   (_, rules) = each(samples.all)
-  expect Calendar(rules).shortcut is not none
+  expect Calendar(rules).has_shortcut
 }
 
 test "calendars on each side of the shortcut's limits match counting" {
@@ -127,12 +127,14 @@ test "calendars on each side of the shortcut's limits match counting" {
     (Rules { months: [9, 7], leap_cycles: [2, 4, 8, 16, 32] }, true),
     (Rules { months: [8, 7], leap_cycles: [2, 4, 8, 16, 32] }, false),
     (Rules { months: [9, 7], leap_cycles: [2, 4, 8, 16, 32, 64] }, false),
+    (Rules { months: [30, 30], leap_cycles: [2, 200] }, true),
+    (Rules { months: [30, 30], leap_cycles: [2, 20_000] }, false),
     (Rules { months: [30_000, 29_999], leap_cycles: [2] }, true),
     (Rules { months: [40_000, 39_999], leap_cycles: [2] }, false),
   )
 
   calendar = Calendar(rules)
-  expect (calendar.shortcut is not none) == has_shortcut
+  expect calendar.has_shortcut == has_shortcut
   for day in [calendar.first_day, 0, calendar.last_day] {
     expect_counting(rules, calendar, Int(day) - 600, Int(day) + 600)
   }
@@ -218,6 +220,20 @@ test "a date is accepted just when it exists and is in range" (_seed: u8) {
           expect calendar.to_day(date) fails :no_such_date(date)
         }
       }
+    }
+  }
+}
+
+test "a date far outside the range isn't taken for one inside it" (year: i32, month: u8, day: u8) {
+  rules = any_rules()
+  trace(rules)
+  calendar = Calendar(rules)
+
+  // The second is about a multiple of 2^32 days from day 0.
+  for tried in [year, i32.wrap(((Int(year) % 8) << 32) / rules.months.sum())] {
+    date = Date(tried, u16(month % 8), u16(day % 16))
+    if date < calendar.first_date or date > calendar.last_date {
+      expect calendar.to_day(date) fails :out_of_range(date)
     }
   }
 }

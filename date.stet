@@ -32,3 +32,6 @@ internal inline fn Parts.date(self) -> Date {
 internal inline fn Date.parts(self) -> Parts {
   Parts { year: @year(), month: @month(), day: @day() }
 }
+
+// The year, month and day, in 32, 16 and 16 bits.
+internal inline fn Date.bits(self) -> u64 { u64.wrap(@packed) }

@@ -1,12 +1,13 @@
 // Converts a day to its date in a fixed number of steps, which is enough for most calendars.
 //
-// With no loop and only 32-bit multiplies, a caller's own loop over `to_date` can be vectorized.
-// Days count from an origin, and negative years are kept as their low 32 bits.
+// With no loop, no guard and only 32-bit multiplies, a caller's own loop over `to_date` can be
+// vectorized. Days count from an origin, and negative years are kept as their low 32 bits.
 import ./affine { Affine, split_evenly }
 import ./date { Parts }
 import ./fraction { Narrow, Small, Wide, low_times }
 import ./months { Months }
-import ./rules { Cycle }
+import ./rules { Cycle, Rules }
+import ./way_back { WayBack }
 
 // Three steps take a day down to its year, and each covers two cycles. The year itself is one.
 const most_cycles = 6
@@ -29,6 +30,15 @@ pub type Shortcut {
 
   days_before_new_year: u32,
   month_count: u32,
+  pub readonly way_back: WayBack,
+}
+
+// What a calendar holds if it has no shortcut of its own.
+pub const placeholder: Shortcut = any_shortcut() catch _ { panic("the rules are valid") }
+
+fn any_shortcut() -> Shortcut {
+  rules = Rules { months: [8, 8] }
+  Shortcut(rules.cycles(), Months(rules), 0) else panic("the calendar is as plain as can be")
 }
 
 // Returns none if the calendar needs more steps, or finer multipliers.
@@ -52,6 +62,7 @@ pub fn Shortcut.new(cycles: [Cycle], months: Months, origin_year: Int) -> Shortc
     year_addend: u64.wrap((origin_year << 32) + (1 << 31) - drift),
     days_before_new_year: u32(months.days_before_new_year),
     month_count: months.count,
+    way_back: try WayBack(cycles, months, origin_year),
   }
 }
 

@@ -1,0 +1,102 @@
+// Converts a date to its day in a fixed number of steps, so that a caller's loop can be vectorized.
+//
+// It adds up the common years before the date, each leap cycle's days and the days of the year so
+// far. Days and years count from the origin.
+import ./date { Date }
+import ./fraction { low_times }
+import ./months { Months }
+import ./rules { Cycle }
+
+// With the first, that's five leap cycles.
+const outer_cycles = 4
+
+// A month's first day is found with this many bits after the point.
+const point = 16
+
+pub type WayBack {
+  origin: Date,
+  year_days: u32,
+
+  // The years before a date are divided by the first leap cycle, and each count of cycles by the
+  // number that make up the next. A multiplier is 0 if there's no such cycle.
+  first_multiplier: u32,
+  first_shift: u8 where it < 64,
+  outer_multipliers: [u32; outer_cycles],
+
+  // These are Ints because the compiler would shuffle lanes to compare narrower numbers.
+  month_count: Int,
+  last_month: Int,
+
+  month_length: u32,
+  month_addend: u64,
+}
+
+// Returns none unless it's exact for every date in the first 2^32 days.
+pub fn WayBack.new(cycles: [Cycle], months: Months, origin_year: Int) -> WayBack? {
+  years = (1 << 32) / cycles[0].days + 1
+  if cycles.size > outer_cycles + 2 or years >= 1 << 31 { return none }
+
+  // A multiplier that's rounded up has an error of less than its divisor, which this shift allows.
+  first_years = cycles.get(1)?.years else 1
+  first_shift = 31 + (first_years - 1).bit_width()
+  first_multiplier = if cycles.size > 1 { (1 << first_shift).ceil_div(first_years) } else { 0 }
+
+  var outer_multipliers = [u32(0); outer_cycles]
+  for index in 2..cycles.size {
+    divisor = cycles[index].years / cycles[index - 1].years
+    multiplier = (1 << 32).ceil_div(divisor)
+    if (multiplier * divisor - (1 << 32)) * (years / cycles[index - 1].years) >= 1 << 32 {
+      return none
+    }
+
+    outer_multipliers[index - 2] = u32(multiplier)
+  }
+
+  starts = months.month_of_day.inverse()
+  length = (starts.multiplier << point).ceil_div(starts.divisor)
+  addend = (starts.addend << point).ceil_div(starts.divisor)
+  error = (length * months.count + addend) * starts.divisor
+    - ((starts.multiplier * months.count + starts.addend) << point)
+  if error >= 1 << point { return none }
+
+  WayBack {
+    origin: Date(i32(origin_year), 1, 1),
+    year_days: u32(cycles[0].days),
+    first_multiplier: u32(first_multiplier),
+    first_shift: u8(first_shift),
+    outer_multipliers,
+    month_count: months.count,
+    last_month: months.last,
+    month_length: try u32.of(length),
+    month_addend: u64.wrap(addend - length * months.last),
+  }
+}
+
+// The date's day, and whether the date is certain to exist because a common year has it. A year
+// that's before the origin, or too late to be exact, gives a day of at least 2^32.
+//
+// The sums wrap because a mask of all ones stands for -1, and because any date may be passed in.
+pub inline fn WayBack.day(self, date: Date) -> (Int, Bool) {
+  // Each part now counts from 0. A month or a day that was 0 borrows, and becomes too large.
+  bits = date.bits() -% @origin.bits()
+  (month, day) = ((bits >> 16) & 0xffff, bits & 0xffff)
+
+  // This is all ones for a month that belongs to the shifted year before.
+  is_early = if Int(month) < @last_month { u64.max_value() } else { 0 }
+  start = low_times(month +% (is_early & u64.wrap(@month_count)), @month_length) +% @month_addend
+  day_of_year = (start >> point) + day
+  next_month = (start +% u64(@month_length)) >> point
+
+  years = (bits >> 32) +% is_early
+  var count = low_times(years, @first_multiplier) >> @first_shift
+  var days = low_times(years, @year_days) +% count +% day_of_year
+  for index in 0..outer_cycles {
+    count = low_times(count, @outer_multipliers[index]) >> 32
+    days = if index % 2 == 0 { days -% count } else { days +% count }
+  }
+
+  exists = Int(month) < @month_count
+    and Int(day_of_year) < Int(next_month)
+    and Int(day_of_year) < @year_days
+  (Int.wrap(days), exists)
+}
