@@ -15,9 +15,10 @@ const single_days = 100_000_000
 // Each size gets an equal share of the days.
 const batch_sizes = [1000, 10_000, 100_000, 1_000_000]
 
-// This many days are drawn for each calendar and order, and then used over and over, so that
-// drawing them isn't what's timed.
-const event_count = 1_000_000
+// The generator draws this many days at a time. Drawing them isn't timed.
+const round_size = 1_000_000
+
+type Order = by_time | scattered
 
 // The time that each kind of work has taken, and a sum of its answers.
 type Totals { times: Map<Text, Duration> = Map(), checksum: Int = 0 }
@@ -45,20 +46,33 @@ fn main() {
     invented.sum(calendar => 3 * Int(calendar.first_day) + calendar.last_day)
   })
 
-  var days = List.filled(event_count, i32(0)), dates = List<Date>()
+  var days = List.filled(round_size, i32(0)), dates = List<Date>()
   for calendar in chosen {
-    first = calendar.to_day(Date(-10_000, 1, 1))
-    span = calendar.to_day(Date(10_000, 1, 1)) - first
-    for i, edit day in days { day = i32(first + i * span / event_count) }
-    convert(calendar, days, edit dates, fraction, edit totals)
+    for order in Order.all {
+      batch_rounds = days_in_batches / 2 / fraction / round_size
+      for round in 0..batch_rounds {
+        draw(calendar, order, round, batch_rounds, edit days)
+        size = batch_sizes[round % batch_sizes.size]
+        totals.time("to_dates, {order.name}, by {size}", () => {
+          var sum = 0
+          for batch in days.chunks(size) { sum += date_batch(calendar, batch, edit dates) }
+          sum
+        })
+      }
 
-    width = Int(calendar.last_day) - calendar.first_day + 1
-    for edit day in days { day = i32(calendar.first_day + rng.below(width)) }
-    convert(calendar, days, edit dates, fraction, edit totals)
+      single_rounds = single_days / 2 / fraction / round_size
+      for round in 0..single_rounds {
+        draw(calendar, order, round, single_rounds, edit days)
+        totals.time("to_date", () => date_singly(calendar, days))
+        calendar.to_dates(days, edit dates)
+        totals.time("to_day", () => count_days(calendar, dates))
+      }
+    }
   }
 
   Console.print("{invented.size} of {invented_count} calendars, checksum {totals.checksum}")
-  for name, time in totals.times { Console.print("  {name.pad_end(20)} {time.ms()} ms") }
+  for name, time in totals.times { Console.print("  {name.pad_end(32)} {time.ms()} ms") }
+  Console.print("  {"in all".pad_end(32)} {totals.times.values().sum(time => time.ms())} ms")
 }
 
 // Months along a line, with the last one cut short. A little over half of the time, one is then
@@ -82,36 +96,23 @@ fn invent(edit rng: random.Rng) -> Rules {
   Rules { months, leap_cycles, leap_month: count - after_leap }
 }
 
-fn convert(
-  calendar: Calendar,
-  days: [i32],
-  edit dates: List<Date>,
-  fraction: Int,
-  edit totals: Totals,
-) {
-  batch_rounds = days_in_batches / 2 / fraction / event_count
-  for index, size in batch_sizes {
-    totals.time("to_dates, by {size}", () => {
-      var sum = 0
-      for _ in index..batch_rounds by batch_sizes.size {
-        for batch in days.chunks(size) { sum += date_batch(calendar, batch, edit dates) }
+// Draws one round's days. In time order, the rounds together run from year -10,000 to 10,000.
+fn draw(calendar: Calendar, order: Order, round: Int, rounds: Int, edit days: [i32]) {
+  match order {
+    :by_time => {
+      start = calendar.to_day(Date(-10_000, 1, 1))
+      span = calendar.to_day(Date(10_000, 1, 1)) - start
+      (first, step) = (start + span * round / rounds, (span << 32) / (rounds * days.size))
+      for i, edit day in days { day = i32(first + ((i * step) >> 32)) }
+    }
+    :scattered => {
+      // Multiples of the golden ratio jump all over the range, and are quick to draw.
+      width = u64(Int(calendar.last_day) - calendar.first_day)
+      for i, edit day in days {
+        fraction = u32.wrap(round * days.size + i) *% 0x9e37_79b9
+        day = i32(calendar.first_day + Int((u64(fraction) * width) >> 32))
       }
-
-      sum
-    })
-  }
-
-  // The last batch left every day's date in `dates`. Each round starts at a different place, or the
-  // compiler would do just one of them.
-  for at in 0..single_days / 2 / fraction / event_count {
-    totals.time(
-      "to_date",
-      () => date_singly(calendar, days[at..]) + date_singly(calendar, days[..at]),
-    )
-    totals.time(
-      "to_day",
-      () => count_days(calendar, dates[at..]) + count_days(calendar, dates[..at]),
-    )
+    }
   }
 }
 
