@@ -117,7 +117,11 @@ pub simd fn Calendar.to_dates(self, days: [i32], edit dates: List<Date>) fails D
   if days.find_where(day => not @has_day(day)) is some(at) { fail @out_of_range(days[at]) }
   dates.truncate(days.size)
   dates.grow_to(days.size, @first_date)
-  @staged.dates(days, @days_since_origin, edit dates)
+  if @has_shortcut {
+    @shortcut.dates(days, @days_since_origin, edit dates)
+  } else {
+    @staged.dates(days, @days_since_origin, edit dates)
+  }
 }
 
 pub inline fn Calendar.to_day(self, date: Date) -> Int fails DateError {

@@ -35,3 +35,4 @@ internal inline fn Date.parts(self) -> Parts {
 
 // The year, month and day, in 32, 16 and 16 bits.
 internal inline fn Date.bits(self) -> u64 { u64.wrap(@packed) }
+internal inline fn Date.of_bits(bits: u64) -> Date { Date { packed: Int.wrap(bits) } }

@@ -2,12 +2,15 @@
 //
 // With no loop, no guard and only 32-bit multiplies, a caller's own loop over `to_date` can be
 // vectorized. Days count from an origin, and negative years are kept as their low 32 bits.
+import cpu/simd512
 import ./affine { Affine, split_evenly }
-import ./date { Parts }
+import ./date { Date, Parts }
 import ./fraction { Narrow, Small, Wide, low_times }
 import ./months { Months }
 import ./rules { Cycle, Rules }
 import ./way_back { WayBack }
+
+part batch
 
 // Three steps take a day down to its year, and each covers two cycles. The year itself is one.
 const most_cycles = 6
