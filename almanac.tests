@@ -177,6 +177,44 @@ test "a batch gets the right dates, whatever its size and order" (size: u8, old_
   expect dates == days.map(day => calendar.to_date(day))
 }
 
+test "a batch that's mostly in time order gets the right dates" (size: u8, strays: u8) {
+  rules = any_rules()
+  trace(rules)
+  calendar = Calendar(rules)
+  (first, last) = (Int(calendar.first_day), Int(calendar.last_day))
+
+  // It passes through an end of the range, or a leap day or a missing one, in either direction.
+  years = sim.one_of([1] + rules.leap_cycles)
+  year = Int(calendar.to_date(first + Sim.below(last - first)).year()).floor_div(years) * years
+  leap_day = counting.new_year(rules, year) + rules.months[..rules.month_of_leap_day()].sum()
+  middle = sim.one_of([first, last, 0, leap_day, leap_day, leap_day])
+  eighths = sim.one_of([1, 1, 3, 8, 60, 2000]) * sim.one_of([1, 1, -1])
+  var days =
+    List.filled_by(size, i => i32((middle + (i - size / 2) * eighths / 8).clamp(first, last)))
+
+  for _ in 0..min(strays % 3, size) {
+    stray = sim.one_of([first, last, middle + Sim.below(100) - 50])
+    days[Sim.below(size)] = i32(stray.clamp(first, last))
+  }
+
+  var dates = List<Date>()
+  calendar.to_dates(days, edit dates)
+  expect dates == days.map(day => counting.date_of(rules, day))
+}
+
+test "the two ends of an i32 aren't taken for neighbors" {
+  rules = Rules { months: [each(20..30), 9] }
+  calendar = Calendar(rules)
+  ends = [calendar.first_day, calendar.last_day]
+  expect Int(ends[1]) - ends[0] > (1 << 32) - 50
+
+  side = each(0, 1)
+  days = List.filled_by(128, i => if i == 70 { ends[1 - side] } else { ends[side] })
+  var dates = List<Date>()
+  calendar.to_dates(days, edit dates)
+  expect dates == days.map(day => counting.date_of(rules, day))
+}
+
 test "a batch with a day out of range is refused, and changes nothing" {
   // This calendar's range stops short of an i32's at both ends.
   calendar = Calendar(earth([3]))

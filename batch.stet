@@ -31,11 +31,64 @@ pub simd fn Shortcut.dates(self, days: [i32], offset: u32, edit dates: [Date]) {
     return
   }
 
+  // Days in time order mostly share a month with those just before them.
+  var month = Span {}
+
   // The last block overlaps the one before it, unless the size comes out even.
   for start in 0..days.size by block_size {
     at = min(start, days.size - block_size)
-    @date_block(days[at..at + block_size], offset, edit dates[at..at + block_size])
+    block = days[at..at + block_size]
+    edit out = dates[at..at + block_size]
+    if month.holds(block) {
+      for k in 0..block_size {
+        out[k] = Date.of_bits(month.start +% u64(month.days_to(block[k])))
+      }
+
+      continue
+    }
+
+    @date_block(block, offset, edit out)
+    if is_within(block, @way_back.longest_month()) {
+      month = @month_of(block[block_size - 1], out[block_size - 1])
+    }
   }
+}
+
+// Some consecutive days, and the bits of the first one's date.
+type Span { first_day: i32 = 0, size: u32 = 0, start: u64 = 0 }
+
+// The part of the `size` days from `first_day` that's within an i32, so that `days_to` can't wrap
+// around into it.
+inline fn Span.new(first_day: Int, size: Int, start: u64) -> Span {
+  first = i32.of(first_day) else return Span {}
+  Span { first_day: first, size: u32(min(size, (1 << 31) - first_day)), start }
+}
+
+inline fn Span.days_to(self, day: i32) -> u32 { u32.wrap(day) -% u32.wrap(@first_day) }
+
+inline fn Span.holds(self, block: [i32]) -> Bool {
+  require block.size == block_size
+
+  if @days_to(block[block_size - 1]) >= @size { return false }
+  var outside: u32 = 0
+  for k in 0..block_size {
+    outside |= if @days_to(block[k]) >= @size { u32(1) << k } else { 0 }
+  }
+
+  outside == 0
+}
+
+// Whether a block's ends are less than `size` days apart, which suggests that it's in time order.
+inline fn is_within(block: [i32], size: Int) -> Bool {
+  require block.size == block_size
+
+  (Int(block[block_size - 1]) - block[0]).abs() < size
+}
+
+// The month that a day is in, less any leap day.
+inline fn Shortcut.month_of(self, day: i32, date: Date) -> Span {
+  days_before = Int(date.day()) - 1
+  Span(Int(day) - days_before, @way_back.days_in_month(date), date.bits() -% u64.wrap(days_before))
 }
 
 inline fn Shortcut.date_block(self, days: [i32], offset: u32, edit dates: [Date]) {

@@ -80,14 +80,10 @@ pub inline fn WayBack.day(self, date: Date) -> (Int, Bool) {
   // Each part now counts from 0. A month or a day that was 0 borrows, and becomes too large.
   bits = date.bits() -% @origin.bits()
   (month, day) = ((bits >> 16) & 0xffff, bits & 0xffff)
+  (month_start, next_month) = @month_bounds(month)
+  day_of_year = month_start + day
 
-  // This is all ones for a month that belongs to the shifted year before.
-  is_early = if Int(month) < @last_month { u64.max_value() } else { 0 }
-  start = low_times(month +% (is_early & u64.wrap(@month_count)), @month_length) +% @month_addend
-  day_of_year = (start >> point) + day
-  next_month = (start +% u64(@month_length)) >> point
-
-  years = (bits >> 32) +% is_early
+  years = (bits >> 32) +% @early_mask(month)
   var count = low_times(years, @first_multiplier) >> @first_shift
   var days = low_times(years, @year_days) +% count +% day_of_year
   for index in 0..outer_cycles {
@@ -99,4 +95,24 @@ pub inline fn WayBack.day(self, date: Date) -> (Int, Bool) {
     and Int(day_of_year) < Int(next_month)
     and Int(day_of_year) < @year_days
   (Int.wrap(days), exists)
+}
+
+// The days that a date's month has in a common year.
+pub inline fn WayBack.days_in_month(self, date: Date) -> Int {
+  (start, end) = @month_bounds(u64(date.month() - 1))
+  min(Int(end), Int(@year_days)) - Int(start)
+}
+
+pub inline fn WayBack.longest_month(self) -> Int { Int(@month_length >> point) + 1 }
+
+// The days of the shifted year on which a month and the next would start. Months count from 0.
+inline fn WayBack.month_bounds(self, month: u64) -> (u64, u64) {
+  start = low_times(month +% (@early_mask(month) & u64.wrap(@month_count)), @month_length)
+    +% @month_addend
+  (start >> point, (start +% u64(@month_length)) >> point)
+}
+
+// This is all ones for a month that belongs to the shifted year before.
+inline fn WayBack.early_mask(self, month: u64) -> u64 {
+  if Int.wrap(month) < @last_month { u64.max_value() } else { 0 }
 }
