@@ -31,8 +31,9 @@ pub simd fn Shortcut.dates(self, days: [i32], offset: u32, edit dates: [Date]) {
     return
   }
 
-  // Days in time order mostly share a month with those just before them.
-  var month = Span {}
+  // Days in time order mostly share a month with those just before them, or at least a run of
+  // years.
+  var month = Span {}, run = Span {}
 
   // The last block overlaps the one before it, unless the size comes out even.
   for start in 0..days.size by block_size {
@@ -47,14 +48,20 @@ pub simd fn Shortcut.dates(self, days: [i32], offset: u32, edit dates: [Date]) {
       continue
     }
 
-    @date_block(block, offset, edit out)
+    if run.holds(block) {
+      @date_block_in(run, block, edit out)
+    } else {
+      @date_block(block, offset, edit out)
+      if is_within(block, @run_days / 4) { run = @run_of(block[block_size - 1], offset) }
+    }
+
     if is_within(block, @way_back.longest_month()) {
       month = @month_of(block[block_size - 1], out[block_size - 1])
     }
   }
 }
 
-// Some consecutive days, and the bits of the first one's date.
+// Some consecutive days, and the bits of the first one's date. A run has only the year's bits.
 type Span { first_day: i32 = 0, size: u32 = 0, start: u64 = 0 }
 
 // The part of the `size` days from `first_day` that's within an i32, so that `days_to` can't wrap
@@ -91,6 +98,23 @@ inline fn Shortcut.month_of(self, day: i32, date: Date) -> Span {
   Span(Int(day) - days_before, @way_back.days_in_month(date), date.bits() -% u64.wrap(days_before))
 }
 
+// The run of years that a day is in, less any day that an outer cycle adds to it.
+inline fn Shortcut.run_of(self, day: i32, offset: u32) -> Span {
+  since_origin = u64(u32.wrap(day) +% offset)
+  rest = @day_of_run(since_origin)
+  Span(Int(day) - Int(rest), @run_days, @year_starting_on(since_origin -% rest) & top_half)
+}
+
+inline fn Shortcut.date_block_in(self, run: Span, days: [i32], edit dates: [Date]) {
+  require days.size == block_size, dates.size == block_size
+
+  rest = each_lane((r, k) => u64(u32.wrap(days[r * lanes + k])) -% u64.wrap(run.first_day))
+  position = each_lane((r, k) => @years.position(rest[r][k]))
+  day_of_year = each_lane((r, k) => @years.rest(position[r][k]))
+  @store(each_lane((r, k) => position[r][k] +% run.start), day_of_year, edit dates)
+}
+
+// This is `date`, for a whole block.
 inline fn Shortcut.date_block(self, days: [i32], offset: u32, edit dates: [Date]) {
   require days.size == block_size, dates.size == block_size
 

@@ -18,12 +18,18 @@ const most_cycles = 6
 // A year is found by rounding an estimate that can be out by a quarter of a year and 3 days.
 const least_year_days = 16
 
+// With one leap cycle or none, a run can be any number of whole cycles. A long one suits batches.
+const even_run_days = 1 << 18
+
 pub type Shortcut {
   // The first two leave the day within a run of years whose leap days are evenly spaced, such as a
   // Gregorian century. With up to three leap cycles, the first is enough.
   outer: Wide,
   middle: Narrow,
   needs_middle: Bool,
+
+  // Every run has at least this many days.
+  run_days: u32,
   years: Narrow,
   months: Small,
 
@@ -47,7 +53,13 @@ fn any_shortcut() -> Shortcut {
 // Returns none if the calendar needs more steps, or finer multipliers.
 pub fn Shortcut.new(cycles: [Cycle], months: Months, origin_year: Int) -> Shortcut? {
   if cycles.size > most_cycles or cycles[0].days < least_year_days { return none }
-  (outer, middle, years) = (split(cycles, 4), split(cycles, 2), split(cycles, 0))
+  (outer, years) = (split(cycles, 4), split(cycles, 0))
+  middle = if cycles.size > 2 {
+    split(cycles, 2)
+  } else {
+    split_evenly(even_run_days.round_up(years.divisor), 1)
+  }
+
   needs_middle = cycles.size > 4
 
   // The multiplier is rounded to the nearest, and its drift is centered on the middle day.
@@ -59,6 +71,7 @@ pub fn Shortcut.new(cycles: [Cycle], months: Months, origin_year: Int) -> Shortc
     outer: try Wide(if needs_middle { outer } else { middle }),
     middle: try Narrow(middle, if needs_middle { longest_part(outer) } else { 1 }),
     needs_middle,
+    run_days: u32(middle.divisor / middle.multiplier),
     years: try Narrow(years, longest_part(middle)),
     months: try Small(months.month_of_day, longest_part(years), months.last + 1),
     year_multiplier: u32(year_multiplier),
@@ -78,9 +91,7 @@ fn split(cycles: [Cycle], index: Size) -> Affine {
 fn longest_part(f: Affine) -> Int { f.divisor.ceil_div(f.multiplier) }
 
 pub inline fn Shortcut.date(self, day: u32) -> Parts {
-  var rest = @outer.rest(u64(day))
-  if @needs_middle { rest = @middle.rest(@middle.position(rest)) }
-  day_of_year = @years.rest(@years.position(rest))
+  day_of_year = @years.rest(@years.position(@day_of_run(u64(day))))
   year = @year_starting_on(u64(day) -% day_of_year)
   month = @months.position(day_of_year)
 
@@ -91,6 +102,11 @@ pub inline fn Shortcut.date(self, day: u32) -> Parts {
     month: Int.wrap((month >> 32) -% (is_next_year & u64(@month_count))),
     day: Int.wrap(@months.rest(month) +% 1),
   }
+}
+
+inline fn Shortcut.day_of_run(self, day: u64) -> u64 {
+  rest = @outer.rest(day)
+  if @needs_middle { @middle.rest(@middle.position(rest)) } else { rest }
 }
 
 // Every year starts within 3 days of where years of the mean length would, so dividing by that and
