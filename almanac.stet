@@ -5,6 +5,7 @@
 pub module
 
 import hint
+import parallel
 import cpu/simd512
 import ./date { Parts }
 import ./months { Months }
@@ -19,6 +20,11 @@ pub type RulesError = rules.RulesError
 
 // If years had one day each, the day after this would be in a year that doesn't fit in a Date.
 const latest_day = 0x7fff_fffe
+
+// A batch of at least this many days is shared among idle cores, in pieces. For a smaller one, it
+// costs more to move the dates between the cores' caches than it saves.
+const least_shared = 1 << 16
+const piece_size = 1 << 14
 
 pub type Calendar {
   // The range of days that it converts. It's at least 500 million days on each side of day 0.
@@ -108,15 +114,38 @@ fn Calendar.date_without_shortcut(self, day: Int) -> Parts fails DayOutOfRange {
 
 // Converts many days at once, several times faster than `to_date`. `dates` is made the same size as
 // `days`, so one list can be used for every batch. If a day is out of range, it's left as it was.
-pub simd fn Calendar.to_dates(self, days: [i32], edit dates: List<Date>) fails DayOutOfRange {
+// A large batch is shared among any cores that are idle.
+pub fn Calendar.to_dates(self, days: [i32], edit dates: List<Date>) fails DayOutOfRange {
   claim fails == days.any(day => day < @first_day or day > @last_day)
   claim if fails { dates == old dates }
   claim if succeeds { dates.size == days.size }
 
-  simd512.enable()
-  if days.find_where(day => not @has_day(day)) is some(at) { fail @out_of_range(days[at]) }
+  if not @has_days(days) and @find_out_of_range(days) is some(at) { fail @out_of_range(days[at]) }
   dates.truncate(days.size)
   dates.grow_to(days.size, @first_date)
+  if days.size < least_shared {
+    @date_piece(days, edit dates)
+  } else {
+    dates.parallel_chunks(
+      piece_size,
+      (at, edit piece) => @date_piece(days[at..at + piece.size], edit piece),
+    )
+  }
+}
+
+fn Calendar.has_days(self, days: [i32]) -> Bool {
+  if days.size < least_shared { return @find_out_of_range(days) is none }
+  pieces = days.size.ceil_div(piece_size)
+  found = parallel.filled_by(pieces, k => @find_out_of_range(days.chunk_up_to(k, piece_size)))
+  found.all(at => at is none)
+}
+
+simd fn Calendar.find_out_of_range(self, days: [i32]) -> Int? {
+  simd512.enable()
+  days.find_where(day => not @has_day(day))
+}
+
+fn Calendar.date_piece(self, days: [i32], edit dates: [Date]) {
   if @has_shortcut {
     @shortcut.dates(days, @days_since_origin, edit dates)
   } else {

@@ -227,6 +227,22 @@ test "a batch with a day out of range is refused, and changes nothing" {
   expect dates == [Date(9, 9, 9)]
 }
 
+test "a batch that's large enough to share is dated or refused in the same way" {
+  calendar = Calendar(earth([3]))
+  (first_day, last_day) = (Int(calendar.first_day), Int(calendar.last_day))
+  size = each(least_shared, least_shared + 1, least_shared + piece_size - 1)
+  var days = List.filled_by(size, i => i32(i * 7 - 1000)), dates = List<Date>()
+  calendar.to_dates(days, edit dates)
+  expect dates == days.map(day => calendar.to_date(day))
+
+  before = copy dates
+  day = last_day + 1
+  days[size - 1] = i32.max_value()
+  days[each(0, piece_size - 1, piece_size, size - 1)] = i32(day)
+  expect calendar.to_dates(days, edit dates) fails DayOutOfRange { day, first_day, last_day }
+  expect dates == before
+}
+
 test "February 29th only exists in leap years" {
   calendar = Calendar(earth([4, 100, 400]))
   expect calendar.to_day(Date(2000, 2, 29)) == 730_178
