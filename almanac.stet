@@ -64,13 +64,13 @@ pub DateError is Shown {
 pub fn Calendar.new(rules: Rules) -> Calendar fails RulesError {
   cycles = rules.cycles()
   months = Months(rules)
-  stages = stage.year_stages(cycles)
 
   // Day 0 goes as near to the middle of the exact range as whole cycles allow.
-  reach = stages[0].reach
+  reach = stage.longest_reach(cycles)
   whole = cycles[cycles.size - 1]
   cycles_back = (reach / 2 - months.days_before_new_year + whole.days / 2) / whole.days
   days_since_origin = cycles_back * whole.days + months.days_before_new_year
+  stages = stage.year_stages(cycles, reach)
   origin_year = -cycles_back * whole.years
   found = Shortcut(cycles, months, origin_year)
 

@@ -21,6 +21,7 @@ pub type Months {
 
 pub fn Months.new(rules: Rules) -> Months fails RulesError {
   lengths = rules.longest_months()
+  year_days = lengths.sum()
 
   // Without a leap day, a shifted year can end with whichever month makes the rest fit.
   choices = if rules.leap_cycles.is_empty() {
@@ -31,8 +32,8 @@ pub fn Months.new(rules: Rules) -> Months fails RulesError {
 
   for last in choices {
     f = affine.fit(lengths[last..] + lengths[..last]) else continue
-    split = Split(f)
-    if split.reach < lengths.sum() { fail :months_too_fine }
+    split = Split(f, year_days)
+    if split.reach < year_days { fail :months_too_fine }
     days_before_new_year = lengths[last..].sum()
     return Months {
       month_of_day: f,

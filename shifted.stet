@@ -6,6 +6,8 @@ type Shift = Int where 0 <= it < 64
 // How many inputs, counting up from 0, something is exact for.
 pub type Reach = Int where 0 <= it <= 1 << 32
 
+pub const every_input: Reach = 1 << 32
+
 // The function (multiplier * n + addend) >> shift. It multiplies 32 bits by 32, since that's the
 // widest product that vector instructions give whole.
 pub type Shifted { multiplier: u32, addend: u64, shift: Shift, pub readonly reach: Reach }
@@ -19,33 +21,59 @@ pub spec fn Shifted.agrees_with(self, f: Affine) -> Bool {
   every n in 0..@reach { @at(u32(n)) == f.value(n) }
 }
 
-// The multiply and shift that agrees with f for longest, of those with the largest shift.
-pub fn Shifted.new(f: Affine) -> Shifted {
+// The multiply and shift that agrees with f for longest, of those with the largest shift. It
+// doesn't look further than `wanted`, which saves a search if it reaches that far.
+pub fn Shifted.new(f: Affine, wanted: Reach) -> Shifted {
   require f.multiplier / f.divisor < u32.max_value()
   claim result.agrees_with(f)
 
-  var shift: Shift = 63
-  while scaled_slope(f, shift) >= u32.max_value() { shift -= 1 }
-
+  shift = largest_shift(f)
   rounded_down = u32(scaled_slope(f, shift))
-  below = furthest_reaching(f, rounded_down, shift)
-  above = furthest_reaching(f, rounded_down + 1, shift)
-  if below.reach >= above.reach { below } else { above }
+  (nearer, other) = if scaled_slope_is_nearer_below(f, shift) {
+    (rounded_down, rounded_down + 1)
+  } else {
+    (rounded_down + 1, rounded_down)
+  }
+
+  nothing = Shifted { multiplier: nearer, addend: 0, shift, reach: 0 }
+  improve(f, other, wanted, improve(f, nearer, wanted, nothing))
+}
+
+// The largest shift that leaves room to round the multiplier up.
+fn largest_shift(f: Affine) -> Shift {
+  // The slope is more than 2^-bits, so a shift of bits + 32 is already too large.
+  bits = f.divisor.bit_width() - f.multiplier.bit_width() + 1
+  var shift: Shift = (bits + 32).clamp(0, 63)
+  while scaled_slope(f, shift) >= u32.max_value() { shift -= 1 }
+  shift
 }
 
 fn scaled_slope(f: Affine, shift: Shift) -> i128 { (i128(f.multiplier) << shift) / f.divisor }
 
-// Finds the longest reach that any addend gives, by a binary search.
-fn furthest_reaching(f: Affine, multiplier: u32, shift: Shift) -> Shifted {
-  claim result.agrees_with(f)
+fn scaled_slope_is_nearer_below(f: Affine, shift: Shift) -> Bool {
+  (i128(f.multiplier) << shift) % f.divisor * 2 <= f.divisor
+}
 
-  var best = Shifted { multiplier, addend: 0, shift, reach: 0 }, too_far = (1 << 32) + 1
+// Finds the longest reach that any addend gives this multiplier, unless `best` is no shorter. It's
+// a binary search that first tries the two ends, since the answer is usually one of them.
+fn improve(f: Affine, multiplier: u32, wanted: Reach, take best: Shifted) -> Shifted {
+  claim if (old best).agrees_with(f) { result.agrees_with(f) }
+
+  shift = best.shift
+  var too_far = wanted + 1, tries = 0
   while best.reach + 1 < too_far {
-    reach = (best.reach + too_far) / 2
+    reach = match tries {
+      0 => wanted
+      1 => best.reach + 1
+      else => (best.reach + too_far) / 2
+    }
+
     match exact_addend(f, multiplier, shift, reach - 1) {
       some(addend) => best = Shifted { multiplier, addend, shift, reach }
       none => too_far = reach
     }
+
+    tries += 1
   }
 
   best

@@ -1,7 +1,7 @@
 // The steps of a conversion. Each peels off one kind of part, such as a century, a year or a month.
 import ./affine { Affine, split_evenly }
 import ./rules { Cycle }
-import ./shifted { Shifted }
+import ./shifted { Reach, Shifted, every_input }
 
 // The outermost stage is exact for at least this many days.
 const least_reach = 1 << 31
@@ -9,7 +9,8 @@ const least_reach = 1 << 31
 // Splits a run of days into parts. It's exact for the first `reach` days.
 pub type Split { part: Shifted, start: Shifted, pub readonly reach: Int }
 
-pub fn Split.new(f: Affine) -> Split {
+// Its reach is as long as it can be, up to `wanted`.
+pub fn Split.new(f: Affine, wanted: Reach) -> Split {
   require f.addend < f.multiplier
   claim every day in 0..result.reach {
     result.peel(u32(day)).0 == f.value(day)
@@ -17,8 +18,8 @@ pub fn Split.new(f: Affine) -> Split {
   }
 
   inverse = f.inverse()
-  part = Shifted(f)
-  start = Shifted(inverse)
+  part = Shifted(f, wanted)
+  start = Shifted(inverse, min(f.at(max(part.reach - 1, 0)) + 1, every_input))
   split = Split { part, start, reach: min(part.reach, inverse.at(start.reach)) }
   prove every day in 0..split.reach {
     split.peel(u32(day)).0 == f.value(day)
@@ -54,11 +55,12 @@ pub type Stage {
   pub readonly reach: Int,
 }
 
-fn Stage.new(run: Cycle, part: Cycle) -> Stage {
+fn Stage.new(run: Cycle, part: Cycle, wanted: Reach) -> Stage {
   parts = run.years / part.years
   part_of_day = split_evenly(run.days, parts)
-  split = Split(part_of_day)
-  part_of_year = Shifted(split_evenly(part.years, 1))
+  split = Split(part_of_day, wanted)
+  years_wanted = (part_of_day.at(max(split.reach - 1, 0)) + 1) * part.years
+  part_of_year = Shifted(split_evenly(part.years, 1), min(years_wanted, every_input))
   Stage {
     split,
     years: u32(part.years),
@@ -80,33 +82,44 @@ pub inline fn Stage.unpeel(self, years: u32, day: Int) -> (u32, Int) {
   (years - parts * @years, day + @split.start_of(parts))
 }
 
-// The stages that take a day down to its year, outermost first. `cycles` starts with a common year.
+// How many days the outermost stage can be exact for, which sets the calendar's range. `cycles`
+// starts with a common year.
+pub fn longest_reach(cycles: [Cycle]) -> Reach {
+  whole = cycles[cycles.size - 1]
+  reach = Stage(whole, cycles[(cycles.size - 1) / 2 * 2], every_input).reach
+  if reach >= least_reach { reach } else { Stage(whole, whole, every_input).reach }
+}
+
+// The stages that take each of `days` days down to its year, outermost first.
 //
 // They count years from just after a leap day, so a cycle can only change its own last day. One
 // that adds a day makes its last part longer, which an affine function can say. One that takes a
 // day away only stops early, so it needs no stage unless it's the outermost.
-pub fn year_stages(cycles: [Cycle]) -> List<Stage> {
+pub fn year_stages(cycles: [Cycle], days: Reach) -> List<Stage> {
   var stages = List<Stage>()
   for index in reverse 0..cycles.size {
     if index % 2 == 1 { continue }
     run = cycles[min(index + 1, cycles.size - 1)]
-    stage = Stage(run, cycles[index])
+    days_left = stages.last()?.longest_part else days
+    stage = Stage(run, cycles[index], days_left)
+    if stage.reach >= days_left {
+      stages.push(stage)
+      continue
+    }
 
     // A shift drifts a little with each run. If it would drift too far, whole runs go first.
-    if stage.reach < days_left(stages) { push_exact(edit stages, Stage(run, run)) }
-    push_exact(edit stages, stage)
+    stages.push(exact_stage(run, run, days_left))
+    stages.push(exact_stage(run, cycles[index], run.days))
   }
 
   stages
 }
 
-// How many days the next stage has to be exact for.
-fn days_left(stages: [Stage]) -> Int { stages.last()?.longest_part else least_reach }
-
-fn push_exact(edit stages: List<Stage>, stage: Stage) {
-  if stage.reach < days_left(stages) {
+fn exact_stage(run: Cycle, part: Cycle, days: Reach) -> Stage {
+  stage = Stage(run, part, days)
+  if stage.reach < days {
     panic("32 bits are enough to peel off whole cycles, or to split one of up to 2^30 days")
   }
 
-  stages.push(stage)
+  stage
 }
