@@ -33,13 +33,13 @@ pub type Calendar {
   pub readonly first_date: Date = Date(1, 1, 1),
   pub readonly last_date: Date = Date(1, 1, 1),
 
-  // The stages count from an origin, which is the start of a cycle long before day 0.
+  // Both methods count from an origin, which is the start of a cycle long before day 0.
   days_since_origin: u32,
-  staged: Staged,
 
-  // This isn't an optional, since a caller's loop would then read its fields again on every pass.
+  // A calendar only has stages if it has no shortcut, and then `shortcut` is a placeholder. As an
+  // optional, it would have its fields read again on every pass of a caller's loop.
   shortcut: Shortcut,
-  has_shortcut: Bool,
+  staged: Box<Staged>?,
 }
 
 pub data DayOutOfRange { day: Int, first_day: Int, last_day: Int }
@@ -70,7 +70,6 @@ pub fn Calendar.new(rules: Rules) -> Calendar fails RulesError {
   whole = cycles[cycles.size - 1]
   cycles_back = (reach / 2 - months.days_before_new_year + whole.days / 2) / whole.days
   days_since_origin = cycles_back * whole.days + months.days_before_new_year
-  stages = stage.year_stages(cycles, reach)
   origin_year = -cycles_back * whole.years
   found = Shortcut(cycles, months, origin_year)
 
@@ -78,9 +77,12 @@ pub fn Calendar.new(rules: Rules) -> Calendar fails RulesError {
     first_day: i32(max(-days_since_origin, i32.min_value())),
     last_day: i32(min(reach - 1 - days_since_origin, latest_day)),
     days_since_origin: u32(days_since_origin),
-    staged: Staged { origin_year, stages, months },
     shortcut: found else shortcut.placeholder,
-    has_shortcut: found is not none,
+    staged: if found is none {
+      Box.of(Staged { origin_year, stages: stage.year_stages(cycles, reach), months })
+    } else {
+      none
+    },
   }
 
   calendar.first_date = calendar.date_in_range(calendar.first_day)
@@ -93,7 +95,7 @@ pub inline fn Calendar.has_day(self, day: Int) -> Bool { @first_day <= day <= @l
 pub inline fn Calendar.to_date(self, day: Int) -> Date fails DayOutOfRange {
   claim fails == (day < @first_day or day > @last_day)
 
-  parts = if @has_day(day) and @has_shortcut {
+  parts = if @has_day(day) and @has_shortcut() {
     @shortcut.date(u32.wrap(day) +% @days_since_origin)
   } else {
     hint.cold_path()
@@ -146,17 +148,16 @@ simd fn Calendar.find_out_of_range(self, days: [i32]) -> Int? {
 }
 
 fn Calendar.date_piece(self, days: [i32], edit dates: [Date]) {
-  if @has_shortcut {
-    @shortcut.dates(days, @days_since_origin, edit dates)
-  } else {
-    @staged.dates(days, @days_since_origin, edit dates)
+  match @staged {
+    none => @shortcut.dates(days, @days_since_origin, edit dates)
+    some(staged) => staged.dates(days, @days_since_origin, edit dates)
   }
 }
 
 pub inline fn Calendar.to_day(self, date: Date) -> Int fails DateError {
   claim if succeeds { @has_day(result) }
 
-  if @has_shortcut {
+  if @has_shortcut() {
     (days, is_common_date) = @shortcut.way_back.day(date)
     day = days -% @days_since_origin
     if is_common_date and @has_day(day) { return day }
@@ -172,7 +173,12 @@ fn Calendar.checked_day(self, date: Date) -> Int fails DateError {
 
   hint.no_inline()
   if date < @first_date or date > @last_date { fail :out_of_range(date) }
-  day = (@staged.day(date) else fail :no_such_date(date)) - @days_since_origin
+  since_origin = match @staged {
+    none => @shortcut.way_back.day(date).0
+    some(staged) => staged.day(date) else fail :no_such_date(date)
+  }
+
+  day = since_origin - @days_since_origin
 
   // A day past the end of its month spills into a later one. Converting it back shows that, with
   // no need for month lengths or leap rules.
@@ -180,11 +186,17 @@ fn Calendar.checked_day(self, date: Date) -> Int fails DateError {
   day
 }
 
+inline fn Calendar.has_shortcut(self) -> Bool { @staged is none }
+
 fn Calendar.out_of_range(self, day: Int) -> DayOutOfRange {
   DayOutOfRange { day, first_day: @first_day, last_day: @last_day }
 }
 
 // A negative day is kept as its low 32 bits, which is why the sum wraps.
 inline fn Calendar.date_in_range(self, day: i32) -> Date {
-  @staged.date(u32.wrap(day) +% @days_since_origin)
+  since_origin = u32.wrap(day) +% @days_since_origin
+  match @staged {
+    none => @shortcut.date(since_origin).date()
+    some(staged) => staged.date(since_origin)
+  }
 }

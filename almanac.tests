@@ -118,7 +118,7 @@ test "any calendar matches counting, wherever it's most likely to slip" (_seed: 
 
 test "the samples have a shortcut" {
   (_, rules) = each(samples.all)
-  expect Calendar(rules).has_shortcut
+  expect Calendar(rules).has_shortcut()
 }
 
 test "calendars on each side of the shortcut's limits match counting" {
@@ -134,7 +134,7 @@ test "calendars on each side of the shortcut's limits match counting" {
   )
 
   calendar = Calendar(rules)
-  expect calendar.has_shortcut == has_shortcut
+  expect calendar.has_shortcut() == has_shortcut
   for day in [calendar.first_day, 0, calendar.last_day] {
     expect_counting(rules, calendar, Int(day) - 600, Int(day) + 600)
   }
