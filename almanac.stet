@@ -95,6 +95,8 @@ pub inline fn Calendar.has_day(self, day: Int) -> Bool { @first_day <= day <= @l
 pub inline fn Calendar.to_date(self, day: Int) -> Date fails DayOutOfRange {
   claim fails == (day < @first_day or day > @last_day)
 
+  // Once this is inlined, it gives the caller's loop a version for AVX-512.
+  simd512.enable()
   parts = if @has_day(day) and @has_shortcut() {
     @shortcut.date(u32.wrap(day) +% @days_since_origin)
   } else {
@@ -157,6 +159,7 @@ fn Calendar.date_piece(self, days: [i32], edit dates: [Date]) {
 pub inline fn Calendar.to_day(self, date: Date) -> Int fails DateError {
   claim if succeeds { @has_day(result) }
 
+  simd512.enable()
   if @has_shortcut() {
     (days, is_common_date) = @shortcut.way_back.day(date)
     day = days -% @days_since_origin

@@ -120,7 +120,7 @@ inline fn Shortcut.date_block(self, days: [i32], offset: u32, edit dates: [Date]
 
   day = each_lane((r, k) => u64(u32.wrap(days[r * lanes + k])) +% u64(offset))
   var rest = each_lane((r, k) => @outer.rest(day[r][k]))
-  if @needs_middle {
+  if @needs_middle() {
     rest = each_lane((r, k) => @middle.rest(@middle.position(rest[r][k])))
   }
 

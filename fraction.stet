@@ -12,8 +12,9 @@ type SpareBits = u8 where it <= 32
 type LengthShift = u8 where 32 <= it < 64
 
 // Vector instructions multiply the low halves of 64-bit lanes, so numbers are passed around as u64s
-// and this is where the top half is dropped.
-pub inline fn low_times(n: u64, multiplier: u32) -> u64 { (n & 0xffff_ffff) * u64(multiplier) }
+// and this is where the top half is dropped. With the factors the other way around, the compiler
+// does one lane by itself, and `to_day` takes a quarter longer.
+pub inline fn low_times(n: u64, multiplier: u32) -> u64 { u64(multiplier) * (n & 0xffff_ffff) }
 
 // A function's constants, each scaled up and then rounded up.
 data Scaled { multiplier: u64, addend: u64, length: u32 }

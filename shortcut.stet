@@ -14,6 +14,7 @@ part batch
 
 // Three steps take a day down to its year, and each covers two cycles. The year itself is one.
 const most_cycles = 6
+const cycles_without_middle = 4
 
 // A year is found by rounding an estimate that can be out by a quarter of a year and 3 days.
 const least_year_days = 16
@@ -26,7 +27,7 @@ pub type Shortcut {
   // Gregorian century. With up to three leap cycles, the first is enough.
   outer: Wide,
   middle: Narrow,
-  needs_middle: Bool,
+  cycle_count: Int,
 
   // Every run has at least this many days.
   run_days: u32,
@@ -60,7 +61,7 @@ pub fn Shortcut.new(cycles: [Cycle], months: Months, origin_year: Int) -> Shortc
     split_evenly(even_run_days.round_up(years.divisor), 1)
   }
 
-  needs_middle = cycles.size > 4
+  needs_middle = cycles.size > cycles_without_middle
 
   // The multiplier is rounded to the nearest, and its drift is centered on the middle day.
   whole = cycles[cycles.size - 1]
@@ -70,7 +71,7 @@ pub fn Shortcut.new(cycles: [Cycle], months: Months, origin_year: Int) -> Shortc
   Shortcut {
     outer: try Wide(if needs_middle { outer } else { middle }),
     middle: try Narrow(middle, if needs_middle { longest_part(outer) } else { 1 }),
-    needs_middle,
+    cycle_count: cycles.size,
     run_days: u32(middle.divisor / middle.multiplier),
     years: try Narrow(years, longest_part(middle)),
     months: try Small(months.month_of_day, longest_part(years), months.last + 1),
@@ -104,9 +105,12 @@ pub inline fn Shortcut.date(self, day: u32) -> Parts {
   }
 }
 
+// If this were a Bool field, the compiler wouldn't vectorize a caller's loop for AVX-512.
+inline fn Shortcut.needs_middle(self) -> Bool { @cycle_count > cycles_without_middle }
+
 inline fn Shortcut.day_of_run(self, day: u64) -> u64 {
   rest = @outer.rest(day)
-  if @needs_middle { @middle.rest(@middle.position(rest)) } else { rest }
+  if @needs_middle() { @middle.rest(@middle.position(rest)) } else { rest }
 }
 
 // Every year starts within 3 days of where years of the mean length would, so dividing by that and

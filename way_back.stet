@@ -91,9 +91,7 @@ pub inline fn WayBack.day(self, date: Date) -> (Int, Bool) {
     days = if index % 2 == 0 { days -% count } else { days +% count }
   }
 
-  exists = Int(month) < @month_count
-    and Int(day_of_year) < Int(next_month)
-    and Int(day_of_year) < @year_days
+  exists = Int(month) < @month_count and Int(day_of_year) < min(Int(next_month), Int(@year_days))
   (Int.wrap(days), exists)
 }
 
