@@ -7,7 +7,7 @@ pub module
 import hint
 import parallel
 import cpu/simd512
-import ./date { Parts }
+import ./date
 import ./months { Months }
 import ./rules
 import ./shortcut { Shortcut }
@@ -97,23 +97,8 @@ pub inline fn Calendar.to_date(self, day: Int) -> Date fails DayOutOfRange {
 
   // Once this is inlined, it gives the caller's loop a version for AVX-512.
   simd512.enable()
-  parts = if @has_day(day) and @has_shortcut() {
-    @shortcut.date(u32.wrap(day) +% @days_since_origin)
-  } else {
-    hint.cold_path()
-    @date_without_shortcut(day)
-  }
-
-  parts.date()
-}
-
-// A caller's loop can only be vectorized if this stays a call.
-fn Calendar.date_without_shortcut(self, day: Int) -> Parts fails DayOutOfRange {
-  claim fails == (day < @first_day or day > @last_day)
-
-  hint.no_inline()
   if not @has_day(day) { fail @out_of_range(day) }
-  @date_in_range(i32(day)).parts()
+  @date_in_range(i32(day))
 }
 
 // Converts many days at once, several times faster than `to_date`. `dates` is made the same size as
@@ -166,7 +151,6 @@ pub inline fn Calendar.to_day(self, date: Date) -> Int fails DateError {
     if is_common_date and @has_day(day) { return day }
   }
 
-  hint.cold_path()
   @checked_day(date)
 }
 
@@ -198,8 +182,10 @@ fn Calendar.out_of_range(self, day: Int) -> DayOutOfRange {
 // A negative day is kept as its low 32 bits, which is why the sum wraps.
 inline fn Calendar.date_in_range(self, day: i32) -> Date {
   since_origin = u32.wrap(day) +% @days_since_origin
-  match @staged {
-    none => @shortcut.date(since_origin).date()
-    some(staged) => staged.date(since_origin)
+  parts = match @staged {
+    none => @shortcut.date(since_origin)
+    some(staged) => staged.date_out_of_line(since_origin)
   }
+
+  parts.date()
 }

@@ -2,8 +2,9 @@
 //
 // Days count from an origin, which is the start of a cycle long before day 0. Negative years are
 // kept as their low 32 bits, which is why the sums wrap.
+import hint
 import cpu/simd512
-import ./date { Date }
+import ./date { Date, Parts }
 import ./months { Months }
 import ./stage { Stage }
 
@@ -12,10 +13,16 @@ const lanes = 64
 
 pub data Staged { origin_year: Int, stages: List<Stage>, months: Months }
 
-pub inline fn Staged.date(self, day: u32) -> Date {
+inline fn Staged.date(self, day: u32) -> Date {
   var rest = day, year = u32.wrap(@origin_year)
   for stage in @stages { (year, rest) = stage.peel(year, rest) }
   @months.date(year, rest)
+}
+
+// A caller's loop over `to_date` can only be vectorized if the loop over stages stays out of it.
+pub fn Staged.date_out_of_line(self, day: u32) -> Parts {
+  hint.no_inline()
+  @date(day).parts()
 }
 
 // Dates each of `days`, once `offset` has been added to it.
