@@ -215,6 +215,18 @@ test "the two ends of an i32 aren't taken for neighbors" {
   expect dates == days.map(day => counting.date_of(rules, day))
 }
 
+test "a batch gets the right dates when its months' numbers need all 16 bits" {
+  count = each(32_767, 32_768, 40_000, 65_535)
+  rules = Rules { months: List.filled(count, 2) }
+  calendar = Calendar(rules)
+  expect calendar.has_shortcut() == (count <= 32_767)
+
+  days = List.filled_by(64, i => i32(2 * count - 40 + i))
+  var dates = List<Date>()
+  calendar.to_dates(days, edit dates)
+  expect dates == days.map(day => counting.date_of(rules, day))
+}
+
 test "a batch with a day out of range is refused, and changes nothing" {
   // This calendar's range stops short of an i32's at both ends.
   calendar = Calendar(earth([3]))

@@ -19,6 +19,9 @@ const cycles_without_middle = 4
 // A year is found by rounding an estimate that can be out by a quarter of a year and 3 days.
 const least_year_days = 16
 
+// A batch packs a month into 16 bits while its number may still run on into a second year.
+const most_months = 32_767
+
 // With one leap cycle or none, a run can be any number of whole cycles. A long one suits batches.
 const even_run_days = 1 << 18
 
@@ -54,6 +57,7 @@ fn any_shortcut() -> Shortcut {
 // Returns none if the calendar needs more steps, or finer multipliers.
 pub fn Shortcut.new(cycles: [Cycle], months: Months, origin_year: Int) -> Shortcut? {
   if cycles.size > most_cycles or cycles[0].days < least_year_days { return none }
+  if months.count > most_months { return none }
   (outer, years) = (split(cycles, 4), split(cycles, 0))
   middle = if cycles.size > 2 {
     split(cycles, 2)
