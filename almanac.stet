@@ -101,9 +101,9 @@ pub inline fn Calendar.to_date(self, day: Int) -> Date fails DayOutOfRange {
   @date_in_range(i32(day))
 }
 
-// Converts many days at once, several times faster than `to_date`. `dates` is made the same size as
-// `days`, so one list can be used for every batch. If a day is out of range, it's left as it was.
-// A large batch is shared among any cores that are idle.
+// Converts many days at once, and fastest if they're in time order. `dates` is made the same size
+// as `days`, so one list can be used for every batch. If a day is out of range, it's left as it
+// was. A large batch is shared among any cores that are idle.
 pub fn Calendar.to_dates(self, days: [i32], edit dates: List<Date>) fails DayOutOfRange {
   claim fails == days.any(day => day < @first_day or day > @last_day)
   claim if fails { dates == old dates }
@@ -147,6 +147,8 @@ pub inline fn Calendar.to_day(self, date: Date) -> Int fails DateError {
   simd512.enable()
   if @has_shortcut() {
     (days, is_common_date) = @shortcut.way_back.day(date)
+
+    // This can't overflow, since `days` is below 2^63. A guard would stop vectorization.
     day = days -% @days_since_origin
     if is_common_date and @has_day(day) { return day }
   }
@@ -156,7 +158,7 @@ pub inline fn Calendar.to_day(self, date: Date) -> Int fails DateError {
 
 // This is left with leap days, dates to refuse and calendars without a shortcut.
 fn Calendar.checked_day(self, date: Date) -> Int fails DateError {
-  claim if succeeds { @has_day(result) }
+  claim if succeeds { @has_day(result) and @to_date(result) == date }
 
   hint.no_inline()
   if date < @first_date or date > @last_date { fail :out_of_range(date) }

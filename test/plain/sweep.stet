@@ -22,7 +22,20 @@ pub fn sweep(name: Str, rules: Rules, first: Int, last: Int) {
 fn check_piece(rules: Rules, calendar: Calendar, start: Int, end: Int) -> Int {
   var dates = List<Date>(), expected = counting.date_of(rules, start)
   calendar.to_dates(List.filled_by(end - start, i => i32(start + i)), edit dates)
+
+  // A batch takes another path if its days aren't near each other.
+  far = if start < 0 { calendar.last_day } else { calendar.first_day }
+  var scattered = List<Date>()
+  calendar.to_dates(
+    List.filled_by(2 * (end - start), i => if i % 2 == 0 { i32(start + i / 2) } else { far }),
+    edit scattered,
+  )
+
   for day in start..end {
+    if scattered[2 * (day - start)] != expected {
+      panic("to_dates is wrong for scattered day {day}")
+    }
+
     if dates[day - start] != expected { panic("to_dates is wrong for day {day}") }
     if calendar.to_date(day) != expected { panic("to_date is wrong for day {day}") }
     if calendar.to_day(expected) != day { panic("to_day is wrong for day {day}") }
