@@ -59,21 +59,23 @@ fn scaled_slope_is_nearer_below(f: Affine, shift: Shift) -> Bool {
 fn improve(f: Affine, multiplier: u32, wanted: Reach, take best: Shifted) -> Shifted {
   claim if (old best).agrees_with(f) { result.agrees_with(f) }
 
-  shift = best.shift
-  var too_far = wanted + 1, tries = 0
+  (shift, to_beat) = (best.shift, best.reach)
+  var too_far = wanted + 1
   while best.reach + 1 < too_far {
-    reach = match tries {
-      0 => wanted
-      1 => best.reach + 1
-      else => (best.reach + too_far) / 2
+    decreases too_far - best.reach
+
+    reach = if too_far > wanted {
+      wanted
+    } else if best.reach == to_beat {
+      to_beat + 1
+    } else {
+      (best.reach + too_far) / 2
     }
 
     match exact_addend(f, multiplier, shift, reach - 1) {
       some(addend) => best = Shifted { multiplier, addend, shift, reach }
       none => too_far = reach
     }
-
-    tries += 1
   }
 
   best
