@@ -1,5 +1,5 @@
 # almanac
-Turns an invented calendar's month and leap rules into a converter between day counts and dates. Converting takes only multiplies, adds and shifts, with no division, searching or month tables. One core dates a billion days in about a second or less.
+Turns an invented calendar's month and leap rules into a converter between day counts and dates. Converting takes only multiplies, adds and shifts, with no division, searching or month tables. One core dates a billion days in about a second.
 
 ## Using it
 Add it to your project with `stet add PATH/TO/almanac worlds/almanac`.
@@ -24,10 +24,10 @@ fn main() {
 
 | Call | What it does | It fails with |
 |-|-|-|
-| `Calendar(rules)` | Derives the converter, usually in under 0.1 ms | `RulesError` |
+| `Calendar(rules)` | Derives the converter, usually in about 0.01 ms | `RulesError` |
 | `first_day`, `last_day`, `first_date`, `last_date`, `has_day(day)` | Give the range over which it's exact | |
 | `to_date(day)` | Gives a day's date | `DayOutOfRange` |
-| `to_dates(days, edit dates)` | Does the same for a slice of i32s, in vector registers. Use it for bulk work, and reuse the list | `DayOutOfRange` |
+| `to_dates(days, edit dates)` | Does the same for a slice of i32s, in vector registers. Use it for bulk work, and reuse the list. From 65,536 days up, it shares the work among idle cores | `DayOutOfRange` |
 | `to_day(date)` | Gives a date's day | `DateError`, if the date doesn't exist or is out of range |
 
 Day 0 is the first day of year 1, and the year before that is 0. Months and days count from 1, and dates compare in order with `<`. The range depends on the rules. It's at least 500 million days on each side of day 0, and often nearly all that an i32 holds.
@@ -56,25 +56,35 @@ It follows Neri and Schneider's "Euclidean affine functions and their applicatio
 1. Years are counted from just after the leap month, so a leap day is the last day of its year and of its cycle.
 2. A function `(a * n + b) / d` then gives the part that day n is in, and its inverse gives that part's first day. The Gregorian centuries are `(4n + 3) / 146097`, and the years in them `(4n + 3) / 1461`. stage.stet derives one for each two leap cycles, and affine.stet fits one to the months.
 3. shifted.stet turns each function into `(m * n + c) >> k`, and finds how far that's exact. The outermost one sets the calendar's range. If one would drift too soon, whole cycles are peeled off ahead of it.
+4. Most calendars then get a shortcut, which has a fixed number of steps and no loop. It finds a day's place in each part from the fraction that the shift would drop (fraction.stet), and the year by rounding (shortcut.stet). way_back.stet goes from a date to its day. The other calendars go stage by stage (staged.stet).
+5. The shortcut takes a batch 32 days at a time (batch.stet). A block that's in the same month as the last takes one addition for each day, and one in the same run of years skips the outer steps.
+
+A calendar has a shortcut if it has at most five leap cycles, at least 16 days in a year and at most 32,767 months, and 32-bit multipliers are fine enough for it. They may not be if a year has over 65,535 days or hundreds of months, or if one cycle holds a great many of the one before. The answers are the same either way.
 
 ## Speed
-These are seconds for a billion random days, on one core of an AMD EPYC with AVX-512. To time your machine, run `stet build bench/main.stet -o tmp/bench && tmp/bench`.
+These are seconds for a billion random days, on one core of a shared Intel Xeon with AVX-512, where times drift by half with the machine's load. To time your machine, run `stet build bench/main.stet -o tmp/bench && STET_CORES=1 tmp/bench`.
 
 | Sample | Leap cycles | `to_dates` | `to_date` | `to_day` |
 |-|-:|-:|-:|-:|
-| ember | 0 | 0.6 | 3.5 | 6.7 |
-| gregorian | 3 | 0.7 | 4.4 | 8.6 |
-| long_winter | 5 | 1.0 | 6.4 | 12.8 |
+| ember | 0 | 1.1 | 1.6 | 1.3 |
+| gregorian | 3 | 1.0 | 1.6 | 1.4 |
+| long_winter | 5 | 1.3 | 1.6 | 1.4 |
+
+- Batches in time order are faster still.
+- `to_date` and `to_day` are this fast where the compiler can vectorize the loop that calls them, as it can one that stores, sums or hashes the answers for a list. In any other loop they take about five times as long, and so does `to_day` if many of the dates are leap days.
+- With no shortcut, `to_dates` takes 2 to 4 s, `to_date` 10 to 25 s and `to_day` 15 to 50 s.
+
+bench/history.stet is a world-history generator's whole run: 10,000 calendars set up, 5 billion days dated in batches, a billion singly, and a billion dates converted back. It takes about 10 s and 15 MB, of which 12 MB is its own days and dates.
 
 ## What's proved, and what's tested
 Proved, for calls that return:
-- Each multiply and shift equals the division that it replaces, for every input in the range that's worked out for it. Over that range, a pair of them gives a day's part and its place in that part.
+- `to_date` and `to_dates` refuse a day exactly when it's outside `first_day` to `last_day`. A refused batch changes nothing, and any other gets as many dates as it has days.
 - A function that's fitted to a list of month lengths gives each of those days its month, and starts each month on the right day.
-- `to_date` and `to_dates` refuse a day exactly when it's outside `first_day` to `last_day`, and a refused batch changes nothing.
+- Each multiply and shift in a stage equals the division that it replaces, for every input in the range that's worked out for it. Over that range, a pair of them gives a day's part and its place in that part. This doesn't cover the shortcut, which is what most calendars convert by.
 
-Checked on every call: `to_day` only returns a day that's in range and converts back to the date that it was given.
+Checked on every call: `to_day` only returns a day that's in range. For a leap day, or a calendar with no shortcut, it also checks that the day converts back to the date that it was given.
 
 Only tested, against a plain version that counts a day at a time (test/plain):
-- That the steps are derived and joined correctly, so that every date matches counting and converts back. Generated calendars are tried around their leap days and at the ends of their ranges. test/billion_days.stet checks a billion days of the samples, and slow/every_day.stet checks all 20 billion days in their ranges.
-- That `to_dates` agrees with `to_date`, and that `to_day` accepts every date that exists in the range.
+- That the shortcut's multiplies and shifts are exact, and that both methods' steps are derived and joined correctly, so that every date matches counting and converts back. Generated calendars are tried around their leap days and at the ends of their ranges. test/billion_days.stet checks a billion days of the samples, and slow/every_day.stet checks all 20 billion days in their ranges.
+- That `to_dates` agrees with `to_date`, that `to_day` accepts every date that exists in the range, and that the shortcut accepts no other.
 - That the range is as wide as promised, that rules which can be expressed are accepted, and that setup doesn't panic.
