@@ -4,7 +4,6 @@
 
 pub module
 
-import hint
 import parallel
 import cpu/simd512
 import ./date
@@ -156,11 +155,11 @@ pub inline fn Calendar.to_day(self, date: Date) -> Int fails DateError {
   @checked_day(date)
 }
 
-// This is left with leap days, dates to refuse and calendars without a shortcut.
-fn Calendar.checked_day(self, date: Date) -> Int fails DateError {
+// This is left with leap days, dates to refuse and calendars without a shortcut. It's `simd` so
+// that it isn't inlined, which would stop a caller's loop over `to_day` from being vectorized.
+simd fn Calendar.checked_day(self, date: Date) -> Int fails DateError {
   claim if succeeds { @has_day(result) and @to_date(result) == date }
 
-  hint.no_inline()
   if date < @first_date or date > @last_date { fail :out_of_range(date) }
   since_origin = match @staged {
     none => @shortcut.way_back.day(date).0
@@ -183,10 +182,9 @@ fn Calendar.out_of_range(self, day: Int) -> DayOutOfRange {
 
 // A negative day is kept as its low 32 bits, which is why the sum wraps.
 inline fn Calendar.date_in_range(self, day: i32) -> Date {
-  since_origin = u32.wrap(day) +% @days_since_origin
   parts = match @staged {
-    none => @shortcut.date(since_origin)
-    some(staged) => staged.date_out_of_line(since_origin)
+    none => @shortcut.date(u32.wrap(day) +% @days_since_origin)
+    some(staged) => staged.date_out_of_line(day, @days_since_origin).parts()
   }
 
   parts.date()
