@@ -86,6 +86,19 @@ pub fn Calendar.new(rules: Rules) -> Calendar fails RulesError {
 
   calendar.first_date = calendar.date_in_range(calendar.first_day)
   calendar.last_date = calendar.date_in_range(calendar.last_day)
+
+  // The ends are where a shift has drifted furthest.
+  ends = (
+    calendar.checked_day(calendar.first_date),
+    calendar.checked_day(calendar.last_date),
+  ) catch _ {
+    panic("the dates at the ends of the range exist")
+  }
+
+  if ends != (Int(calendar.first_day), Int(calendar.last_day)) {
+    panic("the ends of the range convert back")
+  }
+
   calendar
 }
 
@@ -155,8 +168,10 @@ pub inline fn Calendar.to_day(self, date: Date) -> Int fails DateError {
   @checked_day(date)
 }
 
-// This is left with leap days, dates to refuse and calendars without a shortcut. It's `simd` so
-// that it isn't inlined, which would stop a caller's loop over `to_day` from being vectorized.
+// This is left with leap days, dates to refuse and calendars without a shortcut.
+//
+// If it were inlined, a caller's loop over `to_day` wouldn't be vectorized. It stays out of line
+// because it's `simd` and setup calls it too. bench/main.stet shows if that stops working.
 simd fn Calendar.checked_day(self, date: Date) -> Int fails DateError {
   claim if succeeds { @has_day(result) and @to_date(result) == date }
 
