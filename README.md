@@ -70,11 +70,11 @@ These are seconds for a billion random days, on one core of a shared Intel Xeon 
 | gregorian | 3 | 1.0 | 1.6 | 1.4 |
 | long_winter | 5 | 1.3 | 1.6 | 1.4 |
 
-- Batches in time order are faster still.
+- Batches in time order are faster still. Tiny ones are slower: a day takes about 15 ns in a batch of one, and 4 ns in a batch of ten.
 - `to_date` and `to_day` are this fast where the compiler can vectorize the loop that calls them, as it can one that stores, sums or hashes the answers for a list. In any other loop they take about five times as long, and so does `to_day` if many of the dates are leap days.
 - With no shortcut, `to_dates` takes 2 to 4 s, `to_date` 10 to 25 s and `to_day` 15 to 50 s.
 
-bench/history.stet is a world-history generator's whole run: 10,000 calendars set up, 5 billion days dated in batches, a billion singly, and a billion dates converted back. It takes about 10 s and 15 MB, of which 12 MB is its own days and dates.
+bench/history.stet is a world-history generator's whole run: 10,000 calendars set up, 5 billion days dated in batches, a billion singly, and a billion dates converted back. Apart from drawing its days, it takes 10 to 13 s. It uses 15 MB, of which 12 MB is its own days and dates.
 
 ## What's proved, and what's tested
 Proved, for calls that return:
@@ -82,7 +82,7 @@ Proved, for calls that return:
 - A function that's fitted to a list of month lengths gives each of those days its month, and starts each month on the right day.
 - Each multiply and shift in a stage equals the division that it replaces, for every input in the range that's worked out for it. Over that range, a pair of them gives a day's part and its place in that part. This doesn't cover the shortcut, which is what most calendars convert by.
 
-Checked on every call: `to_day` only returns a day that's in range. For a leap day, or a calendar with no shortcut, it also checks that the day converts back to the date that it was given.
+Checked on every call: `to_day` only returns a day that's in range. For a leap day, or a calendar with no shortcut, it also checks that the day converts back to the date that it was given. Setup checks that the two ends of the range convert back, and would panic if they didn't.
 
 Only tested, against a plain version that counts a day at a time (test/plain):
 - That the shortcut's multiplies and shifts are exact, and that both methods' steps are derived and joined correctly, so that every date matches counting and converts back. Generated calendars are tried around their leap days and at the ends of their ranges. test/billion_days.stet checks a billion days of the samples, and slow/every_day.stet checks all 20 billion days in their ranges.
