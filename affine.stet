@@ -32,6 +32,16 @@ pub spec fn Affine.first_reaches(self, value: Int, n: Int) -> Bool {
   n >= 0 and @value(n) >= value and (n == 0 or @value(n - 1) < value)
 }
 
+// Whether part 0 is whole, and starts on day 0.
+pub spec fn Affine.starts_at_zero(self) -> Bool { @addend < @multiplier }
+
+// The day on which a part starts, and a day's place in its part.
+pub spec fn Affine.start(self, part: Int) -> Int {
+  (@divisor * part + @multiplier - 1 - @addend) / @multiplier
+}
+
+pub spec fn Affine.rest(self, day: Int) -> Int { day - @start(@value(day)) }
+
 // Splits each run of `days` days into `parts` parts, as evenly as it can. If one day is left over,
 // it goes to the last part, as a leap day does.
 pub fn split_evenly(days: Int, parts: Int) -> Affine {

@@ -1,0 +1,11 @@
+// Facts about floored division that several modules' proofs use.
+
+// If x / scale is at least n / d, but by less than 1 / d, they round down to the same number.
+pub proof fn same_quotient(x: Int, scale: Int, n: Int, d: Int) {
+  require n >= 0, scale > 0, d > 0, n * scale <= x * d < (n + 1) * scale
+  claim x / scale == n / d
+
+  prove n / d * d * scale <= n * scale
+  prove (n + 1) * scale <= (n / d + 1) * d * scale
+  prove n / d * scale <= x < (n / d + 1) * scale
+}
