@@ -50,11 +50,39 @@ pub RulesError is Shown {
 // A run of years, and the days in it if no longer cycle changes its last year.
 internal data Cycle { years: Int, days: Int }
 
+// Whether these are a year and then its leap cycles, as `Rules.cycles` gives them.
+internal spec fn are_nested(cycles: [Cycle]) -> Bool {
+  cycles.size > 0
+    and cycles[0].years == 1
+    and (every cycle in cycles { 1 <= cycle.years <= cycle.days <= max_cycle_days })
+    and every index in 1..cycles.size { is_made_of(cycles[index], cycles[index - 1], index) }
+}
+
+spec fn is_made_of(outer: Cycle, inner: Cycle, index: Int) -> Bool {
+  if inner.years < 1 { return false }
+  times = outer.years / inner.years
+  outer.years == times * inner.years
+    and times >= min(index, 2)
+    and outer.days == times * inner.days + if index % 2 == 1 { 1 } else { -1 }
+}
+
 // The number of the month that gets the leap day.
 internal fn Rules.month_of_leap_day(self) -> Int { @leap_month else @months.size }
 
 // The days in each month of the calendar's longest year.
 internal fn Rules.longest_months(self) -> List<Int> fails RulesError {
+  claim if succeeds {
+    1 <= @month_of_leap_day() <= @months.size <= max_months
+      and result.size == @months.size
+      and result.sum() == @months.sum() + Int(not @leap_cycles.is_empty())
+      and every index, days in @months {
+        1 <= days
+          and result[index] <= max_month_days
+          and result[index]
+            == days + Int(index + 1 == @month_of_leap_day() and not @leap_cycles.is_empty())
+      }
+  }
+
   if @months.is_empty() { fail :no_months }
   if @months.size > max_months { fail :too_many_months }
   leap_month = @month_of_leap_day()
@@ -62,6 +90,9 @@ internal fn Rules.longest_months(self) -> List<Int> fails RulesError {
 
   var lengths = List<Int>()
   for index, days in @months {
+    invariant lengths.sum()
+      == @months[..index].sum() + Int(index >= leap_month and not @leap_cycles.is_empty())
+
     leap_days = Int(index + 1 == leap_month and not @leap_cycles.is_empty())
     if not 1 <= days <= max_month_days - leap_days { fail :bad_month_length(index + 1) }
     lengths.push(days + leap_days)
@@ -73,11 +104,23 @@ internal fn Rules.longest_months(self) -> List<Int> fails RulesError {
 // The common year, and then each leap cycle. Those at odd positions end by adding a day, and those
 // at even positions by taking it away.
 internal fn Rules.cycles(self) -> List<Cycle> fails RulesError {
+  claim if succeeds { are_nested(result) and result[0].days == @months.sum() }
+  claim if succeeds {
+    result.size == @leap_cycles.size + 1
+      and every index, years in @leap_cycles { result[index + 1].years == years }
+  }
+
   var inner = Cycle { years: 1, days: @longest_months().sum() - Int(not @leap_cycles.is_empty()) }
   if inner.days > max_cycle_days { fail :cycle_too_long }
 
   var cycles: List<Cycle> = [inner]
   for index, years in @leap_cycles {
+    invariant cycles.size == index + 1 and cycles[index] == inner
+    invariant cycles[0].days == @months.sum()
+    invariant are_nested(cycles)
+    invariant inner.days >= inner.years + index % 2
+    invariant every i in 0..index { cycles[i + 1].years == @leap_cycles[i] }
+
     if years < 1 or years % inner.years != 0 or index > 0 and years == inner.years {
       fail :cycle_not_nested(years)
     }

@@ -1,4 +1,4 @@
-// The lemmas behind `fit` and `Affine.peak`.
+// The lemmas behind `fit` and `Affine.peak`, and then those that other modules' proofs use.
 
 part of affine
 
@@ -60,4 +60,10 @@ proof fn peak_is_at_an_end(
   } else if value > 0 {
     prove ends.value(value - 1) + 1 <= n
   }
+}
+
+pub proof fn is_between_starts(f: Affine, day: Int) {
+  require f.starts_at_zero(), day >= 0
+  claim f.value(day) >= 0 and 0 <= f.start(f.value(day)) <= day < f.start(f.value(day) + 1)
+  claim f.rest(day) * f.multiplier < f.divisor
 }

@@ -1,0 +1,209 @@
+// The years of a calendar, described with plain division. Both methods are proved to follow this.
+//
+// Days and shifted years count from the origin. A `part` at an index is one of the cycles there, so
+// at index 0 it's a year. Only the cycles at even indexes are peeled off.
+import ../affine { Affine }
+import ../rules { Cycle, are_nested }
+
+// The last cycle stands in for any beyond it.
+pub spec fn cycle_at(cycles: [Cycle], index: Int) -> Cycle {
+  require are_nested(cycles), index >= 0
+  claim 1 <= result.years <= result.days <= 1 << 30
+
+  cycles[min(index, cycles.size - 1)]
+}
+
+// How many of a cycle make up the next.
+pub spec fn repeats(cycles: [Cycle], index: Int) -> Int {
+  opaque
+  spec (inner, outer) = (cycle_at(cycles, index), cycle_at(cycles, index + 1))
+
+  require are_nested(cycles), index >= 0
+
+  claim 1 <= result <= 1 << 30 and outer.years == result * inner.years
+  claim if index + 1 >= cycles.size {
+    result == 1
+  } else if index % 2 == 0 {
+    outer.days == result * inner.days + 1
+  } else {
+    outer.days == result * inner.days - 1
+  }
+
+  claim if 0 < index < cycles.size - 1 { result >= 2 }
+
+  cycle_at(cycles, index + 1).years / cycle_at(cycles, index).years
+}
+
+// How many of the first `parts` cycles at an index have their last day changed by longer ones.
+pub spec fn leap_days(cycles: [Cycle], index: Int, parts: Int) -> Int {
+  require are_nested(cycles), index >= 0
+  decreases max(cycles.size - index, 0)
+
+  if index + 1 >= cycles.size { return 0 }
+  runs = parts / repeats(cycles, index)
+  runs - leap_days(cycles, index + 1, runs)
+}
+
+pub spec fn part_start(cycles: [Cycle], index: Int, part: Int) -> Int {
+  require are_nested(cycles), index >= 0
+
+  part * cycle_at(cycles, index).days + leap_days(cycles, index, part)
+}
+
+pub spec fn is_in_part(cycles: [Cycle], index: Int, day: Int, part: Int, rest: Int) -> Bool {
+  require are_nested(cycles), index >= 0
+
+  part >= 0
+    and rest >= 0
+    and day == part_start(cycles, index, part) + rest
+    and day < part_start(cycles, index, part + 1)
+}
+
+// The function that splits the cycle after `index` into the cycles at `index`.
+pub spec fn splitter(cycles: [Cycle], index: Int) -> Affine {
+  require are_nested(cycles), index >= 0
+
+  parts = repeats(cycles, index)
+  Affine { multiplier: parts, addend: parts - 1, divisor: cycle_at(cycles, index + 1).days }
+}
+
+// What's left of a day once the cycles from the outermost down to `index` are peeled off.
+pub spec fn rest_at(cycles: [Cycle], index: Int, day: Int) -> Int {
+  require are_nested(cycles), index >= 0
+  decreases max(cycles.size - index, 0)
+
+  if index >= cycles.size { return day }
+  splitter(cycles, index).rest(rest_at(cycles, index + 2, day))
+}
+
+// How many of the cycles at `index` that peels off.
+pub spec fn part_at(cycles: [Cycle], index: Int, day: Int) -> Int {
+  require are_nested(cycles), index >= 0
+  decreases max(cycles.size - index, 0)
+
+  if index >= cycles.size { return 0 }
+  part_at(cycles, index + 2, day) * repeats(cycles, index + 1) * repeats(cycles, index)
+    + splitter(cycles, index).value(rest_at(cycles, index + 2, day))
+}
+
+pub proof fn no_leap_days_at_first(cycles: [Cycle], index: Int) {
+  require are_nested(cycles), index >= 0
+  decreases max(cycles.size - index, 0)
+  claim leap_days(cycles, index, 0) == 0
+
+  if index + 1 < cycles.size { no_leap_days_at_first(cycles, index + 1) }
+}
+
+// A part has one leap day or none.
+pub proof fn leap_days_grow(cycles: [Cycle], index: Int, low: Int, high: Int) {
+  require are_nested(cycles), index >= 0, 0 <= low <= high
+  decreases max(cycles.size - index, 0)
+  claim 0 <= leap_days(cycles, index, high) - leap_days(cycles, index, low) <= high - low
+
+  if index + 1 < cycles.size {
+    spec times = repeats(cycles, index)
+    prove 0 <= high / times - low / times <= high - low
+    leap_days_grow(cycles, index + 1, low / times, high / times)
+  }
+}
+
+pub proof fn starts_grow(cycles: [Cycle], index: Int, low: Int, high: Int) {
+  spec gap = part_start(cycles, index, high) - part_start(cycles, index, low)
+
+  require are_nested(cycles), index >= 0, 0 <= low <= high
+
+  claim gap >= (high - low) * cycle_at(cycles, index).days >= high - low
+
+  leap_days_grow(cycles, index, low, high)
+}
+
+pub proof fn is_in_one_part(cycles: [Cycle], index: Int, day: Int, part: Int, rest: Int) {
+  require are_nested(cycles), 0 <= index < cycles.size, index % 2 == 0, day >= 0
+  require is_in_part(cycles, index, day, part, rest)
+  claim part_at(cycles, index, day) == part and rest_at(cycles, index, day) == rest
+
+  spec found = part_at(cycles, index, day)
+  peeling_finds_part(cycles, index, day)
+  if found < part { starts_grow(cycles, index, found + 1, part) }
+  if part < found { starts_grow(cycles, index, part + 1, found) }
+  prove found == part
+}
+
+pub proof fn splitter_starts(cycles: [Cycle], index: Int, part: Int) {
+  require are_nested(cycles), index >= 0, index % 2 == 0, part >= 0
+  claim splitter(cycles, index).start(part)
+    == part * cycle_at(cycles, index).days
+      + if index + 1 < cycles.size { part / repeats(cycles, index) } else { 0 }
+}
+
+// Within an outer part, the inner ones start where their function says. The last ends with it.
+proof fn starts_within(cycles: [Cycle], index: Int, outer: Int, inner: Int) {
+  spec (times, outer_times) = (repeats(cycles, index), repeats(cycles, index + 1))
+  spec part = outer * outer_times * times + inner
+
+  require are_nested(cycles), 0 <= index < cycles.size - 2, index % 2 == 0
+  require outer >= 0, 0 <= inner < outer_times * times
+
+  claim part_start(cycles, index, part)
+    == part_start(cycles, index + 2, outer) + splitter(cycles, index).start(inner)
+
+  spec runs = outer * outer_times + inner / times
+  prove 0 <= inner / times < outer_times
+  prove part / times == runs
+  prove runs / outer_times == outer
+  prove leap_days(cycles, index + 1, runs) == outer - leap_days(cycles, index + 2, outer)
+  prove leap_days(cycles, index, part) == runs - leap_days(cycles, index + 1, runs)
+  prove cycle_at(cycles, index + 2).days
+    == outer_times * (times * cycle_at(cycles, index).days + 1) - 1
+  splitter_starts(cycles, index, inner)
+}
+
+proof fn outermost_starts(cycles: [Cycle], index: Int, part: Int) {
+  require are_nested(cycles), index >= 0, index + 2 >= cycles.size, index % 2 == 0, part >= 0
+  claim part_start(cycles, index, part) == splitter(cycles, index).start(part)
+
+  splitter_starts(cycles, index, part)
+  prove leap_days(cycles, index + 1, part / repeats(cycles, index)) == 0
+}
+
+proof fn peeling_one_more(cycles: [Cycle], index: Int, day: Int, outer: Int, rest: Int) {
+  spec (times, outer_times) = (repeats(cycles, index), repeats(cycles, index + 1))
+  spec f = splitter(cycles, index)
+
+  require are_nested(cycles), 0 <= index < cycles.size - 2, index % 2 == 0
+  require is_in_part(cycles, index + 2, day, outer, rest)
+
+  claim is_in_part(cycles, index, day, outer * outer_times * times + f.value(rest), f.rest(rest))
+
+  spec inner = f.value(rest)
+  affine.is_between_starts(f, rest)
+  leap_days_grow(cycles, index + 2, outer, outer + 1)
+  prove rest < outer_times * f.divisor
+  prove inner < outer_times * times
+  starts_within(cycles, index, outer, inner)
+  if inner + 1 < outer_times * times {
+    starts_within(cycles, index, outer, inner + 1)
+  } else {
+    starts_within(cycles, index, outer + 1, 0)
+    prove (outer + 1) * outer_times * times == outer * outer_times * times + inner + 1
+  }
+}
+
+pub proof fn peeling_finds_part(cycles: [Cycle], index: Int, day: Int) {
+  require are_nested(cycles), 0 <= index < cycles.size, index % 2 == 0, day >= 0
+  decreases cycles.size - index
+  claim is_in_part(cycles, index, day, part_at(cycles, index, day), rest_at(cycles, index, day))
+
+  spec (outer, rest) = (part_at(cycles, index + 2, day), rest_at(cycles, index + 2, day))
+  if index + 2 < cycles.size {
+    peeling_finds_part(cycles, index + 2, day)
+    peeling_one_more(cycles, index, day, outer, rest)
+  } else {
+    spec f = splitter(cycles, index)
+    prove outer == 0 and rest == day
+    prove part_at(cycles, index, day) == f.value(day)
+    affine.is_between_starts(f, day)
+    outermost_starts(cycles, index, f.value(day))
+    outermost_starts(cycles, index, f.value(day) + 1)
+  }
+}
