@@ -1,4 +1,5 @@
 // How a calendar is described, and why a description may be refused.
+import ./date { Date }
 
 // A Date has 16 bits for its month, and 16 for its day.
 pub const max_months = 65_535
@@ -69,6 +70,28 @@ spec fn is_made_of(outer: Cycle, inner: Cycle, index: Int) -> Bool {
 // The number of the month that gets the leap day.
 internal fn Rules.month_of_leap_day(self) -> Int { @leap_month else @months.size }
 
+// These four are what the claims mean by counting. They read the rules as they're written, and
+// share nothing with the code.
+pub spec fn Rules.is_leap(self, year: Int) -> Bool {
+  @leap_cycles.count(years => years > 0 and year % years == 0) % 2 == 1
+}
+
+pub spec fn Rules.days_in(self, year: Int, month: Int) -> Int {
+  days = @months.get(month - 1) else return 0
+  days + Int(month == (@leap_month else @months.size) and @is_leap(year))
+}
+
+pub spec fn Rules.has_date(self, date: Date) -> Bool {
+  1 <= date.day() <= @days_in(date.year(), date.month())
+}
+
+pub spec fn Rules.is_day_after(self, date: Date, next: Date) -> Bool {
+  (year, month, day) = (Int(date.year()), Int(date.month()), Int(date.day()))
+  found = (Int(next.year()), Int(next.month()), Int(next.day()))
+  if day < @days_in(year, month) { return found == (year, month, day + 1) }
+  found == if month < @months.size { (year, month + 1, 1) } else { (year + 1, 1, 1) }
+}
+
 // The days in each month of the calendar's longest year.
 internal fn Rules.longest_months(self) -> List<Int> fails RulesError {
   claim if succeeds {
@@ -104,11 +127,7 @@ internal fn Rules.longest_months(self) -> List<Int> fails RulesError {
 // The common year, and then each leap cycle. Those at odd positions end by adding a day, and those
 // at even positions by taking it away.
 internal fn Rules.cycles(self) -> List<Cycle> fails RulesError {
-  claim if succeeds { are_nested(result) and result[0].days == @months.sum() }
-  claim if succeeds {
-    result.size == @leap_cycles.size + 1
-      and every index, years in @leap_cycles { result[index + 1].years == years }
-  }
+  claim if succeeds { @has_cycles(result) }
 
   var inner = Cycle { years: 1, days: @longest_months().sum() - Int(not @leap_cycles.is_empty()) }
   if inner.days > max_cycle_days { fail :cycle_too_long }
@@ -132,4 +151,11 @@ internal fn Rules.cycles(self) -> List<Cycle> fails RulesError {
   }
 
   cycles
+}
+
+internal spec fn Rules.has_cycles(self, cycles: [Cycle]) -> Bool {
+  are_nested(cycles)
+    and cycles[0].days == @months.sum()
+    and cycles.size == @leap_cycles.size + 1
+    and every index, years in @leap_cycles { cycles[index + 1].years == years }
 }

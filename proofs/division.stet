@@ -9,3 +9,13 @@ pub proof fn same_quotient(x: Int, scale: Int, n: Int, d: Int) {
   prove (n + 1) * scale <= (n / d + 1) * d * scale
   prove n / d * scale <= x < (n / d + 1) * scale
 }
+
+pub proof fn is_multiple(n: Int, times: Int, d: Int) {
+  require d > 0, n == times * d
+  claim n % d == 0 and n / d == times
+}
+
+pub proof fn is_not_multiple(n: Int, times: Int, d: Int) {
+  require times * d < n < (times + 1) * d
+  claim n % d != 0
+}

@@ -3,7 +3,8 @@
 // Days and shifted years count from the origin. A `part` at an index is one of the cycles there, so
 // at index 0 it's a year. Only the cycles at even indexes are peeled off.
 import ../affine { Affine }
-import ../rules { Cycle, are_nested }
+import ./division { is_multiple, is_not_multiple }
+import ../rules { Cycle, Rules, are_nested }
 
 // The last cycle stands in for any beyond it.
 pub spec fn cycle_at(cycles: [Cycle], index: Int) -> Cycle {
@@ -206,4 +207,77 @@ pub proof fn peeling_finds_part(cycles: [Cycle], index: Int, day: Int) {
     outermost_starts(cycles, index, f.value(day))
     outermost_starts(cycles, index, f.value(day) + 1)
   }
+}
+
+// A year that ends a cycle ends each shorter one too.
+pub proof fn ends_inner_cycles(cycles: [Cycle], inner: Int, outer: Int, year: Int) {
+  require are_nested(cycles), 0 <= inner <= outer, year % cycle_at(cycles, outer).years == 0
+  decreases outer
+  claim year % cycle_at(cycles, inner).years == 0
+
+  if inner < outer {
+    spec (times, years) = (repeats(cycles, outer - 1), cycle_at(cycles, outer - 1).years)
+    is_multiple(year, year / cycle_at(cycles, outer).years * times, years)
+    ends_inner_cycles(cycles, inner, outer - 1, year)
+  }
+}
+
+spec fn cycles_ended(leap_cycles: [Int], year: Int) -> Int {
+  leap_cycles.count(years => years > 0 and year % years == 0)
+}
+
+proof fn leap_day_follows_rules(
+  rules: Rules,
+  cycles: [Cycle],
+  origin_year: Int,
+  index: Int,
+  part: Int,
+) {
+  spec year = origin_year + (part + 1) * cycle_at(cycles, index).years
+
+  require rules.has_cycles(cycles), 0 <= index < cycles.size, part >= 0
+  require origin_year % cycle_at(cycles, cycles.size).years == 0
+  decreases cycles.size - index
+
+  claim leap_days(cycles, index, part + 1) - leap_days(cycles, index, part)
+    == cycles_ended(rules.leap_cycles[index..], year) % 2
+
+  if index + 1 < cycles.size {
+    spec (times, years) = (repeats(cycles, index), cycle_at(cycles, index + 1).years)
+    spec (runs, left) = ((part + 1) / times, (part + 1) % times)
+    ends_inner_cycles(cycles, index + 1, cycles.size, origin_year)
+    prove rules.leap_cycles[index] == years
+    prove cycles_ended(rules.leap_cycles[index..], year)
+      == Int(year % years == 0) + cycles_ended(rules.leap_cycles[index + 1..], year)
+    prove year == (origin_year / years + runs) * years + left * cycle_at(cycles, index).years
+    if left == 0 {
+      prove runs == part / times + 1
+      is_multiple(year, origin_year / years + runs, years)
+      prove year == origin_year + (part / times + 1) * years
+      leap_day_follows_rules(rules, cycles, origin_year, index + 1, part / times)
+    } else {
+      prove runs == part / times
+      is_not_multiple(year, origin_year / years + runs, years)
+      prove every later in index..rules.leap_cycles.size {
+        rules.leap_cycles[later] > 0 and year % rules.leap_cycles[later] != 0
+      } by {
+        prove rules.leap_cycles[later] == cycle_at(cycles, later + 1).years
+        if year % rules.leap_cycles[later] == 0 {
+          ends_inner_cycles(cycles, index + 1, later + 1, year)
+        }
+      }
+
+      prove cycles_ended(rules.leap_cycles[index..], year) == 0
+    }
+  }
+}
+
+// A shifted year is a day longer just if the rules give a leap day to the year that it ends in.
+pub proof fn year_follows_rules(rules: Rules, cycles: [Cycle], origin_year: Int, year: Int) {
+  require rules.has_cycles(cycles), year >= 0
+  require origin_year % cycle_at(cycles, cycles.size).years == 0
+  claim part_start(cycles, 0, year + 1) - part_start(cycles, 0, year)
+    == rules.months.sum() + Int(rules.is_leap(origin_year + year + 1))
+
+  leap_day_follows_rules(rules, cycles, origin_year, 0, year)
 }
