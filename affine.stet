@@ -60,6 +60,7 @@ data Slope { days: Int, parts: Int }
 // shows two starts that it can't join, and they rule out every slope on that side of it too.
 pub fn fit(lengths: [Int]) -> Affine? {
   require not lengths.is_empty(), every length in lengths { length > 0 }
+  claim if result is some(f) { f.starts_at_zero() }
   claim if result is some(f) {
     every part in 0..lengths.size {
       f.has_part(part, lengths[..part].sum(), lengths[..part + 1].sum())

@@ -4,8 +4,10 @@
 // where it moves no other day, so one function serves both common and leap years.
 import ./affine { Affine }
 import ./date { Date }
-import ./rules { Rules, RulesError }
+import ./rules { Rules, RulesError, max_month_days, max_months }
 import ./stage { Split }
+
+part proofs/months
 
 pub type Months {
   pub readonly month_of_day: Affine,
@@ -19,7 +21,39 @@ pub type Months {
   pub readonly days_before_new_year: Int,
 }
 
+pub spec fn Months.follows(self, rules: Rules) -> Bool {
+  fits(rules, @month_of_day, @last)
+    and @count == rules.months.size
+    and @days_before_new_year == @month_of_day.start(@count - @last)
+    and @split.agrees_with(@month_of_day)
+    and @split.reach >= rules.months.sum() + Int(not rules.leap_cycles.is_empty())
+}
+
+// Whether f gives the months of a shifted year that ends with month `last`.
+pub spec fn fits(rules: Rules, f: Affine, last: Int) -> Bool {
+  1 <= last <= rules.months.size <= max_months
+    and (rules.leap_cycles.is_empty() or last == (rules.leap_month else rules.months.size))
+    and f.starts_at_zero()
+    and every month in 1..=rules.months.size { fits_month(rules, f, last, month) }
+}
+
+pub spec fn fits_month(rules: Rules, f: Affine, last: Int, month: Int) -> Bool {
+  days = rules.months.get(month - 1) else return false
+  part = part_of(month, last, rules.months.size)
+  longest = days + Int(month == last and not rules.leap_cycles.is_empty())
+  1 <= days <= longest <= max_month_days
+    and f.start(part) + longest <= f.start(part + 1)
+    and f.start(part) + days == if month == last { rules.months.sum() } else { f.start(part + 1) }
+}
+
+// How many months come before this one in its shifted year.
+pub spec fn part_of(month: Int, last: Int, count: Int) -> Int {
+  month - last - 1 + if month <= last { count } else { 0 }
+}
+
 pub fn Months.new(rules: Rules) -> Months fails RulesError {
+  claim if succeeds { result.follows(rules) }
+
   lengths = rules.longest_months()
   year_days = lengths.sum()
 
@@ -32,6 +66,7 @@ pub fn Months.new(rules: Rules) -> Months fails RulesError {
 
   for last in choices {
     f = affine.fit(lengths[last..] + lengths[..last]) else continue
+    proof fit_follows_rules(rules, lengths, f, last)
     split = Split(f, year_days)
     if split.reach < year_days { fail :months_too_fine }
     days_before_new_year = lengths[last..].sum()

@@ -94,17 +94,7 @@ pub spec fn Rules.is_day_after(self, date: Date, next: Date) -> Bool {
 
 // The days in each month of the calendar's longest year.
 internal fn Rules.longest_months(self) -> List<Int> fails RulesError {
-  claim if succeeds {
-    1 <= @month_of_leap_day() <= @months.size <= max_months
-      and result.size == @months.size
-      and result.sum() == @months.sum() + Int(not @leap_cycles.is_empty())
-      and every index, days in @months {
-        1 <= days
-          and result[index] <= max_month_days
-          and result[index]
-            == days + Int(index + 1 == @month_of_leap_day() and not @leap_cycles.is_empty())
-      }
-  }
+  claim if succeeds { @has_longest_months(result) }
 
   if @months.is_empty() { fail :no_months }
   if @months.size > max_months { fail :too_many_months }
@@ -122,6 +112,18 @@ internal fn Rules.longest_months(self) -> List<Int> fails RulesError {
   }
 
   lengths
+}
+
+internal spec fn Rules.has_longest_months(self, lengths: [Int]) -> Bool {
+  1 <= @month_of_leap_day() <= @months.size <= max_months
+    and lengths.size == @months.size
+    and lengths.sum() == @months.sum() + Int(not @leap_cycles.is_empty())
+    and every index, days in @months {
+      1 <= days
+        and lengths[index] <= max_month_days
+        and lengths[index]
+          == days + Int(index + 1 == @month_of_leap_day() and not @leap_cycles.is_empty())
+    }
 }
 
 // The common year, and then each leap cycle. Those at odd positions end by adding a day, and those

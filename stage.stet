@@ -9,28 +9,31 @@ const least_reach = 1 << 31
 // Splits a run of days into parts. It's exact for the first `reach` days.
 pub type Split { part: Shifted, start: Shifted, pub readonly reach: Int }
 
+pub spec fn Split.agrees_with(self, f: Affine) -> Bool {
+  @reach <= every_input and every day in 0..@reach { @splits(f, u32(day)) }
+}
+
+pub spec fn Split.splits(self, f: Affine, day: u32) -> Bool {
+  (part, rest) = @peel(day)
+  part == f.value(day) and rest == f.rest(day) and @start_of(part) == f.start(part)
+}
+
 // Its reach is as long as it can be, up to `wanted`.
 pub fn Split.new(f: Affine, wanted: Reach) -> Split {
   require f.addend < f.multiplier
-  claim every day in 0..result.reach {
-    result.peel(u32(day)).0 == f.value(day)
-      and f.first_reaches(f.value(day), day - result.peel(u32(day)).1)
-  }
+  claim result.agrees_with(f)
 
   inverse = f.inverse()
   part = Shifted(f, wanted)
   start = Shifted(inverse, min(f.at(max(part.reach - 1, 0)) + 1, every_input))
   split = Split { part, start, reach: min(part.reach, inverse.at(start.reach)) }
-  prove every day in 0..split.reach {
-    split.peel(u32(day)).0 == f.value(day)
-      and f.first_reaches(f.value(day), day - split.peel(u32(day)).1)
-  } by {
+  prove every day in 0..split.reach { split.splits(f, u32(day)) } by {
     spec value = f.value(day)
     prove part.at(u32(day)) == value
     prove f.first_reaches(start.reach, inverse.value(start.reach))
     prove 0 <= value < start.reach
     prove start.at(u32(value)) == inverse.value(value)
-    prove f.first_reaches(value, inverse.value(value))
+    affine.is_between_starts(f, day)
   }
 
   split

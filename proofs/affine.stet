@@ -67,3 +67,22 @@ pub proof fn is_between_starts(f: Affine, day: Int) {
   claim f.value(day) >= 0 and 0 <= f.start(f.value(day)) <= day < f.start(f.value(day) + 1)
   claim f.rest(day) * f.multiplier < f.divisor
 }
+
+pub proof fn part_is_between_starts(f: Affine, part: Int, start: Int, end: Int) {
+  require f.starts_at_zero(), part >= 0, start < end, f.has_part(part, start, end)
+  claim f.start(part) == start and f.start(part + 1) >= end
+
+  prove f.value(end - 1) == part
+
+  is_between_starts(f, end - 1)
+}
+
+pub proof fn starts_are_in_order(f: Affine, low: Int, high: Int) {
+  require f.starts_at_zero(), 0 <= low <= high
+  claim 0 == f.start(0) <= f.start(low) <= f.start(high)
+}
+
+pub proof fn start_is_first(f: Affine, part: Int, day: Int) {
+  require f.starts_at_zero(), part >= 0, day >= 0
+  claim (f.start(part) <= day) == (part <= f.value(day))
+}
