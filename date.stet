@@ -20,6 +20,11 @@ pub inline fn Date.year(self) -> i32 { i32(@packed >> 32) }
 pub inline fn Date.month(self) -> u16 { u16.wrap(@packed >> 16) }
 pub inline fn Date.day(self) -> u16 { u16.wrap(@packed) }
 
+pub proof fn dates_compare_by_parts(a: Date, b: Date) {
+  claim (a < b) == ((a.year(), a.month(), a.day()) < (b.year(), b.month(), b.day()))
+  claim (a == b) == ((a.year(), a.month(), a.day()) == (b.year(), b.month(), b.day()))
+}
+
 // A date that hasn't been packed yet. Only the low bits of each part count. They're all the same
 // width, since narrowing them would cost shuffles in a caller's vectorized loop.
 internal data Parts { year: Int, month: Int, day: Int }

@@ -1,0 +1,203 @@
+// A calendar's dates, described with plain division, and the proof that they're what counting
+// gives.
+//
+// The shortcut and the stages are each proved to follow a Layout, and know nothing else about the
+// rules. Days count from the origin.
+import ../affine { Affine }
+import ../date { Date, dates_compare_by_parts }
+import ../months { Months, fits, fits_month, part_of }
+import ../rules { Cycle, Rules }
+import ./years { cycle_at, is_in_part, part_at, part_start, rest_at }
+
+pub spec data Layout { rules: Rules, cycles: List<Cycle>, months: Months, origin_year: Int }
+
+pub spec fn Layout.is_valid(self) -> Bool {
+  @rules.has_cycles(@cycles)
+    and @months.follows(@rules)
+    and @origin_year % cycle_at(@cycles, @cycles.size).years == 0
+}
+
+// From a day to its date.
+
+pub spec fn Layout.is_next_year(self, day: Int) -> Bool {
+  require @is_valid()
+
+  rest_at(@cycles, 0, day) >= @months.days_before_new_year
+}
+
+pub spec fn Layout.year_on(self, day: Int) -> Int {
+  require @is_valid()
+
+  @origin_year + part_at(@cycles, 0, day) + Int(@is_next_year(day))
+}
+
+pub spec fn Layout.month_on(self, day: Int) -> Int {
+  require @is_valid()
+
+  month = @months.last + 1 + @months.month_of_day.value(rest_at(@cycles, 0, day))
+  if @is_next_year(day) { month - @months.count } else { month }
+}
+
+pub spec fn Layout.day_on(self, day: Int) -> Int {
+  require @is_valid()
+
+  @months.month_of_day.rest(rest_at(@cycles, 0, day)) + 1
+}
+
+// Whether this is the day's date, but for any bits of the year that don't fit.
+pub spec fn Layout.gives(self, day: Int, date: Date) -> Bool {
+  require @is_valid()
+
+  (date.year() - @year_on(day)) % (1 << 32) == 0
+    and date.month() == @month_on(day)
+    and date.day() == @day_on(day)
+}
+
+// From a date to its day.
+
+pub spec fn Layout.shifted_year(self, date: Date) -> Int {
+  date.year() - @origin_year - Int(date.month() <= @months.last)
+}
+
+pub spec fn Layout.month_part(self, date: Date) -> Int {
+  part_of(date.month(), @months.last, @months.count)
+}
+
+pub spec fn Layout.day_of_year(self, date: Date) -> Int {
+  @months.month_of_day.start(@month_part(date)) + date.day() - 1
+}
+
+pub spec fn Layout.day_of(self, date: Date) -> Int {
+  require @is_valid()
+
+  part_start(@cycles, 0, @shifted_year(date)) + @day_of_year(date)
+}
+
+// Whether the date falls on the day, without spilling out of its month or its year.
+pub spec fn Layout.is_date_of(self, day: Int, date: Date) -> Bool {
+  require @is_valid()
+
+  1 <= date.month() <= @months.count
+    and date.day() >= 1
+    and @day_of_year(date) < @months.month_of_day.start(@month_part(date) + 1)
+    and is_in_part(@cycles, 0, day, @shifted_year(date), @day_of_year(date))
+}
+
+pub proof fn day_has_a_month(layout: Layout, day: Int) {
+  spec (rules, months) = (layout.rules, layout.months)
+  spec (f, day_of_year) = (months.month_of_day, rest_at(layout.cycles, 0, day))
+
+  require layout.is_valid(), day >= 0
+
+  claim 0 <= day_of_year < rules.months.sum() + Int(not rules.leap_cycles.is_empty())
+  claim 0 <= f.value(day_of_year) < months.count and 1 <= layout.day_on(day) <= 65_535
+  claim layout.is_next_year(day) == (f.value(day_of_year) >= months.count - months.last)
+
+  years.peeling_finds_part(layout.cycles, 0, day)
+  years.year_follows_rules(rules, layout.cycles, layout.origin_year, part_at(layout.cycles, 0, day))
+  prove 0 <= day_of_year < rules.months.sum() + Int(not rules.leap_cycles.is_empty())
+  prove fits_month(rules, f, months.last, months.last)
+  affine.start_is_first(f, months.count, day_of_year)
+  affine.start_is_first(f, months.count - months.last, day_of_year)
+  affine.is_between_starts(f, day_of_year)
+  prove 1 <= layout.month_on(day) <= months.count
+  prove part_of(layout.month_on(day), months.last, months.count) == f.value(day_of_year)
+  prove fits_month(rules, f, months.last, layout.month_on(day))
+}
+
+pub proof fn given_date_is_right(layout: Layout, day: Int, date: Date) {
+  require layout.is_valid(), day >= 0, layout.gives(day, date)
+  require -(1 << 31) <= layout.year_on(day) < 1 << 31
+  claim layout.is_date_of(day, date)
+
+  day_has_a_month(layout, day)
+  years.peeling_finds_part(layout.cycles, 0, day)
+  prove layout.shifted_year(date) == part_at(layout.cycles, 0, day)
+  prove layout.month_part(date) == layout.months.month_of_day.value(rest_at(layout.cycles, 0, day))
+}
+
+pub proof fn real_dates_have_days(layout: Layout, date: Date) {
+  require layout.is_valid(), layout.shifted_year(date) >= 0
+  claim layout.rules.has_date(date) == layout.is_date_of(layout.day_of(date), date)
+
+  spec (rules, months) = (layout.rules, layout.months)
+  if 1 <= date.month() <= months.count {
+    years.year_follows_rules(rules, layout.cycles, layout.origin_year, layout.shifted_year(date))
+    prove fits_month(rules, months.month_of_day, months.last, date.month())
+    prove fits_month(rules, months.month_of_day, months.last, months.last)
+    affine.starts_are_in_order(months.month_of_day, 0, layout.month_part(date))
+    if date.month() != months.last {
+      affine.starts_are_in_order(months.month_of_day, layout.month_part(date) + 1, months.count - 1)
+    }
+  }
+}
+
+proof fn earlier_date_has_earlier_day(
+  layout: Layout,
+  day: Int,
+  date: Date,
+  later_day: Int,
+  later: Date,
+) {
+  require layout.is_valid(), layout.is_date_of(day, date), layout.is_date_of(later_day, later)
+  require date < later
+  claim day < later_day
+
+  dates_compare_by_parts(date, later)
+  if layout.shifted_year(date) < layout.shifted_year(later) {
+    years.starts_grow(layout.cycles, 0, layout.shifted_year(date) + 1, layout.shifted_year(later))
+  } else {
+    prove layout.shifted_year(date) == layout.shifted_year(later)
+    spec (part, later_part) = (layout.month_part(date), layout.month_part(later))
+    if part != later_part {
+      affine.starts_are_in_order(layout.months.month_of_day, part + 1, later_part)
+    }
+  }
+}
+
+pub proof fn dates_are_in_order(layout: Layout, day: Int, date: Date, other_day: Int, other: Date) {
+  require layout.is_valid(), layout.is_date_of(day, date), layout.is_date_of(other_day, other)
+  claim (date < other) == (day < other_day)
+  claim (date == other) == (day == other_day)
+  claim (date > other) == (day > other_day)
+
+  if date < other {
+    earlier_date_has_earlier_day(layout, day, date, other_day, other)
+  }
+
+  if other < date {
+    earlier_date_has_earlier_day(layout, other_day, other, day, date)
+  }
+}
+
+// The date that counting gives is real, and can't be after `next`. So no other day is left for it.
+pub proof fn next_day_is_counted(layout: Layout, day: Int, date: Date, next: Date) {
+  require layout.is_valid(), layout.is_date_of(day, date), layout.is_date_of(day + 1, next)
+  claim layout.rules.is_day_after(date, next)
+
+  spec (rules, months) = (layout.rules, layout.months)
+  real_dates_have_days(layout, date)
+  real_dates_have_days(layout, next)
+  dates_are_in_order(layout, day, date, day + 1, next)
+  dates_compare_by_parts(date, next)
+  prove rules.has_date(date) and rules.has_date(next)
+
+  spec counted = if date.day() < rules.days_in(date.year(), date.month()) {
+    Date(date.year(), date.month(), date.day() +% 1)
+  } else if date.month() < months.count {
+    Date(date.year(), date.month() +% 1, 1)
+  } else {
+    Date(date.year() +% 1, 1, 1)
+  }
+
+  prove fits_month(rules, months.month_of_day, months.last, date.month())
+  prove rules.is_day_after(date, counted)
+  prove fits_month(rules, months.month_of_day, months.last, counted.month())
+  dates_compare_by_parts(date, counted)
+  dates_compare_by_parts(next, counted)
+  prove date < counted and not next < counted and rules.has_date(counted)
+  real_dates_have_days(layout, counted)
+  dates_are_in_order(layout, day, date, layout.day_of(counted), counted)
+  dates_are_in_order(layout, day + 1, next, layout.day_of(counted), counted)
+  prove next == counted
+}
