@@ -7,7 +7,7 @@ import ./affine { Affine, split_evenly }
 import ./date { Date, Parts }
 import ./fraction { Narrow, Small, Wide, low_times }
 import ./months { Months }
-import ./rules { Cycle, Rules }
+import ./rules { Cycle, Rules, are_nested }
 import ./way_back { WayBack }
 
 part batch
@@ -56,6 +56,8 @@ fn any_shortcut() -> Shortcut {
 
 // Returns none if the calendar needs more steps, or finer multipliers.
 pub fn Shortcut.new(cycles: [Cycle], months: Months, origin_year: Int) -> Shortcut? {
+  proved require are_nested(cycles) and months.last <= months.count <= 65_535
+
   if cycles.size > most_cycles or cycles[0].days < least_year_days { return none }
   if months.count > most_months { return none }
   (outer, years) = (split(cycles, 4), split(cycles, 0))

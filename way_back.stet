@@ -2,10 +2,18 @@
 //
 // It adds up the common years before the date, each leap cycle's days and the days of the year so
 // far. Days and years count from the origin.
+import ./affine { Affine }
 import ./date { Date }
 import ./fraction { low_times }
-import ./months { Months }
-import ./rules { Cycle }
+import ./months { Months, fits_month, part_of }
+import ./proofs/division { same_quotient }
+import ./proofs/layout { Layout }
+import ./proofs/years as year_proofs {
+  cycle_at, leap_days, no_leap_days_at_first, repeats, starts_grow,
+}
+import ./rules { Cycle, are_nested }
+
+part proofs/way_back
 
 // With the first, that's five leap cycles.
 const outer_cycles = 4
@@ -33,6 +41,9 @@ pub type WayBack {
 
 // Returns none unless it's exact for every date in the first 2^32 days.
 pub fn WayBack.new(cycles: [Cycle], months: Months, origin_year: Int) -> WayBack? {
+  proved require are_nested(cycles) and months.last <= months.count <= 65_535
+  claim if result is some(way) { way.follows(cycles, months, origin_year) }
+
   years = (1 << 32) / cycles[0].days + 1
   if cycles.size > outer_cycles + 2 or years >= 1 << 31 { return none }
 
@@ -40,13 +51,29 @@ pub fn WayBack.new(cycles: [Cycle], months: Months, origin_year: Int) -> WayBack
   first_years = cycles.get(1)?.years else 1
   first_shift = 31 + (first_years - 1).bit_width()
   first_multiplier = if cycles.size > 1 { (1 << first_shift).ceil_div(first_years) } else { 0 }
+  prove counts_next(first_multiplier, 1 << first_shift, cycles, 0) by {
+    prove first_years == repeats(cycles, 0)
+    first_multiplier_divides(first_years, years)
+  }
 
   var outer_multipliers = [u32(0); outer_cycles]
   for index in 2..cycles.size {
+    invariant every at in 0..outer_cycles {
+      if at + 2 < index {
+        counts_next(outer_multipliers[at], 1 << 32, cycles, at + 1)
+      } else {
+        outer_multipliers[at] == 0
+      }
+    }
+
     divisor = cycles[index].years / cycles[index - 1].years
     multiplier = (1 << 32).ceil_div(divisor)
     if (multiplier * divisor - (1 << 32)) * (years / cycles[index - 1].years) >= 1 << 32 {
       return none
+    }
+
+    prove counts_next(multiplier, 1 << 32, cycles, index - 1) by {
+      prove divisor == repeats(cycles, index - 1)
     }
 
     outer_multipliers[index - 2] = u32(multiplier)
@@ -59,7 +86,7 @@ pub fn WayBack.new(cycles: [Cycle], months: Months, origin_year: Int) -> WayBack
     - ((starts.multiplier * months.count + starts.addend) << point)
   if error >= 1 << point { return none }
 
-  WayBack {
+  way = WayBack {
     origin: Date(i32(origin_year), 1, 1),
     year_days: u32(cycles[0].days),
     first_multiplier: u32(first_multiplier),
@@ -70,6 +97,15 @@ pub fn WayBack.new(cycles: [Cycle], months: Months, origin_year: Int) -> WayBack
     month_length: try u32.of(length),
     month_addend: u64.wrap(addend - length * months.last),
   }
+
+  prove every month in 0..months.count { way.bounds_month(months, u64(month)) } by {
+    spec part = part_of(month + 1, months.last, months.count)
+    month_start_is_exact(months.month_of_day, length, addend, months.count, part)
+    month_start_is_exact(months.month_of_day, length, addend, months.count, part + 1)
+    bounds_do_not_wrap(way, addend, u64(month))
+  }
+
+  way
 }
 
 // The date's day, and whether the date is certain to exist because a common year has it. A year
