@@ -42,6 +42,9 @@ pub spec fn Affine.start(self, part: Int) -> Int {
 
 pub spec fn Affine.rest(self, day: Int) -> Int { day - @start(@value(day)) }
 
+// The days in the longest part.
+pub spec fn Affine.longest(self) -> Int { (@divisor + @multiplier - 1) / @multiplier }
+
 // Splits each run of `days` days into `parts` parts, as evenly as it can. If one day is left over,
 // it goes to the last part, as a leap day does.
 pub fn split_evenly(days: Int, parts: Int) -> Affine {

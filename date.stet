@@ -31,6 +31,9 @@ internal data Parts { year: Int, month: Int, day: Int }
 
 // Written this way, the compiler skips the packing if a caller goes on to read the parts.
 internal inline fn Parts.date(self) -> Date {
+  claim result.year() == i32.wrap(@year)
+  claim result.month() == u16.wrap(@month) and result.day() == u16.wrap(@day)
+
   Date { packed: (@year <<% 32) | ((@month & 0xffff) << 16) | (@day & 0xffff) }
 }
 

@@ -7,10 +7,15 @@ import ./affine { Affine, split_evenly }
 import ./date { Date, Parts }
 import ./fraction { Narrow, Small, Wide, low_times }
 import ./months { Months }
+import ./proofs/layout as layouts { Layout, day_has_a_month }
+import ./proofs/years as year_proofs {
+  cycle_at, part_at, part_start, peeling_finds_part, repeats, rest_at, rest_is_short, splitter,
+  starts_near_mean,
+}
 import ./rules { Cycle, Rules, are_nested }
 import ./way_back { WayBack }
 
-part batch
+part batch, proofs/shortcut
 
 // Three steps take a day down to its year, and each covers two cycles. The year itself is one.
 const most_cycles = 6
@@ -57,6 +62,7 @@ fn any_shortcut() -> Shortcut {
 // Returns none if the calendar needs more steps, or finer multipliers.
 pub fn Shortcut.new(cycles: [Cycle], months: Months, origin_year: Int) -> Shortcut? {
   proved require are_nested(cycles) and months.last <= months.count <= 65_535
+  claim if result is some(shortcut) { shortcut.follows(cycles, months, origin_year) }
 
   if cycles.size > most_cycles or cycles[0].days < least_year_days { return none }
   if months.count > most_months { return none }
@@ -91,11 +97,18 @@ pub fn Shortcut.new(cycles: [Cycle], months: Months, origin_year: Int) -> Shortc
 
 // Splits the cycle after `index` into the cycles at `index`. The last stands in for any beyond it.
 fn split(cycles: [Cycle], index: Size) -> Affine {
+  proved require are_nested(cycles)
+  claim result == splitter(cycles, index)
+
   (part, run) = (cycles[min(index, cycles.size - 1)], cycles[min(index + 1, cycles.size - 1)])
   split_evenly(run.days, run.years / part.years)
 }
 
-fn longest_part(f: Affine) -> Int { f.divisor.ceil_div(f.multiplier) }
+fn longest_part(f: Affine) -> Int {
+  claim result == f.longest()
+
+  f.divisor.ceil_div(f.multiplier)
+}
 
 pub inline fn Shortcut.date(self, day: u32) -> Parts {
   day_of_year = @years.rest(@years.position(@day_of_run(u64(day))))

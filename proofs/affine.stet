@@ -65,7 +65,7 @@ proof fn peak_is_at_an_end(
 pub proof fn is_between_starts(f: Affine, day: Int) {
   require f.starts_at_zero(), day >= 0
   claim f.value(day) >= 0 and 0 <= f.start(f.value(day)) <= day < f.start(f.value(day) + 1)
-  claim f.rest(day) * f.multiplier < f.divisor
+  claim f.rest(day) < f.longest() <= f.divisor
 }
 
 pub proof fn part_is_between_starts(f: Affine, part: Int, start: Int, end: Int) {
@@ -85,4 +85,13 @@ pub proof fn starts_are_in_order(f: Affine, low: Int, high: Int) {
 pub proof fn start_is_first(f: Affine, part: Int, day: Int) {
   require f.starts_at_zero(), part >= 0, day >= 0
   claim (f.start(part) <= day) == (part <= f.value(day))
+}
+
+pub proof fn repeats_each_run(f: Affine, runs: Int, day: Int) {
+  require f.starts_at_zero(), runs >= 0, day >= 0
+  claim f.value(runs * f.divisor + day) == runs * f.multiplier + f.value(day)
+  claim f.rest(runs * f.divisor + day) == f.rest(day)
+
+  prove f.value(runs * f.divisor + day) == runs * f.multiplier + f.value(day)
+  prove f.start(runs * f.multiplier + f.value(day)) == runs * f.divisor + f.start(f.value(day))
 }

@@ -19,3 +19,8 @@ pub proof fn is_not_multiple(n: Int, times: Int, d: Int) {
   require times * d < n < (times + 1) * d
   claim n % d != 0
 }
+
+pub proof fn divides_twice(n: Int, a: Int, b: Int) {
+  require n >= 0, a > 0, b > 0
+  claim n / a / b == n / (a * b)
+}

@@ -3,7 +3,7 @@
 // Days and shifted years count from the origin. A `part` at an index is one of the cycles there, so
 // at index 0 it's a year. Only the cycles at even indexes are peeled off.
 import ../affine { Affine }
-import ./division { is_multiple, is_not_multiple }
+import ./division { divides_twice, is_multiple, is_not_multiple }
 import ../rules { Cycle, Rules, are_nested }
 
 // The last cycle stands in for any beyond it.
@@ -280,4 +280,95 @@ pub proof fn year_follows_rules(rules: Rules, cycles: [Cycle], origin_year: Int,
     == rules.months.sum() + Int(rules.is_leap(origin_year + year + 1))
 
   leap_day_follows_rules(rules, cycles, origin_year, 0, year)
+}
+
+pub proof fn rest_is_short(cycles: [Cycle], index: Int, day: Int) {
+  require are_nested(cycles), index >= 0, day >= 0
+  decreases max(cycles.size - index, 0)
+  claim 0 <= rest_at(cycles, index, day) <= day
+  claim if index < cycles.size {
+    rest_at(cycles, index, day) < splitter(cycles, index).longest() <= 1 << 30
+  }
+
+  if index < cycles.size {
+    rest_is_short(cycles, index + 2, day)
+    affine.is_between_starts(splitter(cycles, index), rest_at(cycles, index + 2, day))
+  }
+}
+
+// Each cycle's leap days lag behind their mean by less than one, and every other cycle takes away.
+proof fn leap_days_near_mean(cycles: [Cycle], index: Int, year: Int) {
+  spec (inner, whole) = (cycle_at(cycles, index), cycle_at(cycles, cycles.size))
+  spec lag = year * leap_days(cycles, index, whole.years / inner.years)
+    - whole.years * leap_days(cycles, index, year / inner.years)
+
+  require are_nested(cycles), 0 <= index < cycles.size <= 6, year >= 0
+  decreases cycles.size - index
+
+  claim -((cycles.size - index - 1) / 2) * whole.years
+    <= lag
+    <= (cycles.size - index) / 2 * whole.years
+
+  if index + 1 < cycles.size {
+    spec years = cycle_at(cycles, index + 1).years
+    leap_days_near_mean(cycles, index + 1, year)
+    ends_inner_cycles(cycles, index + 1, cycles.size, whole.years)
+    divides_twice(year, inner.years, repeats(cycles, index))
+    divides_twice(whole.years, inner.years, repeats(cycles, index))
+    prove leap_days(cycles, index, year / inner.years)
+      == year / years - leap_days(cycles, index + 1, year / years)
+    prove leap_days(cycles, index, whole.years / inner.years)
+      == whole.years / years - leap_days(cycles, index + 1, whole.years / years)
+    prove year * (whole.years / years) - whole.years * (year / years)
+      == year % years * (whole.years / years)
+    prove 0 <= year % years * (whole.years / years) <= whole.years
+  }
+}
+
+proof fn whole_cycles_add_up(cycles: [Cycle], index: Int, count: Int, parts: Int) {
+  spec (inner, whole) = (cycle_at(cycles, index), cycle_at(cycles, cycles.size))
+  spec changed = leap_days(cycles, index, parts)
+
+  require are_nested(cycles), 0 <= index < cycles.size, parts * inner.years == count * whole.years
+  decreases cycles.size - index
+
+  claim count * whole.days == parts * inner.days + if index % 2 == 0 { changed } else { -changed }
+
+  if index + 1 < cycles.size {
+    spec runs = count * whole.years / cycle_at(cycles, index + 1).years
+    is_multiple(count * whole.years, count, whole.years)
+    ends_inner_cycles(cycles, index + 1, cycles.size, count * whole.years)
+    prove parts * inner.years == runs * repeats(cycles, index) * inner.years
+    is_multiple(parts, runs, repeats(cycles, index))
+    whole_cycles_add_up(cycles, index + 1, count, runs)
+  } else {
+    prove parts == count
+  }
+}
+
+pub proof fn whole_cycles_start(cycles: [Cycle], count: Int) {
+  spec whole = cycle_at(cycles, cycles.size)
+
+  require are_nested(cycles)
+
+  claim part_start(cycles, 0, count * whole.years) == count * whole.days
+
+  whole_cycles_add_up(cycles, 0, count, count * whole.years)
+}
+
+// With up to five leap cycles, a year starts within 3 days of where years of the mean length would.
+pub proof fn starts_near_mean(cycles: [Cycle], year: Int) {
+  spec whole = cycle_at(cycles, cycles.size)
+
+  require are_nested(cycles), cycles.size <= 6, year >= 0
+
+  claim whole.days >= cycles[0].days * whole.years
+  claim -3 * whole.years
+    <= part_start(cycles, 0, year) * whole.years - year * whole.days
+    <= 3 * whole.years
+
+  whole_cycles_start(cycles, 1)
+  leap_days_near_mean(cycles, 0, year)
+  no_leap_days_at_first(cycles, 0)
+  leap_days_grow(cycles, 0, 0, whole.years)
 }
