@@ -29,6 +29,10 @@ pub spec fn Months.follows(self, rules: Rules) -> Bool {
     and @split.reach >= rules.months.sum() + Int(not rules.leap_cycles.is_empty())
 }
 
+pub spec fn Months.splits(self, day_of_year: u32) -> Bool {
+  @split.splits(@month_of_day, day_of_year)
+}
+
 // Whether f gives the months of a shifted year that ends with month `last`.
 pub spec fn fits(rules: Rules, f: Affine, last: Int) -> Bool {
   1 <= last <= rules.months.size <= max_months

@@ -1,7 +1,13 @@
 // The steps of a conversion. Each peels off one kind of part, such as a century, a year or a month.
 import ./affine { Affine, split_evenly }
-import ./rules { Cycle }
+import ./proofs/years as year_proofs {
+  cycle_at, part_at, repeats, rest_at, rest_is_short, splitter, year_is_at_most_day,
+  year_is_in_part, years_at,
+}
+import ./rules { Cycle, are_nested }
 import ./shifted { Reach, Shifted, every_input }
+
+part proofs/stage
 
 // The outermost stage is exact for at least this many days.
 const least_reach = 1 << 31
@@ -58,7 +64,24 @@ pub type Stage {
   pub readonly reach: Int,
 }
 
+spec fn Stage.divides(self, run: Cycle, part: Cycle) -> Bool {
+  if not 0 < part.years <= run.years or run.days < 1 { return true }
+  parts = run.years / part.years
+  f = Affine { multiplier: parts, addend: parts - 1, divisor: run.days }
+  @years == part.years and @longest_part == f.longest() and @agrees_with(f)
+}
+
+spec fn Stage.agrees_with(self, f: Affine) -> Bool {
+  f.starts_at_zero()
+    and @years > 0
+    and @split.agrees_with(f)
+    and @part_of_year.agrees_with(Affine { multiplier: 1, addend: 0, divisor: @years })
+    and @reach == min(@split.reach, f.start(@part_of_year.reach / @years))
+}
+
 fn Stage.new(run: Cycle, part: Cycle, wanted: Reach) -> Stage {
+  claim result.divides(run, part)
+
   parts = run.years / part.years
   part_of_day = split_evenly(run.days, parts)
   split = Split(part_of_day, wanted)
@@ -85,6 +108,32 @@ pub inline fn Stage.unpeel(self, years: u32, day: Int) -> (u32, Int) {
   (years - parts * @years, day + @split.start_of(parts))
 }
 
+// What `peel` gives for a list of stages: the years that they take off, and the days left over.
+pub spec fn peeled(stages: [Stage], day: u32) -> (Int, u32) {
+  last = stages.last() else return (0, day)
+  (years, days) = peeled(stages[..stages.size - 1], day)
+  (parts, rest) = last.split.peel(days)
+  (years + parts * last.years, rest)
+}
+
+// What `unpeel` gives: the years left over, and the days in those that were taken off.
+pub spec fn unpeeled(stages: [Stage], year: u32) -> (u32, Int) {
+  last = stages.last() else return (year, 0)
+  (years, days) = unpeeled(stages[..stages.size - 1], year)
+  parts = last.part_of_year.at(years)
+  (years -% parts *% last.years, days + last.split.start_of(parts))
+}
+
+// Whether the stages agree with division on a day and its year, down to the cycle at `index`.
+pub spec fn peel_down_to(stages: [Stage], cycles: [Cycle], index: Int, day: u32) -> Bool {
+  require are_nested(cycles), index >= 0
+
+  proof year_is_at_most_day(cycles, day)
+
+  year = u32(part_at(cycles, 0, day))
+  leaves(stages, day, year, years_at(cycles, index, day), rest_at(cycles, index, day))
+}
+
 // How many days the outermost stage can be exact for, which sets the calendar's range. `cycles`
 // starts with a common year.
 pub fn longest_reach(cycles: [Cycle]) -> Reach {
@@ -99,26 +148,54 @@ pub fn longest_reach(cycles: [Cycle]) -> Reach {
 // that adds a day makes its last part longer, which an affine function can say. One that takes a
 // day away only stops early, so it needs no stage unless it's the outermost.
 pub fn year_stages(cycles: [Cycle], days: Reach) -> List<Stage> {
+  proved require are_nested(cycles)
+  claim every day in 0..days { peel_down_to(result, cycles, 0, u32(day)) }
+
   var stages = List<Stage>()
   for index in reverse 0..cycles.size {
+    spec done = index + index % 2
+
+    invariant every day in 0..days { peel_down_to(stages, cycles, done, u32(day)) }
+    invariant stages.is_empty() == (done >= cycles.size)
+    invariant if stages.last() is some(last) {
+      last.longest_part == splitter(cycles, done).longest()
+    }
+
     if index % 2 == 1 { continue }
     run = cycles[min(index + 1, cycles.size - 1)]
     days_left = stages.last()?.longest_part else days
     stage = Stage(run, cycles[index], days_left)
+    prove run.years / cycles[index].years == repeats(cycles, index)
     if stage.reach >= days_left {
+      prove every day in 0..days { peel_down_to(stages + [stage], cycles, index, u32(day)) } by {
+        rest_is_short(cycles, index + 2, day)
+        stage_peels_cycle(stages, stage, cycles, index, u32(day))
+      }
+
       stages.push(stage)
       continue
     }
 
     // A shift drifts a little with each run. If it would drift too far, whole runs go first.
-    stages.push(exact_stage(run, run, days_left))
-    stages.push(exact_stage(run, cycles[index], run.days))
+    runs = exact_stage(run, run, days_left)
+    parts = exact_stage(run, cycles[index], run.days)
+    prove every day in 0..days {
+      peel_down_to(stages + [runs] + [parts], cycles, index, u32(day))
+    } by {
+      rest_is_short(cycles, index + 2, day)
+      two_stages_peel_cycle(stages, runs, parts, cycles, index, u32(day))
+    }
+
+    stages.push(runs)
+    stages.push(parts)
   }
 
   stages
 }
 
 fn exact_stage(run: Cycle, part: Cycle, days: Reach) -> Stage {
+  claim result.divides(run, part) and result.reach >= days
+
   stage = Stage(run, part, days)
   if stage.reach < days {
     panic("32 bits are enough to peel off whole cycles, or to split one of up to 2^30 days")

@@ -3,24 +3,62 @@
 // Days count from an origin, which is the start of a cycle long before day 0. Negative years are
 // kept as their low 32 bits, which is why the sums wrap.
 import cpu/simd512
+import ./affine
 import ./date { Date }
 import ./months { Months }
-import ./stage { Stage }
+import ./proofs/layout as layouts { Layout, day_has_a_month }
+import ./proofs/years as year_proofs { is_in_one_part }
+import ./shifted { Reach }
+import ./stage { Stage, peel_down_to, peeled, unpeeled }
+
+part proofs/staged
 
 // How many days are converted side by side. Fewer are slower, and more are no faster.
 const lanes = 64
 
 pub data Staged { origin_year: Int, stages: List<Stage>, months: Months }
 
+// Whether it's exact for the first `days` days.
+pub spec fn Staged.has_layout(self, layout: Layout, days: Reach) -> Bool {
+  layout.is_valid()
+    and @origin_year == layout.origin_year
+    and identical(@months, layout.months)
+    and every day in 0..days { peel_down_to(@stages, layout.cycles, 0, u32(day)) }
+}
+
+// The year and the days that some of the stages leave.
+spec fn Staged.after(self, stages: [Stage], day: u32) -> (u32, u32) {
+  claim result.1 == peeled(stages, day).1
+  claim (result.0 - @origin_year - peeled(stages, day).0) % (1 << 32) == 0
+
+  last = stages.last() else return (u32.wrap(@origin_year), day)
+  (year, rest) = @after(stages[..stages.size - 1], day)
+  last.peel(year, rest)
+}
+
+pub spec fn Staged.date_of(self, day: u32) -> Date {
+  (year, rest) = @after(@stages, day)
+  @months.date(year, rest)
+}
+
 inline fn Staged.date(self, day: u32) -> Date {
+  claim result == @date_of(day)
+
   var rest = day, year = u32.wrap(@origin_year)
-  for stage in @stages { (year, rest) = stage.peel(year, rest) }
+  for at, stage in @stages {
+    invariant (year, rest) == @after(@stages[..at], day)
+
+    (year, rest) = stage.peel(year, rest)
+  }
+
   @months.date(year, rest)
 }
 
 // A caller's loop over `to_date` can only be vectorized if the loop over stages stays out of it. So
 // this goes through `dates`, which is too large for the compiler to inline.
 pub inline fn Staged.date_out_of_line(self, day: i32, offset: u32) -> Date {
+  claim result == @date_of(u32.wrap(day) +% offset)
+
   var dates = [Date(1, 1, 1)]
   @dates([day], offset, edit dates)
   dates[0]
@@ -29,6 +67,7 @@ pub inline fn Staged.date_out_of_line(self, day: i32, offset: u32) -> Date {
 // Dates each of `days`, once `offset` has been added to it.
 pub simd fn Staged.dates(self, days: [i32], offset: u32, edit dates: [Date]) {
   require days.size == dates.size
+  claim every i in 0..days.size { dates[i] == @date_of(u32.wrap(days[i]) +% offset) }
 
   simd512.enable()
   var at: Size = 0
@@ -43,11 +82,26 @@ pub simd fn Staged.dates(self, days: [i32], offset: u32, edit dates: [Date]) {
 // This is `date`, with each step done for every lane before the next step starts.
 inline fn Staged.date_lanes(self, days: [i32], offset: u32, edit dates: [Date]) {
   require days.size == lanes, dates.size == lanes
+  claim every i in 0..days.size { dates[i] == @date_of(u32.wrap(days[i]) +% offset) }
 
   var rest = [u32(0); lanes], year = [u32.wrap(@origin_year); lanes]
   for k in 0..lanes { rest[k] = u32.wrap(days[k]) +% offset }
-  for stage in @stages {
-    for k in 0..lanes { (year[k], rest[k]) = stage.peel(year[k], rest[k]) }
+  for at, stage in @stages {
+    invariant every k in 0..lanes {
+      (year[k], rest[k]) == @after(@stages[..at], u32.wrap(days[k]) +% offset)
+    }
+
+    for k in 0..lanes {
+      invariant every i in 0..k {
+        (year[i], rest[i]) == @after(@stages[..at + 1], u32.wrap(days[i]) +% offset)
+      }
+
+      invariant every i in k..lanes {
+        (year[i], rest[i]) == @after(@stages[..at], u32.wrap(days[i]) +% offset)
+      }
+
+      (year[k], rest[k]) = stage.peel(year[k], rest[k])
+    }
   }
 
   for k in 0..lanes { dates[k] = @months.date(year[k], rest[k]) }
@@ -56,8 +110,22 @@ inline fn Staged.date_lanes(self, days: [i32], offset: u32, edit dates: [Date]) 
 // The day of a date that's in range, or none if there's no such month. A day past the end of its
 // month spills into a later one.
 pub inline fn Staged.day(self, date: Date) -> Int? {
+  claim result == @day_of(date)
+
   var (year, day) = try @months.place(date)
   var years = u32(year - @origin_year)
-  for stage in @stages { (years, day) = stage.unpeel(years, day) }
+  spec (all_years, day_of_year) = (years, day)
+  for at, stage in @stages {
+    invariant (years, day - day_of_year) == unpeeled(@stages[..at], all_years)
+
+    (years, day) = stage.unpeel(years, day)
+  }
+
   day
+}
+
+pub spec fn Staged.day_of(self, date: Date) -> Int? {
+  (year, day) = try @months.place(date)
+  if not 0 <= year - @origin_year < 1 << 32 { return none }
+  day + unpeeled(@stages, u32(year - @origin_year)).1
 }

@@ -87,6 +87,13 @@ pub spec fn part_at(cycles: [Cycle], index: Int, day: Int) -> Int {
     + splitter(cycles, index).value(rest_at(cycles, index + 2, day))
 }
 
+// The years in those.
+pub spec fn years_at(cycles: [Cycle], index: Int, day: Int) -> Int {
+  require are_nested(cycles), index >= 0
+
+  part_at(cycles, index, day) * cycle_at(cycles, index).years
+}
+
 pub proof fn no_leap_days_at_first(cycles: [Cycle], index: Int) {
   require are_nested(cycles), index >= 0
   decreases max(cycles.size - index, 0)
@@ -175,6 +182,7 @@ proof fn peeling_one_more(cycles: [Cycle], index: Int, day: Int, outer: Int, res
   require is_in_part(cycles, index + 2, day, outer, rest)
 
   claim is_in_part(cycles, index, day, outer * outer_times * times + f.value(rest), f.rest(rest))
+  claim 0 <= f.value(rest) < outer_times * times
 
   spec inner = f.value(rest)
   affine.is_between_starts(f, rest)
@@ -371,4 +379,32 @@ pub proof fn starts_near_mean(cycles: [Cycle], year: Int) {
   leap_days_near_mean(cycles, 0, year)
   no_leap_days_at_first(cycles, 0)
   leap_days_grow(cycles, 0, 0, whole.years)
+}
+
+pub proof fn year_is_in_part(cycles: [Cycle], index: Int, day: Int) {
+  require are_nested(cycles), 0 <= index < cycles.size, index % 2 == 0, day >= 0
+  decreases index
+  claim 0 <= part_at(cycles, 0, day) - years_at(cycles, index, day) < cycle_at(cycles, index).years
+
+  if index > 0 {
+    spec (outer, rest) = (part_at(cycles, index, day), rest_at(cycles, index, day))
+    spec (inner, years) =
+      (splitter(cycles, index - 2).value(rest), cycle_at(cycles, index - 2).years)
+    spec times = repeats(cycles, index - 1) * repeats(cycles, index - 2)
+    year_is_in_part(cycles, index - 2, day)
+    peeling_finds_part(cycles, index, day)
+    peeling_one_more(cycles, index - 2, day, outer, rest)
+    prove cycle_at(cycles, index).years == times * years
+    prove years_at(cycles, index - 2, day) == years_at(cycles, index, day) + inner * years
+    prove (inner + 1) * years <= times * years
+  }
+}
+
+pub proof fn year_is_at_most_day(cycles: [Cycle], day: Int) {
+  require are_nested(cycles), day >= 0
+  claim 0 <= part_at(cycles, 0, day) <= day
+
+  peeling_finds_part(cycles, 0, day)
+  no_leap_days_at_first(cycles, 0)
+  starts_grow(cycles, 0, 0, part_at(cycles, 0, day))
 }

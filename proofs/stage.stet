@@ -1,0 +1,98 @@
+// Why the stages that `year_stages` joins find each day's year, and each year's first day.
+
+part of stage
+
+// Whether the stages take `done` years off a day that's in `year`, and leave `rest` days. Going
+// back, they take off the same years and days.
+spec fn leaves(stages: [Stage], day: u32, year: u32, done: Int, rest: Int) -> Bool {
+  peeled(stages, day).0 == done
+    and peeled(stages, day).1 == rest
+    and unpeeled(stages, year).0 == year - done
+    and unpeeled(stages, year).1 == day - rest
+}
+
+proof fn one_more_stage(
+  stages: [Stage],
+  stage: Stage,
+  f: Affine,
+  day: u32,
+  year: u32,
+  done: Int,
+  rest: Int,
+) {
+  spec parts = f.value(rest)
+
+  require leaves(stages, day, year, done, rest), stage.agrees_with(f), rest < stage.reach
+  require parts * stage.years <= year - done < (parts + 1) * stage.years
+
+  claim leaves(stages + [stage], day, year, done + parts * stage.years, f.rest(rest))
+
+  spec (left, most) = (unpeeled(stages, year).0, stage.part_of_year.reach / stage.years)
+  prove (stages + [stage])[..stages.size] == stages
+  prove stage.split.splits(f, peeled(stages, day).1)
+  affine.start_is_first(f, most, rest)
+  prove (parts + 1) * stage.years <= most * stage.years
+  prove left < stage.part_of_year.reach
+  prove stage.part_of_year.at(left) == left / stage.years
+  prove stage.part_of_year.at(left) == parts
+}
+
+proof fn year_is_in_next_part(cycles: [Cycle], index: Int, day: Int) {
+  spec years = cycle_at(cycles, index).years
+  spec parts = splitter(cycles, index).value(rest_at(cycles, index + 2, day))
+  spec done = years_at(cycles, index + 2, day)
+
+  require are_nested(cycles), 0 <= index < cycles.size, index % 2 == 0, day >= 0
+
+  claim years_at(cycles, index, day) == done + parts * years
+  claim parts * years <= part_at(cycles, 0, day) - done < (parts + 1) * years
+  claim 0 <= part_at(cycles, 0, day) <= day
+
+  prove cycle_at(cycles, index + 2).years
+    == repeats(cycles, index + 1) * repeats(cycles, index) * years
+  year_is_in_part(cycles, index, day)
+  year_is_at_most_day(cycles, day)
+}
+
+proof fn stage_peels_cycle(stages: [Stage], stage: Stage, cycles: [Cycle], index: Int, day: u32) {
+  spec rest = rest_at(cycles, index + 2, day)
+
+  require are_nested(cycles), 0 <= index < cycles.size, index % 2 == 0
+  require peel_down_to(stages, cycles, index + 2, day), rest < stage.reach
+  require stage.agrees_with(splitter(cycles, index)), stage.years == cycle_at(cycles, index).years
+
+  claim peel_down_to(stages + [stage], cycles, index, day)
+
+  year_is_in_next_part(cycles, index, day)
+  spec (year, done) = (u32(part_at(cycles, 0, day)), years_at(cycles, index + 2, day))
+  one_more_stage(stages, stage, splitter(cycles, index), day, year, done, rest)
+}
+
+proof fn two_stages_peel_cycle(
+  stages: [Stage],
+  runs: Stage,
+  parts: Stage,
+  cycles: [Cycle],
+  index: Int,
+  day: u32,
+) {
+  spec (run, rest) = (cycle_at(cycles, index + 1), rest_at(cycles, index + 2, day))
+  spec whole_runs = Affine { multiplier: 1, addend: 0, divisor: run.days }
+
+  require are_nested(cycles), 0 <= index < cycles.size, index % 2 == 0
+  require peel_down_to(stages, cycles, index + 2, day), rest < runs.reach, run.days <= parts.reach
+  require runs.agrees_with(whole_runs), runs.years == run.years
+  require parts.agrees_with(splitter(cycles, index)), parts.years == cycle_at(cycles, index).years
+
+  claim peel_down_to(stages + [runs] + [parts], cycles, index, day)
+
+  year_is_in_next_part(cycles, index, day)
+  spec (year, done) = (u32(part_at(cycles, 0, day)), years_at(cycles, index + 2, day))
+  spec (f, count, left) = (splitter(cycles, index), rest / run.days, rest % run.days)
+  affine.repeats_each_run(f, count, left)
+  prove 0 <= f.value(left) < f.multiplier
+  prove f.value(rest) * parts.years == count * runs.years + f.value(left) * parts.years
+  prove (f.value(left) + 1) * parts.years <= runs.years
+  one_more_stage(stages, runs, whole_runs, day, year, done, rest)
+  one_more_stage(stages + [runs], parts, f, day, year, done + count * runs.years, left)
+}

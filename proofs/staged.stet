@@ -1,0 +1,39 @@
+// Why the stages and the months, once joined, give each day's date and each real date's day.
+
+part of staged
+
+pub proof fn date_is_exact(staged: Staged, layout: Layout, days: Reach, day: u32) {
+  require staged.has_layout(layout, days), day < days
+  claim layout.gives(day, staged.date_of(day))
+
+  prove peel_down_to(staged.stages, layout.cycles, 0, day)
+
+  day_has_a_month(layout, day)
+  prove layout.months.splits(peeled(staged.stages, day).1)
+}
+
+pub proof fn real_date_gets_its_day(
+  staged: Staged,
+  layout: Layout,
+  days: Reach,
+  day: Int,
+  date: Date,
+) {
+  require staged.has_layout(layout, days), layout.is_date_of(day, date), 0 <= day < days
+  claim staged.day_of(date) == day
+
+  prove peel_down_to(staged.stages, layout.cycles, 0, u32(day))
+
+  is_in_one_part(layout.cycles, 0, day, layout.shifted_year(date), layout.day_of_year(date))
+  day_has_a_month(layout, day)
+  spec (f, day_of_year) = (layout.months.month_of_day, peeled(staged.stages, u32(day)).1)
+  prove layout.months.splits(day_of_year)
+  affine.start_is_first(f, layout.month_part(date), day_of_year)
+  affine.start_is_first(f, layout.month_part(date) + 1, day_of_year)
+  prove f.value(day_of_year) == layout.month_part(date)
+  prove staged.months.place(date) is some(place)
+    and place.0 == layout.origin_year + layout.shifted_year(date)
+    and place.1 == day_of_year
+  year_proofs.year_is_at_most_day(layout.cycles, day)
+  prove unpeeled(staged.stages, u32(layout.shifted_year(date))).1 == day - day_of_year
+}
