@@ -42,6 +42,11 @@ pub spec fn Affine.start(self, part: Int) -> Int {
 
 pub spec fn Affine.rest(self, day: Int) -> Int { day - @start(@value(day)) }
 
+// Whether its terms are as small as a calendar's are.
+pub spec fn Affine.is_modest(self) -> Bool {
+  @multiplier < u32.max_value() and @addend < u32.max_value() and @divisor < u32.max_value()
+}
+
 // The days in the longest part.
 pub spec fn Affine.longest(self) -> Int { (@divisor + @multiplier - 1) / @multiplier }
 
@@ -141,7 +146,7 @@ fn furthest_from(slope: Slope, lengths: [Int]) -> (Start, Start) {
 pub fn Affine.peak(self, n_weight: i128, f_weight: i128, last: Int) -> i128 {
   require last >= 0
   claim terminates
-  claim every n in 0..=last { @weighed(n_weight, f_weight, n) <= result }
+  claim @has_peak(n_weight, f_weight, last, result)
   decreases @divisor
 
   // Taking out the whole numbers leaves a function that starts at 0, and rises by 0 or 1.
@@ -161,6 +166,7 @@ pub fn Affine.peak(self, n_weight: i128, f_weight: i128, last: Int) -> i128 {
     whole_numbers_out(self, n_weight, f_weight, n)
   }
 
+  prove @weighed(n_weight, f_weight, 0) == at_zero and @weighed(n_weight, f_weight, last) == at_last
   if rises == 0 {
     prove every n in 0..=last { @weighed(n_weight, f_weight, n) <= max(at_zero, at_last) } by {
       times_keeps_order(weight, n, last)
@@ -185,7 +191,24 @@ pub fn Affine.peak(self, n_weight: i128, f_weight: i128, last: Int) -> i128 {
     peak_is_at_an_end(ends, addend, weight, f_weight, last, before_rise, n)
   }
 
+  // It's reached, since each side of a rise is an n that's in range.
+  prove every j in 0..rises {
+    0 <= ends.value(j) < last
+      and @weighed(n_weight, f_weight, ends.value(j)) == at_zero + ends.weighed(f_weight, weight, j)
+      and @weighed(n_weight, f_weight, ends.value(j) + 1)
+        == at_zero + ends.weighed(f_weight, weight, j) + weight + f_weight
+  } by {
+    rises_after_end(ends, addend, last, j)
+    whole_numbers_out(self, n_weight, f_weight, ends.value(j))
+    whole_numbers_out(self, n_weight, f_weight, ends.value(j) + 1)
+  }
+
   peak
+}
+
+pub spec fn Affine.has_peak(self, n_weight: Int, f_weight: Int, last: Int, peak: Int) -> Bool {
+  (every n in 0..=last { @weighed(n_weight, f_weight, n) <= peak })
+    and any n in 0..=last { @weighed(n_weight, f_weight, n) == peak }
 }
 
 pub spec fn Affine.weighed(self, n_weight: Int, f_weight: Int, n: Int) -> Int {

@@ -5,7 +5,7 @@ import ./proofs/years as year_proofs {
   year_is_in_part, years_at,
 }
 import ./rules { Cycle, are_nested }
-import ./shifted { Reach, Shifted, every_input }
+import ./shifted { Reach, Shifted, every_input, reaches }
 
 part proofs/stage
 
@@ -28,6 +28,11 @@ pub spec fn Split.splits(self, f: Affine, day: u32) -> Bool {
 pub fn Split.new(f: Affine, wanted: Reach) -> Split {
   require f.addend < f.multiplier
   claim result.agrees_with(f)
+  claim if f.is_modest() {
+    every days in 1..=every_input {
+      (days <= result.reach) == (days <= wanted and split_reaches(f, days))
+    }
+  }
 
   inverse = f.inverse()
   part = Shifted(f, wanted)
@@ -40,6 +45,19 @@ pub fn Split.new(f: Affine, wanted: Reach) -> Split {
     prove 0 <= value < start.reach
     prove start.at(u32(value)) == inverse.value(value)
     affine.is_between_starts(f, day)
+  }
+
+  prove every days in 1..=every_input {
+    if f.is_modest() {
+      (days <= split.reach) == (days <= wanted and split_reaches(f, days))
+    }
+  } by {
+    affine.start_is_first(f, start.reach, days - 1)
+    prove inverse == inverse_of(f) and inverse.is_modest()
+    prove f.value(days - 1) >= 0
+    affine.values_are_in_order(f, days - 1, part.reach - 1)
+    spec parts = f.value(days - 1) + 1
+    prove if days <= part.reach { (parts <= start.reach) == reaches(inverse, parts) }
   }
 
   split
@@ -81,19 +99,44 @@ spec fn Stage.agrees_with(self, f: Affine) -> Bool {
 
 fn Stage.new(run: Cycle, part: Cycle, wanted: Reach) -> Stage {
   claim result.divides(run, part)
+  claim if is_stage(run, part) {
+    every days in 1..=every_input {
+      (days <= result.reach) == (days <= wanted and stage_reaches(run, part, days))
+    }
+  }
 
   parts = run.years / part.years
   part_of_day = split_evenly(run.days, parts)
   split = Split(part_of_day, wanted)
   years_wanted = (part_of_day.at(max(split.reach - 1, 0)) + 1) * part.years
   part_of_year = Shifted(split_evenly(part.years, 1), min(years_wanted, every_input))
-  Stage {
+  stage = Stage {
     split,
     years: u32(part.years),
     part_of_year,
     longest_part: run.days.ceil_div(parts),
     reach: min(split.reach, part_of_day.inverse().at(part_of_year.reach / part.years)),
   }
+
+  prove every days in 1..=every_input {
+    if is_stage(run, part) {
+      (days <= stage.reach) == (days <= wanted and stage_reaches(run, part, days))
+    }
+  } by {
+    spec count = part_of_day.value(days - 1) + 1
+    spec years = count * part.years
+    affine.start_is_first(part_of_day, part_of_year.reach / part.years, days - 1)
+    prove part_of_day.is_modest() and count >= 1 and years >= 1
+    prove (count <= part_of_year.reach / part.years) == (years <= part_of_year.reach)
+    if days <= split.reach {
+      affine.values_are_in_order(part_of_day, days - 1, split.reach - 1)
+      prove years <= years_wanted
+      prove (years <= part_of_year.reach)
+        == reaches(Affine { multiplier: 1, addend: 0, divisor: part.years }, years)
+    }
+  }
+
+  stage
 }
 
 // Moves the whole parts in `days` over to `year`, and returns the new year and the days left over.
@@ -137,7 +180,15 @@ pub spec fn peel_down_to(stages: [Stage], cycles: [Cycle], index: Int, day: u32)
 // How many days the outermost stage can be exact for, which sets the calendar's range. `cycles`
 // starts with a common year.
 pub fn longest_reach(cycles: [Cycle]) -> Reach {
+  proved require are_nested(cycles)
+  claim result >= least_reach and can_peel(cycles, result)
+
   whole = cycles[cycles.size - 1]
+  proof whole_cycles_reach(whole, least_reach)
+  prove is_stage(whole, cycles[(cycles.size - 1) / 2 * 2]) by {
+    one_run_reaches(cycles, (cycles.size - 1) / 2 * 2)
+  }
+
   reach = Stage(whole, cycles[(cycles.size - 1) / 2 * 2], every_input).reach
   if reach >= least_reach { reach } else { Stage(whole, whole, every_input).reach }
 }

@@ -62,6 +62,14 @@ proof fn peak_is_at_an_end(
   }
 }
 
+proof fn rises_after_end(ends: Affine, addend: Int, last: Int, j: Int) {
+  require 0 <= addend, ends.addend == ends.multiplier - addend - 1, ends.divisor < ends.multiplier
+  require last >= 0, 0 <= j < line(ends.divisor, addend, ends.multiplier, last)
+  claim 0 <= ends.value(j) < last
+  claim line(ends.divisor, addend, ends.multiplier, ends.value(j)) == j
+  claim line(ends.divisor, addend, ends.multiplier, ends.value(j) + 1) == j + 1
+}
+
 pub proof fn is_between_starts(f: Affine, day: Int) {
   require f.starts_at_zero(), day >= 0
   claim f.value(day) >= 0 and 0 <= f.start(f.value(day)) <= day < f.start(f.value(day) + 1)
@@ -94,4 +102,8 @@ pub proof fn repeats_each_run(f: Affine, runs: Int, day: Int) {
 
   prove f.value(runs * f.divisor + day) == runs * f.multiplier + f.value(day)
   prove f.start(runs * f.multiplier + f.value(day)) == runs * f.divisor + f.start(f.value(day))
+}
+
+pub proof fn values_are_in_order(f: Affine, low: Int, high: Int) {
+  claim if 0 <= low <= high { 0 <= f.value(low) <= f.value(high) }
 }

@@ -96,3 +96,68 @@ proof fn two_stages_peel_cycle(
   one_more_stage(stages, runs, whole_runs, day, year, done, rest)
   one_more_stage(stages + [runs], parts, f, day, year, done + count * runs.years, left)
 }
+
+// The rest says how far a stage reaches.
+
+spec fn inverse_of(f: Affine) -> Affine {
+  require f.starts_at_zero()
+
+  Affine { multiplier: f.divisor, addend: f.multiplier - 1 - f.addend, divisor: f.multiplier }
+}
+
+// Whether 32-bit multipliers can split this many days, and find where each of those parts starts.
+pub spec fn split_reaches(f: Affine, days: Int) -> Bool {
+  f.starts_at_zero() and reaches(f, days) and reaches(inverse_of(f), f.value(days - 1) + 1)
+}
+
+spec fn is_stage(run: Cycle, part: Cycle) -> Bool {
+  1 <= part.years <= run.years <= run.days <= 1 << 30
+}
+
+spec fn stage_reaches(run: Cycle, part: Cycle, days: Int) -> Bool {
+  if not is_stage(run, part) { return false }
+  parts = run.years / part.years
+  f = Affine { multiplier: parts, addend: parts - 1, divisor: run.days }
+  split_reaches(f, days)
+    and reaches(
+      Affine { multiplier: 1, addend: 0, divisor: part.years },
+      (f.value(days - 1) + 1) * part.years,
+    )
+}
+
+// Whether the outermost stage reaches this far, or else one for whole cycles does.
+pub spec fn can_peel(cycles: [Cycle], days: Int) -> Bool {
+  whole = cycles.last() else return false
+  stage_reaches(whole, cycles[(cycles.size - 1) / 2 * 2], days) or stage_reaches(whole, whole, days)
+}
+
+proof fn whole_cycles_reach(cycle: Cycle, days: Int) {
+  require is_stage(cycle, cycle), 0 < days <= least_reach
+  claim stage_reaches(cycle, cycle, days)
+
+  spec count = (days - 1) / cycle.days + 1
+  prove 0 < count * cycle.years <= count * cycle.days <= 3 << 30
+  shifted.division_reaches(cycle.days, days)
+  shifted.starts_reach(Affine { multiplier: cycle.days, addend: 0, divisor: 1 }, cycle.days, count)
+  shifted.division_reaches(cycle.years, count * cycle.years)
+  prove cycle.years / cycle.years == 1
+}
+
+proof fn one_run_reaches(cycles: [Cycle], index: Int) {
+  spec (run, part) = (cycle_at(cycles, index + 1), cycle_at(cycles, index))
+
+  require are_nested(cycles), 0 <= index < cycles.size, index % 2 == 0
+
+  claim is_stage(run, part) and stage_reaches(run, part, run.days)
+
+  spec f = splitter(cycles, index)
+  prove is_stage(run, part) and run.years / part.years == f.multiplier
+  if index + 1 < cycles.size {
+    prove f.value(run.days - 1) + 1 == f.multiplier
+    shifted.one_run_reaches(f, part.days)
+    shifted.starts_reach(inverse_of(f), part.days, f.multiplier)
+    shifted.division_reaches(part.years, run.years)
+  } else {
+    whole_cycles_reach(run, run.days)
+  }
+}
