@@ -6,12 +6,23 @@ pub module
 
 import parallel
 import cpu/simd512
-import ./date
-import ./months { Months }
+import ./affine
+import ./date { dates_compare_by_parts }
+import ./months { Months, fits_month }
+import ./proofs/layout as layouts {
+  Layout, dates_are_in_order, given_date_is_right, next_day_is_counted, real_dates_have_days,
+}
+import ./proofs/division
+import ./proofs/years as year_proofs {
+  part_at, part_start, peeling_finds_part, starts_grow, whole_cycles_start,
+}
 import ./rules
-import ./shortcut { Shortcut }
+import ./shortcut { Shortcut, placeholder, shortcut_is_exact }
 import ./stage
-import ./staged { Staged }
+import ./staged { Staged, stages_are_exact, stages_find_day, stages_have_year }
+import ./way_back
+
+part proofs/almanac
 
 pub type Date = date.Date
 pub type Rules = rules.Rules
@@ -39,6 +50,20 @@ pub type Calendar {
   // optional, it would have its fields read again on every pass of a caller's loop.
   shortcut: Shortcut,
   staged: Box<Staged>?,
+
+  // What setup derived from the rules. Only proofs read it.
+  layout: ProofOnly<Layout>,
+}
+  claim @first_day <= -500_000_000 and @last_day >= 500_000_000
+  claim is_exact(@layout, @shortcut, @staged, @days_since_origin, @first_day, @last_day)
+    and @layout.is_date_of(Int(@first_day) + @days_since_origin, @first_date)
+    and @layout.is_date_of(Int(@last_day) + @days_since_origin, @last_date)
+
+// The rules that it was made from.
+pub spec fn Calendar.rules(self) -> Rules { @layout.rules }
+
+pub spec fn Calendar.is_outside(self, date: Date) -> Bool {
+  date < @first_date or date > @last_date
 }
 
 pub data DayOutOfRange { day: Int, first_day: Int, last_day: Int }
@@ -61,6 +86,8 @@ pub DateError is Shown {
 }
 
 pub fn Calendar.new(rules: Rules) -> Calendar fails RulesError {
+  claim if succeeds { result.rules() == rules }
+
   cycles = rules.cycles()
   months = Months(rules)
 
@@ -70,22 +97,39 @@ pub fn Calendar.new(rules: Rules) -> Calendar fails RulesError {
   cycles_back = (reach / 2 - months.days_before_new_year + whole.days / 2) / whole.days
   days_since_origin = cycles_back * whole.days + months.days_before_new_year
   origin_year = -cycles_back * whole.years
-  found = Shortcut(cycles, months, origin_year)
-
-  var calendar = Calendar {
-    first_day: i32(max(-days_since_origin, i32.min_value())),
-    last_day: i32(min(reach - 1 - days_since_origin, latest_day)),
-    days_since_origin: u32(days_since_origin),
-    shortcut: found else shortcut.placeholder,
-    staged: if found is none {
-      Box.of(Staged { origin_year, stages: stage.year_stages(cycles, reach), months })
-    } else {
-      none
-    },
+  spec layout = Layout { rules, cycles, months, origin_year }
+  proof {
+    new_year_is_within_year(rules, months)
+    range_is_wide(reach, months.days_before_new_year, whole.days)
+    whole_cycles_start(cycles, cycles_back)
+    division.is_multiple(origin_year, -cycles_back, whole.years)
   }
 
-  calendar.first_date = calendar.date_in_range(calendar.first_day)
-  calendar.last_date = calendar.date_in_range(calendar.last_day)
+  found = Shortcut(cycles, months, origin_year)
+
+  first_day = i32(max(-days_since_origin, i32.min_value()))
+  last_day = i32(min(reach - 1 - days_since_origin, latest_day))
+  offset = u32(days_since_origin)
+  quick = found else placeholder
+  stages: Box<Staged>? = if found is none {
+    Box.of(Staged { origin_year, stages: stage.year_stages(cycles, reach), months })
+  } else {
+    none
+  }
+
+  prove is_exact(layout, quick, stages, offset, first_day, last_day)
+  proof method_is_right(layout, quick, stages, offset, first_day, last_day, first_day)
+  proof method_is_right(layout, quick, stages, offset, first_day, last_day, last_day)
+  calendar = Calendar {
+    first_day,
+    last_day,
+    first_date: date_by(quick, stages, offset, first_day),
+    last_date: date_by(quick, stages, offset, last_day),
+    days_since_origin: offset,
+    shortcut: quick,
+    staged: stages,
+    layout: proof_only(layout),
+  }
 
   // The ends are where a shift has drifted furthest.
   ends = (
@@ -105,11 +149,17 @@ pub fn Calendar.new(rules: Rules) -> Calendar fails RulesError {
 pub inline fn Calendar.has_day(self, day: Int) -> Bool { @first_day <= day <= @last_day }
 
 pub inline fn Calendar.to_date(self, day: Int) -> Date fails DayOutOfRange {
+  claim never panics
+  claim terminates
   claim fails == (day < @first_day or day > @last_day)
+  claim if succeeds { @rules().has_date(result) and not @is_outside(result) }
+  claim if succeeds { result == @date_on(i32(day)) }
 
   // Once this is inlined, it gives the caller's loop a version for AVX-512.
   simd512.enable()
   if not @has_day(day) { fail @out_of_range(day) }
+  proof date_is_right(self, i32(day))
+  proof date_is_real(self, day, @date_on(i32(day)))
   @date_in_range(i32(day))
 }
 
@@ -154,7 +204,15 @@ fn Calendar.date_piece(self, days: [i32], edit dates: [Date]) {
 }
 
 pub inline fn Calendar.to_day(self, date: Date) -> Int fails DateError {
-  claim if succeeds { @has_day(result) }
+  claim never panics
+  claim terminates
+  claim if @is_outside(date) {
+    fails :out_of_range(date)
+  } else if @rules().has_date(date) {
+    succeeds and @has_day(result) and @to_date(result) == date
+  } else {
+    fails :no_such_date(date)
+  }
 
   simd512.enable()
   if @has_shortcut() {
@@ -162,7 +220,15 @@ pub inline fn Calendar.to_day(self, date: Date) -> Int fails DateError {
 
     // This can't overflow, since `days` is below 2^63. A guard would stop vectorization.
     day = days -% @days_since_origin
-    if is_common_date and @has_day(day) { return day }
+    if is_common_date and @has_day(day) {
+      proof {
+        way_back.common_date_is_real(@shortcut.way_back, @layout, date)
+        date_is_real(self, day, date)
+        day_has_one_date(self, day, date)
+      }
+
+      return day
+    }
   }
 
   @checked_day(date)
@@ -173,9 +239,18 @@ pub inline fn Calendar.to_day(self, date: Date) -> Int fails DateError {
 // If it were inlined, a caller's loop over `to_day` wouldn't be vectorized. It stays out of line
 // because it's `simd` and setup calls it too. bench/main.stet shows if that stops working.
 simd fn Calendar.checked_day(self, date: Date) -> Int fails DateError {
-  claim if succeeds { @has_day(result) and @to_date(result) == date }
+  claim never panics
+  claim if @is_outside(date) {
+    fails :out_of_range(date)
+  } else if @rules().has_date(date) {
+    succeeds and @has_day(result) and @to_date(result) == date
+  } else {
+    fails :no_such_date(date)
+  }
 
   if date < @first_date or date > @last_date { fail :out_of_range(date) }
+  proof any_date_can_be_tried(self, date)
+  proof if @rules().has_date(date) { real_date_converts_back(self, date) }
   since_origin = match @staged {
     none => @shortcut.way_back.day(date).0
     some(staged) => staged.day(date) else fail :no_such_date(date)
@@ -186,6 +261,8 @@ simd fn Calendar.checked_day(self, date: Date) -> Int fails DateError {
   // A day past the end of its month spills into a later one. Converting it back shows that, with
   // no need for month lengths or leap rules.
   if not @has_day(day) or @date_in_range(i32(day)) != date { fail :no_such_date(date) }
+  proof date_is_right(self, i32(day))
+  proof date_is_real(self, day, date)
   day
 }
 
@@ -195,12 +272,82 @@ fn Calendar.out_of_range(self, day: Int) -> DayOutOfRange {
   DayOutOfRange { day, first_day: @first_day, last_day: @last_day }
 }
 
-// A negative day is kept as its low 32 bits, which is why the sum wraps.
 inline fn Calendar.date_in_range(self, day: i32) -> Date {
-  parts = match @staged {
-    none => @shortcut.date(u32.wrap(day) +% @days_since_origin)
-    some(staged) => staged.date_out_of_line(day, @days_since_origin).parts()
+  claim result == @date_on(day)
+
+  date_by(@shortcut, @staged, @days_since_origin, day)
+}
+
+// A negative day is kept as its low 32 bits, which is why the sum wraps.
+inline fn date_by(shortcut: Shortcut, staged: Box<Staged>?, offset: u32, day: i32) -> Date {
+  claim result == method_date(shortcut, staged, u32.wrap(day) +% offset)
+
+  parts = match staged {
+    none => shortcut.date(u32.wrap(day) +% offset)
+    some(stages) => stages.date_out_of_line(day, offset).parts()
   }
 
   parts.date()
+}
+
+// Day 0 is the first day of year 1, and every other day in the range follows the one before it.
+pub proof fn dates_match_counting(calendar: Calendar, day: i32) {
+  claim calendar.to_date(0) == Date(1, 1, 1)
+  claim if calendar.first_day <= day < calendar.last_day {
+    calendar.rules().is_day_after(calendar.to_date(day), calendar.to_date(day + 1))
+  }
+
+  day_zero_starts_year_one(calendar.layout)
+  day_has_one_date(calendar, 0, Date(1, 1, 1))
+  if calendar.first_day <= day < calendar.last_day {
+    date_is_right(calendar, day)
+    date_is_right(calendar, day + 1)
+    spec since_origin = Int(day) + calendar.days_since_origin
+    next_day_is_counted(
+      calendar.layout,
+      since_origin,
+      calendar.date_on(day),
+      calendar.date_on(day + 1),
+    )
+  }
+}
+
+// Every day in the range comes back from its date.
+pub proof fn dates_convert_back(calendar: Calendar, day: i32) {
+  require calendar.first_day <= day <= calendar.last_day
+  claim calendar.to_day(calendar.to_date(day)) == day
+
+  date_is_right(calendar, day)
+  spec date = calendar.date_on(day)
+  prove calendar.to_date(day) == date
+  date_is_real(calendar, day, date)
+  spec found = i32(calendar.to_day(date))
+  date_is_right(calendar, found)
+  prove calendar.date_on(found) == date
+}
+
+// No two days share a date, and sorting events by date never puts a later one first.
+pub proof fn dates_keep_their_order(calendar: Calendar, day: i32, later: i32) {
+  require calendar.first_day <= day < later <= calendar.last_day
+  claim calendar.to_date(day) < calendar.to_date(later)
+
+  spec offset = Int(calendar.days_since_origin)
+  date_is_right(calendar, day)
+  date_is_right(calendar, later)
+  dates_are_in_order(
+    calendar.layout,
+    day + offset,
+    calendar.date_on(day),
+    later + offset,
+    calendar.date_on(later),
+  )
+}
+
+// The range that's reported in dates is the one that's reported in days.
+pub proof fn ends_have_their_dates(calendar: Calendar) {
+  claim calendar.to_date(calendar.first_day) == calendar.first_date
+  claim calendar.to_date(calendar.last_day) == calendar.last_date
+
+  day_has_one_date(calendar, calendar.first_day, calendar.first_date)
+  day_has_one_date(calendar, calendar.last_day, calendar.last_date)
 }

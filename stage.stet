@@ -167,6 +167,17 @@ pub spec fn unpeeled(stages: [Stage], year: u32) -> (u32, Int) {
   (years -% parts *% last.years, days + last.split.start_of(parts))
 }
 
+// Whether no sum in `unpeel` overflows.
+pub spec fn Stage.can_unpeel(self, years: u32, day: Int) -> Bool {
+  @part_of_year.at(years) * @years <= years and day < 1 << 33
+}
+
+pub spec fn can_unpeel(stages: [Stage], year: u32) -> Bool {
+  every at, stage in stages {
+    stage.can_unpeel(unpeeled(stages[..at], year).0, unpeeled(stages[..at], year).1)
+  }
+}
+
 // Whether the stages agree with division on a day and its year, down to the cycle at `index`.
 pub spec fn peel_down_to(stages: [Stage], cycles: [Cycle], index: Int, day: u32) -> Bool {
   require are_nested(cycles), index >= 0

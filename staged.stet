@@ -7,9 +7,9 @@ import ./affine
 import ./date { Date }
 import ./months { Months }
 import ./proofs/layout as layouts { Layout, day_has_a_month }
-import ./proofs/years as year_proofs { is_in_one_part }
+import ./proofs/years as year_proofs { is_in_one_part, part_start }
 import ./shifted { Reach }
-import ./stage { Stage, peel_down_to, peeled, unpeeled }
+import ./stage { Stage, can_unpeel, peel_down_to, peeled, unpeeled }
 
 part proofs/staged
 
@@ -110,7 +110,10 @@ inline fn Staged.date_lanes(self, days: [i32], offset: u32, edit dates: [Date]) 
 // The day of a date that's in range, or none if there's no such month. A day past the end of its
 // month spills into a later one.
 pub inline fn Staged.day(self, date: Date) -> Int? {
+  proved require @has_year(date)
+  claim never panics
   claim result == @day_of(date)
+  claim if result is some(day) { day >= -1 }
 
   var (year, day) = try @months.place(date)
   var years = u32(year - @origin_year)
@@ -124,8 +127,13 @@ pub inline fn Staged.day(self, date: Date) -> Int? {
   day
 }
 
+pub spec fn Staged.has_year(self, date: Date) -> Bool {
+  year = date.year() - @origin_year - Int(date.month() <= @months.last)
+  @months.last <= @months.count <= 65_535 and 0 <= year < 1 << 32 and can_unpeel(@stages, u32(year))
+}
+
 pub spec fn Staged.day_of(self, date: Date) -> Int? {
+  if not @has_year(date) { return none }
   (year, day) = try @months.place(date)
-  if not 0 <= year - @origin_year < 1 << 32 { return none }
   day + unpeeled(@stages, u32(year - @origin_year)).1
 }

@@ -138,7 +138,7 @@ proof fn month_is_exact(shortcut: Shortcut, layout: Layout, day: Int, day_of_yea
   prove shortcut.months.splits(months.month_of_day, day_of_year, months.last + 1)
 }
 
-pub proof fn date_is_exact(shortcut: Shortcut, layout: Layout, day: u32) {
+pub proof fn shortcut_is_exact(shortcut: Shortcut, layout: Layout, day: u32) {
   require shortcut.has_layout(layout)
   claim layout.gives(day, shortcut.date(day).date())
 

@@ -9,6 +9,7 @@ spec fn leaves(stages: [Stage], day: u32, year: u32, done: Int, rest: Int) -> Bo
     and peeled(stages, day).1 == rest
     and unpeeled(stages, year).0 == year - done
     and unpeeled(stages, year).1 == day - rest
+    and can_unpeel(stages, year)
 }
 
 proof fn one_more_stage(
@@ -35,6 +36,8 @@ proof fn one_more_stage(
   prove left < stage.part_of_year.reach
   prove stage.part_of_year.at(left) == left / stage.years
   prove stage.part_of_year.at(left) == parts
+  prove stage.can_unpeel(left, unpeeled(stages, year).1)
+  prove every at in 0..stages.size { (stages + [stage])[..at] == stages[..at] }
 }
 
 proof fn year_is_in_next_part(cycles: [Cycle], index: Int, day: Int) {

@@ -2,7 +2,7 @@
 
 part of staged
 
-pub proof fn date_is_exact(staged: Staged, layout: Layout, days: Reach, day: u32) {
+pub proof fn stages_are_exact(staged: Staged, layout: Layout, days: Reach, day: u32) {
   require staged.has_layout(layout, days), day < days
   claim layout.gives(day, staged.date_of(day))
 
@@ -12,13 +12,7 @@ pub proof fn date_is_exact(staged: Staged, layout: Layout, days: Reach, day: u32
   prove layout.months.splits(peeled(staged.stages, day).1)
 }
 
-pub proof fn real_date_gets_its_day(
-  staged: Staged,
-  layout: Layout,
-  days: Reach,
-  day: Int,
-  date: Date,
-) {
+pub proof fn stages_find_day(staged: Staged, layout: Layout, days: Reach, day: Int, date: Date) {
   require staged.has_layout(layout, days), layout.is_date_of(day, date), 0 <= day < days
   claim staged.day_of(date) == day
 
@@ -36,4 +30,20 @@ pub proof fn real_date_gets_its_day(
     and place.1 == day_of_year
   year_proofs.year_is_at_most_day(layout.cycles, day)
   prove unpeeled(staged.stages, u32(layout.shifted_year(date))).1 == day - day_of_year
+}
+
+// The date needn't exist, so long as its year starts in range.
+pub proof fn stages_have_year(staged: Staged, layout: Layout, days: Reach, date: Date) {
+  spec (cycles, year) = (layout.cycles, layout.shifted_year(date))
+
+  require staged.has_layout(layout, days), year >= 0, part_start(cycles, 0, year) < days
+
+  claim staged.has_year(date)
+
+  spec start = part_start(cycles, 0, year)
+  year_proofs.no_leap_days_at_first(cycles, 0)
+  year_proofs.starts_grow(cycles, 0, 0, year)
+  year_proofs.starts_grow(cycles, 0, year, year + 1)
+  is_in_one_part(cycles, 0, start, year, 0)
+  prove peel_down_to(staged.stages, cycles, 0, u32(start))
 }

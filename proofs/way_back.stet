@@ -201,7 +201,7 @@ proof fn offsets_are_parts(way: WayBack, date: Date) {
   }
 }
 
-proof fn day_does_not_wrap(way: WayBack, date: Date) {
+pub proof fn day_does_not_wrap(way: WayBack, date: Date) {
   spec (years, month, day) = (way.offsets(date).0, way.offsets(date).1, way.offsets(date).2)
   spec (start, end) = (way.month_bounds(month).0, way.month_bounds(month).1)
 

@@ -1,0 +1,208 @@
+// Why a Calendar's range is one where its method is exact, and what follows from that.
+
+part of almanac
+
+// Whether the range is within the days that the method is exact for, and day 0 starts year 1.
+spec fn is_exact(
+  layout: Layout,
+  shortcut: Shortcut,
+  staged: Box<Staged>?,
+  offset: u32,
+  first_day: i32,
+  last_day: i32,
+) -> Bool {
+  -Int(offset) <= first_day <= 0 <= last_day <= latest_day
+    and Int(last_day) + offset < 1 << 32
+    and layout.is_valid()
+    and offset
+      == part_start(layout.cycles, 0, -layout.origin_year) + layout.months.days_before_new_year
+    and match staged {
+      none => shortcut.has_layout(layout)
+      some(stages) => stages.has_layout(layout, Int(last_day) + offset + 1)
+    }
+}
+
+spec fn Calendar.is_date_of(self, day: Int, date: Date) -> Bool {
+  @layout.is_valid() and @layout.is_date_of(day + @days_since_origin, date)
+}
+
+proof fn day_zero_starts_year_one(layout: Layout) {
+  spec start = part_start(layout.cycles, 0, -layout.origin_year)
+
+  require layout.is_valid()
+
+  claim layout.is_date_of(start + layout.months.days_before_new_year, Date(1, 1, 1))
+
+  spec months = layout.months
+  prove fits_month(layout.rules, months.month_of_day, months.last, 1)
+  real_dates_have_days(layout, Date(1, 1, 1))
+}
+
+proof fn new_year_is_within_year(rules: Rules, months: Months) {
+  require months.follows(rules)
+  claim 0 <= months.days_before_new_year < rules.months.sum()
+
+  prove fits_month(rules, months.month_of_day, months.last, months.last)
+
+  affine.starts_are_in_order(months.month_of_day, months.count - months.last, months.count - 1)
+}
+
+// A year has at least one day, so a year is never further from year 1 than its days are from day 0.
+proof fn year_fits(layout: Layout, offset: Int, day: Int) {
+  spec (cycles, years) = (layout.cycles, -layout.origin_year)
+
+  require layout.is_valid(), day + offset >= 0
+  require offset == part_start(cycles, 0, years) + layout.months.days_before_new_year
+
+  claim min(day, 0) <= layout.year_on(day + offset) <= max(day, 0) + 1
+
+  spec year = part_at(cycles, 0, day + offset)
+  new_year_is_within_year(layout.rules, layout.months)
+  peeling_finds_part(cycles, 0, day + offset)
+  if year < years { starts_grow(cycles, 0, year + 1, years) }
+  if year > years {
+    starts_grow(cycles, 0, years, years + 1)
+    starts_grow(cycles, 0, years + 1, year)
+  }
+}
+
+proof fn range_is_wide(reach: Int, new_year: Int, cycle_days: Int) {
+  spec cycles_back = (reach / 2 - new_year + cycle_days / 2) / cycle_days
+
+  require 1 << 31 <= reach <= 1 << 32, 0 <= new_year < cycle_days <= 1 << 30
+
+  claim cycles_back >= 0
+  claim -(cycle_days / 2) <= cycles_back * cycle_days + new_year - reach / 2 <= cycle_days / 2
+}
+
+// A real date is between the first date and the last just if its day is in the range.
+proof fn real_date_is_in_range(calendar: Calendar, date: Date) {
+  spec (layout, offset) = (calendar.layout, Int(calendar.days_since_origin))
+
+  claim if calendar.rules().has_date(date) and not calendar.is_outside(date) {
+    calendar.first_day <= layout.day_of(date) - offset <= calendar.last_day
+      and layout.is_date_of(layout.day_of(date), date)
+  }
+
+  if calendar.rules().has_date(date) and not calendar.is_outside(date) {
+    dates_compare_by_parts(date, calendar.first_date)
+    real_dates_have_days(layout, date)
+    date_is_real(calendar, layout.day_of(date) - offset, date)
+  }
+}
+
+proof fn date_is_real(calendar: Calendar, day: Int, date: Date) {
+  spec (layout, offset) = (calendar.layout, Int(calendar.days_since_origin))
+
+  require calendar.is_date_of(day, date)
+
+  claim calendar.rules().has_date(date)
+  claim calendar.is_outside(date) == (day < calendar.first_day or day > calendar.last_day)
+
+  real_dates_have_days(layout, date)
+  dates_are_in_order(layout, day + offset, date, calendar.first_day + offset, calendar.first_date)
+  dates_are_in_order(layout, day + offset, date, calendar.last_day + offset, calendar.last_date)
+}
+
+proof fn day_has_one_date(calendar: Calendar, day: Int, date: Date) {
+  require calendar.is_date_of(day, date), calendar.first_day <= day <= calendar.last_day
+  claim calendar.date_on(i32(day)) == date
+
+  spec since_origin = day + calendar.days_since_origin
+  date_is_right(calendar, i32(day))
+  dates_are_in_order(calendar.layout, since_origin, date, since_origin, calendar.date_on(i32(day)))
+}
+
+// What `date_by` returns.
+spec fn method_date(shortcut: Shortcut, staged: Box<Staged>?, day: u32) -> Date {
+  match staged {
+    none => shortcut.date(day).date()
+    some(stages) => stages.date_of(day)
+  }
+}
+
+spec fn Calendar.date_on(self, day: i32) -> Date {
+  method_date(@shortcut, @staged, u32.wrap(day) +% @days_since_origin)
+}
+
+proof fn method_is_right(
+  layout: Layout,
+  shortcut: Shortcut,
+  staged: Box<Staged>?,
+  offset: u32,
+  first_day: i32,
+  last_day: i32,
+  day: i32,
+) {
+  spec since_origin = u32.wrap(day) +% offset
+
+  require is_exact(layout, shortcut, staged, offset, first_day, last_day),
+    first_day <= day <= last_day
+
+  claim layout.is_date_of(Int(day) + offset, method_date(shortcut, staged, since_origin))
+
+  prove since_origin == Int(day) + offset
+  if staged is some(stages) {
+    stages_are_exact(stages, layout, Int(last_day) + offset + 1, since_origin)
+  } else {
+    shortcut_is_exact(shortcut, layout, since_origin)
+  }
+
+  year_fits(layout, offset, day)
+  given_date_is_right(layout, since_origin, method_date(shortcut, staged, since_origin))
+}
+
+proof fn date_is_right(calendar: Calendar, day: i32) {
+  require calendar.first_day <= day <= calendar.last_day
+  claim calendar.is_date_of(day, calendar.date_on(day))
+
+  spec (first_day, last_day, offset) =
+    (calendar.first_day, calendar.last_day, calendar.days_since_origin)
+  method_is_right(
+    calendar.layout, calendar.shortcut, calendar.staged, offset, first_day, last_day, day,
+  )
+}
+
+proof fn real_date_converts_back(calendar: Calendar, date: Date) {
+  spec (layout, offset) = (calendar.layout, Int(calendar.days_since_origin))
+  spec day = layout.day_of(date) - offset
+
+  require calendar.rules().has_date(date), not calendar.is_outside(date)
+
+  claim calendar.first_day <= day <= calendar.last_day and calendar.date_on(i32(day)) == date
+  claim match calendar.staged {
+    none => calendar.shortcut.way_back.day(date).0 == day + offset
+    some(stages) => stages.day_of(date) is some(found) and found == day + offset
+  }
+
+  real_date_is_in_range(calendar, date)
+  day_has_one_date(calendar, day, date)
+  if calendar.staged is some(stages) {
+    stages_find_day(stages, layout, calendar.last_day + offset + 1, day + offset, date)
+  } else {
+    way_back.real_date_gets_its_day(calendar.shortcut.way_back, layout, day + offset, date)
+  }
+}
+
+proof fn any_date_can_be_tried(calendar: Calendar, date: Date) {
+  require not calendar.is_outside(date)
+  claim match calendar.staged {
+    none => calendar.shortcut.way_back.day(date).0 >= 0
+    some(stages) => stages.has_year(date)
+  }
+
+  spec layout = calendar.layout
+  if calendar.staged is some(stages) {
+    dates_compare_by_parts(date, calendar.first_date)
+    dates_compare_by_parts(calendar.last_date, date)
+    starts_grow(
+      layout.cycles,
+      0,
+      layout.shifted_year(date),
+      layout.shifted_year(calendar.last_date),
+    )
+    stages_have_year(stages, layout, Int(calendar.last_day) + calendar.days_since_origin + 1, date)
+  } else {
+    way_back.day_does_not_wrap(calendar.shortcut.way_back, date)
+  }
+}
