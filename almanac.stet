@@ -169,9 +169,17 @@ pub inline fn Calendar.to_date(self, day: Int) -> Date fails DayOutOfRange {
 pub fn Calendar.to_dates(self, days: [i32], edit dates: List<Date>) fails DayOutOfRange {
   claim fails == days.any(day => day < @first_day or day > @last_day)
   claim if fails { dates == old dates }
+  claim if days.first_where(day => day < @first_day or day > @last_day) is some(day) {
+    fails DayOutOfRange(refusal) and refusal.day == day
+  }
+
   claim if succeeds { dates.size == days.size }
+  claim if succeeds {
+    every i in 0..days.size { dates[i] == @to_date(days[i]) }
+  }
 
   if not @has_days(days) and @find_out_of_range(days) is some(at) { fail @out_of_range(days[at]) }
+  prove every day in days { @first_day <= day <= @last_day }
   dates.truncate(days.size)
   dates.grow_to(days.size, @first_date)
   if days.size < least_shared {
@@ -185,20 +193,35 @@ pub fn Calendar.to_dates(self, days: [i32], edit dates: List<Date>) fails DayOut
 }
 
 fn Calendar.has_days(self, days: [i32]) -> Bool {
+  claim if result {
+    every day in days { @first_day <= day <= @last_day }
+  }
+
   if days.size < least_shared { return @find_out_of_range(days) is none }
   pieces = days.size.ceil_div(piece_size)
   found = parallel.filled_by(pieces, k => @find_out_of_range(days.chunk_up_to(k, piece_size)))
+  prove every i in 0..days.size {
+    if found[i / piece_size] is none { @first_day <= days[i] <= @last_day }
+  } by {
+    prove days.chunk_up_to(i / piece_size, piece_size)[i % piece_size] == days[i]
+  }
+
   found.all(at => at is none)
 }
 
 simd fn Calendar.find_out_of_range(self, days: [i32]) -> Int? {
+  claim result == days.find_where(day => day < @first_day or day > @last_day)
+
   simd512.enable()
   days.find_where(day => not @has_day(day))
 }
 
 fn Calendar.date_piece(self, days: [i32], edit dates: [Date]) {
+  proved require every day in days { @first_day <= day <= @last_day }
+  claim every i in 0..days.size { dates[i] == @date_on(days[i]) }
+
   match @staged {
-    none => @shortcut.dates(days, @days_since_origin, edit dates)
+    none => @shortcut.dates(days, @days_since_origin, edit dates, @layout)
     some(staged) => staged.dates(days, @days_since_origin, edit dates)
   }
 }

@@ -13,6 +13,10 @@ const top_half: u64 = 0xffff_ffff_0000_0000
 type Block = [[u64; lanes]; rows]
 
 inline fn each_lane(f: fn(Int, Int) -> u64) -> Block {
+  claim every r in 0..rows {
+    every k in 0..lanes { result[r][k] == f(r, k) }
+  }
+
   var block = [[u64(0); lanes]; rows]
   for r in 0..rows {
     for k in 0..lanes { block[r][k] = f(r, k) }
@@ -22,8 +26,16 @@ inline fn each_lane(f: fn(Int, Int) -> u64) -> Block {
 }
 
 // Dates each of `days`, once `offset` has been added to it.
-pub simd fn Shortcut.dates(self, days: [i32], offset: u32, edit dates: [Date]) {
+pub simd fn Shortcut.dates(
+  self,
+  days: [i32],
+  offset: u32,
+  edit dates: [Date],
+  layout: ProofOnly<Layout>,
+) {
   require days.size == dates.size
+  proved require @has_layout(layout), every day in days { 0 <= Int(day) + offset < 1 << 32 }
+  claim every i in 0..days.size { dates[i] == @date(u32.wrap(days[i]) +% offset).date() }
 
   simd512.enable()
   if days.size < block_size {
@@ -37,14 +49,15 @@ pub simd fn Shortcut.dates(self, days: [i32], offset: u32, edit dates: [Date]) {
 
   // The last block overlaps the one before it, unless the size comes out even.
   for start in 0..days.size by block_size {
+    invariant month.is_month(layout, offset) and run.is_run(self, layout, offset)
+    invariant every i in 0..min(start, days.size) { is_dated(layout, offset, days[i], dates[i]) }
+
     at = min(start, days.size - block_size)
     block = days[at..at + block_size]
     edit out = dates[at..at + block_size]
     if month.holds(block) {
-      for k in 0..block_size {
-        out[k] = Date.of_bits(month.start +% u64(month.days_to(block[k])))
-      }
-
+      for k in 0..block_size { out[k] = month.date_of(block[k]) }
+      prove every k in 0..block_size { is_dated(layout, offset, block[k], out[k]) }
       continue
     }
 
@@ -52,12 +65,34 @@ pub simd fn Shortcut.dates(self, days: [i32], offset: u32, edit dates: [Date]) {
       @date_block_in(run, block, edit out)
     } else {
       @date_block(block, offset, edit out)
-      if is_within(block, @run_days / 4) { run = @run_of(block[block_size - 1], offset) }
+      prove every k in 0..block_size { is_dated(layout, offset, block[k], out[k]) } by {
+        lane_is_exact(self, layout, offset, block[k])
+      }
+
+      if is_within(block, @run_days / 4) {
+        run = @run_of(block[block_size - 1], offset)
+        prove every day: i32 {
+          if run.has(day) { is_dated(layout, offset, day, @lane_date_in(run, day)) }
+        } by {
+          run_is_exact(self, layout, offset, block[block_size - 1], day)
+        }
+      }
     }
 
+    prove every k in 0..block_size { is_dated(layout, offset, block[k], out[k]) }
+    proof day_has_a_month(layout, Int(block[block_size - 1]) + offset)
     if is_within(block, @way_back.longest_month()) {
       month = @month_of(block[block_size - 1], out[block_size - 1])
+      prove every day: i32 {
+        if month.has(day) { is_dated(layout, offset, day, month.date_of(day)) }
+      } by {
+        month_span_is_exact(self, layout, offset, block[block_size - 1], out[block_size - 1], day)
+      }
     }
+  }
+
+  prove every i in 0..days.size { dates[i] == @date(u32.wrap(days[i]) +% offset).date() } by {
+    date_is_the_single_one(self, layout, offset, days[i], dates[i])
   }
 }
 
@@ -73,12 +108,22 @@ inline fn Span.new(first_day: Int, size: Int, start: u64) -> Span {
 
 inline fn Span.days_to(self, day: i32) -> u32 { u32.wrap(day) -% u32.wrap(@first_day) }
 
+// The date of a day in a month.
+inline fn Span.date_of(self, day: i32) -> Date { Date.of_bits(@start +% u64(@days_to(day))) }
+
 inline fn Span.holds(self, block: [i32]) -> Bool {
   require block.size == block_size
+  claim if result {
+    every day in block { @has(day) }
+  }
 
   if @days_to(block[block_size - 1]) >= @size { return false }
   var outside: u32 = 0
   for k in 0..block_size {
+    invariant if outside == 0 {
+      every i in 0..k { @has(block[i]) }
+    }
+
     outside |= if @days_to(block[k]) >= @size { u32(1) << k } else { 0 }
   }
 
@@ -107,6 +152,7 @@ inline fn Shortcut.run_of(self, day: i32, offset: u32) -> Span {
 
 inline fn Shortcut.date_block_in(self, run: Span, days: [i32], edit dates: [Date]) {
   require days.size == block_size, dates.size == block_size
+  claim every i in 0..block_size { dates[i] == @lane_date_in(run, days[i]) }
 
   rest = each_lane((r, k) => u64(u32.wrap(days[r * lanes + k])) -% u64.wrap(run.first_day))
   position = each_lane((r, k) => @years.position(rest[r][k]))
@@ -117,6 +163,7 @@ inline fn Shortcut.date_block_in(self, run: Span, days: [i32], edit dates: [Date
 // This is `date`, for a whole block.
 inline fn Shortcut.date_block(self, days: [i32], offset: u32, edit dates: [Date]) {
   require days.size == block_size, dates.size == block_size
+  claim every i in 0..block_size { dates[i] == @lane_date(days[i], offset) }
 
   day = each_lane((r, k) => u64(u32.wrap(days[r * lanes + k])) +% u64(offset))
   var rest = each_lane((r, k) => @outer.rest(day[r][k]))
@@ -124,23 +171,52 @@ inline fn Shortcut.date_block(self, days: [i32], offset: u32, edit dates: [Date]
     rest = each_lane((r, k) => @middle.rest(@middle.position(rest[r][k])))
   }
 
+  prove every r in 0..rows {
+    every k in 0..lanes { rest[r][k] == @day_of_run(day[r][k]) }
+  }
+
   day_of_year = each_lane((r, k) => @years.rest(@years.position(rest[r][k])))
   year = each_lane((r, k) => @year_starting_on(day[r][k] -% day_of_year[r][k]))
+  prove every i in 0..block_size {
+    @pack(
+      year[i / lanes][i % lanes],
+      day_of_year[i / lanes][i % lanes],
+      @months.position(day_of_year[i / lanes][i % lanes]),
+    ) == @lane_date(days[i], offset)
+  } by {
+    spec (r, k) = (i / lanes, i % lanes)
+    prove day[r][k] == u64(u32.wrap(days[i])) +% u64(offset)
+    prove rest[r][k] == @day_of_run(day[r][k])
+    prove day_of_year[r][k] == @years.rest(@years.position(rest[r][k]))
+    prove year[r][k] == @year_starting_on(day[r][k] -% day_of_year[r][k])
+  }
+
   @store(year, day_of_year, edit dates)
 }
 
 // Finds the month and the day, and packs them with the year that's in the top half of `year`.
 inline fn Shortcut.store(self, year: Block, day_of_year: Block, edit dates: [Date]) {
   require dates.size == block_size
+  claim every i in 0..block_size {
+    dates[i] == @pack(
+      year[i / lanes][i % lanes],
+      day_of_year[i / lanes][i % lanes],
+      @months.position(day_of_year[i / lanes][i % lanes]),
+    )
+  }
 
   month = each_lane((r, k) => @months.position(day_of_year[r][k]))
-  to_next_year = (1 << 32) -% (u64(@month_count) << 16)
   for r in 0..rows {
     for k in 0..lanes {
-      month_and_day = ((month[r][k] >> 16) & 0xffff_0000) | @months.rest(month[r][k])
-      bits = ((year[r][k] & top_half) | month_and_day) +% 1
-      is_next_year = Int.wrap(day_of_year[r][k]) >= @days_before_new_year
-      dates[r * lanes + k] = Date.of_bits(if is_next_year { bits +% to_next_year } else { bits })
+      dates[r * lanes + k] = @pack(year[r][k], day_of_year[r][k], month[r][k])
     }
   }
+}
+
+inline fn Shortcut.pack(self, year: u64, day_of_year: u64, month: u64) -> Date {
+  to_next_year = (1 << 32) -% (u64(@month_count) << 16)
+  month_and_day = ((month >> 16) & 0xffff_0000) | @months.rest(month)
+  bits = ((year & top_half) | month_and_day) +% 1
+  is_next_year = Int.wrap(day_of_year) >= @days_before_new_year
+  Date.of_bits(if is_next_year { bits +% to_next_year } else { bits })
 }

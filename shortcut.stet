@@ -4,18 +4,19 @@
 // vectorized. Days count from an origin, and negative years are kept as their low 32 bits.
 import cpu/simd512
 import ./affine { Affine, split_evenly }
-import ./date { Date, Parts }
+import ./date { Date, Parts, dates_compare_by_parts }
 import ./fraction { Narrow, Small, Wide, low_times }
 import ./months { Months }
+import ./proofs/division
 import ./proofs/layout as layouts { Layout, day_has_a_month }
 import ./proofs/years as year_proofs {
   cycle_at, part_at, part_start, peeling_finds_part, repeats, rest_at, rest_is_short, splitter,
-  starts_near_mean,
+  starts_near_mean, years_at,
 }
 import ./rules { Cycle, Rules, are_nested }
 import ./way_back { WayBack }
 
-part batch, proofs/shortcut
+part batch, proofs/batch, proofs/shortcut
 
 // Three steps take a day down to its year, and each covers two cycles. The year itself is one.
 const most_cycles = 6

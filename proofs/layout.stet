@@ -106,6 +106,30 @@ pub proof fn day_has_a_month(layout: Layout, day: Int) {
   prove fits_month(rules, f, months.last, layout.month_on(day))
 }
 
+pub proof fn is_in_same_month(layout: Layout, day: Int, other: Int) {
+  spec (f, day_of_year) = (layout.months.month_of_day, rest_at(layout.cycles, 0, day))
+  spec (part, moved) = (f.value(day_of_year), day_of_year + other - day)
+
+  require layout.is_valid(), day >= 0
+  require f.start(part) <= moved < min(f.start(part + 1), layout.cycles[0].days)
+
+  claim other >= 0 and layout.day_on(other) == layout.day_on(day) + other - day
+  claim layout.year_on(other) == layout.year_on(day)
+    and layout.month_on(other) == layout.month_on(day)
+
+  spec (cycles, year) = (layout.cycles, part_at(layout.cycles, 0, day))
+  day_has_a_month(layout, day)
+  affine.is_between_starts(f, day_of_year)
+  years.peeling_finds_part(cycles, 0, day)
+  years.rest_is_short(cycles, 0, day)
+  years.starts_grow(cycles, 0, year, year + 1)
+  years.is_in_one_part(cycles, 0, other, year, moved)
+  affine.start_is_first(f, part, moved)
+  affine.start_is_first(f, part + 1, moved)
+  prove f.value(moved) == part
+  day_has_a_month(layout, other)
+}
+
 pub proof fn given_date_is_right(layout: Layout, day: Int, date: Date) {
   require layout.is_valid(), day >= 0, layout.gives(day, date)
   require -(1 << 31) <= layout.year_on(day) < 1 << 31

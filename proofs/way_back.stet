@@ -249,3 +249,14 @@ pub proof fn common_date_is_real(way: WayBack, layout: Layout, date: Date) {
   leap_days_are_exact(way, layout, years)
   starts_grow(layout.cycles, 0, years, years + 1)
 }
+
+pub proof fn month_has_its_days(way: WayBack, layout: Layout, date: Date) {
+  spec (f, part) = (layout.months.month_of_day, layout.month_part(date))
+
+  require way.follows(layout.cycles, layout.months, layout.origin_year)
+  require 1 <= date.month() <= layout.months.count
+
+  claim way.days_in_month(date) == min(f.start(part + 1), layout.cycles[0].days) - f.start(part)
+
+  prove way.bounds_month(layout.months, u64(date.month() - 1))
+}
