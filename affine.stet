@@ -11,6 +11,8 @@ pub spec fn Affine.value(self, n: Int) -> Int { (@multiplier * n + @addend) / @d
 
 pub fn Affine.at(self, n: Int) -> Int {
   require n >= 0
+  proved require @value(n) < 1 << 63
+  claim never panics
   claim result == @value(n)
 
   Int((i128(@multiplier) * n + @addend) / @divisor)
@@ -68,6 +70,14 @@ data Slope { days: Int, parts: Int }
 // shows two starts that it can't join, and they rule out every slope on that side of it too.
 pub fn fit(lengths: [Int]) -> Affine? {
   require not lengths.is_empty(), every length in lengths { length > 0 }
+  proved require lengths.size <= 65_535 and lengths.sum() <= (1 << 30) + 1
+  claim never panics
+  claim terminates
+  claim if result is some(f) {
+    f.multiplier <= 2 * lengths.size and f.divisor <= 2 * lengths.sum() + 1
+  }
+
+  claim if result is some(f) { f.divisor < f.multiplier << 31 }
   claim if result is some(f) { f.starts_at_zero() }
   claim if result is some(f) {
     every part in 0..lengths.size {
@@ -75,11 +85,16 @@ pub fn fit(lengths: [Int]) -> Affine? {
     }
   }
 
-  // allow(may-not-terminate): each pass tightens a bound, and there's only one for each two starts.
   var too_low = Slope { days: 0, parts: 1 }, too_high = Slope { days: 1, parts: 0 }
   while too_low.days * too_high.parts < too_high.days * too_low.parts {
+    invariant 0 <= too_low.days <= lengths.sum() and 1 <= too_low.parts <= lengths.size
+    invariant 1 <= too_high.days <= lengths.sum() + 1 and 0 <= too_high.parts <= lengths.size
+    invariant too_high.parts > 0 or too_high.days == 1
+    decreases (1 << 64) - too_low.rank() + too_high.rank()
+
     slope = Slope { days: too_low.days + too_high.days, parts: too_low.parts + too_high.parts }
     (behind, ahead) = furthest_from(slope, lengths)
+    proof starts_rise(lengths, min(behind.part, ahead.part), max(behind.part, ahead.part))
     if ahead.lead - behind.lead < slope.parts {
       addend = slope.parts - 1 - ahead.lead
       f = Affine { multiplier: slope.parts, addend, divisor: slope.days }
@@ -94,10 +109,13 @@ pub fn fit(lengths: [Int]) -> Affine? {
       return f
     }
 
+    spec (was_low, was_high) = (too_low, too_high)
     if behind.part < ahead.part {
       too_low = Slope { days: ahead.day - behind.day - 1, parts: ahead.part - behind.part }
+      proof ranks_rise(was_low, slope, too_low)
     } else {
       too_high = Slope { days: behind.day - ahead.day + 1, parts: behind.part - ahead.part }
+      proof ranks_rise(too_high, slope, was_high)
     }
   }
 
@@ -113,6 +131,12 @@ pub spec fn Affine.has_part(self, part: Int, start: Int, end: Int) -> Bool {
 // The day on which a part starts, and how far that's ahead of a slope, in days times `slope.parts`.
 data Start { part: Int, day: Int, lead: Int }
 
+spec fn Start.is_in(self, slope: Slope, lengths: [Int]) -> Bool {
+  0 <= @part <= lengths.size
+    and @day == lengths[..@part].sum()
+    and @lead == lead_of(slope, lengths, @part)
+}
+
 spec fn lead_of(slope: Slope, lengths: [Int], part: Int) -> Int {
   require 0 <= part <= lengths.size
 
@@ -122,6 +146,14 @@ spec fn lead_of(slope: Slope, lengths: [Int], part: Int) -> Int {
 // The starts that are furthest behind a slope and furthest ahead of it. The end of the last part
 // counts as a start too, but it's free to fall behind.
 fn furthest_from(slope: Slope, lengths: [Int]) -> (Start, Start) {
+  proved require 0 < lengths.size <= 65_535,
+    lengths.sum() < 1 << 31,
+    every length in lengths { length > 0 }
+  proved require 0 <= slope.days < 1 << 32 and 0 <= slope.parts < 1 << 17
+  claim never panics
+  claim result.0.is_in(slope, lengths)
+    and result.0.part < lengths.size
+    and result.1.is_in(slope, lengths)
   claim every part in 0..lengths.size { result.0.lead <= lead_of(slope, lengths, part) }
   claim every part in 0..=lengths.size { lead_of(slope, lengths, part) <= result.1.lead }
 
@@ -129,7 +161,12 @@ fn furthest_from(slope: Slope, lengths: [Int]) -> (Start, Start) {
   var behind = start, ahead = start
   for at, length in lengths {
     invariant start.lead == lead_of(slope, lengths, at)
+    invariant start.part == at and start.day == lengths[..at].sum()
+    invariant behind.is_in(slope, lengths)
+      and behind.part < lengths.size
+      and ahead.is_in(slope, lengths)
 
+    proof starts_rise(lengths, at, at + 1)
     if start.lead < behind.lead { behind = start }
     lead = start.lead + length * slope.parts - slope.days
     start = Start { part: start.part + 1, day: start.day + length, lead }
@@ -145,16 +182,26 @@ fn furthest_from(slope: Slope, lengths: [Int]) -> (Start, Start) {
 // multiplier and divisor swapped, so this takes as few steps as Euclid's algorithm.
 pub fn Affine.peak(self, n_weight: i128, f_weight: i128, last: Int) -> i128 {
   require last >= 0
+  proved require @is_modest() and last < 1 << 32
+  proved require max(n_weight, -n_weight) * @divisor + max(f_weight, -f_weight) * @multiplier
+    <= 1 << 66
+  claim never panics except ["deep recursion"]
   claim terminates
   claim @has_peak(n_weight, f_weight, last, result)
+  claim -(1 << 102) <= result <= 1 << 102
   decreases @divisor
 
   // Taking out the whole numbers leaves a function that starts at 0, and rises by 0 or 1.
   multiplier = @multiplier % @divisor
+  proof weights_shrink(self, n_weight, f_weight)
   addend = @addend % @divisor
   weight = n_weight + f_weight * (@multiplier / @divisor)
+  proof product_is_bounded(f_weight, @addend / @divisor)
   at_zero = f_weight * (@addend / @divisor)
   rises = Int((i128(multiplier) * last + addend) / @divisor)
+  prove 0 <= rises <= last
+  proof product_is_bounded(weight, last)
+  proof product_is_bounded(f_weight, rises)
   at_last = at_zero + weight * last + f_weight * rises
 
   spec d = @divisor
@@ -180,6 +227,12 @@ pub fn Affine.peak(self, n_weight: i128, f_weight: i128, last: Int) -> i128 {
 
   // allow(deep-input): Euclid's algorithm takes fewer than 100 steps on 64-bit numbers.
   before_rise = ends.peak(f_weight, weight, rises - 1)
+  prove every j in 0..rises { -(1 << 100) <= ends.weighed(f_weight, weight, j) <= 1 << 100 } by {
+    rises_after_end(ends, addend, last, j)
+    product_is_bounded(f_weight, j)
+    product_is_bounded(weight, ends.value(j))
+  }
+
   peak = at_zero
     + if weight >= 0 {
       max(before_rise, at_last - at_zero)

@@ -87,6 +87,8 @@ pub DateError is Shown {
 
 pub fn Calendar.new(rules: Rules) -> Calendar fails RulesError {
   claim if succeeds { result.rules() == rules }
+  claim never panics except ["deep recursion"]
+  claim terminates
 
   cycles = rules.cycles()
   months = Months(rules)
@@ -102,6 +104,8 @@ pub fn Calendar.new(rules: Rules) -> Calendar fails RulesError {
     new_year_is_within_year(rules, months)
     range_is_wide(reach, months.days_before_new_year, whole.days)
     whole_cycles_start(cycles, cycles_back)
+    whole_cycles_start(cycles, 0)
+    starts_grow(cycles, 0, 0, -origin_year)
     division.is_multiple(origin_year, -cycles_back, whole.years)
   }
 
@@ -129,6 +133,11 @@ pub fn Calendar.new(rules: Rules) -> Calendar fails RulesError {
     shortcut: quick,
     staged: stages,
     layout: proof_only(layout),
+  }
+
+  proof {
+    date_is_real(calendar, first_day, calendar.first_date)
+    date_is_real(calendar, last_day, calendar.last_date)
   }
 
   // The ends are where a shift has drifted furthest.
@@ -263,6 +272,7 @@ pub inline fn Calendar.to_day(self, date: Date) -> Int fails DateError {
 // because it's `simd` and setup calls it too. bench/main.stet shows if that stops working.
 simd fn Calendar.checked_day(self, date: Date) -> Int fails DateError {
   claim never panics
+  claim if succeeds { @is_date_of(result, date) }
   claim if @is_outside(date) {
     fails :out_of_range(date)
   } else if @rules().has_date(date) {

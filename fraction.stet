@@ -28,6 +28,8 @@ data Scaled { multiplier: u64, addend: u64, length: u32 }
 
 // Returns none unless the constants fit, and are exact for each of the first `days` days.
 fn scale(f: Affine, spare_bits: SpareBits, length_shift: LengthShift, days: Int) -> Scaled? {
+  proved require f.is_modest() and 0 <= days <= 1 << 32
+  claim never panics
   claim if result is some(scaled) { scaled.is_close(f, spare_bits, length_shift, days) }
 
   (a, b, d) = (i128(f.multiplier), i128(f.addend), i128(f.divisor))
@@ -41,8 +43,10 @@ fn scale(f: Affine, spare_bits: SpareBits, length_shift: LengthShift, days: Int)
 
   // A true fraction is a multiple of 1/d, and the answer only changes at those. So nothing is lost
   // while the errors add up to less than 1/d, which is 2^32 in these units.
+  prove 0 <= multiplier * d - a * one < d and 0 <= length * a - d * length_unit < a
   fraction_error = ((multiplier * d - a * one) * (days - 1) + addend * d - b * one) >> spare_bits
   length_error = (length * a - d * length_unit) << (64 - length_shift)
+  prove -(1 << 66) < fraction_error < 1 << 66 and 0 <= length_error < 1 << 64
   if fraction_error + length_error >= 1 << 32 { return none }
 
   proof below_multiple(
@@ -74,6 +78,8 @@ pub spec fn Wide.splits(self, f: Affine, day: u64) -> Bool { @rest(day) == f.res
 
 pub fn Wide.new(f: Affine) -> Wide? {
   require f.addend < f.multiplier
+  proved require f.is_modest()
+  claim never panics
   claim if result is some(wide) { wide.agrees_with(f) }
 
   length_shift = finest_length_shift(f)
@@ -118,6 +124,8 @@ pub spec fn Narrow.splits(self, f: Affine, day: u64) -> Bool {
 
 pub fn Narrow.new(f: Affine, days: Int) -> Narrow? {
   require f.addend < f.multiplier
+  proved require f.is_modest() and 0 <= days <= 1 << 32
+  claim never panics
   claim if result is some(narrow) { narrow.agrees_with(f, days) }
 
   shortest = f.divisor / f.multiplier
@@ -125,6 +133,7 @@ pub fn Narrow.new(f: Affine, days: Int) -> Narrow? {
   spare_bits = u8((shortest - 1).bit_width() - 1)
   length_shift = finest_length_shift(f)
   Scaled { multiplier, addend, length } = try scale(f, spare_bits, length_shift, days)
+  proof multiplier_is_narrow(f, spare_bits, multiplier)
   narrow = Narrow { multiplier: u32(multiplier), length, addend, spare_bits, length_shift }
   prove every day in 0..min(days, 1 << 32) { narrow.splits(f, u64(day)) } by {
     narrow_is_exact(narrow, f, days, u64(day))
@@ -159,6 +168,8 @@ pub spec fn Small.splits(self, f: Affine, day: u64, first_part: Int) -> Bool {
 // The parts are numbered from `first_part`.
 pub fn Small.new(f: Affine, days: Int, first_part: u32) -> Small? {
   require f.addend < f.multiplier
+  proved require f.is_modest() and 0 <= days <= 1 << 32 and first_part <= 1 << 16
+  claim never panics
   claim if result is some(small) { small.agrees_with(f, days, first_part) }
 
   Scaled { multiplier, addend, length } = try scale(f, 0, small_length_shift, days)

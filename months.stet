@@ -21,8 +21,18 @@ pub type Months {
   pub readonly days_before_new_year: Int,
 }
 
+// The limits that setup's arithmetic relies on.
+pub spec fn Months.is_within_limits(self) -> Bool {
+  @last <= @count <= max_months
+    and 0 <= @days_before_new_year < 1 << 31
+    and @month_of_day.starts_at_zero()
+    and @month_of_day.is_modest()
+    and @month_of_day.multiplier <= 2 * @count
+}
+
 pub spec fn Months.follows(self, rules: Rules) -> Bool {
   fits(rules, @month_of_day, @last)
+    and @is_within_limits()
     and @count == rules.months.size
     and @days_before_new_year == @month_of_day.start(@count - @last)
     and @split.agrees_with(@month_of_day)
@@ -56,9 +66,12 @@ pub spec fn part_of(month: Int, last: Int, count: Int) -> Int {
 }
 
 pub fn Months.new(rules: Rules) -> Months fails RulesError {
+  proved require rules.months.sum() <= 1 << 30
+  claim never panics except ["deep recursion"]
   claim if succeeds { result.follows(rules) }
 
   lengths = rules.longest_months()
+  prove every length in lengths { 0 < length <= max_month_days }
   year_days = lengths.sum()
 
   // Without a leap day, a shifted year can end with whichever month makes the rest fit.

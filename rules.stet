@@ -94,6 +94,7 @@ pub spec fn Rules.is_day_after(self, date: Date, next: Date) -> Bool {
 
 // The days in each month of the calendar's longest year.
 internal fn Rules.longest_months(self) -> List<Int> fails RulesError {
+  claim never panics
   claim if succeeds { @has_longest_months(result) }
 
   if @months.is_empty() { fail :no_months }
@@ -129,6 +130,7 @@ internal spec fn Rules.has_longest_months(self, lengths: [Int]) -> Bool {
 // The common year, and then each leap cycle. Those at odd positions end by adding a day, and those
 // at even positions by taking it away.
 internal fn Rules.cycles(self) -> List<Cycle> fails RulesError {
+  claim never panics
   claim if succeeds { @has_cycles(result) }
 
   var inner = Cycle { years: 1, days: @longest_months().sum() - Int(not @leap_cycles.is_empty()) }

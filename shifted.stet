@@ -51,10 +51,11 @@ spec fn is_exact_at(f: Affine, multiplier: Int, addend: Int, shift: Shift, n: In
 // doesn't look further than `wanted`, which saves a search if it reaches that far.
 pub fn Shifted.new(f: Affine, wanted: Reach) -> Shifted {
   require f.multiplier / f.divisor < u32.max_value()
+  proved require f.is_modest()
   claim result.agrees_with(f)
-  claim if f.is_modest() {
-    every n in 1..=every_input { (n <= result.reach) == (n <= wanted and reaches(f, n)) }
-  }
+  claim result.reach <= wanted
+  claim every n in 1..=every_input { (n <= result.reach) == (n <= wanted and reaches(f, n)) }
+  claim never panics except ["deep recursion"]
 
   shift = largest_shift(f)
   rounded_down = u32(scaled_slope(f, shift))
@@ -107,7 +108,10 @@ fn scaled_slope_is_nearer_below(f: Affine, shift: Shift) -> Bool {
 // Finds the longest reach that any addend gives this multiplier, unless `best` is no shorter. It's
 // a binary search that first tries the two ends, since the answer is usually one of them.
 fn improve(f: Affine, multiplier: u32, wanted: Reach, take best: Shifted) -> Shifted {
+  proved require f.is_modest() and slope_at(f, best.shift) < 1 << 32
+  claim never panics except ["deep recursion"]
   claim if (old best).agrees_with(f) { result.agrees_with(f) }
+  claim result.reach <= max(wanted, (old best).reach)
   claim result.shift == (old best).shift
   claim every n in 1..=every_input {
     (n <= result.reach)
@@ -151,6 +155,8 @@ fn improve(f: Affine, multiplier: u32, wanted: Reach, take best: Shifted) -> Shi
 // does.
 fn exact_addend(f: Affine, multiplier: u32, shift: Shift, last: Int) -> u64? {
   require 0 <= last < 1 << 32
+  proved require f.is_modest() and slope_at(f, shift) < 1 << 32
+  claim never panics except ["deep recursion"]
   claim (result is not none) == can_reach(f, multiplier, shift, last + 1)
   claim if result is some(addend) {
     Shifted { multiplier, addend, shift, reach: last + 1 }.agrees_with(f)

@@ -62,7 +62,9 @@ fn any_shortcut() -> Shortcut {
 
 // Returns none if the calendar needs more steps, or finer multipliers.
 pub fn Shortcut.new(cycles: [Cycle], months: Months, origin_year: Int) -> Shortcut? {
-  proved require are_nested(cycles) and months.last <= months.count <= 65_535
+  proved require are_nested(cycles) and months.is_within_limits()
+  proved require -(3 << 30) <= origin_year * cycles[0].days <= 0
+  claim never panics
   claim if result is some(shortcut) { shortcut.follows(cycles, months, origin_year) }
 
   if cycles.size > most_cycles or cycles[0].days < least_year_days { return none }

@@ -16,7 +16,7 @@ const least_reach = 1 << 31
 pub type Split { part: Shifted, start: Shifted, pub readonly reach: Int }
 
 pub spec fn Split.agrees_with(self, f: Affine) -> Bool {
-  @reach <= every_input and every day in 0..@reach { @splits(f, u32(day)) }
+  0 <= @reach <= every_input and every day in 0..@reach { @splits(f, u32(day)) }
 }
 
 pub spec fn Split.splits(self, f: Affine, day: u32) -> Bool {
@@ -27,16 +27,18 @@ pub spec fn Split.splits(self, f: Affine, day: u32) -> Bool {
 // Its reach is as long as it can be, up to `wanted`.
 pub fn Split.new(f: Affine, wanted: Reach) -> Split {
   require f.addend < f.multiplier
+  proved require f.is_modest() and f.multiplier < 1 << 31 and f.divisor < f.multiplier << 31
   claim result.agrees_with(f)
-  claim if f.is_modest() {
-    every days in 1..=every_input {
-      (days <= result.reach) == (days <= wanted and split_reaches(f, days))
-    }
+  claim every days in 1..=every_input {
+    (days <= result.reach) == (days <= wanted and split_reaches(f, days))
   }
+
+  claim never panics except ["deep recursion"]
 
   inverse = f.inverse()
   part = Shifted(f, wanted)
   start = Shifted(inverse, min(f.at(max(part.reach - 1, 0)) + 1, every_input))
+  proof affine.start_is_near(f, max(part.reach - 1, 0), start.reach)
   split = Split { part, start, reach: min(part.reach, inverse.at(start.reach)) }
   prove every day in 0..split.reach { split.splits(f, u32(day)) } by {
     spec value = f.value(day)
@@ -48,9 +50,7 @@ pub fn Split.new(f: Affine, wanted: Reach) -> Split {
   }
 
   prove every days in 1..=every_input {
-    if f.is_modest() {
-      (days <= split.reach) == (days <= wanted and split_reaches(f, days))
-    }
+    (days <= split.reach) == (days <= wanted and split_reaches(f, days))
   } by {
     affine.start_is_first(f, start.reach, days - 1)
     prove inverse == inverse_of(f) and inverse.is_modest()
@@ -98,18 +98,21 @@ spec fn Stage.agrees_with(self, f: Affine) -> Bool {
 }
 
 fn Stage.new(run: Cycle, part: Cycle, wanted: Reach) -> Stage {
+  proved require is_stage(run, part)
   claim result.divides(run, part)
-  claim if is_stage(run, part) {
-    every days in 1..=every_input {
-      (days <= result.reach) == (days <= wanted and stage_reaches(run, part, days))
-    }
+  claim every days in 1..=every_input {
+    (days <= result.reach) == (days <= wanted and stage_reaches(run, part, days))
   }
+
+  claim never panics except ["deep recursion"]
 
   parts = run.years / part.years
   part_of_day = split_evenly(run.days, parts)
   split = Split(part_of_day, wanted)
+  prove 0 <= part_of_day.value(max(split.reach - 1, 0)) <= every_input
   years_wanted = (part_of_day.at(max(split.reach - 1, 0)) + 1) * part.years
   part_of_year = Shifted(split_evenly(part.years, 1), min(years_wanted, every_input))
+  proof affine.start_is_near(part_of_day, max(split.reach - 1, 0), part_of_year.reach / part.years)
   stage = Stage {
     split,
     years: u32(part.years),
@@ -119,9 +122,7 @@ fn Stage.new(run: Cycle, part: Cycle, wanted: Reach) -> Stage {
   }
 
   prove every days in 1..=every_input {
-    if is_stage(run, part) {
-      (days <= stage.reach) == (days <= wanted and stage_reaches(run, part, days))
-    }
+    (days <= stage.reach) == (days <= wanted and stage_reaches(run, part, days))
   } by {
     spec count = part_of_day.value(days - 1) + 1
     spec years = count * part.years
@@ -192,6 +193,7 @@ pub spec fn peel_down_to(stages: [Stage], cycles: [Cycle], index: Int, day: u32)
 // starts with a common year.
 pub fn longest_reach(cycles: [Cycle]) -> Reach {
   proved require are_nested(cycles)
+  claim never panics except ["deep recursion"]
   claim result >= least_reach and can_peel(cycles, result)
 
   whole = cycles[cycles.size - 1]
@@ -210,7 +212,8 @@ pub fn longest_reach(cycles: [Cycle]) -> Reach {
 // that adds a day makes its last part longer, which an affine function can say. One that takes a
 // day away only stops early, so it needs no stage unless it's the outermost.
 pub fn year_stages(cycles: [Cycle], days: Reach) -> List<Stage> {
-  proved require are_nested(cycles)
+  proved require are_nested(cycles) and can_peel(cycles, days)
+  claim never panics except ["deep recursion"]
   claim every day in 0..days { peel_down_to(result, cycles, 0, u32(day)) }
 
   var stages = List<Stage>()
@@ -225,7 +228,9 @@ pub fn year_stages(cycles: [Cycle], days: Reach) -> List<Stage> {
 
     if index % 2 == 1 { continue }
     run = cycles[min(index + 1, cycles.size - 1)]
+    proof rest_is_short(cycles, index + 2, 0)
     days_left = stages.last()?.longest_part else days
+    proof one_run_reaches(cycles, index)
     stage = Stage(run, cycles[index], days_left)
     prove run.years / cycles[index].years == repeats(cycles, index)
     if stage.reach >= days_left {
@@ -239,6 +244,11 @@ pub fn year_stages(cycles: [Cycle], days: Reach) -> List<Stage> {
     }
 
     // A shift drifts a little with each run. If it would drift too far, whole runs go first.
+    proof {
+      one_run_reaches(cycles, index)
+      if not stages.is_empty() { whole_cycles_reach(run, days_left) }
+    }
+
     runs = exact_stage(run, run, days_left)
     parts = exact_stage(run, cycles[index], run.days)
     prove every day in 0..days {
@@ -256,6 +266,8 @@ pub fn year_stages(cycles: [Cycle], days: Reach) -> List<Stage> {
 }
 
 fn exact_stage(run: Cycle, part: Cycle, days: Reach) -> Stage {
+  proved require stage_reaches(run, part, days)
+  claim never panics except ["deep recursion"]
   claim result.divides(run, part) and result.reach >= days
 
   stage = Stage(run, part, days)

@@ -9,6 +9,63 @@ proof fn starts_near_line(f: Affine, part: Int, start: Int, end: Int) {
   claim f.has_part(part, start, end)
 }
 
+proof fn starts_rise(lengths: [Int], part: Int, later: Int) {
+  require 0 <= part <= later <= lengths.size, every length in lengths { length > 0 }
+  claim 0 <= lengths[..part].sum() and lengths[..later].sum() <= lengths.sum()
+  claim lengths[..later].sum() - lengths[..part].sum() >= later - part
+
+  prove lengths[..later].sum() == lengths[..part].sum() + lengths[part..later].sum()
+}
+
+// This tells apart any two slopes of up to 65,535 parts.
+spec fn Slope.rank(self) -> Int {
+  claim 0 <= result <= 1 << 64
+
+  if @parts > 0 and 0 <= @days < 1 << 32 { @days * (1 << 32) / @parts } else { 1 << 64 }
+}
+
+proof fn ranks_rise(low: Slope, middle: Slope, high: Slope) {
+  spec below = middle.days * low.parts - low.days * middle.parts
+  spec above = high.days * middle.parts - middle.days * high.parts
+
+  require 0 < low.parts <= 65_535, middle.parts > 0, 0 <= high.parts <= 65_535
+  require 0 <= low.days < 1 << 32, 0 <= high.days < 1 << 32
+  require below >= 0, above >= 0, below + above > 0
+
+  claim low.rank() < high.rank()
+
+  if high.parts > 0 {
+    prove below * high.parts + above * low.parts > 0
+    prove (high.days * low.parts - low.days * high.parts) * middle.parts > 0
+    prove high.days * low.parts - low.days * high.parts >= 1
+    prove low.rank() * low.parts * high.parts <= low.days * (1 << 32) * high.parts
+    prove (low.rank() + 1) * high.parts * low.parts <= high.days * (1 << 32) * low.parts
+    prove (low.rank() + 1) * high.parts <= high.days * (1 << 32)
+  }
+}
+
+proof fn product_is_bounded(weight: Int, n: Int) {
+  require -(1 << 66) <= weight <= 1 << 66, 0 <= n <= 1 << 32
+  claim -(1 << 98) <= weight * n <= 1 << 98
+}
+
+// Each step of `peak` keeps its weights within the bound that it requires.
+proof fn weights_shrink(f: Affine, n_weight: Int, f_weight: Int) {
+  spec weight = n_weight + f_weight * (f.multiplier / f.divisor)
+  spec (n_size, f_size, size) =
+    (max(n_weight, -n_weight), max(f_weight, -f_weight), max(weight, -weight))
+
+  require n_size * f.divisor + f_size * f.multiplier <= 1 << 66
+
+  claim f_size * (f.multiplier % f.divisor) + size * f.divisor <= 1 << 66
+  claim n_size <= 1 << 66 and f_size <= 1 << 66 and size <= 1 << 66
+
+  prove size <= n_size + f_size * (f.multiplier / f.divisor)
+  prove size * f.divisor <= (n_size + f_size * (f.multiplier / f.divisor)) * f.divisor
+  prove f_size * f.multiplier
+    == f_size * (f.multiplier / f.divisor) * f.divisor + f_size * (f.multiplier % f.divisor)
+}
+
 // An affine function whose multiplier may be 0.
 spec fn line(multiplier: Int, addend: Int, divisor: Int, n: Int) -> Int {
   if divisor > 0 { (multiplier * n + addend) / divisor } else { 0 }
@@ -106,4 +163,11 @@ pub proof fn repeats_each_run(f: Affine, runs: Int, day: Int) {
 
 pub proof fn values_are_in_order(f: Affine, low: Int, high: Int) {
   claim if 0 <= low <= high { 0 <= f.value(low) <= f.value(high) }
+}
+
+pub proof fn start_is_near(f: Affine, day: Int, part: Int) {
+  require f.starts_at_zero(), day >= 0, 0 <= part <= f.value(day) + 1
+  claim f.start(part) <= day + f.divisor
+
+  prove part * f.divisor <= f.multiplier * day + f.addend + f.divisor
 }

@@ -14,7 +14,7 @@ spec fn Scaled.is_close(
   slope_error = @multiplier * f.divisor - f.multiplier * spare * (1 << 32)
   addend_error = @addend * f.divisor - f.addend * spare * (1 << 32)
   length_error = @length * f.multiplier - f.divisor * (1 << (length_shift - 32))
-  slope_error >= 0
+  0 <= slope_error < f.divisor
     and (spare - 1) * f.divisor <= addend_error < spare * f.divisor
     and length_error >= 0
     and slope_error * (days - 1) + addend_error
@@ -124,6 +124,17 @@ proof fn wide_is_exact(wide: Wide, multiplier: u64, f: Affine, day: u64) {
   prove multiplier * day == high * (1 << 32) + low
   prove (high +% ((low +% wide.addend) >> 32)) % (1 << 32)
     == (multiplier * day + wide.addend) / (1 << 32) % (1 << 32)
+}
+
+proof fn multiplier_is_narrow(f: Affine, spare_bits: SpareBits, multiplier: Int) {
+  spec spare = 1 << Int(spare_bits)
+
+  require f.is_modest(), spare < f.divisor / f.multiplier
+  require multiplier * f.divisor - f.multiplier * spare * (1 << 32) < f.divisor
+
+  claim multiplier < 1 << 32
+
+  prove f.multiplier * spare < f.divisor
 }
 
 proof fn narrow_is_exact(narrow: Narrow, f: Affine, days: Int, day: u64) {
