@@ -79,6 +79,10 @@ pub fn fit(lengths: [Int]) -> Affine? {
 
   claim if result is some(f) { f.divisor < f.multiplier << 31 }
   claim if result is some(f) { f.starts_at_zero() }
+  claim if result is none {
+    every f: Affine { not f.has_parts(lengths) }
+  }
+
   claim if result is some(f) {
     every part in 0..lengths.size {
       f.has_part(part, lengths[..part].sum(), lengths[..part + 1].sum())
@@ -90,6 +94,10 @@ pub fn fit(lengths: [Int]) -> Affine? {
     invariant 0 <= too_low.days <= lengths.sum() and 1 <= too_low.parts <= lengths.size
     invariant 1 <= too_high.days <= lengths.sum() + 1 and 0 <= too_high.parts <= lengths.size
     invariant too_high.parts > 0 or too_high.days == 1
+    invariant every f: Affine {
+      if f.has_parts(lengths) { f.is_between(too_low, too_high) }
+    }
+
     decreases (1 << 64) - too_low.rank() + too_high.rank()
 
     slope = Slope { days: too_low.days + too_high.days, parts: too_low.parts + too_high.parts }
@@ -117,6 +125,17 @@ pub fn fit(lengths: [Int]) -> Affine? {
       too_high = Slope { days: behind.day - ahead.day + 1, parts: behind.part - ahead.part }
       proof ranks_rise(too_high, slope, was_high)
     }
+
+    prove every f: Affine {
+      if f.has_parts(lengths) { f.is_between(too_low, too_high) }
+    } by {
+      prove f.is_between(was_low, was_high)
+      joins_starts(f, lengths, behind.part, ahead.part)
+    }
+  }
+
+  prove every f: Affine { not f.is_between(too_low, too_high) } by {
+    bounds_leave_room(f, too_low, too_high)
   }
 
   none
@@ -126,6 +145,13 @@ pub fn fit(lengths: [Int]) -> Affine? {
 // them.
 pub spec fn Affine.has_part(self, part: Int, start: Int, end: Int) -> Bool {
   @first_reaches(part, start) and every day in start..end { @value(day) == part }
+}
+
+// Whether the parts have these lengths, except that the last may be longer.
+pub spec fn Affine.has_parts(self, lengths: [Int]) -> Bool {
+  @starts_at_zero()
+    and @start(lengths.size) >= lengths.sum()
+    and every part in 0..lengths.size { @start(part) == lengths[..part].sum() }
 }
 
 // The day on which a part starts, and how far that's ahead of a slope, in days times `slope.parts`.

@@ -8,7 +8,7 @@ import parallel
 import cpu/simd512
 import ./affine
 import ./date { dates_compare_by_parts }
-import ./months { Months, fits_month }
+import ./months { Months, can_be_expressed, fits_month }
 import ./proofs/layout as layouts {
   Layout, dates_are_in_order, given_date_is_right, next_day_is_counted, real_dates_have_days,
 }
@@ -86,7 +86,12 @@ pub DateError is Shown {
 }
 
 pub fn Calendar.new(rules: Rules) -> Calendar fails RulesError {
-  claim if succeeds { result.rules() == rules }
+  spec is_valid = rules.has_valid_months() and rules.has_nested_cycles() and can_be_expressed(rules)
+  spec is_small = rules.repeats_soon() and rules.months.size * rules.months.sum() <= 1 << 28
+
+  claim if succeeds { result.rules() == rules and is_valid }
+  claim if is_valid and is_small { succeeds }
+  claim if fails :uneven_months { not can_be_expressed(rules) }
   claim never panics except ["deep recursion"]
   claim terminates
 

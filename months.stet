@@ -5,7 +5,8 @@
 import ./affine { Affine }
 import ./date { Date }
 import ./rules { Rules, RulesError, max_month_days, max_months }
-import ./stage { Split }
+import ./shifted
+import ./stage { Split, split_reaches }
 
 part proofs/months
 
@@ -43,6 +44,15 @@ pub spec fn Months.splits(self, day_of_year: u32) -> Bool {
   @split.splits(@month_of_day, day_of_year)
 }
 
+// Whether any affine function gives the months, once the leap month is put last.
+pub spec fn can_be_expressed(rules: Rules) -> Bool {
+  any last in 1..=rules.months.size { can_end_with(rules, last) }
+}
+
+spec fn can_end_with(rules: Rules, last: Int) -> Bool {
+  any f: Affine { fits(rules, f, last) }
+}
+
 // Whether f gives the months of a shifted year that ends with month `last`.
 pub spec fn fits(rules: Rules, f: Affine, last: Int) -> Bool {
   1 <= last <= rules.months.size <= max_months
@@ -69,6 +79,10 @@ pub fn Months.new(rules: Rules) -> Months fails RulesError {
   proved require rules.months.sum() <= 1 << 30
   claim never panics except ["deep recursion"]
   claim if succeeds { result.follows(rules) }
+  claim if succeeds { can_be_expressed(rules) }
+  claim if fails :uneven_months { not can_be_expressed(rules) }
+  claim if fails :months_too_fine { rules.months.size * rules.months.sum() > 1 << 28 }
+  claim if rules.has_valid_months() { succeeds or fails :uneven_months or fails :months_too_fine }
 
   lengths = rules.longest_months()
   prove every length in lengths { 0 < length <= max_month_days }
@@ -81,10 +95,22 @@ pub fn Months.new(rules: Rules) -> Months fails RulesError {
     [rules.month_of_leap_day()]
   }
 
-  for last in choices {
+  for at, last in choices {
+    invariant every tried in 0..at { not can_end_with(rules, choices[tried]) }
+
+    prove every f: Affine {
+      if fits(rules, f, last) { f.has_parts(lengths[last..] + lengths[..last]) }
+    } by {
+      fitting_months_are_parts(rules, lengths, f, last)
+    }
+
     f = affine.fit(lengths[last..] + lengths[..last]) else continue
     proof fit_follows_rules(rules, lengths, f, last)
     split = Split(f, year_days)
+    proof if rules.months.size * rules.months.sum() <= 1 << 28 {
+      few_months_are_reached(rules, f, last, year_days)
+    }
+
     if split.reach < year_days { fail :months_too_fine }
     days_before_new_year = lengths[last..].sum()
     return Months {
@@ -94,6 +120,10 @@ pub fn Months.new(rules: Rules) -> Months fails RulesError {
       last: u32(last),
       days_before_new_year,
     }
+  }
+
+  prove every last in 1..=lengths.size { not can_end_with(rules, last) } by {
+    if rules.leap_cycles.is_empty() { prove choices[lengths.size - last] == last }
   }
 
   fail :uneven_months

@@ -92,10 +92,32 @@ pub spec fn Rules.is_day_after(self, date: Date, next: Date) -> Bool {
   found == if month < @months.size { (year, month + 1, 1) } else { (year + 1, 1, 1) }
 }
 
+// Whether the months fit in a Date, and the leap month is one of them.
+pub spec fn Rules.has_valid_months(self) -> Bool {
+  leap_month = @leap_month else @months.size
+  1 <= leap_month <= @months.size <= 65_535 and every index, days in @months {
+    1 <= days <= 65_535 - Int(index + 1 == leap_month and not @leap_cycles.is_empty())
+  }
+}
+
+pub spec fn Rules.has_nested_cycles(self) -> Bool {
+  (every years in @leap_cycles { years > 0 }) and every i in 1..@leap_cycles.size {
+    @leap_cycles[i] > @leap_cycles[i - 1] and @leap_cycles[i] % @leap_cycles[i - 1] == 0
+  }
+}
+
+// Whether it would repeat within 2^30 days even if every year had a leap day.
+pub spec fn Rules.repeats_soon(self) -> Bool {
+  @months.sum() <= 1 << 30
+    and every years in @leap_cycles { years * (@months.sum() + 1) <= 1 << 30 }
+}
+
 // The days in each month of the calendar's longest year.
 internal fn Rules.longest_months(self) -> List<Int> fails RulesError {
   claim never panics
   claim if succeeds { @has_longest_months(result) }
+  claim succeeds == @has_valid_months()
+  claim never fails :uneven_months
 
   if @months.is_empty() { fail :no_months }
   if @months.size > max_months { fail :too_many_months }
@@ -132,6 +154,9 @@ internal spec fn Rules.has_longest_months(self, lengths: [Int]) -> Bool {
 internal fn Rules.cycles(self) -> List<Cycle> fails RulesError {
   claim never panics
   claim if succeeds { @has_cycles(result) }
+  claim if @has_valid_months() and @has_nested_cycles() and @repeats_soon() { succeeds }
+  claim if succeeds { @has_valid_months() and @has_nested_cycles() }
+  claim never fails :uneven_months
 
   var inner = Cycle { years: 1, days: @longest_months().sum() - Int(not @leap_cycles.is_empty()) }
   if inner.days > max_cycle_days { fail :cycle_too_long }
@@ -142,6 +167,7 @@ internal fn Rules.cycles(self) -> List<Cycle> fails RulesError {
     invariant cycles[0].days == @months.sum()
     invariant are_nested(cycles)
     invariant inner.days >= inner.years + index % 2
+    invariant inner.days <= inner.years * (@months.sum() + 1) - (index + 1) % 2
     invariant every i in 0..index { cycles[i + 1].years == @leap_cycles[i] }
 
     if years < 1 or years % inner.years != 0 or index > 0 and years == inner.years {

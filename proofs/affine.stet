@@ -17,6 +17,32 @@ proof fn starts_rise(lengths: [Int], part: Int, later: Int) {
   prove lengths[..later].sum() == lengths[..part].sum() + lengths[part..later].sum()
 }
 
+// Whether the parts' mean length is between two slopes.
+spec fn Affine.is_between(self, low: Slope, high: Slope) -> Bool {
+  low.days * @multiplier < @divisor * low.parts and @divisor * high.parts < high.days * @multiplier
+}
+
+proof fn joins_starts(f: Affine, lengths: [Int], behind: Int, ahead: Int) {
+  spec days = lengths[..ahead].sum() - lengths[..behind].sum()
+
+  require f.has_parts(lengths), 0 <= behind < lengths.size, 0 <= ahead <= lengths.size
+
+  claim (days - 1) * f.multiplier < f.divisor * (ahead - behind)
+
+  prove days <= f.start(ahead) - f.start(behind)
+  prove (f.start(ahead) - f.start(behind) - 1) * f.multiplier < f.divisor * (ahead - behind)
+}
+
+proof fn bounds_leave_room(f: Affine, low: Slope, high: Slope) {
+  require low.parts > 0, high.parts >= 0
+  claim if f.is_between(low, high) { low.days * high.parts < high.days * low.parts }
+
+  if f.is_between(low, high) {
+    prove low.days * f.multiplier * high.parts <= f.divisor * low.parts * high.parts
+    prove f.divisor * high.parts * low.parts < high.days * f.multiplier * low.parts
+  }
+}
+
 // This tells apart any two slopes of up to 65,535 parts.
 spec fn Slope.rank(self) -> Int {
   claim 0 <= result <= 1 << 64

@@ -84,7 +84,7 @@ proof fn first_shift_is_enough(f: Affine, shift: Shift) {
 
 // The multiplier for the largest shift has its top bit set, or very nearly.
 proof fn multiplier_is_large(f: Affine) {
-  require f.is_modest(), f.divisor <= 1 << 30
+  require f.is_modest(), f.divisor <= 1 << 31
   claim 2 * f.multiplier * (1 << largest_shift(f)) >= u32.max_value() * f.divisor
 }
 
@@ -172,4 +172,29 @@ pub proof fn one_run_reaches(f: Affine, days: Int) {
   }
 
   reaches_with(f, multiplier, loss * (parts - 1), shift, f.divisor)
+}
+
+// The multiplier that's rounded up is out by at most 1, whatever the function.
+pub proof fn few_inputs_are_reached(f: Affine, reach: Int) {
+  require f.is_modest(),
+    f.divisor <= 1 << 31,
+    f.addend < f.divisor,
+    reach > 0,
+    f.multiplier * reach < 1 << 31
+  claim reaches(f, reach)
+
+  spec (a, b, d, shift) = (f.multiplier, f.addend, f.divisor, largest_shift(f))
+  spec (scale, multiplier) = (1 << shift, slope_at(f, shift) + 1)
+  spec addend = (b * scale + d - 1) / d
+  multiplier_is_large(f)
+  prove d * reach * a <= scale * a
+  prove d * reach <= scale
+  prove every n in 0..reach { is_exact_at(f, multiplier, addend, shift, n) } by {
+    prove 0 <= (multiplier * d - a * scale) * n <= d * n <= d * (reach - 1)
+    prove (a * n + b) * scale <= (multiplier * n + addend) * d < (a * n + b + 1) * scale
+    same_quotient(multiplier * n + addend, scale, a * n + b, d)
+    prove a * n < 1 << 31 and addend <= scale and multiplier * n < 1 << 63
+  }
+
+  reaches_with(f, multiplier, addend, shift, reach)
 }
