@@ -181,6 +181,7 @@ pub inline fn Calendar.to_date(self, day: Int) -> Date fails DayOutOfRange {
 // as `days`, so one list can be used for every batch. If a day is out of range, it's left as it
 // was. A large batch is shared among any cores that are idle.
 pub fn Calendar.to_dates(self, days: [i32], edit dates: List<Date>) fails DayOutOfRange {
+  claim never panics
   claim fails == days.any(day => day < @first_day or day > @last_day)
   claim if fails { dates == old dates }
   claim if days.first_where(day => day < @first_day or day > @last_day) is some(day) {
@@ -231,7 +232,8 @@ simd fn Calendar.find_out_of_range(self, days: [i32]) -> Int? {
 }
 
 fn Calendar.date_piece(self, days: [i32], edit dates: [Date]) {
-  proved require every day in days { @first_day <= day <= @last_day }
+  proved require days.size == dates.size, every day in days { @first_day <= day <= @last_day }
+  claim never panics
   claim every i in 0..days.size { dates[i] == @date_on(days[i]) }
 
   match @staged {

@@ -35,6 +35,7 @@ pub simd fn Shortcut.dates(
 ) {
   require days.size == dates.size
   proved require @has_layout(layout), every day in days { 0 <= Int(day) + offset < 1 << 32 }
+  claim never panics
   claim every i in 0..days.size { dates[i] == @date(u32.wrap(days[i]) +% offset).date() }
 
   simd512.enable()
@@ -80,7 +81,7 @@ pub simd fn Shortcut.dates(
     }
 
     prove every k in 0..block_size { is_dated(layout, offset, block[k], out[k]) }
-    proof day_has_a_month(layout, Int(block[block_size - 1]) + offset)
+    proof month_has_days(self, layout, Int(block[block_size - 1]) + offset, out[block_size - 1])
     if is_within(block, @way_back.longest_month()) {
       month = @month_of(block[block_size - 1], out[block_size - 1])
       prove every day: i32 {
@@ -139,6 +140,8 @@ inline fn is_within(block: [i32], size: Int) -> Bool {
 
 // The month that a day is in, less any leap day.
 inline fn Shortcut.month_of(self, day: i32, date: Date) -> Span {
+  proved require date.month() > 0 and @way_back.days_in_month(date) >= 0
+
   days_before = Int(date.day()) - 1
   Span(Int(day) - days_before, @way_back.days_in_month(date), date.bits() -% u64.wrap(days_before))
 }

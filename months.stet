@@ -145,6 +145,9 @@ pub inline fn Months.date(self, year: u32, day_of_year: u32) -> Date {
 // The year and the day of the year that `date` takes, or none if there's no such month. It doesn't
 // check that the month has that day.
 pub inline fn Months.place(self, date: Date) -> (Int, Int)? {
+  proved require @last <= @count <= max_months
+  claim never panics
+
   month = u32(date.month())
   if not 1 <= month <= @count { return none }
   is_next_year = month <= @last

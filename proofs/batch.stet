@@ -182,6 +182,17 @@ proof fn days_add_to_bits(date: Date, days: u32) {
   claim moved.year() == date.year() and moved.month() == date.month() and moved.day() == days + 1
 }
 
+proof fn month_has_days(shortcut: Shortcut, layout: Layout, day: Int, date: Date) {
+  require shortcut.has_layout(layout), day >= 0, layout.gives(day, date)
+  claim date.month() > 0 and shortcut.way_back.days_in_month(date) >= 0
+
+  spec (f, day_of_year) = (layout.months.month_of_day, rest_at(layout.cycles, 0, day))
+  day_has_a_month(layout, day)
+  prove layout.month_part(date) == f.value(day_of_year)
+  affine.is_between_starts(f, day_of_year)
+  way_back.month_has_its_days(shortcut.way_back, layout, date)
+}
+
 proof fn month_span_is_exact(
   shortcut: Shortcut,
   layout: Layout,
@@ -195,7 +206,7 @@ proof fn month_span_is_exact(
   require shortcut.has_layout(layout),
     Int(known) + offset >= 0,
     is_dated(layout, offset, known, date)
-  require date.month() > 0, month.has(day)
+  require date.month() > 0, shortcut.way_back.days_in_month(date) >= 0, month.has(day)
 
   claim is_dated(layout, offset, day, month.date_of(day))
 
