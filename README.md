@@ -77,14 +77,29 @@ These are seconds for a billion random days, on one core of a shared Intel Xeon 
 bench/history.stet is a world-history generator's whole run: 10,000 calendars set up, 5 billion days dated in batches, a billion singly, and a billion dates converted back. Apart from drawing its days, it takes 10 to 13 s. It uses 15 MB, of which 12 MB is its own days and dates.
 
 ## What's proved, and what's tested
-Proved, for calls that return:
-- `to_date` and `to_dates` refuse a day exactly when it's outside `first_day` to `last_day`. A refused batch changes nothing, and any other gets as many dates as it has days.
-- A function that's fitted to a list of month lengths gives each of those days its month, and starts each month on the right day.
-- Each multiply and shift in a stage equals the division that it replaces, for every input in the range that's worked out for it. Over that range, a pair of them gives a day's part and its place in that part. This doesn't cover the shortcut, which is what most calendars convert by.
+**Proved for every calendar that's accepted,** whether it converts by the shortcut or by stages:
+- Day 0 is 1-01-01, and each day's date in the range is the one after the day before's. So later days have later dates, and no two share one.
+- Every day in the range comes back from its date.
+- `to_date` and `to_dates` refuse a day exactly when it's outside `first_day` to `last_day`. That range has at least 500 million days on each side of day 0, and `first_date` and `last_date` are the dates of its ends.
+- `to_day` refuses a date outside those two as out of range. Between them, it gives the day of each date that the rules have, and refuses any other as no such date.
+- `to_dates` gives each day the date that `to_date` does. A refused batch changes nothing, and reports its first day that's out of range.
+- None of those three calls can panic.
 
-Checked on every call: `to_day` only returns a day that's in range. For a leap day, or a calendar with no shortcut, it also checks that the day converts back to the date that it was given. Setup checks that the two ends of the range convert back, and would panic if they didn't.
+**Proved of setup, for any rules at all:**
+- It ends, and can't panic. That leaves out running out of stack in one recursion, which is Euclid's algorithm on 32-bit numbers.
+- It only accepts rules whose months fit in a date, whose leap month exists, whose cycles nest, and whose months some affine function gives. It only calls months uneven if none gives them.
+- It accepts all such rules, so long as the number of months times a common year's days is at most 2^28, and the calendar would repeat within 2^30 days even if every year had a leap day.
 
-Only tested, against a plain version that counts a day at a time (test/plain):
-- That the shortcut's multiplies and shifts are exact, and that both methods' steps are derived and joined correctly, so that every date matches counting and converts back. Generated calendars are tried around their leap days and at the ends of their ranges. test/billion_days.stet checks a billion days of the samples, and slow/every_day.stet checks all 20 billion days in their ranges.
-- That `to_dates` agrees with `to_date`, that `to_day` accepts every date that exists in the range, and that the shortcut accepts no other.
-- That the range is as wide as promised, that rules which can be expressed are accepted, and that setup doesn't panic.
+**Where the proofs stop.** They take counting to mean the four short spec functions from `Rules.is_leap` to `Rules.is_day_after`, in rules.stet. Those and the claims in almanac.stet are what a reviewer has to read first. The proofs assume the claims of Stet's own library, and that work shared among cores has a plain loop's result. They say nothing about time or memory.
+
+The lemmas are in proofs/. There, years.stet and layout.stet describe a calendar with plain division, and show that it matches counting. The files that are named after a module show that its code follows that description.
+
+**Only tested:**
+- That counting, as it's defined there, is what people mean by it. The tests compare with real Gregorian dates, and with a plain version that counts a day at a time (test/plain). test/billion_days.stet checks a billion days of the samples in a built program, and slow/every_day.stet checks all 20 billion days in their ranges.
+- Which rules are accepted beyond the two limits above, which error the other refused rules get, and how dates and errors print.
+- That converting has no division, and is vectorized for AVX2 and AVX-512, as is a caller's loop over `to_date` or `to_day`. test/machine_code.sh reads the machine code for that, on x86-64 only. It leaves out how `to_dates` shares a large batch among cores, for which Stet's own code divides a few times in each batch.
+- That the samples have a shortcut, and that its fast paths are taken.
+
+No test times a conversion, so the seconds above come only from bench/.
+
+**Checked at run time:** `to_day` converts its answer back for a leap day, or for a calendar with no shortcut, which is how it tells whether the date exists. Setup checks that the two ends of the range convert back, though that's proved too.

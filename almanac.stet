@@ -145,7 +145,7 @@ pub fn Calendar.new(rules: Rules) -> Calendar fails RulesError {
     date_is_real(calendar, last_day, calendar.last_date)
   }
 
-  // The ends are where a shift has drifted furthest.
+  // This is proved to pass. It stays because a second caller keeps `checked_day` out of line.
   ends = (
     calendar.checked_day(calendar.first_date),
     calendar.checked_day(calendar.last_date),
@@ -276,7 +276,7 @@ pub inline fn Calendar.to_day(self, date: Date) -> Int fails DateError {
 // This is left with leap days, dates to refuse and calendars without a shortcut.
 //
 // If it were inlined, a caller's loop over `to_day` wouldn't be vectorized. It stays out of line
-// because it's `simd` and setup calls it too. bench/main.stet shows if that stops working.
+// because it's `simd` and setup calls it too. test/machine_code.sh fails if that stops working.
 simd fn Calendar.checked_day(self, date: Date) -> Int fails DateError {
   claim never panics
   claim if succeeds { @is_date_of(result, date) }

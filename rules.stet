@@ -71,7 +71,7 @@ spec fn is_made_of(outer: Cycle, inner: Cycle, index: Int) -> Bool {
 internal fn Rules.month_of_leap_day(self) -> Int { @leap_month else @months.size }
 
 // These four are what the claims mean by counting. They read the rules as they're written, and
-// share nothing with the code.
+// share none of the code's arithmetic.
 pub spec fn Rules.is_leap(self, year: Int) -> Bool {
   @leap_cycles.count(years => years > 0 and year % years == 0) % 2 == 1
 }
