@@ -175,6 +175,14 @@ internal fn Rules.cycles(self) -> List<Cycle> fails RulesError {
     }
 
     days = i128(years / inner.years) * inner.days + if index % 2 == 0 { 1 } else { -1 }
+
+    // No cycle has more leap days than years.
+    prove days <= years * (@months.sum() + 1) - index % 2 by {
+      spec (times, spare) = (years / inner.years, (index + 1) % 2)
+      prove times >= 1 and years == times * inner.years
+      prove times * (inner.days + spare) <= times * (inner.years * (@months.sum() + 1))
+    }
+
     if days > max_cycle_days { fail :cycle_too_long }
     inner = Cycle { years, days: Int(days) }
     cycles.push(inner)
