@@ -129,13 +129,8 @@ pub fn fit(lengths: [Int]) -> Affine? {
     prove every f: Affine {
       if f.has_parts(lengths) { f.is_between(too_low, too_high) }
     } by {
-      prove f.is_between(was_low, was_high)
       joins_starts(f, lengths, behind.part, ahead.part)
     }
-  }
-
-  prove every f: Affine { not f.is_between(too_low, too_high) } by {
-    bounds_leave_room(f, too_low, too_high)
   }
 
   none
@@ -225,7 +220,6 @@ pub fn Affine.peak(self, n_weight: i128, f_weight: i128, last: Int) -> i128 {
   proof product_is_bounded(f_weight, @addend / @divisor)
   at_zero = f_weight * (@addend / @divisor)
   rises = Int((i128(multiplier) * last + addend) / @divisor)
-  prove 0 <= rises <= last
   proof product_is_bounded(weight, last)
   proof product_is_bounded(f_weight, rises)
   at_last = at_zero + weight * last + f_weight * rises
@@ -235,8 +229,6 @@ pub fn Affine.peak(self, n_weight: i128, f_weight: i128, last: Int) -> i128 {
     @weighed(n_weight, f_weight, n)
         == at_zero + weight * n + f_weight * line(multiplier, addend, d, n)
       and 0 <= line(multiplier, addend, d, n) <= rises
-  } by {
-    whole_numbers_out(self, n_weight, f_weight, n)
   }
 
   prove @weighed(n_weight, f_weight, 0) == at_zero and @weighed(n_weight, f_weight, last) == at_last
@@ -279,7 +271,6 @@ pub fn Affine.peak(self, n_weight: i128, f_weight: i128, last: Int) -> i128 {
   } by {
     rises_after_end(ends, addend, last, j)
     whole_numbers_out(self, n_weight, f_weight, ends.value(j))
-    whole_numbers_out(self, n_weight, f_weight, ends.value(j) + 1)
   }
 
   peak

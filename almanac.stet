@@ -107,11 +107,9 @@ pub fn Calendar.new(rules: Rules) -> Calendar fails RulesError {
   spec layout = Layout { rules, cycles, months, origin_year }
   proof {
     new_year_is_within_year(rules, months)
-    range_is_wide(reach, months.days_before_new_year, whole.days)
     whole_cycles_start(cycles, cycles_back)
     whole_cycles_start(cycles, 0)
     starts_grow(cycles, 0, 0, -origin_year)
-    division.is_multiple(origin_year, -cycles_back, whole.years)
   }
 
   found = Shortcut(cycles, months, origin_year)
@@ -126,7 +124,6 @@ pub fn Calendar.new(rules: Rules) -> Calendar fails RulesError {
     none
   }
 
-  prove is_exact(layout, quick, stages, offset, first_day, last_day)
   proof method_is_right(layout, quick, stages, offset, first_day, last_day, first_day)
   proof method_is_right(layout, quick, stages, offset, first_day, last_day, last_day)
   calendar = Calendar {
@@ -194,7 +191,6 @@ pub fn Calendar.to_dates(self, days: [i32], edit dates: List<Date>) fails DayOut
   }
 
   if not @has_days(days) and @find_out_of_range(days) is some(at) { fail @out_of_range(days[at]) }
-  prove every day in days { @first_day <= day <= @last_day }
   dates.truncate(days.size)
   dates.grow_to(days.size, @first_date)
   if days.size < least_shared {
@@ -217,8 +213,6 @@ fn Calendar.has_days(self, days: [i32]) -> Bool {
   found = parallel.filled_by(pieces, k => @find_out_of_range(days.chunk_up_to(k, piece_size)))
   prove every i in 0..days.size {
     if found[i / piece_size] is none { @first_day <= days[i] <= @last_day }
-  } by {
-    prove days.chunk_up_to(i / piece_size, piece_size)[i % piece_size] == days[i]
   }
 
   found.all(at => at is none)
@@ -341,7 +335,6 @@ pub proof fn dates_match_counting(calendar: Calendar, day: i32) {
   day_has_one_date(calendar, 0, Date(1, 1, 1))
   if calendar.first_day <= day < calendar.last_day {
     date_is_right(calendar, day)
-    date_is_right(calendar, day + 1)
     spec since_origin = Int(day) + calendar.days_since_origin
     next_day_is_counted(
       calendar.layout,
@@ -357,7 +350,6 @@ pub proof fn dates_convert_back(calendar: Calendar, day: i32) {
   require calendar.first_day <= day <= calendar.last_day
   claim calendar.to_day(calendar.to_date(day)) == day
 
-  date_is_right(calendar, day)
   spec date = calendar.date_on(day)
   prove calendar.to_date(day) == date
   date_is_real(calendar, day, date)
@@ -373,7 +365,6 @@ pub proof fn dates_keep_their_order(calendar: Calendar, day: i32, later: i32) {
 
   spec offset = Int(calendar.days_since_origin)
   date_is_right(calendar, day)
-  date_is_right(calendar, later)
   dates_are_in_order(
     calendar.layout,
     day + offset,

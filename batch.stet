@@ -58,7 +58,6 @@ pub simd fn Shortcut.dates(
     edit out = dates[at..at + block_size]
     if month.holds(block) {
       for k in 0..block_size { out[k] = month.date_of(block[k]) }
-      prove every k in 0..block_size { is_dated(layout, offset, block[k], out[k]) }
       continue
     }
 
@@ -121,10 +120,6 @@ inline fn Span.holds(self, block: [i32]) -> Bool {
   if @days_to(block[block_size - 1]) >= @size { return false }
   var outside: u32 = 0
   for k in 0..block_size {
-    invariant if outside == 0 {
-      every i in 0..k { @has(block[i]) }
-    }
-
     outside |= if @days_to(block[k]) >= @size { u32(1) << k } else { 0 }
   }
 
@@ -174,10 +169,6 @@ inline fn Shortcut.date_block(self, days: [i32], offset: u32, edit dates: [Date]
     rest = each_lane((r, k) => @middle.rest(@middle.position(rest[r][k])))
   }
 
-  prove every r in 0..rows {
-    every k in 0..lanes { rest[r][k] == @day_of_run(day[r][k]) }
-  }
-
   day_of_year = each_lane((r, k) => @years.rest(@years.position(rest[r][k])))
   year = each_lane((r, k) => @year_starting_on(day[r][k] -% day_of_year[r][k]))
   prove every i in 0..block_size {
@@ -188,10 +179,7 @@ inline fn Shortcut.date_block(self, days: [i32], offset: u32, edit dates: [Date]
     ) == @lane_date(days[i], offset)
   } by {
     spec (r, k) = (i / lanes, i % lanes)
-    prove day[r][k] == u64(u32.wrap(days[i])) +% u64(offset)
     prove rest[r][k] == @day_of_run(day[r][k])
-    prove day_of_year[r][k] == @years.rest(@years.position(rest[r][k]))
-    prove year[r][k] == @year_starting_on(day[r][k] -% day_of_year[r][k])
   }
 
   @store(year, day_of_year, edit dates)

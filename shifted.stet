@@ -84,11 +84,7 @@ fn largest_shift(f: Affine) -> Shift {
     first_shift_is_enough(f, shift)
   }
 
-  while scaled_slope(f, shift) >= u32.max_value() {
-    invariant shift == 63 or slope_at(f, shift + 1) >= u32.max_value()
-
-    shift -= 1
-  }
+  while scaled_slope(f, shift) >= u32.max_value() { shift -= 1 }
 
   shift
 }
@@ -123,8 +119,6 @@ fn improve(f: Affine, multiplier: u32, wanted: Reach, take best: Shifted) -> Shi
   while best.reach + 1 < too_far {
     decreases too_far - best.reach
     invariant best.shift == shift and best.reach >= to_beat and too_far <= wanted + 1
-    invariant best.reach == to_beat
-      or (best.reach <= wanted and can_reach(f, multiplier, shift, best.reach))
     invariant too_far > wanted or not can_reach(f, multiplier, shift, too_far)
 
     reach = if too_far > wanted {
@@ -145,7 +139,6 @@ fn improve(f: Affine, multiplier: u32, wanted: Reach, take best: Shifted) -> Shi
     (n <= best.reach) == (n <= to_beat or (n <= wanted and can_reach(f, multiplier, shift, n)))
   } by {
     reaches_less(f, multiplier, shift, n, best.reach)
-    reaches_less(f, multiplier, shift, too_far, n)
   }
 
   best

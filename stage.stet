@@ -38,7 +38,6 @@ pub fn Split.new(f: Affine, wanted: Reach) -> Split {
   inverse = f.inverse()
   part = Shifted(f, wanted)
   start = Shifted(inverse, min(f.at(max(part.reach - 1, 0)) + 1, every_input))
-  proof affine.start_is_near(f, max(part.reach - 1, 0), start.reach)
   split = Split { part, start, reach: min(part.reach, inverse.at(start.reach)) }
   prove every day in 0..split.reach { split.splits(f, u32(day)) } by {
     spec value = f.value(day)
@@ -54,10 +53,7 @@ pub fn Split.new(f: Affine, wanted: Reach) -> Split {
   } by {
     affine.start_is_first(f, start.reach, days - 1)
     prove inverse == inverse_of(f) and inverse.is_modest()
-    prove f.value(days - 1) >= 0
     affine.values_are_in_order(f, days - 1, part.reach - 1)
-    spec parts = f.value(days - 1) + 1
-    prove if days <= part.reach { (parts <= start.reach) == reaches(inverse, parts) }
   }
 
   split
@@ -128,12 +124,8 @@ fn Stage.new(run: Cycle, part: Cycle, wanted: Reach) -> Stage {
     spec years = count * part.years
     affine.start_is_first(part_of_day, part_of_year.reach / part.years, days - 1)
     prove part_of_day.is_modest() and count >= 1 and years >= 1
-    prove (count <= part_of_year.reach / part.years) == (years <= part_of_year.reach)
     if days <= split.reach {
       affine.values_are_in_order(part_of_day, days - 1, split.reach - 1)
-      prove years <= years_wanted
-      prove (years <= part_of_year.reach)
-        == reaches(Affine { multiplier: 1, addend: 0, divisor: part.years }, years)
     }
   }
 
@@ -198,9 +190,6 @@ pub fn longest_reach(cycles: [Cycle]) -> Reach {
 
   whole = cycles[cycles.size - 1]
   proof whole_cycles_reach(whole, least_reach)
-  prove is_stage(whole, cycles[(cycles.size - 1) / 2 * 2]) by {
-    one_run_reaches(cycles, (cycles.size - 1) / 2 * 2)
-  }
 
   reach = Stage(whole, cycles[(cycles.size - 1) / 2 * 2], every_input).reach
   if reach >= least_reach { reach } else { Stage(whole, whole, every_input).reach }

@@ -96,10 +96,6 @@ inline fn Staged.date_lanes(self, days: [i32], offset: u32, edit dates: [Date]) 
         (year[i], rest[i]) == @after(@stages[..at + 1], u32.wrap(days[i]) +% offset)
       }
 
-      invariant every i in k..lanes {
-        (year[i], rest[i]) == @after(@stages[..at], u32.wrap(days[i]) +% offset)
-      }
-
       (year[k], rest[k]) = stage.peel(year[k], rest[k])
     }
   }

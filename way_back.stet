@@ -54,20 +54,11 @@ pub fn WayBack.new(cycles: [Cycle], months: Months, origin_year: Int) -> WayBack
   first_shift = 31 + (first_years - 1).bit_width()
   first_multiplier = if cycles.size > 1 { (1 << first_shift).ceil_div(first_years) } else { 0 }
   prove counts_next(first_multiplier, 1 << first_shift, cycles, 0) by {
-    prove first_years == repeats(cycles, 0)
     first_multiplier_divides(first_years, years)
   }
 
   var outer_multipliers = [u32(0); outer_cycles]
   for index in 2..cycles.size {
-    invariant every at in 0..outer_cycles {
-      if at + 2 < index {
-        counts_next(outer_multipliers[at], 1 << 32, cycles, at + 1)
-      } else {
-        outer_multipliers[at] == 0
-      }
-    }
-
     divisor = cycles[index].years / cycles[index - 1].years
     multiplier = (1 << 32).ceil_div(divisor)
     if (multiplier * divisor - (1 << 32)) * (years / cycles[index - 1].years) >= 1 << 32 {

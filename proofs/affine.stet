@@ -13,8 +13,6 @@ proof fn starts_rise(lengths: [Int], part: Int, later: Int) {
   require 0 <= part <= later <= lengths.size, every length in lengths { length > 0 }
   claim 0 <= lengths[..part].sum() and lengths[..later].sum() <= lengths.sum()
   claim lengths[..later].sum() - lengths[..part].sum() >= later - part
-
-  prove lengths[..later].sum() == lengths[..part].sum() + lengths[part..later].sum()
 }
 
 // Whether the parts' mean length is between two slopes.
@@ -30,17 +28,6 @@ proof fn joins_starts(f: Affine, lengths: [Int], behind: Int, ahead: Int) {
   claim (days - 1) * f.multiplier < f.divisor * (ahead - behind)
 
   prove days <= f.start(ahead) - f.start(behind)
-  prove (f.start(ahead) - f.start(behind) - 1) * f.multiplier < f.divisor * (ahead - behind)
-}
-
-proof fn bounds_leave_room(f: Affine, low: Slope, high: Slope) {
-  require low.parts > 0, high.parts >= 0
-  claim if f.is_between(low, high) { low.days * high.parts < high.days * low.parts }
-
-  if f.is_between(low, high) {
-    prove low.days * f.multiplier * high.parts <= f.divisor * low.parts * high.parts
-    prove f.divisor * high.parts * low.parts < high.days * f.multiplier * low.parts
-  }
 }
 
 // This tells apart any two slopes of up to 65,535 parts.
@@ -63,10 +50,7 @@ proof fn ranks_rise(low: Slope, middle: Slope, high: Slope) {
   if high.parts > 0 {
     prove below * high.parts + above * low.parts > 0
     prove (high.days * low.parts - low.days * high.parts) * middle.parts > 0
-    prove high.days * low.parts - low.days * high.parts >= 1
-    prove low.rank() * low.parts * high.parts <= low.days * (1 << 32) * high.parts
     prove (low.rank() + 1) * high.parts * low.parts <= high.days * (1 << 32) * low.parts
-    prove (low.rank() + 1) * high.parts <= high.days * (1 << 32)
   }
 }
 
@@ -85,11 +69,6 @@ proof fn weights_shrink(f: Affine, n_weight: Int, f_weight: Int) {
 
   claim f_size * (f.multiplier % f.divisor) + size * f.divisor <= 1 << 66
   claim n_size <= 1 << 66 and f_size <= 1 << 66 and size <= 1 << 66
-
-  prove size <= n_size + f_size * (f.multiplier / f.divisor)
-  prove size * f.divisor <= (n_size + f_size * (f.multiplier / f.divisor)) * f.divisor
-  prove f_size * f.multiplier
-    == f_size * (f.multiplier / f.divisor) * f.divisor + f_size * (f.multiplier % f.divisor)
 }
 
 // An affine function whose multiplier may be 0.
@@ -162,10 +141,6 @@ pub proof fn is_between_starts(f: Affine, day: Int) {
 pub proof fn part_is_between_starts(f: Affine, part: Int, start: Int, end: Int) {
   require f.starts_at_zero(), part >= 0, start < end, f.has_part(part, start, end)
   claim f.start(part) == start and f.start(part + 1) >= end
-
-  prove f.value(end - 1) == part
-
-  is_between_starts(f, end - 1)
 }
 
 pub proof fn starts_are_in_order(f: Affine, low: Int, high: Int) {
@@ -183,7 +158,6 @@ pub proof fn repeats_each_run(f: Affine, runs: Int, day: Int) {
   claim f.value(runs * f.divisor + day) == runs * f.multiplier + f.value(day)
   claim f.rest(runs * f.divisor + day) == f.rest(day)
 
-  prove f.value(runs * f.divisor + day) == runs * f.multiplier + f.value(day)
   prove f.start(runs * f.multiplier + f.value(day)) == runs * f.divisor + f.start(f.value(day))
 }
 
@@ -194,6 +168,4 @@ pub proof fn values_are_in_order(f: Affine, low: Int, high: Int) {
 pub proof fn start_is_near(f: Affine, day: Int, part: Int) {
   require f.starts_at_zero(), day >= 0, 0 <= part <= f.value(day) + 1
   claim f.start(part) <= day + f.divisor
-
-  prove part * f.divisor <= f.multiplier * day + f.addend + f.divisor
 }

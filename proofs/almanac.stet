@@ -33,8 +33,6 @@ proof fn day_zero_starts_year_one(layout: Layout) {
 
   claim layout.is_date_of(start + layout.months.days_before_new_year, Date(1, 1, 1))
 
-  spec months = layout.months
-  prove fits_month(layout.rules, months.month_of_day, months.last, 1)
   real_dates_have_days(layout, Date(1, 1, 1))
 }
 
@@ -66,15 +64,6 @@ proof fn year_fits(layout: Layout, offset: Int, day: Int) {
   }
 }
 
-proof fn range_is_wide(reach: Int, new_year: Int, cycle_days: Int) {
-  spec cycles_back = (reach / 2 - new_year + cycle_days / 2) / cycle_days
-
-  require 1 << 31 <= reach <= 1 << 32, 0 <= new_year < cycle_days <= 1 << 30
-
-  claim cycles_back >= 0
-  claim -(cycle_days / 2) <= cycles_back * cycle_days + new_year - reach / 2 <= cycle_days / 2
-}
-
 // A real date is between the first date and the last just if its day is in the range.
 proof fn real_date_is_in_range(calendar: Calendar, date: Date) {
   spec (layout, offset) = (calendar.layout, Int(calendar.days_since_origin))
@@ -85,7 +74,6 @@ proof fn real_date_is_in_range(calendar: Calendar, date: Date) {
   }
 
   if calendar.rules().has_date(date) and not calendar.is_outside(date) {
-    dates_compare_by_parts(date, calendar.first_date)
     real_dates_have_days(layout, date)
     date_is_real(calendar, layout.day_of(date) - offset, date)
   }
@@ -141,7 +129,6 @@ proof fn method_is_right(
 
   claim layout.is_date_of(Int(day) + offset, method_date(shortcut, staged, since_origin))
 
-  prove since_origin == Int(day) + offset
   if staged is some(stages) {
     stages_are_exact(stages, layout, Int(last_day) + offset + 1, since_origin)
   } else {
@@ -193,8 +180,6 @@ proof fn any_date_can_be_tried(calendar: Calendar, date: Date) {
 
   spec layout = calendar.layout
   if calendar.staged is some(stages) {
-    dates_compare_by_parts(date, calendar.first_date)
-    dates_compare_by_parts(calendar.last_date, date)
     starts_grow(
       layout.cycles,
       0,

@@ -56,14 +56,6 @@ proof fn parts_are_packed(shortcut: Shortcut, year: u64, day_of_year: u64, month
 
   claim (date.year() - Int(year >> 32) - Int(is_next_year)) % (1 << 32) == 0
   claim date.month() == number and date.day() == shortcut.months.rest(month) + 1
-
-  fields_add_up(year, month, shortcut.months.rest(month))
-}
-
-proof fn fields_add_up(year: u64, month: u64, day: u64) {
-  require month >> 32 <= 0xffff, day <= 0xffff
-  claim (year & top_half) | (((month >> 16) & 0xffff_0000) | day)
-    == (year >> 32) * (1 << 32) + (month >> 32) * (1 << 16) + day
 }
 
 proof fn pack_is_exact(shortcut: Shortcut, layout: Layout, day: Int, year: u64, day_of_year: u64) {
@@ -83,8 +75,6 @@ proof fn lane_is_exact(shortcut: Shortcut, layout: Layout, offset: u32, day: i32
 
   spec (cycles, exact) = (layout.cycles, u64(Int(day) + offset))
   spec wide = u64(u32.wrap(day)) +% u64(offset)
-  prove wide % (1 << 32) == exact
-  prove shortcut.day_of_run(wide) == shortcut.day_of_run(exact)
   spec day_of_year = shortcut.years.rest(shortcut.years.position(shortcut.day_of_run(wide)))
   day_of_year_is_exact(shortcut, layout, exact)
   peeling_finds_part(cycles, 0, exact)
@@ -125,13 +115,10 @@ proof fn run_has_even_years(shortcut: Shortcut, cycles: [Cycle], day: u64, rest:
     peeling_finds_part(cycles, 2, day)
     year_proofs.starts_grow(cycles, 2, run, run + 1)
     year_proofs.is_in_one_part(cycles, 2, start + rest, run, rest)
-    prove cycle_at(cycles, 2).years == repeats(cycles, 1) * repeats(cycles, 0)
-    prove cycle_at(cycles, 3).days >= repeats(cycles, 2) * shortcut.run_days
   } else {
     spec runs = Int(day) / shortcut.run_days * (shortcut.run_days / f.divisor)
     division.is_multiple(start, runs, f.divisor)
     affine.repeats_each_run(f, runs, rest)
-    prove rest_at(cycles, 2, start + rest) == start + rest and part_at(cycles, 2, start + rest) == 0
   }
 }
 
@@ -143,12 +130,10 @@ proof fn run_is_exact(shortcut: Shortcut, layout: Layout, offset: u32, known: i3
   claim is_dated(layout, offset, day, shortcut.lane_date_in(run, day))
 
   spec (cycles, since_origin) = (layout.cycles, u64(u32.wrap(known) +% offset))
-  prove since_origin == Int(known) + offset
   day_of_run_is_exact(shortcut, cycles, since_origin)
   spec start = since_origin -% shortcut.day_of_run(since_origin)
   spec (year, rest) = (shortcut.year_of_run(cycles, since_origin), u64(run.days_to(day)))
   prove start + rest == Int(day) + offset and rest < shortcut.run_days
-  prove run.start == shortcut.year_starting_on(start) & top_half
 
   run_has_even_years(shortcut, cycles, since_origin, 0)
   peeling_finds_part(cycles, 0, start)
@@ -158,7 +143,6 @@ proof fn run_is_exact(shortcut: Shortcut, layout: Layout, offset: u32, known: i3
   run_has_even_years(shortcut, cycles, since_origin, rest)
   spec position = shortcut.years.position(u64(u32.wrap(day)) -% u64.wrap(run.first_day))
   prove (u64(u32.wrap(day)) -% u64.wrap(run.first_day)) % (1 << 32) == rest
-  prove position == shortcut.years.position(rest)
   prove shortcut.years.splits(splitter(cycles, 0), rest)
   top_halves_add(position, shortcut.year_starting_on(start))
   pack_is_exact(
@@ -186,10 +170,7 @@ proof fn month_has_days(shortcut: Shortcut, layout: Layout, day: Int, date: Date
   require shortcut.has_layout(layout), day >= 0, layout.gives(day, date)
   claim date.month() > 0 and shortcut.way_back.days_in_month(date) >= 0
 
-  spec (f, day_of_year) = (layout.months.month_of_day, rest_at(layout.cycles, 0, day))
   day_has_a_month(layout, day)
-  prove layout.month_part(date) == f.value(day_of_year)
-  affine.is_between_starts(f, day_of_year)
   way_back.month_has_its_days(shortcut.way_back, layout, date)
 }
 
@@ -213,8 +194,6 @@ proof fn month_span_is_exact(
   spec (since_origin, days) = (Int(known) + offset, month.days_to(day))
   day_has_a_month(layout, since_origin)
   way_back.month_has_its_days(shortcut.way_back, layout, date)
-  prove layout.month_part(date)
-    == layout.months.month_of_day.value(rest_at(layout.cycles, 0, since_origin))
   prove day == Int(known) - date.day() + 1 + days and days < shortcut.way_back.days_in_month(date)
   layouts.is_in_same_month(layout, since_origin, Int(day) + offset)
   day_has_a_month(layout, Int(day) + offset)
@@ -238,5 +217,4 @@ proof fn date_is_the_single_one(
 
   prove u32.wrap(day) +% offset == Int(day) + offset
   shortcut_is_exact(shortcut, layout, u32.wrap(day) +% offset)
-  dates_compare_by_parts(date, single)
 }

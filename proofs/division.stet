@@ -6,8 +6,6 @@ pub proof fn same_quotient(x: Int, scale: Int, n: Int, d: Int) {
   claim x / scale == n / d
 
   prove n / d * d * scale <= n * scale
-  prove (n + 1) * scale <= (n / d + 1) * d * scale
-  prove n / d * scale <= x < (n / d + 1) * scale
 }
 
 pub proof fn is_multiple(n: Int, times: Int, d: Int) {

@@ -29,10 +29,6 @@ proof fn below_multiple(error: Int, spare_bits: SpareBits, limit: Int) {
 proof fn rest_is_in_remainder(f: Affine, day: Int) {
   require f.starts_at_zero(), day >= 0
   claim f.rest(day) == (f.multiplier * day + f.addend) % f.divisor / f.multiplier
-
-  spec left = (f.multiplier * day + f.addend) % f.divisor
-  prove f.divisor * f.value(day) + f.multiplier - 1 - f.addend
-    == f.multiplier * (day - left / f.multiplier) + f.multiplier - 1 - left % f.multiplier
 }
 
 // Dropping the spare bits leaves the position at or just above the true one, which is `exact` / d.
@@ -40,8 +36,6 @@ proof fn position_is_close(sum: Int, spare: Int, d: Int, exact: Int, slack: Int)
   require sum >= 0, spare > 0, d > 0
   require (spare - 1) * d <= sum * d - exact * spare < spare * slack
   claim exact <= sum / spare * d < exact + slack
-
-  prove (sum - spare + 1) * d <= sum / spare * spare * d <= sum * d
 }
 
 proof fn halves_of_position(position: Int, d: Int, n: Int, slack: Int) {
@@ -49,8 +43,6 @@ proof fn halves_of_position(position: Int, d: Int, n: Int, slack: Int) {
   require n * (1 << 32) <= position * d < n * (1 << 32) + slack
   claim position / (1 << 32) == n / d
   claim n % d * (1 << 32) <= position % (1 << 32) * d < n % d * (1 << 32) + slack
-
-  prove n / d * (1 << 32) <= position < (n / d + 1) * (1 << 32)
 }
 
 proof fn fraction_gives_rest(
@@ -71,10 +63,9 @@ proof fn fraction_gives_rest(
   claim fraction * length / (unit * (1 << 32)) == left / a
 
   spec one = unit * (1 << 32)
-  prove 0 <= fraction * error <= (1 << 32) * error
-  prove left * one <= fraction * d * unit
   prove (fraction * d + error * per_unit) * unit < (left + 1) * one
-  prove error * per_unit * unit == error * (1 << 32)
+
+  // The two errors together don't take the product as far as the next remainder.
   prove left * one <= fraction * length * a < (left + 1) * one
   same_quotient(fraction * length, one, left, a)
 }
@@ -99,16 +90,10 @@ proof fn scaled_is_exact(
   spec (a, d, n) = (f.multiplier, f.divisor, f.multiplier * day + f.addend)
   spec (unit, per_unit) = (1 << (length_shift - 32), 1 << (64 - length_shift))
   spec slack = (1 << 32) - (scaled.length * a - d * unit) * per_unit
-  spec slope_error = scaled.multiplier * d - a * spare * (1 << 32)
-  shift_of_sum(length_shift - 32, 64 - length_shift)
-  shift_of_sum(length_shift - 32, 32)
-  prove 0 <= slope_error * day <= slope_error * (days - 1)
   position_is_close(sum, spare, d, n * (1 << 32), slack)
   halves_of_position(sum / spare, d, n, slack)
   fraction_gives_rest(sum / spare % (1 << 32), scaled.length, unit, per_unit, a, d, n % d)
   rest_is_in_remainder(f, day)
-  prove f.addend * spare <= a * spare
-  prove scaled.addend * d < (scaled.multiplier + spare) * d
 }
 
 proof fn wide_is_exact(wide: Wide, multiplier: u64, f: Affine, day: u64) {
@@ -121,7 +106,6 @@ proof fn wide_is_exact(wide: Wide, multiplier: u64, f: Affine, day: u64) {
 
   scaled_is_exact(scaled, f, 32, wide.length_shift, 1 << 32, day)
   spec (high, low) = (low_times(day, wide.high), low_times(day, wide.low))
-  prove multiplier * day == high * (1 << 32) + low
   prove (high +% ((low +% wide.addend) >> 32)) % (1 << 32)
     == (multiplier * day + wide.addend) / (1 << 32) % (1 << 32)
 }
@@ -133,8 +117,6 @@ proof fn multiplier_is_narrow(f: Affine, spare_bits: SpareBits, multiplier: Int)
   require multiplier * f.divisor - f.multiplier * spare * (1 << 32) < f.divisor
 
   claim multiplier < 1 << 32
-
-  prove f.multiplier * spare < f.divisor
 }
 
 proof fn narrow_is_exact(narrow: Narrow, f: Affine, days: Int, day: u64) {
@@ -150,7 +132,6 @@ proof fn narrow_is_exact(narrow: Narrow, f: Affine, days: Int, day: u64) {
   claim narrow.splits(f, day)
 
   scaled_is_exact(scaled, f, narrow.spare_bits, narrow.length_shift, days, day)
-  prove narrow.multiplier * day + narrow.addend < 1 << 64
   prove narrow.position(day)
     == (narrow.multiplier * day + narrow.addend) / (1 << Int(narrow.spare_bits))
 }
@@ -172,5 +153,4 @@ proof fn small_is_exact(
   claim small.splits(f, day, first_part)
 
   scaled_is_exact(scaled, f, 0, small_length_shift, days, day)
-  prove small.position(day) % (1 << 32) == (small.multiplier * day + addend) % (1 << 32)
 }

@@ -96,13 +96,10 @@ pub proof fn day_has_a_month(layout: Layout, day: Int) {
 
   years.peeling_finds_part(layout.cycles, 0, day)
   years.year_follows_rules(rules, layout.cycles, layout.origin_year, part_at(layout.cycles, 0, day))
-  prove 0 <= day_of_year < rules.months.sum() + Int(not rules.leap_cycles.is_empty())
   prove fits_month(rules, f, months.last, months.last)
   affine.start_is_first(f, months.count, day_of_year)
   affine.start_is_first(f, months.count - months.last, day_of_year)
   affine.is_between_starts(f, day_of_year)
-  prove 1 <= layout.month_on(day) <= months.count
-  prove part_of(layout.month_on(day), months.last, months.count) == f.value(day_of_year)
   prove fits_month(rules, f, months.last, layout.month_on(day))
 }
 
@@ -119,15 +116,12 @@ pub proof fn is_in_same_month(layout: Layout, day: Int, other: Int) {
 
   spec (cycles, year) = (layout.cycles, part_at(layout.cycles, 0, day))
   day_has_a_month(layout, day)
-  affine.is_between_starts(f, day_of_year)
   years.peeling_finds_part(cycles, 0, day)
   years.rest_is_short(cycles, 0, day)
   years.starts_grow(cycles, 0, year, year + 1)
   years.is_in_one_part(cycles, 0, other, year, moved)
   affine.start_is_first(f, part, moved)
   affine.start_is_first(f, part + 1, moved)
-  prove f.value(moved) == part
-  day_has_a_month(layout, other)
 }
 
 pub proof fn given_date_is_right(layout: Layout, day: Int, date: Date) {
@@ -168,11 +162,9 @@ proof fn earlier_date_has_earlier_day(
   require date < later
   claim day < later_day
 
-  dates_compare_by_parts(date, later)
   if layout.shifted_year(date) < layout.shifted_year(later) {
     years.starts_grow(layout.cycles, 0, layout.shifted_year(date) + 1, layout.shifted_year(later))
   } else {
-    prove layout.shifted_year(date) == layout.shifted_year(later)
     spec (part, later_part) = (layout.month_part(date), layout.month_part(later))
     if part != later_part {
       affine.starts_are_in_order(layout.months.month_of_day, part + 1, later_part)
@@ -218,11 +210,12 @@ pub proof fn next_day_is_counted(layout: Layout, day: Int, date: Date, next: Dat
   prove fits_month(rules, months.month_of_day, months.last, date.month())
   prove rules.is_day_after(date, counted)
   prove fits_month(rules, months.month_of_day, months.last, counted.month())
-  dates_compare_by_parts(date, counted)
-  dates_compare_by_parts(next, counted)
   prove date < counted and not next < counted and rules.has_date(counted)
+
+  // Being real, it has a day.
   real_dates_have_days(layout, counted)
+
+  // That's after `day`, and not after `day + 1`.
   dates_are_in_order(layout, day, date, layout.day_of(counted), counted)
   dates_are_in_order(layout, day + 1, next, layout.day_of(counted), counted)
-  prove next == counted
 }

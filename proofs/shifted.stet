@@ -24,25 +24,12 @@ proof fn peaks_decide(
   spec is_found =
     least + excess < scale and multiplier * last + least < min(1 << 64, scale * (1 << 32))
   if is_found {
-    prove every n in 0..last + 1 { is_exact_at(f, multiplier, least, shift, n) } by {
-      prove f.weighed(-Int(multiplier), scale, n) <= least
-        and f.weighed(multiplier, -scale, n) <= excess
-      prove multiplier * n <= multiplier * last
-    }
-
-    reaches_with(f, multiplier, least, shift, last + 1)
+    prove every n in 0..last + 1 { is_exact_at(f, multiplier, least, shift, n) }
   }
 
   prove every addend: u64 {
     if is_exact_for(f, multiplier, addend, shift, last + 1) { is_found }
   } by {
-    prove every n in 0..=last {
-      f.weighed(-Int(multiplier), scale, n) <= addend
-        and f.weighed(multiplier, -scale, n) < scale - addend
-    } by {
-      prove is_exact_at(f, multiplier, addend, shift, n)
-    }
-
     prove is_exact_at(f, multiplier, addend, shift, last)
   }
 }
@@ -52,18 +39,11 @@ proof fn reaches_with(f: Affine, multiplier: Int, addend: Int, shift: Shift, rea
   claim can_reach(f, multiplier, shift, reach)
 
   prove is_exact_at(f, multiplier, addend, shift, 0)
-  prove is_exact_for(f, multiplier, u64(addend), shift, reach)
 }
 
 proof fn reaches_less(f: Affine, multiplier: Int, shift: Shift, less: Int, reach: Int) {
   claim if less <= reach and can_reach(f, multiplier, shift, reach) {
     can_reach(f, multiplier, shift, less)
-  }
-
-  prove every addend: u64 {
-    if less <= reach and is_exact_for(f, multiplier, addend, shift, reach) {
-      is_exact_for(f, multiplier, addend, shift, less)
-    }
   }
 }
 
@@ -73,11 +53,8 @@ proof fn first_shift_is_enough(f: Affine, shift: Shift) {
   claim if bottom - top + 33 <= shift < 63 { slope_at(f, shift + 1) >= u32.max_value() }
 
   if bottom - top + 33 <= shift < 63 {
-    prove f.multiplier >= 1 << (top - 1) and f.divisor < 1 << bottom
     shift_of_sum(top - 1, shift + 1)
     shift_of_sum(bottom, 32)
-    shift_of_sum(bottom + 32, top + shift - bottom - 32)
-    prove 1 << (top + shift) >= 1 << (bottom + 32)
     prove f.multiplier * (1 << (shift + 1)) >= f.divisor * (1 << 32)
   }
 }
@@ -110,8 +87,6 @@ pub proof fn division_reaches(divisor: Int, reach: Int) {
     same_quotient(multiplier * n + addend, scale, n, divisor)
     prove multiplier * n + addend < 1 << 64
   }
-
-  reaches_with(f, multiplier, addend, shift, reach)
 }
 
 // The parts of a run start at multiples of their days, up to the one that has the day left over.
@@ -123,17 +98,10 @@ pub proof fn starts_reach(f: Affine, days: Int, reach: Int) {
 
   spec shift = largest_shift(f)
   spec (scale, multiplier) = (1 << shift, slope_at(f, shift))
-  prove multiplier >= days * scale
   prove every n in 0..reach { is_exact_at(f, multiplier, 0, shift, n) } by {
     prove f.value(n) == n * days and n * days < 1 << 32
-    prove multiplier * f.divisor * n
-      <= f.multiplier * n * scale
-      < (n * days + 1) * f.divisor * scale
     prove n * days * scale <= multiplier * n < (n * days + 1) * scale
-    prove n < 1 << 32 and multiplier * n < 1 << 64
   }
-
-  reaches_with(f, multiplier, 0, shift, reach)
 }
 
 // Within one run, the multiplier that's rounded up loses a little on each part. The addend makes
@@ -145,13 +113,9 @@ pub proof fn one_run_reaches(f: Affine, days: Int) {
     f.divisor <= 1 << 30
   claim reaches(f, f.divisor)
 
-  prove f.is_modest()
-
   spec (parts, shift) = (f.multiplier, largest_shift(f))
   spec (scale, multiplier) = (1 << shift, slope_at(f, shift) + 1)
   spec loss = scale - multiplier * days
-  multiplier_is_large(f)
-  prove f.divisor < multiplier < 1 << 32
   prove 0 < parts * loss < multiplier
   prove loss > 0
   prove every n in 0..f.divisor { is_exact_at(f, multiplier, loss * (parts - 1), shift, n) } by {
@@ -167,8 +131,6 @@ pub proof fn one_run_reaches(f: Affine, days: Int) {
     }
 
     prove f.value(n) == part
-    prove part * scale <= sum < (part + 1) * scale
-    prove sum < 1 << 64
   }
 
   reaches_with(f, multiplier, loss * (parts - 1), shift, f.divisor)
@@ -188,10 +150,8 @@ pub proof fn few_inputs_are_reached(f: Affine, reach: Int) {
   spec addend = (b * scale + d - 1) / d
   multiplier_is_large(f)
   prove d * reach * a <= scale * a
-  prove d * reach <= scale
   prove every n in 0..reach { is_exact_at(f, multiplier, addend, shift, n) } by {
     prove 0 <= (multiplier * d - a * scale) * n <= d * n <= d * (reach - 1)
-    prove (a * n + b) * scale <= (multiplier * n + addend) * d < (a * n + b + 1) * scale
     same_quotient(multiplier * n + addend, scale, a * n + b, d)
     prove a * n < 1 << 31 and addend <= scale and multiplier * n < 1 << 63
   }

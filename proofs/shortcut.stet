@@ -66,13 +66,11 @@ proof fn day_of_run_is_exact(shortcut: Shortcut, cycles: [Cycle], day: u64) {
   if cycles.size > cycles_without_middle {
     prove shortcut.outer.splits(splitter(cycles, 4), day)
     affine.is_between_starts(splitter(cycles, 4), day)
-    prove rest_at(cycles, 6, day) == day
     prove rest_at(cycles, 4, day) == shortcut.outer.rest(day)
     prove shortcut.middle.splits(splitter(cycles, 2), shortcut.outer.rest(day))
     affine.is_between_starts(splitter(cycles, 2), shortcut.outer.rest(day))
   } else {
     prove shortcut.outer.splits(shortcut.run_splitter(cycles), day)
-    prove rest_at(cycles, 4, day) == day
     affine.is_between_starts(shortcut.run_splitter(cycles), day)
   }
 }
@@ -91,7 +89,6 @@ proof fn day_of_year_is_exact(shortcut: Shortcut, layout: Layout, day: u64) {
     spec runs = day / shortcut.run_days * (shortcut.run_days / f.divisor)
     prove day == runs * f.divisor + rest
     affine.repeats_each_run(f, runs, rest)
-    prove rest_at(cycles, 2, day) == day
   }
 }
 
@@ -104,9 +101,10 @@ proof fn estimate_is_near(multiplier: Int, years: Int, days: Int, year: Int, sta
 
   claim 0 <= multiplier * start + (1 << 31) - drift - year * (1 << 32) < 1 << 32
 
-  spec miss = multiplier * start - drift - year * (1 << 32)
   prove -days * (1 << 30) <= error * (start - (1 << 31)) <= days * (1 << 30)
-  prove -days < error * (1 << 31) - drift * days < days
+  spec miss = multiplier * start - drift - year * (1 << 32)
+
+  // A quarter of a year's drift, and 3 days out of at least 16, come to less than half a year.
   prove -days * (1 << 31) < miss * days < days * (1 << 31)
 }
 
@@ -149,6 +147,5 @@ pub proof fn shortcut_is_exact(shortcut: Shortcut, layout: Layout, day: u32) {
   rest_is_short(cycles, 0, day)
   year_is_exact(shortcut, layout, part_at(cycles, 0, day), u64(day) -% day_of_year)
   month_is_exact(shortcut, layout, day, day_of_year)
-  prove (parts.year - layout.year_on(day)) % (1 << 32) == 0
   prove parts.month == layout.month_on(day) and parts.day == layout.day_on(day)
 }

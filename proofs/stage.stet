@@ -29,14 +29,11 @@ proof fn one_more_stage(
   claim leaves(stages + [stage], day, year, done + parts * stage.years, f.rest(rest))
 
   spec (left, most) = (unpeeled(stages, year).0, stage.part_of_year.reach / stage.years)
-  prove (stages + [stage])[..stages.size] == stages
   prove stage.split.splits(f, peeled(stages, day).1)
   affine.start_is_first(f, most, rest)
   prove (parts + 1) * stage.years <= most * stage.years
-  prove left < stage.part_of_year.reach
   prove stage.part_of_year.at(left) == left / stage.years
   prove stage.part_of_year.at(left) == parts
-  prove stage.can_unpeel(left, unpeeled(stages, year).1)
   prove every at in 0..stages.size { (stages + [stage])[..at] == stages[..at] }
 }
 
@@ -51,8 +48,6 @@ proof fn year_is_in_next_part(cycles: [Cycle], index: Int, day: Int) {
   claim parts * years <= part_at(cycles, 0, day) - done < (parts + 1) * years
   claim 0 <= part_at(cycles, 0, day) <= day
 
-  prove cycle_at(cycles, index + 2).years
-    == repeats(cycles, index + 1) * repeats(cycles, index) * years
   year_is_in_part(cycles, index, day)
   year_is_at_most_day(cycles, day)
 }
@@ -95,7 +90,6 @@ proof fn two_stages_peel_cycle(
   affine.repeats_each_run(f, count, left)
   prove 0 <= f.value(left) < f.multiplier
   prove f.value(rest) * parts.years == count * runs.years + f.value(left) * parts.years
-  prove (f.value(left) + 1) * parts.years <= runs.years
   one_more_stage(stages, runs, whole_runs, day, year, done, rest)
   one_more_stage(stages + [runs], parts, f, day, year, done + count * runs.years, left)
 }
@@ -139,11 +133,8 @@ proof fn whole_cycles_reach(cycle: Cycle, days: Int) {
   claim stage_reaches(cycle, cycle, days)
 
   spec count = (days - 1) / cycle.days + 1
-  prove 0 < count * cycle.years <= count * cycle.days <= 3 << 30
   shifted.division_reaches(cycle.days, days)
   shifted.starts_reach(Affine { multiplier: cycle.days, addend: 0, divisor: 1 }, cycle.days, count)
-  shifted.division_reaches(cycle.years, count * cycle.years)
-  prove cycle.years / cycle.years == 1
 }
 
 proof fn one_run_reaches(cycles: [Cycle], index: Int) {
@@ -154,7 +145,6 @@ proof fn one_run_reaches(cycles: [Cycle], index: Int) {
   claim is_stage(run, part) and stage_reaches(run, part, run.days)
 
   spec f = splitter(cycles, index)
-  prove is_stage(run, part) and run.years / part.years == f.multiplier
   if index + 1 < cycles.size {
     prove f.value(run.days - 1) + 1 == f.multiplier
     shifted.one_run_reaches(f, part.days)

@@ -6,10 +6,7 @@ pub proof fn stages_are_exact(staged: Staged, layout: Layout, days: Reach, day: 
   require staged.has_layout(layout, days), day < days
   claim layout.gives(day, staged.date_of(day))
 
-  prove peel_down_to(staged.stages, layout.cycles, 0, day)
-
   day_has_a_month(layout, day)
-  prove layout.months.splits(peeled(staged.stages, day).1)
 }
 
 pub proof fn stages_find_day(staged: Staged, layout: Layout, days: Reach, day: Int, date: Date) {
@@ -24,12 +21,7 @@ pub proof fn stages_find_day(staged: Staged, layout: Layout, days: Reach, day: I
   prove layout.months.splits(day_of_year)
   affine.start_is_first(f, layout.month_part(date), day_of_year)
   affine.start_is_first(f, layout.month_part(date) + 1, day_of_year)
-  prove f.value(day_of_year) == layout.month_part(date)
-  prove staged.months.place(date) is some(place)
-    and place.0 == layout.origin_year + layout.shifted_year(date)
-    and place.1 == day_of_year
   year_proofs.year_is_at_most_day(layout.cycles, day)
-  prove unpeeled(staged.stages, u32(layout.shifted_year(date))).1 == day - day_of_year
 }
 
 // The date needn't exist, so long as its year starts in range.
@@ -45,5 +37,4 @@ pub proof fn stages_have_year(staged: Staged, layout: Layout, days: Reach, date:
   year_proofs.starts_grow(cycles, 0, 0, year)
   year_proofs.starts_grow(cycles, 0, year, year + 1)
   is_in_one_part(cycles, 0, start, year, 0)
-  prove peel_down_to(staged.stages, cycles, 0, u32(start))
 }

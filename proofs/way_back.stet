@@ -57,9 +57,6 @@ proof fn first_multiplier_divides(divisor: Int, most: Int) {
   require 1 <= divisor <= 1 << 30, 0 <= most <= 1 << 31
 
   claim divides((scale + divisor - 1) / divisor, scale, divisor, most)
-
-  prove divisor <= 1 << (divisor - 1).bit_width()
-  shift_of_sum(31, (divisor - 1).bit_width())
 }
 
 proof fn month_start_is_exact(f: Affine, length: Int, addend: Int, count: Int, part: Int) {
@@ -70,10 +67,6 @@ proof fn month_start_is_exact(f: Affine, length: Int, addend: Int, count: Int, p
   require (length * count + addend) * f.multiplier < (f.divisor * count + offset + 1) << point
 
   claim (length * part + addend) / (1 << point) == f.start(part)
-
-  spec error = length * f.multiplier - (f.divisor << point)
-  prove 0 <= error * part <= error * count
-  same_quotient(length * part + addend, 1 << point, f.divisor * part + offset, f.multiplier)
 }
 
 proof fn bounds_do_not_wrap(way: WayBack, addend: Int, month: u64) {
@@ -89,10 +82,6 @@ proof fn bounds_do_not_wrap(way: WayBack, addend: Int, month: u64) {
 
   spec number = month +% (way.early_mask(month) & u64.wrap(way.month_count))
   prove number == part + way.last_month
-  prove 0 <= way.month_length * part < 1 << 48
-  prove low_times(number, way.month_length)
-    == way.month_length * part + way.month_length * way.last_month
-  prove low_times(number, way.month_length) +% way.month_addend == way.month_length * part + addend
 }
 
 // The count that `day` has after `index` passes of its loop.
@@ -122,11 +111,8 @@ proof fn next_count_is_exact(multiplier: Int, scale: Int, cycles: [Cycle], index
 
   if index + 1 < cycles.size {
     spec (times, years) = (repeats(cycles, index), cycle_at(cycles, index).years)
-    spec error = multiplier * times - scale
     prove count <= most_years(cycles) / years
-    prove 0 <= error * count <= error * (most_years(cycles) / years)
     same_quotient(multiplier * count, scale, count, times)
-    prove next * times * years <= count * years
   }
 }
 
@@ -137,14 +123,12 @@ proof fn leap_days_are_exact(way: WayBack, layout: Layout, years: u64) {
 
   claim way.leap_days_in(years) == leap_days(cycles, 0, years)
 
-  prove years <= most_years(cycles) and years < 1 << 32
   next_count_is_exact(way.first_multiplier, 1 << Int(way.first_shift), cycles, 0, years)
   prove way.count_after(years, 0) == way.first_multiplier * years / (1 << Int(way.first_shift))
   outer_count_is_exact(way, layout, years, 0)
   outer_count_is_exact(way, layout, years, 1)
   outer_count_is_exact(way, layout, years, 2)
   outer_count_is_exact(way, layout, years, 3)
-  prove leap_days(cycles, 5, way.count_after(years, 4)) == 0
 }
 
 proof fn outer_count_is_exact(way: WayBack, layout: Layout, years: u64, at: Int) {
@@ -160,7 +144,6 @@ proof fn outer_count_is_exact(way: WayBack, layout: Layout, years: u64, at: Int)
 
   prove count <= most_years(cycles) < 1 << 32
   next_count_is_exact(way.outer_multipliers[at], 1 << 32, cycles, at + 1, count)
-  prove next == way.outer_multipliers[at] * count / (1 << 32)
 }
 
 // Each count is at most the one before, whatever the years.
@@ -172,10 +155,6 @@ proof fn counts_shrink(way: WayBack, years: u64) {
     <= way.count_after(years, 1)
     <= way.count_after(years, 0)
     < 1 << 33
-
-  prove every at in 1..=outer_cycles {
-    way.count_after(years, at) <= way.count_after(years, at - 1)
-  }
 }
 
 // The year, month and day that `day` starts from, each counting from 0.
@@ -212,8 +191,6 @@ pub proof fn day_does_not_wrap(way: WayBack, date: Date) {
   claim way.leap_days_in(years) >= 0
 
   counts_shrink(way, years)
-  prove low_times(years, way.year_days) < 1 << 62
-  unfold way.count_after(years, 4) 5
 }
 
 pub proof fn real_date_gets_its_day(way: WayBack, layout: Layout, day: Int, date: Date) {
@@ -245,7 +222,6 @@ pub proof fn common_date_is_real(way: WayBack, layout: Layout, date: Date) {
   prove fits_month(layout.rules, months.month_of_day, months.last, month + 1)
   prove date.day() > 0 and date.month() > 0
   prove years % (1 << 32) * 3 <= years % (1 << 32) * way.year_days
-  prove years == layout.shifted_year(date) and years < 1 << 32
   leap_days_are_exact(way, layout, years)
   starts_grow(layout.cycles, 0, years, years + 1)
 }
@@ -257,6 +233,4 @@ pub proof fn month_has_its_days(way: WayBack, layout: Layout, date: Date) {
   require 1 <= date.month() <= layout.months.count
 
   claim way.days_in_month(date) == min(f.start(part + 1), layout.cycles[0].days) - f.start(part)
-
-  prove way.bounds_month(layout.months, u64(date.month() - 1))
 }

@@ -110,7 +110,6 @@ pub proof fn leap_days_grow(cycles: [Cycle], index: Int, low: Int, high: Int) {
 
   if index + 1 < cycles.size {
     spec times = repeats(cycles, index)
-    prove 0 <= high / times - low / times <= high - low
     leap_days_grow(cycles, index + 1, low / times, high / times)
   }
 }
@@ -134,7 +133,6 @@ pub proof fn is_in_one_part(cycles: [Cycle], index: Int, day: Int, part: Int, re
   peeling_finds_part(cycles, index, day)
   if found < part { starts_grow(cycles, index, found + 1, part) }
   if part < found { starts_grow(cycles, index, part + 1, found) }
-  prove found == part
 }
 
 pub proof fn splitter_starts(cycles: [Cycle], index: Int, part: Int) {
@@ -156,13 +154,9 @@ proof fn starts_within(cycles: [Cycle], index: Int, outer: Int, inner: Int) {
     == part_start(cycles, index + 2, outer) + splitter(cycles, index).start(inner)
 
   spec runs = outer * outer_times + inner / times
-  prove 0 <= inner / times < outer_times
   prove part / times == runs
   prove runs / outer_times == outer
   prove leap_days(cycles, index + 1, runs) == outer - leap_days(cycles, index + 2, outer)
-  prove leap_days(cycles, index, part) == runs - leap_days(cycles, index + 1, runs)
-  prove cycle_at(cycles, index + 2).days
-    == outer_times * (times * cycle_at(cycles, index).days + 1) - 1
   splitter_starts(cycles, index, inner)
 }
 
@@ -171,7 +165,6 @@ proof fn outermost_starts(cycles: [Cycle], index: Int, part: Int) {
   claim part_start(cycles, index, part) == splitter(cycles, index).start(part)
 
   splitter_starts(cycles, index, part)
-  prove leap_days(cycles, index + 1, part / repeats(cycles, index)) == 0
 }
 
 proof fn peeling_one_more(cycles: [Cycle], index: Int, day: Int, outer: Int, rest: Int) {
@@ -194,7 +187,6 @@ proof fn peeling_one_more(cycles: [Cycle], index: Int, day: Int, outer: Int, res
     starts_within(cycles, index, outer, inner + 1)
   } else {
     starts_within(cycles, index, outer + 1, 0)
-    prove (outer + 1) * outer_times * times == outer * outer_times * times + inner + 1
   }
 }
 
@@ -209,11 +201,8 @@ pub proof fn peeling_finds_part(cycles: [Cycle], index: Int, day: Int) {
     peeling_one_more(cycles, index, day, outer, rest)
   } else {
     spec f = splitter(cycles, index)
-    prove outer == 0 and rest == day
-    prove part_at(cycles, index, day) == f.value(day)
     affine.is_between_starts(f, day)
     outermost_starts(cycles, index, f.value(day))
-    outermost_starts(cycles, index, f.value(day) + 1)
   }
 }
 
@@ -223,11 +212,7 @@ pub proof fn ends_inner_cycles(cycles: [Cycle], inner: Int, outer: Int, year: In
   decreases outer
   claim year % cycle_at(cycles, inner).years == 0
 
-  if inner < outer {
-    spec (times, years) = (repeats(cycles, outer - 1), cycle_at(cycles, outer - 1).years)
-    is_multiple(year, year / cycle_at(cycles, outer).years * times, years)
-    ends_inner_cycles(cycles, inner, outer - 1, year)
-  }
+  if inner < outer { ends_inner_cycles(cycles, inner, outer - 1, year) }
 }
 
 spec fn cycles_ended(leap_cycles: [Int], year: Int) -> Int {
@@ -254,28 +239,22 @@ proof fn leap_day_follows_rules(
     spec (times, years) = (repeats(cycles, index), cycle_at(cycles, index + 1).years)
     spec (runs, left) = ((part + 1) / times, (part + 1) % times)
     ends_inner_cycles(cycles, index + 1, cycles.size, origin_year)
-    prove rules.leap_cycles[index] == years
     prove cycles_ended(rules.leap_cycles[index..], year)
       == Int(year % years == 0) + cycles_ended(rules.leap_cycles[index + 1..], year)
     prove year == (origin_year / years + runs) * years + left * cycle_at(cycles, index).years
     if left == 0 {
       prove runs == part / times + 1
       is_multiple(year, origin_year / years + runs, years)
-      prove year == origin_year + (part / times + 1) * years
       leap_day_follows_rules(rules, cycles, origin_year, index + 1, part / times)
     } else {
-      prove runs == part / times
       is_not_multiple(year, origin_year / years + runs, years)
       prove every later in index..rules.leap_cycles.size {
         rules.leap_cycles[later] > 0 and year % rules.leap_cycles[later] != 0
       } by {
-        prove rules.leap_cycles[later] == cycle_at(cycles, later + 1).years
         if year % rules.leap_cycles[later] == 0 {
           ends_inner_cycles(cycles, index + 1, later + 1, year)
         }
       }
-
-      prove cycles_ended(rules.leap_cycles[index..], year) == 0
     }
   }
 }
@@ -298,10 +277,7 @@ pub proof fn rest_is_short(cycles: [Cycle], index: Int, day: Int) {
     rest_at(cycles, index, day) < splitter(cycles, index).longest() <= 1 << 30
   }
 
-  if index < cycles.size {
-    rest_is_short(cycles, index + 2, day)
-    affine.is_between_starts(splitter(cycles, index), rest_at(cycles, index + 2, day))
-  }
+  if index < cycles.size { rest_is_short(cycles, index + 2, day) }
 }
 
 // Each cycle's leap days lag behind their mean by less than one, and every other cycle takes away.
@@ -344,13 +320,9 @@ proof fn whole_cycles_add_up(cycles: [Cycle], index: Int, count: Int, parts: Int
 
   if index + 1 < cycles.size {
     spec runs = count * whole.years / cycle_at(cycles, index + 1).years
-    is_multiple(count * whole.years, count, whole.years)
     ends_inner_cycles(cycles, index + 1, cycles.size, count * whole.years)
-    prove parts * inner.years == runs * repeats(cycles, index) * inner.years
     is_multiple(parts, runs, repeats(cycles, index))
     whole_cycles_add_up(cycles, index + 1, count, runs)
-  } else {
-    prove parts == count
   }
 }
 
@@ -390,13 +362,10 @@ pub proof fn year_is_in_part(cycles: [Cycle], index: Int, day: Int) {
     spec (outer, rest) = (part_at(cycles, index, day), rest_at(cycles, index, day))
     spec (inner, years) =
       (splitter(cycles, index - 2).value(rest), cycle_at(cycles, index - 2).years)
-    spec times = repeats(cycles, index - 1) * repeats(cycles, index - 2)
     year_is_in_part(cycles, index - 2, day)
     peeling_finds_part(cycles, index, day)
     peeling_one_more(cycles, index - 2, day, outer, rest)
-    prove cycle_at(cycles, index).years == times * years
     prove years_at(cycles, index - 2, day) == years_at(cycles, index, day) + inner * years
-    prove (inner + 1) * years <= times * years
   }
 }
 
