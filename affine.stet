@@ -79,6 +79,8 @@ pub fn fit(lengths: [Int]) -> Affine? {
 
   claim if result is some(f) { f.divisor < f.multiplier << 31 }
   claim if result is some(f) { f.starts_at_zero() }
+
+  // It only gives up if no function at all fits.
   claim if result is none {
     every f: Affine { not f.has_parts(lengths) }
   }

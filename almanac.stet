@@ -40,8 +40,8 @@ pub type Calendar {
   // The range of days that it converts. It's at least 500 million days on each side of day 0.
   pub readonly first_day: i32,
   pub readonly last_day: i32,
-  pub readonly first_date: Date = Date(1, 1, 1),
-  pub readonly last_date: Date = Date(1, 1, 1),
+  pub readonly first_date: Date,
+  pub readonly last_date: Date,
 
   // Both methods count from an origin, which is the start of a cycle long before day 0.
   days_since_origin: u32,
@@ -55,6 +55,7 @@ pub type Calendar {
   layout: ProofOnly<Layout>,
 }
   claim @first_day <= -500_000_000 and @last_day >= 500_000_000
+  // Its method is exact over the range, and the dates at the ends are right.
   claim is_exact(@layout, @shortcut, @staged, @days_since_origin, @first_day, @last_day)
     and @layout.is_date_of(Int(@first_day) + @days_since_origin, @first_date)
     and @layout.is_date_of(Int(@last_day) + @days_since_origin, @last_date)
@@ -164,6 +165,8 @@ pub inline fn Calendar.to_date(self, day: Int) -> Date fails DayOutOfRange {
   claim terminates
   claim fails == (day < @first_day or day > @last_day)
   claim if succeeds { @rules().has_date(result) and not @is_outside(result) }
+
+  // The lemmas at the end of this file say which date that is.
   claim if succeeds { result == @date_on(i32(day)) }
 
   // Once this is inlined, it gives the caller's loop a version for AVX-512.

@@ -171,6 +171,7 @@ proof fn real_date_converts_back(calendar: Calendar, date: Date) {
   }
 }
 
+// A date that doesn't exist can't make either way back overflow.
 proof fn any_date_can_be_tried(calendar: Calendar, date: Date) {
   require not calendar.is_outside(date)
   claim match calendar.staged {

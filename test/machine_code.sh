@@ -10,7 +10,7 @@ fi
 
 work=$(mktemp -d)
 trap 'rm -r "$work"' EXIT
-stet build test/caller/main.stet -o "$work/caller"
+stet build bench/caller.stet -o "$work/caller"
 
 fail() {
   echo "$1" >&2
