@@ -337,3 +337,10 @@ test "months that 32 bits can't tell apart are refused" {
   months = List.filled_by(10_000, i => 60_000 + (i + 1) * 3001 / 9973 - i * 3001 / 9973)
   expect Calendar(Rules { months }) fails :months_too_fine
 }
+
+test "long months are accepted, whichever of them starts the year" {
+  var months = List.filled_by(500, i => 65_000 + (i + 1) * 251 / 500 - i * 251 / 500)
+  months.rotate_left(each(2, 0))
+  rules = Rules { months }
+  expect_counting(rules, Calendar(rules), -50, 50)
+}
