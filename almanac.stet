@@ -88,10 +88,9 @@ pub DateError is Shown {
 
 pub fn Calendar.new(rules: Rules) -> Calendar fails RulesError {
   spec is_valid = rules.has_valid_months() and rules.has_nested_cycles() and can_be_expressed(rules)
-  spec is_small = rules.repeats_soon() and rules.months.size * rules.months.sum() <= 1 << 28
 
   claim if succeeds { result.rules() == rules and is_valid }
-  claim if is_valid and is_small { succeeds }
+  claim if is_valid and rules.repeats_soon() { succeeds }
   claim if fails :uneven_months { not can_be_expressed(rules) }
   claim never panics except ["deep recursion"]
   claim terminates
