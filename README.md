@@ -49,13 +49,13 @@ Day 0 is the first day of year 1, and the year before that is 0. Months and days
 | 30, 30, 30, 32 | none | refused, since one is two days longer |
 | 31, 31, 31, 31, 30, 30, 30, 30 | none | refused, since the long ones are bunched |
 
-The arithmetic has 32 bits, so a calendar has to repeat within 2^30 days. It can have up to 65,535 months of up to 65,535 days, though thousands of months may be refused as too fine for a multiplier. With no leap cycles, setup may try each month as the last, which takes about 20 seconds for 65,535 of them.
+The arithmetic has 32 bits, so a calendar has to repeat within 2^30 days. It can have up to 65,535 months of up to 65,535 days. With no leap cycles, setup may try each month as the last, which takes about 20 seconds for 65,535 of them.
 
 ## How it works
 It follows Neri and Schneider's "Euclidean affine functions and their application to calendar algorithms".
 1. Years are counted from just after the leap month, so a leap day is the last day of its year and of its cycle.
 2. A function `(a * n + b) / d` then gives the part that day n is in, and its inverse gives that part's first day. The Gregorian centuries are `(4n + 3) / 146097`, and the years in them `(4n + 3) / 1461`. stage.stet derives one for each two leap cycles, and affine.stet fits one to the months.
-3. shifted.stet turns each function into `(m * n + c) >> k`, and finds how far that's exact. The outermost one sets the calendar's range. If one would drift too soon, whole cycles are peeled off ahead of it.
+3. shifted.stet turns each function into `(m * n + c) >> k`, and finds how far that's exact. The outermost one sets the calendar's range. If one would drift too soon, whole cycles are peeled off ahead of it. The months get a 64-bit multiplier (precise.stet), which is exact for any year.
 4. Most calendars then get a shortcut, which has a fixed number of steps and no loop. It finds a day's place in each part from the fraction that the shift would drop (fraction.stet), and the year by rounding (shortcut.stet). way_back.stet goes from a date to its day. The other calendars go stage by stage (staged.stet).
 5. The shortcut takes a batch 32 days at a time (batch.stet). A block that's in the same month as the last takes one addition for each day, and one in the same run of years skips the outer steps.
 
@@ -88,7 +88,7 @@ bench/history.stet is a world-history generator's whole run: 10,000 calendars se
 **Proved of setup, for any rules at all:**
 - It ends, and can't panic. That leaves out running out of stack in one recursion, which is Euclid's algorithm on 32-bit numbers.
 - It only accepts rules whose months fit in a date, whose leap month exists, whose cycles nest, and whose months some affine function gives. It only calls months uneven if none gives them.
-- It accepts all such rules, so long as the number of months times a common year's days is at most 2^28, and the calendar would repeat within 2^30 days even if every year had a leap day.
+- It accepts all such rules, so long as the calendar would repeat within 2^30 days even if every year had a leap day.
 
 **Where the proofs stop.** They take counting to mean the four short spec functions from `Rules.is_leap` to `Rules.is_day_after`, in rules.stet. Those and the claims in almanac.stet are what a reviewer has to read first. The proofs assume the claims of Stet's own library, and that work shared among cores has a plain loop's result. They say nothing about time or memory.
 
@@ -96,7 +96,7 @@ The lemmas are in proofs/. There, years.stet and layout.stet describe a calendar
 
 **Only tested:**
 - That counting, as it's defined there, is what people mean by it. The tests compare with real Gregorian dates, and with a plain version that counts a day at a time (test/plain). test/billion_days.stet checks a billion days of the samples in a built program, and slow/every_day.stet checks all 20 billion days in their ranges.
-- Which rules are accepted beyond the two limits above, which error the other refused rules get, and how dates and errors print.
+- Which rules are accepted beyond the limit above, which error the other refused rules get, and how dates and errors print.
 - That converting has no division, and is vectorized for AVX2 and AVX-512, as is a caller's loop over `to_date` or `to_day`. test/machine_code.sh reads the machine code for that, on x86-64 only. It leaves out how `to_dates` shares a large batch among cores, for which Stet's own code divides a few times in each batch.
 - That the samples have a shortcut, and that its fast paths are taken.
 

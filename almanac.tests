@@ -333,9 +333,23 @@ expect "{DateError.out_of_range(Date(9, 1, 1))}" == "9-01-01 is outside the cale
 expect "{DayOutOfRange { day: 9, first_day: -5, last_day: 5 }}"
   == "day 9 is outside the calendar's range, which is from -5 to 5"
 
-test "months that 32 bits can't tell apart are refused" {
+test "months that 32 bits can't tell apart each start and end on the right day" {
   months = List.filled_by(10_000, i => 60_000 + (i + 1) * 3001 / 9973 - i * 3001 / 9973)
-  expect Calendar(Rules { months }) fails :months_too_fine
+  calendar = Calendar(Rules { months })
+  var days = List<i32>(), expected = List<Date>(), start = 0
+  for index, length in months {
+    for day in [1, length] {
+      days.push(i32(start + day - 1))
+      expected.push(Date(1, u16(index + 1), u16(day)))
+    }
+
+    start += length
+  }
+
+  var dates = List<Date>()
+  calendar.to_dates(days, edit dates)
+  expect dates == expected
+  expect dates.map(date => i32(calendar.to_day(date))) == days
 }
 
 test "long months are accepted, whichever of them starts the year" {

@@ -4,15 +4,23 @@
 // where it moves no other day, so one function serves both common and leap years.
 import ./affine { Affine }
 import ./date { Date }
+import ./precise { Precise }
 import ./rules { Rules, RulesError, max_month_days, max_months }
-import ./shifted
-import ./stage { Split, split_reaches }
 
 part proofs/months
 
+// A shift has to cover its function's inputs times its divisor. For a day's month, those are up to
+// about 2^30 and 2^31. For a month's first day, they're up to 2^16 and 2^17.
+const part_shift = 62
+const start_shift = 33
+
 pub type Months {
   pub readonly month_of_day: Affine,
-  split: Split,
+
+  // That function and its inverse, with no division.
+  part: Precise,
+  start: Precise,
+
   pub readonly count: u32,
 
   // The number of the month that a shifted year ends with.
@@ -36,12 +44,17 @@ pub spec fn Months.follows(self, rules: Rules) -> Bool {
     and @is_within_limits()
     and @count == rules.months.size
     and @days_before_new_year == @month_of_day.start(@count - @last)
-    and @split.agrees_with(@month_of_day)
-    and @split.reach >= rules.months.sum() + Int(not rules.leap_cycles.is_empty())
+    and rules.months.sum() <= 1 << 30
+    and every day in 0..rules.months.sum() + Int(not rules.leap_cycles.is_empty()) {
+      @splits(u32(day))
+    }
 }
 
 pub spec fn Months.splits(self, day_of_year: u32) -> Bool {
-  @split.splits(@month_of_day, day_of_year)
+  part = @part.at(day_of_year)
+  part == @month_of_day.value(day_of_year)
+    and @start.at(part) == @month_of_day.start(part)
+    and day_of_year -% @start.at(part) == @month_of_day.rest(day_of_year)
 }
 
 // Whether any affine function gives the months, once the leap month is put last.
@@ -77,16 +90,14 @@ pub spec fn part_of(month: Int, last: Int, count: Int) -> Int {
 
 pub fn Months.new(rules: Rules) -> Months fails RulesError {
   proved require rules.months.sum() <= 1 << 30
-  claim never panics except ["deep recursion"]
+  claim never panics
   claim if succeeds { result.follows(rules) }
   claim if succeeds { can_be_expressed(rules) }
   claim if fails :uneven_months { not can_be_expressed(rules) }
-  claim if fails :months_too_fine { rules.months.size * rules.months.sum() > 1 << 28 }
-  claim if rules.has_valid_months() { succeeds or fails :uneven_months or fails :months_too_fine }
+  claim if rules.has_valid_months() { succeeds or fails :uneven_months }
 
   lengths = rules.longest_months()
   prove every length in lengths { 0 < length <= max_month_days }
-  year_days = lengths.sum()
 
   // Without a leap day, a shifted year can end with whichever month makes the rest fit.
   choices = if rules.leap_cycles.is_empty() {
@@ -106,20 +117,25 @@ pub fn Months.new(rules: Rules) -> Months fails RulesError {
 
     f = affine.fit(lengths[last..] + lengths[..last]) else continue
     proof fit_follows_rules(rules, lengths, f, last)
-    split = Split(f, year_days)
-    proof if rules.months.size * rules.months.sum() <= 1 << 28 {
-      few_months_are_reached(rules, f, last, year_days)
-    }
-
-    if split.reach < year_days { fail :months_too_fine }
+    proof shifts_are_enough(rules, f, last, 0)
     days_before_new_year = lengths[last..].sum()
-    return Months {
+    months = Months {
       month_of_day: f,
-      split,
+      part: Precise(f, part_shift),
+      start: Precise(f.inverse(), start_shift),
       count: u32(lengths.size),
       last: u32(last),
       days_before_new_year,
     }
+
+    prove every day in 0..lengths.sum() { months.splits(u32(day)) } by {
+      shifts_are_enough(rules, f, last, day)
+      affine.is_between_starts(f, day)
+      prove months.part.gives(f, u32(day))
+      prove months.start.gives(f.inverse(), u32(f.value(day)))
+    }
+
+    return months
   }
 
   prove every last in 1..=lengths.size { not can_end_with(rules, last) } by {
@@ -132,7 +148,8 @@ pub fn Months.new(rules: Rules) -> Months fails RulesError {
 // The date of a day in the shifted year that starts after month `last` of `year`. A negative year
 // is passed as its low 32 bits.
 pub inline fn Months.date(self, year: u32, day_of_year: u32) -> Date {
-  (part, day) = @split.peel(day_of_year)
+  part = @part.at(day_of_year)
+  day = day_of_year -% @start.at(part)
   month = @last +% part +% 1
   is_next_year = month > @count
   Date(
@@ -152,5 +169,5 @@ pub inline fn Months.place(self, date: Date) -> (Int, Int)? {
   if not 1 <= month <= @count { return none }
   is_next_year = month <= @last
   part = (if is_next_year { month + @count } else { month }) - @last - 1
-  (Int(date.year()) - Int(is_next_year), Int(@split.start_of(part)) + date.day() - 1)
+  (Int(date.year()) - Int(is_next_year), Int(@start.at(part)) + date.day() - 1)
 }

@@ -29,7 +29,6 @@ pub type RulesError =
   | cycle_not_nested(Int)  // The cycle's years.
   | cycle_too_long
   | uneven_months
-  | months_too_fine
 
 pub RulesError is Shown {
   fn text(self) -> Text {
@@ -43,7 +42,6 @@ pub RulesError is Shown {
       :cycle_too_long => "the calendar has to repeat within {max_cycle_days} days"
       :uneven_months =>
         "the months have to be evenly spread, apart from a short one that gets any leap day"
-      :months_too_fine => "there are too many long months for a 32-bit multiplier to tell apart"
     }
   }
 }

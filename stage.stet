@@ -1,4 +1,4 @@
-// The steps of a conversion. Each peels off one kind of part, such as a century, a year or a month.
+// The steps of a conversion. Each peels off one kind of part, such as a century or a year.
 import ./affine { Affine, split_evenly }
 import ./proofs/years as year_proofs {
   cycle_at, part_at, repeats, rest_at, rest_is_short, splitter, year_is_at_most_day,
@@ -13,19 +13,19 @@ part proofs/stage
 const least_reach = 1 << 31
 
 // Splits a run of days into parts. It's exact for the first `reach` days.
-pub type Split { part: Shifted, start: Shifted, pub readonly reach: Int }
+type Split { part: Shifted, start: Shifted, reach: Int }
 
-pub spec fn Split.agrees_with(self, f: Affine) -> Bool {
+spec fn Split.agrees_with(self, f: Affine) -> Bool {
   0 <= @reach <= every_input and every day in 0..@reach { @splits(f, u32(day)) }
 }
 
-pub spec fn Split.splits(self, f: Affine, day: u32) -> Bool {
+spec fn Split.splits(self, f: Affine, day: u32) -> Bool {
   (part, rest) = @peel(day)
   part == f.value(day) and rest == f.rest(day) and @start_of(part) == f.start(part)
 }
 
 // Its reach is as long as it can be, up to `wanted`.
-pub fn Split.new(f: Affine, wanted: Reach) -> Split {
+fn Split.new(f: Affine, wanted: Reach) -> Split {
   require f.addend < f.multiplier
   proved require f.is_modest() and f.multiplier < 1 << 31 and f.divisor < f.multiplier << 31
   claim result.agrees_with(f)
@@ -60,12 +60,12 @@ pub fn Split.new(f: Affine, wanted: Reach) -> Split {
 }
 
 // The part that a day is in, and the day within that part. All three count from 0.
-pub inline fn Split.peel(self, day: u32) -> (u32, u32) {
+inline fn Split.peel(self, day: u32) -> (u32, u32) {
   part = @part.at(day)
   (part, day -% @start_of(part))
 }
 
-pub inline fn Split.start_of(self, part: u32) -> u32 { @start.at(part) }
+inline fn Split.start_of(self, part: u32) -> u32 { @start.at(part) }
 
 // Splits a run of days into parts that each have the same number of years.
 pub type Stage {

@@ -35,17 +35,20 @@ proof fn fitting_months_are_parts(rules: Rules, lengths: [Int], f: Affine, last:
   prove fits_month(rules, f, last, last) and rotated.sum() == lengths.sum()
 }
 
-proof fn few_months_are_reached(rules: Rules, f: Affine, last: Int, year_days: Int) {
-  spec (count, days) = (rules.months.size, rules.months.sum())
+proof fn shifts_are_enough(rules: Rules, f: Affine, last: Int, day: Int) {
+  spec count = rules.months.size
+  spec year_days = rules.months.sum() + Int(not rules.leap_cycles.is_empty())
 
-  require fits(rules, f, last), year_days == days + Int(not rules.leap_cycles.is_empty())
-  require f.multiplier <= 2 * count, f.divisor <= 2 * year_days + 1, count * days <= 1 << 28
+  require fits(rules, f, last), 0 <= day < year_days, count <= year_days <= (1 << 30) + 1
+  require f.multiplier <= 2 * count, f.divisor <= 2 * year_days + 1
 
-  claim split_reaches(f, year_days)
+  claim f.addend < f.divisor and f.multiplier <= f.divisor + 1
+  claim (day + 1) * f.divisor <= 1 << part_shift
+  claim f.value(day) < count and (f.value(day) + 1) * f.multiplier <= 1 << start_shift
 
   prove fits_month(rules, f, last, if last < count { last + 1 } else { 1 })
-  spec months = f.value(year_days - 1) + 1
-  prove f.multiplier * year_days <= 2 * count * (days + 1)
-  shifted.few_inputs_are_reached(f, year_days)
-  shifted.few_inputs_are_reached(f.inverse(), months)
+  prove fits_month(rules, f, last, last)
+  prove f.start(count) >= year_days
+  prove (f.divisor + 2) * count > f.multiplier * count
+  affine.start_is_first(f, count, day)
 }

@@ -135,26 +135,3 @@ pub proof fn one_run_reaches(f: Affine, days: Int) {
 
   reaches_with(f, multiplier, loss * (parts - 1), shift, f.divisor)
 }
-
-// The multiplier that's rounded up is out by at most 1, whatever the function.
-pub proof fn few_inputs_are_reached(f: Affine, reach: Int) {
-  require f.is_modest(),
-    f.divisor <= 1 << 31,
-    f.addend < f.divisor,
-    reach > 0,
-    f.multiplier * reach < 1 << 31
-  claim reaches(f, reach)
-
-  spec (a, b, d, shift) = (f.multiplier, f.addend, f.divisor, largest_shift(f))
-  spec (scale, multiplier) = (1 << shift, slope_at(f, shift) + 1)
-  spec addend = (b * scale + d - 1) / d
-  multiplier_is_large(f)
-  prove d * reach * a <= scale * a
-  prove every n in 0..reach { is_exact_at(f, multiplier, addend, shift, n) } by {
-    prove 0 <= (multiplier * d - a * scale) * n <= d * n <= d * (reach - 1)
-    same_quotient(multiplier * n + addend, scale, a * n + b, d)
-    prove a * n < 1 << 31 and addend <= scale and multiplier * n < 1 << 63
-  }
-
-  reaches_with(f, multiplier, addend, shift, reach)
-}

@@ -103,7 +103,7 @@ spec fn inverse_of(f: Affine) -> Affine {
 }
 
 // Whether 32-bit multipliers can split this many days, and find where each of those parts starts.
-pub spec fn split_reaches(f: Affine, days: Int) -> Bool {
+spec fn split_reaches(f: Affine, days: Int) -> Bool {
   f.starts_at_zero() and reaches(f, days) and reaches(inverse_of(f), f.value(days - 1) + 1)
 }
 
