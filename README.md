@@ -49,7 +49,7 @@ Day 0 is the first day of year 1, and the year before that is 0. Months and days
 | 30, 30, 30, 32 | none | refused, since one is two days longer |
 | 31, 31, 31, 31, 30, 30, 30, 30 | none | refused, since the long ones are bunched |
 
-The arithmetic has 32 bits, so a calendar has to repeat within 2^30 days. It can have up to 65,535 months of up to 65,535 days. With no leap cycles, setup may try each month as the last, which takes about 20 seconds for 65,535 of them.
+The arithmetic has 32 bits, so a calendar has to repeat within 2^30 days. It can have up to 65,535 months of up to 65,535 days. Setting up that many takes a fraction of a second.
 
 ## How it works
 It follows Neri and Schneider's "Euclidean affine functions and their application to calendar algorithms".

@@ -97,52 +97,79 @@ pub fn Months.new(rules: Rules) -> Months fails RulesError {
   claim if rules.has_valid_months() { succeeds or fails :uneven_months }
 
   lengths = rules.longest_months()
-  prove every length in lengths { 0 < length <= max_month_days }
-
-  // Without a leap day, a shifted year can end with whichever month makes the rest fit.
-  choices = if rules.leap_cycles.is_empty() {
-    List.filled_by(lengths.size, i => lengths.size - i)
-  } else {
-    [rules.month_of_leap_day()]
+  (f, last) = fit_year(rules, lengths) else fail :uneven_months
+  proof shifts_are_enough(rules, f, last, 0)
+  months = Months {
+    month_of_day: f,
+    part: Precise(f, part_shift),
+    start: Precise(f.inverse(), start_shift),
+    count: u32(lengths.size),
+    last: u32(last),
+    days_before_new_year: lengths[last..].sum(),
   }
 
-  for at, last in choices {
-    invariant every tried in 0..at { not can_end_with(rules, choices[tried]) }
-
-    prove every f: Affine {
-      if fits(rules, f, last) { f.has_parts(lengths[last..] + lengths[..last]) }
-    } by {
-      fitting_months_are_parts(rules, lengths, f, last)
-    }
-
-    f = affine.fit(lengths[last..] + lengths[..last]) else continue
-    proof fit_follows_rules(rules, lengths, f, last)
-    proof shifts_are_enough(rules, f, last, 0)
-    days_before_new_year = lengths[last..].sum()
-    months = Months {
-      month_of_day: f,
-      part: Precise(f, part_shift),
-      start: Precise(f.inverse(), start_shift),
-      count: u32(lengths.size),
-      last: u32(last),
-      days_before_new_year,
-    }
-
-    prove every day in 0..lengths.sum() { months.splits(u32(day)) } by {
-      shifts_are_enough(rules, f, last, day)
-      affine.is_between_starts(f, day)
-      prove months.part.gives(f, u32(day))
-      prove months.start.gives(f.inverse(), u32(f.value(day)))
-    }
-
-    return months
+  prove every day in 0..lengths.sum() { months.splits(u32(day)) } by {
+    shifts_are_enough(rules, f, last, day)
+    affine.is_between_starts(f, day)
+    prove months.part.gives(f, u32(day))
+    prove months.start.gives(f.inverse(), u32(f.value(day)))
   }
 
-  prove every last in 1..=lengths.size { not can_end_with(rules, last) } by {
-    if rules.leap_cycles.is_empty() { prove choices[lengths.size - last] == last }
+  months
+}
+
+// Finds a function that gives the months of a shifted year, and the month that it ends with.
+// Without a leap day, that's the latest month that makes the rest fit.
+//
+// Trying each in turn would take time that grows with the square of the months. But years that end
+// with neighboring months share most of their months, and if those don't fit, none of them does.
+fn fit_year(rules: Rules, lengths: [Int]) -> (Affine, Int)? {
+  proved require rules.has_longest_months(lengths) and rules.months.sum() <= 1 << 30
+  claim never panics
+  claim terminates
+  claim if result is none { not can_be_expressed(rules) }
+  claim if result is some((f, last)) {
+    fits(rules, f, last)
+      and f.start(lengths.size - last) == lengths[last..].sum()
+      and f.multiplier <= 2 * lengths.size
+      and f.divisor <= 2 * lengths.sum() + 1
+      and f.divisor < f.multiplier << 31
   }
 
-  fail :uneven_months
+  prove every length in lengths { length > 0 }
+  earliest = if rules.leap_cycles.is_empty() { 1 } else { rules.month_of_leap_day() }
+  var last = if rules.leap_cycles.is_empty() { lengths.size } else { earliest }
+
+  // How many months, from `last` back, to try to rule out at once.
+  var step = 1
+  while last >= earliest {
+    invariant last <= lengths.size and step >= 1
+    invariant every later in last + 1..=lengths.size { not can_end_with(rules, later) }
+    decreases (last, step)
+
+    step = min(step, last)
+    year = lengths[last..] + lengths[..last]
+    shared = year[..year.size - step + 1]
+    prove year.sum() == lengths.sum() and shared.sum() <= year.sum()
+    match affine.fit(shared) {
+      some(f) if step == 1 => {
+        prove shared == year
+        proof fit_follows_rules(rules, lengths, f, last)
+        return (f, last)
+      }
+      some(_) => step /= 2
+      none => {
+        prove every tried in last - step + 1..=last { not can_end_with(rules, tried) } by {
+          shared_months_must_fit(rules, lengths, last, step, tried)
+        }
+
+        last -= step
+        step *= 2
+      }
+    }
+  }
+
+  none
 }
 
 // The date of a day in the shifted year that starts after month `last` of `year`. A negative year

@@ -35,6 +35,24 @@ proof fn fitting_months_are_parts(rules: Rules, lengths: [Int], f: Affine, last:
   prove fits_month(rules, f, last, last) and rotated.sum() == lengths.sum()
 }
 
+proof fn shared_months_must_fit(rules: Rules, lengths: [Int], last: Int, step: Int, tried: Int) {
+  spec shared = (lengths[last..] + lengths[..last])[..lengths.size - step + 1]
+
+  require rules.has_longest_months(lengths), 0 <= last - step < tried <= last <= lengths.size
+  require every f: Affine { not f.has_parts(shared) }
+
+  claim not can_end_with(rules, tried)
+
+  spec (year, skipped) = (lengths[tried..] + lengths[..tried], last - tried)
+  prove shared == year[skipped..skipped + shared.size]
+  prove every f: Affine { not fits(rules, f, tried) } by {
+    if fits(rules, f, tried) {
+      fitting_months_are_parts(rules, lengths, f, tried)
+      affine.any_run_fits(f, year, skipped, skipped + shared.size)
+    }
+  }
+}
+
 proof fn shifts_are_enough(rules: Rules, f: Affine, last: Int, day: Int) {
   spec count = rules.months.size
   spec year_days = rules.months.sum() + Int(not rules.leap_cycles.is_empty())
