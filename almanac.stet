@@ -91,7 +91,10 @@ pub fn Calendar.new(rules: Rules) -> Calendar fails RulesError {
 
   claim if succeeds { result.rules() == rules and is_valid }
   claim if is_valid and rules.repeats_soon() { succeeds }
-  claim if fails :uneven_months { not can_be_expressed(rules) }
+  claim if fails RulesError(error) {
+    if error is :uneven_months { not can_be_expressed(rules) } else { rules.has_fault(error) }
+  }
+
   claim never panics except ["deep recursion"]
   claim terminates
 

@@ -110,12 +110,30 @@ pub spec fn Rules.repeats_soon(self) -> Bool {
     and every years in @leap_cycles { years * (@months.sum() + 1) <= 1 << 30 }
 }
 
+// Whether a reason for refusing the rules is true of them. Uneven months are left to months.stet.
+pub spec fn Rules.has_fault(self, error: RulesError) -> Bool {
+  match error {
+    :no_months => @months.is_empty()
+    :too_many_months => @months.size > 65_535
+    :bad_month_length(month) => @months.get(month - 1) is some(days) and not 1 <= days <= 65_535
+    :no_such_leap_month(month) => @leap_month == month and not 1 <= month <= @months.size
+    :cycle_not_nested(years) => any i in 0..@leap_cycles.size {
+      @leap_cycles[i] == years
+        and (years < 1 or i > 0 and not can_follow(years, @leap_cycles[i - 1]))
+    }
+    :cycle_too_long => not @repeats_soon()
+    :uneven_months => false
+  }
+}
+
+spec fn can_follow(years: Int, before: Int) -> Bool { 0 < before < years and years % before == 0 }
+
 // The days in each month of the calendar's longest year.
 internal fn Rules.longest_months(self) -> List<Int> fails RulesError {
   claim never panics
   claim if succeeds { @has_longest_months(result) }
   claim succeeds == @has_valid_months()
-  claim never fails :uneven_months
+  claim if fails RulesError(error) { @has_fault(error) }
 
   if @months.is_empty() { fail :no_months }
   if @months.size > max_months { fail :too_many_months }
@@ -154,7 +172,7 @@ internal fn Rules.cycles(self) -> List<Cycle> fails RulesError {
   claim if succeeds { @has_cycles(result) }
   claim if @has_valid_months() and @has_nested_cycles() and @repeats_soon() { succeeds }
   claim if succeeds { @has_valid_months() and @has_nested_cycles() }
-  claim never fails :uneven_months
+  claim if fails RulesError(error) { @has_fault(error) }
 
   var inner = Cycle { years: 1, days: @longest_months().sum() - Int(not @leap_cycles.is_empty()) }
   if inner.days > max_cycle_days { fail :cycle_too_long }
