@@ -87,8 +87,9 @@ bench/history.stet is a world-history generator's whole run: 10,000 calendars se
 
 **Proved of setup, for any rules at all:**
 - It ends, and can't panic. That leaves out running out of stack in one recursion, which is Euclid's algorithm on 32-bit numbers.
-- It only accepts rules whose months fit in a date, whose leap month exists, whose cycles nest, and whose months some affine function gives. It only calls months uneven if none gives them.
+- It only accepts rules whose months fit in a date, whose leap month exists, whose cycles nest, and whose months some affine function gives.
 - It accepts all such rules, so long as the calendar would repeat within 2^30 days even if every year had a leap day.
+- The reason that it gives for a refusal is true of the rules. For a cycle that's too long, that's only proved with a leap day in every year.
 
 **Where the proofs stop.** They take counting to mean the four short spec functions from `Rules.is_leap` to `Rules.is_day_after`, in rules.stet. Those and the claims in almanac.stet are what a reviewer has to read first. The proofs assume the claims of Stet's own library, and that work shared among cores has a plain loop's result. They say nothing about time or memory.
 
@@ -96,7 +97,7 @@ The lemmas are in proofs/. There, years.stet and layout.stet describe a calendar
 
 **Only tested:**
 - That counting, as it's defined there, is what people mean by it. The tests compare with real Gregorian dates, and with a plain version that counts a day at a time (test/plain). test/billion_days.stet checks a billion days of the samples in a built program, and slow/every_day.stet checks all 20 billion days in their ranges.
-- Which rules are accepted beyond the limit above, which error the other refused rules get, and how dates and errors print.
+- Which rules are accepted beyond the limit above, and how dates and errors print.
 - That converting has no division, and is vectorized for AVX2 and AVX-512, as is a caller's loop over `to_date` or `to_day`. test/machine_code.sh reads the machine code for that, on x86-64 only. It leaves out how `to_dates` shares a large batch among cores, for which Stet's own code divides a few times in each batch.
 - That the samples have a shortcut, and that its fast paths are taken.
 

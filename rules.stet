@@ -24,7 +24,8 @@ pub data Rules {
 pub type RulesError =
   | no_months
   | too_many_months
-  | bad_month_length(Int)  // The month's number.
+  | bad_month_length(Int)      // The month's number.
+  | no_room_for_leap_day(Int)  // The month's number.
   | no_such_leap_month(Int)
   | cycle_not_nested(Int)  // The cycle's years.
   | cycle_too_long
@@ -36,6 +37,8 @@ pub RulesError is Shown {
       :no_months => "a calendar needs at least one month"
       :too_many_months => "a calendar can have at most {max_months} months"
       :bad_month_length(month) => "month {month} has to have from 1 to {max_month_days} days"
+      :no_room_for_leap_day(month) =>
+        "month {month} would have more than {max_month_days} days with its leap day"
       :no_such_leap_month(month) => "there's no month {month} to put the leap day in"
       :cycle_not_nested(years) =>
         "a leap cycle of {years} years isn't positive and a larger multiple of the one before"
@@ -116,6 +119,9 @@ pub spec fn Rules.has_fault(self, error: RulesError) -> Bool {
     :no_months => @months.is_empty()
     :too_many_months => @months.size > 65_535
     :bad_month_length(month) => @months.get(month - 1) is some(days) and not 1 <= days <= 65_535
+    :no_room_for_leap_day(month) => month == (@leap_month else @months.size)
+      and @months.get(month - 1) == 65_535
+      and not @leap_cycles.is_empty()
     :no_such_leap_month(month) => @leap_month == month and not 1 <= month <= @months.size
     :cycle_not_nested(years) => any i in 0..@leap_cycles.size {
       @leap_cycles[i] == years
@@ -146,7 +152,8 @@ internal fn Rules.longest_months(self) -> List<Int> fails RulesError {
       == @months[..index].sum() + Int(index >= leap_month and not @leap_cycles.is_empty())
 
     leap_days = Int(index + 1 == leap_month and not @leap_cycles.is_empty())
-    if not 1 <= days <= max_month_days - leap_days { fail :bad_month_length(index + 1) }
+    if not 1 <= days <= max_month_days { fail :bad_month_length(index + 1) }
+    if days + leap_days > max_month_days { fail :no_room_for_leap_day(index + 1) }
     lengths.push(days + leap_days)
   }
 

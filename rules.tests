@@ -20,7 +20,7 @@ test "months have to exist, and fit in a Date" {
   expect cycle_days(List.filled(65_536, 1), []) fails :too_many_months
   expect cycle_days([30, each(0, -1, 65_536, Int.max_value())], []) fails :bad_month_length(2)
   expect cycle_days([65_535], []) == [65_535]
-  expect cycle_days([65_535], [4]) fails :bad_month_length(1)
+  expect cycle_days([65_535], [4]) fails :no_room_for_leap_day(1)
 }
 
 test "the leap month has to exist" {
