@@ -358,3 +358,20 @@ test "long months are accepted, whichever of them starts the year" {
   rules = Rules { months }
   expect_counting(rules, Calendar(rules), -50, 50)
 }
+
+// The claims leave open a cycle that would only be too long if every year had a leap day.
+test "the longest cycle that fits in 2^30 days is accepted, and the next is refused" (_seed: u8) {
+  base = ordinary_rules()
+  trace(base)
+  inner = base.leap_cycles.last() else 1
+  change = if base.leap_cycles.size % 2 == 0 { 1 } else { -1 }
+  times = ((1 << 30) - change) / counting.new_year(base, inner + 1)
+  if times < 2 { return }
+
+  longest = Rules { ..base, leap_cycles: base.leap_cycles + [times * inner] }
+  end = counting.new_year(longest, times * inner + 1)
+  expect_counting(longest, Calendar(longest), end - 2, end + 2)
+
+  too_long = Rules { ..base, leap_cycles: base.leap_cycles + [(times + 1) * inner] }
+  expect Calendar(too_long) fails :cycle_too_long
+}
