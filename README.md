@@ -100,7 +100,9 @@ The lemmas are in proofs/. There, years.stet and layout.stet describe a calendar
 - Which rules are accepted beyond the limit above, and how dates and errors print.
 - That converting has no division, and is vectorized for AVX2 and AVX-512, as is a caller's loop over `to_date` or `to_day`. test/machine_code.sh reads the machine code for that, on x86-64 only. It leaves out how `to_dates` shares a large batch among cores, for which Stet's own code divides a few times in each batch.
 - That the samples have a shortcut, and that its fast paths are taken.
+- That `to_dates` would take under 10 s for a billion days, for the samples and for two calendars with so many months that a search would show (test/batch_speed.stet).
+- That setup takes under 2 s for drawn calendars of 65,535 months (test/largest_setup.stet).
 
-No test times a conversion, so the seconds above come only from bench/.
+No test times `to_date` or `to_day`, or would notice a month table.
 
 **Checked at run time:** `to_day` converts its answer back for a leap day, or for a calendar with no shortcut, which is how it tells whether the date exists. Setup checks that the two ends of the range convert back, though that's proved too.
