@@ -143,7 +143,6 @@ fn fit_year(rules: Rules, lengths: [Int]) -> (Affine, Int)? {
   // How many months, from `last` back, to try to rule out at once.
   var step = 1
   while last >= earliest {
-    invariant last <= lengths.size and step >= 1
     invariant every later in last + 1..=lengths.size { not can_end_with(rules, later) }
     decreases (last, step)
 
@@ -153,7 +152,6 @@ fn fit_year(rules: Rules, lengths: [Int]) -> (Affine, Int)? {
     prove year.sum() == lengths.sum() and shared.sum() <= year.sum()
     match affine.fit(shared) {
       some(f) if step == 1 => {
-        prove shared == year
         proof fit_follows_rules(rules, lengths, f, last)
         return (f, last)
       }

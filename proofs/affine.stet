@@ -176,25 +176,8 @@ pub proof fn any_run_fits(f: Affine, lengths: [Int], from: Int, to: Int) {
   claim any moved: Affine { moved.has_parts(lengths[from..to]) }
 
   spec addend = f.multiplier * f.start(from) + f.addend - f.divisor * from
-  prove 0 <= addend < f.multiplier
   spec (moved, run) = (Affine { ..f, addend }, lengths[from..to])
-  prove every part in 0..=run.size {
-    moved.start(part) == f.start(from + part) - f.start(from)
-  } by {
-    starts_move(f, moved, from, part)
-  }
+  prove every part in 0..=run.size { moved.start(part) == f.start(from + part) - f.start(from) }
 
-  prove every part in 0..=run.size {
-    run[..part].sum() == lengths[..from + part].sum() - lengths[..from].sum()
-  }
-
-  prove f.start(to) >= lengths[..to].sum()
   prove moved.has_parts(run)
-}
-
-proof fn starts_move(f: Affine, moved: Affine, from: Int, part: Int) {
-  require f.starts_at_zero(), moved.starts_at_zero(), from >= 0, part >= 0
-  require moved.multiplier == f.multiplier, moved.divisor == f.divisor
-  require moved.addend == f.multiplier * f.start(from) + f.addend - f.divisor * from
-  claim moved.start(part) == f.start(from + part) - f.start(from)
 }

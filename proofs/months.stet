@@ -44,6 +44,8 @@ proof fn shared_months_must_fit(rules: Rules, lengths: [Int], last: Int, step: I
   claim not can_end_with(rules, tried)
 
   spec (year, skipped) = (lengths[tried..] + lengths[..tried], last - tried)
+
+  // The year that ends with month `tried` has all the shared months, in one run.
   prove shared == year[skipped..skipped + shared.size]
   prove every f: Affine { not fits(rules, f, tried) } by {
     if fits(rules, f, tried) {
@@ -66,7 +68,5 @@ proof fn shifts_are_enough(rules: Rules, f: Affine, last: Int, day: Int) {
 
   prove fits_month(rules, f, last, if last < count { last + 1 } else { 1 })
   prove fits_month(rules, f, last, last)
-  prove f.start(count) >= year_days
-  prove (f.divisor + 2) * count > f.multiplier * count
   affine.start_is_first(f, count, day)
 }

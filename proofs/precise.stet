@@ -10,7 +10,6 @@ proof fn rounding_is_harmless(f: Affine, multiplier: Int, addend: Int, scale: In
 
   claim (multiplier * n + addend) / scale == f.value(n) and addend <= scale
 
-  prove 0 <= (multiplier * d - a * scale) * n <= d * n
   same_quotient(multiplier * n + addend, scale, a * n + b, d)
 }
 
