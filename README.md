@@ -72,7 +72,7 @@ These are seconds for a billion random days, on one core of a shared Intel Xeon 
 
 - Batches in time order are faster still. Tiny ones are slower: a day takes about 15 ns in a batch of one, and 4 ns in a batch of ten.
 - `to_date` and `to_day` are this fast where the compiler can vectorize the loop that calls them, as it can one that stores, sums or hashes the answers for a list. In any other loop they take about five times as long, and so does `to_day` if many of the dates are leap days.
-- With no shortcut, `to_dates` takes 2 to 4 s, `to_date` 10 to 25 s and `to_day` 15 to 50 s.
+- With no shortcut, `to_dates` takes 2 to 4 s, `to_date` 10 to 25 s and `to_day` 15 to 50 s. That's for up to about six leap cycles, and it grows with each one: with 29, they take about 6, 60 and 140 s.
 
 bench/history.stet is a world-history generator's whole run: 10,000 calendars set up, 5 billion days dated in batches, a billion singly, and a billion dates converted back. Apart from drawing its days, it takes 10 to 13 s. It uses 15 MB, of which 12 MB is its own days and dates.
 
@@ -91,7 +91,7 @@ bench/history.stet is a world-history generator's whole run: 10,000 calendars se
 - It accepts all such rules, so long as the calendar would repeat within 2^30 days even if every year had a leap day.
 - The reason that it gives for a refusal is true of the rules. For a cycle that's too long, that's only proved with a leap day in every year.
 
-**Where the proofs stop.** They take counting to mean the four short spec functions from `Rules.is_leap` to `Rules.is_day_after`, in rules.stet. Those and the claims in almanac.stet are what a reviewer has to read first. The proofs assume the claims of Stet's own library, and that work shared among cores has a plain loop's result. They say nothing about time or memory.
+**Where the proofs stop.** They take counting to mean the four short spec functions from `Rules.is_leap` to `Rules.is_day_after`, in rules.stet. Which months an affine function gives is defined by `can_be_expressed`, in months.stet. Those and the claims in almanac.stet are what a reviewer has to read first. The proofs assume the claims of Stet's own library, and that work shared among cores has a plain loop's result. They say nothing about time or memory.
 
 The lemmas are in proofs/. There, years.stet and layout.stet describe a calendar with plain division, and show that it matches counting. The files that are named after a module show that its code follows that description.
 
