@@ -96,13 +96,13 @@ bench/history.stet is a world-history generator's whole run: 10,000 calendars se
 The lemmas are in proofs/. There, years.stet and layout.stet describe a calendar with plain division, and show that it matches counting. The files that are named after a module show that its code follows that description.
 
 **Only tested:**
-- That counting, as it's defined there, is what people mean by it. The tests compare with real Gregorian dates, and with a plain version that counts a day at a time (test/plain). test/billion_days.stet checks a billion days of the samples in a built program, and slow/every_day.stet checks all 20 billion days in their ranges.
+- That counting, as it's defined there, is what people mean by it. The tests compare with real Gregorian dates, and with a plain version that counts a day at a time (test/plain). checks/billion_days.stet checks a billion days of the samples in a built program, and slow/every_day.stet checks all 20 billion days in their ranges.
 - Which rules are accepted beyond the limit above, and how dates and errors print.
 - That converting has no division, and is vectorized for AVX2 and AVX-512, as is a caller's loop over `to_date` or `to_day`. test/machine_code.sh reads the machine code for that, on x86-64 only. It leaves out how `to_dates` shares a large batch among cores, for which Stet's own code divides a few times in each batch.
 - That the samples have a shortcut, and that its fast paths are taken.
-- That `to_dates` would take under 10 s for a billion days, for the samples and for two calendars with so many months that a search would show (test/batch_speed.stet).
-- That setup takes under 2 s for drawn calendars of 65,535 months (test/largest_setup.stet).
+- That `to_dates` would take under 10 s for a billion days, for the samples and for two calendars with so many months that a search would show (checks/batch_speed.stet).
+- That setup takes under 2 s for drawn calendars of 65,535 months (checks/largest_setup.stet).
 
-No test times `to_date` or `to_day`, or would notice a month table.
+test/optimized.sh runs the programs in checks/ on optimized code. No test times `to_date` or `to_day`, or would notice a month table.
 
 **Checked at run time:** `to_day` converts its answer back for a leap day, or for a calendar with no shortcut, which is how it tells whether the date exists. Setup checks that the two ends of the range convert back, though that's proved too.

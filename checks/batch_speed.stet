@@ -3,7 +3,7 @@
 import almanac { Calendar, Date, Rules }
 import random
 import almanac/samples
-import ./plain/counting
+import /test/plain/counting
 
 const limit = 10s
 

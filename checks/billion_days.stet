@@ -2,7 +2,7 @@
 // has drifted furthest. slow/every_day.stet checks the days in between too.
 import almanac { Calendar }
 import almanac/samples
-import ./plain/sweep { sweep }
+import /test/plain/sweep { sweep }
 
 const days_at_each_end = 100_000_000
 
