@@ -1,6 +1,6 @@
 // Converts between day counts and the dates of an invented calendar, without dividing.
 //
-// Day 0 is the first day of year 1. The year before that is 0, and the one before that is -1.
+// Day 0 is the first day that year 1 has. The year before that is 0, and the one before that is -1.
 
 pub module
 
@@ -329,15 +329,17 @@ inline fn date_by(shortcut: Shortcut, staged: Box<Staged>?, offset: u32, day: i3
   parts.date()
 }
 
-// Day 0 is the first day of year 1, and every other day in the range follows the one before it.
+// Day 0 is the first day that year 1 has, and every other day in the range follows the one before.
 pub proof fn dates_match_counting(calendar: Calendar, day: i32) {
-  claim calendar.to_date(0) == Date(1, 1, 1)
+  spec new_year = Date(1, u16(calendar.rules().month_from(1, 1)), 1)
+
+  claim calendar.to_date(0) == new_year
   claim if calendar.first_day <= day < calendar.last_day {
     calendar.rules().is_day_after(calendar.to_date(day), calendar.to_date(day + 1))
   }
 
   day_zero_starts_year_one(calendar.layout)
-  day_has_one_date(calendar, 0, Date(1, 1, 1))
+  day_has_one_date(calendar, 0, new_year)
   if calendar.first_day <= day < calendar.last_day {
     date_is_right(calendar, day)
     spec since_origin = Int(day) + calendar.days_since_origin

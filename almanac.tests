@@ -375,3 +375,50 @@ test "the longest cycle that fits in 2^30 days is accepted, and the next is refu
   too_long = Rules { ..base, leap_cycles: base.leap_cycles + [(times + 1) * inner] }
   expect Calendar(too_long) fails :cycle_too_long
 }
+
+// Checks each day's date singly, in a batch and back.
+fn expect_dates(calendar: Calendar, pairs: List<(i32, Date)>) {
+  for (day, date) in pairs {
+    expect calendar.to_date(day) == date
+    expect calendar.to_day(date) == day
+  }
+
+  // The second size is enough for vector code.
+  var dates = List<Date>()
+  for size in [pairs.size, 150] {
+    calendar.to_dates(List.filled_by(size, i => pairs[i % pairs.size].0), edit dates)
+    expect dates == List.filled_by(size, i => pairs[i % pairs.size].1)
+  }
+}
+
+fn expect_no_such_dates(calendar: Calendar, dates: List<Date>) {
+  for date in dates { expect calendar.to_day(date) fails :no_such_date(date) }
+}
+
+test "a common year skips a leap day that stands alone at its start" {
+  calendar = Calendar(Rules { months: [0, 30, 30], leap_cycles: [4], leap_month: 1 })
+  expect_dates(calendar, [
+    (0, Date(1, 2, 1)),
+    (-1, Date(0, 3, 30)),
+    (-61, Date(0, 1, 1)),
+    (180, Date(4, 1, 1)),
+  ])
+
+  expect_no_such_dates(calendar, [Date(1, 1, 1), Date(4, 1, 2), Date(4, 1, 0)])
+}
+
+test "day 0 is a leap day that stands alone, if year 1 starts with one" {
+  calendar = Calendar(Rules { months: [0, 30, 30], leap_cycles: [1, 5], leap_month: 1 })
+  expect_dates(calendar, [(0, Date(1, 1, 1)), (1, Date(1, 2, 1)), (244, Date(5, 2, 1))])
+}
+
+test "a leap day can stand alone anywhere, in the shortest years too" {
+  var months: List<Int> = each([1], [1, 1], [9, 8])
+  at = each(0..=months.size)
+  months.insert(at, 0)
+  rules = Rules { months, leap_cycles: each([1], [1, 3], [2, 6], [1000]), leap_month: at + 1 }
+  calendar = Calendar(rules)
+  for day in [calendar.first_day, 0, calendar.last_day] {
+    expect_counting(rules, calendar, Int(day) - 120, Int(day) + 120)
+  }
+}

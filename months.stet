@@ -78,7 +78,7 @@ pub spec fn fits_month(rules: Rules, f: Affine, last: Int, month: Int) -> Bool {
   days = rules.months.get(month - 1) else return false
   part = part_of(month, last, rules.months.size)
   longest = days + Int(month == last and not rules.leap_cycles.is_empty())
-  1 <= days <= longest <= max_month_days
+  rules.fewest_days(month) <= days <= longest <= max_month_days
     and f.start(part) + longest <= f.start(part + 1)
     and f.start(part) + days == if month == last { rules.months.sum() } else { f.start(part + 1) }
 }

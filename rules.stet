@@ -10,7 +10,8 @@ pub const max_month_days = 65_535
 pub const max_cycle_days = 1 << 30
 
 pub data Rules {
-  // The days in each month of a common year.
+  // The days in each month of a common year. The leap month may have 0, if there are leap cycles
+  // and other months. It then only exists in leap years, and other years skip its number.
   months: List<Int>,
 
   // Numbers of years, each a larger multiple of the one before, that take turns to add a leap day
@@ -71,7 +72,7 @@ spec fn is_made_of(outer: Cycle, inner: Cycle, index: Int) -> Bool {
 // The number of the month that gets the leap day.
 internal fn Rules.month_of_leap_day(self) -> Int { @leap_month else @months.size }
 
-// These four are what the claims mean by counting. They read the rules as they're written, and
+// These five are what the claims mean by counting. They read the rules as they're written, and
 // share none of the code's arithmetic.
 pub spec fn Rules.is_leap(self, year: Int) -> Bool {
   @leap_cycles.count(years => years > 0 and year % years == 0) % 2 == 1
@@ -86,18 +87,34 @@ pub spec fn Rules.has_date(self, date: Date) -> Bool {
   1 <= date.day() <= @days_in(date.year(), date.month())
 }
 
+// The first month that a year has, from this one on, or one past the last if it has no more. Only
+// one month can be empty.
+pub spec fn Rules.month_from(self, year: Int, month: Int) -> Int {
+  if month <= @months.size and @days_in(year, month) == 0 { month + 1 } else { month }
+}
+
 pub spec fn Rules.is_day_after(self, date: Date, next: Date) -> Bool {
   (year, month, day) = (Int(date.year()), Int(date.month()), Int(date.day()))
   found = (Int(next.year()), Int(next.month()), Int(next.day()))
   if day < @days_in(year, month) { return found == (year, month, day + 1) }
-  found == if month < @months.size { (year, month + 1, 1) } else { (year + 1, 1, 1) }
+  next_month = @month_from(year, month + 1)
+  if next_month <= @months.size { return found == (year, next_month, 1) }
+  found == (year + 1, @month_from(year + 1, 1), 1)
+}
+
+// Only a month that gets a leap day may have no others, and not if it's the only month.
+pub spec fn Rules.fewest_days(self, month: Int) -> Int {
+  gets_leap_day = month == (@leap_month else @months.size) and not @leap_cycles.is_empty()
+  if gets_leap_day and @months.size > 1 { 0 } else { 1 }
 }
 
 // Whether the months fit in a Date, and the leap month is one of them.
 pub spec fn Rules.has_valid_months(self) -> Bool {
   leap_month = @leap_month else @months.size
   1 <= leap_month <= @months.size <= 65_535 and every index, days in @months {
-    1 <= days <= 65_535 - Int(index + 1 == leap_month and not @leap_cycles.is_empty())
+    @fewest_days(index + 1)
+      <= days
+      <= 65_535 - Int(index + 1 == leap_month and not @leap_cycles.is_empty())
   }
 }
 
@@ -118,7 +135,8 @@ pub spec fn Rules.has_fault(self, error: RulesError) -> Bool {
   match error {
     :no_months => @months.is_empty()
     :too_many_months => @months.size > 65_535
-    :bad_month_length(month) => @months.get(month - 1) is some(days) and not 1 <= days <= 65_535
+    :bad_month_length(month) =>
+      @months.get(month - 1) is some(days) and not @fewest_days(month) <= days <= 65_535
     :no_room_for_leap_day(month) => month == (@leap_month else @months.size)
       and @months.get(month - 1) == 65_535
       and not @leap_cycles.is_empty()
@@ -152,7 +170,8 @@ internal fn Rules.longest_months(self) -> List<Int> fails RulesError {
       == @months[..index].sum() + Int(index >= leap_month and not @leap_cycles.is_empty())
 
     leap_days = Int(index + 1 == leap_month and not @leap_cycles.is_empty())
-    if not 1 <= days <= max_month_days { fail :bad_month_length(index + 1) }
+    fewest = if @months.size > 1 { 1 - leap_days } else { 1 }
+    if not fewest <= days <= max_month_days { fail :bad_month_length(index + 1) }
     if days + leap_days > max_month_days { fail :no_room_for_leap_day(index + 1) }
     lengths.push(days + leap_days)
   }
@@ -165,7 +184,7 @@ internal spec fn Rules.has_longest_months(self, lengths: [Int]) -> Bool {
     and lengths.size == @months.size
     and lengths.sum() == @months.sum() + Int(not @leap_cycles.is_empty())
     and every index, days in @months {
-      1 <= days
+      @fewest_days(index + 1) <= days
         and lengths[index] <= max_month_days
         and lengths[index]
           == days + Int(index + 1 == @month_of_leap_day() and not @leap_cycles.is_empty())

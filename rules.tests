@@ -23,6 +23,16 @@ test "months have to exist, and fit in a Date" {
   expect cycle_days([65_535], [4]) fails :no_room_for_leap_day(1)
 }
 
+test "only a leap month that gets a leap day, and isn't the only month, may have no days" {
+  alone = Rules { months: [0, 30, 30], leap_cycles: [4], leap_month: 1 }
+  expect alone.longest_months() == [1, 30, 30]
+  expect Rules { ..alone, leap_cycles: [] }.cycles() fails :bad_month_length(1)
+  expect Rules { ..alone, leap_month: 2 }.cycles() fails :bad_month_length(1)
+  expect Rules { ..alone, months: [0, 30, 0] }.cycles() fails :bad_month_length(3)
+  expect Rules { ..alone, months: [-1, 30, 30] }.cycles() fails :bad_month_length(1)
+  expect cycle_days([0], [each(1, 4)]) fails :bad_month_length(1)
+}
+
 test "the leap month has to exist" {
   month = each(0, -1, 3)
   rules = Rules { months: [30, 30], leap_cycles: [4], leap_month: month }

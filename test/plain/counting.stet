@@ -19,7 +19,17 @@ pub fn exists(rules: Rules, date: Date) -> Bool {
 pub fn day_after(rules: Rules, date: Date) -> Date {
   (year, month, day) = (date.year(), date.month(), date.day())
   if day < month_days(rules, year, month) { return Date(year, month, day + 1) }
-  if month < rules.months.size { Date(year, month + 1, 1) } else { Date(year + 1, 1, 1) }
+  first_date_from(rules, year, Int(month) + 1)
+}
+
+// The first date in a month, or in the next one that has any.
+pub fn first_date_from(rules: Rules, from_year: i32, from_month: Int) -> Date {
+  var year = from_year, month = from_month
+  loop {
+    if month > rules.months.size { (year, month) = (year + 1, 1) }
+    if month_days(rules, year, month) > 0 { return Date(year, u16(month), 1) }
+    month += 1
+  }
 }
 
 // The day on which a year starts.

@@ -9,7 +9,9 @@ const piece_size = 100_003
 // through each piece has to arrive at the date that the next one starts from.
 pub fn sweep(name: Str, rules: Rules, first: Int, last: Int) {
   calendar = Calendar(rules)
-  if calendar.to_date(0) != Date(1, 1, 1) { panic("{name} doesn't start at day 0") }
+  if calendar.to_date(0) != counting.first_date_from(rules, 1, 1) {
+    panic("{name} doesn't start at day 0")
+  }
 
   starts = List.filled_by((last - first) / piece_size + 1, i => first + i * piece_size)
   checked = parallel.map(starts, start => {
