@@ -49,3 +49,30 @@ pub inline fn Precise.at(self, n: u32) -> u32 {
 }
 
 pub spec fn Precise.gives(self, f: Affine, n: u32) -> Bool { @at(n) == f.value(n) }
+
+// A row fills an AVX-512 register, so one shuffle gives each lane the slot that it asks for.
+pub const slots = 16
+
+pub type Slot = Int where 0 <= it < slots
+pub type Row = [u32; slots]
+
+// Several functions that have the same shift. As a list of Precise, they'd be read a lane at a
+// time, and a batch would take nearly twice as long.
+pub type Bank { high: Row, low: Row, addend_high: Row, addend_low: Row }
+
+pub fn Bank.new() -> Bank {
+  zeros: Row = [0; slots]
+  Bank { high: zeros, low: zeros, addend_high: zeros, addend_low: zeros }
+}
+
+pub fn Bank.set(edit self, slot: Slot, precise: Precise) {
+  @high[slot] = precise.high
+  @low[slot] = precise.low
+  @addend_high[slot] = u32(precise.addend >> 32)
+  @addend_low[slot] = u32.wrap(precise.addend)
+}
+
+pub inline fn Bank.get(self, slot: Slot, shift: Shift) -> Precise {
+  addend = (u64(@addend_high[slot]) << 32) | u64(@addend_low[slot])
+  Precise { high: @high[slot], low: @low[slot], addend, shift }
+}
