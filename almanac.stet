@@ -8,7 +8,7 @@ import parallel
 import cpu/simd512
 import ./affine
 import ./date { dates_compare_by_parts }
-import ./months { Months, can_be_expressed, fits_month }
+import ./months { Months, first_month_too_many, fits_month, has_few_stretches }
 import ./proofs/layout as layouts {
   Layout, dates_are_in_order, given_date_is_right, next_day_is_counted, real_dates_have_days,
 }
@@ -87,12 +87,17 @@ pub DateError is Shown {
 }
 
 pub fn Calendar.new(rules: Rules) -> Calendar fails RulesError {
-  spec is_valid = rules.has_valid_months() and rules.has_nested_cycles() and can_be_expressed(rules)
+  spec is_valid =
+    rules.has_valid_months() and rules.has_nested_cycles() and has_few_stretches(rules)
 
   claim if succeeds { result.rules() == rules and is_valid }
   claim if is_valid and rules.repeats_soon() { succeeds }
   claim if fails RulesError(error) {
-    if error is :uneven_months { not can_be_expressed(rules) } else { rules.has_fault(error) }
+    if error is :uneven_months(month) {
+      not has_few_stretches(rules) and month == first_month_too_many(rules)
+    } else {
+      rules.has_fault(error)
+    }
   }
 
   claim never panics except ["deep recursion"]

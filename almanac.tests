@@ -1,6 +1,7 @@
 import sim
 import ./samples
 import ./test/plain/counting
+import ./test/plain/cutting
 
 const earth_months: List<Int> = [31, 28, 31, 30, 31, 30, 31, 31, 30, 31, 30, 31]
 
@@ -57,8 +58,48 @@ fn ordinary_rules() -> Rules {
   Rules { months, leap_cycles, leap_month: count - after_leap }
 }
 
+// Months along a line, with the last sometimes cut short.
+fn any_stretch(most_months: Int, most_days: Int) -> List<Int> {
+  parts = 1 + Sim.below(12)
+  days = parts + Sim.below(parts * most_days)
+  offset = Sim.below(parts)
+  var months = List.filled_by(1 + Sim.below(most_months), i => {
+    ((i + 1) * days + offset) / parts - (i * days + offset) / parts
+  })
+
+  if Sim.below(2) == 0 {
+    months[months.size - 1] -= Sim.below(months[months.size - 1])
+  }
+
+  months
+}
+
+// Rules with up to 12 stretches, whose leap day often stands alone.
+fn uneven_rules() -> Rules {
+  (most_months, most_days) = (sim.one_of([1, 3, 10]), sim.one_of([4, 40, 40, 60_000]))
+  var months = List<Int>()
+  for _ in 0..sim.one_of([12, 2 + Sim.below(10)]) { months += any_stretch(most_months, most_days) }
+
+  var leap_cycles = List<Int>(), years = 1
+  for depth in 0..Sim.below(7) {
+    years *= min(depth + 1, 2) + Sim.below(sim.one_of([1, 12, 500]))
+    if years * months.sum() > 1 << 30 { break }
+    leap_cycles.push(years)
+  }
+
+  last = months.size - 1
+  if not leap_cycles.is_empty() { months[last] = sim.one_of([0, months[last] - 1]) }
+  after_leap = Sim.below(months.size)
+  months.rotate_left(after_leap)
+  Rules { months, leap_cycles, leap_month: last + 1 - after_leap }
+}
+
 fn any_rules() -> Rules {
-  if Sim.below(2) == 0 { ordinary_rules() } else { extreme_rules() }
+  match Sim.below(3) {
+    0 => ordinary_rules()
+    1 => extreme_rules()
+    else => uneven_rules()
+  }
 }
 
 // Counts forward a day at a time over those of the days that are in range, and converts both ways.
@@ -99,7 +140,7 @@ test "any calendar matches counting, wherever it's most likely to slip" (_seed: 
   trace(rules)
   calendar = Calendar(rules)
   expect calendar.first_day <= -500_000_000 and calendar.last_day >= 500_000_000
-  expect calendar.to_date(0) == Date(1, 1, 1)
+  expect calendar.to_date(0) == counting.first_date_from(rules, 1, 1)
 
   somewhere = calendar.first_day + Sim.below(Int(calendar.last_day) - calendar.first_day)
   for day in [calendar.first_day, 0, somewhere, calendar.last_day] {
@@ -315,17 +356,25 @@ test "without a leap day, the months can fit from any starting point" {
   months: List<Int> = each(earth_months, [5, 30, 30, 30], [31, 31, 31, 30, 30, 30])
   rules = Rules { months }
   expect_counting(rules, Calendar(rules), -400, 400)
+  expect Calendar(rules).has_shortcut()
 }
 
-test "months that no affine function gives are refused" {
-  // Two short months, a long last month, and long months that are bunched together.
-  months: List<Int> = each([30, 5, 30, 5], [30, 30, 30, 32], [31, 31, 31, 31, 30, 30, 30, 30])
-  expect Calendar(Rules { months }) fails :uneven_months
+test "months that no one affine function gives are counted in stretches" {
+  rules = each(
+    // Two short months, a long last month, and long months that are bunched together.
+    Rules { months: [30, 5, 30, 5] },
+    Rules { months: [30, 30, 30, 32] },
+    Rules { months: [31, 31, 31, 31, 30, 30, 30, 30] },
+    // A short month that doesn't get the leap day, and a leap day that makes its month too long.
+    Rules { ..earth([4]), leap_month: 12 },
+    Rules { months: [30, 30, 31], leap_cycles: [4] },
+  )
 
-  // The short month has to be the one that gets the leap day, and that mustn't make it too long.
-  expect Calendar(Rules { ..earth([4]), leap_month: 12 }) fails :uneven_months
-  expect Calendar(Rules { months: [30, 30, 31], leap_cycles: [4] }) fails :uneven_months
+  expect_counting(rules, Calendar(rules), -800, 800)
 }
+
+expect "{RulesError.uneven_months(4)}"
+  == "month 4 begins one more stretch of even months than the limit of 12"
 
 expect "{RulesError.bad_month_length(2)}" == "month 2 has to have from 1 to 65535 days"
 expect "{DateError.out_of_range(Date(9, 1, 1))}" == "9-01-01 is outside the calendar's range"
@@ -420,5 +469,93 @@ test "a leap day can stand alone anywhere, in the shortest years too" {
   calendar = Calendar(rules)
   for day in [calendar.first_day, 0, calendar.last_day] {
     expect_counting(rules, calendar, Int(day) - 120, Int(day) + 120)
+  }
+}
+
+test "the Persian months are accepted" {
+  months = List.filled(6, 31) + List.filled(5, 30) + [29]
+  calendar = Calendar(Rules { months, leap_cycles: [4, 128] })
+  expect_dates(calendar, [(185, Date(1, 6, 31)), (186, Date(1, 7, 1))])
+  expect_dates(calendar, [(1460, Date(4, 12, 30)), (1_000_000, Date(2738, 11, 27))])
+  expect_no_such_dates(calendar, [Date(1, 7, 31), Date(1, 12, 30)])
+}
+
+test "months that were picked by hand are accepted" {
+  calendar = Calendar(Rules { months: [29, 30, 30, 31, 28, 31, 32, 29, 27, 29, 32] })
+  expect_dates(calendar, [
+    (210, Date(1, 7, 32)),
+    (211, Date(1, 8, 1)),
+    (-1, Date(0, 11, 32)),
+    (500_000_000, Date(1_524_391, 3, 22)),
+    (-500_000_000, Date(-1_524_390, 9, 9)),
+    (266, Date(1, 9, 27)),
+  ])
+
+  expect_no_such_dates(calendar, [Date(1, 9, 28)])
+}
+
+test "a feast is a month of its own, and the months after a skipped one keep their numbers" {
+  months: List<Int> = [30, 1, 30, 30, 30, 1, 30, 30, 30, 1, 0, 30, 30, 1, 30, 30, 1, 30]
+  calendar = Calendar(Rules { months, leap_cycles: [4], leap_month: 11 })
+  expect_dates(calendar, [(30, Date(1, 2, 1)), (31, Date(1, 3, 1))])
+  expect_dates(calendar, [(212, Date(1, 10, 1)), (213, Date(1, 12, 1))])
+  expect_dates(calendar, [(1307, Date(4, 10, 1)), (1308, Date(4, 11, 1)), (1309, Date(4, 12, 1))])
+  expect_no_such_dates(calendar, [Date(1, 2, 2), Date(1, 11, 1), Date(4, 11, 2)])
+}
+
+// Months of 10, 12, 14 days and so on, each of which is too long to follow the one before.
+fn rising(count: Int) -> List<Int> { List.filled_by(count, i => 10 + 2 * i) }
+
+test "13 stretches are refused, unless a year that ends elsewhere has 12" {
+  expect Calendar(Rules { months: rising(13), leap_cycles: [4] }) fails :uneven_months(13)
+  calendar = Calendar(Rules { months: rising(13) })
+  expect_dates(calendar, [(285, Date(1, 13, 34)), (286, Date(2, 1, 1))])
+}
+
+test "a refusal counts stretches from the leap month, but only if there are leap cycles" {
+  rules = Rules { months: rising(15), leap_cycles: [4], leap_month: 5 }
+  expect Calendar(rules) fails :uneven_months(4)
+  expect Calendar(Rules { months: rising(15) }) fails :uneven_months(13)
+  expect Calendar(Rules { ..rules, leap_cycles: [] }) fails :uneven_months(13)
+}
+
+test "12 stretches can have 60,000 months" {
+  months = rising(12).flat_map(days => List.filled(5000, days))
+  calendar = Calendar(Rules { months, leap_cycles: [4, 100, 400] })
+  expect_dates(calendar, [(49_999, Date(1, 5000, 10)), (50_000, Date(1, 5001, 1))])
+  expect_dates(calendar, [(5_040_000, Date(4, 60_000, 33))])
+}
+
+test "months are accepted just when some way of cutting them makes 12 stretches" (_seed: u8) {
+  // They stop as soon as they have 13, so that which month comes last often decides it.
+  (most_months, most_days) = (sim.one_of([1, 4]), sim.one_of([2, 3, 30]))
+  var drawn = List<Int>()
+  while cutting.fewest_stretches(drawn) < 13 { drawn += any_stretch(most_months, most_days) }
+  trace(drawn)
+
+  count = drawn.size
+  fits = List.filled_by(count, at => cutting.fewest_stretches(drawn[at..] + drawn[..at]) <= 12)
+  for at in 0..count {
+    year = drawn[at..] + drawn[..at]
+    numbers = List.filled_by(count, i => (at + i) % count + 1)
+    leap_month = numbers[count - 1]
+    var common = copy drawn
+    common[leap_month - 1] -= 1
+
+    leaping = Rules { months: common, leap_cycles: [2], leap_month }
+    if fits[at] {
+      expect_counting(leaping, Calendar(leaping), -40, 40)
+    } else {
+      month = numbers[cutting.longest_ends(year)[11]]
+      expect Calendar(leaping) fails :uneven_months(month)
+    }
+
+    steady = Rules { months: year }
+    if fits.has(true) {
+      expect_counting(steady, Calendar(steady), -40, 40)
+    } else {
+      month = cutting.longest_ends(year)[11] + 1
+      expect Calendar(steady) fails :uneven_months(month)
+    }
   }
 }

@@ -3,23 +3,18 @@
 // It works in shifted years, which start just after the leap month. That puts the leap day last,
 // where it moves no other day, so one function serves both common and leap years.
 import ./affine { Affine }
+import ./cuts { Piece, can_be_cut, months_in_longest }
 import ./date { Date }
-import ./precise { Precise }
-import ./rules { Rules, RulesError, max_month_days, max_months }
+import ./rules { Rules, RulesError, max_month_days, max_months, max_stretches }
+import ./stretches { Stretches }
 
 part proofs/months
 
-// A shift has to cover its function's inputs times its divisor. For a day's month, those are up to
-// about 2^30 and 2^31. For a month's first day, they're up to 2^16 and 2^17.
-const part_shift = 62
-const start_shift = 33
-
 pub type Months {
-  pub readonly month_of_day: Affine,
+  stretches: Stretches,
 
-  // That function and its inverse, with no division.
-  part: Precise,
-  start: Precise,
+  // The function that gives the first stretch. A shortcut needs that to be the whole year.
+  pub readonly month_of_day: Affine,
 
   pub readonly count: u32,
 
@@ -43,27 +38,35 @@ pub spec fn Months.follows(self, rules: Rules) -> Bool {
   fits(rules, @month_of_day, @last)
     and @is_within_limits()
     and @count == rules.months.size
-    and @days_before_new_year == @month_of_day.start(@count - @last)
     and rules.months.sum() <= 1 << 30
-    and every day in 0..rules.months.sum() + Int(not rules.leap_cycles.is_empty()) {
-      @splits(u32(day))
-    }
 }
 
-pub spec fn Months.splits(self, day_of_year: u32) -> Bool {
-  part = @part.at(day_of_year)
-  part == @month_of_day.value(day_of_year)
-    and @start.at(part) == @month_of_day.start(part)
-    and day_of_year -% @start.at(part) == @month_of_day.rest(day_of_year)
+// Whether a shifted year may end with this month. With leap cycles, only the leap month will do.
+spec fn may_come_last(rules: Rules, last: Int) -> Bool {
+  1 <= last <= rules.months.size
+    and (rules.leap_cycles.is_empty() or last == (rules.leap_month else rules.months.size))
 }
 
-// Whether any affine function gives the months, once the leap month is put last.
-pub spec fn can_be_expressed(rules: Rules) -> Bool {
-  any last in 1..=rules.months.size { can_end_with(rules, last) }
+// A leap year's months, starting just after month `last`.
+pub spec fn year_after(rules: Rules, last: Int) -> [Int] {
+  days = rules.months.get(last - 1) else return []
+  rules.months[last..] + rules.months[..last - 1] + [days + Int(not rules.leap_cycles.is_empty())]
 }
 
-spec fn can_end_with(rules: Rules, last: Int) -> Bool {
-  any f: Affine { fits(rules, f, last) }
+pub spec fn has_few_stretches(rules: Rules) -> Bool {
+  any last in 1..=rules.months.size { can_end_with(rules, last, 12) }
+}
+
+spec fn can_end_with(rules: Rules, last: Int, most: Int) -> Bool {
+  may_come_last(rules, last) and can_be_cut(year_after(rules, last), most)
+}
+
+// The number of the month that begins the 13th stretch, if each in turn is as long as it can be.
+pub spec fn first_month_too_many(rules: Rules) -> Int {
+  count = rules.months.size
+  last = if rules.leap_cycles.is_empty() { count } else { rules.leap_month else count }
+  month = last + months_in_longest(year_after(rules, last), 12) + 1
+  if month > count { month - count } else { month }
 }
 
 // Whether f gives the months of a shifted year that ends with month `last`.
@@ -92,89 +95,76 @@ pub fn Months.new(rules: Rules) -> Months fails RulesError {
   proved require rules.months.sum() <= 1 << 30
   claim never panics
   claim if succeeds { result.follows(rules) }
-  claim if succeeds { can_be_expressed(rules) }
-  claim if fails :uneven_months { not can_be_expressed(rules) }
-  claim if rules.has_valid_months() { succeeds or fails :uneven_months }
+  claim if succeeds { has_few_stretches(rules) }
+  claim if fails :uneven_months(month) {
+    not has_few_stretches(rules) and month == first_month_too_many(rules)
+  }
+
+  claim if rules.has_valid_months() { succeeds or fails :uneven_months(_) }
 
   lengths = rules.longest_months()
-  (f, last) = fit_year(rules, lengths) else fail :uneven_months
-  proof shifts_are_enough(rules, f, last, 0)
-  months = Months {
-    month_of_day: f,
-    part: Precise(f, part_shift),
-    start: Precise(f.inverse(), start_shift),
+  last = if rules.leap_cycles.is_empty() {
+    // One stretch is tried first, since it converts fastest.
+    find_last(lengths, 1) else find_last(lengths, max_stretches) else lengths.size
+  } else {
+    rules.month_of_leap_day()
+  }
+
+  year = lengths[last..] + lengths[..last]
+  pieces = cuts.cut(year, max_stretches)
+  covered = pieces[pieces.size - 1].to
+  if covered < year.size { fail :uneven_months((last + covered) % year.size + 1) }
+  Months {
+    stretches: Stretches(year, pieces),
+    month_of_day: pieces[0].f,
     count: u32(lengths.size),
     last: u32(last),
     days_before_new_year: lengths[last..].sum(),
   }
-
-  prove every day in 0..lengths.sum() { months.splits(u32(day)) } by {
-    shifts_are_enough(rules, f, last, day)
-    affine.is_between_starts(f, day)
-    prove months.part.gives(f, u32(day))
-    prove months.start.gives(f.inverse(), u32(f.value(day)))
-  }
-
-  months
 }
 
-// Finds a function that gives the months of a shifted year, and the month that it ends with.
-// Without a leap day, that's the latest month that makes the rest fit.
+// Finds the latest month that a year of at most `most` stretches can end with.
 //
 // Trying each in turn would take time that grows with the square of the months. But years that end
 // with neighboring months share most of their months, and if those don't fit, none of them does.
-fn fit_year(rules: Rules, lengths: [Int]) -> (Affine, Int)? {
-  proved require rules.has_longest_months(lengths) and rules.months.sum() <= 1 << 30
-  claim never panics
-  claim terminates
-  claim if result is none { not can_be_expressed(rules) }
-  claim if result is some((f, last)) {
-    fits(rules, f, last)
-      and f.start(lengths.size - last) == lengths[last..].sum()
-      and f.multiplier <= 2 * lengths.size
-      and f.divisor <= 2 * lengths.sum() + 1
-      and f.divisor < f.multiplier << 31
+fn find_last(lengths: [Int], most: Int) -> Int? {
+  var last = lengths.size
+  loop {
+    pieces = cuts.cut(lengths[last..] + lengths[..last], most)
+    left_over = lengths.size - pieces[pieces.size - 1].to
+    if left_over == 0 { return last }
+    last -= left_over
+
+    // A year that fits could end at any of its cuts. So once the months that are ruled out aren't
+    // one stretch, and would need a cut among them, there's no such year.
+    if last < 1 or affine.fit(lengths[last..]) is none { return none }
   }
-
-  prove every length in lengths { length > 0 }
-  earliest = if rules.leap_cycles.is_empty() { 1 } else { rules.month_of_leap_day() }
-  var last = if rules.leap_cycles.is_empty() { lengths.size } else { earliest }
-
-  // How many months, from `last` back, to try to rule out at once.
-  var step = 1
-  while last >= earliest {
-    invariant every later in last + 1..=lengths.size { not can_end_with(rules, later) }
-    decreases (last, step)
-
-    step = min(step, last)
-    year = lengths[last..] + lengths[..last]
-    shared = year[..year.size - step + 1]
-    prove year.sum() == lengths.sum() and shared.sum() <= year.sum()
-    match affine.fit(shared) {
-      some(f) if step == 1 => {
-        proof fit_follows_rules(rules, lengths, f, last)
-        return (f, last)
-      }
-      some(_) => step /= 2
-      none => {
-        prove every tried in last - step + 1..=last { not can_end_with(rules, tried) } by {
-          shared_months_must_fit(rules, lengths, last, step, tried)
-        }
-
-        last -= step
-        step *= 2
-      }
-    }
-  }
-
-  none
 }
+
+pub inline fn Months.has_one_stretch(self) -> Bool { @stretches.count == 1 }
 
 // The date of a day in the shifted year that starts after month `last` of `year`. A negative year
 // is passed as its low 32 bits.
 pub inline fn Months.date(self, year: u32, day_of_year: u32) -> Date {
-  part = @part.at(day_of_year)
-  day = day_of_year -% @start.at(part)
+  (part, day) = @stretches.split(day_of_year)
+  @date_in(year, part, day)
+}
+
+// This is `date`, for each lane.
+pub inline fn Months.dates<lanes>(
+  self,
+  years: [u32; lanes],
+  days: [u32; lanes],
+  edit dates: [Date],
+) {
+  require dates.size == lanes
+  claim every k in 0..lanes { dates[k] == @date(years[k], days[k]) }
+
+  (parts, rests) = @stretches.split_lanes(days)
+  for k in 0..lanes { dates[k] = @date_in(years[k], parts[k], rests[k]) }
+}
+
+inline fn Months.date_in(self, year: u32, part: u32, day: u32) -> Date {
   month = @last +% part +% 1
   is_next_year = month > @count
   Date(
@@ -194,5 +184,5 @@ pub inline fn Months.place(self, date: Date) -> (Int, Int)? {
   if not 1 <= month <= @count { return none }
   is_next_year = month <= @last
   part = (if is_next_year { month + @count } else { month }) - @last - 1
-  (Int(date.year()) - Int(is_next_year), Int(@start.at(part)) + date.day() - 1)
+  (Int(date.year()) - Int(is_next_year), Int(@stretches.start_of(part)) + date.day() - 1)
 }

@@ -9,6 +9,9 @@ pub const max_month_days = 65_535
 // day 0.
 pub const max_cycle_days = 1 << 30
 
+// Converting does a little more for each stretch of even months that a calendar can have.
+pub const max_stretches = 12
+
 pub data Rules {
   // The days in each month of a common year. The leap month may have 0, if there are leap cycles
   // and other months. It then only exists in leap years, and other years skip its number.
@@ -30,7 +33,7 @@ pub type RulesError =
   | no_such_leap_month(Int)
   | cycle_not_nested(Int)  // The cycle's years.
   | cycle_too_long
-  | uneven_months
+  | uneven_months(Int)  // The number of the month that would begin one stretch too many.
 
 pub RulesError is Shown {
   fn text(self) -> Text {
@@ -44,8 +47,8 @@ pub RulesError is Shown {
       :cycle_not_nested(years) =>
         "a leap cycle of {years} years isn't positive and a larger multiple of the one before"
       :cycle_too_long => "the calendar has to repeat within {max_cycle_days} days"
-      :uneven_months =>
-        "the months have to be evenly spread, apart from a short one that gets any leap day"
+      :uneven_months(month) =>
+        "month {month} begins one more stretch of even months than the limit of {max_stretches}"
     }
   }
 }
@@ -146,7 +149,7 @@ pub spec fn Rules.has_fault(self, error: RulesError) -> Bool {
         and (years < 1 or i > 0 and not can_follow(years, @leap_cycles[i - 1]))
     }
     :cycle_too_long => not @repeats_soon()
-    :uneven_months => false
+    :uneven_months(_) => false
   }
 }
 

@@ -68,7 +68,7 @@ pub fn Shortcut.new(cycles: [Cycle], months: Months, origin_year: Int) -> Shortc
   claim if result is some(shortcut) { shortcut.follows(cycles, months, origin_year) }
 
   if cycles.size > most_cycles or cycles[0].days < least_year_days { return none }
-  if months.count > most_months { return none }
+  if not months.has_one_stretch() or months.count > most_months { return none }
   (outer, years) = (split(cycles, 4), split(cycles, 0))
   middle = if cycles.size > 2 {
     split(cycles, 2)

@@ -100,7 +100,7 @@ inline fn Staged.date_lanes(self, days: [i32], offset: u32, edit dates: [Date]) 
     }
   }
 
-  for k in 0..lanes { dates[k] = @months.date(year[k], rest[k]) }
+  @months.dates(year, rest, edit dates)
 }
 
 // The day of a date that's in range, or none if there's no such month. A day past the end of its

@@ -1,6 +1,7 @@
 // Splits a year into months, with an affine function for each stretch of them.
 //
-// A month is a `part` here. Parts and days count from 0, from the start of the year.
+// A month is a `part` here. Parts and days count from 0, from the start of the year. Nothing wraps
+// for one that the year has.
 import ./cuts { Piece }
 import ./precise { Bank, Precise, Row, Slot, slots }
 
@@ -9,10 +10,11 @@ import ./precise { Bank, Precise, Row, Slot, slots }
 const part_shift = 62
 const start_shift = 33
 
-// Each stretch has a slot. A spare slot starts too late for any day or part to be in it.
+// Each stretch has a slot, in the order of the year.
 pub type Stretches {
-  first_parts: Row = [u32.max_value(); slots],
-  first_days: Row = [u32.max_value(); slots],
+  pub readonly count: Int where 1 <= it <= slots,
+  first_parts: Row = [0; slots],
+  first_days: Row = [0; slots],
 
   // A day's part, and a part's first day, with both counted from the start of their stretch.
   parts: Bank = Bank(),
@@ -20,7 +22,7 @@ pub type Stretches {
 }
 
 pub fn Stretches.new(lengths: [Int], pieces: [Piece]) -> Stretches {
-  var stretches = Stretches {}
+  var stretches = Stretches { count: pieces.size }
   for slot, piece in pieces {
     stretches.first_parts[slot] = u32(piece.from)
     stretches.first_days[slot] = u32(lengths[..piece.from].sum())
@@ -31,26 +33,54 @@ pub fn Stretches.new(lengths: [Int], pieces: [Piece]) -> Stretches {
   stretches
 }
 
-pub inline fn Stretches.slot_of_day(self, day: u32) -> Slot { last_begun(@first_days, day) }
-pub inline fn Stretches.slot_of_part(self, part: u32) -> Slot { last_begun(@first_parts, part) }
-
-// It adds up one comparison for each slot, so it does the same work for every n, with no branch.
-inline fn last_begun(firsts: Row, n: u32) -> Slot {
-  var begun: u32 = 0
-  for slot in 0..slots { begun +%= u32(firsts[slot] <= n) }
-
-  // Slot 0 has always begun, so nothing wraps. The mask shows the compiler that it needs no guard.
-  Int((begun -% 1) & (slots - 1))
+// The part that a day is in, and the day within that part.
+pub inline fn Stretches.split(self, day: u32) -> (u32, u32) {
+  if @count == 1 { return @split_in(0, day) }
+  @split_in(@slot_of(@first_days, day), day)
 }
 
-// The part that a day is in, and the day within that part. Nothing wraps in the day's own slot.
-pub inline fn Stretches.split(self, slot: Slot, day: u32) -> (u32, u32) {
+// This is `split`, with each step done for every lane before the next step starts.
+pub inline fn Stretches.split_lanes<lanes>(
+  self,
+  days: [u32; lanes],
+) -> ([u32; lanes], [u32; lanes]) {
+  claim every k in 0..lanes { (result.0[k], result.1[k]) == @split(days[k]) }
+
+  var parts = [u32(0); lanes], rests = [u32(0); lanes]
+  if @count == 1 {
+    for k in 0..lanes { (parts[k], rests[k]) = @split_in(0, days[k]) }
+  } else {
+    var passed = [u32(0); lanes]
+    for slot in 1..@count {
+      for k in 0..lanes { passed[k] +%= u32(@first_days[slot] <= days[k]) }
+    }
+
+    for k in 0..lanes {
+      (parts[k], rests[k]) = @split_in(slot_after(passed[k]), days[k])
+    }
+  }
+
+  (parts, rests)
+}
+
+// The day on which a part starts.
+pub inline fn Stretches.start_of(self, part: u32) -> u32 {
+  slot = @slot_of(@first_parts, part)
+  @first_days[slot] +% @starts.get(slot, start_shift).at(part -% @first_parts[slot])
+}
+
+// It adds up one comparison for each cut, so it does the same work for every n.
+inline fn Stretches.slot_of(self, firsts: Row, n: u32) -> Slot {
+  var passed: u32 = 0
+  for slot in 1..@count { passed +%= u32(firsts[slot] <= n) }
+  slot_after(passed)
+}
+
+// There are fewer cuts than slots. The mask is what lets the compiler read a row with a shuffle.
+inline fn slot_after(cuts_passed: u32) -> Slot { Int(cuts_passed & (slots - 1)) }
+
+inline fn Stretches.split_in(self, slot: Slot, day: u32) -> (u32, u32) {
   rest = day -% @first_days[slot]
   part = @parts.get(slot, part_shift).at(rest)
   (@first_parts[slot] +% part, rest -% @starts.get(slot, start_shift).at(part))
-}
-
-// The day on which a part starts. Nothing wraps in the part's own slot.
-pub inline fn Stretches.start_of(self, slot: Slot, part: u32) -> u32 {
-  @first_days[slot] +% @starts.get(slot, start_shift).at(part -% @first_parts[slot])
 }

@@ -8,9 +8,7 @@ test "each month's first and last days are found, in any 16 stretches" (
   stretches = Stretches(lengths, pieces)
   for index, length in lengths {
     (part, start) = (u32(index), u32(lengths[..index].sum()))
-    expect stretches.start_of(stretches.slot_of_part(part), part) == start
-    for rest in [0, u32(length - 1)] {
-      expect stretches.split(stretches.slot_of_day(start + rest), start + rest) == (part, rest)
-    }
+    expect stretches.start_of(part) == start
+    for rest in [0, u32(length - 1)] { expect stretches.split(start + rest) == (part, rest) }
   }
 }

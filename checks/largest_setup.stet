@@ -42,6 +42,6 @@ fn is_accepted(name: Str, rules: Rules) -> Bool {
 }
 
 fn is_even(rules: Rules) -> Bool {
-  _ = Calendar(rules) catch :uneven_months { return false }
+  _ = Calendar(rules) catch :uneven_months(..) { return false }
   true
 }

@@ -18,7 +18,6 @@ pub proof fn stages_find_day(staged: Staged, layout: Layout, days: Reach, day: I
   is_in_one_part(layout.cycles, 0, day, layout.shifted_year(date), layout.day_of_year(date))
   day_has_a_month(layout, day)
   spec (f, day_of_year) = (layout.months.month_of_day, peeled(staged.stages, u32(day)).1)
-  prove layout.months.splits(day_of_year)
   affine.start_is_first(f, layout.month_part(date), day_of_year)
   affine.start_is_first(f, layout.month_part(date) + 1, day_of_year)
   year_proofs.year_is_at_most_day(layout.cycles, day)
