@@ -295,12 +295,13 @@ simd fn Calendar.checked_day(self, date: Date) -> Int fails DateError {
   if date < @first_date or date > @last_date { fail :out_of_range(date) }
   proof any_date_can_be_tried(self, date)
   proof if @rules().has_date(date) { real_date_converts_back(self, date) }
-  since_origin = match @staged {
-    none => @shortcut.way_back.day(date).0
+  (since_origin, is_common_date) = match @staged {
+    none => (@shortcut.way_back.day(date).0, false)  // `to_day` has dealt with its common dates.
     some(staged) => staged.day(date) else fail :no_such_date(date)
   }
 
   day = since_origin - @days_since_origin
+  if is_common_date { return day }
 
   // A day past the end of its month spills into a later one. Converting it back shows that, with
   // no need for month lengths or leap rules.

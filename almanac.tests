@@ -559,3 +559,13 @@ test "months are accepted just when some way of cutting them makes 12 stretches"
     }
   }
 }
+
+// A fast path that was never taken would satisfy every claim.
+test "the stages vouch for every date but a leap day" {
+  calendar = Calendar(Rules { months: [5, 1, 0, 3, 4, 3, 9], leap_cycles: [4], leap_month: 3 })
+  stages = calendar.staged else panic("a calendar of several stretches has no shortcut")
+  for day in 0..101 {
+    date = calendar.to_date(day)
+    expect stages.day(date) == (day + calendar.days_since_origin, date != Date(4, 3, 1))
+  }
+}

@@ -23,6 +23,7 @@ pub type Months {
 
   // The days in a shifted year that come before month 1.
   pub readonly days_before_new_year: Int,
+  common_year_days: Int,
 }
 
 // The limits that setup's arithmetic relies on.
@@ -120,6 +121,7 @@ pub fn Months.new(rules: Rules) -> Months fails RulesError {
     count: u32(lengths.size),
     last: u32(last),
     days_before_new_year: lengths[last..].sum(),
+    common_year_days: rules.months.sum(),
   }
 }
 
@@ -174,9 +176,9 @@ inline fn Months.date_in(self, year: u32, part: u32, day: u32) -> Date {
   )
 }
 
-// The year and the day of the year that `date` takes, or none if there's no such month. It doesn't
-// check that the month has that day.
-pub inline fn Months.place(self, date: Date) -> (Int, Int)? {
+// The year and the day of the year that `date` takes, and whether a common year has that date. It's
+// none if there's no such month.
+pub inline fn Months.place(self, date: Date) -> (Int, Int, Bool)? {
   proved require @last <= @count <= max_months
   claim never panics
 
@@ -184,5 +186,7 @@ pub inline fn Months.place(self, date: Date) -> (Int, Int)? {
   if not 1 <= month <= @count { return none }
   is_next_year = month <= @last
   part = (if is_next_year { month + @count } else { month }) - @last - 1
-  (Int(date.year()) - Int(is_next_year), Int(@stretches.start_of(part)) + date.day() - 1)
+  (start, end) = @stretches.bounds(part)
+  day = Int(start) + date.day() - 1
+  (Int(date.year()) - Int(is_next_year), day, start <= day < min(Int(end), @common_year_days))
 }

@@ -102,15 +102,15 @@ inline fn Staged.date_lanes(self, days: [i32], offset: u32, edit dates: [Date]) 
   @months.dates(year, rest, edit dates)
 }
 
-// The day of a date that's in range, or none if there's no such month. A day past the end of its
-// month spills into a later one.
-pub inline fn Staged.day(self, date: Date) -> Int? {
+// The day of a date that's in range, and whether a common year has that date. It's none if there's
+// no such month. A day past the end of its month spills into a later one.
+pub inline fn Staged.day(self, date: Date) -> (Int, Bool)? {
   proved require @has_year(date)
   claim never panics
   claim result == @day_of(date)
-  claim if result is some(day) { day >= -1 }
+  claim if result is some((day, _)) { day >= -1 }
 
-  var (year, day) = try @months.place(date)
+  var (year, day, is_common_date) = try @months.place(date)
   var years = u32(year - @origin_year)
   spec (all_years, day_of_year) = (years, day)
   for at, stage in @stages {
@@ -119,7 +119,7 @@ pub inline fn Staged.day(self, date: Date) -> Int? {
     (years, day) = stage.unpeel(years, day)
   }
 
-  day
+  (day, is_common_date)
 }
 
 pub spec fn Staged.has_year(self, date: Date) -> Bool {
@@ -127,8 +127,8 @@ pub spec fn Staged.has_year(self, date: Date) -> Bool {
   @months.last <= @months.count <= 65_535 and 0 <= year < 1 << 32 and can_unpeel(@stages, u32(year))
 }
 
-pub spec fn Staged.day_of(self, date: Date) -> Int? {
+pub spec fn Staged.day_of(self, date: Date) -> (Int, Bool)? {
   if not @has_year(date) { return none }
-  (year, day) = try @months.place(date)
-  day + unpeeled(@stages, u32(year - @origin_year)).1
+  (year, day, is_common_date) = try @months.place(date)
+  (day + unpeeled(@stages, u32(year - @origin_year)).1, is_common_date)
 }

@@ -15,6 +15,7 @@ pub type Stretches {
   pub readonly count: Int where 1 <= it <= slots,
   first_parts: Row = [0; slots],
   first_days: Row = [0; slots],
+  end_days: Row = [0; slots],
 
   // A day's part, and a part's first day, with both counted from the start of their stretch.
   parts: Bank = Bank(),
@@ -26,6 +27,7 @@ pub fn Stretches.new(lengths: [Int], pieces: [Piece]) -> Stretches {
   for slot, piece in pieces {
     stretches.first_parts[slot] = u32(piece.from)
     stretches.first_days[slot] = u32(lengths[..piece.from].sum())
+    stretches.end_days[slot] = u32(lengths[..piece.to].sum())
     stretches.parts.set(slot, Precise(piece.f, part_shift))
     stretches.starts.set(slot, Precise(piece.f.inverse(), start_shift))
   }
@@ -63,10 +65,10 @@ pub inline fn Stretches.split_lanes<lanes>(
   (parts, rests)
 }
 
-// The day on which a part starts.
-pub inline fn Stretches.start_of(self, part: u32) -> u32 {
+// The day on which a part starts, and the day after its last. A stretch's last part may stop early.
+pub inline fn Stretches.bounds(self, part: u32) -> (u32, u32) {
   slot = @slot_of(@first_parts, part)
-  @first_days[slot] +% @starts.get(slot, start_shift).at(part -% @first_parts[slot])
+  (@start_in(slot, part), min(@start_in(slot, part +% 1), @end_days[slot]))
 }
 
 // It adds up one comparison for each cut, so it does the same work for every n.
@@ -83,4 +85,8 @@ inline fn Stretches.split_in(self, slot: Slot, day: u32) -> (u32, u32) {
   rest = day -% @first_days[slot]
   part = @parts.get(slot, part_shift).at(rest)
   (@first_parts[slot] +% part, rest -% @starts.get(slot, start_shift).at(part))
+}
+
+inline fn Stretches.start_in(self, slot: Slot, part: u32) -> u32 {
+  @first_days[slot] +% @starts.get(slot, start_shift).at(part -% @first_parts[slot])
 }

@@ -8,7 +8,7 @@ test "each month's first and last days are found, in any 16 stretches" (
   stretches = Stretches(lengths, pieces)
   for index, length in lengths {
     (part, start) = (u32(index), u32(lengths[..index].sum()))
-    expect stretches.start_of(part) == start
+    expect stretches.bounds(part) == (start, start + u32(length))
     for rest in [0, u32(length - 1)] { expect stretches.split(start + rest) == (part, rest) }
   }
 }

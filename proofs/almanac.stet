@@ -159,7 +159,7 @@ proof fn real_date_converts_back(calendar: Calendar, date: Date) {
   claim calendar.first_day <= day <= calendar.last_day and calendar.date_on(i32(day)) == date
   claim match calendar.staged {
     none => calendar.shortcut.way_back.day(date).0 == day + offset
-    some(stages) => stages.day_of(date) is some(found) and found == day + offset
+    some(stages) => stages.day_of(date) is some((found, _)) and found == day + offset
   }
 
   real_date_is_in_range(calendar, date)

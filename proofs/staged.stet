@@ -11,7 +11,7 @@ pub proof fn stages_are_exact(staged: Staged, layout: Layout, days: Reach, day: 
 
 pub proof fn stages_find_day(staged: Staged, layout: Layout, days: Reach, day: Int, date: Date) {
   require staged.has_layout(layout, days), layout.is_date_of(day, date), 0 <= day < days
-  claim staged.day_of(date) == day
+  claim staged.day_of(date) is some((found, _)) and found == day
 
   prove peel_down_to(staged.stages, layout.cycles, 0, u32(day))
 
