@@ -157,9 +157,9 @@ test "any calendar matches counting, wherever it's most likely to slip" (_seed: 
   }
 }
 
-test "the samples have a shortcut" {
-  (_, rules) = each(samples.all)
-  expect Calendar(rules).has_shortcut()
+test "the samples of one stretch have a shortcut" {
+  (name, rules) = each(samples.all)
+  expect Calendar(rules).has_shortcut() == (name != "highfeast")
 }
 
 test "calendars on each side of the shortcut's limits match counting" {

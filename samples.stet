@@ -34,10 +34,19 @@ pub const long_winter: Rules = Rules {
 // A world close to its sun has three short seasons, and has never needed a leap day.
 pub const ember: Rules = Rules { months: [7, 13, 13] }
 
+// Hill farmers picked their months by hand, and keep four feasts between them: months 4, 8, 13 and
+// 17. Month 9 is a leap day that stands alone, after the midsummer feast.
+pub const highfeast: Rules = Rules {
+  months: [30, 32, 28, 1, 31, 29, 32, 1, 0, 28, 30, 31, 2, 29, 32, 28, 1],
+  leap_cycles: [4, 200],
+  leap_month: 9,
+}
+
 pub const all: List<(Text, Rules)> = [
   ("gregorian", gregorian),
   ("floodplain", floodplain),
   ("tidewatch", tidewatch),
   ("long_winter", long_winter),
   ("ember", ember),
+  ("highfeast", highfeast),
 ]

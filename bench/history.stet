@@ -1,7 +1,7 @@
 // Times a world-history generator's run, which is the load that the package is tuned on.
 //
-// It sets up 10,000 invented calendars, and then works in the five samples and five of those. An
-// argument of 10 does a tenth of the conversions.
+// It sets up 10,000 invented calendars, and then works in the first five samples and five of those.
+// An argument of 10 does a tenth of the conversions.
 import almanac { Calendar, Date, Rules }
 import random
 import almanac/samples
@@ -34,7 +34,7 @@ fn main() {
   var rng = random.new(1), totals = Totals {}
 
   // One calendar is chosen for each number of leap cycles from 1 to 5.
-  var invented = List<Calendar>(), chosen = samples.all.map(sample => Calendar(sample.1))
+  var invented = List<Calendar>(), chosen = samples.all[..5].map(sample => Calendar(sample.1))
   totals.time("setup", () => {
     for _ in 0..invented_count {
       rules = invent(edit rng)
