@@ -15,6 +15,12 @@ fn main() {
   check("many months", Rules { months: List.filled(65_534, 3) + [1], leap_cycles: [4, 100, 400] })
   fine = List.filled_by(10_000, i => 60_000 + (i + 1) * 3001 / 9973 - i * 3001 / 9973)
   check("long months", Rules { months: fine })
+
+  // The most stretches, with few months and with many, and five leap cycles.
+  rising = List.filled_by(12, i => 10 + 2 * i)
+  check("12 stretches", Rules { months: rising, leap_cycles: [2, 10, 70, 630, 6930] })
+  many = rising.flat_map(days => List.filled(5000, days))
+  check("12 long stretches", Rules { months: many, leap_cycles: [3, 9, 27, 135, 675] })
 }
 
 fn check(name: Str, rules: Rules) {

@@ -16,21 +16,43 @@ fn main() {
   // Months along a line, some with a few moved off it, and any of them first.
   var rng = random.new(1)
   for draw in 0..200 {
-    var months = along_a_line(edit rng)
+    var months = along_a_line(edit rng, count)
     flaws = draw % 4
     for _ in 0..flaws { months[rng.below(count)] += 1 }
     months.rotate_left(rng.below(count))
-    if not is_accepted("draw {draw}", Rules { months }) and flaws == 0 {
-      panic("draw {draw} was refused")
+    if not is_accepted("draw {draw}", Rules { months }) { panic("draw {draw} was refused") }
+  }
+
+  // Stretches on each side of the limit. Those that are nearly alike take longest to tell apart.
+  for draw in 0..60 {
+    stretches = 11 + draw % 5
+    var ends = List.filled_by(stretches - 1, _ => rng.below(count)) + [0, count]
+    ends.sort()
+    var months = List<Int>()
+    for i in 0..stretches {
+      size = ends[i + 1] - ends[i]
+      months += if draw % 2 == 0 { along_a_line(edit rng, size) } else { golden(edit rng, size) }
+    }
+
+    months.rotate_left(rng.below(count))
+    if not is_accepted("stretched draw {draw}", Rules { months }) and stretches <= 12 {
+      panic("stretched draw {draw} was refused")
     }
   }
 }
 
-fn along_a_line(edit rng: random.Rng) -> List<Int> {
+// Months of 1 and 2 days, along the slope that takes the most steps to fit.
+fn golden(edit rng: random.Rng, size: Int) -> List<Int> {
+  (days, parts) = (196_418, 121_393)
+  offset = rng.below(parts)
+  List.filled_by(size, i => ((i + 1) * days + offset) / parts - (i * days + offset) / parts)
+}
+
+fn along_a_line(edit rng: random.Rng, size: Int) -> List<Int> {
   parts = 1 + rng.below(1 << rng.below(18))
   days = parts + rng.below(parts << rng.below(14))
   offset = rng.below(parts)
-  List.filled_by(count, i => ((i + 1) * days + offset) / parts - (i * days + offset) / parts)
+  List.filled_by(size, i => ((i + 1) * days + offset) / parts - (i * days + offset) / parts)
 }
 
 // Panics if setup takes too long to decide.
