@@ -4,6 +4,8 @@
 // be gets as far as any other way of cutting them.
 import ./affine { Affine }
 
+part proofs/cuts
+
 // Whether the months have one length, or two that are spread along a line. The last may be shorter.
 pub spec fn is_stretch(lengths: [Int]) -> Bool {
   any f: Affine { f.has_parts(lengths) }
@@ -22,6 +24,8 @@ pub spec fn can_be_cut(lengths: [Int], most: Int) -> Bool {
 // The months in the longest stretch that these start with.
 spec fn longest_size(lengths: [Int]) -> Int {
   claim 0 <= result <= lengths.size
+  claim result == 0 or is_stretch(lengths[..result])
+  claim every size in result + 1..=lengths.size { not is_stretch(lengths[..size]) }
 
   if lengths.is_empty() or is_stretch(lengths) { return lengths.size }
   longest_size(lengths[..lengths.size - 1])
@@ -39,29 +43,81 @@ pub spec fn months_in_longest(lengths: [Int], count: Int) -> Int {
 // The stretch of months `from..to`, and the function that gives them.
 pub data Piece { from: Int, to: Int, f: Affine }
 
+// Whether the function gives the months, and its terms are no larger than `affine.fit` makes them.
+pub spec fn is_fitted(f: Affine, lengths: [Int]) -> Bool {
+  f.has_parts(lengths)
+    and f.multiplier <= 2 * lengths.size
+    and f.divisor <= 2 * lengths.sum() + 1
+    and f.divisor < f.multiplier << 31
+}
+
+pub spec fn Piece.is_in(self, lengths: [Int]) -> Bool {
+  0 <= @from < @to <= lengths.size and is_fitted(@f, lengths[@from..@to])
+}
+
+// Whether these are stretches of the months, one after another from the first.
+pub spec fn are_in_a_row(pieces: [Piece], lengths: [Int]) -> Bool {
+  every at, piece in pieces { piece.is_in(lengths) and piece.from == end_of(pieces[..at]) }
+}
+
+pub spec fn end_of(pieces: [Piece]) -> Int { pieces.last()?.to else 0 }
+
+// Whether the months could be those of a calendar's longest year.
+pub spec fn is_year(lengths: [Int]) -> Bool {
+  1 <= lengths.size <= 65_535
+    and lengths.sum() <= (1 << 30) + 1
+    and every length in lengths { length > 0 }
+}
+
 // Cuts off up to `most` stretches, each as long as it can be. They may not reach the last month.
 pub fn cut(lengths: [Int], most: Int) -> List<Piece> {
+  proved require is_year(lengths) and most >= 1
+  claim never panics
+  claim terminates
+  claim 1 <= result.size <= most and are_in_a_row(result, lengths)
+  claim end_of(result) == months_in_longest(lengths, most)
+
   var pieces = List<Piece>(), from = 0
   while pieces.size < most and from < lengths.size {
+    invariant pieces.size <= most and pieces.size <= from and are_in_a_row(pieces, lengths)
+    invariant from == end_of(pieces) and from == months_in_longest(lengths, pieces.size)
+
     piece = longest_from(lengths, from)
     pieces.push(piece)
     from = piece.to
   }
 
+  proof more_reach_further(lengths, pieces.size, most)
   pieces
 }
 
 // It's a binary search that first tries all of the months, since many calendars have one stretch.
 fn longest_from(lengths: [Int], from: Int) -> Piece {
+  proved require is_year(lengths) and 0 <= from < lengths.size
+  claim never panics
+  claim terminates
+  claim result.is_in(lengths) and result.from == from
+  claim result.to == from + longest_size(lengths[from..])
+
+  proof run_is_year(lengths, from, from + 1)
   var best = Piece { from, to: from + 1, f: affine.split_evenly(lengths[from], 1) }
   var too_far = lengths.size + 1
   while best.to + 1 < too_far {
+    invariant best.is_in(lengths) and best.from == from and best.to < too_far <= lengths.size + 1
+    invariant too_far > lengths.size or not is_stretch(lengths[from..too_far])
+    decreases too_far - best.to
+
     to = if too_far > lengths.size { lengths.size } else { (best.to + too_far) / 2 }
+    proof run_is_year(lengths, from, to)
     match affine.fit(lengths[from..to]) {
-      some(f) => best = Piece { from, to, f }
+      some(f) => {
+        proof fit_has_parts(f, lengths[from..to])
+        best = Piece { from, to, f }
+      }
       none => too_far = to
     }
   }
 
+  proof is_the_longest(lengths[from..], best.to - from)
   best
 }

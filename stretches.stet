@@ -2,8 +2,11 @@
 //
 // A month is a `part` here. Parts and days count from 0, from the start of the year. Nothing wraps
 // for one that the year has.
-import ./cuts { Piece }
+import ./affine { Affine }
+import ./cuts { Piece, are_in_a_row, end_of, is_fitted, is_year }
 import ./precise { Bank, Precise, Row, Slot, slots }
+
+part proofs/stretches
 
 // A shift has to cover its function's inputs times its divisor. For a day's month, those are up to
 // about 2^30 and 2^31. For a month's first day, they're up to 2^16 and 2^17.
@@ -22,17 +25,67 @@ pub type Stretches {
   starts: Bank = Bank(),
 }
 
+// Whether it's exact for each of the months, and for each of their days.
+pub spec fn Stretches.gives(self, lengths: [Int]) -> Bool {
+  opaque
+  is_year(lengths) and every part in 0..lengths.size {
+    @gives_part(u32(part), lengths[..part].sum(), lengths[..part + 1].sum())
+  }
+}
+
+pub spec fn Stretches.gives_part(self, part: u32, start: Int, end: Int) -> Bool {
+  @bounds(part).0 == start and @bounds(part).1 == end and every day in start..end {
+    0 <= day < 1 << 32 and @split(u32(day)).0 == part and @split(u32(day)).1 == day - start
+  }
+}
+
 pub fn Stretches.new(lengths: [Int], pieces: [Piece]) -> Stretches {
+  proved require is_year(lengths) and pieces.size <= slots
+  proved require are_in_a_row(pieces, lengths) and end_of(pieces) == lengths.size
+  claim never panics
+  claim result.count == pieces.size and result.gives(lengths)
+
   var stretches = Stretches { count: pieces.size }
   for slot, piece in pieces {
-    stretches.first_parts[slot] = u32(piece.from)
-    stretches.first_days[slot] = u32(lengths[..piece.from].sum())
-    stretches.end_days[slot] = u32(lengths[..piece.to].sum())
-    stretches.parts.set(slot, Precise(piece.f, part_shift))
-    stretches.starts.set(slot, Precise(piece.f.inverse(), start_shift))
+    invariant stretches.count == pieces.size
+    invariant every at in 0..slot { stretches.holds(at, lengths, pieces[at]) }
+
+    stretches.set(slot, lengths, piece)
   }
 
+  proof slots_give_parts(stretches, lengths, pieces, pieces.size)
   stretches
+}
+
+fn Stretches.set(edit self, slot: Slot, lengths: [Int], piece: Piece) {
+  proved require is_year(lengths) and piece.is_in(lengths)
+  claim never panics
+  claim @count == old @count and @holds(slot, lengths, piece)
+  claim every other: Slot { other == slot or @at(other) == (old self).at(other) }
+
+  spec run = lengths[piece.from..piece.to]
+  proof {
+    affine.starts_rise(lengths, piece.from, piece.to)
+    cuts.run_is_year(lengths, piece.from, piece.to)
+    terms_are_modest(piece.f, run)
+  }
+
+  (part, start) = (Precise(piece.f, part_shift), Precise(piece.f.inverse(), start_shift))
+  prove every day in 0..run.sum() { part.gives(piece.f, u32(day)) } by {
+    part_shift_is_enough(piece.f, run, day)
+  }
+
+  prove every n in 0..=run.size { start.at(u32(n)) == piece.f.start(n) } by {
+    start_shift_is_enough(piece.f, run, n)
+    prove start.gives(piece.f.inverse(), u32(n))
+  }
+
+  prove are_exact(part, start, piece.f, run)
+  @first_parts[slot] = u32(piece.from)
+  @first_days[slot] = u32(lengths[..piece.from].sum())
+  @end_days[slot] = u32(lengths[..piece.to].sum())
+  @parts.set(slot, part)
+  @starts.set(slot, start)
 }
 
 // The part that a day is in, and the day within that part.
@@ -54,6 +107,8 @@ pub inline fn Stretches.split_lanes<lanes>(
   } else {
     var passed = [u32(0); lanes]
     for slot in 1..@count {
+      invariant every k in 0..lanes { passed[k] == begun(@first_days, slot, days[k]) }
+
       for k in 0..lanes { passed[k] +%= u32(@first_days[slot] <= days[k]) }
     }
 
@@ -73,8 +128,15 @@ pub inline fn Stretches.bounds(self, part: u32) -> (u32, u32) {
 
 // It adds up one comparison for each cut, so it does the same work for every n.
 inline fn Stretches.slot_of(self, firsts: Row, n: u32) -> Slot {
+  claim result == begun(firsts, @count, n)
+
   var passed: u32 = 0
-  for slot in 1..@count { passed +%= u32(firsts[slot] <= n) }
+  for slot in 1..@count {
+    invariant passed == begun(firsts, slot, n)
+
+    passed +%= u32(firsts[slot] <= n)
+  }
+
   slot_after(passed)
 }
 

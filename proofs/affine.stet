@@ -9,7 +9,7 @@ proof fn starts_near_line(f: Affine, part: Int, start: Int, end: Int) {
   claim f.has_part(part, start, end)
 }
 
-proof fn starts_rise(lengths: [Int], part: Int, later: Int) {
+pub proof fn starts_rise(lengths: [Int], part: Int, later: Int) {
   require 0 <= part <= later <= lengths.size, every length in lengths { length > 0 }
   claim 0 <= lengths[..part].sum() and lengths[..later].sum() <= lengths.sum()
   claim lengths[..later].sum() - lengths[..part].sum() >= later - part
