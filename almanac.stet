@@ -8,7 +8,9 @@ import parallel
 import cpu/simd512
 import ./affine
 import ./date { dates_compare_by_parts }
-import ./months { Months, first_month_too_many, fits_month, has_few_stretches }
+import ./months {
+  Months, first_month_too_many, has_few_stretches, month_has_its_length, months_are_in_order,
+}
 import ./proofs/layout as layouts {
   Layout, dates_are_in_order, given_date_is_right, next_day_is_counted, real_dates_have_days,
 }
@@ -301,6 +303,7 @@ simd fn Calendar.checked_day(self, date: Date) -> Int fails DateError {
   }
 
   day = since_origin - @days_since_origin
+  proof if is_common_date { common_date_is_right(self, date) }
   if is_common_date { return day }
 
   // A day past the end of its month spills into a later one. Converting it back shows that, with

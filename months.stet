@@ -3,9 +3,9 @@
 // It works in shifted years, which start just after the leap month. That puts the leap day last,
 // where it moves no other day, so one function serves both common and leap years.
 import ./affine { Affine }
-import ./cuts { Piece, can_be_cut, months_in_longest }
+import ./cuts { Piece, can_be_cut, is_year, months_in_longest, turned }
 import ./date { Date }
-import ./rules { Rules, RulesError, max_month_days, max_months, max_stretches }
+import ./rules { Rules, RulesError, max_months, max_stretches }
 import ./stretches { Stretches }
 
 part proofs/months
@@ -36,10 +36,20 @@ pub spec fn Months.is_within_limits(self) -> Bool {
 }
 
 pub spec fn Months.follows(self, rules: Rules) -> Bool {
-  fits(rules, @month_of_day, @last)
+  rules.has_valid_months()
+    and may_come_last(rules, @last)
     and @is_within_limits()
     and @count == rules.months.size
-    and rules.months.sum() <= 1 << 30
+    and @days_before_new_year == month_start(rules, @last, @count - @last)
+    and @common_year_days == rules.months.sum()
+    and @common_year_days <= 1 << 30
+    and @gives_months(rules)
+}
+
+spec fn Months.gives_months(self, rules: Rules) -> Bool {
+  opaque
+  year = year_after(rules, @last)
+  @stretches.gives(year) and (not @has_one_stretch() or @month_of_day.has_parts(year))
 }
 
 // Whether a shifted year may end with this month. With leap cycles, only the leap month will do.
@@ -70,21 +80,11 @@ pub spec fn first_month_too_many(rules: Rules) -> Int {
   if month > count { month - count } else { month }
 }
 
-// Whether f gives the months of a shifted year that ends with month `last`.
-pub spec fn fits(rules: Rules, f: Affine, last: Int) -> Bool {
-  1 <= last <= rules.months.size <= max_months
-    and (rules.leap_cycles.is_empty() or last == (rules.leap_month else rules.months.size))
-    and f.starts_at_zero()
-    and every month in 1..=rules.months.size { fits_month(rules, f, last, month) }
-}
-
-pub spec fn fits_month(rules: Rules, f: Affine, last: Int, month: Int) -> Bool {
-  days = rules.months.get(month - 1) else return false
-  part = part_of(month, last, rules.months.size)
-  longest = days + Int(month == last and not rules.leap_cycles.is_empty())
-  rules.fewest_days(month) <= days <= longest <= max_month_days
-    and f.start(part) + longest <= f.start(part + 1)
-    and f.start(part) + days == if month == last { rules.months.sum() } else { f.start(part + 1) }
+// The day on which a part starts, in a shifted leap year that ends with month `last`.
+pub spec fn month_start(rules: Rules, last: Int, part: Int) -> Int {
+  opaque
+  year = year_after(rules, last)
+  year[..min(max(part, 0), year.size)].sum()
 }
 
 // How many months come before this one in its shifted year.
@@ -95,6 +95,7 @@ pub spec fn part_of(month: Int, last: Int, count: Int) -> Int {
 pub fn Months.new(rules: Rules) -> Months fails RulesError {
   proved require rules.months.sum() <= 1 << 30
   claim never panics
+  claim terminates
   claim if succeeds { result.follows(rules) }
   claim if succeeds { has_few_stretches(rules) }
   claim if fails :uneven_months(month) {
@@ -104,6 +105,13 @@ pub fn Months.new(rules: Rules) -> Months fails RulesError {
   claim if rules.has_valid_months() { succeeds or fails :uneven_months(_) }
 
   lengths = rules.longest_months()
+  prove is_year(lengths)
+  prove every month in 1..=lengths.size {
+    if may_come_last(rules, month) { year_after(rules, month) == turned(lengths, month) }
+  } by {
+    year_is_turned(rules, lengths, month)
+  }
+
   last = if rules.leap_cycles.is_empty() {
     // One stretch is tried first, since it converts fastest.
     find_last(lengths, 1) else find_last(lengths, max_stretches) else lengths.size
@@ -112,9 +120,13 @@ pub fn Months.new(rules: Rules) -> Months fails RulesError {
   }
 
   year = lengths[last..] + lengths[..last]
+  proof year_is_turned(rules, lengths, last)
+  proof turned_is_year(lengths, last)
+  proof cuts.longest_decide(year, max_stretches)
   pieces = cuts.cut(year, max_stretches)
   covered = pieces[pieces.size - 1].to
   if covered < year.size { fail :uneven_months((last + covered) % year.size + 1) }
+  proof first_piece_is_modest(year, pieces[0])
   Months {
     stretches: Stretches(year, pieces),
     month_of_day: pieces[0].f,
@@ -130,16 +142,50 @@ pub fn Months.new(rules: Rules) -> Months fails RulesError {
 // Trying each in turn would take time that grows with the square of the months. But years that end
 // with neighboring months share most of their months, and if those don't fit, none of them does.
 fn find_last(lengths: [Int], most: Int) -> Int? {
+  proved require is_year(lengths) and most >= 1
+  claim never panics
+  claim terminates
+  claim if result is some(last) {
+    1 <= last <= lengths.size and can_be_cut(turned(lengths, last), most)
+  }
+
+  claim every later in (result else 0) + 1..=lengths.size {
+    not can_be_cut(turned(lengths, later), most)
+  }
+
   var last = lengths.size
   loop {
+    invariant 1 <= last <= lengths.size
+    invariant every later in last + 1..=lengths.size {
+      not can_be_cut(turned(lengths, later), most)
+    }
+
+    decreases last
+
+    proof turned_is_year(lengths, last)
+    proof cuts.longest_decide(turned(lengths, last), most)
     pieces = cuts.cut(lengths[last..] + lengths[..last], most)
     left_over = lengths.size - pieces[pieces.size - 1].to
     if left_over == 0 { return last }
+    prove every tried in max(last - left_over, 0) + 1..=last {
+      not can_be_cut(turned(lengths, tried), most)
+    } by {
+      cuts.nearby_year_fails(lengths, most, last, tried)
+    }
+
     last -= left_over
+    if last < 1 { return none }
 
     // A year that fits could end at any of its cuts. So once the months that are ruled out aren't
     // one stretch, and would need a cut among them, there's no such year.
-    if last < 1 or affine.fit(lengths[last..]) is none { return none }
+    proof cuts.run_is_year(lengths, last, lengths.size)
+    if affine.fit(lengths[last..]) is none {
+      prove every tried in 1..=last { not can_be_cut(turned(lengths, tried), most) } by {
+        cuts.earlier_year_fails(lengths, most, last, tried)
+      }
+
+      return none
+    }
   }
 }
 

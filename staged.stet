@@ -4,7 +4,6 @@
 // kept as their low 32 bits, which is why the sums wrap.
 import hint
 import cpu/simd512
-import ./affine
 import ./date { Date }
 import ./months { Months }
 import ./proofs/layout as layouts { Layout, day_has_a_month }

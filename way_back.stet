@@ -5,7 +5,7 @@
 import ./affine { Affine }
 import ./date { Date }
 import ./fraction { low_times }
-import ./months { Months, fits_month, part_of }
+import ./months { Months, month_has_its_length, one_function_gives_months, part_of }
 import ./proofs/division { same_quotient }
 import ./proofs/layout { Layout }
 import ./proofs/years as year_proofs {
@@ -42,7 +42,7 @@ pub type WayBack {
 // Returns none unless it's exact for every date in the first 2^32 days.
 pub fn WayBack.new(cycles: [Cycle], months: Months, origin_year: Int) -> WayBack? {
   proved require are_nested(cycles) and months.is_within_limits() and months.count < 1 << 15
-  proved require -(1 << 31) <= origin_year <= 0
+  proved require months.has_one_stretch() and -(1 << 31) <= origin_year <= 0
   claim never panics
   claim if result is some(way) { way.follows(cycles, months, origin_year) }
 

@@ -26,23 +26,32 @@ spec fn Calendar.is_date_of(self, day: Int, date: Date) -> Bool {
   @layout.is_valid() and @layout.is_date_of(day + @days_since_origin, date)
 }
 
+// If year 1 skips month 1, then the shifted year that would end with that month ends on day -1.
 proof fn day_zero_starts_year_one(layout: Layout) {
   spec start = part_start(layout.cycles, 0, -layout.origin_year)
+  spec new_year = Date(1, u16(layout.rules.month_from(1, 1)), 1)
 
   require layout.is_valid()
 
-  claim layout.is_date_of(start + layout.months.days_before_new_year, Date(1, 1, 1))
+  claim layout.is_date_of(start + layout.months.days_before_new_year, new_year)
 
-  real_dates_have_days(layout, Date(1, 1, 1))
+  spec (rules, months) = (layout.rules, layout.months)
+  layouts.only_one_month_is_empty(rules, 1, 1)
+  real_dates_have_days(layout, new_year)
+  if rules.days_in(1, 1) == 0 {
+    prove months.last == 1 and not rules.is_leap(1)
+    month_has_its_length(rules, months, 1)
+    new_year_is_within_year(rules, months)
+    year_proofs.year_follows_rules(rules, layout.cycles, layout.origin_year, -layout.origin_year)
+    months_are_in_order(rules, months, 0, 0)
+  }
 }
 
 proof fn new_year_is_within_year(rules: Rules, months: Months) {
   require months.follows(rules)
-  claim 0 <= months.days_before_new_year < rules.months.sum()
+  claim 0 <= months.days_before_new_year <= rules.months.sum()
 
-  prove fits_month(rules, months.month_of_day, months.last, months.last)
-
-  affine.starts_are_in_order(months.month_of_day, months.count - months.last, months.count - 1)
+  months_are_in_order(rules, months, 0, months.count - months.last)
 }
 
 // A year has at least one day, so a year is never further from year 1 than its days are from day 0.
@@ -191,4 +200,14 @@ proof fn any_date_can_be_tried(calendar: Calendar, date: Date) {
   } else {
     way_back.day_does_not_wrap(calendar.shortcut.way_back, date)
   }
+}
+
+proof fn common_date_is_right(calendar: Calendar, date: Date) {
+  require not calendar.is_outside(date)
+  require calendar.staged is some(stages) and stages.day_of(date) is some((_, true))
+  claim calendar.rules().has_date(date)
+  claim calendar.layout.is_date_of(calendar.layout.day_of(date), date)
+
+  months.place_is_exact(calendar.rules(), calendar.layout.months, date)
+  real_date_is_in_range(calendar, date)
 }

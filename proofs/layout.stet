@@ -3,9 +3,11 @@
 //
 // The shortcut and the stages are each proved to follow a Layout, and know nothing else about the
 // rules. Days count from the origin.
-import ../affine { Affine }
+import ../affine
 import ../date { Date, dates_compare_by_parts }
-import ../months { Months, fits, fits_month, part_of }
+import ../months as month_proofs {
+  Months, month_has_its_length, months_are_in_order, one_function_gives_months, part_of, part_with,
+}
 import ../rules { Cycle, Rules }
 import ./years { cycle_at, is_in_part, part_at, part_start, rest_at }
 
@@ -18,7 +20,18 @@ pub spec fn Layout.is_valid(self) -> Bool {
     and @origin_year % cycle_at(@cycles, @cycles.size).years == 0
 }
 
+pub spec fn Layout.month_start(self, part: Int) -> Int {
+  month_proofs.month_start(@rules, @months.last, part)
+}
+
 // From a day to its date.
+
+// How many months of its shifted year come before a day's own.
+pub spec fn Layout.part_on(self, day: Int) -> Int {
+  require @is_valid()
+
+  part_with(@rules, @months.last, @months.count, rest_at(@cycles, 0, day))
+}
 
 pub spec fn Layout.is_next_year(self, day: Int) -> Bool {
   require @is_valid()
@@ -35,14 +48,14 @@ pub spec fn Layout.year_on(self, day: Int) -> Int {
 pub spec fn Layout.month_on(self, day: Int) -> Int {
   require @is_valid()
 
-  month = @months.last + 1 + @months.month_of_day.value(rest_at(@cycles, 0, day))
+  month = @months.last + 1 + @part_on(day)
   if @is_next_year(day) { month - @months.count } else { month }
 }
 
 pub spec fn Layout.day_on(self, day: Int) -> Int {
   require @is_valid()
 
-  @months.month_of_day.rest(rest_at(@cycles, 0, day)) + 1
+  rest_at(@cycles, 0, day) - @month_start(@part_on(day)) + 1
 }
 
 // Whether this is the day's date, but for any bits of the year that don't fit.
@@ -65,7 +78,7 @@ pub spec fn Layout.month_part(self, date: Date) -> Int {
 }
 
 pub spec fn Layout.day_of_year(self, date: Date) -> Int {
-  @months.month_of_day.start(@month_part(date)) + date.day() - 1
+  @month_start(@month_part(date)) + date.day() - 1
 }
 
 pub spec fn Layout.day_of(self, date: Date) -> Int {
@@ -80,35 +93,71 @@ pub spec fn Layout.is_date_of(self, day: Int, date: Date) -> Bool {
 
   1 <= date.month() <= @months.count
     and date.day() >= 1
-    and @day_of_year(date) < @months.month_of_day.start(@month_part(date) + 1)
+    and @day_of_year(date) < @month_start(@month_part(date) + 1)
     and is_in_part(@cycles, 0, day, @shifted_year(date), @day_of_year(date))
 }
 
 pub proof fn day_has_a_month(layout: Layout, day: Int) {
   spec (rules, months) = (layout.rules, layout.months)
-  spec (f, day_of_year) = (months.month_of_day, rest_at(layout.cycles, 0, day))
+  spec (part, day_of_year) = (layout.part_on(day), rest_at(layout.cycles, 0, day))
 
   require layout.is_valid(), day >= 0
 
   claim 0 <= day_of_year < rules.months.sum() + Int(not rules.leap_cycles.is_empty())
-  claim 0 <= f.value(day_of_year) < months.count and 1 <= layout.day_on(day) <= 65_535
-  claim layout.is_next_year(day) == (f.value(day_of_year) >= months.count - months.last)
+  claim 0 <= part < months.count and 1 <= layout.day_on(day) <= 65_535
+  claim day_of_year < layout.month_start(part + 1)
+  claim layout.is_next_year(day) == (part >= months.count - months.last)
 
   years.peeling_finds_part(layout.cycles, 0, day)
   years.year_follows_rules(rules, layout.cycles, layout.origin_year, part_at(layout.cycles, 0, day))
-  prove fits_month(rules, f, months.last, months.last)
-  affine.start_is_first(f, months.count, day_of_year)
-  affine.start_is_first(f, months.count - months.last, day_of_year)
-  affine.is_between_starts(f, day_of_year)
-  prove fits_month(rules, f, months.last, layout.month_on(day))
+  months_are_in_order(rules, months, 0, 0)
+  prove 0 <= part < months.count
+  if part >= months.count - months.last {
+    months_are_in_order(rules, months, months.count - months.last, part)
+  } else {
+    months_are_in_order(rules, months, part + 1, months.count - months.last)
+  }
+
+  month_has_its_length(rules, months, layout.month_on(day))
+}
+
+pub proof fn is_in_one_month(layout: Layout, day: Int, part: Int) {
+  require layout.is_valid(), day >= 0, 0 <= part < layout.months.count
+  require layout.month_start(part) <= rest_at(layout.cycles, 0, day) < layout.month_start(part + 1)
+  claim layout.part_on(day) == part
+
+  spec found = layout.part_on(day)
+  day_has_a_month(layout, day)
+  if found < part {
+    months_are_in_order(layout.rules, layout.months, found + 1, part)
+  }
+
+  if part < found {
+    months_are_in_order(layout.rules, layout.months, part + 1, found)
+  }
+}
+
+pub proof fn one_function_gives_day(layout: Layout, day: Int) {
+  spec (f, day_of_year) = (layout.months.month_of_day, rest_at(layout.cycles, 0, day))
+
+  require layout.is_valid(), layout.months.has_one_stretch(), day >= 0
+
+  claim layout.part_on(day) == f.value(day_of_year)
+  claim layout.day_on(day) == f.rest(day_of_year) + 1
+
+  day_has_a_month(layout, day)
+  one_function_gives_months(layout.rules, layout.months, layout.part_on(day))
+  affine.start_is_first(f, layout.part_on(day), day_of_year)
+  affine.start_is_first(f, layout.part_on(day) + 1, day_of_year)
 }
 
 pub proof fn is_in_same_month(layout: Layout, day: Int, other: Int) {
-  spec (f, day_of_year) = (layout.months.month_of_day, rest_at(layout.cycles, 0, day))
-  spec (part, moved) = (f.value(day_of_year), day_of_year + other - day)
+  spec (part, moved) = (layout.part_on(day), rest_at(layout.cycles, 0, day) + other - day)
 
   require layout.is_valid(), day >= 0
-  require f.start(part) <= moved < min(f.start(part + 1), layout.cycles[0].days)
+  require layout.month_start(part)
+    <= moved
+    < min(layout.month_start(part + 1), layout.cycles[0].days)
 
   claim other >= 0 and layout.day_on(other) == layout.day_on(day) + other - day
   claim layout.year_on(other) == layout.year_on(day)
@@ -116,12 +165,13 @@ pub proof fn is_in_same_month(layout: Layout, day: Int, other: Int) {
 
   spec (cycles, year) = (layout.cycles, part_at(layout.cycles, 0, day))
   day_has_a_month(layout, day)
+  months_are_in_order(layout.rules, layout.months, part, part)
   years.peeling_finds_part(cycles, 0, day)
   years.rest_is_short(cycles, 0, day)
   years.starts_grow(cycles, 0, year, year + 1)
   years.is_in_one_part(cycles, 0, other, year, moved)
-  affine.start_is_first(f, part, moved)
-  affine.start_is_first(f, part + 1, moved)
+  is_in_one_month(layout, other, part)
+  day_has_a_month(layout, other)
 }
 
 pub proof fn given_date_is_right(layout: Layout, day: Int, date: Date) {
@@ -132,7 +182,7 @@ pub proof fn given_date_is_right(layout: Layout, day: Int, date: Date) {
   day_has_a_month(layout, day)
   years.peeling_finds_part(layout.cycles, 0, day)
   prove layout.shifted_year(date) == part_at(layout.cycles, 0, day)
-  prove layout.month_part(date) == layout.months.month_of_day.value(rest_at(layout.cycles, 0, day))
+  prove layout.month_part(date) == layout.part_on(day)
 }
 
 pub proof fn real_dates_have_days(layout: Layout, date: Date) {
@@ -142,12 +192,7 @@ pub proof fn real_dates_have_days(layout: Layout, date: Date) {
   spec (rules, months) = (layout.rules, layout.months)
   if 1 <= date.month() <= months.count {
     years.year_follows_rules(rules, layout.cycles, layout.origin_year, layout.shifted_year(date))
-    prove fits_month(rules, months.month_of_day, months.last, date.month())
-    prove fits_month(rules, months.month_of_day, months.last, months.last)
-    affine.starts_are_in_order(months.month_of_day, 0, layout.month_part(date))
-    if date.month() != months.last {
-      affine.starts_are_in_order(months.month_of_day, layout.month_part(date) + 1, months.count - 1)
-    }
+    month_has_its_length(rules, months, date.month())
   }
 }
 
@@ -167,7 +212,7 @@ proof fn earlier_date_has_earlier_day(
   } else {
     spec (part, later_part) = (layout.month_part(date), layout.month_part(later))
     if part != later_part {
-      affine.starts_are_in_order(layout.months.month_of_day, part + 1, later_part)
+      months_are_in_order(layout.rules, layout.months, part + 1, later_part)
     }
   }
 }
@@ -187,6 +232,15 @@ pub proof fn dates_are_in_order(layout: Layout, day: Int, date: Date, other_day:
   }
 }
 
+pub proof fn only_one_month_is_empty(rules: Rules, year: Int, month: Int) {
+  spec found = rules.month_from(year, month)
+
+  require rules.has_valid_months(), month >= 1
+
+  claim found > rules.months.size or rules.days_in(year, found) >= 1
+  claim if month == 1 { found <= rules.months.size }
+}
+
 // The date that counting gives is real, and can't be after `next`. So no other day is left for it.
 pub proof fn next_day_is_counted(layout: Layout, day: Int, date: Date, next: Date) {
   require layout.is_valid(), layout.is_date_of(day, date), layout.is_date_of(day + 1, next)
@@ -199,17 +253,22 @@ pub proof fn next_day_is_counted(layout: Layout, day: Int, date: Date, next: Dat
   dates_compare_by_parts(date, next)
   prove rules.has_date(date) and rules.has_date(next)
 
+  spec (next_month, first_month) =
+    (rules.month_from(date.year(), date.month() + 1), rules.month_from(date.year() + 1, 1))
   spec counted = if date.day() < rules.days_in(date.year(), date.month()) {
     Date(date.year(), date.month(), date.day() +% 1)
-  } else if date.month() < months.count {
-    Date(date.year(), date.month() +% 1, 1)
+  } else if next_month <= months.count {
+    Date(date.year(), u16(next_month), 1)
   } else {
-    Date(date.year() +% 1, 1, 1)
+    Date(date.year() +% 1, u16(first_month), 1)
   }
 
-  prove fits_month(rules, months.month_of_day, months.last, date.month())
+  only_one_month_is_empty(rules, date.year(), date.month() + 1)
+  only_one_month_is_empty(rules, date.year() + 1, 1)
+  dates_compare_by_parts(date, counted)
+  dates_compare_by_parts(next, counted)
+  prove date.day() <= rules.days_in(date.year(), date.month()) <= 65_535
   prove rules.is_day_after(date, counted)
-  prove fits_month(rules, months.month_of_day, months.last, counted.month())
   prove date < counted and not next < counted and rules.has_date(counted)
 
   // Being real, it has a day.

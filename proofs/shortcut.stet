@@ -132,6 +132,7 @@ proof fn month_is_exact(shortcut: Shortcut, layout: Layout, day: Int, day_of_yea
   claim day_of_year < 1 << 31
 
   day_has_a_month(layout, day)
+  layouts.one_function_gives_day(layout, day)
   rest_is_short(layout.cycles, 0, day)
   prove shortcut.months.splits(months.month_of_day, day_of_year, months.last + 1)
 }

@@ -7,6 +7,9 @@ pub proof fn stages_are_exact(staged: Staged, layout: Layout, days: Reach, day: 
   claim layout.gives(day, staged.date_of(day))
 
   day_has_a_month(layout, day)
+  prove peel_down_to(staged.stages, layout.cycles, 0, day)
+  spec (year, day_of_year) = staged.after(staged.stages, day)
+  months.date_is_exact(layout.rules, layout.months, year, day_of_year, layout.part_on(day))
 }
 
 pub proof fn stages_find_day(staged: Staged, layout: Layout, days: Reach, day: Int, date: Date) {
@@ -16,10 +19,7 @@ pub proof fn stages_find_day(staged: Staged, layout: Layout, days: Reach, day: I
   prove peel_down_to(staged.stages, layout.cycles, 0, u32(day))
 
   is_in_one_part(layout.cycles, 0, day, layout.shifted_year(date), layout.day_of_year(date))
-  day_has_a_month(layout, day)
-  spec (f, day_of_year) = (layout.months.month_of_day, peeled(staged.stages, u32(day)).1)
-  affine.start_is_first(f, layout.month_part(date), day_of_year)
-  affine.start_is_first(f, layout.month_part(date) + 1, day_of_year)
+  months.place_is_exact(layout.rules, layout.months, date)
   year_proofs.year_is_at_most_day(layout.cycles, day)
 }
 

@@ -36,6 +36,7 @@ spec fn WayBack.bounds_month(self, months: Months, month: u64) -> Bool {
 pub spec fn WayBack.follows(self, cycles: [Cycle], months: Months, origin_year: Int) -> Bool {
   are_nested(cycles)
     and cycles.size <= outer_cycles + 2
+    and months.has_one_stretch()
     and @origin.year() == origin_year
     and @origin.month() == 1
     and @origin.day() == 1
@@ -201,6 +202,7 @@ pub proof fn real_date_gets_its_day(way: WayBack, layout: Layout, day: Int, date
   offsets_are_parts(way, date)
   day_does_not_wrap(way, date)
   prove way.bounds_month(layout.months, way.offsets(date).1)
+  one_function_gives_months(layout.rules, layout.months, layout.month_part(date))
   no_leap_days_at_first(layout.cycles, 0)
   starts_grow(layout.cycles, 0, 0, layout.shifted_year(date))
   leap_days_are_exact(way, layout, way.offsets(date).0)
@@ -219,7 +221,9 @@ pub proof fn common_date_is_real(way: WayBack, layout: Layout, date: Date) {
   offsets_are_parts(way, date)
   day_does_not_wrap(way, date)
   prove way.bounds_month(months, month)
-  prove fits_month(layout.rules, months.month_of_day, months.last, month + 1)
+  month_has_its_length(layout.rules, months, month + 1)
+  month_has_its_length(layout.rules, months, months.last)
+  one_function_gives_months(layout.rules, months, part_of(month + 1, months.last, months.count))
   prove date.day() > 0 and date.month() > 0
   prove years % (1 << 32) * 3 <= years % (1 << 32) * way.year_days
   leap_days_are_exact(way, layout, years)
@@ -227,10 +231,16 @@ pub proof fn common_date_is_real(way: WayBack, layout: Layout, date: Date) {
 }
 
 pub proof fn month_has_its_days(way: WayBack, layout: Layout, date: Date) {
-  spec (f, part) = (layout.months.month_of_day, layout.month_part(date))
+  spec part = layout.month_part(date)
 
-  require way.follows(layout.cycles, layout.months, layout.origin_year)
+  require layout.is_valid(), way.follows(layout.cycles, layout.months, layout.origin_year)
   require 1 <= date.month() <= layout.months.count
 
-  claim way.days_in_month(date) == min(f.start(part + 1), layout.cycles[0].days) - f.start(part)
+  claim way.days_in_month(date)
+    == min(layout.month_start(part + 1), layout.cycles[0].days) - layout.month_start(part)
+  claim 0 <= way.days_in_month(date) <= 65_535
+
+  month_has_its_length(layout.rules, layout.months, date.month())
+  month_has_its_length(layout.rules, layout.months, layout.months.last)
+  one_function_gives_months(layout.rules, layout.months, part)
 }
