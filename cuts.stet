@@ -79,7 +79,6 @@ pub fn cut(lengths: [Int], most: Int) -> List<Piece> {
 
   var pieces = List<Piece>(), from = 0
   while pieces.size < most and from < lengths.size {
-    invariant pieces.size <= most and pieces.size <= from and are_in_a_row(pieces, lengths)
     invariant from == end_of(pieces) and from == months_in_longest(lengths, pieces.size)
 
     piece = longest_from(lengths, from)
@@ -99,7 +98,6 @@ fn longest_from(lengths: [Int], from: Int) -> Piece {
   claim result.is_in(lengths) and result.from == from
   claim result.to == from + longest_size(lengths[from..])
 
-  proof run_is_year(lengths, from, from + 1)
   var best = Piece { from, to: from + 1, f: affine.split_evenly(lengths[from], 1) }
   var too_far = lengths.size + 1
   while best.to + 1 < too_far {
@@ -118,6 +116,5 @@ fn longest_from(lengths: [Int], from: Int) -> Piece {
     }
   }
 
-  proof is_the_longest(lengths[from..], best.to - from)
   best
 }

@@ -155,14 +155,12 @@ fn find_last(lengths: [Int], most: Int) -> Int? {
 
   var last = lengths.size
   loop {
-    invariant 1 <= last <= lengths.size
     invariant every later in last + 1..=lengths.size {
       not can_be_cut(turned(lengths, later), most)
     }
 
     decreases last
 
-    proof turned_is_year(lengths, last)
     proof cuts.longest_decide(turned(lengths, last), most)
     pieces = cuts.cut(lengths[last..] + lengths[..last], most)
     left_over = lengths.size - pieces[pieces.size - 1].to

@@ -47,7 +47,6 @@ pub fn Stretches.new(lengths: [Int], pieces: [Piece]) -> Stretches {
 
   var stretches = Stretches { count: pieces.size }
   for slot, piece in pieces {
-    invariant stretches.count == pieces.size
     invariant every at in 0..slot { stretches.holds(at, lengths, pieces[at]) }
 
     stretches.set(slot, lengths, piece)
@@ -131,11 +130,7 @@ inline fn Stretches.slot_of(self, firsts: Row, n: u32) -> Slot {
   claim result == begun(firsts, @count, n)
 
   var passed: u32 = 0
-  for slot in 1..@count {
-    invariant passed == begun(firsts, slot, n)
-
-    passed +%= u32(firsts[slot] <= n)
-  }
+  for slot in 1..@count { passed +%= u32(firsts[slot] <= n) }
 
   slot_after(passed)
 }

@@ -39,9 +39,6 @@ proof fn day_zero_starts_year_one(layout: Layout) {
   layouts.only_one_month_is_empty(rules, 1, 1)
   real_dates_have_days(layout, new_year)
   if rules.days_in(1, 1) == 0 {
-    prove months.last == 1 and not rules.is_leap(1)
-    month_has_its_length(rules, months, 1)
-    new_year_is_within_year(rules, months)
     year_proofs.year_follows_rules(rules, layout.cycles, layout.origin_year, -layout.origin_year)
     months_are_in_order(rules, months, 0, 0)
   }
@@ -50,8 +47,6 @@ proof fn day_zero_starts_year_one(layout: Layout) {
 proof fn new_year_is_within_year(rules: Rules, months: Months) {
   require months.follows(rules)
   claim 0 <= months.days_before_new_year <= rules.months.sum()
-
-  months_are_in_order(rules, months, 0, months.count - months.last)
 }
 
 // A year has at least one day, so a year is never further from year 1 than its days are from day 0.

@@ -5,8 +5,6 @@ part of cuts
 pub proof fn run_is_year(lengths: [Int], from: Int, to: Int) {
   require is_year(lengths), 0 <= from < to <= lengths.size
   claim is_year(lengths[from..to])
-
-  affine.starts_rise(lengths, from, to)
 }
 
 proof fn fit_has_parts(f: Affine, lengths: [Int]) {
@@ -32,16 +30,6 @@ proof fn run_is_stretch(lengths: [Int], from: Int, to: Int) {
     if f.has_parts(lengths) { is_stretch(lengths[from..to]) }
   } by {
     affine.any_run_fits(f, lengths, from, to)
-  }
-}
-
-proof fn is_the_longest(lengths: [Int], size: Int) {
-  require 0 < size <= lengths.size, is_stretch(lengths[..size])
-  require size == lengths.size or not is_stretch(lengths[..size + 1])
-  claim longest_size(lengths) == size
-
-  if longest_size(lengths) > size {
-    run_is_stretch(lengths[..longest_size(lengths)], 0, size + 1)
   }
 }
 
@@ -80,7 +68,6 @@ proof fn more_will_do(lengths: [Int], most: Int, more: Int) {
   if not lengths.is_empty() {
     spec at = last_cut(lengths, most)
     more_will_do(lengths[..at], most - 1, more - 1)
-    one_more_stretch(lengths, at, more)
   }
 }
 
@@ -93,15 +80,11 @@ proof fn run_can_be_cut(lengths: [Int], most: Int, from: Int, to: Int) {
     spec (at, run) = (last_cut(lengths, most), lengths[from..to])
     if to <= at {
       run_can_be_cut(lengths[..at], most - 1, from, to)
-      prove lengths[..at][from..to] == run
       more_will_do(run, most - 1, most)
     } else {
       spec start = max(at, from)
       run_can_be_cut(lengths[..at], most - 1, min(from, at), at)
-      prove lengths[..at][min(from, at)..at] == run[..start - from]
       run_is_stretch(lengths[at..], start - at, to - at)
-      prove lengths[at..][start - at..to - at] == run[start - from..]
-      one_more_stretch(run, start - from, most)
     }
   }
 }
@@ -113,13 +96,9 @@ proof fn cuts_add_up(first: [Int], most: Int, second: [Int], more: Int) {
 
   if second.is_empty() {
     more_will_do(first, most, most + more)
-    prove first + second == first
   } else {
     spec at = last_cut(second, more)
     cuts_add_up(first, most, second[..at], more - 1)
-    prove (first + second)[..first.size + at] == first + second[..at]
-    prove (first + second)[first.size + at..] == second[at..]
-    one_more_stretch(first + second, first.size + at, most + more)
   }
 }
 
@@ -134,13 +113,7 @@ proof fn longest_are_cuts(lengths: [Int], count: Int) {
   if count > 0 {
     spec at = months_in_longest(lengths, count - 1)
     longest_are_cuts(lengths, count - 1)
-    if at == end {
-      more_will_do(lengths[..end], count - 1, count)
-    } else {
-      prove lengths[..end][..at] == lengths[..at]
-        and lengths[..end][at..] == lengths[at..][..end - at]
-      one_more_stretch(lengths[..end], at, count)
-    }
+    if at == end { more_will_do(lengths[..end], count - 1, count) }
   }
 }
 
@@ -151,12 +124,8 @@ proof fn no_cuts_get_further(lengths: [Int], count: Int, end: Int) {
 
   if end > 0 {
     spec (at, before) = (last_cut(lengths[..end], count), months_in_longest(lengths, count - 1))
-    prove lengths[..end][..at] == lengths[..at]
     no_cuts_get_further(lengths, count - 1, at)
-    if before < end {
-      run_is_stretch(lengths[..end][at..], before - at, end - at)
-      prove lengths[..end][at..][before - at..end - at] == lengths[before..][..end - before]
-    }
+    if before < end { run_is_stretch(lengths[..end][at..], before - at, end - at) }
   }
 }
 
@@ -185,7 +154,6 @@ pub proof fn nearby_year_fails(lengths: [Int], most: Int, last: Int, tried: Int)
   spec size = months_in_longest(year, most) + 1
   if can_be_cut(other, most) {
     run_can_be_cut(other, most, last - tried, last - tried + size)
-    prove other[last - tried..last - tried + size] == year[..size]
     no_cuts_get_further(year, most, size)
   }
 }
@@ -212,16 +180,10 @@ proof fn cut_is_among(lengths: [Int], most: Int, from: Int, to: Int) {
   spec at = last_cut(lengths, most)
   if at <= from {
     run_is_stretch(lengths[at..], from - at, to - at)
-    prove lengths[at..][from - at..to - at] == lengths[from..to]
   } else if at < to {
     one_more_stretch(lengths[at..], 0, 1)
   } else {
-    prove lengths[..at][from..to] == lengths[from..to]
     cut_is_among(lengths[..at], most - 1, from, to)
-    prove lengths[..at][..cut] == lengths[..cut]
-    prove lengths[..at][cut..] == lengths[cut..][..at - cut]
-      and lengths[at..] == lengths[cut..][at - cut..]
-    one_more_stretch(lengths[cut..], at - cut, most - before)
   }
 }
 
@@ -233,7 +195,6 @@ pub proof fn earlier_year_fails(lengths: [Int], most: Int, last: Int, tried: Int
 
   spec year = turned(lengths, tried)
   if can_be_cut(year, most) {
-    prove year[last - tried..lengths.size - tried] == lengths[last..]
     cut_is_among(year, most, last - tried, lengths.size - tried)
     spec (cut, before) = cut_among(year, most, lengths.size - tried)
     cuts_add_up(year[cut..], most - before, year[..cut], before)

@@ -110,8 +110,6 @@ pub proof fn day_has_a_month(layout: Layout, day: Int) {
 
   years.peeling_finds_part(layout.cycles, 0, day)
   years.year_follows_rules(rules, layout.cycles, layout.origin_year, part_at(layout.cycles, 0, day))
-  months_are_in_order(rules, months, 0, 0)
-  prove 0 <= part < months.count
   if part >= months.count - months.last {
     months_are_in_order(rules, months, months.count - months.last, part)
   } else {
@@ -147,8 +145,6 @@ pub proof fn one_function_gives_day(layout: Layout, day: Int) {
 
   day_has_a_month(layout, day)
   one_function_gives_months(layout.rules, layout.months, layout.part_on(day))
-  affine.start_is_first(f, layout.part_on(day), day_of_year)
-  affine.start_is_first(f, layout.part_on(day) + 1, day_of_year)
 }
 
 pub proof fn is_in_same_month(layout: Layout, day: Int, other: Int) {
@@ -181,8 +177,6 @@ pub proof fn given_date_is_right(layout: Layout, day: Int, date: Date) {
 
   day_has_a_month(layout, day)
   years.peeling_finds_part(layout.cycles, 0, day)
-  prove layout.shifted_year(date) == part_at(layout.cycles, 0, day)
-  prove layout.month_part(date) == layout.part_on(day)
 }
 
 pub proof fn real_dates_have_days(layout: Layout, date: Date) {
@@ -263,11 +257,11 @@ pub proof fn next_day_is_counted(layout: Layout, day: Int, date: Date, next: Dat
     Date(date.year() +% 1, u16(first_month), 1)
   }
 
-  only_one_month_is_empty(rules, date.year(), date.month() + 1)
   only_one_month_is_empty(rules, date.year() + 1, 1)
-  dates_compare_by_parts(date, counted)
   dates_compare_by_parts(next, counted)
   prove date.day() <= rules.days_in(date.year(), date.month()) <= 65_535
+
+  // It's the date that counting gives, and the first real one after `date`.
   prove rules.is_day_after(date, counted)
   prove date < counted and not next < counted and rules.has_date(counted)
 

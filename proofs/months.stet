@@ -12,16 +12,12 @@ proof fn turned_is_year(lengths: [Int], last: Int) {
 proof fn year_is_turned(rules: Rules, lengths: [Int], last: Int) {
   require rules.has_longest_months(lengths), may_come_last(rules, last)
   claim year_after(rules, last) == turned(lengths, last)
-
-  prove lengths[last..] == rules.months[last..] and lengths[..last - 1] == rules.months[..last - 1]
 }
 
 proof fn first_piece_is_modest(year: [Int], piece: Piece) {
   require is_year(year), piece.is_in(year), piece.from == 0
   claim piece.f.starts_at_zero() and piece.f.is_modest() and piece.f.multiplier <= 2 * year.size
   claim if piece.to == year.size { piece.f.has_parts(year) }
-
-  cuts.run_is_year(year, 0, piece.to)
 }
 
 proof fn year_has_months(rules: Rules, months: Months) {
@@ -47,7 +43,6 @@ pub proof fn months_are_in_order(rules: Rules, months: Months, part: Int, later:
 
   year_has_months(rules, months)
   affine.starts_rise(year_after(rules, months.last), part, later)
-  affine.starts_rise(year_after(rules, months.last), later, months.count)
 }
 
 pub proof fn month_has_its_length(rules: Rules, months: Months, month: Int) {
@@ -65,12 +60,7 @@ pub proof fn month_has_its_length(rules: Rules, months: Months, month: Int) {
     end <= rules.months.sum()
   }
 
-  spec year = year_after(rules, months.last)
   months_are_in_order(rules, months, part, part + 1)
-  year_has_months(rules, months)
-  prove end == start + year[part]
-  prove year[part]
-    == rules.months[month - 1] + Int(month == months.last and not rules.leap_cycles.is_empty())
 }
 
 // Which of the first `parts` parts a day is in.
@@ -96,7 +86,6 @@ pub proof fn one_function_gives_months(rules: Rules, months: Months, part: Int) 
   claim end == min(f.start(part + 1), month_start(rules, months.last, months.count))
 
   year_has_months(rules, months)
-  months_are_in_order(rules, months, part, part + 1)
   prove f.has_parts(year_after(rules, months.last))
 }
 
@@ -107,9 +96,6 @@ proof fn stretches_give_part(rules: Rules, months: Months, part: u32) {
     month_start(rules, months.last, part),
     month_start(rules, months.last, part + 1),
   )
-
-  year_has_months(rules, months)
-  prove months.stretches.gives(year_after(rules, months.last))
 }
 
 pub proof fn date_is_exact(rules: Rules, months: Months, year: u32, day: u32, part: Int) {
@@ -124,7 +110,6 @@ pub proof fn date_is_exact(rules: Rules, months: Months, year: u32, day: u32, pa
   claim date.day() == day - start + 1
 
   stretches_give_part(rules, months, u32(part))
-  prove months.stretches.split(day).0 == part and months.stretches.split(day).1 == day - start
 }
 
 pub proof fn place_is_exact(rules: Rules, months: Months, date: Date) {

@@ -16,8 +16,6 @@ pub proof fn stages_find_day(staged: Staged, layout: Layout, days: Reach, day: I
   require staged.has_layout(layout, days), layout.is_date_of(day, date), 0 <= day < days
   claim staged.day_of(date) is some((found, _)) and found == day
 
-  prove peel_down_to(staged.stages, layout.cycles, 0, u32(day))
-
   is_in_one_part(layout.cycles, 0, day, layout.shifted_year(date), layout.day_of_year(date))
   months.place_is_exact(layout.rules, layout.months, date)
   year_proofs.year_is_at_most_day(layout.cycles, day)

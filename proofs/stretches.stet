@@ -41,7 +41,6 @@ proof fn terms_are_modest(f: Affine, run: [Int]) {
   require is_year(run), is_fitted(f, run)
   claim f.is_modest() and f.addend < f.divisor and f.multiplier <= f.divisor + 1
 
-  affine.starts_rise(run, 0, run.size)
   affine.starts_rise(run, 0, 1)
   prove f.start(1) >= 1 and f.start(run.size) >= run.size
 }
@@ -49,16 +48,12 @@ proof fn terms_are_modest(f: Affine, run: [Int]) {
 proof fn part_shift_is_enough(f: Affine, run: [Int], day: Int) {
   require is_year(run), is_fitted(f, run), 0 <= day < run.sum()
   claim (day + 1) * f.divisor <= 1 << part_shift and f.value(day) < run.size
-
-  affine.start_is_first(f, run.size, day)
 }
 
 proof fn start_shift_is_enough(f: Affine, run: [Int], n: Int) {
   require is_year(run), is_fitted(f, run), 0 <= n <= run.size
   claim (n + 1) * f.multiplier <= 1 << start_shift and 0 <= f.start(n) <= run.sum() + (1 << 31)
 
-  affine.starts_are_in_order(f, n, run.size)
-  affine.starts_rise(run, run.size - 1, run.size)
   prove f.start(run.size) <= f.start(run.size - 1) + (1 << 31)
 }
 
@@ -105,13 +100,7 @@ proof fn own_slot_is_found(
       and (stretches.first_days[at] <= day) == (at <= slot)
   } by {
     prove stretches.holds(at, lengths, pieces[at])
-    if at < slot { pieces_are_in_order(lengths, pieces, at, slot) }
-    if at <= slot {
-      affine.starts_rise(lengths, pieces[at].from, part)
-    } else {
-      pieces_are_in_order(lengths, pieces, slot, at)
-      affine.starts_rise(lengths, part + 1, pieces[at].from)
-    }
+    if at > slot { pieces_are_in_order(lengths, pieces, slot, at) }
   }
 
   slot_is_found(stretches.first_parts, stretches.count, part, slot)
@@ -132,12 +121,7 @@ proof fn piece_gives_part(lengths: [Int], piece: Piece, part: Int) {
   claim first + piece.f.start(n + 1) < 1 << 32
 
   spec run = lengths[piece.from..piece.to]
-  cuts.run_is_year(lengths, piece.from, piece.to)
-  affine.starts_rise(lengths, piece.from, part)
-  affine.starts_rise(lengths, part, part + 1)
-  affine.starts_rise(lengths, part + 1, piece.to)
   start_shift_is_enough(piece.f, run, n + 1)
-  prove start == first + run[..n].sum() and end == first + run[..n + 1].sum()
 }
 
 proof fn slot_gives_day(
@@ -180,7 +164,6 @@ proof fn slot_gives_part(
 
   claim stretches.gives_part(part, start, end)
 
-  affine.starts_rise(lengths, part, part + 1)
   own_slot_is_found(stretches, lengths, pieces, slot, part, u32(start))
   slot_gives_day(stretches, lengths, pieces[slot], slot, part, u32(start))
   prove every day in start..end {
