@@ -569,3 +569,17 @@ test "the stages vouch for every date but a leap day" {
     expect stages.day(date) == (day + calendar.days_since_origin, date != Date(4, 3, 1))
   }
 }
+
+// These ranges are from before there were stretches. Which month ends the year would move them.
+test "a calendar that can be one stretch keeps its range" {
+  (rules, first_day, last_day) = each(
+    (samples.gregorian, -2_147_480_109, 2_147_483_646),
+    (samples.tidewatch, -1_490_375_844, 1_490_376_197),
+    (samples.ember, -2_147_483_639, 2_147_483_646),
+    (Rules { months: earth_months }, -2_147_483_646, 2_147_483_646),
+    (Rules { months: [31, 31, 31, 30, 30, 30] }, -2_147_483_619, 2_147_483_646),
+  )
+
+  calendar = Calendar(rules)
+  expect calendar.first_day == first_day and calendar.last_day == last_day
+}
