@@ -229,7 +229,9 @@ pub inline fn Months.place(self, date: Date) -> (Int, Int, Bool)? {
   month = u32(date.month())
   if not 1 <= month <= @count { return none }
   is_next_year = month <= @last
-  part = (if is_next_year { month + @count } else { month }) - @last - 1
+
+  // As an `if`, this would be a branch that scattered dates mispredict.
+  part = month + u32(is_next_year) * @count - @last - 1
   (start, end) = @stretches.bounds(part)
   day = Int(start) + date.day() - 1
   (Int(date.year()) - Int(is_next_year), day, start <= day < min(Int(end), @common_year_days))
