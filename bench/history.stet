@@ -76,7 +76,7 @@ fn main() {
 }
 
 // Months along a line, with the last one cut short. A little over half of the time, one is then
-// lengthened, which usually gets the rules refused.
+// lengthened, which usually makes more than one stretch.
 fn invent(edit rng: random.Rng) -> Rules {
   count = 4 + rng.below(37)
   parts = 1 + rng.below(12)

@@ -10,6 +10,12 @@ const batch_size = 1_000_000
 
 fn main() {
   for (name, rules) in samples.all { time_calendar(name, rules) }
+
+  // These have two stretches, and twelve.
+  persian = List.filled(6, 31) + List.filled(5, 30) + [29]
+  time_calendar("Persian", Rules { months: persian, leap_cycles: [4, 128] })
+  rising = List.filled_by(12, i => 10 + 2 * i)
+  time_calendar("12 stretches", Rules { months: rising, leap_cycles: [2, 10, 70, 630, 6930] })
 }
 
 fn time_calendar(name: Str, rules: Rules) {

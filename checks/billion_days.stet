@@ -1,5 +1,5 @@
-// Checks a billion days against counting. They're at the ends of each sample's range, where a shift
-// has drifted furthest. slow/every_day.stet checks the days in between too.
+// Checks over a billion days against counting. They're at the ends of each sample's range, where a
+// shift has drifted furthest. slow/every_day.stet checks the days in between too.
 import almanac { Calendar }
 import almanac/samples
 import /test/plain/sweep { sweep }
