@@ -332,7 +332,7 @@ inline fn date_by(shortcut: Shortcut, staged: Box<Staged>?, offset: u32, day: i3
 
   parts = match staged {
     none => shortcut.date(u32.wrap(day) +% offset)
-    some(stages) => stages.date_out_of_line(u32.wrap(day) +% offset).parts()
+    some(stages) => stages.date_out_of_line(day, offset).parts()
   }
 
   parts.date()

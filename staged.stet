@@ -2,7 +2,6 @@
 //
 // Days count from an origin, which is the start of a cycle long before day 0. Negative years are
 // kept as their low 32 bits, which is why the sums wrap.
-import hint
 import cpu/simd512
 import ./date { Date }
 import ./months { Months }
@@ -54,12 +53,14 @@ inline fn Staged.date(self, day: u32) -> Date {
   @months.date(year, rest)
 }
 
-// A caller's loop over `to_date` can only be vectorized if the loop over stages stays out of it.
-pub fn Staged.date_out_of_line(self, day: u32) -> Date {
-  claim result == @date_of(day)
+// A caller's loop over `to_date` can only be vectorized if the loop over stages stays out of it. So
+// this goes through `dates`, which is too large for the compiler to inline.
+pub inline fn Staged.date_out_of_line(self, day: i32, offset: u32) -> Date {
+  claim result == @date_of(u32.wrap(day) +% offset)
 
-  hint.no_inline()
-  @date(day)
+  var dates = [Date(1, 1, 1)]
+  @dates([day], offset, edit dates)
+  dates[0]
 }
 
 // Dates each of `days`, once `offset` has been added to it.
@@ -68,6 +69,13 @@ pub simd fn Staged.dates(self, days: [i32], offset: u32, edit dates: [Date]) {
   claim every i in 0..days.size { dates[i] == @date_of(u32.wrap(days[i]) +% offset) }
 
   simd512.enable()
+
+  // A single day shouldn't wait for the loops below to be set up.
+  if days.size == 1 {
+    dates[0] = @date(u32.wrap(days[0]) +% offset)
+    return
+  }
+
   var at: Size = 0
   while at + lanes <= days.size {
     @date_lanes(days[at..at + lanes], offset, edit dates[at..at + lanes])
