@@ -1,5 +1,5 @@
 # almanac
-Turns an invented calendar's month and leap rules into a converter between day counts and dates. Converting takes only multiplies, adds, shifts and comparisons, with no division, searching or month tables. One core dates a billion days in one to three seconds.
+Turns an invented calendar's month and leap rules into a converter between day counts and dates. Converting takes only multiplies, adds, shifts and comparisons, with no division, searching or month tables. One core dates a billion days in one to four seconds.
 
 ## Using it
 Add it to your project with `stet add PATH/TO/almanac worlds/almanac`.
@@ -75,9 +75,9 @@ These are seconds for a billion random days, on one core of a shared Intel Xeon 
 | ember | 1 | 0 | 1.1 | 1.6 | 1.3 |
 | gregorian | 1 | 3 | 1.0 | 1.6 | 1.4 |
 | long_winter | 1 | 5 | 1.3 | 1.6 | 1.4 |
-| Persian months | 2 | 2 | 2.3 | 15 | 16 |
-| highfeast | 11 | 2 | 2.5 | 18 | 21 |
-| 10, 12, 14 and so on up to 32 | 12 | 5 | 3.1 | 25 | 25 |
+| Persian months | 2 | 2 | 2.4 | 17 | 18 |
+| highfeast | 11 | 2 | 2.4 | 20 | 25 |
+| 10, 12, 14 and so on up to 32 | 12 | 5 | 3.7 | 31 | 29 |
 
 - With a shortcut, batches in time order are faster still. Tiny ones are slower: a day takes about 15 ns in a batch of one, and 4 ns in a batch of ten.
 - With a shortcut, `to_date` and `to_day` are this fast where the compiler can vectorize the loop that calls them, as it can one that stores, sums or hashes the answers for a list. In any other loop they take about five times as long, and so does `to_day` if many of the dates are leap days.
