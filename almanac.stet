@@ -11,6 +11,7 @@ import ./date { dates_compare_by_parts }
 import ./months {
   Months, first_month_too_many, has_few_stretches, month_has_its_length, months_are_in_order,
 }
+import ./origin { Origin }
 import ./proofs/layout as layouts {
   Layout, dates_are_in_order, given_date_is_right, next_day_is_counted, real_dates_have_days,
 }
@@ -108,16 +109,12 @@ pub fn Calendar.new(rules: Rules) -> Calendar fails RulesError {
   cycles = rules.cycles()
   months = Months(rules)
 
-  // Day 0 goes as near to the middle of the exact range as whole cycles allow.
   reach = stage.longest_reach(cycles)
-  whole = cycles[cycles.size - 1]
-  cycles_back = (reach / 2 - months.days_before_new_year + whole.days / 2) / whole.days
-  days_since_origin = cycles_back * whole.days + months.days_before_new_year
-  origin_year = -cycles_back * whole.years
+  Origin { year: origin_year, days_to_day_zero: days_since_origin } =
+    Origin(cycles, 0, months.days_before_new_year, reach)
   spec layout = Layout { rules, cycles, months, origin_year }
   proof {
     new_year_is_within_year(rules, months)
-    whole_cycles_start(cycles, cycles_back)
     whole_cycles_start(cycles, 0)
     starts_grow(cycles, 0, 0, -origin_year)
   }

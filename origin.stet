@@ -1,0 +1,43 @@
+// Chooses the origin that both methods count from, which is the start of a cycle long before day 0.
+//
+// Years here are shifted years, as in months.stet. This is part of setup, so it's free to divide.
+import ./proofs/years as year_proofs { part_start }
+import ./rules { Cycle, are_nested }
+import ./shifted { Reach }
+
+pub data Origin { year: Int, days_to_day_zero: Int }
+
+// Day 0 is the given day of the given year. It goes as near to the middle of the `reach` days that
+// are exact as whole cycles allow.
+pub fn Origin.new(cycles: [Cycle], year: Int, day_of_year: Int, reach: Reach) -> Origin {
+  proved require are_nested(cycles) and 0 <= day_of_year <= cycles[0].days
+  proved require -(1 << 32) <= year <= 1 << 32 and reach >= 1 << 31
+  claim never panics
+  claim result.year <= year and result.year % cycles[cycles.size - 1].years == 0
+  claim result.days_to_day_zero == part_start(cycles, 0, year - result.year) + day_of_year
+  claim -(1 << 29) <= result.days_to_day_zero - reach / 2 <= 1 << 29
+
+  whole = cycles[cycles.size - 1]
+  years_into_cycle = year.floor_mod(whole.years)
+  days_into_cycle = days_in_first_years(cycles, years_into_cycle) + day_of_year
+  cycles_back = (reach / 2 - days_into_cycle + whole.days / 2) / whole.days
+  Origin {
+    year: year - years_into_cycle - cycles_back * whole.years,
+    days_to_day_zero: cycles_back * whole.days + days_into_cycle,
+  }
+}
+
+// The days in the first `years` years of the longest cycle.
+fn days_in_first_years(cycles: [Cycle], years: Int) -> Int {
+  proved require are_nested(cycles) and 0 <= years <= 1 << 30
+  claim never panics
+  claim result == part_start(cycles, 0, years)
+
+  var days = years * cycles[0].days
+  for index in 1..cycles.size {
+    ended = years / cycles[index].years
+    days += if index % 2 == 1 { ended } else { -ended }
+  }
+
+  days
+}
