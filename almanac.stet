@@ -1,6 +1,7 @@
 // Converts between day counts and the dates of an invented calendar, without dividing.
 //
-// Day 0 is the first day that year 1 has. The year before that is 0, and the one before that is -1.
+// Day 0 has the rules' start date, or else is the first day that year 1 has. The year before year 1
+// is 0, and the one before that is -1.
 
 pub module
 
@@ -31,7 +32,7 @@ pub type Date = date.Date
 pub type Rules = rules.Rules
 pub type RulesError = rules.RulesError
 
-// If years had one day each, the day after this would be in a year that doesn't fit in a Date.
+// No range goes past this day, so the day after any in the range is an i32 too.
 const latest_day = 0x7fff_fffe
 
 // A batch of at least this many days is shared among idle cores, in pieces. For a smaller one, it
@@ -90,8 +91,10 @@ pub DateError is Shown {
 }
 
 pub fn Calendar.new(rules: Rules) -> Calendar fails RulesError {
-  spec is_valid =
-    rules.has_valid_months() and rules.has_nested_cycles() and has_few_stretches(rules)
+  spec is_valid = rules.has_valid_months()
+    and rules.has_nested_cycles()
+    and rules.has_valid_start()
+    and has_few_stretches(rules)
 
   claim if succeeds { result.rules() == rules and is_valid }
   claim if is_valid and rules.repeats_soon() { succeeds }
@@ -107,11 +110,13 @@ pub fn Calendar.new(rules: Rules) -> Calendar fails RulesError {
   claim terminates
 
   cycles = rules.cycles()
+  start = rules.start()
   months = Months(rules)
 
   reach = stage.longest_reach(cycles)
+  (year, day_of_year, _) = months.place(start) else panic("the start date's month exists")
   Origin { year: origin_year, days_to_day_zero: days_since_origin } =
-    Origin(cycles, 0, months.days_before_new_year, reach)
+    Origin(cycles, year, day_of_year, reach)
   spec layout = Layout { rules, cycles, months, origin_year }
   proof {
     new_year_is_within_year(rules, months)
@@ -121,8 +126,11 @@ pub fn Calendar.new(rules: Rules) -> Calendar fails RulesError {
 
   found = Shortcut(cycles, months, origin_year)
 
-  first_day = i32(max(-days_since_origin, i32.min_value()))
-  last_day = i32(min(reach - 1 - days_since_origin, latest_day))
+  // Years of one day can outrun the years that a Date holds, and then the range stops short.
+  days_to_first_year = (Int(i32.min_value()) - start.year()) * cycles[0].days
+  days_to_last_year = (Int(i32.max_value()) - start.year()) * cycles[0].days
+  first_day = i32(max(-days_since_origin, max(days_to_first_year, i32.min_value())))
+  last_day = i32(min(reach - 1 - days_since_origin, min(days_to_last_year, latest_day)))
   offset = u32(days_since_origin)
   quick = found else placeholder
   stages: Box<Staged>? = if found is none {
@@ -335,17 +343,13 @@ inline fn date_by(shortcut: Shortcut, staged: Box<Staged>?, offset: u32, day: i3
   parts.date()
 }
 
-// Day 0 is the first day that year 1 has, and every other day in the range follows the one before.
+// Day 0 has the start date, and every other day in the range follows the one before.
 pub proof fn dates_match_counting(calendar: Calendar, day: i32) {
-  spec new_year = Date(1, u16(calendar.rules().month_from(1, 1)), 1)
-
-  claim calendar.to_date(0) == new_year
+  claim calendar.rules().is_day_zero(calendar.to_date(0))
   claim if calendar.first_day <= day < calendar.last_day {
     calendar.rules().is_day_after(calendar.to_date(day), calendar.to_date(day + 1))
   }
 
-  day_zero_starts_year_one(calendar.layout)
-  day_has_one_date(calendar, 0, new_year)
   if calendar.first_day <= day < calendar.last_day {
     date_is_right(calendar, day)
     spec since_origin = Int(day) + calendar.days_since_origin

@@ -583,3 +583,103 @@ test "a calendar that can be one stretch keeps its range" {
   calendar = Calendar(rules)
   expect calendar.first_day == first_day and calendar.last_day == last_day
 }
+
+fn gregorian_from(start_date: Date) -> Rules { Rules { ..samples.gregorian, start_date } }
+
+test "day 0 has the start date, and the other days count on or back from it" {
+  expect_dates(Calendar(gregorian_from(Date(1970, 1, 1))), [
+    (0, Date(1970, 1, 1)),
+    (-1, Date(1969, 12, 31)),
+    (11_016, Date(2000, 2, 29)),
+    (-719_162, Date(1, 1, 1)),
+  ])
+}
+
+test "leap years go by their numbers, wherever the start date falls" {
+  expect_dates(Calendar(gregorian_from(Date(1900, 2, 28))), [
+    (1, Date(1900, 3, 1)),
+    (1461, Date(1904, 2, 29)),
+    (-365, Date(1899, 2, 28)),
+  ])
+}
+
+test "a calendar of feasts can start in the middle of a year" {
+  expect_dates(Calendar(Rules { ..samples.highfeast, start_date: Date(1203, 5, 17) }), [
+    (-17, Date(1203, 4, 1)),
+    (0, Date(1203, 5, 17)),
+    (76, Date(1203, 8, 1)),
+    (77, Date(1203, 10, 1)),
+    (442, Date(1204, 9, 1)),
+    (11_016, Date(1233, 7, 15)),
+  ])
+}
+
+test "a calendar can start on the last day of a negative year" {
+  expect_dates(Calendar(Rules { months: [7, 13, 13], start_date: Date(-500, 3, 13) }), [
+    (1, Date(-499, 1, 1)),
+    (-33, Date(-501, 3, 13)),
+    (11_016, Date(-166, 3, 7)),
+    (16_501, Date(1, 1, 1)),
+  ])
+}
+
+test "the latest start year has a range around it, which leaves out year 1" {
+  calendar = Calendar(gregorian_from(Date(1_000_000_000, 1, 1)))
+  expect_dates(calendar, [
+    (59, Date(1_000_000_000, 2, 29)),
+    (500_000_000, Date(1_001_368_953, 7, 3)),
+    (-500_000_000, Date(998_631_046, 7, 1)),
+  ])
+
+  expect calendar.to_day(Date(1, 1, 1)) fails :out_of_range(Date(1, 1, 1))
+}
+
+test "the earliest start year has a range around it" {
+  months = List.filled(6, 31) + List.filled(5, 30) + [29]
+  rules = Rules { months, leap_cycles: [4, 128], start_date: Date(-1_000_000_000, 7, 1) }
+  expect_dates(Calendar(rules), [
+    (-1, Date(-1_000_000_000, 6, 31)),
+    (179, Date(-999_999_999, 1, 1)),
+    (-500_000_000, Date(-1_001_368_955, 10, 30)),
+  ])
+}
+
+test "a start year beyond the limits is refused for that, whether or not the date exists" {
+  year: i32 = each(1_000_000_001, -1_000_000_001, i32.max_value(), i32.min_value())
+  rules = gregorian_from(Date(year, each(1, 13), 1))
+  expect Calendar(rules) fails :start_year_out_of_range(year)
+}
+
+expect "{RulesError.start_year_out_of_range(1_000_000_001)}"
+  == "the start year 1000000001 has to be from -1000000000 to 1000000000"
+
+test "a start date that the calendar doesn't have is refused" {
+  (rules, start_date) = each(
+    (samples.gregorian, Date(1900, 2, 29)),
+    (samples.gregorian, Date(-1, 2, 29)),
+    (samples.gregorian, Date(2000, 2, 30)),
+    (samples.gregorian, Date(2000, 4, 31)),
+    (samples.gregorian, Date(2000, 1, 0)),
+    (samples.gregorian, Date(2000, 0, 1)),
+    (samples.gregorian, Date(2000, 13, 1)),
+    (samples.highfeast, Date(1203, 4, 2)),
+    (samples.highfeast, Date(1200, 9, 1)),
+    // These months are too uneven as well.
+    (Rules { months: rising(15) }, Date(1, 1, 11)),
+  )
+
+  expect Calendar(Rules { ..rules, start_date }) fails :no_such_start_date(start_date)
+}
+
+expect "{RulesError.no_such_start_date(Date(1900, 2, 29))}"
+  == "the calendar has no date 1900-02-29 to start on"
+
+test "with years of one day, the range stops at the last year that a Date holds" {
+  late = Calendar(Rules { months: [1], start_date: Date(1_000_000_000, 1, 1) })
+  expect (late.last_day, late.last_date) == (1_147_483_647, Date(i32.max_value(), 1, 1))
+  expect late.to_date(1_147_483_648) fails DayOutOfRange { .. }
+
+  early = Calendar(Rules { months: [1], start_date: Date(-1_000_000_000, 1, 1) })
+  expect (early.first_day, early.first_date) == (-1_147_483_648, Date(i32.min_value(), 1, 1))
+  expect early.to_date(-1_147_483_649) fails DayOutOfRange { .. }
+}

@@ -12,6 +12,9 @@ pub const max_cycle_days = 1 << 30
 // Converting does a little more for each stretch of even months that a calendar can have.
 pub const max_stretches = 12
 
+// The year of day 0 is at most this far from year 0.
+pub const max_start_year = 1_000_000_000
+
 pub data Rules {
   // The days in each month of a common year. The leap month may have 0, if there are leap cycles
   // and other months. It then only exists in leap years, and other years skip its number.
@@ -23,6 +26,9 @@ pub data Rules {
 
   // The month that ends with the leap day, counting from 1. If it's none, the last month does.
   leap_month: Int? = none,
+
+  // The date of day 0. If it's none, that's the first day that year 1 has.
+  start_date: Date? = none,
 }
 
 pub type RulesError =
@@ -34,6 +40,8 @@ pub type RulesError =
   | cycle_not_nested(Int)  // The cycle's years.
   | cycle_too_long
   | uneven_months(Int)  // The number of the month that would begin one stretch too many.
+  | start_year_out_of_range(Int)
+  | no_such_start_date(Date)
 
 pub RulesError is Shown {
   fn text(self) -> Text {
@@ -49,6 +57,9 @@ pub RulesError is Shown {
       :cycle_too_long => "the calendar has to repeat within {max_cycle_days} days"
       :uneven_months(month) =>
         "month {month} begins one more stretch of even months than the limit of {max_stretches}"
+      :start_year_out_of_range(year) =>
+        "the start year {year} has to be from {-max_start_year} to {max_start_year}"
+      :no_such_start_date(date) => "the calendar has no date {date} to start on"
     }
   }
 }
@@ -75,7 +86,7 @@ spec fn is_made_of(outer: Cycle, inner: Cycle, index: Int) -> Bool {
 // The number of the month that gets the leap day.
 internal fn Rules.month_of_leap_day(self) -> Int { @leap_month else @months.size }
 
-// These five are what the claims mean by counting. They read the rules as they're written, and
+// These six are what the claims mean by counting. They read the rules as they're written, and
 // share none of the code's arithmetic.
 pub spec fn Rules.is_leap(self, year: Int) -> Bool {
   @leap_cycles.count(years => years > 0 and year % years == 0) % 2 == 1
@@ -105,6 +116,11 @@ pub spec fn Rules.is_day_after(self, date: Date, next: Date) -> Bool {
   found == (year + 1, @month_from(year + 1, 1), 1)
 }
 
+pub spec fn Rules.is_day_zero(self, date: Date) -> Bool {
+  if @start_date is some(start) { return date == start }
+  date.year() == 1 and date.month() == @month_from(1, 1) and date.day() == 1
+}
+
 // Only a month that gets a leap day may have no others, and not if it's the only month.
 pub spec fn Rules.fewest_days(self, month: Int) -> Int {
   gets_leap_day = month == (@leap_month else @months.size) and not @leap_cycles.is_empty()
@@ -126,6 +142,13 @@ pub spec fn Rules.has_nested_cycles(self) -> Bool {
     @leap_cycles[i] > @leap_cycles[i - 1] and @leap_cycles[i] % @leap_cycles[i - 1] == 0
   }
 }
+
+pub spec fn Rules.has_valid_start(self) -> Bool {
+  start = @start_date else return true
+  is_start_year(start.year()) and @has_date(start)
+}
+
+pub spec fn is_start_year(year: Int) -> Bool { -1_000_000_000 <= year <= 1_000_000_000 }
 
 // Whether it would repeat within 2^30 days even if every year had a leap day.
 pub spec fn Rules.repeats_soon(self) -> Bool {
@@ -150,10 +173,48 @@ pub spec fn Rules.has_fault(self, error: RulesError) -> Bool {
     }
     :cycle_too_long => not @repeats_soon()
     :uneven_months(_) => false
+    :start_year_out_of_range(year) =>
+      @start_date is some(start) and start.year() == year and not is_start_year(year)
+    :no_such_start_date(date) =>
+      @start_date == date and is_start_year(date.year()) and not @has_date(date)
   }
 }
 
 spec fn can_follow(years: Int, before: Int) -> Bool { 0 < before < years and years % before == 0 }
+
+// The date of day 0.
+internal fn Rules.start(self) -> Date fails RulesError {
+  proved require @has_valid_months() and @has_nested_cycles()
+  claim never panics
+  claim succeeds == @has_valid_start()
+  claim if succeeds {
+    @is_day_zero(result) and @has_date(result) and is_start_year(result.year())
+  }
+
+  claim if fails RulesError(error) { @has_fault(error) }
+
+  start = @start_date else return Date(1, if @month_length(1, 1) > 0 { 1 } else { 2 }, 1)
+  if not -max_start_year <= start.year() <= max_start_year {
+    fail :start_year_out_of_range(start.year())
+  }
+
+  if not 1 <= start.day() <= @month_length(start.year(), start.month()) {
+    fail :no_such_start_date(start)
+  }
+
+  start
+}
+
+// It's 0 for a month that the year doesn't have.
+fn Rules.month_length(self, year: i32, month: u16) -> Int {
+  proved require @has_valid_months() and @has_nested_cycles()
+  claim never panics
+  claim result == @days_in(year, month)
+
+  if not 1 <= month <= @months.size { return 0 }
+  cycles_ended = @leap_cycles.count(years => year % years == 0)
+  @months[month - 1] + if month == @month_of_leap_day() { cycles_ended % 2 } else { 0 }
+}
 
 // The days in each month of the calendar's longest year.
 internal fn Rules.longest_months(self) -> List<Int> fails RulesError {

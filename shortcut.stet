@@ -13,7 +13,7 @@ import ./proofs/years as year_proofs {
   cycle_at, part_at, part_start, peeling_finds_part, repeats, rest_at, rest_is_short, splitter,
   starts_near_mean, years_at,
 }
-import ./rules { Cycle, Rules, are_nested }
+import ./rules { Cycle, Rules, are_nested, max_start_year }
 import ./way_back { WayBack }
 
 part batch, proofs/batch, proofs/shortcut
@@ -63,7 +63,8 @@ fn any_shortcut() -> Shortcut {
 // Returns none if the calendar needs more steps, or finer multipliers.
 pub fn Shortcut.new(cycles: [Cycle], months: Months, origin_year: Int) -> Shortcut? {
   proved require are_nested(cycles) and months.is_within_limits()
-  proved require -(3 << 30) <= origin_year * cycles[0].days <= 0
+  proved require origin_year <= max_start_year
+  proved require (origin_year + max_start_year + 1) * cycles[0].days >= -(3 << 30)
   claim never panics
   claim if result is some(shortcut) { shortcut.follows(cycles, months, origin_year) }
 

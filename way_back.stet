@@ -42,7 +42,8 @@ pub type WayBack {
 // Returns none unless it's exact for every date in the first 2^32 days.
 pub fn WayBack.new(cycles: [Cycle], months: Months, origin_year: Int) -> WayBack? {
   proved require are_nested(cycles) and months.is_within_limits() and months.count < 1 << 15
-  proved require months.has_one_stretch() and -(1 << 31) <= origin_year <= 0
+  proved require months.has_one_stretch() and -(1 << 31) <= origin_year <= 1 << 30
+  proved require cycles[0].days >= 4
   claim never panics
   claim if result is some(way) { way.follows(cycles, months, origin_year) }
 

@@ -16,7 +16,6 @@ pub spec data Layout { rules: Rules, cycles: List<Cycle>, months: Months, origin
 pub spec fn Layout.is_valid(self) -> Bool {
   @rules.has_cycles(@cycles)
     and @months.follows(@rules)
-    and @origin_year <= 0
     and @origin_year % cycle_at(@cycles, @cycles.size).years == 0
 }
 

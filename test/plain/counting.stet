@@ -32,8 +32,23 @@ pub fn first_date_from(rules: Rules, from_year: i32, from_month: Int) -> Date {
   }
 }
 
+// The date of day 0.
+pub fn start(rules: Rules) -> Date { rules.start_date else first_date_from(rules, 1, 1) }
+
 // The day on which a year starts.
 pub fn new_year(rules: Rules, year: Int) -> Int {
+  days_from_year_one(rules, year) - days_to_start(rules)
+}
+
+// The days from the start of year 1 to day 0.
+fn days_to_start(rules: Rules) -> Int {
+  date = start(rules)
+  var days = days_from_year_one(rules, date.year()) + date.day() - 1
+  for month in 1..Int(date.month()) { days += month_days(rules, date.year(), month) }
+  days
+}
+
+fn days_from_year_one(rules: Rules, year: Int) -> Int {
   var days = (year - 1) * rules.months.sum()
   for index, years in rules.leap_cycles {
     times = (year - 1).floor_div(years)
@@ -45,13 +60,18 @@ pub fn new_year(rules: Rules, year: Int) -> Int {
 
 // Finds a date that's too far away to count to, by searching for its year and then its month.
 pub fn date_of(rules: Rules, day: Int) -> Date {
+  since_year_one = day + days_to_start(rules)
   var year = -(1 << 31), too_late = 1 << 31
   while year + 1 < too_late {
     middle = (year + too_late).floor_div(2)
-    if new_year(rules, middle) <= day { year = middle } else { too_late = middle }
+    if days_from_year_one(rules, middle) <= since_year_one {
+      year = middle
+    } else {
+      too_late = middle
+    }
   }
 
-  var month = 1, rest = day - new_year(rules, year)
+  var month = 1, rest = since_year_one - days_from_year_one(rules, year)
   while rest >= month_days(rules, year, month) {
     rest -= month_days(rules, year, month)
     month += 1
