@@ -94,12 +94,31 @@ fn uneven_rules() -> Rules {
   Rules { months, leap_cycles, leap_month: last + 1 - after_leap }
 }
 
-fn any_rules() -> Rules {
+// A date that the rules have. It's often at the limits, or next to a leap day or a missing one.
+fn any_start(rules: Rules) -> Date {
+  limit = 1_000_000_000
+  near = sim.one_of([-limit, limit, Sim.below(2 * limit) - limit, Sim.below(4000) - 2000])
+  years = sim.one_of([1] + rules.leap_cycles)
+  year = i32((near / years * years + sim.one_of([0, 0, -1, 1])).clamp(-limit, limit))
+
+  (count, leap_month) = (rules.months.size, rules.month_of_leap_day())
+  var month = sim.one_of([1, count, leap_month, leap_month % count + 1, 1 + Sim.below(count)])
+  if counting.month_days(rules, year, month) == 0 { month = month % count + 1 }
+  length = counting.month_days(rules, year, month)
+  Date(year, u16(month), u16(sim.one_of([1, length, 1 + Sim.below(length)])))
+}
+
+fn rules_from_year_one() -> Rules {
   match Sim.below(3) {
     0 => ordinary_rules()
     1 => extreme_rules()
     else => uneven_rules()
   }
+}
+
+fn any_rules() -> Rules {
+  rules = rules_from_year_one()
+  if Sim.below(2) == 0 { rules } else { Rules { ..rules, start_date: any_start(rules) } }
 }
 
 // Counts forward a day at a time over those of the days that are in range, and converts both ways.
@@ -140,7 +159,7 @@ test "any calendar matches counting, wherever it's most likely to slip" (_seed: 
   trace(rules)
   calendar = Calendar(rules)
   expect calendar.first_day <= -500_000_000 and calendar.last_day >= 500_000_000
-  expect calendar.to_date(0) == counting.first_date_from(rules, 1, 1)
+  expect calendar.to_date(0) == counting.start(rules)
 
   somewhere = calendar.first_day + Sim.below(Int(calendar.last_day) - calendar.first_day)
   for day in [calendar.first_day, 0, somewhere, calendar.last_day] {
@@ -311,7 +330,10 @@ test "a date is accepted just when it exists and is in range" (_seed: u8) {
   last = counting.date_of(rules, calendar.last_day)
   expect (calendar.first_date, calendar.last_date) == (first, last)
 
-  years = [i32.min_value(), first.year() - 1, first.year(), -1, 0, 1, last.year(), i32.max_value()]
+  start = counting.start(rules).year()
+  var years: List<i32> = [i32.min_value(), first.year(), -1, 0, 1, last.year(), i32.max_value()]
+  if first.year() > i32.min_value() { years.push(first.year() - 1) }
+  years += [start] + rules.leap_cycles.map(cycle => i32(start / cycle * cycle))
   leap_month = rules.month_of_leap_day()
   for year in years + rules.leap_cycles.map(cycle => i32(cycle)) {
     for month in [0, 1, leap_month, rules.months.size, rules.months.size + 1, 65_535] {
@@ -337,7 +359,8 @@ test "a date far outside the range isn't taken for one inside it" (year: i32, mo
   calendar = Calendar(rules)
 
   // The second is about a multiple of 2^32 days from day 0.
-  for tried in [year, i32.wrap(((Int(year) % 8) << 32) / rules.months.sum())] {
+  years_away = ((Int(year) % 8) << 32) / rules.months.sum()
+  for tried in [year, i32.wrap(counting.start(rules).year() + years_away)] {
     date = Date(tried, u16(month % 8), u16(day % 16))
     if date < calendar.first_date or date > calendar.last_date {
       expect calendar.to_day(date) fails :out_of_range(date)
@@ -682,4 +705,71 @@ test "with years of one day, the range stops at the last year that a Date holds"
   early = Calendar(Rules { months: [1], start_date: Date(-1_000_000_000, 1, 1) })
   expect (early.first_day, early.first_date) == (-1_147_483_648, Date(i32.min_value(), 1, 1))
   expect early.to_date(-1_147_483_649) fails DayOutOfRange { .. }
+}
+
+test "the shortest years match counting from the limits of the start year" {
+  months: List<Int> = each([1], [2], [1, 1], [8, 8])
+  start_date = Date(each(-1_000_000_000, 1_000_000_000), 1, 1)
+  rules = Rules { months, leap_cycles: each([], [1], [2, 6], [500_000]), start_date }
+  calendar = Calendar(rules)
+  expect calendar.first_day <= -500_000_000 and calendar.last_day >= 500_000_000
+  for day in [calendar.first_day, 0, calendar.last_day] {
+    expect_counting(rules, calendar, Int(day) - 20, Int(day) + 20)
+  }
+}
+
+test "the longest cycles leave 500 million days on each side of a start anywhere in them" {
+  years = each(2_941_758, 2_941_757)
+  start_date = Date(i32(years * each(-8..=8) / 8), each(1, 2), 1)
+  rules = Rules { months: [183, 182], leap_cycles: [years], start_date }
+  calendar = Calendar(rules)
+  expect calendar.first_day <= -500_000_000 and calendar.last_day >= 500_000_000
+  for day in [calendar.first_day, 0, calendar.last_day] {
+    expect_counting(rules, calendar, Int(day) - 2, Int(day) + 2)
+  }
+}
+
+test "a start date is accepted just when it exists, and counting goes on from it" {
+  base = Rules { months: [2, each(0, 1), 3], leap_cycles: [2, 6], leap_month: 2 }
+  for year in -7..=7 {
+    for month in 0..=4 {
+      for day in 0..=4 {
+        start_date = Date(i32(year), u16(month), u16(day))
+        rules = Rules { ..base, start_date }
+        if counting.exists(base, start_date) {
+          expect Calendar(rules).to_date(0) == start_date
+          expect_counting(rules, Calendar(rules), -8, 8)
+        } else {
+          expect Calendar(rules) fails :no_such_start_date(start_date)
+        }
+      }
+    }
+  }
+}
+
+// This is what a caller had to do by hand.
+test "a start date only moves the days, and keeps the way that they're converted" (_seed: u8) {
+  rules = rules_from_year_one()
+  trace(rules)
+  unmoved = Calendar(rules)
+  moved_by = Sim.below(1_000_000_000) - 500_000_000
+  moved = Calendar(Rules { ..rules, start_date: unmoved.to_date(moved_by) })
+  for day in [-500_000_000, -1, 0, 1, 500_000_000] {
+    if moved.has_day(day - moved_by) {
+      expect moved.to_date(day - moved_by) == unmoved.to_date(day)
+    }
+  }
+
+  expect moved.has_shortcut() == unmoved.has_shortcut()
+  far = Calendar(Rules { ..rules, start_date: any_start(rules) })
+  expect far.has_shortcut() == unmoved.has_shortcut()
+}
+
+test "starting on the first day of year 1 is the same as giving no start date" (_seed: u8) {
+  rules = rules_from_year_one()
+  trace(rules)
+  (without, given) =
+    (Calendar(rules), Calendar(Rules { ..rules, start_date: counting.start(rules) }))
+  expect (given.first_day, given.first_date) == (without.first_day, without.first_date)
+  expect (given.last_day, given.last_date) == (without.last_day, without.last_date)
 }
