@@ -11,6 +11,11 @@ const batch_size = 1_000_000
 fn main() {
   for (name, rules) in samples.all { time_calendar(name, rules) }
 
+  // A start date should make no difference, with a shortcut or without.
+  start_date = Date(1203, 5, 17)
+  time_calendar("gregorian from {start_date}", Rules { ..samples.gregorian, start_date })
+  time_calendar("highfeast from {start_date}", Rules { ..samples.highfeast, start_date })
+
   // These have two stretches, and twelve.
   persian = List.filled(6, 31) + List.filled(5, 30) + [29]
   time_calendar("Persian", Rules { months: persian, leap_cycles: [4, 128] })

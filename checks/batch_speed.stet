@@ -2,8 +2,8 @@
 // dates are right. The calendars with no shortcut have so many months that a search would show.
 import almanac { Calendar, Date, Rules }
 import random
-import almanac/samples
 import /test/plain/counting
+import /test/plain/sweep { calendars }
 
 const limit = 10s
 
@@ -11,7 +11,7 @@ const limit = 10s
 const batch_size = 10_000
 
 fn main() {
-  for (name, rules) in samples.all { check(name, rules) }
+  for (name, rules) in calendars() { check(name, rules) }
   check("many months", Rules { months: List.filled(65_534, 3) + [1], leap_cycles: [4, 100, 400] })
   fine = List.filled_by(10_000, i => 60_000 + (i + 1) * 3001 / 9973 - i * 3001 / 9973)
   check("long months", Rules { months: fine })

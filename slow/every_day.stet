@@ -1,10 +1,10 @@
-// Checks every day in each sample's range against counting. It takes a few minutes.
+// Checks every day in each sample's range against counting, with and without a start date. It takes
+// several minutes.
 import almanac { Calendar }
-import almanac/samples
-import /test/plain/sweep { sweep }
+import /test/plain/sweep { calendars, sweep }
 
 fn main() {
-  for (name, rules) in samples.all {
+  for (name, rules) in calendars() {
     calendar = Calendar(rules)
     sweep(name, rules, calendar.first_day, calendar.last_day)
   }
