@@ -10,16 +10,14 @@ import cpu/simd512
 import ./affine
 import ./date { dates_compare_by_parts }
 import ./months {
-  Months, first_month_too_many, has_few_stretches, month_has_its_length, months_are_in_order,
+  Months, first_month_too_many, has_few_stretches, month_has_its_length, place_is_exact,
 }
 import ./origin { Origin }
 import ./proofs/layout as layouts {
   Layout, dates_are_in_order, given_date_is_right, next_day_is_counted, real_dates_have_days,
 }
 import ./proofs/division
-import ./proofs/years as year_proofs {
-  part_at, part_start, peeling_finds_part, starts_grow, whole_cycles_start,
-}
+import ./proofs/years as year_proofs { part_start, starts_grow }
 import ./rules
 import ./shortcut { Shortcut, placeholder, shortcut_is_exact }
 import ./stage
@@ -100,7 +98,9 @@ pub fn Calendar.new(rules: Rules) -> Calendar fails RulesError {
   claim if is_valid and rules.repeats_soon() { succeeds }
   claim if fails RulesError(error) {
     if error is :uneven_months(month) {
-      not has_few_stretches(rules) and month == first_month_too_many(rules)
+      rules.has_valid_start()
+        and not has_few_stretches(rules)
+        and month == first_month_too_many(rules)
     } else {
       rules.has_fault(error)
     }
@@ -114,15 +114,12 @@ pub fn Calendar.new(rules: Rules) -> Calendar fails RulesError {
   months = Months(rules)
 
   reach = stage.longest_reach(cycles)
+  proof start_has_a_place(rules, months, start)
   (year, day_of_year, _) = months.place(start) else panic("the start date's month exists")
   Origin { year: origin_year, days_to_day_zero: days_since_origin } =
     Origin(cycles, year, day_of_year, reach)
-  spec layout = Layout { rules, cycles, months, origin_year }
-  proof {
-    new_year_is_within_year(rules, months)
-    whole_cycles_start(cycles, 0)
-    starts_grow(cycles, 0, 0, -origin_year)
-  }
+  spec layout = Layout { rules, cycles, months, origin_year, start }
+  proof start_is_day_zero(layout, days_since_origin)
 
   found = Shortcut(cycles, months, origin_year)
 
@@ -350,6 +347,7 @@ pub proof fn dates_match_counting(calendar: Calendar, day: i32) {
     calendar.rules().is_day_after(calendar.to_date(day), calendar.to_date(day + 1))
   }
 
+  day_has_one_date(calendar, 0, calendar.layout.start)
   if calendar.first_day <= day < calendar.last_day {
     date_is_right(calendar, day)
     spec since_origin = Int(day) + calendar.days_since_origin

@@ -43,7 +43,7 @@ pub type WayBack {
 pub fn WayBack.new(cycles: [Cycle], months: Months, origin_year: Int) -> WayBack? {
   proved require are_nested(cycles) and months.is_within_limits() and months.count < 1 << 15
   proved require months.has_one_stretch() and -(1 << 31) <= origin_year <= 1 << 30
-  proved require cycles[0].days >= 4
+  proved require cycles[0].days >= 5
   claim never panics
   claim if result is some(way) { way.follows(cycles, months, origin_year) }
 

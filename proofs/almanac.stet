@@ -2,7 +2,7 @@
 
 part of almanac
 
-// Whether the range is within the days that the method is exact for, and day 0 starts year 1.
+// Whether the range is within the days that the method is exact for, and day 0 has the start date.
 spec fn is_exact(
   layout: Layout,
   shortcut: Shortcut,
@@ -14,8 +14,10 @@ spec fn is_exact(
   -Int(offset) <= first_day <= 0 <= last_day <= latest_day
     and Int(last_day) + offset < 1 << 32
     and layout.is_valid()
-    and offset
-      == part_start(layout.cycles, 0, -layout.origin_year) + layout.months.days_before_new_year
+    and layout.rules.is_day_zero(layout.start)
+    and layout.is_date_of(offset, layout.start)
+    and is_near_start(layout, first_day)
+    and is_near_start(layout, last_day)
     and match staged {
       none => shortcut.has_layout(layout)
       some(stages) => stages.has_layout(layout, Int(last_day) + offset + 1)
@@ -26,46 +28,46 @@ spec fn Calendar.is_date_of(self, day: Int, date: Date) -> Bool {
   @layout.is_valid() and @layout.is_date_of(day + @days_since_origin, date)
 }
 
-// If year 1 skips month 1, then the shifted year that would end with that month ends on day -1.
-proof fn day_zero_starts_year_one(layout: Layout) {
-  spec start = part_start(layout.cycles, 0, -layout.origin_year)
-  spec new_year = Date(1, u16(layout.rules.month_from(1, 1)), 1)
+// A start date that exists has a place in its shifted year.
+proof fn start_has_a_place(rules: Rules, months: Months, start: Date) {
+  require months.follows(rules), rules.has_date(start)
+  claim months.place(start) is some((year, day, _))
+    and start.year() - 1 <= year <= start.year()
+    and 0 <= day <= rules.months.sum()
 
+  place_is_exact(rules, months, start)
+  month_has_its_length(rules, months, start.month())
+}
+
+proof fn start_is_day_zero(layout: Layout, offset: Int) {
+  require layout.is_valid(), layout.rules.has_date(layout.start)
+  require layout.months.place(layout.start) is some((year, day, _))
+    and year >= layout.origin_year
+    and offset == part_start(layout.cycles, 0, year - layout.origin_year) + day
+
+  claim layout.is_date_of(offset, layout.start)
+
+  place_is_exact(layout.rules, layout.months, layout.start)
+  real_dates_have_days(layout, layout.start)
+}
+
+// Whether the day is near enough to day 0 that its year fits in a Date, even with no leap days.
+spec fn is_near_start(layout: Layout, day: Int) -> Bool {
   require layout.is_valid()
 
-  claim layout.is_date_of(start + layout.months.days_before_new_year, new_year)
-
-  spec (rules, months) = (layout.rules, layout.months)
-  layouts.only_one_month_is_empty(rules, 1, 1)
-  real_dates_have_days(layout, new_year)
-  if rules.days_in(1, 1) == 0 {
-    year_proofs.year_follows_rules(rules, layout.cycles, layout.origin_year, -layout.origin_year)
-    months_are_in_order(rules, months, 0, 0)
-  }
+  (year, days) = (Int(layout.start.year()), layout.cycles[0].days)
+  (-(1 << 31) - year) * days <= day <= ((1 << 31) - 1 - year) * days
 }
 
-proof fn new_year_is_within_year(rules: Rules, months: Months) {
-  require months.follows(rules)
-  claim 0 <= months.days_before_new_year <= rules.months.sum()
-}
-
-// A year has at least one day, so a year is never further from year 1 than its days are from day 0.
 proof fn year_fits(layout: Layout, offset: Int, day: Int) {
-  spec (cycles, years) = (layout.cycles, -layout.origin_year)
+  require layout.is_valid(), offset >= 0, day + offset >= 0
+  require layout.is_date_of(offset, layout.start), is_near_start(layout, day)
 
-  require layout.is_valid(), day + offset >= 0
-  require offset == part_start(cycles, 0, years) + layout.months.days_before_new_year
+  claim -(1 << 31) <= layout.year_on(day + offset) < 1 << 31
 
-  claim min(day, 0) <= layout.year_on(day + offset) <= max(day, 0) + 1
-
-  spec year = part_at(cycles, 0, day + offset)
-  new_year_is_within_year(layout.rules, layout.months)
-  peeling_finds_part(cycles, 0, day + offset)
-  if year < years { starts_grow(cycles, 0, year + 1, years) }
-  if year > years {
-    starts_grow(cycles, 0, years, years + 1)
-    starts_grow(cycles, 0, years + 1, year)
-  }
+  layouts.date_has_its_year(layout, offset, layout.start)
+  layouts.years_take_their_days(layout, offset, day + offset)
+  layouts.years_take_their_days(layout, day + offset, offset)
 }
 
 // A real date is between the first date and the last just if its day is in the range.
@@ -203,6 +205,6 @@ proof fn common_date_is_right(calendar: Calendar, date: Date) {
   claim calendar.rules().has_date(date)
   claim calendar.layout.is_date_of(calendar.layout.day_of(date), date)
 
-  months.place_is_exact(calendar.rules(), calendar.layout.months, date)
+  place_is_exact(calendar.rules(), calendar.layout.months, date)
   real_date_is_in_range(calendar, date)
 }

@@ -11,7 +11,13 @@ import ../months as month_proofs {
 import ../rules { Cycle, Rules }
 import ./years { cycle_at, is_in_part, part_at, part_start, rest_at }
 
-pub spec data Layout { rules: Rules, cycles: List<Cycle>, months: Months, origin_year: Int }
+pub spec data Layout {
+  rules: Rules,
+  cycles: List<Cycle>,
+  months: Months,
+  origin_year: Int,
+  start: Date,
+}
 
 pub spec fn Layout.is_valid(self) -> Bool {
   @rules.has_cycles(@cycles)
@@ -176,6 +182,35 @@ pub proof fn given_date_is_right(layout: Layout, day: Int, date: Date) {
 
   day_has_a_month(layout, day)
   years.peeling_finds_part(layout.cycles, 0, day)
+}
+
+pub proof fn date_has_its_year(layout: Layout, day: Int, date: Date) {
+  require layout.is_valid(), day >= 0, layout.is_date_of(day, date)
+  claim layout.year_on(day) == date.year()
+
+  years.is_in_one_part(layout.cycles, 0, day, layout.shifted_year(date), layout.day_of_year(date))
+  is_in_one_month(layout, day, layout.month_part(date))
+  day_has_a_month(layout, day)
+}
+
+// Each year that's wholly between two days has at least a common year's days.
+pub proof fn years_take_their_days(layout: Layout, day: Int, later: Int) {
+  spec between = layout.year_on(later) - layout.year_on(day) - 1
+
+  require layout.is_valid(), day >= 0, later >= 0
+
+  claim if between >= 0 { later - day > between * layout.cycles[0].days }
+
+  spec (cycles, months) = (layout.cycles, layout.months)
+  spec first = layout.year_on(day) - layout.origin_year
+  years.peeling_finds_part(cycles, 0, day)
+  years.peeling_finds_part(cycles, 0, later)
+  months_are_in_order(layout.rules, months, months.count - months.last, months.count)
+  prove 0 <= months.days_before_new_year <= cycles[0].days
+  if between >= 0 {
+    years.starts_grow(cycles, 0, first, first + between)
+    years.starts_grow(cycles, 0, first + between, first + between + 1)
+  }
 }
 
 pub proof fn real_dates_have_days(layout: Layout, date: Date) {

@@ -38,10 +38,11 @@ pub spec fn WayBack.follows(self, cycles: [Cycle], months: Months, origin_year: 
     and cycles.size <= outer_cycles + 2
     and months.has_one_stretch()
     and @origin.year() == origin_year
+    and origin_year <= 1 << 30
     and @origin.month() == 1
     and @origin.day() == 1
     and @year_days == cycles[0].days
-    and @year_days > 2
+    and @year_days >= 5
     and @first_shift >= 31
     and counts_next(@first_multiplier, 1 << Int(@first_shift), cycles, 0)
     and (every at in 0..outer_cycles {
@@ -169,7 +170,7 @@ proof fn offsets_are_parts(way: WayBack, date: Date) {
   spec (years, month, day) = (way.offsets(date).0, way.offsets(date).1, way.offsets(date).2)
   spec shifted_year = date.year() - way.origin.year() - Int(date.month() <= way.last_month)
 
-  require way.origin.year() <= 0, way.origin.month() == 1, way.origin.day() == 1
+  require way.origin.year() <= 1 << 30, way.origin.month() == 1, way.origin.day() == 1
 
   claim day == if date.day() == 0 { 0xffff } else { date.day() - 1 }
   claim if date.day() > 0 {
@@ -177,7 +178,7 @@ proof fn offsets_are_parts(way: WayBack, date: Date) {
   }
 
   claim if date.day() > 0 and date.month() > 0 {
-    if shifted_year >= 0 { years == shifted_year } else { years % (1 << 32) >= 0x7fff_ffff }
+    if shifted_year >= 0 { years == shifted_year } else { years % (1 << 32) >= (1 << 30) - 1 }
   }
 }
 
@@ -225,7 +226,7 @@ pub proof fn common_date_is_real(way: WayBack, layout: Layout, date: Date) {
   month_has_its_length(layout.rules, months, months.last)
   one_function_gives_months(layout.rules, months, part_of(month + 1, months.last, months.count))
   prove date.day() > 0 and date.month() > 0
-  prove years % (1 << 32) * 3 <= years % (1 << 32) * way.year_days
+  prove years % (1 << 32) * 5 <= years % (1 << 32) * way.year_days
   leap_days_are_exact(way, layout, years)
   starts_grow(layout.cycles, 0, years, years + 1)
 }

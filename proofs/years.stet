@@ -336,6 +336,39 @@ pub proof fn whole_cycles_start(cycles: [Cycle], count: Int) {
   whole_cycles_add_up(cycles, 0, count, count * whole.years)
 }
 
+proof fn leap_days_repeat(cycles: [Cycle], index: Int, count: Int, parts: Int, more: Int) {
+  spec (inner, whole) = (cycle_at(cycles, index), cycle_at(cycles, cycles.size))
+
+  require are_nested(cycles), 0 <= index < cycles.size, parts >= 0, more >= 0
+  require parts * inner.years == count * whole.years
+  decreases cycles.size - index
+
+  claim leap_days(cycles, index, parts + more)
+    == leap_days(cycles, index, parts) + leap_days(cycles, index, more)
+
+  if index + 1 < cycles.size {
+    spec times = repeats(cycles, index)
+    spec runs = count * whole.years / cycle_at(cycles, index + 1).years
+    ends_inner_cycles(cycles, index + 1, cycles.size, count * whole.years)
+    is_multiple(parts, runs, times)
+    prove (parts + more) / times == runs + more / times
+    leap_days_repeat(cycles, index + 1, count, runs, more / times)
+  }
+}
+
+// Years start on the same days of every whole cycle.
+pub proof fn starts_repeat(cycles: [Cycle], count: Int, year: Int) {
+  spec whole = cycle_at(cycles, cycles.size)
+
+  require are_nested(cycles), count >= 0, year >= 0
+
+  claim part_start(cycles, 0, count * whole.years + year)
+    == count * whole.days + part_start(cycles, 0, year)
+
+  whole_cycles_start(cycles, count)
+  leap_days_repeat(cycles, 0, count, count * whole.years, year)
+}
+
 // With up to five leap cycles, a year starts within 3 days of where years of the mean length would.
 pub proof fn starts_near_mean(cycles: [Cycle], year: Int) {
   spec whole = cycle_at(cycles, cycles.size)
