@@ -1,7 +1,7 @@
 // Chooses the origin that both methods count from, which is the start of a cycle long before day 0.
 //
 // Years here are shifted years, as in months.stet. This is part of setup, so it's free to divide.
-import ./proofs/division { divides_twice, is_multiple }
+import ./proofs/division { divides_twice }
 import ./proofs/years as year_proofs {
   leap_days, part_start, repeats, starts_grow, starts_repeat, whole_cycles_start,
 }
@@ -37,7 +37,6 @@ pub fn Origin.new(cycles: [Cycle], year: Int, day_of_year: Int, reach: Reach) ->
     spec years = cycles_back * whole.years + years_into_cycle
     starts_repeat(cycles, cycles_back, years_into_cycle)
     starts_grow(cycles, 0, 0, years)
-    is_multiple(year - years, year.floor_div(whole.years) - cycles_back, whole.years)
   }
 
   Origin {

@@ -205,6 +205,8 @@ pub proof fn years_take_their_days(layout: Layout, day: Int, later: Int) {
   spec first = layout.year_on(day) - layout.origin_year
   years.peeling_finds_part(cycles, 0, day)
   years.peeling_finds_part(cycles, 0, later)
+
+  // A year's number changes on the same day of each shifted year, or just as a common one ends.
   months_are_in_order(layout.rules, months, months.count - months.last, months.count)
   prove 0 <= months.days_before_new_year <= cycles[0].days
   if between >= 0 {

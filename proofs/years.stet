@@ -351,7 +351,6 @@ proof fn leap_days_repeat(cycles: [Cycle], index: Int, count: Int, parts: Int, m
     spec runs = count * whole.years / cycle_at(cycles, index + 1).years
     ends_inner_cycles(cycles, index + 1, cycles.size, count * whole.years)
     is_multiple(parts, runs, times)
-    prove (parts + more) / times == runs + more / times
     leap_days_repeat(cycles, index + 1, count, runs, more / times)
   }
 }
