@@ -30,16 +30,34 @@ fn main() {
 | `to_dates(days, edit dates)` | Does the same for a slice of i32s, in vector registers. Use it for bulk work, and reuse the list. From 65,536 days up, it shares the work among idle cores | `DayOutOfRange` |
 | `to_day(date)` | Gives a date's day | `DateError`, if the date doesn't exist or is out of range |
 
-Day 0 is the first day that year 1 has, and the year before that is 0. Months and days count from 1, and dates compare in order with `<`. The range depends on the rules. It's at least 500 million days on each side of day 0, and often nearly all that an i32 holds.
+Day 0 has the rules' start date. Without one, it's the first day that year 1 has. The year before year 1 is 0. Months and days count from 1, and dates compare in order with `<`. The range depends on the rules, and is around day 0, so it may leave out year 1 if the start date is far from that. It's at least 500 million days on each side of day 0, and often nearly all that an i32 holds.
 
 `worlds/almanac/samples` has six sets of rules, including the Gregorian ones, and `highfeast`, which has feast days and a leap day that stands alone. demo/main.stet is a longer example: `stet build demo/main.stet -o tmp/demo && tmp/demo`.
+
+### One count of days, in several calendars
+Give each calendar the date that it has for day 0, and they can share their day counts.
+
+```stet
+import worlds/almanac { Calendar, Date, Rules }
+import worlds/almanac/samples
+
+fn main() {
+  coast = Calendar(Rules { ..samples.gregorian, start_date: Date(1970, 1, 1) })
+  hills = Calendar(Rules { ..samples.highfeast, start_date: Date(1203, 5, 17) })
+
+  Console.print("{coast.to_date(11_016)}")  // 2000-02-29
+  Console.print("{hills.to_date(11_016)}")  // 1233-07-15
+  Console.print("{hills.to_day(Date(1233, 7, 15))}")  // 11016
+}
+```
 
 ## Rules
 - `months` has each month's days in a common year. A feast is listed, and numbered, as a month of its own.
 - `leap_cycles` has numbers of years, each a larger multiple of the one before, that take turns to add a leap day and take it away. `[4, 100, 400]` is every 4th year, but not every 100th, yet every 400th. There can be any number of them, or none.
 - `leap_month` is the month that ends with the leap day. By default it's the last.
+- `start_date` is the date of day 0, and is optional. It can be any date that the calendar has, in a year from -1,000,000,000 to 1,000,000,000. A year beyond those is refused as `:start_year_out_of_range(year)`, and a date that doesn't exist as `:no_such_start_date(date)`. Leap years still go by the year's number.
 
-**A leap day can stand alone.** If there are leap cycles and other months, the leap month may have 0 days, so that it exists only in leap years. Other years skip its number, and the later months keep theirs. So with months of 0, 30 and 30 days and a leap day in month 1 every 4th year, day 0 is 1-02-01, and there's no such date as 1-01-01.
+**A leap day can stand alone.** If there are leap cycles and other months, the leap month may have 0 days, so that it exists only in leap years. Other years skip its number, and the later months keep theirs. So with months of 0, 30 and 30 days and a leap day in month 1 every 4th year, year 1 starts on 1-02-01, and there's no such date as 1-01-01.
 
 **The months have to make at most 12 stretches.** A stretch is one or more consecutive months that are even enough for one affine function. They have one length, or two that are a day apart and spread as evenly as steps along a straight line. Only a stretch's last month may be shorter, by any amount, so a feast usually ends one. Read a leap year's months starting just after the leap month, so that it comes last. With no leap cycles, any month may come last. Setup finds the cuts itself, and up to 12 months are never too uneven.
 
@@ -55,11 +73,11 @@ Day 0 is the first day that year 1 has, and the year before that is 0. Months an
 
 Months that need more are refused as `:uneven_months(month)`. That's the month that would begin the 13th stretch, by its place in your list, if each stretch in turn is made as long as it can be. They're counted from just after the leap month, or from month 1 if there are no leap cycles.
 
-The arithmetic has 32 bits, so a calendar has to repeat within 2^30 days. It can have up to 65,535 months of up to 65,535 days. Setting up that many takes about 0.1 s at most.
+The arithmetic has 32 bits, so a calendar has to repeat within 2^30 days. It can have up to 65,535 months of up to 65,535 days. Setting up that many takes about 0.1 s at most. A date's year is an i32, so if common years have one day, the range stops before the years could run out.
 
 ## How it works
 It follows Neri and Schneider's "Euclidean affine functions and their application to calendar algorithms".
-1. Years are counted from just after the leap month, so a leap day is the last day of its year and of its cycle.
+1. Years are counted from just after the leap month, so a leap day is the last day of its year and of its cycle. Days and years count from the start of a cycle long before day 0, which origin.stet chooses. A start date only changes that origin and how far it is from day 0, so converting does the same work with one as without.
 2. A function `(a * n + b) / d` then gives the part that day n is in, and its inverse gives that part's first day. The Gregorian centuries are `(4n + 3) / 146097`, and the years in them `(4n + 3) / 1461`. stage.stet derives one for each two leap cycles, and affine.stet fits one to each stretch of months. cuts.stet makes each stretch as long as it can be, which gives the fewest.
 3. shifted.stet turns each function into `(m * n + c) >> k`, and finds how far that's exact. The outermost one sets the calendar's range. If one would drift too soon, whole cycles are peeled off ahead of it. The months get a 64-bit multiplier (precise.stet), which is exact for any year. A day finds its stretch by one comparison for each cut (stretches.stet), so neither the work nor a converter's size grows with the months in a stretch.
 4. Most calendars of one stretch then get a shortcut, which has a fixed number of steps and no loop. It finds a day's place in each part from the fraction that the shift would drop (fraction.stet), and the year by rounding (shortcut.stet). way_back.stet goes from a date to its day. The other calendars go stage by stage (staged.stet).
@@ -88,7 +106,7 @@ bench/history.stet is a world-history generator's whole run: 10,000 calendars se
 
 ## What's proved, and what's tested
 **Proved for every calendar that's accepted,** whether it converts by the shortcut or by stages:
-- Day 0 is the first day that year 1 has, and each day's date in the range is the one after the day before's, skipping a leap month that the year doesn't have. So later days have later dates, and no two share one.
+- Day 0 has the start date, or without one is the first day that year 1 has. Each day's date in the range is the one after the day before's, skipping a leap month that the year doesn't have. So later days have later dates, and no two share one.
 - Every day in the range comes back from its date.
 - `to_date` and `to_dates` refuse a day exactly when it's outside `first_day` to `last_day`. That range has at least 500 million days on each side of day 0, and `first_date` and `last_date` are the dates of its ends.
 - `to_day` refuses a date outside those two as out of range. Between them, it gives the day of each date that the rules have, and refuses any other as no such date.
@@ -97,21 +115,21 @@ bench/history.stet is a world-history generator's whole run: 10,000 calendars se
 
 **Proved of setup, for any rules at all:**
 - It ends, and can't panic. That leaves out running out of stack in one recursion, which is Euclid's algorithm on 32-bit numbers.
-- It only accepts rules whose months fit in a date, whose leap month exists, whose cycles nest, and whose months can be cut into at most 12 stretches.
+- It only accepts rules whose months fit in a date, whose leap month exists, whose cycles nest, whose start date, if any, exists and is in a year within the limits, and whose months can be cut into at most 12 stretches.
 - It accepts all such rules, so long as the calendar would repeat within 2^30 days even if every year had a leap day.
 - The reason that it gives for a refusal is true of the rules. For uneven months, no way of cutting them makes 12 stretches or fewer, and the month that's named begins the 13th. For a cycle that's too long, that's only proved with a leap day in every year.
 
-**Where the proofs stop.** They take counting to mean the five short spec functions from `Rules.is_leap` to `Rules.is_day_after`, in rules.stet. A stretch is months that some affine function gives, as `is_stretch` says in cuts.stet. The limit of 12 is `has_few_stretches`, and the month that a refusal names is `first_month_too_many`, both in months.stet. Those and the claims in almanac.stet are what a reviewer has to read first. The proofs assume the claims of Stet's own library, and that work shared among cores has a plain loop's result. They say nothing about time or memory.
+**Where the proofs stop.** They take counting to mean the six short spec functions from `Rules.is_leap` to `Rules.is_day_zero`, in rules.stet. A stretch is months that some affine function gives, as `is_stretch` says in cuts.stet. The limit of 12 is `has_few_stretches`, and the month that a refusal names is `first_month_too_many`, both in months.stet. Those and the claims in almanac.stet are what a reviewer has to read first. The proofs assume the claims of Stet's own library, and that work shared among cores has a plain loop's result. They say nothing about time or memory.
 
 The lemmas are in proofs/. There, years.stet and layout.stet describe a calendar with plain division and sums of months, and show that it matches counting. The files that are named after a module show that its code follows that description.
 
 **Only tested:**
-- That counting, as it's defined there, is what people mean by it. The tests compare with real Gregorian dates, and with a plain version that counts a day at a time (test/plain). checks/billion_days.stet checks over a billion days of the samples in a built program, and slow/every_day.stet checks all 24 billion days in their ranges.
+- That counting, as it's defined there, is what people mean by it. The tests compare with real Gregorian dates, and with a plain version that counts a day at a time (test/plain). checks/billion_days.stet checks over two billion days of the samples in a built program, with no start date and with one at the limits, and slow/every_day.stet checks all 49 billion days in those ranges.
 - That a stretch, as it's defined there, is months that are evenly spread. The tests compare with a plain version that fits no line, and tries every way of cutting (test/plain/cutting.stet).
-- Which rules are accepted beyond the limit above, and how dates and errors print.
+- Which rules are accepted beyond the limit above, which reason is given for rules with several faults, and how dates and errors print.
 - That converting has no division, and is vectorized for AVX2 and AVX-512, as is a caller's loop over `to_date` or `to_day`. test/machine_code.sh reads the machine code for that, on x86-64 only. It leaves out how `to_dates` shares a large batch among cores, for which Stet's own code divides a few times in each batch.
-- That the samples of one stretch have a shortcut, that the fast paths are taken, and that a few calendars have the ranges that they had before there were stretches.
-- That `to_dates` would take under 10 s for a billion days, for the samples, for 12 stretches with five leap cycles, and for three calendars with so many months that a search would show (checks/batch_speed.stet).
+- That the samples of one stretch have a shortcut, that a start date doesn't change which calendars do, that the fast paths are taken, and that a few calendars have the ranges that they had before there were stretches.
+- That `to_dates` would take under 10 s for a billion days, for the samples with and without a start date, for 12 stretches with five leap cycles, and for three calendars with so many months that a search would show (checks/batch_speed.stet).
 - That setup takes under 2 s for drawn calendars of 65,535 months, in up to 15 drawn stretches (checks/largest_setup.stet).
 
 test/optimized.sh runs the programs in checks/ on optimized code. No test times `to_date` or `to_day`, or would notice a month table.

@@ -1,4 +1,5 @@
-// Dates a few events in an invented calendar, and then shows one day in each of the samples.
+// Dates a few events in an invented calendar, and then shows one day in each of the samples, and
+// another in two calendars with start dates.
 import almanac { Calendar, Date, Rules }
 import almanac/samples
 
@@ -26,4 +27,9 @@ fn main() {
   for (name, sample) in samples.all {
     Console.print("  {Calendar(sample).to_date(1_000_000).text().pad_start(12)}  {name}")
   }
+
+  coast = Calendar(Rules { ..samples.gregorian, start_date: Date(1970, 1, 1) })
+  hills = Calendar(Rules { ..samples.highfeast, start_date: Date(1203, 5, 17) })
+  Console.print("Day 11016 is {coast.to_date(11_016)} on the coast,")
+  Console.print("and {hills.to_date(11_016)} in the hills.")
 }
