@@ -1,5 +1,5 @@
 // Checks that setup is quick for calendars with as many months as there can be.
-import almanac { Calendar, Rules }
+import almanac { Calendar, Date, Rules }
 import random
 import tasks
 
@@ -12,6 +12,10 @@ fn main() {
   if not is_accepted("a short first month", Rules { months: [1] + List.filled(count - 1, 3) }) {
     panic("a short first month was refused")
   }
+
+  start_date = Date(1_000_000_000, count, 4)
+  latest = Rules { months: List.filled(count, 3), leap_cycles: [4, 100, 400], start_date }
+  if not is_accepted("the latest start", latest) { panic("the latest start was refused") }
 
   // Months along a line, some with a few moved off it, and any of them first.
   var rng = random.new(1)

@@ -1,5 +1,5 @@
 // Checks every day in each sample's range against counting, with and without a start date. It takes
-// several minutes.
+// about ten minutes on four cores.
 import almanac { Calendar }
 import /test/plain/sweep { calendars, sweep }
 
