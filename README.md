@@ -106,30 +106,32 @@ bench/history.stet is a world-history generator's whole run: 10,000 calendars se
 
 ## What's proved, and what's tested
 **Proved for every calendar that's accepted,** whether it converts by the shortcut or by stages:
-- Day 0 has the start date, or without one is the first day that year 1 has. Each day's date in the range is the one after the day before's, skipping a leap month that the year doesn't have. So later days have later dates, and no two share one.
-- Every day in the range comes back from its date.
+- Day 0 has the start date. Without one, it's the first day that year 1 has.
+- Every other day in the range gets the date that you'd reach by counting a day at a time from there. Later days have later dates, and no two share one.
+- Converting a day's date back gives the day that you started with.
 - `to_date` and `to_dates` refuse a day exactly when it's outside `first_day` to `last_day`. That range has at least 500 million days on each side of day 0, and `first_date` and `last_date` are the dates of its ends.
-- `to_day` refuses a date outside those two as out of range. Between them, it gives the day of each date that the rules have, and refuses any other as no such date.
+- `to_day` refuses a date before `first_date` or after `last_date` as out of range. Within the range, it gives the day of each date that exists, and refuses any other as no such date.
 - `to_dates` gives each day the date that `to_date` does. A refused batch changes nothing, and reports its first day that's out of range.
-- None of those three calls can panic.
+- `to_date`, `to_dates` and `to_day` can't panic.
 
 **Proved of setup, for any rules at all:**
-- It ends, and can't panic. That leaves out running out of stack in one recursion, which is Euclid's algorithm on 32-bit numbers.
-- It only accepts rules whose months fit in a date, whose leap month exists, whose cycles nest, whose start date, if any, exists and is in a year within the limits, and whose months can be cut into at most 12 stretches.
-- It accepts all such rules, so long as the calendar would repeat within 2^30 days even if every year had a leap day.
-- The reason that it gives for a refusal is true of the rules. For uneven months, no way of cutting them makes 12 stretches or fewer, and the month that's named begins the 13th. For a cycle that's too long, that's only proved with a leap day in every year.
+- It ends, and can't panic. The proof assumes that there's enough stack for its one recursion, which is Euclid's algorithm on 32-bit numbers.
+- It accepts rules exactly when they're valid, as "Rules" above describes: the months are within their limits and make at most 12 stretches, the leap month exists, the cycles nest, and any start date exists and has a year within the limits.
+- The reason that it gives for a refusal is true of the rules. For uneven months, no way of cutting them makes 12 stretches or fewer, and the month that's named begins the 13th.
 
-**Where the proofs stop.** They take counting to mean the six short spec functions from `Rules.is_leap` to `Rules.is_day_zero`, in rules.stet. A stretch is months that some affine function gives, as `is_stretch` says in cuts.stet. The limit of 12 is `has_few_stretches`, and the month that a refusal names is `first_month_too_many`, both in months.stet. Those and the claims in almanac.stet are what a reviewer has to read first. The proofs assume the claims of Stet's own library, and that work shared among cores has a plain loop's result. They say nothing about time or memory.
+Those last two share a gap. A calendar also has to repeat within 2^30 days, and that exact limit is only tested. What's proved is a little less: a calendar is never refused as too long if it would repeat in time even with a leap day in every year.
+
+**Where the proofs stop.** They take counting to mean the six short spec functions from `Rules.is_leap` to `Rules.is_day_zero`, in rules.stet. A stretch is months that some affine function gives, as `is_stretch` says in cuts.stet. The limit of 12 is `has_few_stretches`, and the month that a refusal names is `first_month_too_many`, both in months.stet. The rest of what makes rules valid, or a refusal's reason true, is in rules.stet, from `Rules.fewest_days` to `Rules.has_fault`. Those and the claims in almanac.stet are what a reviewer has to read first. The proofs assume the claims of Stet's own library, and that work shared among cores has a plain loop's result. They say nothing about time or memory.
 
 The lemmas are in proofs/. There, years.stet and layout.stet describe a calendar with plain division and sums of months, and show that it matches counting. The files that are named after a module show that its code follows that description.
 
 **Only tested:**
 - That counting, as it's defined there, is what people mean by it. The tests compare with real Gregorian dates, and with a plain version that counts a day at a time (test/plain). checks/billion_days.stet checks over two billion days of the samples in a built program, with no start date and with one at the limits, and slow/every_day.stet checks all 49 billion days in those ranges.
 - That a stretch, as it's defined there, is months that are evenly spread. The tests compare with a plain version that fits no line, and tries every way of cutting (test/plain/cutting.stet).
-- Which rules are accepted beyond the limit above, which reason is given for rules with several faults, and how dates and errors print.
+- Which reason is given for rules with several faults, and how dates and errors print.
 - That converting has no division, and is vectorized for AVX2 and AVX-512, as is a caller's loop over `to_date` or `to_day`. test/machine_code.sh reads the machine code for that, on x86-64 only. It leaves out how `to_dates` shares a large batch among cores, for which Stet's own code divides a few times in each batch.
 - That the samples of one stretch have a shortcut, that a start date doesn't change which calendars do, that the fast paths are taken, and that a few calendars have the ranges that they had before there were stretches.
-- That `to_dates` would take under 10 s for a billion days, for the samples with and without a start date, for 12 stretches with five leap cycles, and for three calendars with so many months that a search would show (checks/batch_speed.stet).
+- That `to_dates` would take under 10 s for a billion days, for the samples with and without a start date, for 12 stretches with five leap cycles, and for three calendars with so many months that a search would show (checks/batch_speed.stet). Only batches of 10,000 days are timed, and small batches can miss the 10 s.
 - That setup takes under 2 s for drawn calendars of 65,535 months, in up to 15 drawn stretches (checks/largest_setup.stet).
 
 test/optimized.sh runs the programs in checks/ on optimized code. No test times `to_date` or `to_day`, or would notice a month table.
