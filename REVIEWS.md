@@ -26,3 +26,18 @@ With only AVX2, shorter runs of those rules come to about 20 s in batches of 100
 - Setup for 900 calendars of 65,535 months along gentle curves, which are awkward to cut. The slowest took 0.07 s. Five hundred converters of 60,000 months fit in 14 MB.
 - Times with and without a start date, which are the same to within the machine's noise.
 - Both of README.md's examples, in a new project by `stet add`. They print what it says.
+
+## 2027-01-07, at b72b7e7
+I looked where the review above didn't, and found no new bug. The code hasn't changed since then, so its bug and its two questions are still open.
+
+### For the owner to decide
+1. **Should a caller that says `must not panic` be able to use the package?** README.md says that `to_date`, `to_dates` and `to_day` can't panic, and that's proved. But if an importer's module says `must not panic` and calls `to_day` or `to_dates`, `stet release` refuses it: "`to_day` may panic". Only `to_date` passes. `Calendar(rules)` is reported too, by `stet prove`. The caller can write `claim never panics` on its own functions instead, which releases for all three conversions. I saw no panic, and nothing promises that the `must` line works, so I haven't counted it as a bug.
+
+### What I tried
+- The ticket's promise that rules without a start date keep their dates, ranges and speed, against a build of 7b83aee. For 60,000 drawn rules, the ranges, their dates, day 0 and the refusals were the same. For 5,000 more, the times were no slower.
+- Other builds: `--dev`, `--min`, JavaScript and Wasm gave the same answers as AVX-512 and AVX2, for 3,000 drawn rules with start dates. This machine can't build for ARM.
+- One batch of a billion days, which took 4.4 s at most on one core, and gave the right dates where I sampled it. With two bad days in it, it reported the first. Also large batches inside a parallel loop, in a canceled task and under a CPU limit. None returned a wrong or unfinished list.
+- An importer's `stet release` and `stet prove deps`, and the package's own `stet release`, which all pass. Dates as keys of a Map or a Set, sorting across year 0, and a Calendar as a `const`.
+- An importer's loops that push, map, catch, fill records or go from one calendar to another, and batches in time order with strays. Their times fit README.md.
+- Large batches for 1,500 drawn sets of five leap cycles with 12 stretches, on AVX2 alone. They typically come to 5.7 s for a billion days, and the slowest to 8.5 s. With 29 or 30 cycles, the times are about what README.md gives.
+- A search for slow setups, which bred 4,280 calendars of about 65,535 months from nearly golden slopes. The slowest took 0.1 s.
