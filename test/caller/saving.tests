@@ -1,0 +1,75 @@
+import almanac { Calendar }
+import codec
+import almanac/samples
+
+fn world_in(text: Str) -> World { json.decode<World>(text) }
+
+// The world as it's read back from JSON, and from bytes.
+fn read_back(world: World) -> List<World> {
+  from_bytes = bytes.try_decode<World>(bytes.encode(world)) else panic("its bytes can't be read")
+  [world_in(json.encode(world)), from_bytes]
+}
+
+fn gregorian_from(start_date: Date) -> World {
+  World { name: "earth", rules: Rules { ..samples.gregorian, start_date } }
+}
+
+test "what was saved before there were start dates still opens, and its JSON is the same" {
+  months: List<Int> = [45, 46, 40, 46, 45, 46, 45, 46]
+  coast = World { name: "coast", rules: Rules { months, leap_cycles: [5, 60], leap_month: 3 } }
+  text = `{"name":"coast","rules":{"months":[45,46,40,46,45,46,45,46],`
+    + `"leap_cycles":[5,60],"leap_month":3}}`
+  saved = codec.from_hex("822f27df3083da332244077c482d2e282e2d2e2d2e0342053c45636f617374")
+    else panic("it's hex")
+
+  expect json.encode(coast) == text
+  expect world_in(text) == coast
+  expect bytes.try_decode<World>(saved) == coast
+  expect read_back(coast) == [coast, coast]
+  expect Calendar(world_in(text).rules).to_date(432_109) == Date(1204, 1, 13)
+}
+
+test "a start date is saved with the rules" {
+  world = gregorian_from(Date(1970, 1, 1))
+  ending = `"leap_month":2,"start_date":{"year":1970,"month":1,"day":1}}}`
+  expect json.encode(world).ends_with(ending)
+  for found in read_back(world) {
+    expect Calendar(found.rules).to_date(11_016) == Date(2000, 2, 29)
+  }
+}
+
+fn with_start(parts: Str) -> Text {
+  `{"name":"x","rules":{"months":[7,13,13],"start_date":{` + parts + `}}}`
+}
+
+test "a start date can be written by hand" {
+  world = world_in(with_start(`"year":-500,"month":3,"day":13`))
+  expect Calendar(world.rules).to_date(11_016) == Date(-166, 3, 7)
+}
+
+test "a date isn't read if it lacks a part, or has one that it can't hold" {
+  parts = each(
+    `"year":-500,"month":3`,
+    `"year":-500,"day":13`,
+    `"month":3,"day":13`,
+    `"year":-500,"month":65539,"day":13`,
+    `"year":-500,"month":-1,"day":13`,
+    `"year":-500,"month":3,"day":65536`,
+    `"year":2147483648,"month":3,"day":13`,
+    `"year":-2147483649,"month":3,"day":13`,
+  )
+
+  expect world_in(with_start(parts)) fails json.Error { .. }
+}
+
+test "a date that the calendar doesn't have is read back, and left for setup to refuse" {
+  for found in read_back(gregorian_from(Date(1900, 2, 29))) {
+    expect Calendar(found.rules) fails :no_such_start_date(Date(1900, 2, 29))
+  }
+}
+
+test "a date is saved as its year, month and day" {
+  event = Event { name: "comet", date: Date(-166, 3, 7) }
+  expect json.encode(event) == `{"name":"comet","date":{"year":-166,"month":3,"day":7}}`
+  expect bytes.try_decode<Event>(bytes.encode(event)) == event
+}
