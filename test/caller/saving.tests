@@ -73,3 +73,25 @@ test "a date is saved as its year, month and day" {
   expect json.encode(event) == `{"name":"comet","date":{"year":-166,"month":3,"day":7}}`
   expect bytes.try_decode<Event>(bytes.encode(event)) == event
 }
+
+// What another program might save as an Event.
+data LooseEvent is Json, Bytes { name: Text, date: LooseDate }
+data LooseDate { year: Int?, month: Int?, day: Int? }
+
+// A part that's missing, or on either side of a limit.
+fn around(least: Int, most: Int) -> Int? { each(none, least - 1, least, 3, most, most + 1) }
+
+fn LooseDate.as_date(self) -> Date? {
+  Date(try i32.of(try @year), try u16.of(try @month), try u16.of(try @day))
+}
+
+test "in both forms, a date is read just when it has every part, and can hold them" {
+  year = around(i32.min_value(), i32.max_value())
+  saved = LooseEvent {
+    name: "comet",
+    date: LooseDate { year, month: around(0, 65_535), day: around(0, 65_535) },
+  }
+
+  expect json.try_decode<Event>(json.encode(saved))?.date == saved.date.as_date()
+  expect bytes.try_decode<Event>(bytes.encode(saved))?.date == saved.date.as_date()
+}
