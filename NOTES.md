@@ -13,6 +13,7 @@ None.
 7. In batches, a billion scattered days take under 10 seconds on one core, for 12 stretches and up to five leap cycles. Setup takes under 2 seconds for 65,535 months.
 8. A start year can be any from -1,000,000,000 to 1,000,000,000. One beyond those is refused at setup, with a reason of its own, whose message has the year and the limits.
 9. A calendar converts as fast with a start date as without one.
+10. Rules or a date that I save in a record of mine, as JSON or as bytes, come back the same when I read them. What was saved before there were start dates still opens.
 
 ## Other rules
 - A date before `first_date` or after `last_date` is refused as out of range, even if the calendar has no such date either.

@@ -51,6 +51,25 @@ fn main() {
 }
 ```
 
+### Saving rules and dates
+A record of yours that holds `Rules` or a `Date` can be saved as JSON and as bytes.
+
+```stet
+import json { Json }
+import worlds/almanac { Date, Rules }
+
+data World is Json { name: Text, rules: Rules }
+
+fn main() {
+  rules = Rules { months: [7, 13, 13], start_date: Date(-500, 3, 13) }
+  saved = json.encode(World { name: "ember", rules })
+  Console.print(saved)  // It ends with "start_date":{"year":-500,"month":3,"day":13}}}
+  Console.print("{json.decode<World>(saved).rules == rules}")  // true
+}
+```
+
+JSON leaves out `start_date` if there's none. Reading fails if a date lacks a part, if its year isn't an i32, or if its month or day isn't from 0 to 65,535. Whether the calendar has that date is for setup or `to_day` to say.
+
 ## Rules
 - `months` has each month's days in a common year. A feast is listed, and numbered, as a month of its own.
 - `leap_cycles` has numbers of years, each a larger multiple of the one before, that take turns to add a leap day and take it away. `[4, 100, 400]` is every 4th year, but not every 100th, yet every 400th. There can be any number of them, or none.
@@ -121,6 +140,8 @@ bench/history.stet is a world-history generator's whole run: 10,000 calendars se
 
 Those last two share a gap. A calendar also has to repeat within 2^30 days, and that exact limit is only tested. What's proved is a little less: a calendar is never refused as too long if it would repeat in time even with a leap day in every year.
 
+**Proved of saving:** any rules and any date read back as they were saved, from JSON and from bytes. The claims are about a record that holds one beside a name (test/caller/saving.stet).
+
 **Where the proofs stop.** They take counting to mean the six short spec functions from `Rules.is_leap` to `Rules.is_day_zero`, in rules.stet. A stretch is months that some affine function gives, as `is_stretch` says in cuts.stet. The limit of 12 is `has_few_stretches`, and the month that a refusal names is `first_month_too_many`, both in months.stet. The rest of what makes rules valid, or a refusal's reason true, is in rules.stet, from `Rules.fewest_days` to `Rules.has_fault`. Those and the claims in almanac.stet are what a reviewer has to read first. The proofs assume the claims of Stet's own library, and that work shared among cores has a plain loop's result. They say nothing about time or memory.
 
 The lemmas are in proofs/. There, years.stet and layout.stet describe a calendar with plain division and sums of months, and show that it matches counting. The files that are named after a module show that its code follows that description.
@@ -128,6 +149,7 @@ The lemmas are in proofs/. There, years.stet and layout.stet describe a calendar
 **Only tested:**
 - That counting, as it's defined there, is what people mean by it. The tests compare with real Gregorian dates, and with a plain version that counts a day at a time (test/plain). checks/billion_days.stet checks over two billion days of the samples in a built program, with no start date and with one at the limits, and slow/every_day.stet checks all 49 billion days in those ranges.
 - That a stretch, as it's defined there, is months that are evenly spread. The tests compare with a plain version that fits no line, and tries every way of cutting (test/plain/cutting.stet).
+- What the JSON looks like, that bytes from before there were start dates still open, and that a date with a missing or oversized part isn't read.
 - Which reason is given for rules with several faults, and how dates and errors print.
 - That converting has no division, and is vectorized for AVX2 and AVX-512, as is a caller's loop over `to_date` or `to_day`. test/machine_code.sh reads the machine code for that, on x86-64 only. It leaves out how `to_dates` shares a large batch among cores, for which Stet's own code divides a few times in each batch.
 - That the samples of one stretch have a shortcut, that a start date doesn't change which calendars do, that the fast paths are taken, and that a few calendars have the ranges that they had before there were stretches.

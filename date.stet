@@ -9,6 +9,14 @@ pub Date is Shown {
   fn text(self) -> Text { "{@year()}-{@month().zero_pad(2)}-{@day().zero_pad(2)}" }
 }
 
+// What JSON and bytes hold in a date's place. Callers' saved data depends on these fields.
+pub data SavedDate { year: i32, month: u16, day: u16 }
+
+pub Date is StandIn {
+  fn stand_in(self) -> SavedDate { SavedDate { year: @year(), month: @month(), day: @day() } }
+  fn from_stand_in(take saved: SavedDate) -> Date? { Date(saved.year, saved.month, saved.day) }
+}
+
 // Months and days are numbered from 1. Whether the date exists is up to each calendar.
 pub inline fn Date.new(year: i32, month: u16, day: u16) -> Date {
   claim result.year() == year and result.month() == month and result.day() == day

@@ -47,6 +47,12 @@ test "a start date can be written by hand" {
   expect Calendar(world.rules).to_date(11_016) == Date(-166, 3, 7)
 }
 
+test "bytes that were saved with a start date still open" {
+  hex = "822f27df3084c417da332244077c83b2c57fd063e30d0339f30143070d0de0404178"
+  rules = Rules { months: [7, 13, 13], start_date: Date(-500, 3, 13) }
+  expect bytes.try_decode<World>(codec.from_hex(hex) else panic("it's hex"))?.rules == rules
+}
+
 test "a date isn't read if it lacks a part, or has one that it can't hold" {
   parts = each(
     `"year":-500,"month":3`,
