@@ -773,3 +773,22 @@ test "starting on the first day of year 1 is the same as giving no start date" (
   expect (given.first_day, given.first_date) == (without.first_day, without.first_date)
   expect (given.last_day, given.last_date) == (without.last_day, without.last_date)
 }
+
+fn twelve_stretches() -> Calendar {
+  Calendar(Rules { months: rising(12), leap_cycles: [2, 10, 70, 630, 6930] })
+}
+
+fn far_apart(count: Int) -> List<i32> {
+  List.filled_by(count, i => i32(-400_000_000 + 7_000_000 * i))
+}
+
+test "a batch of 127 days gets its dates" {
+  var dates = List<Date>()
+  twelve_stretches().to_dates(far_apart(127), edit dates)
+  expect dates.size == 127
+  expect dates[0] == Date(-1_584_705, 9, 11)
+  expect dates[63] == Date(162_433, 6, 8)
+  expect dates[64] == Date(190_165, 10, 3)
+  expect dates[99] == Date(1_160_797, 10, 21)
+  expect dates[126] == Date(1_909_571, 1, 10)
+}
