@@ -782,6 +782,17 @@ fn far_apart(count: Int) -> List<i32> {
   List.filled_by(count, i => i32(-400_000_000 + 7_000_000 * i))
 }
 
+test "a batch of any size gives each day the date that it gets singly" {
+  calendar = each(twelve_stretches(), Calendar(Rules { months: [8, 7] }), Calendar(earth([4])))
+  days = far_apart(200)
+  singly = days.map(day => calendar.to_date(day))
+  for size in 0..=days.size {
+    var dates = List<Date>()
+    calendar.to_dates(days[..size], edit dates)
+    expect dates == singly[..size]
+  }
+}
+
 test "a batch of 127 days gets its dates" {
   var dates = List<Date>()
   twelve_stretches().to_dates(far_apart(127), edit dates)

@@ -2,6 +2,7 @@
 // it gets singly. Its argument says which vectors it runs with, as in test/batch_sizes.sh.
 import almanac { Calendar, Date, Rules }
 import random
+import almanac/samples
 
 type Vectors = avx512 | avx2
 
@@ -38,12 +39,19 @@ fn main() -> u8 {
   if misses > 0 { 1 } else { 0 }
 }
 
+// Each way of converting is here: the shortcut, and the stages for one stretch and for several.
 fn calendars() -> List<(Text, Rules)> {
-  rising = List.filled_by(12, i => 10 + 2 * i)
-  [("12 stretches", Rules { months: rising, leap_cycles: [2, 10, 70, 630, 6930] })]
+  leap_cycles: List<Int> = [2, 10, 70, 630, 6930]
+  persian = List.filled(6, 31) + List.filled(5, 30) + [29]
+  samples.all + [
+    ("short years", Rules { months: [8, 7], leap_cycles }),
+    ("Persian", Rules { months: persian, leap_cycles: [4, 128] }),
+    ("12 stretches", Rules { months: List.filled_by(12, i => 10 + 2 * i), leap_cycles }),
+  ]
 }
 
-fn sizes() -> List<Int> { [64, 65, 80, 100, 127, 191, 365] }
+// The days that don't fill a block weigh most in the smallest batches, so all of those are tried.
+fn sizes() -> List<Int> { List.filled_by(192, i => 64 + i) + [365, 511, 1023, 4095] }
 
 fn check_dates(calendar: Calendar, days: [i32]) {
   var dates = List<Date>()
