@@ -10,10 +10,11 @@ None.
 4. A date that the calendar doesn't have is refused, and never taken for a nearby day. That includes a second day of a one-day feast, and a leap day that stands alone in a year that skips it. It goes for a start date too, which is refused at setup.
 5. Rules that are otherwise valid are accepted exactly when their months make at most 12 stretches. Others are refused at setup, and never approximated.
 6. Converting uses no division, searching or month tables. Neither its work nor a converter's size grows with the months in a stretch.
-7. In batches, a billion scattered days take under 10 seconds on one core, for 12 stretches and up to five leap cycles. Setup takes under 2 seconds for 65,535 months.
+7. In batches of any size from 64 up, a billion scattered days take under 10 seconds on one core with AVX-512, for 12 stretches and up to five leap cycles. With only AVX2, none of those sizes takes over twice as long for each scattered day as batches of 10,000 do. Batches of under 64 days have no promised time. Setup takes under 2 seconds for 65,535 months.
 8. A start year can be any from -1,000,000,000 to 1,000,000,000. One beyond those is refused at setup, with a reason of its own, whose message has the year and the limits.
 9. A calendar converts as fast with a start date as without one.
 10. Rules or a date that I save in a record of mine, as JSON or as bytes, come back the same when I read them. What was saved before there were start dates still opens.
+11. A batch of any size gives each day the date that it gets singly.
 
 ## Other rules
 - A date before `first_date` or after `last_date` is refused as out of range, even if the calendar has no such date either.

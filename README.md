@@ -1,5 +1,5 @@
 # almanac
-Turns an invented calendar's month and leap rules into a converter between day counts and dates. Converting takes only multiplies, adds, shifts and comparisons, with no division, searching or month tables. One core dates a billion days in one to four seconds.
+Turns an invented calendar's month and leap rules into a converter between day counts and dates. Converting takes only multiplies, adds, shifts and comparisons, with no division, searching or month tables. In large batches, one core dates a billion days in one to four seconds.
 
 ## Using it
 Add it to your project with `stet add PATH/TO/almanac worlds/almanac`.
@@ -116,9 +116,17 @@ These are seconds for a billion random days, on one core of a shared Intel Xeon 
 | highfeast | 11 | 2 | 2.4 | 20 | 25 |
 | 10, 12, 14 and so on up to 32 | 12 | 5 | 3.7 | 31 | 29 |
 
+**Use batches of at least 64 days for bulk work.** For scattered days, on one core, these hold for every size from 64 up:
+- With AVX-512, a billion days take under 10 s, for up to 12 stretches and five leap cycles.
+- With only AVX2, a day takes at most twice as long as it does in batches of 10,000.
+
+Batches of under 64 days have no promised time, and nor have single conversions.
+
+The table's batches have a million days. Times differ in these ways:
+- A small batch that isn't a multiple of 64 days can take up to about 1.7 times as long for each day.
 - With a shortcut, batches in time order are faster still. Tiny ones are slower: a day takes about 15 ns in a batch of one, and 4 ns in a batch of ten.
 - With a shortcut, `to_date` and `to_day` are this fast where the compiler can vectorize the loop that calls them, as it can one that stores, sums or hashes the answers for a list. In any other loop they take about five times as long, and so does `to_day` if many of the dates are leap days.
-- With several stretches, use batches of at least 64 days for bulk work. Single calls aren't vectorized, since putting stretches in a caller's loop made it over twice as slow for the calendars with a shortcut. Twelve stretches take about as long with 5,000 months in each, and with only AVX2 their batches take about 6 s.
+- With several stretches, single calls aren't vectorized, since putting stretches in a caller's loop made it over twice as slow for the calendars with a shortcut. Twelve stretches take about as long with 5,000 months in each, and with only AVX2 their batches take about 6 s.
 - With one stretch and no shortcut, `to_dates` takes 1 to 4 s, `to_date` 8 to 20 s and `to_day` 10 to 20 s. That's for up to about six leap cycles, and it grows with each one: with 29, they take about 5, 50 and 70 s.
 
 bench/history.stet is a world-history generator's whole run: 10,000 calendars set up, 5 billion days dated in batches, a billion singly, and a billion dates converted back. Apart from drawing its days, it takes about 22 s, or 9 s if it's kept to calendars with a shortcut. It uses 15 MB, of which 12 MB is its own days and dates.
@@ -153,7 +161,8 @@ The lemmas are in proofs/. There, years.stet and layout.stet describe a calendar
 - Which reason is given for rules with several faults, and how dates and errors print.
 - That converting has no division, and is vectorized for AVX2 and AVX-512, as is a caller's loop over `to_date` or `to_day`. test/machine_code.sh reads the machine code for that, on x86-64 only. It leaves out how `to_dates` shares a large batch among cores, for which Stet's own code divides a few times in each batch.
 - That the samples of one stretch have a shortcut, that a start date doesn't change which calendars do, that the fast paths are taken, and that a few calendars have the ranges that they had before there were stretches.
-- That `to_dates` would take under 10 s for a billion days, for the samples with and without a start date, for 12 stretches with five leap cycles, and for three calendars with so many months that a search would show (checks/batch_speed.stet). Only batches of 10,000 days are timed, and small batches can miss the 10 s.
+- That `to_dates` would take under 10 s for a billion days, for the samples with and without a start date, for 12 stretches with five leap cycles, and for three calendars with so many months that a search would show (checks/batch_speed.stet). Those batches have 10,000 days.
+- That smaller batches keep to both limits under "Speed". test/batch_sizes.sh times every size from 64 to 255 and four larger ones, for nine calendars, with AVX-512 and with only AVX2, where the machine has them.
 - That setup takes under 2 s for drawn calendars of 65,535 months, in up to 15 drawn stretches (checks/largest_setup.stet).
 
 test/optimized.sh runs the programs in checks/ on optimized code. No test times `to_date` or `to_day`, or would notice a month table.

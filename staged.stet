@@ -13,7 +13,12 @@ import ./stage { Stage, can_unpeel, peel_down_to, peeled, unpeeled }
 part proofs/staged
 
 // How many days are converted side by side. Fewer are slower, and more are no faster.
-const lanes = 64
+const wide = 64
+
+// What's left after wide blocks goes in narrow ones. With AVX2, one of those can take nearly as
+// long as 8 single days, so that many are still converted singly.
+const narrow = 16
+const most_singly = 8
 
 pub data Staged { origin_year: Int, stages: List<Stage>, months: Months }
 
@@ -70,23 +75,34 @@ pub simd fn Staged.dates(self, days: [i32], offset: u32, edit dates: [Date]) {
 
   simd512.enable()
 
-  // A single day shouldn't wait for the loops below to be set up.
+  // A few days shouldn't wait for the loops that they don't need to be set up.
   if days.size == 1 {
     dates[0] = @date(u32.wrap(days[0]) +% offset)
     return
   }
 
+  if days.size < narrow {
+    for i, day in days { dates[i] = @date(u32.wrap(day) +% offset) }
+    return
+  }
+
   var at: Size = 0
-  while at + lanes <= days.size {
-    @date_lanes(days[at..at + lanes], offset, edit dates[at..at + lanes])
-    at += lanes
+  while at + wide <= days.size {
+    @date_lanes<wide>(days[at..at + wide], offset, edit dates[at..at + wide])
+    at += wide
+  }
+
+  // The last block may overlap the one before it.
+  while at + most_singly < days.size {
+    at = min(at + narrow, days.size)
+    @date_lanes<narrow>(days[at - narrow..at], offset, edit dates[at - narrow..at])
   }
 
   for i in at..days.size { dates[i] = @date(u32.wrap(days[i]) +% offset) }
 }
 
 // This is `date`, with each step done for every lane before the next step starts.
-inline fn Staged.date_lanes(self, days: [i32], offset: u32, edit dates: [Date]) {
+inline fn Staged.date_lanes<lanes>(self, days: [i32], offset: u32, edit dates: [Date]) {
   require days.size == lanes, dates.size == lanes
   claim every i in 0..days.size { dates[i] == @date_of(u32.wrap(days[i]) +% offset) }
 
