@@ -1,0 +1,60 @@
+#!/bin/sh
+# Releases a program that converts in a module that says `must not panic`. It has to be a project of
+# its own, since an importer's release doesn't use this package's proofs to rule out a guard.
+set -eu
+
+package=$PWD
+work=$(mktemp -d)
+trap 'rm -rf "$work"' EXIT
+stet new "$work/caller" tool empty
+cd "$work/caller"
+stet add "$package" worlds/almanac
+
+cat > src/strict.stet <<'END'
+must not panic
+
+import worlds/almanac { Calendar, Date }
+
+pub fn singly(calendar: Calendar, day: Int) -> Text {
+  date = calendar.to_date(day) catch refusal { return "{refusal}" }
+  "{date}"
+}
+
+pub fn in_a_batch(calendar: Calendar, days: [i32]) -> Text {
+  var dates = List<Date>()
+  calendar.to_dates(days, edit dates) catch refusal { return "{refusal}" }
+  "{dates}"
+}
+
+pub fn back(calendar: Calendar, date: Date) -> Text {
+  day = calendar.to_day(date) catch refusal { return "{refusal}" }
+  "{day}"
+}
+END
+
+cat > src/main.stet <<'END'
+import worlds/almanac { Calendar, Date, Rules }
+import worlds/almanac/samples
+import ./strict
+
+fn main() {
+  calendar = Calendar(Rules { ..samples.gregorian, start_date: Date(1970, 1, 1) })
+  Console.print(strict.singly(calendar, 11_016))
+  Console.print(strict.in_a_batch(calendar, [11_016]))
+  Console.print(strict.back(calendar, Date(2000, 2, 29)))
+  Console.print(strict.singly(calendar, 2_147_483_647))
+  Console.print(strict.in_a_batch(calendar, [2_147_483_647]))
+  Console.print(strict.back(calendar, Date(1900, 2, 29)))
+}
+END
+
+stet release
+out/main > printed
+diff - printed <<'END'
+2000-02-29
+[2000-02-29]
+11016
+day 2147483647 is outside the calendar's range, which is from -2147468786 to 2147483646
+day 2147483647 is outside the calendar's range, which is from -2147468786 to 2147483646
+the calendar has no date 1900-02-29
+END
