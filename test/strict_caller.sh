@@ -30,7 +30,21 @@ pub fn back(calendar: Calendar, date: Date) -> Text {
   day = calendar.to_day(date) catch refusal { return "{refusal}" }
   "{day}"
 }
+
+// The rest of what a caller can do once it has a calendar.
+pub fn is_last_day(calendar: Calendar, day: Int, date: Date) -> Bool {
+  same = Date.new(date.year(), date.month(), date.day())
+  calendar.has_day(day) and same >= calendar.last_date
+}
 END
+
+# A function that's added to the package has to be called there too. Only setup is let off.
+stet doc "$package/almanac.stet" --quiet > documented
+names=$(sed -En '/Calendar\.new\(/d; s/^pub fn ([A-Za-z]+\.)?([a-z0-9_]+).*/\2/p' documented)
+test -n "$names"
+for name in $names; do
+  grep -q "\.$name(" src/strict.stet || { echo "the strict module doesn't call $name" >&2; exit 1; }
+done
 
 cat > src/main.stet <<'END'
 import worlds/almanac { Calendar, Date, Rules }
@@ -45,6 +59,7 @@ fn main() {
   Console.print(strict.singly(calendar, 2_147_483_647))
   Console.print(strict.in_a_batch(calendar, [2_147_483_647]))
   Console.print(strict.back(calendar, Date(1900, 2, 29)))
+  Console.print("{strict.is_last_day(calendar, calendar.last_day, calendar.last_date)}")
 }
 END
 
@@ -57,4 +72,5 @@ diff - printed <<'END'
 day 2147483647 is outside the calendar's range, which is from -2147468786 to 2147483646
 day 2147483647 is outside the calendar's range, which is from -2147468786 to 2147483646
 the calendar has no date 1900-02-29
+true
 END
