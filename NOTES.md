@@ -15,6 +15,7 @@ None.
 9. A calendar converts as fast with a start date as without one.
 10. Rules or a date that I save in a record of mine, as JSON or as bytes, come back the same when I read them. What was saved before there were start dates still opens.
 11. A batch of any size gives each day the date that it gets singly.
+12. A module of mine that says `must not panic` can date a day, date a batch and convert a date back, and still be released. Setup stays outside it.
 
 ## Other rules
 - A date before `first_date` or after `last_date` is refused as out of range, even if the calendar has no such date either.

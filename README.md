@@ -30,6 +30,8 @@ fn main() {
 | `to_dates(days, edit dates)` | Does the same for a slice of i32s, in vector registers. Use it for bulk work, and reuse the list. From 65,536 days up, it shares the work among idle cores | `DayOutOfRange` |
 | `to_day(date)` | Gives a date's day | `DateError`, if the date doesn't exist or is out of range |
 
+A module that says `must not panic` can make any of those calls but `Calendar(rules)`. Set the calendar up in another module, and pass it in.
+
 Day 0 has the rules' start date. Without one, it's the first day that year 1 has. The year before year 1 is 0. Months and days count from 1, and dates compare in order with `<`. The range depends on the rules, and is around day 0, so it may leave out year 1 if the start date is far from that. It's at least 500 million days on each side of day 0, and often nearly all that an i32 holds.
 
 `worlds/almanac/samples` has six sets of rules, including the Gregorian ones, and `highfeast`, which has feast days and a leap day that stands alone. demo/main.stet is a longer example: `stet build demo/main.stet -o tmp/demo && tmp/demo`.
@@ -158,6 +160,7 @@ The lemmas are in proofs/. There, years.stet and layout.stet describe a calendar
 - That counting, as it's defined there, is what people mean by it. The tests compare with real Gregorian dates, and with a plain version that counts a day at a time (test/plain). checks/billion_days.stet checks over two billion days of the samples in a built program, with no start date and with one at the limits, and slow/every_day.stet checks all 49 billion days in those ranges.
 - That a stretch, as it's defined there, is months that are evenly spread. The tests compare with a plain version that fits no line, and tries every way of cutting (test/plain/cutting.stet).
 - What the JSON looks like, that bytes from before there were start dates still open, and that a date with a missing or oversized part isn't read.
+- That an importer whose module says `must not panic` is released. test/strict_caller.sh releases one that calls every public function but setup.
 - Which reason is given for rules with several faults, and how dates and errors print.
 - That converting has no division, and is vectorized for AVX2 and AVX-512, as is a caller's loop over `to_date` or `to_day`. test/machine_code.sh reads the machine code for that, on x86-64 only. It leaves out how `to_dates` shares a large batch among cores, for which Stet's own code divides a few times in each batch.
 - That the samples of one stretch have a shortcut, that a start date doesn't change which calendars do, that the fast paths are taken, and that a few calendars have the ranges that they had before there were stretches.

@@ -2,6 +2,10 @@
 //
 // Day 0 has the rules' start date, or else is the first day that year 1 has. The year before year 1
 // is 0, and the one before that is -1.
+//
+// No conversion may keep a guard, even one that a proof rules out, or a caller that says
+// `must not panic` couldn't be released. Where a type can't show that a sum fits, it's written to
+// wrap, and a proof shows that it fits. test/strict_caller.sh fails if a guard is left.
 
 pub module
 
@@ -234,13 +238,15 @@ fn Calendar.has_days(self, days: [i32]) -> Bool {
 
 simd fn Calendar.find_out_of_range(self, days: [i32]) -> Int? {
   claim result == days.find_where(day => day < @first_day or day > @last_day)
+  claim if result is some(at) { 0 <= at < days.size }
 
   simd512.enable()
   days.find_where(day => not @has_day(day))
 }
 
 fn Calendar.date_piece(self, days: [i32], edit dates: [Date]) {
-  proved require days.size == dates.size, every day in days { @first_day <= day <= @last_day }
+  require days.size == dates.size
+  proved require every day in days { @first_day <= day <= @last_day }
   claim never panics
   claim every i in 0..days.size { dates[i] == @date_on(days[i]) }
 
@@ -304,7 +310,9 @@ simd fn Calendar.checked_day(self, date: Date) -> Int fails DateError {
     some(staged) => staged.day(date) else fail :no_such_date(date)
   }
 
-  day = since_origin - @days_since_origin
+  // So the subtraction doesn't wrap.
+  prove since_origin >= -1
+  day = since_origin -% @days_since_origin
   proof if is_common_date { common_date_is_right(self, date) }
   if is_common_date { return day }
 

@@ -102,8 +102,10 @@ type Span { first_day: i32 = 0, size: u32 = 0, start: u64 = 0 }
 // The part of the `size` days from `first_day` that's within an i32, so that `days_to` can't wrap
 // around into it.
 inline fn Span.new(first_day: Int, size: Int, start: u64) -> Span {
+  proved require size >= 0  // So it doesn't wrap.
+
   first = i32.of(first_day) else return Span {}
-  Span { first_day: first, size: u32(min(size, (1 << 31) - first_day)), start }
+  Span { first_day: first, size: u32.wrap(min(size, (1 << 31) - first_day)), start }
 }
 
 inline fn Span.days_to(self, day: i32) -> u32 { u32.wrap(day) -% u32.wrap(@first_day) }

@@ -24,12 +24,11 @@ pub type Months {
   // The days in a shifted year that come before month 1.
   pub readonly days_before_new_year: Int,
   common_year_days: Int,
-}
+} where last <= count <= max_months
 
 // The limits that setup's arithmetic relies on.
 pub spec fn Months.is_within_limits(self) -> Bool {
-  @last <= @count <= max_months
-    and 0 <= @days_before_new_year < 1 << 31
+  0 <= @days_before_new_year < 1 << 31
     and @month_of_day.starts_at_zero()
     and @month_of_day.is_modest()
     and @month_of_day.multiplier <= 2 * @count
@@ -223,7 +222,6 @@ inline fn Months.date_in(self, year: u32, part: u32, day: u32) -> Date {
 // The year and the day of the year that `date` takes, and whether a common year has that date. It's
 // none if there's no such month.
 pub inline fn Months.place(self, date: Date) -> (Int, Int, Bool)? {
-  proved require @last <= @count <= max_months
   claim never panics
 
   month = u32(date.month())

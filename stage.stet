@@ -140,8 +140,11 @@ pub inline fn Stage.peel(self, year: u32, days: u32) -> (u32, u32) {
 
 // Moves the whole parts in `years` over to `day`, and returns the years left over and the new day.
 pub inline fn Stage.unpeel(self, years: u32, day: Int) -> (u32, Int) {
+  // So none of the arithmetic wraps.
+  proved require @part_of_year.at(years) * @years <= years and day < 1 << 34
+
   parts = @part_of_year.at(years)
-  (years - parts * @years, day + @split.start_of(parts))
+  (years -% parts *% @years, day +% @split.start_of(parts))
 }
 
 // What `peel` gives for a list of stages: the years that they take off, and the days left over.

@@ -128,13 +128,13 @@ inline fn Staged.date_lanes<lanes>(self, days: [i32], offset: u32, edit dates: [
 // The day of a date that's in range, and whether a common year has that date. It's none if there's
 // no such month. A day past the end of its month spills into a later one.
 pub inline fn Staged.day(self, date: Date) -> (Int, Bool)? {
-  proved require @has_year(date)
+  proved require @has_year(date)  // So the years since the origin don't wrap.
   claim never panics
   claim result == @day_of(date)
   claim if result is some((day, _)) { day >= -1 }
 
   var (year, day, is_common_date) = try @months.place(date)
-  var years = u32(year - @origin_year)
+  var years = u32.wrap(year -% @origin_year)
   spec (all_years, day_of_year) = (years, day)
   for at, stage in @stages {
     invariant (years, day - day_of_year) == unpeeled(@stages[..at], all_years)
@@ -147,7 +147,7 @@ pub inline fn Staged.day(self, date: Date) -> (Int, Bool)? {
 
 pub spec fn Staged.has_year(self, date: Date) -> Bool {
   year = date.year() - @origin_year - Int(date.month() <= @months.last)
-  @months.last <= @months.count <= 65_535 and 0 <= year < 1 << 32 and can_unpeel(@stages, u32(year))
+  0 <= year < 1 << 32 and can_unpeel(@stages, u32(year))
 }
 
 pub spec fn Staged.day_of(self, date: Date) -> (Int, Bool)? {

@@ -127,10 +127,10 @@ pub inline fn WayBack.day(self, date: Date) -> (Int, Bool) {
 
 // The days that a date's month has in a common year.
 pub inline fn WayBack.days_in_month(self, date: Date) -> Int {
-  proved require date.month() > 0
+  proved require date.month() > 0  // So it doesn't wrap.
   claim never panics
 
-  (start, end) = @month_bounds(u64(date.month() - 1))
+  (start, end) = @month_bounds(u64(date.month()) -% 1)
   min(Int(end), Int(@year_days)) - Int(start)
 }
 
