@@ -96,6 +96,8 @@ pub fn fit(lengths: [Int]) -> Affine? {
     invariant 0 <= too_low.days <= lengths.sum() and 1 <= too_low.parts <= lengths.size
     invariant 1 <= too_high.days <= lengths.sum() + 1 and 0 <= too_high.parts <= lengths.size
     invariant too_high.parts > 0 or too_high.days == 1
+
+    // The search never passes a function that fits.
     invariant every f: Affine {
       if f.has_parts(lengths) { f.is_between(too_low, too_high) }
     }

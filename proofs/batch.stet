@@ -133,7 +133,6 @@ proof fn run_is_exact(shortcut: Shortcut, layout: Layout, offset: u32, known: i3
   day_of_run_is_exact(shortcut, cycles, since_origin)
   spec start = since_origin -% shortcut.day_of_run(since_origin)
   spec (year, rest) = (shortcut.year_of_run(cycles, since_origin), u64(run.days_to(day)))
-  prove start + rest == Int(day) + offset and rest < shortcut.run_days
 
   run_has_even_years(shortcut, cycles, since_origin, 0)
   peeling_finds_part(cycles, 0, start)
@@ -196,7 +195,6 @@ proof fn month_span_is_exact(
   way_back.month_has_its_days(shortcut.way_back, layout, date)
   prove day == Int(known) - date.day() + 1 + days and days < shortcut.way_back.days_in_month(date)
   layouts.is_in_same_month(layout, since_origin, Int(day) + offset)
-  day_has_a_month(layout, Int(day) + offset)
   days_add_to_bits(date, days)
 }
 

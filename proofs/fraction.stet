@@ -105,6 +105,8 @@ proof fn wide_is_exact(wide: Wide, multiplier: u64, f: Affine, day: u64) {
   claim wide.splits(f, day)
 
   scaled_is_exact(scaled, f, 32, wide.length_shift, 1 << 32, day)
+
+  // The two halves' products add up to the whole multiplier's.
   spec (high, low) = (low_times(day, wide.high), low_times(day, wide.low))
   prove (high +% ((low +% wide.addend) >> 32)) % (1 << 32)
     == (multiplier * day + wide.addend) / (1 << 32) % (1 << 32)

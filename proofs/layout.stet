@@ -120,8 +120,6 @@ pub proof fn day_has_a_month(layout: Layout, day: Int) {
   } else {
     months_are_in_order(rules, months, part + 1, months.count - months.last)
   }
-
-  month_has_its_length(rules, months, layout.month_on(day))
 }
 
 pub proof fn is_in_one_month(layout: Layout, day: Int, part: Int) {
@@ -208,7 +206,6 @@ pub proof fn years_take_their_days(layout: Layout, day: Int, later: Int) {
 
   // A year's number changes on the same day of each shifted year, or just as a common one ends.
   months_are_in_order(layout.rules, months, months.count - months.last, months.count)
-  prove 0 <= months.days_before_new_year <= cycles[0].days
   if between >= 0 {
     years.starts_grow(cycles, 0, first, first + between)
     years.starts_grow(cycles, 0, first + between, first + between + 1)
@@ -294,7 +291,6 @@ pub proof fn next_day_is_counted(layout: Layout, day: Int, date: Date, next: Dat
   }
 
   only_one_month_is_empty(rules, date.year() + 1, 1)
-  dates_compare_by_parts(next, counted)
   prove date.day() <= rules.days_in(date.year(), date.month()) <= 65_535
 
   // It's the date that counting gives, and the first real one after `date`.

@@ -55,7 +55,6 @@ proof fn first_shift_is_enough(f: Affine, shift: Shift) {
   if bottom - top + 33 <= shift < 63 {
     shift_of_sum(top - 1, shift + 1)
     shift_of_sum(bottom, 32)
-    prove f.multiplier * (1 << (shift + 1)) >= f.divisor * (1 << 32)
   }
 }
 
@@ -83,7 +82,6 @@ pub proof fn division_reaches(divisor: Int, reach: Int) {
   prove -divisor <= 2 * error <= divisor
   prove every n in 0..reach { is_exact_at(f, multiplier, addend, shift, n) } by {
     prove -divisor * (3 << 29) <= error * (n + 1) <= divisor * (3 << 29)
-    prove n * scale <= (multiplier * n + addend) * divisor < (n + 1) * scale
     same_quotient(multiplier * n + addend, scale, n, divisor)
     prove multiplier * n + addend < 1 << 64
   }
@@ -121,6 +119,8 @@ pub proof fn one_run_reaches(f: Affine, days: Int) {
   prove every n in 0..f.divisor { is_exact_at(f, multiplier, loss * (parts - 1), shift, n) } by {
     spec (part, sum) = (min(n / days, parts - 1), multiplier * n + loss * (parts - 1))
     spec rest = n - part * days
+
+    // What's left after the whole parts is shown below to be less than one more.
     prove sum == part * scale + multiplier * rest + loss * (parts - 1 - part)
     if n < parts * days {
       prove 0 <= rest < days

@@ -29,7 +29,6 @@ proof fn one_more_stage(
   claim leaves(stages + [stage], day, year, done + parts * stage.years, f.rest(rest))
 
   spec (left, most) = (unpeeled(stages, year).0, stage.part_of_year.reach / stage.years)
-  prove stage.split.splits(f, peeled(stages, day).1)
   affine.start_is_first(f, most, rest)
   prove (parts + 1) * stage.years <= most * stage.years
   prove stage.part_of_year.at(left) == left / stage.years

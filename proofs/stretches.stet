@@ -99,7 +99,6 @@ proof fn own_slot_is_found(
     (stretches.first_parts[at] <= part) == (at <= slot)
       and (stretches.first_days[at] <= day) == (at <= slot)
   } by {
-    prove stretches.holds(at, lengths, pieces[at])
     if at > slot { pieces_are_in_order(lengths, pieces, slot, at) }
   }
 
@@ -119,9 +118,6 @@ proof fn piece_gives_part(lengths: [Int], piece: Piece, part: Int) {
   claim start == first + piece.f.start(n)
   claim end == min(first + piece.f.start(n + 1), lengths[..piece.to].sum())
   claim first + piece.f.start(n + 1) < 1 << 32
-
-  spec run = lengths[piece.from..piece.to]
-  start_shift_is_enough(piece.f, run, n + 1)
 }
 
 proof fn slot_gives_day(

@@ -241,7 +241,6 @@ proof fn leap_day_follows_rules(
     ends_inner_cycles(cycles, index + 1, cycles.size, origin_year)
     prove cycles_ended(rules.leap_cycles[index..], year)
       == Int(year % years == 0) + cycles_ended(rules.leap_cycles[index + 1..], year)
-    prove year == (origin_year / years + runs) * years + left * cycle_at(cycles, index).years
     if left == 0 {
       prove runs == part / times + 1
       is_multiple(year, origin_year / years + runs, years)
