@@ -27,4 +27,4 @@ None.
 - Giving the first day that year 1 has as the start date is the same as giving none, down to the range.
 - A first leap cycle of 1 makes every year a leap year, so `[1, 5]` gives a calendar that drops a day every 5th year.
 - A date prints as year-month-day, with at least two digits for the month and the day.
-- Single conversions have no promised time. They're as quick as they can be without slowing the calendars that have one stretch.
+- Single conversions have no promised time. They're as quick as they can be without slowing the calendars that have one stretch. With several stretches, 17 to 30 s for a billion is all right.

@@ -165,7 +165,7 @@ The lemmas are in proofs/. There, years.stet and layout.stet describe a calendar
 - That converting has no division, and is vectorized for AVX2 and AVX-512, as is a caller's loop over `to_date` or `to_day`. test/machine_code.sh reads the machine code for that, on x86-64 only. It leaves out how `to_dates` shares a large batch among cores, for which Stet's own code divides a few times in each batch.
 - That the samples of one stretch have a shortcut, that a start date doesn't change which calendars do, that the fast paths are taken, and that a few calendars have the ranges that they had before there were stretches.
 - That `to_dates` would take under 10 s for a billion days, for the samples with and without a start date, for 12 stretches with five leap cycles, and for three calendars with so many months that a search would show (checks/batch_speed.stet). Those batches have 10,000 days.
-- That smaller batches keep to both limits under "Speed". test/batch_sizes.sh times every size from 64 to 255 and four larger ones, for nine calendars, with AVX-512 and with only AVX2, where the machine has them.
+- That batches from 64 days up keep to both limits under "Speed". test/batch_sizes.sh times every size from 64 to 255 and four larger ones, for nine calendars, with AVX-512 and with only AVX2, where the machine has them.
 - That setup takes under 2 s for drawn calendars of 65,535 months, in up to 15 drawn stretches (checks/largest_setup.stet).
 
 test/optimized.sh runs the programs in checks/ on optimized code. No test times `to_date` or `to_day`, or would notice a month table.
