@@ -1,145 +1,19 @@
 import sim
 import ./samples
+import ./test/expecting { expect_counting, expect_dates, expect_no_such_dates }
+import ./test/inputs/calendars {
+  along_a_line, earth, gregorian_from, long_months, long_stretches, persian, rising,
+  twelve_stretches,
+}
+import ./test/inputs/drawn {
+  any_rules, any_start, any_stretch, ordinary_rules, rules_from_year_one,
+}
 import ./test/plain/counting
 import ./test/plain/cutting
 
-const earth_months: List<Int> = [31, 28, 31, 30, 31, 30, 31, 31, 30, 31, 30, 31]
-
-fn earth(leap_cycles: List<Int>) -> Rules {
-  Rules { months: earth_months, leap_cycles, leap_month: 2 }
-}
-
-// Rules that can be expressed: months along a line with the last cut short, and then rotated.
-fn extreme_rules() -> Rules {
-  count = 1 + Sim.below(sim.one_of([2, 15, 60]))
-  parts = 1 + Sim.below(12)
-  days = parts + Sim.below(parts * sim.one_of([1, 40, 1000]))
-  offset = Sim.below(parts)
-  var months =
-    List.filled_by(count, i => ((i + 1) * days + offset) / parts - (i * days + offset) / parts)
-  months[count - 1] -= Sim.below(months[count - 1])
-
-  var leap_cycles = List<Int>(), years = 1
-  for depth in 0..Sim.below(7) {
-    years *= min(depth + 1, 2) + Sim.below(sim.one_of([1, 5, 40, 5000]))
-    if months[count - 1] > 1 and years * months.sum() <= 1 << 30 {
-      leap_cycles.push(years)
-    } else {
-      break
-    }
-  }
-
-  if not leap_cycles.is_empty() { months[count - 1] -= 1 }
-  after_leap = Sim.below(count)
-  Rules {
-    months: months[after_leap..] + months[..after_leap],
-    leap_cycles,
-    leap_month: count - after_leap,
-  }
-}
-
-// Rules like those that people invent, most of which have a shortcut.
-fn ordinary_rules() -> Rules {
-  count = 4 + Sim.below(37)
-  parts = 1 + Sim.below(count)
-  days = parts * 4 + Sim.below(parts * sim.one_of([4, 40, 400]))
-  var months = List.filled_by(count, i => (i + 1) * days / parts - i * days / parts)
-  months[count - 1] -= 1 + Sim.below(3)
-
-  var leap_cycles = List<Int>(), years = 1
-  for depth in 0..Sim.below(6) {
-    years *= min(depth + 1, 2) + Sim.below(sim.one_of([3, 12, 100]))
-    if years * (months.sum() + 1) > 1 << 30 { break }
-    leap_cycles.push(years)
-  }
-
-  after_leap = Sim.below(count)
-  months.rotate_left(after_leap)
-  Rules { months, leap_cycles, leap_month: count - after_leap }
-}
-
-// Months along a line, with the last sometimes cut short.
-fn any_stretch(most_months: Int, most_days: Int) -> List<Int> {
-  parts = 1 + Sim.below(12)
-  days = parts + Sim.below(parts * most_days)
-  offset = Sim.below(parts)
-  var months = List.filled_by(1 + Sim.below(most_months), i => {
-    ((i + 1) * days + offset) / parts - (i * days + offset) / parts
-  })
-
-  if Sim.below(2) == 0 {
-    months[months.size - 1] -= Sim.below(months[months.size - 1])
-  }
-
-  months
-}
-
-// Rules with up to 12 stretches, whose leap day often stands alone.
-fn uneven_rules() -> Rules {
-  (most_months, most_days) = (sim.one_of([1, 3, 10]), sim.one_of([4, 40, 40, 60_000]))
-  var months = List<Int>()
-  for _ in 0..sim.one_of([12, 2 + Sim.below(10)]) { months += any_stretch(most_months, most_days) }
-
-  var leap_cycles = List<Int>(), years = 1
-  for depth in 0..Sim.below(7) {
-    years *= min(depth + 1, 2) + Sim.below(sim.one_of([1, 12, 500]))
-    if years * months.sum() > 1 << 30 { break }
-    leap_cycles.push(years)
-  }
-
-  last = months.size - 1
-  if not leap_cycles.is_empty() { months[last] = sim.one_of([0, months[last] - 1]) }
-  after_leap = Sim.below(months.size)
-  months.rotate_left(after_leap)
-  Rules { months, leap_cycles, leap_month: last + 1 - after_leap }
-}
-
-// A date that the rules have. It's often at the limits, or next to a leap day or a missing one.
-fn any_start(rules: Rules) -> Date {
-  limit = 1_000_000_000
-  near = sim.one_of([-limit, limit, Sim.below(2 * limit) - limit, Sim.below(4000) - 2000])
-  years = sim.one_of([1] + rules.leap_cycles)
-  year = i32((near / years * years + sim.one_of([0, 0, -1, 1])).clamp(-limit, limit))
-
-  (count, leap_month) = (rules.months.size, rules.month_of_leap_day())
-  var month = sim.one_of([1, count, leap_month, leap_month % count + 1, 1 + Sim.below(count)])
-  if counting.month_days(rules, year, month) == 0 { month = month % count + 1 }
-  length = counting.month_days(rules, year, month)
-  Date(year, u16(month), u16(sim.one_of([1, length, 1 + Sim.below(length)])))
-}
-
-fn rules_from_year_one() -> Rules {
-  match Sim.below(3) {
-    0 => ordinary_rules()
-    1 => extreme_rules()
-    else => uneven_rules()
-  }
-}
-
-fn any_rules() -> Rules {
-  rules = rules_from_year_one()
-  if Sim.below(2) == 0 { rules } else { Rules { ..rules, start_date: any_start(rules) } }
-}
-
-// Counts forward a day at a time over those of the days that are in range, and converts both ways.
-fn expect_counting(rules: Rules, calendar: Calendar, from: Int, to: Int) {
-  first = max(from, calendar.first_day)
-  last = min(to, calendar.last_day)
-  if first > last { return }
-
-  var date = counting.date_of(rules, first)
-  for day in first..=last {
-    expect calendar.to_date(day) == date
-    expect calendar.to_day(date) == day
-    if day < last { date = counting.day_after(rules, date) }
-  }
-
-  expect counting.date_of(rules, last) == date
-}
-
 // The dates are from Python's datetime.
 test "it agrees with the real Gregorian calendar" {
-  calendar = Calendar(earth([4, 100, 400]))
+  calendar = Calendar(samples.gregorian)
   expect calendar.to_date(0) == Date(1, 1, 1)
   expect calendar.to_date(-1) == Date(0, 12, 31)
   expect calendar.to_date(693_653) == Date(1900, 2, 28)
@@ -169,7 +43,7 @@ test "any calendar matches counting, wherever it's most likely to slip" (_seed: 
     for years in [1] + rules.leap_cycles {
       year = Int(counting.date_of(rules, day).year()).floor_div(years) * years
       for near in [year, year + years] {
-        leap_day = counting.new_year(rules, near) + rules.months[..rules.month_of_leap_day()].sum()
+        leap_day = counting.leap_day(rules, near)
         expect_counting(rules, calendar, leap_day - 2, leap_day + 2)
       }
     }
@@ -246,7 +120,7 @@ test "a batch that's mostly in time order gets the right dates" (size: u8, stray
   // It passes through an end of the range, or a leap day or a missing one, in either direction.
   years = sim.one_of([1] + rules.leap_cycles)
   year = Int(calendar.to_date(first + Sim.below(last - first)).year()).floor_div(years) * years
-  leap_day = counting.new_year(rules, year) + rules.months[..rules.month_of_leap_day()].sum()
+  leap_day = counting.leap_day(rules, year)
   middle = sim.one_of([first, last, 0, leap_day, leap_day, leap_day])
   eighths = sim.one_of([1, 1, 3, 8, 60, 2000]) * sim.one_of([1, 1, -1])
   var days =
@@ -316,7 +190,7 @@ test "a batch that's large enough to share is dated or refused in the same way" 
 }
 
 test "February 29th only exists in leap years" {
-  calendar = Calendar(earth([4, 100, 400]))
+  calendar = Calendar(samples.gregorian)
   expect calendar.to_day(Date(2000, 2, 29)) == 730_178
   date = Date(each(1900, 2023, -100, -1), 2, 29)
   expect calendar.to_day(date) fails :no_such_date(date)
@@ -334,7 +208,7 @@ test "a date is accepted just when it exists and is in range" (_seed: u8) {
   var years: List<i32> = [i32.min_value(), first.year(), -1, 0, 1, last.year(), i32.max_value()]
   if first.year() > i32.min_value() { years.push(first.year() - 1) }
   years += [start] + rules.leap_cycles.map(cycle => i32(start / cycle * cycle))
-  leap_month = rules.month_of_leap_day()
+  leap_month = counting.leap_month(rules)
   for year in years + rules.leap_cycles.map(cycle => i32(cycle)) {
     for month in [0, 1, leap_month, rules.months.size, rules.months.size + 1, 65_535] {
       length = if 1 <= month <= rules.months.size { rules.months[month - 1] } else { 1 }
@@ -376,7 +250,7 @@ test "years of one day still fit in a Date" {
 
 test "without a leap day, the months can fit from any starting point" {
   // The last of these fits as 30, 31, 31, 31, 30 and a month of 31 that stops early.
-  months: List<Int> = each(earth_months, [5, 30, 30, 30], [31, 31, 31, 30, 30, 30])
+  months: List<Int> = each(samples.gregorian.months, [5, 30, 30, 30], [31, 31, 31, 30, 30, 30])
   rules = Rules { months }
   expect_counting(rules, Calendar(rules), -400, 400)
   expect Calendar(rules).has_shortcut()
@@ -406,7 +280,7 @@ expect "{DayOutOfRange { day: 9, first_day: -5, last_day: 5 }}"
   == "day 9 is outside the calendar's range, which is from -5 to 5"
 
 test "months that 32 bits can't tell apart each start and end on the right day" {
-  months = List.filled_by(10_000, i => 60_000 + (i + 1) * 3001 / 9973 - i * 3001 / 9973)
+  months = long_months()
   calendar = Calendar(Rules { months })
   var days = List<i32>(), expected = List<Date>(), start = 0
   for index, length in months {
@@ -425,7 +299,7 @@ test "months that 32 bits can't tell apart each start and end on the right day" 
 }
 
 test "long months are accepted, whichever of them starts the year" {
-  var months = List.filled_by(500, i => 65_000 + (i + 1) * 251 / 500 - i * 251 / 500)
+  var months = along_a_line(500, 65_000 * 500 + 251, 500)
   months.rotate_left(each(2, 0))
   rules = Rules { months }
   expect_counting(rules, Calendar(rules), -50, 50)
@@ -446,25 +320,6 @@ test "the longest cycle that fits in 2^30 days is accepted, and the next is refu
 
   too_long = Rules { ..base, leap_cycles: base.leap_cycles + [(times + 1) * inner] }
   expect Calendar(too_long) fails :cycle_too_long
-}
-
-// Checks each day's date singly, in a batch and back.
-fn expect_dates(calendar: Calendar, pairs: List<(i32, Date)>) {
-  for (day, date) in pairs {
-    expect calendar.to_date(day) == date
-    expect calendar.to_day(date) == day
-  }
-
-  // The second size is enough for vector code.
-  var dates = List<Date>()
-  for size in [pairs.size, 150] {
-    calendar.to_dates(List.filled_by(size, i => pairs[i % pairs.size].0), edit dates)
-    expect dates == List.filled_by(size, i => pairs[i % pairs.size].1)
-  }
-}
-
-fn expect_no_such_dates(calendar: Calendar, dates: List<Date>) {
-  for date in dates { expect calendar.to_day(date) fails :no_such_date(date) }
 }
 
 test "a common year skips a leap day that stands alone at its start" {
@@ -496,8 +351,7 @@ test "a leap day can stand alone anywhere, in the shortest years too" {
 }
 
 test "the Persian months are accepted" {
-  months = List.filled(6, 31) + List.filled(5, 30) + [29]
-  calendar = Calendar(Rules { months, leap_cycles: [4, 128] })
+  calendar = Calendar(persian)
   expect_dates(calendar, [(185, Date(1, 6, 31)), (186, Date(1, 7, 1))])
   expect_dates(calendar, [(1460, Date(4, 12, 30)), (1_000_000, Date(2738, 11, 27))])
   expect_no_such_dates(calendar, [Date(1, 7, 31), Date(1, 12, 30)])
@@ -526,9 +380,6 @@ test "a feast is a month of its own, and the months after a skipped one keep the
   expect_no_such_dates(calendar, [Date(1, 2, 2), Date(1, 11, 1), Date(4, 11, 2)])
 }
 
-// Months of 10, 12, 14 days and so on, each of which is too long to follow the one before.
-fn rising(count: Int) -> List<Int> { List.filled_by(count, i => 10 + 2 * i) }
-
 test "13 stretches are refused, unless a year that ends elsewhere has 12" {
   expect Calendar(Rules { months: rising(13), leap_cycles: [4] }) fails :uneven_months(13)
   calendar = Calendar(Rules { months: rising(13) })
@@ -543,8 +394,7 @@ test "a refusal counts stretches from the leap month, but only if there are leap
 }
 
 test "12 stretches can have 60,000 months" {
-  months = rising(12).flat_map(days => List.filled(5000, days))
-  calendar = Calendar(Rules { months, leap_cycles: [4, 100, 400] })
+  calendar = Calendar(Rules { months: long_stretches(), leap_cycles: [4, 100, 400] })
   expect_dates(calendar, [(49_999, Date(1, 5000, 10)), (50_000, Date(1, 5001, 1))])
   expect_dates(calendar, [(5_040_000, Date(4, 60_000, 33))])
 }
@@ -552,17 +402,17 @@ test "12 stretches can have 60,000 months" {
 test "months are accepted just when some way of cutting them makes 12 stretches" (_seed: u8) {
   // They stop as soon as they have 13, so that which month comes last often decides it.
   (most_months, most_days) = (sim.one_of([1, 4]), sim.one_of([2, 3, 30]))
-  var drawn = List<Int>()
-  while cutting.fewest_stretches(drawn) < 13 { drawn += any_stretch(most_months, most_days) }
-  trace(drawn)
+  var months = List<Int>()
+  while cutting.fewest_stretches(months) < 13 { months += any_stretch(most_months, most_days) }
+  trace(months)
 
-  count = drawn.size
-  fits = List.filled_by(count, at => cutting.fewest_stretches(drawn[at..] + drawn[..at]) <= 12)
+  count = months.size
+  fits = List.filled_by(count, at => cutting.fewest_stretches(months[at..] + months[..at]) <= 12)
   for at in 0..count {
-    year = drawn[at..] + drawn[..at]
+    year = months[at..] + months[..at]
     numbers = List.filled_by(count, i => (at + i) % count + 1)
     leap_month = numbers[count - 1]
-    var common = copy drawn
+    var common = copy months
     common[leap_month - 1] -= 1
 
     leaping = Rules { months: common, leap_cycles: [2], leap_month }
@@ -593,21 +443,19 @@ test "the stages vouch for every date but a leap day" {
   }
 }
 
-// These ranges are from before there were stretches. Which month ends the year would move them.
+// The claims only give a least range. These would move if setup ended the year with another month.
 test "a calendar that can be one stretch keeps its range" {
   (rules, first_day, last_day) = each(
     (samples.gregorian, -2_147_480_109, 2_147_483_646),
     (samples.tidewatch, -1_490_375_844, 1_490_376_197),
     (samples.ember, -2_147_483_639, 2_147_483_646),
-    (Rules { months: earth_months }, -2_147_483_646, 2_147_483_646),
+    (Rules { months: samples.gregorian.months }, -2_147_483_646, 2_147_483_646),
     (Rules { months: [31, 31, 31, 30, 30, 30] }, -2_147_483_619, 2_147_483_646),
   )
 
   calendar = Calendar(rules)
   expect calendar.first_day == first_day and calendar.last_day == last_day
 }
-
-fn gregorian_from(start_date: Date) -> Rules { Rules { ..samples.gregorian, start_date } }
 
 test "day 0 has the start date, and the other days count on or back from it" {
   expect_dates(Calendar(gregorian_from(Date(1970, 1, 1))), [
@@ -658,8 +506,7 @@ test "the latest start year has a range around it, which leaves out year 1" {
 }
 
 test "the earliest start year has a range around it" {
-  months = List.filled(6, 31) + List.filled(5, 30) + [29]
-  rules = Rules { months, leap_cycles: [4, 128], start_date: Date(-1_000_000_000, 7, 1) }
+  rules = Rules { ..persian, start_date: Date(-1_000_000_000, 7, 1) }
   expect_dates(Calendar(rules), [
     (-1, Date(-1_000_000_000, 6, 31)),
     (179, Date(-999_999_999, 1, 1)),
@@ -747,7 +594,6 @@ test "a start date is accepted just when it exists, and counting goes on from it
   }
 }
 
-// This is what a caller had to do by hand.
 test "a start date only moves the days, and keeps the way that they're converted" (_seed: u8) {
   rules = rules_from_year_one()
   trace(rules)
@@ -774,16 +620,12 @@ test "starting on the first day of year 1 is the same as giving no start date" (
   expect (given.last_day, given.last_date) == (without.last_day, without.last_date)
 }
 
-fn twelve_stretches() -> Calendar {
-  Calendar(Rules { months: rising(12), leap_cycles: [2, 10, 70, 630, 6930] })
-}
-
 fn far_apart(count: Int) -> List<i32> {
   List.filled_by(count, i => i32(-400_000_000 + 7_000_000 * i))
 }
 
 test "a batch of any size gives each day the date that it gets singly" {
-  calendar = each(twelve_stretches(), Calendar(Rules { months: [8, 7] }), Calendar(earth([4])))
+  calendar = Calendar(each(twelve_stretches, Rules { months: [8, 7] }, earth([4])))
   days = far_apart(200)
   singly = days.map(day => calendar.to_date(day))
   for size in 0..=days.size {
@@ -795,7 +637,7 @@ test "a batch of any size gives each day the date that it gets singly" {
 
 test "a batch of 127 days gets its dates" {
   var dates = List<Date>()
-  twelve_stretches().to_dates(far_apart(127), edit dates)
+  Calendar(twelve_stretches).to_dates(far_apart(127), edit dates)
   expect dates.size == 127
   expect dates[0] == Date(-1_584_705, 9, 11)
   expect dates[63] == Date(162_433, 6, 8)

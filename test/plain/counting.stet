@@ -6,8 +6,10 @@ pub fn is_leap(rules: Rules, year: Int) -> Bool {
   rules.leap_cycles.count(years => year % years == 0) % 2 == 1
 }
 
+pub fn leap_month(rules: Rules) -> Int { rules.leap_month else rules.months.size }
+
 pub fn month_days(rules: Rules, year: Int, month: Int) -> Int {
-  has_leap_day = month == (rules.leap_month else rules.months.size) and is_leap(rules, year)
+  has_leap_day = month == leap_month(rules) and is_leap(rules, year)
   rules.months[month - 1] + Int(has_leap_day)
 }
 
@@ -38,6 +40,11 @@ pub fn start(rules: Rules) -> Date { rules.start_date else first_date_from(rules
 // The day on which a year starts.
 pub fn new_year(rules: Rules, year: Int) -> Int {
   days_from_year_one(rules, year) - days_to_start(rules)
+}
+
+// The day that's a year's leap day, or that would be if it had one.
+pub fn leap_day(rules: Rules, year: Int) -> Int {
+  new_year(rules, year) + rules.months[..leap_month(rules)].sum()
 }
 
 // The days from the start of year 1 to day 0.
