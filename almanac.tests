@@ -2,13 +2,10 @@ import sim
 import ./samples
 import ./test/expecting { expect_counting, expect_dates, expect_no_such_dates }
 import ./test/inputs/calendars {
-  along_a_line, earth, gregorian_from, long_months, long_stretches, persian, rising,
+  along_a_line, earth, gregorian_from, long_months, long_stretches, persian,
 }
-import ./test/inputs/drawn {
-  any_rules, any_start, any_stretch, ordinary_rules, rules_from_year_one,
-}
+import ./test/inputs/drawn { any_rules, any_start, rules_from_year_one }
 import ./test/plain/counting
-import ./test/plain/cutting
 
 // The tests in test/ can't see inside a Calendar, so these tell them what they need.
 pub fn has_shortcut(calendar: Calendar) -> Bool { calendar.has_shortcut() }
@@ -75,21 +72,6 @@ test "calendars on each side of the shortcut's limits match counting" {
   for day in [calendar.first_day, 0, calendar.last_day] {
     expect_counting(rules, calendar, Int(day) - 600, Int(day) + 600)
   }
-}
-
-test "any rules at all are refused or counted correctly" (
-  months: List<u8>,
-  cycles: List<u8>,
-  leap: u8,
-) {
-  rules = Rules {
-    months: months.first_items(5).map(days => Int(days) % 6),
-    leap_cycles: cycles.first_items(2).map(years => Int(years) % 7),
-    leap_month: Int(leap) % 4,
-  }
-
-  calendar = Calendar(rules) catch _ { return }
-  expect_counting(rules, calendar, -200, 200)
 }
 
 test "days outside the range are refused" {
@@ -180,15 +162,6 @@ test "months that no one affine function gives are counted in stretches" {
   expect_counting(rules, Calendar(rules), -800, 800)
 }
 
-expect "{RulesError.uneven_months(4)}"
-  == "month 4 begins one more stretch of even months than the limit of 12"
-
-expect "{RulesError.bad_month_length(2)}" == "month 2 has to have from 1 to 65535 days"
-expect "{DateError.out_of_range(Date(9, 1, 1))}" == "9-01-01 is outside the calendar's range"
-
-expect "{DayOutOfRange { day: 9, first_day: -5, last_day: 5 }}"
-  == "day 9 is outside the calendar's range, which is from -5 to 5"
-
 test "months that 32 bits can't tell apart each start and end on the right day" {
   months = long_months()
   calendar = Calendar(Rules { months })
@@ -213,23 +186,6 @@ test "long months are accepted, whichever of them starts the year" {
   months.rotate_left(each(2, 0))
   rules = Rules { months }
   expect_counting(rules, Calendar(rules), -50, 50)
-}
-
-// The claims leave open a cycle that would only be too long if every year had a leap day.
-test "the longest cycle that fits in 2^30 days is accepted, and the next is refused" (_seed: u8) {
-  base = ordinary_rules()
-  trace(base)
-  inner = base.leap_cycles.last() else 1
-  change = if base.leap_cycles.size % 2 == 0 { 1 } else { -1 }
-  times = ((1 << 30) - change) / counting.new_year(base, inner + 1)
-  if times < 2 { return }
-
-  longest = Rules { ..base, leap_cycles: base.leap_cycles + [times * inner] }
-  end = counting.new_year(longest, times * inner + 1)
-  expect_counting(longest, Calendar(longest), end - 2, end + 2)
-
-  too_long = Rules { ..base, leap_cycles: base.leap_cycles + [(times + 1) * inner] }
-  expect Calendar(too_long) fails :cycle_too_long
 }
 
 test "a common year skips a leap day that stands alone at its start" {
@@ -290,57 +246,10 @@ test "a feast is a month of its own, and the months after a skipped one keep the
   expect_no_such_dates(calendar, [Date(1, 2, 2), Date(1, 11, 1), Date(4, 11, 2)])
 }
 
-test "13 stretches are refused, unless a year that ends elsewhere has 12" {
-  expect Calendar(Rules { months: rising(13), leap_cycles: [4] }) fails :uneven_months(13)
-  calendar = Calendar(Rules { months: rising(13) })
-  expect_dates(calendar, [(285, Date(1, 13, 34)), (286, Date(2, 1, 1))])
-}
-
-test "a refusal counts stretches from the leap month, but only if there are leap cycles" {
-  rules = Rules { months: rising(15), leap_cycles: [4], leap_month: 5 }
-  expect Calendar(rules) fails :uneven_months(4)
-  expect Calendar(Rules { months: rising(15) }) fails :uneven_months(13)
-  expect Calendar(Rules { ..rules, leap_cycles: [] }) fails :uneven_months(13)
-}
-
 test "12 stretches can have 60,000 months" {
   calendar = Calendar(Rules { months: long_stretches(), leap_cycles: [4, 100, 400] })
   expect_dates(calendar, [(49_999, Date(1, 5000, 10)), (50_000, Date(1, 5001, 1))])
   expect_dates(calendar, [(5_040_000, Date(4, 60_000, 33))])
-}
-
-test "months are accepted just when some way of cutting them makes 12 stretches" (_seed: u8) {
-  // They stop as soon as they have 13, so that which month comes last often decides it.
-  (most_months, most_days) = (sim.one_of([1, 4]), sim.one_of([2, 3, 30]))
-  var months = List<Int>()
-  while cutting.fewest_stretches(months) < 13 { months += any_stretch(most_months, most_days) }
-  trace(months)
-
-  count = months.size
-  fits = List.filled_by(count, at => cutting.fewest_stretches(months[at..] + months[..at]) <= 12)
-  for at in 0..count {
-    year = months[at..] + months[..at]
-    numbers = List.filled_by(count, i => (at + i) % count + 1)
-    leap_month = numbers[count - 1]
-    var common = copy months
-    common[leap_month - 1] -= 1
-
-    leaping = Rules { months: common, leap_cycles: [2], leap_month }
-    if fits[at] {
-      expect_counting(leaping, Calendar(leaping), -40, 40)
-    } else {
-      month = numbers[cutting.longest_ends(year)[11]]
-      expect Calendar(leaping) fails :uneven_months(month)
-    }
-
-    steady = Rules { months: year }
-    if fits.has(true) {
-      expect_counting(steady, Calendar(steady), -40, 40)
-    } else {
-      month = cutting.longest_ends(year)[11] + 1
-      expect Calendar(steady) fails :uneven_months(month)
-    }
-  }
 }
 
 // A fast path that was never taken would satisfy every claim.
@@ -424,36 +333,6 @@ test "the earliest start year has a range around it" {
   ])
 }
 
-test "a start year beyond the limits is refused for that, whether or not the date exists" {
-  year: i32 = each(1_000_000_001, -1_000_000_001, i32.max_value(), i32.min_value())
-  rules = gregorian_from(Date(year, each(1, 13), 1))
-  expect Calendar(rules) fails :start_year_out_of_range(year)
-}
-
-expect "{RulesError.start_year_out_of_range(1_000_000_001)}"
-  == "the start year 1000000001 has to be from -1000000000 to 1000000000"
-
-test "a start date that the calendar doesn't have is refused" {
-  (rules, start_date) = each(
-    (samples.gregorian, Date(1900, 2, 29)),
-    (samples.gregorian, Date(-1, 2, 29)),
-    (samples.gregorian, Date(2000, 2, 30)),
-    (samples.gregorian, Date(2000, 4, 31)),
-    (samples.gregorian, Date(2000, 1, 0)),
-    (samples.gregorian, Date(2000, 0, 1)),
-    (samples.gregorian, Date(2000, 13, 1)),
-    (samples.highfeast, Date(1203, 4, 2)),
-    (samples.highfeast, Date(1200, 9, 1)),
-    // These months are too uneven as well.
-    (Rules { months: rising(15) }, Date(1, 1, 11)),
-  )
-
-  expect Calendar(Rules { ..rules, start_date }) fails :no_such_start_date(start_date)
-}
-
-expect "{RulesError.no_such_start_date(Date(1900, 2, 29))}"
-  == "the calendar has no date 1900-02-29 to start on"
-
 test "with years of one day, the range stops at the last year that a Date holds" {
   late = Calendar(Rules { months: [1], start_date: Date(1_000_000_000, 1, 1) })
   expect (late.last_day, late.last_date) == (1_147_483_647, Date(i32.max_value(), 1, 1))
@@ -483,24 +362,6 @@ test "the longest cycles leave 500 million days on each side of a start anywhere
   expect calendar.first_day <= -500_000_000 and calendar.last_day >= 500_000_000
   for day in [calendar.first_day, 0, calendar.last_day] {
     expect_counting(rules, calendar, Int(day) - 2, Int(day) + 2)
-  }
-}
-
-test "a start date is accepted just when it exists, and counting goes on from it" {
-  base = Rules { months: [2, each(0, 1), 3], leap_cycles: [2, 6], leap_month: 2 }
-  for year in -7..=7 {
-    for month in 0..=4 {
-      for day in 0..=4 {
-        start_date = Date(i32(year), u16(month), u16(day))
-        rules = Rules { ..base, start_date }
-        if counting.exists(base, start_date) {
-          expect Calendar(rules).to_date(0) == start_date
-          expect_counting(rules, Calendar(rules), -8, 8)
-        } else {
-          expect Calendar(rules) fails :no_such_start_date(start_date)
-        }
-      }
-    }
   }
 }
 

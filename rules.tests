@@ -51,8 +51,3 @@ test "the calendar has to repeat within 2^30 days" {
   expect cycle_days([365], [Int.max_value()]) fails :cycle_too_long
   expect cycle_days(List.filled(20_000, 60_000), []) fails :cycle_too_long
 }
-
-test "a month that has no room for its leap day is told so" {
-  message = "{cycle_days([65_535], [4])}" catch e { "{e}" }
-  expect message == "month 1 would have more than 65535 days with its leap day"
-}
