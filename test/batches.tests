@@ -1,7 +1,7 @@
 // A batch gives each day the date that it gets singly, or is refused as a whole.
 import almanac { Calendar, Date, DayOutOfRange, Rules, has_shortcut, sharing }
 import sim
-import ./inputs/calendars { earth, twelve_stretches }
+import ./inputs/calendars { earth, highfeast_from_1203, twelve_stretches }
 import ./inputs/drawn { any_rules }
 import ./plain/counting
 
@@ -29,6 +29,25 @@ test "a batch of 127 days gets its dates" {
   expect dates[64] == Date(190_165, 10, 3)
   expect dates[99] == Date(1_160_797, 10, 21)
   expect dates[126] == Date(1_909_571, 1, 10)
+}
+
+test "one list serves for ever smaller batches, on each side of the block sizes" {
+  calendar = Calendar(highfeast_from_1203)
+  var dates = List<Date>()
+  for (size, last) in [
+    (73, Date(1204, 11, 29)),
+    (72, Date(1204, 11, 28)),
+    (25, Date(1204, 10, 9)),
+    (24, Date(1204, 10, 8)),
+    (16, Date(1204, 9, 1)),
+    (15, Date(1204, 8, 1)),
+  ] {
+    calendar.to_dates(List.filled_by(size, i => i32(427 + i)), edit dates)
+    expect (dates.size, dates[0], dates[size - 1]) == (size, Date(1204, 7, 19), last)
+  }
+
+  calendar.to_dates([], edit dates)
+  expect dates.is_empty()
 }
 
 test "a batch gets the right dates, whatever its size and order" (size: u8, old_size: u8) {

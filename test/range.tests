@@ -2,7 +2,7 @@
 import almanac { Calendar, Date, DayOutOfRange, Rules }
 import almanac/samples
 import ./expecting { expect_counting, expect_dates }
-import ./inputs/calendars { earth, gregorian_from, persian }
+import ./inputs/calendars { earth, gregorian_from, highfeast_from_1203, persian }
 import ./inputs/drawn { any_rules }
 import ./plain/counting
 
@@ -40,6 +40,14 @@ test "a calendar that can be one stretch keeps its range" {
 
   calendar = Calendar(rules)
   expect calendar.first_day == first_day and calendar.last_day == last_day
+}
+
+test "a range with a start date is reported in days and in dates, and ends there" {
+  calendar = Calendar(highfeast_from_1203)
+  expect (calendar.first_day, calendar.first_date) == (-2_147_483_648, Date(-5_878_367, 1, 4))
+  expect (calendar.last_day, calendar.last_date) == (2_147_471_775, Date(5_880_741, 1, 25))
+  expect calendar.to_date(2_147_471_776) fails DayOutOfRange { .. }
+  expect calendar.to_day(Date(5_880_741, 1, 26)) fails :out_of_range(Date(5_880_741, 1, 26))
 }
 
 test "the latest start year has a range around it, which leaves out year 1" {

@@ -8,6 +8,33 @@ import ./inputs/drawn { any_stretch, ordinary_rules }
 import ./plain/counting
 import ./plain/cutting
 
+test "rules with several faults are refused for the first, in a fixed order" {
+  var rules = Rules {
+    months: rising(14) + [0],
+    leap_cycles: [4, 6],
+    leap_month: 16,
+    start_date: Date(2_000_000_000, 1, 11),
+  }
+
+  expect Calendar(rules) fails :no_such_leap_month(16)
+  rules.leap_month = 1
+  expect Calendar(rules) fails :bad_month_length(15)
+  rules.months[14] = 38
+  expect Calendar(rules) fails :cycle_not_nested(6)
+  rules.leap_cycles = [4, 4_000_000]
+  expect Calendar(rules) fails :cycle_too_long
+  rules.leap_cycles = [4, 8]
+  expect Calendar(rules) fails :start_year_out_of_range(2_000_000_000)
+  rules.start_date = Date(1, 1, 11)
+  expect Calendar(rules) fails :no_such_start_date(Date(1, 1, 11))
+  rules.start_date = Date(4, 1, 11)
+  expect Calendar(rules) fails :uneven_months(14)
+}
+
+test "the leap month has to exist, even if there are no leap cycles" {
+  expect Calendar(Rules { months: [30, 30], leap_month: 3 }) fails :no_such_leap_month(3)
+}
+
 test "any rules at all are refused or counted correctly" (
   months: List<u8>,
   cycles: List<u8>,

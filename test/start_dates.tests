@@ -2,9 +2,8 @@
 // that are refused, and range.tests has what they do to the range.
 import almanac { Calendar, Date, Rules, has_shortcut }
 import sim
-import almanac/samples
-import ./expecting { expect_dates }
-import ./inputs/calendars { gregorian_from }
+import ./expecting { expect_dates, expect_no_such_dates }
+import ./inputs/calendars { gregorian_from, highfeast_from_1203 }
 import ./inputs/drawn { any_start, rules_from_year_one }
 import ./plain/counting
 
@@ -26,7 +25,7 @@ test "leap years go by their numbers, wherever the start date falls" {
 }
 
 test "a calendar of feasts can start in the middle of a year" {
-  expect_dates(Calendar(Rules { ..samples.highfeast, start_date: Date(1203, 5, 17) }), [
+  expect_dates(Calendar(highfeast_from_1203), [
     (-17, Date(1203, 4, 1)),
     (0, Date(1203, 5, 17)),
     (76, Date(1203, 8, 1)),
@@ -43,6 +42,20 @@ test "a calendar can start on the last day of a negative year" {
     (11_016, Date(-166, 3, 7)),
     (16_501, Date(1, 1, 1)),
   ])
+}
+
+test "a calendar of six leap cycles can start just before a leap day that it skips" {
+  leap_cycles: List<Int> = [2, 4, 8, 16, 32, 64]
+  calendar =
+    Calendar(Rules { months: [9, 7], leap_cycles, leap_month: 1, start_date: Date(-64, 1, 9) })
+  expect_dates(calendar, [
+    (1, Date(-64, 2, 1)),
+    (523, Date(-32, 1, 10)),
+    (500_000_000, Date(30_621_946, 1, 2)),
+    (-500_000_000, Date(-30_622_074, 2, 7)),
+  ])
+
+  expect_no_such_dates(calendar, [Date(0, 1, 10)])
 }
 
 test "a start date only moves the days, and keeps the way that they're converted" (_seed: u8) {

@@ -38,13 +38,20 @@ test "a start date is saved with the rules" {
   }
 }
 
-fn with_start(parts: Str) -> Text {
-  `{"name":"x","rules":{"months":[7,13,13],"start_date":{` + parts + `}}}`
+fn with_start(start: Str) -> Text {
+  `{"name":"x","rules":{"months":[7,13,13],"start_date":` + start + `}}`
 }
 
-test "a start date can be written by hand" {
-  world = world_in(with_start(`"year":-500,"month":3,"day":13`))
-  expect Calendar(world.rules).to_date(11_016) == Date(-166, 3, 7)
+test "a start date can be written by hand, with its parts in any order" {
+  start = each(`{"year":-500,"month":3,"day":13}`, `{"day":13,"year":-500,"month":3}`)
+  expect Calendar(world_in(with_start(start)).rules).to_date(11_016) == Date(-166, 3, 7)
+}
+
+test "a start date of null is none, and one that's written as text isn't read" {
+  rules = world_in(with_start("null")).rules
+  expect rules.start_date is none
+  expect Calendar(rules).to_date(11_016) == Date(334, 3, 8)
+  expect world_in(with_start(`"1-01-01"`)) fails json.Error { .. }
 }
 
 test "bytes that were saved with a start date still open" {
@@ -65,7 +72,7 @@ test "a date isn't read if it lacks a part, or has one that it can't hold" {
     `"year":-2147483649,"month":3,"day":13`,
   )
 
-  expect world_in(with_start(parts)) fails json.Error { .. }
+  expect world_in(with_start(`{` + parts + `}`)) fails json.Error { .. }
 }
 
 test "a date that the calendar doesn't have is read back, and left for setup to refuse" {

@@ -14,6 +14,8 @@ pub const twelve_stretches: Rules = Rules {
   leap_cycles: [2, 10, 70, 630, 6930],
 }
 
+pub const highfeast_from_1203: Rules = Rules { ..samples.highfeast, start_date: Date(1203, 5, 17) }
+
 // The Gregorian months, with other leap cycles.
 pub fn earth(leap_cycles: List<Int>) -> Rules { Rules { ..samples.gregorian, leap_cycles } }
 
