@@ -13,9 +13,7 @@ import parallel
 import cpu/simd512
 import ./affine
 import ./date { dates_compare_by_parts }
-import ./months {
-  Months, first_month_too_many, has_few_stretches, month_has_its_length, place_is_exact,
-}
+import ./months { Months, month_has_its_length, place_is_exact }
 import ./origin { Origin }
 import ./proofs/layout as layouts {
   Layout, dates_are_in_order, given_date_is_right, next_day_is_counted, real_dates_have_days,
@@ -23,6 +21,7 @@ import ./proofs/layout as layouts {
 import ./proofs/division
 import ./proofs/years as year_proofs { part_start, starts_grow }
 import ./rules
+import ./setup { ValidRules, is_true_reason, is_valid }
 import ./shortcut { Shortcut, placeholder, shortcut_is_exact }
 import ./stage
 import ./staged { Staged, stages_are_exact, stages_find_day, stages_have_year }
@@ -93,29 +92,14 @@ pub DateError is Shown {
 }
 
 pub fn Calendar.new(rules: Rules) -> Calendar fails RulesError {
-  spec is_valid = rules.has_valid_months()
-    and rules.has_nested_cycles()
-    and rules.has_valid_start()
-    and has_few_stretches(rules)
-
-  claim if succeeds { result.rules() == rules and is_valid }
-  claim if is_valid and rules.repeats_soon() { succeeds }
-  claim if fails RulesError(error) {
-    if error is :uneven_months(month) {
-      rules.has_valid_start()
-        and not has_few_stretches(rules)
-        and month == first_month_too_many(rules)
-    } else {
-      rules.has_fault(error)
-    }
-  }
-
+  claim if succeeds { result.rules() == rules and is_valid(rules) }
+  claim if is_valid(rules) and rules.repeats_soon() { succeeds }
+  claim if fails RulesError(error) { is_true_reason(rules, error) }
   claim never panics except ["deep recursion"]
   claim terminates
 
-  cycles = rules.cycles()
-  start = rules.start()
-  months = Months(rules)
+  valid = ValidRules(rules)
+  (cycles, start, months) = (valid.cycles, valid.start, valid.months)
 
   reach = stage.longest_reach(cycles)
   proof start_has_a_place(rules, months, start)

@@ -92,7 +92,7 @@ pub spec fn part_of(month: Int, last: Int, count: Int) -> Int {
 }
 
 pub fn Months.new(rules: Rules) -> Months fails RulesError {
-  proved require rules.months.sum() <= 1 << 30
+  proved require rules.has_valid_months() and rules.months.sum() <= 1 << 30
   claim never panics
   claim terminates
   claim if succeeds { result.follows(rules) }
@@ -101,7 +101,7 @@ pub fn Months.new(rules: Rules) -> Months fails RulesError {
     not has_few_stretches(rules) and month == first_month_too_many(rules)
   }
 
-  claim if rules.has_valid_months() { succeeds or fails :uneven_months(_) }
+  claim succeeds or fails :uneven_months(_)
 
   lengths = rules.longest_months()
   prove is_year(lengths)

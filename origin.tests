@@ -1,7 +1,7 @@
 import ./rules { Rules }
 
 fn gregorian_cycles() -> List<Cycle> {
-  Rules { months: [365], leap_cycles: [4, 100, 400] }.cycles()
+  Rules { months: [365], leap_cycles: [4, 100, 400] }.checked_cycles()
 }
 
 test "years have the leap days of the cycles that they complete" {

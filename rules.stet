@@ -67,7 +67,7 @@ pub RulesError is Shown {
 // A run of years, and the days in it if no longer cycle changes its last year.
 internal data Cycle { years: Int, days: Int }
 
-// Whether these are a year and then its leap cycles, as `Rules.cycles` gives them.
+// Whether these are a year and then its leap cycles, as `Rules.checked_cycles` gives them.
 internal spec fn are_nested(cycles: [Cycle]) -> Bool {
   cycles.size > 0
     and cycles[0].years == 1
@@ -183,7 +183,7 @@ pub spec fn Rules.has_fault(self, error: RulesError) -> Bool {
 spec fn can_follow(years: Int, before: Int) -> Bool { 0 < before < years and years % before == 0 }
 
 // The date of day 0.
-internal fn Rules.start(self) -> Date fails RulesError {
+internal fn Rules.checked_start(self) -> Date fails RulesError {
   proved require @has_valid_months() and @has_nested_cycles()
   claim never panics
   claim succeeds == @has_valid_start()
@@ -216,10 +216,9 @@ fn Rules.month_length(self, year: i32, month: u16) -> Int {
   @months[month - 1] + if month == @month_of_leap_day() { cycles_ended % 2 } else { 0 }
 }
 
-// The days in each month of the calendar's longest year.
-internal fn Rules.longest_months(self) -> List<Int> fails RulesError {
+// Refuses months that don't fit in a Date, and a leap month that isn't one of them.
+internal fn Rules.check_months(self) fails RulesError {
   claim never panics
-  claim if succeeds { @has_longest_months(result) }
   claim succeeds == @has_valid_months()
   claim if fails RulesError(error) { @has_fault(error) }
 
@@ -228,18 +227,22 @@ internal fn Rules.longest_months(self) -> List<Int> fails RulesError {
   leap_month = @month_of_leap_day()
   if not 1 <= leap_month <= @months.size { fail :no_such_leap_month(leap_month) }
 
-  var lengths = List<Int>()
   for index, days in @months {
-    invariant lengths.sum()
-      == @months[..index].sum() + Int(index >= leap_month and not @leap_cycles.is_empty())
-
     leap_days = Int(index + 1 == leap_month and not @leap_cycles.is_empty())
     fewest = if @months.size > 1 { 1 - leap_days } else { 1 }
     if not fewest <= days <= max_month_days { fail :bad_month_length(index + 1) }
     if days + leap_days > max_month_days { fail :no_room_for_leap_day(index + 1) }
-    lengths.push(days + leap_days)
   }
+}
 
+// The days in each month of the calendar's longest year.
+internal fn Rules.longest_months(self) -> List<Int> {
+  proved require @has_valid_months()
+  claim never panics
+  claim @has_longest_months(result)
+
+  var lengths = copy @months
+  if not @leap_cycles.is_empty() { lengths[@month_of_leap_day() - 1] += 1 }
   lengths
 }
 
@@ -257,14 +260,15 @@ internal spec fn Rules.has_longest_months(self, lengths: [Int]) -> Bool {
 
 // The common year, and then each leap cycle. Those at odd positions end by adding a day, and those
 // at even positions by taking it away.
-internal fn Rules.cycles(self) -> List<Cycle> fails RulesError {
+internal fn Rules.checked_cycles(self) -> List<Cycle> fails RulesError {
+  proved require @has_valid_months()
   claim never panics
   claim if succeeds { @has_cycles(result) }
-  claim if @has_valid_months() and @has_nested_cycles() and @repeats_soon() { succeeds }
-  claim if succeeds { @has_valid_months() and @has_nested_cycles() }
+  claim if @has_nested_cycles() and @repeats_soon() { succeeds }
+  claim if succeeds { @has_nested_cycles() }
   claim if fails RulesError(error) { @has_fault(error) }
 
-  var inner = Cycle { years: 1, days: @longest_months().sum() - Int(not @leap_cycles.is_empty()) }
+  var inner = Cycle { years: 1, days: @months.sum() }
   if inner.days > max_cycle_days { fail :cycle_too_long }
 
   var cycles: List<Cycle> = [inner]

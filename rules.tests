@@ -1,5 +1,7 @@
 fn cycle_days(months: List<Int>, leap_cycles: List<Int>) -> List<Int> {
-  Rules { months, leap_cycles }.cycles().map(cycle => cycle.days)
+  rules = Rules { months, leap_cycles }
+  rules.check_months()
+  rules.checked_cycles().map(cycle => cycle.days)
 }
 
 test "each cycle adds or removes a day in turn" {
@@ -25,18 +27,19 @@ test "months have to exist, and fit in a Date" {
 
 test "only a leap month that gets a leap day, and isn't the only month, may have no days" {
   alone = Rules { months: [0, 30, 30], leap_cycles: [4], leap_month: 1 }
+  expect alone.check_months() succeeds
   expect alone.longest_months() == [1, 30, 30]
-  expect Rules { ..alone, leap_cycles: [] }.cycles() fails :bad_month_length(1)
-  expect Rules { ..alone, leap_month: 2 }.cycles() fails :bad_month_length(1)
-  expect Rules { ..alone, months: [0, 30, 0] }.cycles() fails :bad_month_length(3)
-  expect Rules { ..alone, months: [-1, 30, 30] }.cycles() fails :bad_month_length(1)
+  expect Rules { ..alone, leap_cycles: [] }.check_months() fails :bad_month_length(1)
+  expect Rules { ..alone, leap_month: 2 }.check_months() fails :bad_month_length(1)
+  expect Rules { ..alone, months: [0, 30, 0] }.check_months() fails :bad_month_length(3)
+  expect Rules { ..alone, months: [-1, 30, 30] }.check_months() fails :bad_month_length(1)
   expect cycle_days([0], [each(1, 4)]) fails :bad_month_length(1)
 }
 
 test "the leap month has to exist" {
   month = each(0, -1, 3)
   rules = Rules { months: [30, 30], leap_cycles: [4], leap_month: month }
-  expect rules.cycles() fails :no_such_leap_month(month)
+  expect rules.check_months() fails :no_such_leap_month(month)
 }
 
 test "cycles have to nest" {

@@ -57,7 +57,8 @@ pub const placeholder: Shortcut = any_shortcut() catch _ { panic("the rules are 
 
 fn any_shortcut() -> Shortcut {
   rules = Rules { months: [8, 8] }
-  Shortcut(rules.cycles(), Months(rules), 0) else panic("the calendar is as plain as can be")
+  Shortcut(rules.checked_cycles(), Months(rules), 0)
+    else panic("the calendar is as plain as can be")
 }
 
 // Returns none if the calendar needs more steps, or finer multipliers.

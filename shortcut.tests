@@ -3,7 +3,7 @@ import ./samples
 
 fn gregorian() -> Shortcut {
   rules = samples.gregorian
-  Shortcut(rules.cycles(), Months(rules), -400) else panic("the samples have a shortcut")
+  Shortcut(rules.checked_cycles(), Months(rules), -400) else panic("the samples have a shortcut")
 }
 
 // From March of year -400 to day 0.

@@ -5,7 +5,7 @@ fn years_of_stages(year_days: Int, leap_cycles: List<Int>) -> List<u32> {
 }
 
 fn stages_of(year_days: Int, leap_cycles: List<Int>) -> List<Stage> {
-  cycles = Rules { months: [year_days], leap_cycles }.cycles()
+  cycles = Rules { months: [year_days], leap_cycles }.checked_cycles()
   year_stages(cycles, longest_reach(cycles))
 }
 
@@ -58,7 +58,9 @@ test "the range is what searching in full gives" (year_days: u16, repeats: List<
     leap_cycles.push(years)
   }
 
-  cycles = Rules { months: [year_days], leap_cycles }.cycles() catch _ { return }
+  drawn = Rules { months: [year_days], leap_cycles }
+  drawn.check_months() catch _ { return }
+  cycles = drawn.checked_cycles() catch _ { return }
   whole = cycles[cycles.size - 1]
   reach = plain_reach(whole, cycles[(cycles.size - 1) / 2 * 2])
   expect longest_reach(cycles) == if reach >= 1 << 31 { reach } else { plain_reach(whole, whole) }
