@@ -9,6 +9,7 @@
 
 pub module
 
+import hint
 import parallel
 import cpu/simd512
 import ./affine
@@ -126,7 +127,7 @@ pub fn Calendar.new(rules: Rules) -> Calendar fails RulesError {
 
   proof method_is_right(layout, quick, stages, offset, first_day, last_day, first_day)
   proof method_is_right(layout, quick, stages, offset, first_day, last_day, last_day)
-  calendar = Calendar {
+  Calendar {
     first_day,
     last_day,
     first_date: date_by(quick, stages, offset, first_day),
@@ -136,25 +137,6 @@ pub fn Calendar.new(rules: Rules) -> Calendar fails RulesError {
     staged: stages,
     layout: proof_only(layout),
   }
-
-  proof {
-    date_is_real(calendar, first_day, calendar.first_date)
-    date_is_real(calendar, last_day, calendar.last_date)
-  }
-
-  // This is proved to pass. It stays because a second caller keeps `checked_day` out of line.
-  ends = (
-    calendar.checked_day(calendar.first_date),
-    calendar.checked_day(calendar.last_date),
-  ) catch _ {
-    panic("the dates at the ends of the range exist")
-  }
-
-  if ends != (Int(calendar.first_day), Int(calendar.last_day)) {
-    panic("the ends of the range convert back")
-  }
-
-  calendar
 }
 
 pub inline fn Calendar.has_day(self, day: Int) -> Bool { @first_day <= day <= @last_day }
@@ -272,10 +254,7 @@ pub inline fn Calendar.to_day(self, date: Date) -> Int fails DateError {
 }
 
 // This is left with leap days, dates to refuse and calendars without a shortcut.
-//
-// If it were inlined, a caller's loop over `to_day` wouldn't be vectorized. It stays out of line
-// because it's `simd` and setup calls it too. test/machine_code.sh fails if that stops working.
-simd fn Calendar.checked_day(self, date: Date) -> Int fails DateError {
+fn Calendar.checked_day(self, date: Date) -> Int fails DateError {
   claim never panics
   claim if succeeds { @is_date_of(result, date) }
   claim if @is_outside(date) {
@@ -285,6 +264,9 @@ simd fn Calendar.checked_day(self, date: Date) -> Int fails DateError {
   } else {
     fails :no_such_date(date)
   }
+
+  // If it were inlined, a caller's loop over `to_day` wouldn't be vectorized.
+  hint.no_inline()
 
   if date < @first_date or date > @last_date { fail :out_of_range(date) }
   proof any_date_can_be_tried(self, date)
@@ -326,7 +308,7 @@ inline fn date_by(shortcut: Shortcut, staged: Box<Staged>?, offset: u32, day: i3
 
   parts = match staged {
     none => shortcut.date(u32.wrap(day) +% offset)
-    some(stages) => stages.date_out_of_line(day, offset).parts()
+    some(stages) => stages.date_out_of_line(u32.wrap(day) +% offset).parts()
   }
 
   parts.date()

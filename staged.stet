@@ -2,6 +2,7 @@
 //
 // Days count from an origin, which is the start of a cycle long before day 0. Negative years are
 // kept as their low 32 bits, which is why the sums wrap.
+import hint
 import cpu/simd512
 import ./date { Date }
 import ./months { Months }
@@ -58,14 +59,12 @@ inline fn Staged.date(self, day: u32) -> Date {
   @months.date(year, rest)
 }
 
-// A caller's loop over `to_date` can only be vectorized if the loop over stages stays out of it. So
-// this goes through `dates`, which is too large for the compiler to inline.
-pub inline fn Staged.date_out_of_line(self, day: i32, offset: u32) -> Date {
-  claim result == @date_of(u32.wrap(day) +% offset)
+// A caller's loop over `to_date` can only be vectorized if the loop over stages stays out of it.
+pub fn Staged.date_out_of_line(self, day: u32) -> Date {
+  claim result == @date_of(day)
 
-  var dates = [Date(1, 1, 1)]
-  @dates([day], offset, edit dates)
-  dates[0]
+  hint.no_inline()
+  @date(day)
 }
 
 // Dates each of `days`, once `offset` has been added to it.
