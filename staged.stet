@@ -14,11 +14,11 @@ import ./stage { Stage, can_unpeel, peel_down_to, peeled, unpeeled }
 part proofs/staged
 
 // How many days are converted side by side. Fewer are slower, and more are no faster.
-const wide = 64
+const large_block = 64
 
-// What's left after wide blocks goes in narrow ones. With AVX2, one of those can take nearly as
+// What's left after large blocks goes in small ones. With AVX2, one of those can take nearly as
 // long as 8 single days, so that many are still converted singly.
-const narrow = 16
+const small_block = 16
 const most_singly = 8
 
 pub data Staged { origin_year: Int, stages: List<Stage>, months: Months }
@@ -74,30 +74,39 @@ pub simd fn Staged.dates(self, days: [i32], offset: u32, edit dates: [Date]) {
 
   simd512.enable()
 
-  // A few days shouldn't wait for the loops that they don't need to be set up.
-  if days.size == 1 {
-    dates[0] = @date(u32.wrap(days[0]) +% offset)
-    return
-  }
-
-  if days.size < narrow {
-    for i, day in days { dates[i] = @date(u32.wrap(day) +% offset) }
-    return
-  }
+  // A few days shouldn't wait for the blocks' loops to be set up.
+  if days.size < small_block { return @date_singly(days, offset, edit dates) }
 
   var at: Size = 0
-  while at + wide <= days.size {
-    @date_lanes<wide>(days[at..at + wide], offset, edit dates[at..at + wide])
-    at += wide
+  while at + large_block <= days.size {
+    invariant every i in 0..at { dates[i] == @date_of(u32.wrap(days[i]) +% offset) }
+
+    @date_lanes<large_block>(days[at..at + large_block], offset, edit dates[at..at + large_block])
+    at += large_block
   }
 
   // The last block may overlap the one before it.
   while at + most_singly < days.size {
-    at = min(at + narrow, days.size)
-    @date_lanes<narrow>(days[at - narrow..at], offset, edit dates[at - narrow..at])
+    invariant every i in 0..at { dates[i] == @date_of(u32.wrap(days[i]) +% offset) }
+
+    at = min(at + small_block, days.size)
+    @date_lanes<small_block>(days[at - small_block..at], offset, edit dates[at - small_block..at])
   }
 
-  for i in at..days.size { dates[i] = @date(u32.wrap(days[i]) +% offset) }
+  @date_singly(days[at..], offset, edit dates[at..])
+}
+
+// Dates the days that are too few for a block.
+inline fn Staged.date_singly(self, days: [i32], offset: u32, edit dates: [Date]) {
+  require days.size == dates.size
+  claim every i in 0..days.size { dates[i] == @date_of(u32.wrap(days[i]) +% offset) }
+
+  // Setting up the loop would make a batch of one day about a fifth slower.
+  if days.size == 1 {
+    dates[0] = @date(u32.wrap(days[0]) +% offset)
+  } else {
+    for i, day in days { dates[i] = @date(u32.wrap(day) +% offset) }
+  }
 }
 
 // This is `date`, with each step done for every lane before the next step starts.
