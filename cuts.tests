@@ -1,6 +1,6 @@
 import ./test/plain/cutting
 
-fn ends(lengths: [Int], most: Int) -> List<Int> { cut(lengths, most).map(piece => piece.to) }
+fn ends(lengths: [Int], most: Int) -> List<Int> { cut(lengths, most).map(stretch => stretch.to) }
 
 test "a feast ends its stretch, and a month that's two days longer starts one" {
   expect ends([30, 1, 30, 31, 30, 1, 30, 32], 12) == [2, 6, 7, 8]

@@ -3,15 +3,15 @@
 // It works in shifted years, which start just after the leap month. That puts the leap day last,
 // where it moves no other day, so one function serves both common and leap years.
 import ./affine { Affine }
-import ./cuts { Piece, can_be_cut, is_year, months_in_longest, turned }
+import ./cuts { Stretch, can_be_cut, is_year, months_in_longest, turned }
 import ./date { Date }
 import ./rules { Rules, RulesError, max_months, max_stretches }
-import ./stretches { Stretches }
+import ./stretches { PackedStretches }
 
 part proofs/months
 
 pub type Months {
-  stretches: Stretches,
+  stretches: PackedStretches,
 
   // The function that gives the first stretch. A shortcut needs that to be the whole year.
   pub readonly month_of_day: Affine,
@@ -122,13 +122,13 @@ pub fn Months.new(rules: Rules) -> Months fails RulesError {
   proof year_is_turned(rules, lengths, last)
   proof turned_is_year(lengths, last)
   proof cuts.longest_decide(year, max_stretches)
-  pieces = cuts.cut(year, max_stretches)
-  covered = pieces[pieces.size - 1].to
+  stretches = cuts.cut(year, max_stretches)
+  covered = stretches[stretches.size - 1].to
   if covered < year.size { fail :uneven_months((last + covered) % year.size + 1) }
-  proof first_piece_is_modest(year, pieces[0])
+  proof first_stretch_is_modest(year, stretches[0])
   Months {
-    stretches: Stretches(year, pieces),
-    month_of_day: pieces[0].f,
+    stretches: PackedStretches(year, stretches),
+    month_of_day: stretches[0].f,
     count: u32(lengths.size),
     last: u32(last),
     days_before_new_year: lengths[last..].sum(),
@@ -161,8 +161,8 @@ fn find_last(lengths: [Int], most: Int) -> Int? {
     decreases last
 
     proof cuts.longest_decide(turned(lengths, last), most)
-    pieces = cuts.cut(lengths[last..] + lengths[..last], most)
-    left_over = lengths.size - pieces[pieces.size - 1].to
+    stretches = cuts.cut(lengths[last..] + lengths[..last], most)
+    left_over = lengths.size - stretches[stretches.size - 1].to
     if left_over == 0 { return last }
     prove every tried in max(last - left_over, 0) + 1..=last {
       not can_be_cut(turned(lengths, tried), most)

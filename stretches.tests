@@ -3,12 +3,12 @@ test "each month's first and last days are found, in any 16 stretches" (
   top: u16,
 ) {
   all = [1] + drawn.map(days => 1 + Int(days) % max(top, 1))
-  pieces = cuts.cut(all, slots)
-  lengths = all[..pieces[pieces.size - 1].to]
-  stretches = Stretches(lengths, pieces)
+  stretches = cuts.cut(all, slots)
+  lengths = all[..stretches[stretches.size - 1].to]
+  packed = PackedStretches(lengths, stretches)
   for index, length in lengths {
     (part, start) = (u32(index), u32(lengths[..index].sum()))
-    expect stretches.bounds(part) == (start, start + u32(length))
-    for rest in [0, u32(length - 1)] { expect stretches.split(start + rest) == (part, rest) }
+    expect packed.bounds(part) == (start, start + u32(length))
+    for rest in [0, u32(length - 1)] { expect packed.split(start + rest) == (part, rest) }
   }
 }

@@ -14,10 +14,12 @@ proof fn year_is_turned(rules: Rules, lengths: [Int], last: Int) {
   claim year_after(rules, last) == turned(lengths, last)
 }
 
-proof fn first_piece_is_modest(year: [Int], piece: Piece) {
-  require is_year(year), piece.is_in(year), piece.from == 0
-  claim piece.f.starts_at_zero() and piece.f.is_modest() and piece.f.multiplier <= 2 * year.size
-  claim if piece.to == year.size { piece.f.has_parts(year) }
+proof fn first_stretch_is_modest(year: [Int], stretch: Stretch) {
+  require is_year(year), stretch.is_in(year), stretch.from == 0
+  claim stretch.f.starts_at_zero()
+    and stretch.f.is_modest()
+    and stretch.f.multiplier <= 2 * year.size
+  claim if stretch.to == year.size { stretch.f.has_parts(year) }
 }
 
 proof fn year_has_months(rules: Rules, months: Months) {

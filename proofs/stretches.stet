@@ -11,7 +11,7 @@ spec fn begun(firsts: Row, count: Int, n: u32) -> Int {
 }
 
 // All that a slot holds.
-spec fn Stretches.at(self, slot: Slot) -> (u32, u32, u32, Precise, Precise) {
+spec fn PackedStretches.at(self, slot: Slot) -> (u32, u32, u32, Precise, Precise) {
   (
     @first_parts[slot],
     @first_days[slot],
@@ -21,13 +21,13 @@ spec fn Stretches.at(self, slot: Slot) -> (u32, u32, u32, Precise, Precise) {
   )
 }
 
-spec fn Stretches.holds(self, slot: Slot, lengths: [Int], piece: Piece) -> Bool {
+spec fn PackedStretches.holds(self, slot: Slot, lengths: [Int], stretch: Stretch) -> Bool {
   (first_part, first_day, end_day, part, start) = @at(slot)
-  0 <= piece.from < piece.to <= lengths.size
-    and first_part == piece.from
-    and first_day == lengths[..piece.from].sum()
-    and end_day == lengths[..piece.to].sum()
-    and are_exact(part, start, piece.f, lengths[piece.from..piece.to])
+  0 <= stretch.from < stretch.to <= lengths.size
+    and first_part == stretch.from
+    and first_day == lengths[..stretch.from].sum()
+    and end_day == lengths[..stretch.to].sum()
+    and are_exact(part, start, stretch.f, lengths[stretch.from..stretch.to])
 }
 
 spec fn are_exact(part: Precise, start: Precise, f: Affine, run: [Int]) -> Bool {
@@ -57,12 +57,12 @@ proof fn start_shift_is_enough(f: Affine, run: [Int], n: Int) {
   prove f.start(run.size) <= f.start(run.size - 1) + (1 << 31)
 }
 
-proof fn pieces_are_in_order(lengths: [Int], pieces: [Piece], at: Int, later: Int) {
-  require are_in_a_row(pieces, lengths), 0 <= at < later < pieces.size
+proof fn stretches_are_in_order(lengths: [Int], stretches: [Stretch], at: Int, later: Int) {
+  require are_in_a_row(stretches, lengths), 0 <= at < later < stretches.size
   decreases later
-  claim pieces[at].to <= pieces[later].from
+  claim stretches[at].to <= stretches[later].from
 
-  if at < later - 1 { pieces_are_in_order(lengths, pieces, at, later - 1) }
+  if at < later - 1 { stretches_are_in_order(lengths, stretches, at, later - 1) }
 }
 
 proof fn slot_is_found(firsts: Row, count: Int, n: u32, slot: Int) {
@@ -74,115 +74,120 @@ proof fn slot_is_found(firsts: Row, count: Int, n: u32, slot: Int) {
   if count > 1 { slot_is_found(firsts, count - 1, n, slot) }
 }
 
-spec fn Stretches.holds_all(self, lengths: [Int], pieces: [Piece]) -> Bool {
+spec fn PackedStretches.holds_all(self, lengths: [Int], stretches: [Stretch]) -> Bool {
   is_year(lengths)
-    and are_in_a_row(pieces, lengths)
-    and @count == pieces.size
-    and every at, piece in pieces { @holds(at, lengths, piece) }
+    and are_in_a_row(stretches, lengths)
+    and @count == stretches.size
+    and every at, stretch in stretches { @holds(at, lengths, stretch) }
 }
 
 proof fn own_slot_is_found(
-  stretches: Stretches,
+  packed: PackedStretches,
   lengths: [Int],
-  pieces: [Piece],
+  stretches: [Stretch],
   slot: Slot,
   part: u32,
   day: u32,
 ) {
-  require stretches.holds_all(lengths, pieces), slot < pieces.size
-  require pieces[slot].from <= part < pieces[slot].to
+  require packed.holds_all(lengths, stretches), slot < stretches.size
+  require stretches[slot].from <= part < stretches[slot].to
   require lengths[..part].sum() <= day < lengths[..part + 1].sum()
-  claim begun(stretches.first_parts, stretches.count, part) == slot
-  claim begun(stretches.first_days, stretches.count, day) == slot
+  claim begun(packed.first_parts, packed.count, part) == slot
+  claim begun(packed.first_days, packed.count, day) == slot
 
-  prove every at in 1..pieces.size {
-    (stretches.first_parts[at] <= part) == (at <= slot)
-      and (stretches.first_days[at] <= day) == (at <= slot)
+  prove every at in 1..stretches.size {
+    (packed.first_parts[at] <= part) == (at <= slot)
+      and (packed.first_days[at] <= day) == (at <= slot)
   } by {
-    if at > slot { pieces_are_in_order(lengths, pieces, slot, at) }
+    if at > slot { stretches_are_in_order(lengths, stretches, slot, at) }
   }
 
-  slot_is_found(stretches.first_parts, stretches.count, part, slot)
-  slot_is_found(stretches.first_days, stretches.count, day, slot)
+  slot_is_found(packed.first_parts, packed.count, part, slot)
+  slot_is_found(packed.first_days, packed.count, day, slot)
 }
 
 // A part starts and ends where its stretch's function says, unless the stretch ends first.
-proof fn piece_gives_part(lengths: [Int], piece: Piece, part: Int) {
-  spec (first, n) = (lengths[..piece.from].sum(), part - piece.from)
+proof fn stretch_gives_part(lengths: [Int], stretch: Stretch, part: Int) {
+  spec (first, n) = (lengths[..stretch.from].sum(), part - stretch.from)
   spec (start, end) = (lengths[..part].sum(), lengths[..part + 1].sum())
 
-  require is_year(lengths), piece.is_in(lengths), piece.from <= part < piece.to
+  require is_year(lengths), stretch.is_in(lengths), stretch.from <= part < stretch.to
 
-  claim 0 <= first <= start < end <= lengths[..piece.to].sum() <= (1 << 30) + 1
-  claim first + lengths[piece.from..piece.to].sum() == lengths[..piece.to].sum()
-  claim start == first + piece.f.start(n)
-  claim end == min(first + piece.f.start(n + 1), lengths[..piece.to].sum())
-  claim first + piece.f.start(n + 1) < 1 << 32
+  claim 0 <= first <= start < end <= lengths[..stretch.to].sum() <= (1 << 30) + 1
+  claim first + lengths[stretch.from..stretch.to].sum() == lengths[..stretch.to].sum()
+  claim start == first + stretch.f.start(n)
+  claim end == min(first + stretch.f.start(n + 1), lengths[..stretch.to].sum())
+  claim first + stretch.f.start(n + 1) < 1 << 32
 }
 
 proof fn slot_gives_day(
-  stretches: Stretches,
+  packed: PackedStretches,
   lengths: [Int],
-  piece: Piece,
+  stretch: Stretch,
   slot: Slot,
   part: u32,
   day: u32,
 ) {
   spec (start, end) = (lengths[..part].sum(), lengths[..part + 1].sum())
 
-  require is_year(lengths), piece.is_in(lengths), stretches.holds(slot, lengths, piece)
-  require piece.from <= part < piece.to, start <= day < end
+  require is_year(lengths), stretch.is_in(lengths), packed.holds(slot, lengths, stretch)
+  require stretch.from <= part < stretch.to, start <= day < end
 
-  claim stretches.start_in(slot, part) == start
-  claim min(stretches.start_in(slot, part +% 1), stretches.end_days[slot]) == end
-  claim stretches.split_in(slot, day).0 == part and stretches.split_in(slot, day).1 == day - start
+  claim packed.start_in(slot, part) == start
+  claim min(packed.start_in(slot, part +% 1), packed.end_days[slot]) == end
+  claim packed.split_in(slot, day).0 == part and packed.split_in(slot, day).1 == day - start
 
-  piece_gives_part(lengths, piece, part)
-  spec (n, rest) = (part -% stretches.first_parts[slot], day -% stretches.first_days[slot])
-  spec starts = stretches.starts.get(slot, start_shift)
-  affine.start_is_first(piece.f, n, rest)
-  affine.start_is_first(piece.f, n + 1, rest)
-  prove stretches.parts.get(slot, part_shift).gives(piece.f, rest)
-  prove starts.at(n) == piece.f.start(n) and starts.at(n +% 1) == piece.f.start(n + 1)
+  stretch_gives_part(lengths, stretch, part)
+  spec (n, rest) = (part -% packed.first_parts[slot], day -% packed.first_days[slot])
+  spec starts = packed.starts.get(slot, start_shift)
+  affine.start_is_first(stretch.f, n, rest)
+  affine.start_is_first(stretch.f, n + 1, rest)
+  prove packed.parts.get(slot, part_shift).gives(stretch.f, rest)
+  prove starts.at(n) == stretch.f.start(n) and starts.at(n +% 1) == stretch.f.start(n + 1)
 }
 
 proof fn slot_gives_part(
-  stretches: Stretches,
+  packed: PackedStretches,
   lengths: [Int],
-  pieces: [Piece],
+  stretches: [Stretch],
   slot: Slot,
   part: u32,
 ) {
   spec (start, end) = (lengths[..part].sum(), lengths[..part + 1].sum())
 
-  require stretches.holds_all(lengths, pieces), slot < pieces.size
-  require pieces[slot].from <= part < pieces[slot].to
+  require packed.holds_all(lengths, stretches), slot < stretches.size
+  require stretches[slot].from <= part < stretches[slot].to
 
-  claim stretches.gives_part(part, start, end)
+  claim packed.gives_part(part, start, end)
 
-  own_slot_is_found(stretches, lengths, pieces, slot, part, u32(start))
-  slot_gives_day(stretches, lengths, pieces[slot], slot, part, u32(start))
+  own_slot_is_found(packed, lengths, stretches, slot, part, u32(start))
+  slot_gives_day(packed, lengths, stretches[slot], slot, part, u32(start))
   prove every day in start..end {
-    stretches.split(u32(day)).0 == part and stretches.split(u32(day)).1 == day - start
+    packed.split(u32(day)).0 == part and packed.split(u32(day)).1 == day - start
   } by {
-    own_slot_is_found(stretches, lengths, pieces, slot, part, u32(day))
-    slot_gives_day(stretches, lengths, pieces[slot], slot, part, u32(day))
+    own_slot_is_found(packed, lengths, stretches, slot, part, u32(day))
+    slot_gives_day(packed, lengths, stretches[slot], slot, part, u32(day))
   }
 }
 
-proof fn slots_give_parts(stretches: Stretches, lengths: [Int], pieces: [Piece], count: Int) {
-  require stretches.holds_all(lengths, pieces), 0 <= count <= pieces.size
+proof fn slots_give_parts(
+  packed: PackedStretches,
+  lengths: [Int],
+  stretches: [Stretch],
+  count: Int,
+) {
+  require packed.holds_all(lengths, stretches), 0 <= count <= stretches.size
   decreases count
-  claim every part in 0..end_of(pieces[..count]) {
-    stretches.gives_part(u32(part), lengths[..part].sum(), lengths[..part + 1].sum())
+  claim every part in 0..end_of(stretches[..count]) {
+    packed.gives_part(u32(part), lengths[..part].sum(), lengths[..part + 1].sum())
   }
 
   if count > 0 {
-    slots_give_parts(stretches, lengths, pieces, count - 1)
-    prove every part in pieces[count - 1].from..pieces[count - 1].to {
-      stretches.gives_part(u32(part), lengths[..part].sum(), lengths[..part + 1].sum())
+    slots_give_parts(packed, lengths, stretches, count - 1)
+    prove every part in stretches[count - 1].from..stretches[count - 1].to {
+      packed.gives_part(u32(part), lengths[..part].sum(), lengths[..part + 1].sum())
     } by {
-      slot_gives_part(stretches, lengths, pieces, count - 1, u32(part))
+      slot_gives_part(packed, lengths, stretches, count - 1, u32(part))
     }
   }
 }
