@@ -54,8 +54,8 @@ test "a fit is found exactly when trying every function finds one" {
   }
 }
 
-test "parts along any line fit" (parts: Small, extra_days: u16, offset: u8, count: Small, cut: u8) {
-  line = Affine { multiplier: parts + extra_days, addend: Int(offset) % parts, divisor: parts }
+test "parts along any line fit" (parts: Small, extra_days: u16, phase: u8, count: Small, cut: u8) {
+  line = Affine { multiplier: parts + extra_days, addend: Int(phase) % parts, divisor: parts }
   var lengths = List.filled_by(count, i => line.at(i + 1) - line.at(i))
   lengths[count - 1] -= Int(cut) % lengths[count - 1]
   expect fit(lengths) is some(f) and splits_into(f, lengths)

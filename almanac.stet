@@ -49,8 +49,8 @@ pub type Calendar {
   pub readonly first_date: Date,
   pub readonly last_date: Date,
 
-  // Both methods count from an origin, which is the start of a cycle long before day 0.
-  days_since_origin: u32,
+  // Day 0, counted from the origin.
+  day_zero: u32,
 
   // A calendar only has stages if it has no shortcut, and then `shortcut` is a placeholder. As an
   // optional, it would have its fields read again on every pass of a caller's loop.
@@ -62,9 +62,9 @@ pub type Calendar {
 }
   claim @first_day <= -500_000_000 and @last_day >= 500_000_000
   // Its method is exact over the range, and the dates at the ends are right.
-  claim is_exact(@layout, @shortcut, @staged, @days_since_origin, @first_day, @last_day)
-    and @layout.is_date_of(Int(@first_day) + @days_since_origin, @first_date)
-    and @layout.is_date_of(Int(@last_day) + @days_since_origin, @last_date)
+  claim is_exact(@layout, @shortcut, @staged, @day_zero, @first_day, @last_day)
+    and @layout.is_date_of(Int(@first_day) + @day_zero, @first_date)
+    and @layout.is_date_of(Int(@last_day) + @day_zero, @last_date)
 
 // The rules that it was made from.
 pub spec fn Calendar.rules(self) -> Rules { @layout.rules }
@@ -105,19 +105,19 @@ pub fn Calendar.new(rules: Rules) -> Calendar fails RulesError {
   reach = stage.longest_reach(cycles)
   proof start_has_a_place(rules, months, start)
   (year, day_of_year, _) = months.place(start) else panic("the start date's month exists")
-  Origin { year: origin_year, days_to_day_zero: days_since_origin } =
-    Origin(cycles, year, day_of_year, reach)
+  origin = Origin(cycles, year, day_of_year, reach)
+  origin_year = origin.year
   spec layout = Layout { rules, cycles, months, origin_year, start }
-  proof start_is_day_zero(layout, days_since_origin)
+  proof start_is_day_zero(layout, origin.day_zero)
 
   found = Shortcut(cycles, months, origin_year)
 
   // Years of one day can outrun the years that a Date holds, and then the range stops short.
   days_to_first_year = (Int(i32.min_value()) - start.year()) * cycles[0].days
   days_to_last_year = (Int(i32.max_value()) - start.year()) * cycles[0].days
-  first_day = i32(max(-days_since_origin, max(days_to_first_year, i32.min_value())))
-  last_day = i32(min(reach - 1 - days_since_origin, min(days_to_last_year, latest_day)))
-  offset = u32(days_since_origin)
+  first_day = i32(max(-origin.day_zero, max(days_to_first_year, i32.min_value())))
+  last_day = i32(min(reach - 1 - origin.day_zero, min(days_to_last_year, latest_day)))
+  day_zero = u32(origin.day_zero)
   quick = found else placeholder
   stages: Box<Staged>? = if found is none {
     Box.of(Staged { origin_year, stages: stage.year_stages(cycles, reach), months })
@@ -125,14 +125,14 @@ pub fn Calendar.new(rules: Rules) -> Calendar fails RulesError {
     none
   }
 
-  proof method_is_right(layout, quick, stages, offset, first_day, last_day, first_day)
-  proof method_is_right(layout, quick, stages, offset, first_day, last_day, last_day)
+  proof method_is_right(layout, quick, stages, day_zero, first_day, last_day, first_day)
+  proof method_is_right(layout, quick, stages, day_zero, first_day, last_day, last_day)
   Calendar {
     first_day,
     last_day,
-    first_date: date_by(quick, stages, offset, first_day),
-    last_date: date_by(quick, stages, offset, last_day),
-    days_since_origin: offset,
+    first_date: date_by(quick, stages, day_zero, first_day),
+    last_date: date_by(quick, stages, day_zero, last_day),
+    day_zero,
     shortcut: quick,
     staged: stages,
     layout: proof_only(layout),
@@ -217,8 +217,8 @@ fn Calendar.date_piece(self, days: [i32], edit dates: [Date]) {
   claim every i in 0..days.size { dates[i] == @date_on(days[i]) }
 
   match @staged {
-    none => @shortcut.dates(days, @days_since_origin, edit dates, @layout)
-    some(staged) => staged.dates(days, @days_since_origin, edit dates)
+    none => @shortcut.dates(days, @day_zero, edit dates, @layout)
+    some(staged) => staged.dates(days, @day_zero, edit dates)
   }
 }
 
@@ -238,7 +238,7 @@ pub inline fn Calendar.to_day(self, date: Date) -> Int fails DateError {
     (days, is_common_date) = @shortcut.way_back.day(date)
 
     // This can't overflow, since `days` is below 2^63. A guard would stop vectorization.
-    day = days -% @days_since_origin
+    day = days -% @day_zero
     if is_common_date and @has_day(day) {
       proof {
         way_back.common_date_is_real(@shortcut.way_back, @layout, date)
@@ -278,7 +278,7 @@ fn Calendar.checked_day(self, date: Date) -> Int fails DateError {
 
   // So the subtraction doesn't wrap.
   prove since_origin >= -1
-  day = since_origin -% @days_since_origin
+  day = since_origin -% @day_zero
   proof if is_common_date { common_date_is_right(self, date) }
   if is_common_date { return day }
 
@@ -299,16 +299,16 @@ fn Calendar.out_of_range(self, day: Int) -> DayOutOfRange {
 inline fn Calendar.date_in_range(self, day: i32) -> Date {
   claim result == @date_on(day)
 
-  date_by(@shortcut, @staged, @days_since_origin, day)
+  date_by(@shortcut, @staged, @day_zero, day)
 }
 
 // A negative day is kept as its low 32 bits, which is why the sum wraps.
-inline fn date_by(shortcut: Shortcut, staged: Box<Staged>?, offset: u32, day: i32) -> Date {
-  claim result == method_date(shortcut, staged, u32.wrap(day) +% offset)
+inline fn date_by(shortcut: Shortcut, staged: Box<Staged>?, day_zero: u32, day: i32) -> Date {
+  claim result == method_date(shortcut, staged, u32.wrap(day) +% day_zero)
 
   parts = match staged {
-    none => shortcut.date(u32.wrap(day) +% offset)
-    some(stages) => stages.date_out_of_line(u32.wrap(day) +% offset).parts()
+    none => shortcut.date(u32.wrap(day) +% day_zero)
+    some(stages) => stages.date_out_of_line(u32.wrap(day) +% day_zero).parts()
   }
 
   parts.date()
@@ -324,7 +324,7 @@ pub proof fn dates_match_counting(calendar: Calendar, day: i32) {
   day_has_one_date(calendar, 0, calendar.layout.start)
   if calendar.first_day <= day < calendar.last_day {
     date_is_right(calendar, day)
-    spec since_origin = Int(day) + calendar.days_since_origin
+    spec since_origin = Int(day) + calendar.day_zero
     next_day_is_counted(
       calendar.layout,
       since_origin,
@@ -352,13 +352,13 @@ pub proof fn dates_keep_their_order(calendar: Calendar, day: i32, later: i32) {
   require calendar.first_day <= day < later <= calendar.last_day
   claim calendar.to_date(day) < calendar.to_date(later)
 
-  spec offset = Int(calendar.days_since_origin)
+  spec day_zero = Int(calendar.day_zero)
   date_is_right(calendar, day)
   dates_are_in_order(
     calendar.layout,
-    day + offset,
+    day + day_zero,
     calendar.date_on(day),
-    later + offset,
+    later + day_zero,
     calendar.date_on(later),
   )
 }

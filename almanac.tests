@@ -36,6 +36,6 @@ test "the stages vouch for every date but a leap day" {
   stages = calendar.staged else panic("a calendar of several stretches has no shortcut")
   for day in 0..101 {
     date = calendar.to_date(day)
-    expect stages.day(date) == (day + calendar.days_since_origin, date != Date(4, 3, 1))
+    expect stages.day(date) == (day + calendar.day_zero, date != Date(4, 3, 1))
   }
 }

@@ -25,22 +25,22 @@ inline fn each_lane(f: fn(Int, Int) -> u64) -> Block {
   block
 }
 
-// Dates each of `days`, once `offset` has been added to it.
+// Dates each of `days`. Adding `day_zero` to one counts it from the origin.
 pub simd fn Shortcut.dates(
   self,
   days: [i32],
-  offset: u32,
+  day_zero: u32,
   edit dates: [Date],
   layout: ProofOnly<Layout>,
 ) {
   require days.size == dates.size
-  proved require @has_layout(layout), every day in days { 0 <= Int(day) + offset < 1 << 32 }
+  proved require @has_layout(layout), every day in days { 0 <= Int(day) + day_zero < 1 << 32 }
   claim never panics
-  claim every i in 0..days.size { dates[i] == @date(u32.wrap(days[i]) +% offset).date() }
+  claim every i in 0..days.size { dates[i] == @date(u32.wrap(days[i]) +% day_zero).date() }
 
   simd512.enable()
   if days.size < block_size {
-    for i, day in days { dates[i] = @date(u32.wrap(day) +% offset).date() }
+    for i, day in days { dates[i] = @date(u32.wrap(day) +% day_zero).date() }
     return
   }
 
@@ -50,8 +50,8 @@ pub simd fn Shortcut.dates(
 
   // The last block overlaps the one before it, unless the size comes out even.
   for start in 0..days.size by block_size {
-    invariant month.is_month(layout, offset) and run.is_run(self, layout, offset)
-    invariant every i in 0..min(start, days.size) { is_dated(layout, offset, days[i], dates[i]) }
+    invariant month.is_month(layout, day_zero) and run.is_run(self, layout, day_zero)
+    invariant every i in 0..min(start, days.size) { is_dated(layout, day_zero, days[i], dates[i]) }
 
     at = min(start, days.size - block_size)
     block = days[at..at + block_size]
@@ -64,35 +64,35 @@ pub simd fn Shortcut.dates(
     if run.holds(block) {
       @date_block_in(run, block, edit out)
     } else {
-      @date_block(block, offset, edit out)
-      prove every k in 0..block_size { is_dated(layout, offset, block[k], out[k]) } by {
-        lane_is_exact(self, layout, offset, block[k])
+      @date_block(block, day_zero, edit out)
+      prove every k in 0..block_size { is_dated(layout, day_zero, block[k], out[k]) } by {
+        lane_is_exact(self, layout, day_zero, block[k])
       }
 
       if is_within(block, @run_days / 4) {
-        run = @run_of(block[block_size - 1], offset)
+        run = @run_of(block[block_size - 1], day_zero)
         prove every day: i32 {
-          if run.has(day) { is_dated(layout, offset, day, @lane_date_in(run, day)) }
+          if run.has(day) { is_dated(layout, day_zero, day, @lane_date_in(run, day)) }
         } by {
-          run_is_exact(self, layout, offset, block[block_size - 1], day)
+          run_is_exact(self, layout, day_zero, block[block_size - 1], day)
         }
       }
     }
 
-    prove every k in 0..block_size { is_dated(layout, offset, block[k], out[k]) }
-    proof month_has_days(self, layout, Int(block[block_size - 1]) + offset, out[block_size - 1])
+    prove every k in 0..block_size { is_dated(layout, day_zero, block[k], out[k]) }
+    proof month_has_days(self, layout, Int(block[block_size - 1]) + day_zero, out[block_size - 1])
     if is_within(block, @way_back.longest_month()) {
       month = @month_of(block[block_size - 1], out[block_size - 1])
       prove every day: i32 {
-        if month.has(day) { is_dated(layout, offset, day, month.date_of(day)) }
+        if month.has(day) { is_dated(layout, day_zero, day, month.date_of(day)) }
       } by {
-        month_span_is_exact(self, layout, offset, block[block_size - 1], out[block_size - 1], day)
+        month_span_is_exact(self, layout, day_zero, block[block_size - 1], out[block_size - 1], day)
       }
     }
   }
 
-  prove every i in 0..days.size { dates[i] == @date(u32.wrap(days[i]) +% offset).date() } by {
-    date_is_the_single_one(self, layout, offset, days[i], dates[i])
+  prove every i in 0..days.size { dates[i] == @date(u32.wrap(days[i]) +% day_zero).date() } by {
+    date_is_the_single_one(self, layout, day_zero, days[i], dates[i])
   }
 }
 
@@ -144,8 +144,8 @@ inline fn Shortcut.month_of(self, day: i32, date: Date) -> Span {
 }
 
 // The run of years that a day is in, less any day that an outer cycle adds to it.
-inline fn Shortcut.run_of(self, day: i32, offset: u32) -> Span {
-  since_origin = u64(u32.wrap(day) +% offset)
+inline fn Shortcut.run_of(self, day: i32, day_zero: u32) -> Span {
+  since_origin = u64(u32.wrap(day) +% day_zero)
   rest = @day_of_run(since_origin)
   Span(Int(day) - Int(rest), @run_days, @year_starting_on(since_origin -% rest) & top_half)
 }
@@ -161,11 +161,11 @@ inline fn Shortcut.date_block_in(self, run: Span, days: [i32], edit dates: [Date
 }
 
 // This is `date`, for a whole block.
-inline fn Shortcut.date_block(self, days: [i32], offset: u32, edit dates: [Date]) {
+inline fn Shortcut.date_block(self, days: [i32], day_zero: u32, edit dates: [Date]) {
   require days.size == block_size, dates.size == block_size
-  claim every i in 0..block_size { dates[i] == @lane_date(days[i], offset) }
+  claim every i in 0..block_size { dates[i] == @lane_date(days[i], day_zero) }
 
-  day = each_lane((r, k) => u64(u32.wrap(days[r * lanes + k])) +% u64(offset))
+  day = each_lane((r, k) => u64(u32.wrap(days[r * lanes + k])) +% u64(day_zero))
   var rest = each_lane((r, k) => @outer.rest(day[r][k]))
   if @needs_middle() {
     rest = each_lane((r, k) => @middle.rest(@middle.position(rest[r][k])))
@@ -178,7 +178,7 @@ inline fn Shortcut.date_block(self, days: [i32], offset: u32, edit dates: [Date]
       year[i / lanes][i % lanes],
       day_of_year[i / lanes][i % lanes],
       @months.position(day_of_year[i / lanes][i % lanes]),
-    ) == @lane_date(days[i], offset)
+    ) == @lane_date(days[i], day_zero)
   } by {
     spec (r, k) = (i / lanes, i % lanes)
     prove rest[r][k] == @day_of_run(day[r][k])

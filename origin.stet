@@ -8,7 +8,12 @@ import ./proofs/years as year_proofs {
 import ./rules { Cycle, are_nested }
 import ./shifted { Reach }
 
-pub data Origin { year: Int, days_to_day_zero: Int }
+pub data Origin {
+  year: Int,
+
+  // Day 0, counted from the origin. Adding it to any day gives that day's `since_origin`.
+  day_zero: Int,
+}
 
 // Day 0 is the given day of the given year. It goes as near to the middle of the `reach` days that
 // are exact as whole cycles allow.
@@ -17,9 +22,9 @@ pub fn Origin.new(cycles: [Cycle], year: Int, day_of_year: Int, reach: Reach) ->
   proved require -(1 << 32) <= year <= 1 << 32 and reach >= 1 << 31
   claim never panics
   claim result.year <= year and result.year % cycles[cycles.size - 1].years == 0
-  claim result.days_to_day_zero == part_start(cycles, 0, year - result.year) + day_of_year
-  claim (year - result.year) * cycles[0].days <= result.days_to_day_zero
-  claim -(1 << 29) <= result.days_to_day_zero - reach / 2 <= 1 << 29
+  claim result.day_zero == part_start(cycles, 0, year - result.year) + day_of_year
+  claim (year - result.year) * cycles[0].days <= result.day_zero
+  claim -(1 << 29) <= result.day_zero - reach / 2 <= 1 << 29
 
   whole = cycles[cycles.size - 1]
   years_into_cycle = year.floor_mod(whole.years)
@@ -41,7 +46,7 @@ pub fn Origin.new(cycles: [Cycle], year: Int, day_of_year: Int, reach: Reach) ->
 
   Origin {
     year: year - years_into_cycle - cycles_back * whole.years,
-    days_to_day_zero: cycles_back * whole.days + days_into_cycle,
+    day_zero: cycles_back * whole.days + days_into_cycle,
   }
 }
 

@@ -7,7 +7,7 @@ fn gregorian() -> Shortcut {
 }
 
 // From March of year -400 to day 0.
-const offset: u32 = 146_097 + 306
+const day_zero: u32 = 146_097 + 306
 
 test "the way back vouches for every date but a leap day" {
   shortcut = gregorian()
@@ -25,7 +25,7 @@ test "a batch reuses the whole of a month" {
 }
 
 test "a batch reuses the whole of a century" {
-  run = gregorian().run_of(70, offset)
+  run = gregorian().run_of(70, day_zero)
   expect (run.first_day, run.size) == (-306, 36_524)
   expect run.holds(List.filled_by(block_size, i => i32(1000 * i)))
 }

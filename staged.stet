@@ -67,63 +67,63 @@ pub fn Staged.date_out_of_line(self, day: u32) -> Date {
   @date(day)
 }
 
-// Dates each of `days`, once `offset` has been added to it.
-pub simd fn Staged.dates(self, days: [i32], offset: u32, edit dates: [Date]) {
+// Dates each of `days`. Adding `day_zero` to one counts it from the origin.
+pub simd fn Staged.dates(self, days: [i32], day_zero: u32, edit dates: [Date]) {
   require days.size == dates.size
-  claim every i in 0..days.size { dates[i] == @date_of(u32.wrap(days[i]) +% offset) }
+  claim every i in 0..days.size { dates[i] == @date_of(u32.wrap(days[i]) +% day_zero) }
 
   simd512.enable()
 
   // A few days shouldn't wait for the blocks' loops to be set up.
-  if days.size < small_block { return @date_singly(days, offset, edit dates) }
+  if days.size < small_block { return @date_singly(days, day_zero, edit dates) }
 
   var at: Size = 0
   while at + large_block <= days.size {
-    invariant every i in 0..at { dates[i] == @date_of(u32.wrap(days[i]) +% offset) }
+    invariant every i in 0..at { dates[i] == @date_of(u32.wrap(days[i]) +% day_zero) }
 
-    @date_lanes<large_block>(days[at..at + large_block], offset, edit dates[at..at + large_block])
+    @date_lanes<large_block>(days[at..at + large_block], day_zero, edit dates[at..at + large_block])
     at += large_block
   }
 
   // The last block may overlap the one before it.
   while at + most_singly < days.size {
-    invariant every i in 0..at { dates[i] == @date_of(u32.wrap(days[i]) +% offset) }
+    invariant every i in 0..at { dates[i] == @date_of(u32.wrap(days[i]) +% day_zero) }
 
     at = min(at + small_block, days.size)
-    @date_lanes<small_block>(days[at - small_block..at], offset, edit dates[at - small_block..at])
+    @date_lanes<small_block>(days[at - small_block..at], day_zero, edit dates[at - small_block..at])
   }
 
-  @date_singly(days[at..], offset, edit dates[at..])
+  @date_singly(days[at..], day_zero, edit dates[at..])
 }
 
 // Dates the days that are too few for a block.
-inline fn Staged.date_singly(self, days: [i32], offset: u32, edit dates: [Date]) {
+inline fn Staged.date_singly(self, days: [i32], day_zero: u32, edit dates: [Date]) {
   require days.size == dates.size
-  claim every i in 0..days.size { dates[i] == @date_of(u32.wrap(days[i]) +% offset) }
+  claim every i in 0..days.size { dates[i] == @date_of(u32.wrap(days[i]) +% day_zero) }
 
   // Setting up the loop would make a batch of one day about a fifth slower.
   if days.size == 1 {
-    dates[0] = @date(u32.wrap(days[0]) +% offset)
+    dates[0] = @date(u32.wrap(days[0]) +% day_zero)
   } else {
-    for i, day in days { dates[i] = @date(u32.wrap(day) +% offset) }
+    for i, day in days { dates[i] = @date(u32.wrap(day) +% day_zero) }
   }
 }
 
 // This is `date`, with each step done for every lane before the next step starts.
-inline fn Staged.date_lanes<lanes>(self, days: [i32], offset: u32, edit dates: [Date]) {
+inline fn Staged.date_lanes<lanes>(self, days: [i32], day_zero: u32, edit dates: [Date]) {
   require days.size == lanes, dates.size == lanes
-  claim every i in 0..days.size { dates[i] == @date_of(u32.wrap(days[i]) +% offset) }
+  claim every i in 0..days.size { dates[i] == @date_of(u32.wrap(days[i]) +% day_zero) }
 
   var rest = [u32(0); lanes], year = [u32.wrap(@origin_year); lanes]
-  for k in 0..lanes { rest[k] = u32.wrap(days[k]) +% offset }
+  for k in 0..lanes { rest[k] = u32.wrap(days[k]) +% day_zero }
   for at, stage in @stages {
     invariant every k in 0..lanes {
-      (year[k], rest[k]) == @after(@stages[..at], u32.wrap(days[k]) +% offset)
+      (year[k], rest[k]) == @after(@stages[..at], u32.wrap(days[k]) +% day_zero)
     }
 
     for k in 0..lanes {
       invariant every i in 0..k {
-        (year[i], rest[i]) == @after(@stages[..at + 1], u32.wrap(days[i]) +% offset)
+        (year[i], rest[i]) == @after(@stages[..at + 1], u32.wrap(days[i]) +% day_zero)
       }
 
       (year[k], rest[k]) = stage.peel(year[k], rest[k])

@@ -7,25 +7,25 @@ spec fn is_exact(
   layout: Layout,
   shortcut: Shortcut,
   staged: Box<Staged>?,
-  offset: u32,
+  day_zero: u32,
   first_day: i32,
   last_day: i32,
 ) -> Bool {
-  -Int(offset) <= first_day <= 0 <= last_day <= latest_day
-    and Int(last_day) + offset < 1 << 32
+  -Int(day_zero) <= first_day <= 0 <= last_day <= latest_day
+    and Int(last_day) + day_zero < 1 << 32
     and layout.is_valid()
     and layout.rules.is_day_zero(layout.start)
-    and layout.is_date_of(offset, layout.start)
+    and layout.is_date_of(day_zero, layout.start)
     and is_near_start(layout, first_day)
     and is_near_start(layout, last_day)
     and match staged {
       none => shortcut.has_layout(layout)
-      some(stages) => stages.has_layout(layout, Int(last_day) + offset + 1)
+      some(stages) => stages.has_layout(layout, Int(last_day) + day_zero + 1)
     }
 }
 
 spec fn Calendar.is_date_of(self, day: Int, date: Date) -> Bool {
-  @layout.is_valid() and @layout.is_date_of(day + @days_since_origin, date)
+  @layout.is_valid() and @layout.is_date_of(day + @day_zero, date)
 }
 
 // A start date that exists has a place in its shifted year.
@@ -39,13 +39,13 @@ proof fn start_has_a_place(rules: Rules, months: Months, start: Date) {
   month_has_its_length(rules, months, start.month())
 }
 
-proof fn start_is_day_zero(layout: Layout, offset: Int) {
+proof fn start_is_day_zero(layout: Layout, day_zero: Int) {
   require layout.is_valid(), layout.rules.has_date(layout.start)
   require layout.months.place(layout.start) is some((year, day, _))
     and year >= layout.origin_year
-    and offset == part_start(layout.cycles, 0, year - layout.origin_year) + day
+    and day_zero == part_start(layout.cycles, 0, year - layout.origin_year) + day
 
-  claim layout.is_date_of(offset, layout.start)
+  claim layout.is_date_of(day_zero, layout.start)
 
   place_is_exact(layout.rules, layout.months, layout.start)
   real_dates_have_days(layout, layout.start)
@@ -59,34 +59,34 @@ spec fn is_near_start(layout: Layout, day: Int) -> Bool {
   (-(1 << 31) - year) * days <= day <= ((1 << 31) - 1 - year) * days
 }
 
-proof fn year_fits(layout: Layout, offset: Int, day: Int) {
-  require layout.is_valid(), offset >= 0, day + offset >= 0
-  require layout.is_date_of(offset, layout.start), is_near_start(layout, day)
+proof fn year_fits(layout: Layout, day_zero: Int, day: Int) {
+  require layout.is_valid(), day_zero >= 0, day + day_zero >= 0
+  require layout.is_date_of(day_zero, layout.start), is_near_start(layout, day)
 
-  claim -(1 << 31) <= layout.year_on(day + offset) < 1 << 31
+  claim -(1 << 31) <= layout.year_on(day + day_zero) < 1 << 31
 
-  layouts.date_has_its_year(layout, offset, layout.start)
-  layouts.years_take_their_days(layout, offset, day + offset)
-  layouts.years_take_their_days(layout, day + offset, offset)
+  layouts.date_has_its_year(layout, day_zero, layout.start)
+  layouts.years_take_their_days(layout, day_zero, day + day_zero)
+  layouts.years_take_their_days(layout, day + day_zero, day_zero)
 }
 
 // A real date is between the first date and the last just if its day is in the range.
 proof fn real_date_is_in_range(calendar: Calendar, date: Date) {
-  spec (layout, offset) = (calendar.layout, Int(calendar.days_since_origin))
+  spec (layout, day_zero) = (calendar.layout, Int(calendar.day_zero))
 
   claim if calendar.rules().has_date(date) and not calendar.is_outside(date) {
-    calendar.first_day <= layout.day_of(date) - offset <= calendar.last_day
+    calendar.first_day <= layout.day_of(date) - day_zero <= calendar.last_day
       and layout.is_date_of(layout.day_of(date), date)
   }
 
   if calendar.rules().has_date(date) and not calendar.is_outside(date) {
     real_dates_have_days(layout, date)
-    date_is_real(calendar, layout.day_of(date) - offset, date)
+    date_is_real(calendar, layout.day_of(date) - day_zero, date)
   }
 }
 
 proof fn date_is_real(calendar: Calendar, day: Int, date: Date) {
-  spec (layout, offset) = (calendar.layout, Int(calendar.days_since_origin))
+  spec (layout, day_zero) = (calendar.layout, Int(calendar.day_zero))
 
   require calendar.is_date_of(day, date)
 
@@ -94,15 +94,21 @@ proof fn date_is_real(calendar: Calendar, day: Int, date: Date) {
   claim calendar.is_outside(date) == (day < calendar.first_day or day > calendar.last_day)
 
   real_dates_have_days(layout, date)
-  dates_are_in_order(layout, day + offset, date, calendar.first_day + offset, calendar.first_date)
-  dates_are_in_order(layout, day + offset, date, calendar.last_day + offset, calendar.last_date)
+  dates_are_in_order(
+    layout,
+    day + day_zero,
+    date,
+    calendar.first_day + day_zero,
+    calendar.first_date,
+  )
+  dates_are_in_order(layout, day + day_zero, date, calendar.last_day + day_zero, calendar.last_date)
 }
 
 proof fn day_has_one_date(calendar: Calendar, day: Int, date: Date) {
   require calendar.is_date_of(day, date), calendar.first_day <= day <= calendar.last_day
   claim calendar.date_on(i32(day)) == date
 
-  spec since_origin = day + calendar.days_since_origin
+  spec since_origin = day + calendar.day_zero
   date_is_right(calendar, i32(day))
   dates_are_in_order(calendar.layout, since_origin, date, since_origin, calendar.date_on(i32(day)))
 }
@@ -116,32 +122,32 @@ spec fn method_date(shortcut: Shortcut, staged: Box<Staged>?, day: u32) -> Date 
 }
 
 spec fn Calendar.date_on(self, day: i32) -> Date {
-  method_date(@shortcut, @staged, u32.wrap(day) +% @days_since_origin)
+  method_date(@shortcut, @staged, u32.wrap(day) +% @day_zero)
 }
 
 proof fn method_is_right(
   layout: Layout,
   shortcut: Shortcut,
   staged: Box<Staged>?,
-  offset: u32,
+  day_zero: u32,
   first_day: i32,
   last_day: i32,
   day: i32,
 ) {
-  spec since_origin = u32.wrap(day) +% offset
+  spec since_origin = u32.wrap(day) +% day_zero
 
-  require is_exact(layout, shortcut, staged, offset, first_day, last_day),
+  require is_exact(layout, shortcut, staged, day_zero, first_day, last_day),
     first_day <= day <= last_day
 
-  claim layout.is_date_of(Int(day) + offset, method_date(shortcut, staged, since_origin))
+  claim layout.is_date_of(Int(day) + day_zero, method_date(shortcut, staged, since_origin))
 
   if staged is some(stages) {
-    stages_are_exact(stages, layout, Int(last_day) + offset + 1, since_origin)
+    stages_are_exact(stages, layout, Int(last_day) + day_zero + 1, since_origin)
   } else {
     shortcut_is_exact(shortcut, layout, since_origin)
   }
 
-  year_fits(layout, offset, day)
+  year_fits(layout, day_zero, day)
   given_date_is_right(layout, since_origin, method_date(shortcut, staged, since_origin))
 }
 
@@ -149,31 +155,30 @@ proof fn date_is_right(calendar: Calendar, day: i32) {
   require calendar.first_day <= day <= calendar.last_day
   claim calendar.is_date_of(day, calendar.date_on(day))
 
-  spec (first_day, last_day, offset) =
-    (calendar.first_day, calendar.last_day, calendar.days_since_origin)
+  spec (first_day, last_day, day_zero) = (calendar.first_day, calendar.last_day, calendar.day_zero)
   method_is_right(
-    calendar.layout, calendar.shortcut, calendar.staged, offset, first_day, last_day, day,
+    calendar.layout, calendar.shortcut, calendar.staged, day_zero, first_day, last_day, day,
   )
 }
 
 proof fn real_date_converts_back(calendar: Calendar, date: Date) {
-  spec (layout, offset) = (calendar.layout, Int(calendar.days_since_origin))
-  spec day = layout.day_of(date) - offset
+  spec (layout, day_zero) = (calendar.layout, Int(calendar.day_zero))
+  spec day = layout.day_of(date) - day_zero
 
   require calendar.rules().has_date(date), not calendar.is_outside(date)
 
   claim calendar.first_day <= day <= calendar.last_day and calendar.date_on(i32(day)) == date
   claim match calendar.staged {
-    none => calendar.shortcut.way_back.day(date).0 == day + offset
-    some(stages) => stages.day_of(date) is some((found, _)) and found == day + offset
+    none => calendar.shortcut.way_back.day(date).0 == day + day_zero
+    some(stages) => stages.day_of(date) is some((found, _)) and found == day + day_zero
   }
 
   real_date_is_in_range(calendar, date)
   day_has_one_date(calendar, day, date)
   if calendar.staged is some(stages) {
-    stages_find_day(stages, layout, calendar.last_day + offset + 1, day + offset, date)
+    stages_find_day(stages, layout, calendar.last_day + day_zero + 1, day + day_zero, date)
   } else {
-    way_back.real_date_gets_its_day(calendar.shortcut.way_back, layout, day + offset, date)
+    way_back.real_date_gets_its_day(calendar.shortcut.way_back, layout, day + day_zero, date)
   }
 }
 
@@ -193,7 +198,7 @@ proof fn any_date_can_be_tried(calendar: Calendar, date: Date) {
       layout.shifted_year(date),
       layout.shifted_year(calendar.last_date),
     )
-    stages_have_year(stages, layout, Int(calendar.last_day) + calendar.days_since_origin + 1, date)
+    stages_have_year(stages, layout, Int(calendar.last_day) + calendar.day_zero + 1, date)
   } else {
     way_back.day_does_not_wrap(calendar.shortcut.way_back, date)
   }

@@ -2,8 +2,8 @@
 
 part of shortcut
 
-spec fn is_dated(layout: Layout, offset: u32, day: i32, date: Date) -> Bool {
-  layout.is_valid() and layout.gives(Int(day) + offset, date)
+spec fn is_dated(layout: Layout, day_zero: u32, day: i32, date: Date) -> Bool {
+  layout.is_valid() and layout.gives(Int(day) + day_zero, date)
 }
 
 // Whether these are a day's shifted year, in the top half, and its day of that year.
@@ -15,8 +15,8 @@ spec fn is_placed(layout: Layout, day: Int, year: u64, day_of_year: u64) -> Bool
 }
 
 // One lane of `date_block`.
-spec fn Shortcut.lane_date(self, day: i32, offset: u32) -> Date {
-  since_origin = u64(u32.wrap(day)) +% u64(offset)
+spec fn Shortcut.lane_date(self, day: i32, day_zero: u32) -> Date {
+  since_origin = u64(u32.wrap(day)) +% u64(day_zero)
   day_of_year = @years.rest(@years.position(@day_of_run(since_origin)))
   @pack(@year_starting_on(since_origin -% day_of_year), day_of_year, @months.position(day_of_year))
 }
@@ -30,16 +30,16 @@ spec fn Shortcut.lane_date_in(self, run: Span, day: i32) -> Date {
 
 spec fn Span.has(self, day: i32) -> Bool { @days_to(day) < @size }
 
-spec fn Span.is_month(self, layout: Layout, offset: u32) -> Bool {
+spec fn Span.is_month(self, layout: Layout, day_zero: u32) -> Bool {
   every day: i32 {
-    if @has(day) { is_dated(layout, offset, day, @date_of(day)) }
+    if @has(day) { is_dated(layout, day_zero, day, @date_of(day)) }
   }
 }
 
-spec fn Span.is_run(self, shortcut: Shortcut, layout: Layout, offset: u32) -> Bool {
+spec fn Span.is_run(self, shortcut: Shortcut, layout: Layout, day_zero: u32) -> Bool {
   every day: i32 {
     if @has(day) {
-      is_dated(layout, offset, day, shortcut.lane_date_in(self, day))
+      is_dated(layout, day_zero, day, shortcut.lane_date_in(self, day))
     }
   }
 }
@@ -69,22 +69,22 @@ proof fn pack_is_exact(shortcut: Shortcut, layout: Layout, day: Int, year: u64, 
   parts_are_packed(shortcut, year, day_of_year, month)
 }
 
-proof fn lane_is_exact(shortcut: Shortcut, layout: Layout, offset: u32, day: i32) {
-  require shortcut.has_layout(layout), 0 <= Int(day) + offset < 1 << 32
-  claim is_dated(layout, offset, day, shortcut.lane_date(day, offset))
+proof fn lane_is_exact(shortcut: Shortcut, layout: Layout, day_zero: u32, day: i32) {
+  require shortcut.has_layout(layout), 0 <= Int(day) + day_zero < 1 << 32
+  claim is_dated(layout, day_zero, day, shortcut.lane_date(day, day_zero))
 
-  spec (cycles, exact) = (layout.cycles, u64(Int(day) + offset))
-  spec wide = u64(u32.wrap(day)) +% u64(offset)
-  spec day_of_year = shortcut.years.rest(shortcut.years.position(shortcut.day_of_run(wide)))
+  spec (cycles, exact) = (layout.cycles, u64(Int(day) + day_zero))
+  spec since_origin = u64(u32.wrap(day)) +% u64(day_zero)
+  spec day_of_year = shortcut.years.rest(shortcut.years.position(shortcut.day_of_run(since_origin)))
   day_of_year_is_exact(shortcut, layout, exact)
   peeling_finds_part(cycles, 0, exact)
   rest_is_short(cycles, 0, exact)
-  year_is_exact(shortcut, layout, part_at(cycles, 0, exact), wide -% day_of_year)
+  year_is_exact(shortcut, layout, part_at(cycles, 0, exact), since_origin -% day_of_year)
   pack_is_exact(
     shortcut,
     layout,
     exact,
-    shortcut.year_starting_on(wide -% day_of_year),
+    shortcut.year_starting_on(since_origin -% day_of_year),
     day_of_year,
   )
 }
@@ -122,14 +122,14 @@ proof fn run_has_even_years(shortcut: Shortcut, cycles: [Cycle], day: u64, rest:
   }
 }
 
-proof fn run_is_exact(shortcut: Shortcut, layout: Layout, offset: u32, known: i32, day: i32) {
-  spec run = shortcut.run_of(known, offset)
+proof fn run_is_exact(shortcut: Shortcut, layout: Layout, day_zero: u32, known: i32, day: i32) {
+  spec run = shortcut.run_of(known, day_zero)
 
-  require shortcut.has_layout(layout), 0 <= Int(known) + offset < 1 << 32, run.has(day)
+  require shortcut.has_layout(layout), 0 <= Int(known) + day_zero < 1 << 32, run.has(day)
 
-  claim is_dated(layout, offset, day, shortcut.lane_date_in(run, day))
+  claim is_dated(layout, day_zero, day, shortcut.lane_date_in(run, day))
 
-  spec (cycles, since_origin) = (layout.cycles, u64(u32.wrap(known) +% offset))
+  spec (cycles, since_origin) = (layout.cycles, u64(u32.wrap(known) +% day_zero))
   day_of_run_is_exact(shortcut, cycles, since_origin)
   spec start = since_origin -% shortcut.day_of_run(since_origin)
   spec (year, rest) = (shortcut.year_of_run(cycles, since_origin), u64(run.days_to(day)))
@@ -176,7 +176,7 @@ proof fn month_has_days(shortcut: Shortcut, layout: Layout, day: Int, date: Date
 proof fn month_span_is_exact(
   shortcut: Shortcut,
   layout: Layout,
-  offset: u32,
+  day_zero: u32,
   known: i32,
   date: Date,
   day: i32,
@@ -184,35 +184,35 @@ proof fn month_span_is_exact(
   spec month = shortcut.month_of(known, date)
 
   require shortcut.has_layout(layout),
-    Int(known) + offset >= 0,
-    is_dated(layout, offset, known, date)
+    Int(known) + day_zero >= 0,
+    is_dated(layout, day_zero, known, date)
   require date.month() > 0, shortcut.way_back.days_in_month(date) >= 0, month.has(day)
 
-  claim is_dated(layout, offset, day, month.date_of(day))
+  claim is_dated(layout, day_zero, day, month.date_of(day))
 
-  spec (since_origin, days) = (Int(known) + offset, month.days_to(day))
+  spec (since_origin, days) = (Int(known) + day_zero, month.days_to(day))
   day_has_a_month(layout, since_origin)
   way_back.month_has_its_days(shortcut.way_back, layout, date)
   prove day == Int(known) - date.day() + 1 + days and days < shortcut.way_back.days_in_month(date)
-  layouts.is_in_same_month(layout, since_origin, Int(day) + offset)
+  layouts.is_in_same_month(layout, since_origin, Int(day) + day_zero)
   days_add_to_bits(date, days)
 }
 
 proof fn date_is_the_single_one(
   shortcut: Shortcut,
   layout: Layout,
-  offset: u32,
+  day_zero: u32,
   day: i32,
   date: Date,
 ) {
-  spec single = shortcut.date(u32.wrap(day) +% offset).date()
+  spec single = shortcut.date(u32.wrap(day) +% day_zero).date()
 
   require shortcut.has_layout(layout),
-    0 <= Int(day) + offset < 1 << 32,
-    is_dated(layout, offset, day, date)
+    0 <= Int(day) + day_zero < 1 << 32,
+    is_dated(layout, day_zero, day, date)
 
   claim date == single
 
-  prove u32.wrap(day) +% offset == Int(day) + offset
-  shortcut_is_exact(shortcut, layout, u32.wrap(day) +% offset)
+  prove u32.wrap(day) +% day_zero == Int(day) + day_zero
+  shortcut_is_exact(shortcut, layout, u32.wrap(day) +% day_zero)
 }

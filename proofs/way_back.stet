@@ -62,11 +62,12 @@ proof fn first_multiplier_divides(divisor: Int, most: Int) {
 }
 
 proof fn month_start_is_exact(f: Affine, length: Int, addend: Int, count: Int, part: Int) {
-  spec offset = f.multiplier - 1 - f.addend
+  spec start_addend = f.multiplier - 1 - f.addend
 
   require f.starts_at_zero(), 0 <= part <= count
-  require length * f.multiplier >= f.divisor << point, addend * f.multiplier >= offset << point
-  require (length * count + addend) * f.multiplier < (f.divisor * count + offset + 1) << point
+  require length * f.multiplier >= f.divisor << point,
+    addend * f.multiplier >= start_addend << point
+  require (length * count + addend) * f.multiplier < (f.divisor * count + start_addend + 1) << point
 
   claim (length * part + addend) / (1 << point) == f.start(part)
 }
@@ -160,14 +161,14 @@ proof fn counts_shrink(way: WayBack, years: u64) {
 }
 
 // The year, month and day that `day` starts from, each counting from 0.
-spec fn WayBack.offsets(self, date: Date) -> (u64, u64, u64) {
+spec fn WayBack.from_zero(self, date: Date) -> (u64, u64, u64) {
   bits = date.bits() -% @origin.bits()
   month = (bits >> 16) & 0xffff
   ((bits >> 32) +% @early_mask(month), month, bits & 0xffff)
 }
 
-proof fn offsets_are_parts(way: WayBack, date: Date) {
-  spec (years, month, day) = (way.offsets(date).0, way.offsets(date).1, way.offsets(date).2)
+proof fn parts_count_from_zero(way: WayBack, date: Date) {
+  spec (years, month, day) = (way.from_zero(date).0, way.from_zero(date).1, way.from_zero(date).2)
   spec shifted_year = date.year() - way.origin.year() - Int(date.month() <= way.last_month)
 
   require way.origin.year() <= 1 << 30, way.origin.month() == 1, way.origin.day() == 1
@@ -183,7 +184,7 @@ proof fn offsets_are_parts(way: WayBack, date: Date) {
 }
 
 pub proof fn day_does_not_wrap(way: WayBack, date: Date) {
-  spec (years, month, day) = (way.offsets(date).0, way.offsets(date).1, way.offsets(date).2)
+  spec (years, month, day) = (way.from_zero(date).0, way.from_zero(date).1, way.from_zero(date).2)
   spec (start, end) = (way.month_bounds(month).0, way.month_bounds(month).1)
 
   require way.first_shift >= 31, way.year_days <= 1 << 30
@@ -200,13 +201,13 @@ pub proof fn real_date_gets_its_day(way: WayBack, layout: Layout, day: Int, date
   require layout.is_date_of(day, date), day < 1 << 32
   claim way.day(date).0 == day
 
-  offsets_are_parts(way, date)
+  parts_count_from_zero(way, date)
   day_does_not_wrap(way, date)
-  prove way.bounds_month(layout.months, way.offsets(date).1)
+  prove way.bounds_month(layout.months, way.from_zero(date).1)
   one_function_gives_months(layout.rules, layout.months, layout.month_part(date))
   no_leap_days_at_first(layout.cycles, 0)
   starts_grow(layout.cycles, 0, 0, layout.shifted_year(date))
-  leap_days_are_exact(way, layout, way.offsets(date).0)
+  leap_days_are_exact(way, layout, way.from_zero(date).0)
 }
 
 pub proof fn common_date_is_real(way: WayBack, layout: Layout, date: Date) {
@@ -217,9 +218,9 @@ pub proof fn common_date_is_real(way: WayBack, layout: Layout, date: Date) {
 
   claim layout.is_date_of(day, date)
 
-  spec (years, month, _) = way.offsets(date)
+  spec (years, month, _) = way.from_zero(date)
   spec months = layout.months
-  offsets_are_parts(way, date)
+  parts_count_from_zero(way, date)
   day_does_not_wrap(way, date)
   prove way.bounds_month(months, month)
   month_has_its_length(layout.rules, months, month + 1)
