@@ -15,7 +15,7 @@ import cpu/simd512
 import ./affine
 import ./date { dates_compare_by_parts }
 import ./months { Months, month_has_its_length, place_is_exact }
-import ./origin { Origin }
+import ./origin { FoundDay, Origin }
 import ./proofs/layout as layouts {
   Layout, dates_are_in_order, given_date_is_right, next_day_is_counted, real_dates_have_days,
 }
@@ -104,8 +104,8 @@ pub fn Calendar.new(rules: Rules) -> Calendar fails RulesError {
 
   reach = stage.longest_reach(cycles)
   proof start_has_a_place(rules, months, start)
-  (year, day_of_year, _) = months.place(start) else panic("the start date's month exists")
-  origin = Origin(cycles, year, day_of_year, reach)
+  place = months.place(start) else panic("the start date's month exists")
+  origin = Origin(cycles, place.year, place.day_of_year, reach)
   origin_year = origin.year
   spec layout = Layout { rules, cycles, months, origin_year, start }
   proof start_is_day_zero(layout, origin.day_zero)
@@ -235,11 +235,11 @@ pub inline fn Calendar.to_day(self, date: Date) -> Int fails DateError {
 
   simd512.enable()
   if @has_shortcut() {
-    (days, is_common_date) = @shortcut.way_back.day(date)
+    found = @shortcut.way_back.day(date)
 
-    // This can't overflow, since `days` is below 2^63. A guard would stop vectorization.
-    day = days -% @day_zero
-    if is_common_date and @has_day(day) {
+    // This can't overflow, since `since_origin` is below 2^63. A guard would stop vectorization.
+    day = found.since_origin -% @day_zero
+    if found.is_common_date and @has_day(day) {
       proof {
         way_back.common_date_is_real(@shortcut.way_back, @layout, date)
         date_is_real(self, day, date)
@@ -271,8 +271,9 @@ fn Calendar.checked_day(self, date: Date) -> Int fails DateError {
   if date < @first_date or date > @last_date { fail :out_of_range(date) }
   proof any_date_can_be_tried(self, date)
   proof if @rules().has_date(date) { real_date_converts_back(self, date) }
-  (since_origin, is_common_date) = match @staged {
-    none => (@shortcut.way_back.day(date).0, false)  // `to_day` has dealt with its common dates.
+  FoundDay { since_origin, is_common_date } = match @staged {
+    // `to_day` has dealt with the shortcut's common dates.
+    none => FoundDay { ..@shortcut.way_back.day(date), is_common_date: false }
     some(staged) => staged.day(date) else fail :no_such_date(date)
   }
 

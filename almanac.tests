@@ -36,6 +36,7 @@ test "the stages vouch for every date but a leap day" {
   stages = calendar.staged else panic("a calendar of several stretches has no shortcut")
   for day in 0..101 {
     date = calendar.to_date(day)
-    expect stages.day(date) == (day + calendar.day_zero, date != Date(4, 3, 1))
+    expect stages.day(date)
+      == FoundDay { since_origin: day + calendar.day_zero, is_common_date: date != Date(4, 3, 1) }
   }
 }

@@ -219,9 +219,17 @@ inline fn Months.date_in(self, year: u32, part: u32, day: u32) -> Date {
   )
 }
 
-// The year and the day of the year that `date` takes, and whether a common year has that date. It's
-// none if there's no such month.
-pub inline fn Months.place(self, date: Date) -> (Int, Int, Bool)? {
+// Where a date falls in its shifted year. A day past the end of its month spills into a later one.
+pub data Place {
+  year: Int,
+  day_of_year: Int,
+
+  // Whether a common year has the date. If not, it's a leap day or it doesn't exist.
+  is_common_date: Bool,
+}
+
+// Returns none if there's no such month.
+pub inline fn Months.place(self, date: Date) -> Place? {
   claim never panics
 
   month = u32(date.month())
@@ -232,5 +240,9 @@ pub inline fn Months.place(self, date: Date) -> (Int, Int, Bool)? {
   part = month + u32(is_next_year) * @count - @last - 1
   (start, end) = @stretches.bounds(part)
   day = Int(start) + date.day() - 1
-  (Int(date.year()) - Int(is_next_year), day, start <= day < min(Int(end), @common_year_days))
+  Place {
+    year: Int(date.year()) - Int(is_next_year),
+    day_of_year: day,
+    is_common_date: start <= day < min(Int(end), @common_year_days),
+  }
 }

@@ -15,6 +15,9 @@ pub data Origin {
   day_zero: Int,
 }
 
+// The day that either way back finds for a date. `is_common_date` is as in `months.Place`.
+pub data FoundDay { since_origin: Int, is_common_date: Bool }
+
 // Day 0 is the given day of the given year. It goes as near to the middle of the `reach` days that
 // are exact as whole cycles allow.
 pub fn Origin.new(cycles: [Cycle], year: Int, day_of_year: Int, reach: Reach) -> Origin {

@@ -13,7 +13,8 @@ test "the way back vouches for every date but a leap day" {
   shortcut = gregorian()
   for day in 0..1461 {
     date = shortcut.date(u32(day)).date()
-    expect shortcut.way_back.day(date) == (day, date != Date(-396, 2, 29))
+    found = shortcut.way_back.day(date)
+    expect (found.since_origin, found.is_common_date) == (day, date != Date(-396, 2, 29))
   }
 }
 

@@ -6,6 +6,7 @@ import hint
 import cpu/simd512
 import ./date { Date }
 import ./months { Months }
+import ./origin { FoundDay }
 import ./proofs/layout as layouts { Layout, day_has_a_month }
 import ./proofs/years as year_proofs { is_in_one_part, part_start }
 import ./shifted { Reach }
@@ -133,24 +134,24 @@ inline fn Staged.date_lanes<lanes>(self, days: [i32], day_zero: u32, edit dates:
   @months.dates(year, rest, edit dates)
 }
 
-// The day of a date that's in range, and whether a common year has that date. It's none if there's
-// no such month. A day past the end of its month spills into a later one.
-pub inline fn Staged.day(self, date: Date) -> (Int, Bool)? {
+// The way back, for a date that's in range. It returns none if there's no such month.
+pub inline fn Staged.day(self, date: Date) -> FoundDay? {
   proved require @has_year(date)  // So the years since the origin don't wrap.
   claim never panics
-  claim result == @day_of(date)
-  claim if result is some((day, _)) { day >= -1 }
+  claim result?.since_origin == @day_of(date)
+  claim result?.is_common_date == @months.place(date)?.is_common_date
+  claim if result is some(found) { found.since_origin >= -1 }
 
-  var (year, day, is_common_date) = try @months.place(date)
-  var years = u32.wrap(year -% @origin_year)
-  spec (all_years, day_of_year) = (years, day)
+  place = try @months.place(date)
+  var years = u32.wrap(place.year -% @origin_year), day = place.day_of_year
+  spec all_years = years
   for at, stage in @stages {
-    invariant (years, day - day_of_year) == unpeeled(@stages[..at], all_years)
+    invariant (years, day - place.day_of_year) == unpeeled(@stages[..at], all_years)
 
     (years, day) = stage.unpeel(years, day)
   }
 
-  (day, is_common_date)
+  FoundDay { since_origin: day, is_common_date: place.is_common_date }
 }
 
 pub spec fn Staged.has_year(self, date: Date) -> Bool {
@@ -158,8 +159,8 @@ pub spec fn Staged.has_year(self, date: Date) -> Bool {
   0 <= year < 1 << 32 and can_unpeel(@stages, u32(year))
 }
 
-pub spec fn Staged.day_of(self, date: Date) -> (Int, Bool)? {
+pub spec fn Staged.day_of(self, date: Date) -> Int? {
   if not @has_year(date) { return none }
-  (year, day, is_common_date) = try @months.place(date)
-  (day + unpeeled(@stages, u32(year - @origin_year)).1, is_common_date)
+  place = try @months.place(date)
+  place.day_of_year + unpeeled(@stages, u32(place.year - @origin_year)).1
 }

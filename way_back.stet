@@ -6,6 +6,7 @@ import ./affine { Affine }
 import ./date { Date }
 import ./fraction { low_times }
 import ./months { Months, month_has_its_length, one_function_gives_months, part_of }
+import ./origin { FoundDay }
 import ./proofs/division { same_quotient }
 import ./proofs/layout { Layout }
 import ./proofs/years as year_proofs {
@@ -102,11 +103,10 @@ pub fn WayBack.new(cycles: [Cycle], months: Months, origin_year: Int) -> WayBack
   way
 }
 
-// The date's day, and whether the date is certain to exist because a common year has it. A year
-// that's before the origin, or too late to be exact, gives a day of at least 2^32.
+// A year that's before the origin, or too late to be exact, gives a day of at least 2^32.
 //
 // The sums wrap because a mask of all ones stands for -1, and because any date may be passed in.
-pub inline fn WayBack.day(self, date: Date) -> (Int, Bool) {
+pub inline fn WayBack.day(self, date: Date) -> FoundDay {
   // Each part now counts from 0. A month or a day that was 0 borrows, and becomes too large.
   bits = date.bits() -% @origin.bits()
   (month, day) = ((bits >> 16) & 0xffff, bits & 0xffff)
@@ -121,8 +121,9 @@ pub inline fn WayBack.day(self, date: Date) -> (Int, Bool) {
     days = if index % 2 == 0 { days -% count } else { days +% count }
   }
 
-  exists = Int(month) < @month_count and Int(day_of_year) < min(Int(next_month), Int(@year_days))
-  (Int.wrap(days), exists)
+  is_common_date =
+    Int(month) < @month_count and Int(day_of_year) < min(Int(next_month), Int(@year_days))
+  FoundDay { since_origin: Int.wrap(days), is_common_date }
 }
 
 // The days that a date's month has in a common year.

@@ -31,9 +31,9 @@ spec fn Calendar.is_date_of(self, day: Int, date: Date) -> Bool {
 // A start date that exists has a place in its shifted year.
 proof fn start_has_a_place(rules: Rules, months: Months, start: Date) {
   require months.follows(rules), rules.has_date(start)
-  claim months.place(start) is some((year, day, _))
-    and start.year() - 1 <= year <= start.year()
-    and 0 <= day <= rules.months.sum()
+  claim months.place(start) is some(place)
+    and start.year() - 1 <= place.year <= start.year()
+    and 0 <= place.day_of_year <= rules.months.sum()
 
   place_is_exact(rules, months, start)
   month_has_its_length(rules, months, start.month())
@@ -41,9 +41,10 @@ proof fn start_has_a_place(rules: Rules, months: Months, start: Date) {
 
 proof fn start_is_day_zero(layout: Layout, day_zero: Int) {
   require layout.is_valid(), layout.rules.has_date(layout.start)
-  require layout.months.place(layout.start) is some((year, day, _))
-    and year >= layout.origin_year
-    and day_zero == part_start(layout.cycles, 0, year - layout.origin_year) + day
+  require layout.months.place(layout.start) is some(place)
+    and place.year >= layout.origin_year
+    and day_zero
+      == part_start(layout.cycles, 0, place.year - layout.origin_year) + place.day_of_year
 
   claim layout.is_date_of(day_zero, layout.start)
 
@@ -169,8 +170,8 @@ proof fn real_date_converts_back(calendar: Calendar, date: Date) {
 
   claim calendar.first_day <= day <= calendar.last_day and calendar.date_on(i32(day)) == date
   claim match calendar.staged {
-    none => calendar.shortcut.way_back.day(date).0 == day + day_zero
-    some(stages) => stages.day_of(date) is some((found, _)) and found == day + day_zero
+    none => calendar.shortcut.way_back.day(date).since_origin == day + day_zero
+    some(stages) => stages.day_of(date) == day + day_zero
   }
 
   real_date_is_in_range(calendar, date)
@@ -186,7 +187,7 @@ proof fn real_date_converts_back(calendar: Calendar, date: Date) {
 proof fn any_date_can_be_tried(calendar: Calendar, date: Date) {
   require not calendar.is_outside(date)
   claim match calendar.staged {
-    none => calendar.shortcut.way_back.day(date).0 >= 0
+    none => calendar.shortcut.way_back.day(date).since_origin >= 0
     some(stages) => stages.has_year(date)
   }
 
@@ -206,7 +207,7 @@ proof fn any_date_can_be_tried(calendar: Calendar, date: Date) {
 
 proof fn common_date_is_right(calendar: Calendar, date: Date) {
   require not calendar.is_outside(date)
-  require calendar.staged is some(stages) and stages.day_of(date) is some((_, true))
+  require calendar.layout.months.place(date) is some(place) and place.is_common_date
   claim calendar.rules().has_date(date)
   claim calendar.layout.is_date_of(calendar.layout.day_of(date), date)
 

@@ -119,10 +119,10 @@ pub proof fn place_is_exact(rules: Rules, months: Months, date: Date) {
 
   require months.follows(rules), 1 <= date.month() <= months.count
 
-  claim months.place(date) is some((year, day, is_common_date))
-    and year == date.year() - Int(date.month() <= months.last)
-    and day == month_start(rules, months.last, part) + date.day() - 1
-    and is_common_date == (1 <= date.day() <= rules.months[date.month() - 1])
+  claim months.place(date) is some(place)
+    and place.year == date.year() - Int(date.month() <= months.last)
+    and place.day_of_year == month_start(rules, months.last, part) + date.day() - 1
+    and place.is_common_date == (1 <= date.day() <= rules.months[date.month() - 1])
 
   stretches_give_part(rules, months, u32(part))
   month_has_its_length(rules, months, date.month())

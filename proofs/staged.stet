@@ -14,7 +14,7 @@ pub proof fn stages_are_exact(staged: Staged, layout: Layout, days: Reach, day: 
 
 pub proof fn stages_find_day(staged: Staged, layout: Layout, days: Reach, day: Int, date: Date) {
   require staged.has_layout(layout, days), layout.is_date_of(day, date), 0 <= day < days
-  claim staged.day_of(date) is some((found, _)) and found == day
+  claim staged.day_of(date) == day
 
   is_in_one_part(layout.cycles, 0, day, layout.shifted_year(date), layout.day_of_year(date))
   months.place_is_exact(layout.rules, layout.months, date)

@@ -189,8 +189,10 @@ pub proof fn day_does_not_wrap(way: WayBack, date: Date) {
 
   require way.first_shift >= 31, way.year_days <= 1 << 30
 
-  claim way.day(date).0 == years % (1 << 32) * way.year_days + way.leap_days_in(years) + start + day
-  claim way.day(date).1 == (month < way.month_count and start + day < min(end, way.year_days))
+  claim way.day(date).since_origin
+    == years % (1 << 32) * way.year_days + way.leap_days_in(years) + start + day
+  claim way.day(date).is_common_date
+    == (month < way.month_count and start + day < min(end, way.year_days))
   claim way.leap_days_in(years) >= 0
 
   counts_shrink(way, years)
@@ -199,7 +201,7 @@ pub proof fn day_does_not_wrap(way: WayBack, date: Date) {
 pub proof fn real_date_gets_its_day(way: WayBack, layout: Layout, day: Int, date: Date) {
   require layout.is_valid(), way.follows(layout.cycles, layout.months, layout.origin_year)
   require layout.is_date_of(day, date), day < 1 << 32
-  claim way.day(date).0 == day
+  claim way.day(date).since_origin == day
 
   parts_count_from_zero(way, date)
   day_does_not_wrap(way, date)
@@ -211,7 +213,7 @@ pub proof fn real_date_gets_its_day(way: WayBack, layout: Layout, day: Int, date
 }
 
 pub proof fn common_date_is_real(way: WayBack, layout: Layout, date: Date) {
-  spec (day, is_common_date) = (way.day(date).0, way.day(date).1)
+  spec (day, is_common_date) = (way.day(date).since_origin, way.day(date).is_common_date)
 
   require layout.is_valid(), way.follows(layout.cycles, layout.months, layout.origin_year)
   require is_common_date, day < 1 << 32
