@@ -14,8 +14,12 @@ import parallel
 import cpu/simd512
 import ./affine
 import ./date { dates_compare_by_parts }
+import ./method {
+  Method, method_can_try, method_finds_day, method_gives_date, quick_day_is_right,
+  vouched_date_is_real,
+}
 import ./months { Months, month_has_its_length, place_is_exact }
-import ./origin { FoundDay, Origin }
+import ./origin { Origin }
 import ./proofs/layout as layouts {
   Layout, dates_are_in_order, given_date_is_right, next_day_is_counted, real_dates_have_days,
 }
@@ -23,10 +27,7 @@ import ./proofs/division
 import ./proofs/years as year_proofs { part_start, starts_grow }
 import ./rules
 import ./setup { ValidRules, is_true_reason, is_valid }
-import ./shortcut { Shortcut, placeholder, shortcut_is_exact }
 import ./stage
-import ./staged { Staged, stages_are_exact, stages_find_day, stages_have_year }
-import ./way_back
 
 part proofs/almanac
 
@@ -49,22 +50,16 @@ pub type Calendar {
   pub readonly first_date: Date,
   pub readonly last_date: Date,
 
-  // Day 0, counted from the origin.
-  day_zero: u32,
-
-  // A calendar only has stages if it has no shortcut, and then `shortcut` is a placeholder. As an
-  // optional, it would have its fields read again on every pass of a caller's loop.
-  shortcut: Shortcut,
-  staged: Box<Staged>?,
+  method: Method,
 
   // What setup derived from the rules. Only proofs read it.
   layout: ProofOnly<Layout>,
 }
   claim @first_day <= -500_000_000 and @last_day >= 500_000_000
   // Its method is exact over the range, and the dates at the ends are right.
-  claim is_exact(@layout, @shortcut, @staged, @day_zero, @first_day, @last_day)
-    and @layout.is_date_of(Int(@first_day) + @day_zero, @first_date)
-    and @layout.is_date_of(Int(@last_day) + @day_zero, @last_date)
+  claim is_exact(@layout, @method, @first_day, @last_day)
+    and @layout.is_date_of(Int(@first_day) + @method.day_zero, @first_date)
+    and @layout.is_date_of(Int(@last_day) + @method.day_zero, @last_date)
 
 // The rules that it was made from.
 pub spec fn Calendar.rules(self) -> Rules { @layout.rules }
@@ -106,35 +101,24 @@ pub fn Calendar.new(rules: Rules) -> Calendar fails RulesError {
   proof start_has_a_place(rules, months, start)
   place = months.place(start) else panic("the start date's month exists")
   origin = Origin(cycles, place.year, place.day_of_year, reach)
-  origin_year = origin.year
-  spec layout = Layout { rules, cycles, months, origin_year, start }
+  spec layout = Layout { rules, cycles, months, origin_year: origin.year, start }
   proof start_is_day_zero(layout, origin.day_zero)
-
-  found = Shortcut(cycles, months, origin_year)
 
   // Years of one day can outrun the years that a Date holds, and then the range stops short.
   days_to_first_year = (Int(i32.min_value()) - start.year()) * cycles[0].days
   days_to_last_year = (Int(i32.max_value()) - start.year()) * cycles[0].days
   first_day = i32(max(-origin.day_zero, max(days_to_first_year, i32.min_value())))
   last_day = i32(min(reach - 1 - origin.day_zero, min(days_to_last_year, latest_day)))
-  day_zero = u32(origin.day_zero)
-  quick = found else placeholder
-  stages: Box<Staged>? = if found is none {
-    Box.of(Staged { origin_year, stages: stage.year_stages(cycles, reach), months })
-  } else {
-    none
-  }
 
-  proof method_is_right(layout, quick, stages, day_zero, first_day, last_day, first_day)
-  proof method_is_right(layout, quick, stages, day_zero, first_day, last_day, last_day)
+  method = Method(cycles, months, origin, reach)
+  proof method_is_right(layout, method, first_day, last_day, first_day)
+  proof method_is_right(layout, method, first_day, last_day, last_day)
   Calendar {
     first_day,
     last_day,
-    first_date: date_by(quick, stages, day_zero, first_day),
-    last_date: date_by(quick, stages, day_zero, last_day),
-    day_zero,
-    shortcut: quick,
-    staged: stages,
+    first_date: method.date(first_day),
+    last_date: method.date(last_day),
+    method,
     layout: proof_only(layout),
   }
 }
@@ -155,7 +139,7 @@ pub inline fn Calendar.to_date(self, day: Int) -> Date fails DayOutOfRange {
   if not @has_day(day) { fail @out_of_range(day) }
   proof date_is_right(self, i32(day))
   proof date_is_real(self, day, @date_on(i32(day)))
-  @date_in_range(i32(day))
+  @method.date(i32(day))
 }
 
 // Converts many days at once, and fastest if they're in time order. `dates` is made the same size
@@ -216,10 +200,7 @@ fn Calendar.date_piece(self, days: [i32], edit dates: [Date]) {
   claim never panics
   claim every i in 0..days.size { dates[i] == @date_on(days[i]) }
 
-  match @staged {
-    none => @shortcut.dates(days, @day_zero, edit dates, @layout)
-    some(staged) => staged.dates(days, @day_zero, edit dates)
-  }
+  @method.dates(days, edit dates, @layout)
 }
 
 pub inline fn Calendar.to_day(self, date: Date) -> Int fails DateError {
@@ -234,14 +215,14 @@ pub inline fn Calendar.to_day(self, date: Date) -> Int fails DateError {
   }
 
   simd512.enable()
-  if @has_shortcut() {
-    found = @shortcut.way_back.day(date)
+  if @method.has_shortcut() {
+    found = @method.quick_day(date)
 
     // This can't overflow, since `since_origin` is below 2^63. A guard would stop vectorization.
-    day = found.since_origin -% @day_zero
+    day = found.since_origin -% @method.day_zero
     if found.is_common_date and @has_day(day) {
       proof {
-        way_back.common_date_is_real(@shortcut.way_back, @layout, date)
+        quick_day_is_right(@method, @layout, date)
         date_is_real(self, day, date)
         day_has_one_date(self, day, date)
       }
@@ -271,48 +252,24 @@ fn Calendar.checked_day(self, date: Date) -> Int fails DateError {
   if date < @first_date or date > @last_date { fail :out_of_range(date) }
   proof any_date_can_be_tried(self, date)
   proof if @rules().has_date(date) { real_date_converts_back(self, date) }
-  FoundDay { since_origin, is_common_date } = match @staged {
-    // `to_day` has dealt with the shortcut's common dates.
-    none => FoundDay { ..@shortcut.way_back.day(date), is_common_date: false }
-    some(staged) => staged.day(date) else fail :no_such_date(date)
-  }
+  found = @method.day(date) else fail :no_such_date(date)
 
   // So the subtraction doesn't wrap.
-  prove since_origin >= -1
-  day = since_origin -% @day_zero
-  proof if is_common_date { common_date_is_right(self, date) }
-  if is_common_date { return day }
+  prove found.since_origin >= -1
+  day = found.since_origin -% @method.day_zero
+  proof if found.is_common_date { common_date_is_right(self, date) }
+  if found.is_common_date { return day }
 
   // A day past the end of its month spills into a later one. Converting it back shows that, with
   // no need for month lengths or leap rules.
-  if not @has_day(day) or @date_in_range(i32(day)) != date { fail :no_such_date(date) }
+  if not @has_day(day) or @method.date(i32(day)) != date { fail :no_such_date(date) }
   proof date_is_right(self, i32(day))
   proof date_is_real(self, day, date)
   day
 }
 
-inline fn Calendar.has_shortcut(self) -> Bool { @staged is none }
-
 fn Calendar.out_of_range(self, day: Int) -> DayOutOfRange {
   DayOutOfRange { day, first_day: @first_day, last_day: @last_day }
-}
-
-inline fn Calendar.date_in_range(self, day: i32) -> Date {
-  claim result == @date_on(day)
-
-  date_by(@shortcut, @staged, @day_zero, day)
-}
-
-// A negative day is kept as its low 32 bits, which is why the sum wraps.
-inline fn date_by(shortcut: Shortcut, staged: Box<Staged>?, day_zero: u32, day: i32) -> Date {
-  claim result == method_date(shortcut, staged, u32.wrap(day) +% day_zero)
-
-  parts = match staged {
-    none => shortcut.date(u32.wrap(day) +% day_zero)
-    some(stages) => stages.date_out_of_line(u32.wrap(day) +% day_zero).parts()
-  }
-
-  parts.date()
 }
 
 // Day 0 has the start date, and every other day in the range follows the one before.
@@ -325,7 +282,7 @@ pub proof fn dates_match_counting(calendar: Calendar, day: i32) {
   day_has_one_date(calendar, 0, calendar.layout.start)
   if calendar.first_day <= day < calendar.last_day {
     date_is_right(calendar, day)
-    spec since_origin = Int(day) + calendar.day_zero
+    spec since_origin = Int(day) + calendar.method.day_zero
     next_day_is_counted(
       calendar.layout,
       since_origin,
@@ -353,7 +310,7 @@ pub proof fn dates_keep_their_order(calendar: Calendar, day: i32, later: i32) {
   require calendar.first_day <= day < later <= calendar.last_day
   claim calendar.to_date(day) < calendar.to_date(later)
 
-  spec day_zero = Int(calendar.day_zero)
+  spec day_zero = Int(calendar.method.day_zero)
   date_is_right(calendar, day)
   dates_are_in_order(
     calendar.layout,

@@ -1,9 +1,10 @@
 // Which way each calendar converts. The tests of what a caller sees are in test/, by rule.
+import ./origin { FoundDay }
 import ./samples
 import ./test/expecting { expect_counting }
 
 // The tests in test/ can't see inside a Calendar, so these tell them what they need.
-pub fn has_shortcut(calendar: Calendar) -> Bool { calendar.has_shortcut() }
+pub fn has_shortcut(calendar: Calendar) -> Bool { calendar.method.has_shortcut() }
 pub const sharing = (least_shared, piece_size)
 
 test "the samples of one stretch have a shortcut" {
@@ -33,10 +34,12 @@ test "calendars on each side of the shortcut's limits match counting" {
 // A fast path that was never taken would satisfy every claim.
 test "the stages vouch for every date but a leap day" {
   calendar = Calendar(Rules { months: [5, 1, 0, 3, 4, 3, 9], leap_cycles: [4], leap_month: 3 })
-  stages = calendar.staged else panic("a calendar of several stretches has no shortcut")
+  expect not has_shortcut(calendar)
   for day in 0..101 {
     date = calendar.to_date(day)
-    expect stages.day(date)
-      == FoundDay { since_origin: day + calendar.day_zero, is_common_date: date != Date(4, 3, 1) }
+    expect calendar.method.day(date) == FoundDay {
+      since_origin: day + calendar.method.day_zero,
+      is_common_date: date != Date(4, 3, 1),
+    }
   }
 }

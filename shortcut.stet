@@ -13,7 +13,7 @@ import ./proofs/years as year_proofs {
   cycle_at, part_at, part_start, peeling_finds_part, repeats, rest_at, rest_is_short, splitter,
   starts_near_mean, years_at,
 }
-import ./rules { Cycle, Rules, are_nested, max_start_year }
+import ./rules { Cycle, are_nested, max_start_year }
 import ./way_back { WayBack }
 
 part batch, proofs/batch, proofs/shortcut
@@ -50,15 +50,6 @@ pub type Shortcut {
   days_before_new_year: u32,
   month_count: u32,
   pub readonly way_back: WayBack,
-}
-
-// What a calendar holds if it has no shortcut of its own.
-pub const placeholder: Shortcut = any_shortcut() catch _ { panic("the rules are valid") }
-
-fn any_shortcut() -> Shortcut {
-  rules = Rules { months: [8, 8] }
-  Shortcut(rules.checked_cycles(), Months(rules), 0)
-    else panic("the calendar is as plain as can be")
 }
 
 // Returns none if the calendar needs more steps, or finer multipliers.

@@ -9,6 +9,7 @@ import ./months { Months }
 import ./origin { FoundDay }
 import ./proofs/layout as layouts { Layout, day_has_a_month }
 import ./proofs/years as year_proofs { is_in_one_part, part_start }
+import ./rules { Cycle, are_nested }
 import ./shifted { Reach }
 import ./stage { Stage, can_unpeel, peel_down_to, peeled, unpeeled }
 
@@ -25,11 +26,21 @@ const most_singly = 8
 pub data Staged { origin_year: Int, stages: List<Stage>, months: Months }
 
 // Whether it's exact for the first `days` days.
+pub spec fn Staged.follows(
+  self,
+  cycles: [Cycle],
+  months: Months,
+  origin_year: Int,
+  days: Reach,
+) -> Bool {
+  are_nested(cycles)
+    and @origin_year == origin_year
+    and identical(@months, months)
+    and every day in 0..days { peel_down_to(@stages, cycles, 0, u32(day)) }
+}
+
 pub spec fn Staged.has_layout(self, layout: Layout, days: Reach) -> Bool {
-  layout.is_valid()
-    and @origin_year == layout.origin_year
-    and identical(@months, layout.months)
-    and every day in 0..days { peel_down_to(@stages, layout.cycles, 0, u32(day)) }
+  layout.is_valid() and @follows(layout.cycles, layout.months, layout.origin_year, days)
 }
 
 // The year and the days that some of the stages leave.

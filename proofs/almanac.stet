@@ -3,29 +3,19 @@
 part of almanac
 
 // Whether the range is within the days that the method is exact for, and day 0 has the start date.
-spec fn is_exact(
-  layout: Layout,
-  shortcut: Shortcut,
-  staged: Box<Staged>?,
-  day_zero: u32,
-  first_day: i32,
-  last_day: i32,
-) -> Bool {
-  -Int(day_zero) <= first_day <= 0 <= last_day <= latest_day
-    and Int(last_day) + day_zero < 1 << 32
+spec fn is_exact(layout: Layout, method: Method, first_day: i32, last_day: i32) -> Bool {
+  -Int(method.day_zero) <= first_day <= 0 <= last_day <= latest_day
+    and Int(last_day) + method.day_zero < 1 << 32
     and layout.is_valid()
     and layout.rules.is_day_zero(layout.start)
-    and layout.is_date_of(day_zero, layout.start)
+    and layout.is_date_of(method.day_zero, layout.start)
     and is_near_start(layout, first_day)
     and is_near_start(layout, last_day)
-    and match staged {
-      none => shortcut.has_layout(layout)
-      some(stages) => stages.has_layout(layout, Int(last_day) + day_zero + 1)
-    }
+    and method.has_layout(layout, Int(last_day) + method.day_zero + 1)
 }
 
 spec fn Calendar.is_date_of(self, day: Int, date: Date) -> Bool {
-  @layout.is_valid() and @layout.is_date_of(day + @day_zero, date)
+  @layout.is_valid() and @layout.is_date_of(day + @method.day_zero, date)
 }
 
 // A start date that exists has a place in its shifted year.
@@ -73,7 +63,7 @@ proof fn year_fits(layout: Layout, day_zero: Int, day: Int) {
 
 // A real date is between the first date and the last just if its day is in the range.
 proof fn real_date_is_in_range(calendar: Calendar, date: Date) {
-  spec (layout, day_zero) = (calendar.layout, Int(calendar.day_zero))
+  spec (layout, day_zero) = (calendar.layout, Int(calendar.method.day_zero))
 
   claim if calendar.rules().has_date(date) and not calendar.is_outside(date) {
     calendar.first_day <= layout.day_of(date) - day_zero <= calendar.last_day
@@ -87,7 +77,7 @@ proof fn real_date_is_in_range(calendar: Calendar, date: Date) {
 }
 
 proof fn date_is_real(calendar: Calendar, day: Int, date: Date) {
-  spec (layout, day_zero) = (calendar.layout, Int(calendar.day_zero))
+  spec (layout, day_zero) = (calendar.layout, Int(calendar.method.day_zero))
 
   require calendar.is_date_of(day, date)
 
@@ -109,108 +99,58 @@ proof fn day_has_one_date(calendar: Calendar, day: Int, date: Date) {
   require calendar.is_date_of(day, date), calendar.first_day <= day <= calendar.last_day
   claim calendar.date_on(i32(day)) == date
 
-  spec since_origin = day + calendar.day_zero
+  spec since_origin = day + calendar.method.day_zero
   date_is_right(calendar, i32(day))
   dates_are_in_order(calendar.layout, since_origin, date, since_origin, calendar.date_on(i32(day)))
 }
 
-// What `date_by` returns.
-spec fn method_date(shortcut: Shortcut, staged: Box<Staged>?, day: u32) -> Date {
-  match staged {
-    none => shortcut.date(day).date()
-    some(stages) => stages.date_of(day)
-  }
-}
+spec fn Calendar.date_on(self, day: i32) -> Date { @method.date_of(day) }
 
-spec fn Calendar.date_on(self, day: i32) -> Date {
-  method_date(@shortcut, @staged, u32.wrap(day) +% @day_zero)
-}
+proof fn method_is_right(layout: Layout, method: Method, first_day: i32, last_day: i32, day: i32) {
+  require is_exact(layout, method, first_day, last_day), first_day <= day <= last_day
+  claim layout.is_date_of(Int(day) + method.day_zero, method.date_of(day))
 
-proof fn method_is_right(
-  layout: Layout,
-  shortcut: Shortcut,
-  staged: Box<Staged>?,
-  day_zero: u32,
-  first_day: i32,
-  last_day: i32,
-  day: i32,
-) {
-  spec since_origin = u32.wrap(day) +% day_zero
-
-  require is_exact(layout, shortcut, staged, day_zero, first_day, last_day),
-    first_day <= day <= last_day
-
-  claim layout.is_date_of(Int(day) + day_zero, method_date(shortcut, staged, since_origin))
-
-  if staged is some(stages) {
-    stages_are_exact(stages, layout, Int(last_day) + day_zero + 1, since_origin)
-  } else {
-    shortcut_is_exact(shortcut, layout, since_origin)
-  }
-
-  year_fits(layout, day_zero, day)
-  given_date_is_right(layout, since_origin, method_date(shortcut, staged, since_origin))
+  method_gives_date(method, layout, Int(last_day) + method.day_zero + 1, day)
+  year_fits(layout, method.day_zero, day)
+  given_date_is_right(layout, Int(day) + method.day_zero, method.date_of(day))
 }
 
 proof fn date_is_right(calendar: Calendar, day: i32) {
   require calendar.first_day <= day <= calendar.last_day
   claim calendar.is_date_of(day, calendar.date_on(day))
 
-  spec (first_day, last_day, day_zero) = (calendar.first_day, calendar.last_day, calendar.day_zero)
-  method_is_right(
-    calendar.layout, calendar.shortcut, calendar.staged, day_zero, first_day, last_day, day,
-  )
+  method_is_right(calendar.layout, calendar.method, calendar.first_day, calendar.last_day, day)
 }
 
 proof fn real_date_converts_back(calendar: Calendar, date: Date) {
-  spec (layout, day_zero) = (calendar.layout, Int(calendar.day_zero))
+  spec (layout, day_zero) = (calendar.layout, Int(calendar.method.day_zero))
   spec day = layout.day_of(date) - day_zero
 
   require calendar.rules().has_date(date), not calendar.is_outside(date)
 
   claim calendar.first_day <= day <= calendar.last_day and calendar.date_on(i32(day)) == date
-  claim match calendar.staged {
-    none => calendar.shortcut.way_back.day(date).since_origin == day + day_zero
-    some(stages) => stages.day_of(date) == day + day_zero
-  }
+  claim calendar.method.day_of(date) == day + day_zero
 
   real_date_is_in_range(calendar, date)
   day_has_one_date(calendar, day, date)
-  if calendar.staged is some(stages) {
-    stages_find_day(stages, layout, calendar.last_day + day_zero + 1, day + day_zero, date)
-  } else {
-    way_back.real_date_gets_its_day(calendar.shortcut.way_back, layout, day + day_zero, date)
-  }
+  method_finds_day(calendar.method, layout, calendar.last_day + day_zero + 1, day + day_zero, date)
 }
 
 // A date that doesn't exist can't make either way back overflow.
 proof fn any_date_can_be_tried(calendar: Calendar, date: Date) {
   require not calendar.is_outside(date)
-  claim match calendar.staged {
-    none => calendar.shortcut.way_back.day(date).since_origin >= 0
-    some(stages) => stages.has_year(date)
-  }
+  claim calendar.method.can_try(date)
 
-  spec layout = calendar.layout
-  if calendar.staged is some(stages) {
-    starts_grow(
-      layout.cycles,
-      0,
-      layout.shifted_year(date),
-      layout.shifted_year(calendar.last_date),
-    )
-    stages_have_year(stages, layout, Int(calendar.last_day) + calendar.day_zero + 1, date)
-  } else {
-    way_back.day_does_not_wrap(calendar.shortcut.way_back, date)
-  }
+  spec (layout, method) = (calendar.layout, calendar.method)
+  starts_grow(layout.cycles, 0, layout.shifted_year(date), layout.shifted_year(calendar.last_date))
+  method_can_try(method, layout, Int(calendar.last_day) + method.day_zero + 1, date)
 }
 
 proof fn common_date_is_right(calendar: Calendar, date: Date) {
-  require not calendar.is_outside(date)
-  require calendar.layout.months.place(date) is some(place) and place.is_common_date
+  require not calendar.is_outside(date), calendar.method.vouches_for(date)
   claim calendar.rules().has_date(date)
   claim calendar.layout.is_date_of(calendar.layout.day_of(date), date)
 
-  place_is_exact(calendar.rules(), calendar.layout.months, date)
+  vouched_date_is_real(calendar.method, calendar.layout, date)
   real_date_is_in_range(calendar, date)
 }
