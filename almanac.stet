@@ -18,15 +18,13 @@ import ./method {
   Method, method_can_try, method_finds_day, method_gives_date, quick_day_is_right,
   vouched_date_is_real,
 }
-import ./months { Months, month_has_its_length, place_is_exact }
-import ./origin { Origin }
 import ./proofs/layout as layouts {
   Layout, dates_are_in_order, given_date_is_right, next_day_is_counted, real_dates_have_days,
 }
 import ./proofs/division
-import ./proofs/years as year_proofs { part_start, starts_grow }
+import ./proofs/years as year_proofs { starts_grow }
 import ./rules
-import ./setup { ValidRules, is_true_reason, is_valid }
+import ./setup { DayRange, ValidRules, is_true_reason, is_valid, latest_day }
 import ./stage
 
 part proofs/almanac
@@ -34,9 +32,6 @@ part proofs/almanac
 pub type Date = date.Date
 pub type Rules = rules.Rules
 pub type RulesError = rules.RulesError
-
-// No range goes past this day, so the day after any in the range is an i32 too.
-const latest_day = 0x7fff_fffe
 
 // A batch of at least this many days is shared among idle cores, in pieces. For a smaller one, it
 // costs more to move the dates between the cores' caches than it saves.
@@ -95,22 +90,12 @@ pub fn Calendar.new(rules: Rules) -> Calendar fails RulesError {
   claim terminates
 
   valid = ValidRules(rules)
-  (cycles, start, months) = (valid.cycles, valid.start, valid.months)
+  reach = stage.longest_reach(valid.cycles)
+  origin = valid.origin(reach)
+  DayRange { first_day, last_day } = valid.range(origin, reach)
+  method = Method(valid.cycles, valid.months, origin, reach)
 
-  reach = stage.longest_reach(cycles)
-  proof start_has_a_place(rules, months, start)
-  place = months.place(start) else panic("the start date's month exists")
-  origin = Origin(cycles, place.year, place.day_of_year, reach)
-  spec layout = Layout { rules, cycles, months, origin_year: origin.year, start }
-  proof start_is_day_zero(layout, origin.day_zero)
-
-  // Years of one day can outrun the years that a Date holds, and then the range stops short.
-  days_to_first_year = (Int(i32.min_value()) - start.year()) * cycles[0].days
-  days_to_last_year = (Int(i32.max_value()) - start.year()) * cycles[0].days
-  first_day = i32(max(-origin.day_zero, max(days_to_first_year, i32.min_value())))
-  last_day = i32(min(reach - 1 - origin.day_zero, min(days_to_last_year, latest_day)))
-
-  method = Method(cycles, months, origin, reach)
+  spec layout = valid.layout(origin)
   proof method_is_right(layout, method, first_day, last_day, first_day)
   proof method_is_right(layout, method, first_day, last_day, last_day)
   Calendar {

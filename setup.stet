@@ -1,7 +1,18 @@
 // Checks a calendar's rules, and places its range. This is free to divide and to search.
 import ./date { Date }
-import ./months { Months, first_month_too_many, has_few_stretches }
+import ./months {
+  Months, first_month_too_many, has_few_stretches, month_has_its_length, place_is_exact,
+}
+import ./origin { Origin }
+import ./proofs/layout as layouts { Layout, real_dates_have_days }
+import ./proofs/years as year_proofs { part_start }
 import ./rules { Cycle, Rules, RulesError, is_start_year }
+import ./shifted { Reach }
+
+part proofs/setup
+
+// No range goes past this day, so the day after any in the range is an i32 too.
+pub const latest_day = 0x7fff_fffe
 
 // What setup derives from rules that it accepts.
 pub type ValidRules {
@@ -26,6 +37,35 @@ pub fn ValidRules.new(rules: Rules) -> ValidRules fails RulesError {
   start = rules.checked_start()
   months = Months(rules)  // It refuses months that make too many stretches.
   ValidRules { cycles, start, months, rules: proof_only(rules) }
+}
+
+// The origin for a method that's exact for `reach` days.
+pub fn ValidRules.origin(self, reach: Reach) -> Origin {
+  proved require reach >= 1 << 31
+  claim never panics
+  claim @layout(result).is_valid() and @layout(result).is_date_of(result.day_zero, @start)
+
+  proof start_has_a_place(@rules, @months, @start)
+  place = @months.place(@start) else panic("the start date's month exists")
+  origin = Origin(@cycles, place.year, place.day_of_year, reach)
+  proof start_is_day_zero(@layout(origin), origin.day_zero)
+  origin
+}
+
+pub data DayRange { first_day: i32, last_day: i32 }
+
+// The `reach` days from the origin, less any that an i32 or a Date can't hold.
+pub fn ValidRules.range(self, origin: Origin, reach: Reach) -> DayRange {
+  proved require 0 <= origin.day_zero < reach
+  claim never panics
+
+  // Years of one day can outrun the years that a Date holds, and then the range stops short.
+  days_to_first_year = (Int(i32.min_value()) - @start.year()) * @cycles[0].days
+  days_to_last_year = (Int(i32.max_value()) - @start.year()) * @cycles[0].days
+  DayRange {
+    first_day: i32(max(-origin.day_zero, max(days_to_first_year, i32.min_value()))),
+    last_day: i32(min(reach - 1 - origin.day_zero, min(days_to_last_year, latest_day))),
+  }
 }
 
 pub spec fn is_valid(rules: Rules) -> Bool {
