@@ -1,6 +1,6 @@
 // Euclidean affine functions, which split a run of days into parts of nearly equal length.
 
-part proofs/affine
+part definitions/affine, proofs/affine
 
 // The function (multiplier * n + addend) / divisor, rounded down.
 pub data Affine { multiplier: Int, addend: Int, divisor: Int }
@@ -34,14 +34,7 @@ pub spec fn Affine.first_reaches(self, value: Int, n: Int) -> Bool {
   n >= 0 and @value(n) >= value and (n == 0 or @value(n - 1) < value)
 }
 
-// Whether part 0 is whole, and starts on day 0.
-pub spec fn Affine.starts_at_zero(self) -> Bool { @addend < @multiplier }
-
-// The day on which a part starts, and a day's place in its part.
-pub spec fn Affine.start(self, part: Int) -> Int {
-  (@divisor * part + @multiplier - 1 - @addend) / @multiplier
-}
-
+// A day's place in its part.
 pub spec fn Affine.rest(self, day: Int) -> Int { day - @start(@value(day)) }
 
 // Whether its terms are as small as a calendar's are.
@@ -144,13 +137,6 @@ pub fn fit(lengths: [Int]) -> Affine? {
 // them.
 pub spec fn Affine.has_part(self, part: Int, start: Int, end: Int) -> Bool {
   @first_reaches(part, start) and every day in start..end { @value(day) == part }
-}
-
-// Whether the parts have these lengths, except that the last may be longer.
-pub spec fn Affine.has_parts(self, lengths: [Int]) -> Bool {
-  @starts_at_zero()
-    and @start(lengths.size) >= lengths.sum()
-    and every part in 0..lengths.size { @start(part) == lengths[..part].sum() }
 }
 
 // The day on which a part starts, and how far that's ahead of a slope, in days times `slope.parts`.

@@ -1,7 +1,8 @@
 // Converts between day counts and the dates of an invented calendar, without dividing.
 //
 // Day 0 has the rules' start date, or else is the first day that year 1 has. The year before year 1
-// is 0, and the one before that is -1.
+// is 0, and the one before that is -1. The claims here are the package's promises, and definitions/
+// says what their words mean.
 //
 // No conversion may keep a guard, even one that a proof rules out, or a caller that says
 // `must not panic` couldn't be released. Where a type can't show that a sum fits, it's written to
@@ -23,8 +24,8 @@ import ./proofs/layout as layouts {
 }
 import ./proofs/division
 import ./proofs/years as year_proofs { starts_grow }
-import ./rules
-import ./setup { DayRange, ValidRules, is_true_reason, is_valid, latest_day }
+import ./rules { is_true_reason, is_valid }
+import ./setup { DayRange, ValidRules, latest_day }
 import ./stage
 
 part proofs/almanac

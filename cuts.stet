@@ -3,42 +3,9 @@
 // Any run of a stretch's months is a stretch too. So making each stretch in turn as long as it can
 // be gets as far as any other way of cutting them.
 import ./affine { Affine }
+import ./definitions/even_months { can_be_cut, is_stretch, longest_size, months_in_longest }
 
 part proofs/cuts
-
-// Whether the months have one length, or two that are spread along a line. The last may be shorter.
-pub spec fn is_stretch(lengths: [Int]) -> Bool {
-  any f: Affine { f.has_parts(lengths) }
-}
-
-// Whether the months can be cut, in any way at all, into at most this many stretches.
-pub spec fn can_be_cut(lengths: [Int], most: Int) -> Bool {
-  decreases lengths.size
-
-  lengths.is_empty()
-    or most > 0 and any at in 0..lengths.size {
-      can_be_cut(lengths[..at], most - 1) and is_stretch(lengths[at..])
-    }
-}
-
-// The months in the longest stretch that these start with.
-spec fn longest_size(lengths: [Int]) -> Int {
-  claim 0 <= result <= lengths.size
-  claim result == 0 or is_stretch(lengths[..result])
-  claim every size in result + 1..=lengths.size { not is_stretch(lengths[..size]) }
-
-  if lengths.is_empty() or is_stretch(lengths) { return lengths.size }
-  longest_size(lengths[..lengths.size - 1])
-}
-
-// The months in the first `count` stretches, if each in turn is made as long as it can be.
-pub spec fn months_in_longest(lengths: [Int], count: Int) -> Int {
-  claim 0 <= result <= lengths.size
-
-  if count <= 0 { return 0 }
-  before = months_in_longest(lengths, count - 1)
-  before + longest_size(lengths[before..])
-}
 
 // The stretch of months `from..to`, and the function that gives them.
 pub data Stretch { from: Int, to: Int, f: Affine }

@@ -3,8 +3,11 @@
 // It works in shifted years, which start just after the leap month. That puts the leap day last,
 // where it moves no other day, so one function serves both common and leap years.
 import ./affine { Affine }
-import ./cuts { Stretch, can_be_cut, is_year, months_in_longest, turned }
+import ./cuts { Stretch, is_year, turned }
 import ./date { Date }
+import ./definitions/even_months {
+  can_be_cut, first_month_too_many, has_few_stretches, may_come_last, year_after,
+}
 import ./rules { Rules, RulesError, max_months, max_stretches }
 import ./stretches { PackedStretches }
 
@@ -49,34 +52,6 @@ spec fn Months.gives_months(self, rules: Rules) -> Bool {
   opaque
   year = year_after(rules, @last)
   @stretches.gives(year) and (not @has_one_stretch() or @month_of_day.has_parts(year))
-}
-
-// Whether a shifted year may end with this month. With leap cycles, only the leap month will do.
-spec fn may_come_last(rules: Rules, last: Int) -> Bool {
-  1 <= last <= rules.months.size
-    and (rules.leap_cycles.is_empty() or last == (rules.leap_month else rules.months.size))
-}
-
-// A leap year's months, starting just after month `last`.
-pub spec fn year_after(rules: Rules, last: Int) -> [Int] {
-  days = rules.months.get(last - 1) else return []
-  rules.months[last..] + rules.months[..last - 1] + [days + Int(not rules.leap_cycles.is_empty())]
-}
-
-pub spec fn has_few_stretches(rules: Rules) -> Bool {
-  any last in 1..=rules.months.size { can_end_with(rules, last, 12) }
-}
-
-spec fn can_end_with(rules: Rules, last: Int, most: Int) -> Bool {
-  may_come_last(rules, last) and can_be_cut(year_after(rules, last), most)
-}
-
-// The number of the month that begins the 13th stretch, if each in turn is as long as it can be.
-pub spec fn first_month_too_many(rules: Rules) -> Int {
-  count = rules.months.size
-  last = if rules.leap_cycles.is_empty() { count } else { rules.leap_month else count }
-  month = last + months_in_longest(year_after(rules, last), 12) + 1
-  if month > count { month - count } else { month }
 }
 
 // The day on which a part starts, in a shifted leap year that ends with month `last`.

@@ -1,5 +1,8 @@
 // How a calendar is described, and why a description may be refused.
 import ./date { Date }
+import ./definitions/even_months { first_month_too_many, has_few_stretches }
+
+part definitions/counting, definitions/validity, proofs/rules
 
 // A Date has 16 bits for its month, and 16 for its day.
 pub const max_months = 65_535
@@ -67,120 +70,8 @@ pub RulesError is Shown {
 // A run of years, and the days in it if no longer cycle changes its last year.
 internal data Cycle { years: Int, days: Int }
 
-// Whether these are a year and then its leap cycles, as `Rules.checked_cycles` gives them.
-internal spec fn are_nested(cycles: [Cycle]) -> Bool {
-  cycles.size > 0
-    and cycles[0].years == 1
-    and (every cycle in cycles { 1 <= cycle.years <= cycle.days <= max_cycle_days })
-    and every index in 1..cycles.size { is_made_of(cycles[index], cycles[index - 1], index) }
-}
-
-spec fn is_made_of(outer: Cycle, inner: Cycle, index: Int) -> Bool {
-  if inner.years < 1 { return false }
-  times = outer.years / inner.years
-  outer.years == times * inner.years
-    and times >= min(index, 2)
-    and outer.days == times * inner.days + if index % 2 == 1 { 1 } else { -1 }
-}
-
 // The number of the month that gets the leap day.
 internal fn Rules.month_of_leap_day(self) -> Int { @leap_month else @months.size }
-
-// These six are what the claims mean by counting. They read the rules as they're written, and
-// share none of the code's arithmetic.
-pub spec fn Rules.is_leap(self, year: Int) -> Bool {
-  @leap_cycles.count(years => years > 0 and year % years == 0) % 2 == 1
-}
-
-pub spec fn Rules.days_in(self, year: Int, month: Int) -> Int {
-  days = @months.get(month - 1) else return 0
-  days + Int(month == (@leap_month else @months.size) and @is_leap(year))
-}
-
-pub spec fn Rules.has_date(self, date: Date) -> Bool {
-  1 <= date.day() <= @days_in(date.year(), date.month())
-}
-
-// The first month that a year has, from this one on, or one past the last if it has no more. Only
-// one month can be empty.
-pub spec fn Rules.month_from(self, year: Int, month: Int) -> Int {
-  if month <= @months.size and @days_in(year, month) == 0 { month + 1 } else { month }
-}
-
-pub spec fn Rules.is_day_after(self, date: Date, next: Date) -> Bool {
-  (year, month, day) = (Int(date.year()), Int(date.month()), Int(date.day()))
-  found = (Int(next.year()), Int(next.month()), Int(next.day()))
-  if day < @days_in(year, month) { return found == (year, month, day + 1) }
-  next_month = @month_from(year, month + 1)
-  if next_month <= @months.size { return found == (year, next_month, 1) }
-  found == (year + 1, @month_from(year + 1, 1), 1)
-}
-
-pub spec fn Rules.is_day_zero(self, date: Date) -> Bool {
-  if @start_date is some(start) { return date == start }
-  date.year() == 1 and date.month() == @month_from(1, 1) and date.day() == 1
-}
-
-// Only a month that gets a leap day may have no others, and not if it's the only month.
-pub spec fn Rules.fewest_days(self, month: Int) -> Int {
-  gets_leap_day = month == (@leap_month else @months.size) and not @leap_cycles.is_empty()
-  if gets_leap_day and @months.size > 1 { 0 } else { 1 }
-}
-
-// Whether the months fit in a Date, and the leap month is one of them.
-pub spec fn Rules.has_valid_months(self) -> Bool {
-  leap_month = @leap_month else @months.size
-  1 <= leap_month <= @months.size <= 65_535 and every index, days in @months {
-    @fewest_days(index + 1)
-      <= days
-      <= 65_535 - Int(index + 1 == leap_month and not @leap_cycles.is_empty())
-  }
-}
-
-pub spec fn Rules.has_nested_cycles(self) -> Bool {
-  (every years in @leap_cycles { years > 0 }) and every i in 1..@leap_cycles.size {
-    @leap_cycles[i] > @leap_cycles[i - 1] and @leap_cycles[i] % @leap_cycles[i - 1] == 0
-  }
-}
-
-pub spec fn Rules.has_valid_start(self) -> Bool {
-  start = @start_date else return true
-  is_start_year(start.year()) and @has_date(start)
-}
-
-pub spec fn is_start_year(year: Int) -> Bool { -1_000_000_000 <= year <= 1_000_000_000 }
-
-// Whether it would repeat within 2^30 days even if every year had a leap day.
-pub spec fn Rules.repeats_soon(self) -> Bool {
-  @months.sum() <= 1 << 30
-    and every years in @leap_cycles { years * (@months.sum() + 1) <= 1 << 30 }
-}
-
-// Whether a reason for refusing the rules is true of them. Uneven months are left to months.stet.
-pub spec fn Rules.has_fault(self, error: RulesError) -> Bool {
-  match error {
-    :no_months => @months.is_empty()
-    :too_many_months => @months.size > 65_535
-    :bad_month_length(month) =>
-      @months.get(month - 1) is some(days) and not @fewest_days(month) <= days <= 65_535
-    :no_room_for_leap_day(month) => month == (@leap_month else @months.size)
-      and @months.get(month - 1) == 65_535
-      and not @leap_cycles.is_empty()
-    :no_such_leap_month(month) => @leap_month == month and not 1 <= month <= @months.size
-    :cycle_not_nested(years) => any i in 0..@leap_cycles.size {
-      @leap_cycles[i] == years
-        and (years < 1 or i > 0 and not can_follow(years, @leap_cycles[i - 1]))
-    }
-    :cycle_too_long => not @repeats_soon()
-    :uneven_months(_) => false
-    :start_year_out_of_range(year) =>
-      @start_date is some(start) and start.year() == year and not is_start_year(year)
-    :no_such_start_date(date) =>
-      @start_date == date and is_start_year(date.year()) and not @has_date(date)
-  }
-}
-
-spec fn can_follow(years: Int, before: Int) -> Bool { 0 < before < years and years % before == 0 }
 
 // The date of day 0.
 internal fn Rules.checked_start(self) -> Date fails RulesError {
@@ -246,18 +137,6 @@ internal fn Rules.longest_months(self) -> List<Int> {
   lengths
 }
 
-internal spec fn Rules.has_longest_months(self, lengths: [Int]) -> Bool {
-  1 <= @month_of_leap_day() <= @months.size <= max_months
-    and lengths.size == @months.size
-    and lengths.sum() == @months.sum() + Int(not @leap_cycles.is_empty())
-    and every index, days in @months {
-      @fewest_days(index + 1) <= days
-        and lengths[index] <= max_month_days
-        and lengths[index]
-          == days + Int(index + 1 == @month_of_leap_day() and not @leap_cycles.is_empty())
-    }
-}
-
 // The common year, and then each leap cycle. Those at odd positions end by adding a day, and those
 // at even positions by taking it away.
 internal fn Rules.checked_cycles(self) -> List<Cycle> fails RulesError {
@@ -299,11 +178,4 @@ internal fn Rules.checked_cycles(self) -> List<Cycle> fails RulesError {
   }
 
   cycles
-}
-
-internal spec fn Rules.has_cycles(self, cycles: [Cycle]) -> Bool {
-  are_nested(cycles)
-    and cycles[0].days == @months.sum()
-    and cycles.size == @leap_cycles.size + 1
-    and every index, years in @leap_cycles { cycles[index + 1].years == years }
 }

@@ -1,12 +1,10 @@
 // Checks a calendar's rules, and places its range. This is free to divide and to search.
 import ./date { Date }
-import ./months {
-  Months, first_month_too_many, has_few_stretches, month_has_its_length, place_is_exact,
-}
+import ./months { Months, month_has_its_length, place_is_exact }
 import ./origin { Origin }
 import ./proofs/layout as layouts { Layout, real_dates_have_days }
 import ./proofs/years as year_proofs { part_start }
-import ./rules { Cycle, Rules, RulesError, is_start_year }
+import ./rules { Cycle, Rules, RulesError, is_start_year, is_true_reason, is_valid }
 import ./shifted { Reach }
 
 part proofs/setup
@@ -65,23 +63,5 @@ pub fn ValidRules.range(self, origin: Origin, reach: Reach) -> DayRange {
   DayRange {
     first_day: i32(max(-origin.day_zero, max(days_to_first_year, i32.min_value()))),
     last_day: i32(min(reach - 1 - origin.day_zero, min(days_to_last_year, latest_day))),
-  }
-}
-
-pub spec fn is_valid(rules: Rules) -> Bool {
-  rules.has_valid_months()
-    and rules.has_nested_cycles()
-    and rules.has_valid_start()
-    and has_few_stretches(rules)
-}
-
-// Whether a reason for refusing the rules is true of them.
-pub spec fn is_true_reason(rules: Rules, error: RulesError) -> Bool {
-  if error is :uneven_months(month) {
-    rules.has_valid_start()
-      and not has_few_stretches(rules)
-      and month == first_month_too_many(rules)
-  } else {
-    rules.has_fault(error)
   }
 }
