@@ -13,8 +13,7 @@ pub module
 import hint
 import parallel
 import cpu/simd512
-import ./affine
-import ./date { dates_compare_by_parts }
+import ./date
 import ./method {
   Method, method_can_try, method_finds_day, method_gives_date, quick_day_is_right,
   vouched_date_is_real,
@@ -22,7 +21,6 @@ import ./method {
 import ./proofs/layout as layouts {
   Layout, dates_are_in_order, given_date_is_right, next_day_is_counted, real_dates_have_days,
 }
-import ./proofs/division
 import ./proofs/years as year_proofs { starts_grow }
 import ./rules { is_true_reason, is_valid }
 import ./setup { DayRange, ValidRules, latest_day }

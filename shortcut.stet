@@ -4,7 +4,7 @@
 // vectorized. Days count from an origin, and negative years are kept as their low 32 bits.
 import cpu/simd512
 import ./affine { Affine, split_evenly }
-import ./date { Date, Parts, dates_compare_by_parts }
+import ./date { Date, Parts }
 import ./fraction { Narrow, Small, Wide, low_times }
 import ./months { Months }
 import ./proofs/division

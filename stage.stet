@@ -140,8 +140,7 @@ pub inline fn Stage.peel(self, year: u32, days: u32) -> (u32, u32) {
 
 // Moves the whole parts in `years` over to `day`, and returns the years left over and the new day.
 pub inline fn Stage.unpeel(self, years: u32, day: Int) -> (u32, Int) {
-  // So none of the arithmetic wraps.
-  proved require @part_of_year.at(years) * @years <= years and day < 1 << 34
+  proved require @can_unpeel(years, day)  // So none of the arithmetic wraps.
 
   parts = @part_of_year.at(years)
   (years -% parts *% @years, day +% @split.start_of(parts))
@@ -163,14 +162,16 @@ pub spec fn unpeeled(stages: [Stage], year: u32) -> (u32, Int) {
   (years -% parts *% last.years, days + last.split.start_of(parts))
 }
 
-// Whether no sum in `unpeel` overflows.
+// Whether no sum in `unpeel` overflows. Any limit on the day that's far below 2^63 would do.
 pub spec fn Stage.can_unpeel(self, years: u32, day: Int) -> Bool {
-  @part_of_year.at(years) * @years <= years and day < 1 << 33
+  @part_of_year.at(years) * @years <= years and day < 1 << 34
 }
 
+// The same, for each stage in turn. `unpeeled` starts from day 0, but the way back starts from a
+// day of the year, which is a u32 plus a u16. So this leaves 2^33 days for that.
 pub spec fn can_unpeel(stages: [Stage], year: u32) -> Bool {
   every at, stage in stages {
-    stage.can_unpeel(unpeeled(stages[..at], year).0, unpeeled(stages[..at], year).1)
+    stage.can_unpeel(unpeeled(stages[..at], year).0, unpeeled(stages[..at], year).1 + (1 << 33))
   }
 }
 

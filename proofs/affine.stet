@@ -143,11 +143,6 @@ pub proof fn part_is_between_starts(f: Affine, part: Int, start: Int, end: Int) 
   claim f.start(part) == start and f.start(part + 1) >= end
 }
 
-pub proof fn starts_are_in_order(f: Affine, low: Int, high: Int) {
-  require f.starts_at_zero(), 0 <= low <= high
-  claim 0 == f.start(0) <= f.start(low) <= f.start(high)
-}
-
 pub proof fn start_is_first(f: Affine, part: Int, day: Int) {
   require f.starts_at_zero(), part >= 0, day >= 0
   claim (f.start(part) <= day) == (part <= f.value(day))

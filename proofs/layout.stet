@@ -3,7 +3,6 @@
 //
 // The shortcut and the stages are each proved to follow a Layout, and know nothing else about the
 // rules. Days count from the origin.
-import ../affine
 import ../date { Date, dates_compare_by_parts }
 import ../months as month_proofs {
   Months, month_has_its_length, months_are_in_order, one_function_gives_months, part_of, part_with,
