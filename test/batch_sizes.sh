@@ -11,10 +11,10 @@ work=$(mktemp -d)
 trap 'rm -r "$work"' EXIT
 
 status=0
-stet build bench/batch_sizes.stet --no-avx512 -o "$work/avx2"
+stet build checks/batch_sizes.stet --no-avx512 -o "$work/avx2"
 "$work/avx2" avx2 || status=1
 if grep -qw avx512bw /proc/cpuinfo; then
-  stet build bench/batch_sizes.stet -o "$work/avx512"
+  stet build checks/batch_sizes.stet -o "$work/avx512"
   "$work/avx512" avx512 || status=1
 fi
 

@@ -10,7 +10,7 @@ fi
 
 work=$(mktemp -d)
 trap 'rm -r "$work"' EXIT
-stet build bench/caller.stet -o "$work/caller"
+stet build checks/machine_code.stet -o "$work/caller"
 
 fail() {
   echo "$1" >&2
