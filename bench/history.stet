@@ -5,6 +5,7 @@
 import almanac { Calendar, Date, Rules }
 import random
 import almanac/samples
+import /test/inputs/calendars { along_a_line }
 
 const invented_count = 10_000
 
@@ -38,7 +39,7 @@ fn main() {
   totals.time("setup", () => {
     for _ in 0..invented_count {
       rules = invent(edit rng)
-      calendar = Calendar(rules) catch _ { continue }
+      calendar = Calendar(rules)
       if rules.leap_cycles.size == chosen.size - 4 { chosen.push(calendar) }
       invented.push(calendar)
     }
@@ -70,7 +71,7 @@ fn main() {
     }
   }
 
-  Console.print("{invented.size} of {invented_count} calendars, checksum {totals.checksum}")
+  Console.print("{invented.size} calendars, checksum {totals.checksum}")
   for name, time in totals.times { Console.print("  {name.pad_end(32)} {time.ms()} ms") }
   Console.print("  {"in all".pad_end(32)} {totals.times.values().sum(time => time.ms())} ms")
 }
@@ -81,7 +82,7 @@ fn invent(edit rng: random.Rng) -> Rules {
   count = 4 + rng.below(37)
   parts = 1 + rng.below(12)
   days = parts * 10 + rng.below(parts * 40)
-  var months = List.filled_by(count, i => (i + 1) * days / parts - i * days / parts)
+  var months = along_a_line(count, days, parts)
   months[count - 1] -= 1 + rng.below(8)
   if rng.below(100) < 57 { months[rng.below(count)] += 1 + rng.below(4) }
 

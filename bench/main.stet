@@ -2,6 +2,8 @@
 import almanac { Calendar, Date, Rules }
 import random
 import almanac/samples
+import /test/inputs/calendars { gregorian_from, highfeast_from_1203, persian, twelve_stretches }
+import /test/inputs/days { scattered_days }
 
 const total = 1_000_000_000
 
@@ -12,15 +14,11 @@ fn main() {
   for (name, rules) in samples.all { time_calendar(name, rules) }
 
   // A start date should make no difference, with a shortcut or without.
-  start_date = Date(1203, 5, 17)
-  time_calendar("gregorian from {start_date}", Rules { ..samples.gregorian, start_date })
-  time_calendar("highfeast from {start_date}", Rules { ..samples.highfeast, start_date })
+  time_calendar("gregorian from 1203-05-17", gregorian_from(Date(1203, 5, 17)))
+  time_calendar("highfeast from 1203-05-17", highfeast_from_1203)
 
-  // These have two stretches, and twelve.
-  persian = List.filled(6, 31) + List.filled(5, 30) + [29]
-  time_calendar("Persian", Rules { months: persian, leap_cycles: [4, 128] })
-  rising = List.filled_by(12, i => 10 + 2 * i)
-  time_calendar("12 stretches", Rules { months: rising, leap_cycles: [2, 10, 70, 630, 6930] })
+  time_calendar("Persian", persian)
+  time_calendar("12 stretches", twelve_stretches)
 }
 
 fn time_calendar(name: Str, rules: Rules) {
@@ -30,8 +28,7 @@ fn time_calendar(name: Str, rules: Rules) {
   Console.print("{name}: days {calendar.first_day} to {calendar.last_day}, set up in {setup}")
 
   var rng = random.new(1), dates = List<Date>()
-  width = Int(calendar.last_day) - calendar.first_day + 1
-  var days = List.filled_by(batch_size, _ => i32(calendar.first_day + rng.below(width)))
+  var days = scattered_days(edit rng, batch_size, calendar.first_day, calendar.last_day)
 
   time_batches("to_dates", () => {
     calendar.to_dates(days, edit dates)

@@ -3,6 +3,8 @@
 import almanac { Calendar, Date, Rules }
 import random
 import almanac/samples
+import /test/inputs/calendars { persian, twelve_stretches }
+import /test/inputs/days { scattered_days }
 
 type Vectors = avx512 | avx2
 
@@ -22,8 +24,8 @@ fn Timing.is_promised(self, vectors: Vectors) -> Bool {
 fn main() -> u8 {
   vectors = Vectors.from_name("{Env.args().first() else ""}") else panic("pass avx512 or avx2")
   var rng = random.new(1), misses = 0
-  days = List.filled_by(large, _ => i32(rng.below(1_000_000_001) - 500_000_000))
-  for (name, rules) in calendars() {
+  days = scattered_days(edit rng, large, -500_000_000, 500_000_000)
+  for (name, rules) in timed_rules() {
     calendar = Calendar(rules)
     for size in sizes() {
       check_dates(calendar, days[..size])
@@ -40,13 +42,11 @@ fn main() -> u8 {
 }
 
 // Each way of converting is here: the shortcut, and the stages for one stretch and for several.
-fn calendars() -> List<(Text, Rules)> {
-  leap_cycles: List<Int> = [2, 10, 70, 630, 6930]
-  persian = List.filled(6, 31) + List.filled(5, 30) + [29]
+fn timed_rules() -> List<(Text, Rules)> {
   samples.all + [
-    ("short years", Rules { months: [8, 7], leap_cycles }),
-    ("Persian", Rules { months: persian, leap_cycles: [4, 128] }),
-    ("12 stretches", Rules { months: List.filled_by(12, i => 10 + 2 * i), leap_cycles }),
+    ("short years", Rules { months: [8, 7], leap_cycles: twelve_stretches.leap_cycles }),
+    ("Persian", persian),
+    ("12 stretches", twelve_stretches),
   ]
 }
 

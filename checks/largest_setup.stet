@@ -2,6 +2,7 @@
 import almanac { Calendar, Date, Rules }
 import random
 import tasks
+import /test/inputs/calendars { along_a_line }
 
 const count = 65_535
 
@@ -20,7 +21,7 @@ fn main() {
   // Months along a line, some with a few moved off it, and any of them first.
   var rng = random.new(1)
   for draw in 0..200 {
-    var months = along_a_line(edit rng, count)
+    var months = any_line(edit rng, count)
     flaws = draw % 4
     for _ in 0..flaws { months[rng.below(count)] += 1 }
     months.rotate_left(rng.below(count))
@@ -35,7 +36,7 @@ fn main() {
     var months = List<Int>()
     for i in 0..stretches {
       size = ends[i + 1] - ends[i]
-      months += if draw % 2 == 0 { along_a_line(edit rng, size) } else { golden(edit rng, size) }
+      months += if draw % 2 == 0 { any_line(edit rng, size) } else { golden(edit rng, size) }
     }
 
     months.rotate_left(rng.below(count))
@@ -48,15 +49,13 @@ fn main() {
 // Months of 1 and 2 days, along the slope that takes the most steps to fit.
 fn golden(edit rng: random.Rng, size: Int) -> List<Int> {
   (days, parts) = (196_418, 121_393)
-  offset = rng.below(parts)
-  List.filled_by(size, i => ((i + 1) * days + offset) / parts - (i * days + offset) / parts)
+  along_a_line(size, days, parts, rng.below(parts))
 }
 
-fn along_a_line(edit rng: random.Rng, size: Int) -> List<Int> {
+fn any_line(edit rng: random.Rng, size: Int) -> List<Int> {
   parts = 1 + rng.below(1 << rng.below(18))
   days = parts + rng.below(parts << rng.below(14))
-  offset = rng.below(parts)
-  List.filled_by(size, i => ((i + 1) * days + offset) / parts - (i * days + offset) / parts)
+  along_a_line(size, days, parts, rng.below(parts))
 }
 
 // Panics if setup takes too long to decide.

@@ -16,6 +16,17 @@ pub const twelve_stretches: Rules = Rules {
 
 pub const highfeast_from_1203: Rules = Rules { ..samples.highfeast, start_date: Date(1203, 5, 17) }
 
+// The samples, and each again from a date in the first or the last year that it can start in.
+pub fn samples_and_far_starts() -> List<(Text, Rules)> {
+  var all = copy samples.all
+  for index, (name, rules) in samples.all {
+    start_date = Date(if index % 2 == 0 { 1_000_000_000 } else { -1_000_000_000 }, 2, 7)
+    all.push(("{name} from {start_date}", Rules { ..rules, start_date }))
+  }
+
+  all
+}
+
 // The Gregorian months, with other leap cycles.
 pub fn earth(leap_cycles: List<Int>) -> Rules { Rules { ..samples.gregorian, leap_cycles } }
 

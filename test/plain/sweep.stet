@@ -1,21 +1,9 @@
 // Compares a calendar with counting, on every one of a long run of days.
 import almanac { Calendar, Date, Rules }
 import parallel
-import almanac/samples
 import ./counting
 
 const piece_size = 100_003
-
-// The samples, and each again from a date in the first or the last year that it can start in.
-pub fn calendars() -> List<(Text, Rules)> {
-  var all = copy samples.all
-  for index, (name, rules) in samples.all {
-    start_date = Date(if index % 2 == 0 { 1_000_000_000 } else { -1_000_000_000 }, 2, 7)
-    all.push(("{name} from {start_date}", Rules { ..rules, start_date }))
-  }
-
-  all
-}
 
 // Panics at the first difference. The run is cut into pieces for the cores to share, and the count
 // through each piece has to arrive at the date that the next one starts from.
