@@ -1,7 +1,8 @@
 // How a calendar converts: by a shortcut if it can have one, and otherwise stage by stage.
 //
 // The choices that are made here for the compiler's sake keep a caller's loop over `to_date` or
-// `to_day` in vector registers. test/machine_code.sh fails if it isn't.
+// `to_day` in vector registers. test/machine_code.sh fails if it isn't. The stages stay out of that
+// loop, since they'd make it over twice as slow for the calendars with a shortcut.
 import ./date { Date }
 import ./months { Months }
 import ./origin { FoundDay, Origin }

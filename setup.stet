@@ -1,4 +1,16 @@
-// Checks a calendar's rules, and places its range. This is free to divide and to search.
+// Checks a calendar's rules, and places its range. Setup is free to divide and to search.
+//
+// The arithmetic follows Neri and Schneider's "Euclidean affine functions and their application to
+// calendar algorithms".
+// 1. Years count from just after the leap month, so a leap day is the last day of its year and of
+//    its cycle (months.stet). Days and years count from the start of a cycle long before day 0
+//    (origin.stet). A start date only moves that origin, so it adds no work to a conversion.
+// 2. A function (a * n + b) / d then gives the part that day n is in, and its inverse gives that
+//    part's first day. The Gregorian centuries are (4n + 3) / 146097, and the years in them are
+//    (4n + 3) / 1461. There's one for each two leap cycles (stage.stet), and one for each stretch
+//    of months (cuts.stet).
+// 3. Each division becomes a multiply and a shift (shifted.stet, precise.stet and fraction.stet).
+//    How far the outermost one is exact sets the calendar's range.
 import ./date { Date }
 import ./months { Months, month_has_its_length, place_is_exact }
 import ./origin { Origin }

@@ -52,7 +52,8 @@ pub type Shortcut {
   pub readonly way_back: WayBack,
 }
 
-// Returns none if the calendar needs more steps, or finer multipliers.
+// Returns none if the calendar needs more steps, or finer multipliers. It may need those if a year
+// has over 65,535 days or hundreds of months, or if one cycle holds a great many of the one before.
 pub fn Shortcut.new(cycles: [Cycle], months: Months, origin_year: Int) -> Shortcut? {
   proved require are_nested(cycles) and months.is_within_limits()
   proved require origin_year <= max_start_year
