@@ -16,8 +16,5 @@ None.
 
 ## Other rules
 - Rules with several faults are refused for the first of these: the number of months, the leap month, each month's length in turn, a year that's too long, each leap cycle in turn, the start year, the start date, and uneven months.
-- A `leap_month` that doesn't exist is refused even if there are no leap cycles.
 - A month that's refused for its length is told that it needs 1 to 65,535 days, even if it's a leap month that could have 0.
-- Giving the first day that year 1 has as the start date is the same as giving none, down to the range.
-- A first leap cycle of 1 makes every year a leap year, so `[1, 5]` gives a calendar that drops a day every 5th year.
 - A date prints as year-month-day, with at least two digits for the month and the day.
