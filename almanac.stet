@@ -94,6 +94,7 @@ pub fn Calendar.new(rules: Rules) -> Calendar fails RulesError {
   DayRange { first_day, last_day } = valid.range(origin, reach)
   method = Method(valid.cycles, valid.months, origin, reach)
 
+  // The method is exact over the whole range, so it gives the right dates for both ends.
   spec layout = valid.layout(origin)
   proof method_is_right(layout, method, first_day, last_day, first_day)
   proof method_is_right(layout, method, first_day, last_day, last_day)

@@ -153,7 +153,6 @@ internal fn Rules.checked_cycles(self) -> List<Cycle> fails RulesError {
   var cycles: List<Cycle> = [inner]
   for index, years in @leap_cycles {
     invariant cycles.size == index + 1 and cycles[index] == inner
-    invariant cycles[0].days == @months.sum()
     invariant are_nested(cycles)
     invariant inner.days >= inner.years + index % 2
     invariant inner.days <= inner.years * (@months.sum() + 1) - (index + 1) % 2
@@ -167,9 +166,8 @@ internal fn Rules.checked_cycles(self) -> List<Cycle> fails RulesError {
 
     // No cycle has more leap days than years.
     prove days <= years * (@months.sum() + 1) - index % 2 by {
-      spec (times, spare) = (years / inner.years, (index + 1) % 2)
+      spec times = years / inner.years
       prove times >= 1 and years == times * inner.years
-      prove times * (inner.days + spare) <= times * (inner.years * (@months.sum() + 1))
     }
 
     if days > max_cycle_days { fail :cycle_too_long }

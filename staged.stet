@@ -91,6 +91,7 @@ pub simd fn Staged.dates(self, days: [i32], day_zero: u32, edit dates: [Date]) {
 
   var at: Size = 0
   while at + large_block <= days.size {
+    // In both loops, the days before `at` are done.
     invariant every i in 0..at { dates[i] == @date_of(u32.wrap(days[i]) +% day_zero) }
 
     @date_lanes<large_block>(days[at..at + large_block], day_zero, edit dates[at..at + large_block])

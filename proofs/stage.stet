@@ -28,11 +28,9 @@ proof fn one_more_stage(
 
   claim leaves(stages + [stage], day, year, done + parts * stage.years, f.rest(rest))
 
-  spec (left, most) = (unpeeled(stages, year).0, stage.part_of_year.reach / stage.years)
+  spec most = stage.part_of_year.reach / stage.years
   affine.start_is_first(f, most, rest)
   prove (parts + 1) * stage.years <= most * stage.years
-  prove stage.part_of_year.at(left) == left / stage.years
-  prove stage.part_of_year.at(left) == parts
   prove every at in 0..stages.size { (stages + [stage])[..at] == stages[..at] }
 }
 
