@@ -10,7 +10,6 @@
 
 pub module
 
-import hint
 import parallel
 import cpu/simd512
 import ./date
@@ -216,11 +215,15 @@ pub inline fn Calendar.to_day(self, date: Date) -> Int fails DateError {
     }
   }
 
-  @checked_day(date)
+  @checked_day_out_of_line(date)
 }
 
+// A caller's loop over `to_day` can only be vectorized if `checked_day` stays out of it. This does
+// that by being an ordinary function that calls a `simd` one, as method.stet explains.
+fn Calendar.checked_day_out_of_line(self, date: Date) -> Int fails DateError { @checked_day(date) }
+
 // This is left with leap days, dates to refuse and calendars without a shortcut.
-fn Calendar.checked_day(self, date: Date) -> Int fails DateError {
+simd fn Calendar.checked_day(self, date: Date) -> Int fails DateError {
   claim never panics
   claim if succeeds { @is_date_of(result, date) }
   claim if @is_outside(date) {
@@ -230,9 +233,6 @@ fn Calendar.checked_day(self, date: Date) -> Int fails DateError {
   } else {
     fails :no_such_date(date)
   }
-
-  // If it were inlined, a caller's loop over `to_day` wouldn't be vectorized.
-  hint.no_inline()
 
   if date < @first_date or date > @last_date { fail :out_of_range(date) }
   proof any_date_can_be_tried(self, date)

@@ -3,6 +3,9 @@
 // The choices that are made here for the compiler's sake keep a caller's loop over `to_date` or
 // `to_day` in vector registers. test/machine_code.sh fails if it isn't. The stages stay out of that
 // loop, since they'd make it over twice as slow for the calendars with a shortcut.
+//
+// The compiler never inlines a call from an ordinary function to a `simd` one. A caller's loop is
+// `simd` code itself, so each function whose name ends in `out_of_line` is there to make that call.
 import ./date { Date }
 import ./months { Months }
 import ./origin { FoundDay, Origin }

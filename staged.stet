@@ -2,7 +2,6 @@
 //
 // Days count from an origin, which is the start of a cycle long before day 0. Negative years are
 // kept as their low 32 bits, which is why the sums wrap.
-import hint
 import cpu/simd512
 import ./date { Date }
 import ./months { Months }
@@ -72,12 +71,14 @@ inline fn Staged.date(self, day: u32) -> Date {
 }
 
 // A caller's loop over `to_date` can only be vectorized if the loop over stages stays out of it.
+// This does that by being an ordinary function that calls a `simd` one, as method.stet explains.
 pub fn Staged.date_out_of_line(self, day: u32) -> Date {
   claim result == @date_of(day)
 
-  hint.no_inline()
-  @date(day)
+  @simd_date(day)
 }
+
+simd fn Staged.simd_date(self, day: u32) -> Date { @date(day) }
 
 // Dates each of `days`. Adding `day_zero` to one counts it from the origin.
 pub simd fn Staged.dates(self, days: [i32], day_zero: u32, edit dates: [Date]) {

@@ -19,7 +19,7 @@ fail() {
 
 # Each function's code includes all that's inlined into it.
 converting="Calendar.to_date Calendar.to_day Calendar.checked_day Calendar.find_out_of_range
-  Calendar.date_piece Shortcut.dates Staged.dates Staged.date_out_of_line"
+  Calendar.date_piece Shortcut.dates Staged.dates Staged.simd_date"
 for name in $converting; do
   stet asm "$name" "$work/caller" -v > "$work/$name"
   if grep -E '^ *(L[0-9]+: )?(i?div|v?div[sp][sd]) ' "$work/$name"; then fail "$name divides"; fi
@@ -47,5 +47,5 @@ for name in Calendar.to_date Calendar.to_day Shortcut.dates Staged.dates; do
 done
 
 # Either of these, once inlined, makes a caller's loop five times slower.
-grep -q 'calls .*date_out_of_line' "$work/Calendar.to_date" || fail "date_out_of_line was inlined"
+grep -q 'calls .*simd_date' "$work/Calendar.to_date" || fail "simd_date was inlined"
 grep -q 'calls .*checked_day' "$work/Calendar.to_day" || fail "checked_day was inlined"
